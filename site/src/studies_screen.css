@@ -1,0 +1,2 @@
+.study-cards { display: grid; grid-template-columns: repeat(auto-fill, minmax(min(20rem, 100%), 1fr)); gap: 1rem; padding: 0; list-style: none }
+.study-card { position: relative; display: grid; gap: 0.5rem; align-content: start }

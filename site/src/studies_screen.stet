@@ -1,0 +1,62 @@
+// The staff's list of studies, and the form that creates one.
+import icons { Icon }
+import locale
+import widgets/dialog
+import ../../src/account
+import ../../src/studies { ListedStudy }
+import ./layout { Field }
+import ./shell { Shell }
+import ./zone_field { ZoneField }
+
+view StudiesScreen() at "/studies" in Shell {
+  live all = await Server.studies.list()
+  live me = await Server.account.me()
+  var is_creating = false
+
+  <title>"Studies"</title>
+  <header>
+    <h1>"Studies"</h1>
+    if @me.is_lead {
+      <button class="primary" on.click={@is_creating = true}>
+        <Icon name={icons.plus}/>"New study"
+      </button>
+    }
+  </header>
+  if @all.is_empty() {
+    <div class="empty"><p>"There are no studies yet."</p></div>
+  }
+  <ul class="study-cards">
+    for study in @all { <StudyCard study={study}/> }
+  </ul>
+  if @is_creating { <NewStudyDialog on.close={@is_creating = false}/> }
+}
+
+view StudyCard(study: ListedStudy) {
+  <li class="card study-card">
+    <h2>{study.title}</h2>
+    <p class="muted">"{locale.date(study.first_day)} – {locale.date(study.last_day)}"</p>
+  </li>
+}
+
+view NewStudyDialog(on.close) {
+  <dialog.Dialog aria-label="New study" on.close={on.close()}>
+    <h2>"New study"</h2>
+    <form
+      on.submit={
+        _ = await Server.studies.create(form)
+        await on.close()
+      }
+    >
+      <Field label="Title" name="title" required autofocus autocomplete="off"/>
+      <div class="field-pair">
+        <Field label="First day" name="first_day" type="date" required/>
+        <Field label="Last day" name="last_day" type="date" required/>
+      </div>
+      <ZoneField zone={locale.zone_name() else "UTC"}/>
+      <footer>
+        <button type="button" on.click={on.close()}>"Cancel"</button>
+        <button class="primary">"Create study"</button>
+      </footer>
+    </form>
+  </dialog.Dialog>
+}
