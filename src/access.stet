@@ -14,3 +14,12 @@ pub fn check_is_lead(staff: Staff) {
 
 // Returns each study with its id, newest first.
 pub fn studies(db: State, _: Staff) -> List<(Text, Study)> { db.studies.all().reversed().to_list() }
+
+pub fn study(db: State, _: Staff, id: Str) -> Study {
+  db.studies.get(id) else fail calls.not_found("There's no such study. It may have been deleted.")
+}
+
+pub fn study_to_change(db: State, staff: Staff, id: Str) -> Study {
+  check_is_lead(staff)
+  study(db, staff, id)
+}

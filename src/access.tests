@@ -32,7 +32,8 @@ test "only staff can tell what a member's email address is" with scenarios {
 
 // List what a lower role may use after `except`, so that a route that's added later is refused too.
 const only_for_leads = """
-  /_calls/people/* /_calls/studies/* except /_calls/people/list /_calls/people/invite
+  /_calls/people/* /_calls/protocols/* /_calls/studies/*
+  except /_calls/people/list /_calls/people/invite /_calls/protocols/combined /_calls/studies/get
   /_calls/people/withdraw /_calls/people/set_disabled /_calls/studies/list /_calls/studies/time_zones
   """
 
@@ -46,7 +47,7 @@ fn set_up_users(name: Str) -> Customer {
   Customer {
     people: [user],
     staff: [copy admin, copy clerk],  // They may see every user's data.
-    staff_only: ["/_calls/people/*", "/_calls/studies/*"],
+    staff_only: ["/_calls/people/*", "/_calls/protocols/*", "/_calls/studies/*"],
     refused: [(signed_out, "/_calls/account/me"), (clerk, only_for_leads)],
     leavers: [(leaver, admin.new_call(Server.people.set_disabled(leaver_id, true)))],
   }

@@ -1,7 +1,10 @@
 // What the tests share. A scene starts on Monday, March 1, 2027, just after 09:00 UTC.
-import calls { CallError, ExportCall }
+import calls { CallError, ExportCall, Seen }
 import time { Date }
 import server/scenarios { TestClient }
+import ../share/protocol { Days, Position, Protocol }
+import ./studies
+import ./protocols
 
 pub fn march(day: Int) -> Date { Date.of(2027, 3, day) else panic("March has no such day") }
 
@@ -9,4 +12,33 @@ pub fn march(day: Int) -> Date { Date.of(2027, 3, day) else panic("March has no 
 pub fn refusal<T: Owned>(client: TestClient, call: ExportCall<T>) -> Text {
   _ = client.send(call) catch error { return error.message }
   "It wasn't refused."
+}
+
+// Drafts a study that runs through March, and returns its id. Recall is 2 to 4 days after Learning,
+// and Retest is 3 to 5 days after Recall and 8 to 10 after Learning. Together, those put Recall 3
+// or 4 days after Learning, and Retest 8 or 9.
+pub fn drafted_study(lead: TestClient, title: Str = "Word pairs", zone: Str = "UTC") -> Text {
+  id = lead.send(Server.studies.create(title, march(1), march(31), zone))
+  lead.send(Server.protocols.rename_session(id, seen_protocol(lead, id), 0, "Learning"))
+  lead.send(Server.protocols.rename_session(id, seen_protocol(lead, id), 1, "Recall"))
+  lead.send(Server.protocols.add_session(id, "Retest"))
+  lead.send(setting_gap(lead, id, 0, 1, 2, 4))
+  lead.send(setting_gap(lead, id, 1, 2, 3, 5))
+  lead.send(setting_gap(lead, id, 0, 2, 8, 10))
+  id
+}
+
+pub fn seen_protocol(staff: TestClient, id: Str) -> Seen<Protocol> {
+  Seen.of(staff.send(Server.studies.get(id)).protocol)
+}
+
+pub fn setting_gap(
+  staff: TestClient,
+  id: Str,
+  from: Position,
+  to: Position,
+  least: Days,
+  most: Days?,
+) -> ExportCall<()> {
+  Server.protocols.set_gap(id, seen_protocol(staff, id), from, to, least, most)
 }

@@ -82,7 +82,10 @@ data Delay { session: Size, until: Int }
 fn Situation.forced_delay(self, days: [DayNumber]) -> Delay? {
   proved require @has_right_start(days)
   claim if result is none { @is_finished_by(days) }
-  claim if result is some(delay) { delay.session < days.size and delay.until > days[delay.session] }
+  claim if result is some(delay) {
+    delay.session < days.size and delay.until > days[delay.session]
+  }
+
   claim every other: List<DayNumber> {
     if result is some(delay) and @is_finished_by(other) and is_no_later(days, other) {
       other[delay.session] >= delay.until
@@ -102,7 +105,9 @@ fn Situation.forced_delay(self, days: [DayNumber]) -> Delay? {
   }
 
   for i in @attended.size..days.size {
-    if not @open.has(days[i]) { return Delay { session: i, until: max(days[i] + 1, @open.first) } }
+    if not @open.has(days[i]) {
+      return Delay { session: i, until: max(days[i] + 1, @open.first) }
+    }
   }
 
   none

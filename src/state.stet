@@ -3,14 +3,16 @@
 import server/members
 import server/saved_state
 import server/store
+import ../share/protocol { Protocol }
 import ../share/study { Calendar, Details }
+import ./gaps
 import ./roles { Role }
 
 // A form shows the message that follows each `where`.
 pub type UserName = Text
   where not it.is_blank() and it.char_count() <= 100, "Enter a name of up to 100 characters."
 
-pub data Study { details: Details, calendar: Calendar }
+pub data Study { details: Details, calendar: Calendar, protocol: Protocol = Protocol {} }
 
 pub type State {
   pub names: store.Table<Text, UserName> = store.Table(),  // by account id
@@ -48,5 +50,15 @@ pub State is saved_state.Stored {
 
     led_by_lead = studies.all_changes(before.studies, (_, _, _) => is_lead)
     tx.guard_rule("only a lead researcher can create or change a study", led_by_lead)
+  }
+
+  // These are true of every row, and a new release tests them before it starts.
+  fn invariants(before: State, after: State, edit checks: saved_state.Checks) {
+    gaps_agree = after.studies.all_new_values(
+      before.studies,
+      study => study.protocol,
+      protocol => gaps.agree(protocol),
+    )
+    checks.guard_rule("no gap contradicts the others", gaps_agree)
   }
 }

@@ -1,5 +1,6 @@
 // These tests break each rule in `State.rules` on purpose. The mutations never do, so nothing else
 // would notice if a rule were weakened or removed.
+import ../share/protocol { Gap }
 import ./helpers { march }
 
 fn a_study() -> Study {
@@ -30,4 +31,15 @@ test "only a lead researcher can create or change a study" {
   renamed = Study { ..a_study(), details: Details { title: "Faces" } }
   expect is_allowed(role, db => db.studies.put(each("study", "new"), renamed)) == (role is :lead)
   expect is_allowed(role, db => db.studies.remove("study")) == (role is :lead)
+}
+
+test "no gap contradicts the others" {
+  is_within_reach = each(true, false)
+  gaps: List<Gap> = [
+    Gap { from: 0, to: 1, least: 2, most: 4 },
+    Gap { from: 0, to: 2, least: 0, most: if is_within_reach { 2 } else { 1 } },
+  ]
+
+  changed = Study { ..a_study(), protocol: Protocol { sessions: ["A", "B", "C"], gaps } }
+  expect is_allowed(:lead, db => db.studies.put("study", changed)) == is_within_reach
 }

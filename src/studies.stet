@@ -3,6 +3,7 @@ import text_search
 import time { Date }
 import tzdata
 import server/backend { Staff, Tx }
+import ../share/protocol { Protocol }
 import ../share/study { Calendar, Details, Title }
 import ./access
 import ./lab_time
@@ -17,6 +18,13 @@ export query list(staff: Staff, db: State) -> List<ListedStudy> {
     first_day: study.calendar.first_day,
     last_day: study.calendar.last_day,
   })
+}
+
+pub data ShownStudy { id: Text, details: Details, calendar: Calendar, protocol: Protocol }
+
+export query get(staff: Staff, db: State, id: Text) -> ShownStudy {
+  Study { details, calendar, protocol } = access.study(db, staff, id)
+  ShownStudy { id, details, calendar, protocol }
 }
 
 export query time_zones(_: Staff, search: Text) -> List<Text> {

@@ -1,0 +1,120 @@
+// How a lead researcher edits a study's sessions and gaps. Both go by positions in the list of
+// sessions, so each mutation takes the protocol as it was seen, and refuses if it has changed.
+import calls { Seen }
+import unicode
+import server/backend { Staff }
+import ../share/protocol { Days, Gap, Position, Protocol, SessionName, days_text, max_sessions }
+import ./access
+import ./gaps
+import ./gaps { Combined }
+import ./state { State, Study }
+
+export query combined(staff: Staff, db: State, id: Text) -> List<Combined> {
+  gaps.combine(access.study(db, staff, id).protocol)
+}
+
+// ## Sessions
+
+export mutation add_session(staff: Staff, edit db: State, id: Text, name: SessionName) {
+  study = access.study_to_change(db, staff, id)
+  Protocol { sessions, gaps: kept } = study.protocol
+  if sessions.size >= max_sessions {
+    fail calls.invalid("A study can have up to {max_sessions} sessions.")
+  }
+
+  check_name_is_free(sessions, name)
+  db.studies.put(id, Study {
+    ..study,
+    protocol: Protocol { sessions: sessions + [name], gaps: kept },
+  })
+}
+
+export mutation rename_session(
+  staff: Staff,
+  edit db: State,
+  id: Text,
+  seen: Seen<Protocol>,
+  session: Position,
+  name: SessionName,
+) {
+  study = unchanged_study(db, staff, id, seen)
+  check_has_session(study.protocol, session)
+  var sessions = study.protocol.sessions
+  _ = sessions.remove(session)
+  check_name_is_free(sessions, name)
+  sessions.insert(session, name)
+  db.studies.put(id, Study { ..study, protocol: Protocol { sessions, gaps: study.protocol.gaps } })
+}
+
+fn check_has_session(protocol: Protocol, session: Position) {
+  if session >= protocol.sessions.size { fail calls.invalid("There's no such session.") }
+}
+
+fn check_name_is_free(sessions: [SessionName], name: Str) {
+  if sessions.any(other => unicode.name_key(other) == unicode.name_key(name)) {
+    fail calls.invalid("Another session has that name.", field: "name")
+  }
+}
+
+// ## Gaps
+
+// Adds a gap, or replaces the one between the same two sessions.
+export mutation set_gap(
+  staff: Staff,
+  edit db: State,
+  id: Text,
+  seen: Seen<Protocol>,
+  from: Position,
+  to: Position,
+  least: Days,
+  most: Days?,
+) {
+  study = unchanged_study(db, staff, id, seen)
+  if to >= study.protocol.sessions.size or from >= to {
+    fail calls.invalid("Choose a session that comes after the first one.", field: "to")
+  }
+
+  if most is some(limit) and limit < least {
+    fail calls.invalid("The largest gap can't be less than the smallest.", field: "most")
+  }
+
+  protocol = with_gap(study.protocol, Gap { from, to, least, most })
+  db.studies.put(id, Study { ..study, protocol })
+}
+
+export mutation remove_gap(
+  staff: Staff,
+  edit db: State,
+  id: Text,
+  seen: Seen<Protocol>,
+  from: Position,
+  to: Position,
+) {
+  study = unchanged_study(db, staff, id, seen)
+  db.studies.put(id, Study { ..study, protocol: study.protocol.without_gap(from, to) })
+}
+
+fn unchanged_study(db: State, staff: Staff, id: Str, seen: Seen<Protocol>) -> Study {
+  study = access.study_to_change(db, staff, id)
+  seen.check_unchanged(study.protocol)
+  study
+}
+
+fn with_gap(protocol: Protocol, gap: Gap) -> Protocol {
+  others = protocol.without_gap(gap.from, gap.to)
+  changed = Protocol {
+    sessions: others.sessions,
+    gaps: (others.gaps + [gap]).sorted_by(it => (it.to, it.from)),
+  }
+
+  if not gaps.agree(changed) { fail calls.invalid(contradiction(others, gap)) }
+  changed
+}
+
+// Says what the other gaps leave room for.
+fn contradiction(others: Protocol, gap: Gap) -> Text {
+  room = gaps.combine(others).first_where(it => it.from == gap.from and it.to == gap.to)
+    else panic("every pair is combined")
+  (earlier, later) = (others.sessions[gap.from], others.sessions[gap.to])
+  "That contradicts the other gaps, which put {later} {days_text(room.least, room.most)} after {earlier}."
+}

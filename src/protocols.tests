@@ -1,0 +1,78 @@
+import server/scenarios
+import ./account { signed_in }
+import ./helpers { drafted_study, refusal, seen_protocol, setting_gap }
+import ./main { play }
+import ./people { invited }
+
+with scenarios
+
+test "a gap that contradicts the others is refused, and one that just fits is accepted" {
+  play(() => {
+    lead = signed_in("admin")
+    id = drafted_study(lead)
+    before = seen_protocol(lead, id).value
+    expect refusal(lead, setting_gap(lead, id, 0, 2, 10, none))
+      == "That contradicts the other gaps, which put Retest 5 to 9 days after Learning."
+    expect refusal(lead, setting_gap(lead, id, 0, 1, 0, 2))
+      == "That contradicts the other gaps, which put Recall 3 to 7 days after Learning."
+    expect seen_protocol(lead, id).value == before
+
+    lead.send(setting_gap(lead, id, 0, 2, 9, none))
+    expect lead.send(Server.protocols.combined(id)).map(it => (it.least, it.most))
+      == [(4, 4), (9, 9), (5, 5)]
+  })
+}
+
+test "a gap has to run forwards, between sessions that exist" {
+  play(() => {
+    lead = signed_in("admin")
+    id = drafted_study(lead)
+    for (from, to) in [(1, 0), (1, 1), (0, 3)] {
+      expect refusal(lead, setting_gap(lead, id, from, to, 1, 2))
+        == "Choose a session that comes after the first one."
+    }
+
+    expect refusal(lead, setting_gap(lead, id, 0, 1, 4, 3))
+      == "The largest gap can't be less than the smallest."
+  })
+}
+
+test "a gap that was set from an out-of-date screen is refused" {
+  play(() => {
+    (lead, (other_lead, _)) = (signed_in("admin"), invited("lee", :lead))
+    id = drafted_study(lead)
+    late_call = setting_gap(other_lead, id, 0, 1, 3, 3)
+    lead.send(setting_gap(lead, id, 0, 1, 4, 4))
+    expect refusal(other_lead, late_call).contains("changed since you saw it")
+  })
+}
+
+test "sessions have different names, and there's a limit to how many" {
+  play(() => {
+    lead = signed_in("admin")
+    id = drafted_study(lead)
+    expect refusal(lead, Server.protocols.add_session(id, "recall "))
+      == "Another session has that name."
+    for number in 4..=20 {
+      lead.send(Server.protocols.add_session(id, "Follow-up {number}"))
+    }
+
+    expect refusal(lead, Server.protocols.add_session(id, "One more"))
+      == "A study can have up to 20 sessions."
+  })
+}
+
+test "an assistant can't change a protocol" {
+  play(() => {
+    (id, (assistant, _)) = (drafted_study(signed_in("admin")), invited("ash", :assistant))
+    seen = seen_protocol(assistant, id)
+    for call in [
+      Server.protocols.add_session(id, "Debrief"),
+      Server.protocols.rename_session(id, seen, 0, "Study"),
+      Server.protocols.set_gap(id, seen, 0, 1, 3, 3),
+      Server.protocols.remove_gap(id, seen, 0, 1),
+    ] {
+      expect refusal(assistant, call) == "Only a lead researcher can do that."
+    }
+  })
+}
