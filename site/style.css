@@ -25,3 +25,10 @@ fieldset[name=code] { display: contents }
 .account-link { display: flex; gap: 0.5rem; align-items: center; color: inherit; text-decoration: none }
 .short-form { max-width: 28rem }
 .field-pair { display: grid; grid-template-columns: 1fr 1fr; gap: 1rem; align-items: start }
+.tab-panel { --gap: 1.25rem; padding: 0 }
+
+/* A narrow column and then a wide one, which stack on a phone. */
+.sidebar-columns { display: grid; gap: 1.25rem; align-items: start }
+@media (width >= 56rem) {
+  .sidebar-columns { grid-template-columns: minmax(0, 2fr) minmax(0, 3fr) }
+}

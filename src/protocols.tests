@@ -1,3 +1,4 @@
+import test_tabs { css }
 import server/scenarios
 import ./account { signed_in }
 import ./helpers { drafted_study, refusal, seen_protocol, setting_gap }
@@ -74,5 +75,53 @@ test "an assistant can't change a protocol" {
     ] {
       expect refusal(assistant, call) == "Only a lead researcher can do that."
     }
+  })
+}
+
+// ## Through the page
+
+test "the page shows each gap, and what they come to together" with test_tabs {
+  play(() => {
+    lead = signed_in("admin")
+    tab = lead.open_tab("/studies/{drafted_study(lead)}/protocol")
+    expect tab.texts(css(".gaps p")) == [
+      "Recall is 2 to 4 days after Learning",
+      "Retest is 8 to 10 days after Learning",
+      "Retest is 3 to 5 days after Recall",
+    ]
+    expect tab.texts(css(".gaps small"))[0] == "The other gaps narrow this to 3 to 4 days."
+    expect tab.texts(css(".chart small")) == ["3 to 4 days", "8 to 9 days"]
+
+    // The chart runs from day 0 to day 11, so Recall's two days begin a quarter of the way along.
+    track = tab.bounding_boxes(css(".track"))[0]
+    bar = tab.bounding_boxes(css(".bar"))[0]
+    expect (bar.x - track.x - track.width / 4.0).abs() < 1.0
+    expect (bar.width - track.width / 6.0).abs() < 1.0
+
+    tab.type("Days after", "Recall")
+    expect tab.texts(css(".chart small")) == ["4 to 5 days"]
+  })
+}
+
+test "a lead researcher edits, removes and adds gaps" with test_tabs {
+  play(() => {
+    lead = signed_in("admin")
+    tab = lead.open_tab("/studies/{drafted_study(lead)}/protocol")
+    tab.click("Edit Learning to Retest")
+    tab.type("Smallest gap", "10")
+    tab.click("Save gap")
+    expect tab.is_visible(
+      "That contradicts the other gaps, which put Retest 5 to 9 days after Learning."
+    )
+    tab.click("Cancel")
+    tab.click("Remove Recall to Retest")
+    tab.click("Remove gap")
+    expect tab.texts(css(".chart small")) == ["2 to 4 days", "8 to 10 days"]
+
+    tab.click("Add a gap")
+    tab.type("Smallest gap", "7")
+    tab.click("Save gap")
+    expect tab.texts(css(".gaps p"))[2] == "Retest is at least 7 days after Recall"
+    expect tab.texts(css(".chart small")) == ["2 to 3 days", "9 to 10 days"]
   })
 }

@@ -5,6 +5,7 @@ import ./account_screen
 import ./home_screen
 import ./layout { Lobby }
 import ./people_screen
+import ./protocol_screen
 import ./reset_screens
 import ./sign_in { SignInForm }
 import ./studies_screen

@@ -30,7 +30,7 @@ pub view Field(label: Str, hint: Str = "", ...input) {
   <div>
     <label>
       {label}
-      <input .../>
+      <input aria-label={label} aria-description={if not hint.is_empty() { hint }} .../>
       if not hint.is_empty() { <small>{hint}</small> }
     </label>
   </div>

@@ -1,6 +1,7 @@
 // The staff's list of studies, and the form that creates one.
 import icons { Icon }
 import locale
+import router
 import widgets/dialog
 import ../../src/account
 import ../../src/studies { ListedStudy }
@@ -33,7 +34,7 @@ view StudiesScreen() at "/studies" in Shell {
 
 view StudyCard(study: ListedStudy) {
   <li class="card study-card">
-    <h2>{study.title}</h2>
+    <h2><a href="/studies/{study.id}/protocol">{study.title}</a></h2>
     <p class="muted">"{locale.date(study.first_day)} – {locale.date(study.last_day)}"</p>
   </li>
 }
@@ -43,8 +44,8 @@ view NewStudyDialog(on.close) {
     <h2>"New study"</h2>
     <form
       on.submit={
-        _ = await Server.studies.create(form)
-        await on.close()
+        id = await Server.studies.create(form)
+        router.push("/studies/{id}/protocol")
       }
     >
       <Field label="Title" name="title" required autofocus autocomplete="off"/>
