@@ -32,3 +32,6 @@ fieldset[name=code] { display: contents }
 @media (width >= 56rem) {
   .sidebar-columns { grid-template-columns: minmax(0, 2fr) minmax(0, 3fr) }
 }
+
+/* A session's place in its study, which marks it in lists and on calendars. */
+.session-number { display: inline-grid; flex: none; place-items: center; width: 1.6rem; height: 1.6rem; border-radius: 50%; font-size: 0.8rem; font-weight: 600; color: var(--primary-text); background: color-mix(in oklab, var(--primary) 14%, var(--background)) }

@@ -46,6 +46,61 @@ export mutation rename_session(
   db.studies.put(id, Study { ..study, protocol: Protocol { sessions, gaps: study.protocol.gaps } })
 }
 
+// The session's gaps go with it.
+export mutation remove_session(
+  staff: Staff,
+  edit db: State,
+  id: Text,
+  seen: Seen<Protocol>,
+  session: Position,
+) {
+  study = unchanged_study(db, staff, id, seen)
+  check_has_session(study.protocol, session)
+  order = positions_without(study.protocol, session)
+  if order.size < 2 { fail calls.invalid("A study needs at least two sessions.") }
+  db.studies.put(id, Study { ..study, protocol: rearranged(study.protocol, order) })
+}
+
+export mutation move_session(
+  staff: Staff,
+  edit db: State,
+  id: Text,
+  seen: Seen<Protocol>,
+  from: Position,
+  to: Position,
+) {
+  study = unchanged_study(db, staff, id, seen)
+  check_has_session(study.protocol, max(from, to))
+  var order = positions_without(study.protocol, from)
+  order.insert(to, from)
+  db.studies.put(id, Study { ..study, protocol: rearranged(study.protocol, order) })
+}
+
+fn positions_without(protocol: Protocol, session: Position) -> List<Int> {
+  List<Int>.filled_by(protocol.sessions.size, i => i).filter(i => i != session)
+}
+
+// `order` has the old position of each session that's kept. Gaps follow their sessions.
+fn rearranged(protocol: Protocol, order: [Int]) -> Protocol {
+  var moved = List<Gap>()
+  for gap in protocol.gaps {
+    (some(from), some(to)) = (order.find(gap.from), order.find(gap.to)) else continue
+    if from >= to {
+      (earlier, later) = (protocol.sessions[gap.from], protocol.sessions[gap.to])
+      fail calls.invalid("A gap puts {later} after {earlier}. Remove that gap first.")
+    }
+
+    moved.push(Gap { ..gap, from, to })
+  }
+
+  changed = Protocol { sessions: order.map(i => protocol.sessions[i]), gaps: in_order(moved) }
+  if not gaps.agree(changed) {
+    fail calls.invalid("The gaps can't all be kept in that order.")
+  }
+
+  changed
+}
+
 fn check_has_session(protocol: Protocol, session: Position) {
   if session >= protocol.sessions.size { fail calls.invalid("There's no such session.") }
 }
@@ -102,14 +157,13 @@ fn unchanged_study(db: State, staff: Staff, id: Str, seen: Seen<Protocol>) -> St
 
 fn with_gap(protocol: Protocol, gap: Gap) -> Protocol {
   others = protocol.without_gap(gap.from, gap.to)
-  changed = Protocol {
-    sessions: others.sessions,
-    gaps: (others.gaps + [gap]).sorted_by(it => (it.to, it.from)),
-  }
+  changed = Protocol { sessions: others.sessions, gaps: in_order(others.gaps + [gap]) }
 
   if not gaps.agree(changed) { fail calls.invalid(contradiction(others, gap)) }
   changed
 }
+
+fn in_order(unsorted: [Gap]) -> List<Gap> { unsorted.sorted_by(gap => (gap.to, gap.from)) }
 
 // Says what the other gaps leave room for.
 fn contradiction(others: Protocol, gap: Gap) -> Text {

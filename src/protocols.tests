@@ -63,6 +63,22 @@ test "sessions have different names, and there's a limit to how many" {
   })
 }
 
+test "a session can't be moved to where the gaps couldn't be kept" {
+  play(() => {
+    lead = signed_in("admin")
+    id = drafted_study(lead)
+    lead.send(Server.protocols.add_session(id, "Debrief"))
+    lead.send(setting_gap(lead, id, 0, 3, 30, 40))
+    seen = seen_protocol(lead, id)
+    expect refusal(lead, Server.protocols.move_session(id, seen, 2, 1))
+      == "A gap puts Retest after Recall. Remove that gap first."
+    expect refusal(lead, Server.protocols.move_session(id, seen, 3, 2))
+      == "The gaps can't all be kept in that order."
+    expect refusal(lead, Server.protocols.move_session(id, seen, 3, 4))
+      == "There's no such session."
+  })
+}
+
 test "an assistant can't change a protocol" {
   play(() => {
     (id, (assistant, _)) = (drafted_study(signed_in("admin")), invited("ash", :assistant))
@@ -70,6 +86,8 @@ test "an assistant can't change a protocol" {
     for call in [
       Server.protocols.add_session(id, "Debrief"),
       Server.protocols.rename_session(id, seen, 0, "Study"),
+      Server.protocols.move_session(id, seen, 0, 1),
+      Server.protocols.remove_session(id, seen, 0),
       Server.protocols.set_gap(id, seen, 0, 1, 3, 3),
       Server.protocols.remove_gap(id, seen, 0, 1),
     ] {
@@ -123,5 +141,23 @@ test "a lead researcher edits, removes and adds gaps" with test_tabs {
     tab.click("Save gap")
     expect tab.texts(css(".gaps p"))[2] == "Retest is at least 7 days after Recall"
     expect tab.texts(css(".chart small")) == ["2 to 3 days", "9 to 10 days"]
+  })
+}
+
+test "gaps follow their sessions as those are added, moved, renamed and removed" with test_tabs {
+  play(() => {
+    lead = signed_in("admin")
+    tab = lead.open_tab("/studies/{drafted_study(lead)}/protocol")
+    tab.type("New session", "Consent")
+    tab.click("Add")
+    tab.drag(css(".session-name", text: "Consent"), css(".session-name", text: "Learning"))
+    tab.click("Rename Retest")
+    tab.type("Name", "Final test")
+    tab.click("Rename")
+    tab.click("Remove Recall")
+    tab.click("Remove session")
+    expect tab.texts(css(".session-name")) == ["Consent", "Learning", "Final test"]
+    expect tab.texts(css(".gaps p")) == ["Final test is 8 to 10 days after Learning"]
+    expect tab.texts(css(".chart small")) == ["any number of days", "at least 8 days"]
   })
 }

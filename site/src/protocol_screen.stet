@@ -4,6 +4,7 @@ import ../../src/protocols
 import ../../src/studies
 import ./combined_gaps { CombinedGaps }
 import ./gap_list { GapList }
+import ./session_list { SessionList }
 import ./study_frame { StudyFrame }
 
 view ProtocolScreen(id: Text) at "/studies/{id}/protocol" in StudyFrame {
@@ -12,6 +13,7 @@ view ProtocolScreen(id: Text) at "/studies/{id}/protocol" in StudyFrame {
   live me = await Server.account.me()
 
   <div class="sidebar-columns">
+    <SessionList study={@study} may_change={@me.is_lead}/>
     <GapList study={@study} combined={@combined} may_change={@me.is_lead}/>
   </div>
   <CombinedGaps sessions={@study.protocol.sessions} combined={@combined}/>
