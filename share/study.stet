@@ -13,5 +13,29 @@ pub data Details { title: Title, directions: Directions = "" }
 // Five years. A window is worked out a day at a time, so this limits the work.
 pub const max_days = 1_827
 
-// `zone` is the lab's time zone, which decides when one day ends and the next begins.
-pub data Calendar { first_day: Date, last_day: Date, zone: Text }
+// `number` is as `Date.weekday` gives it.
+pub table Weekday | number: Int | label: Str {
+  monday          | 1           | "Mon"
+  tuesday         | 2           | "Tue"
+  wednesday       | 3           | "Wed"
+  thursday        | 4           | "Thu"
+  friday          | 5           | "Fri"
+  saturday        | 6           | "Sat"
+  sunday          | 7           | "Sun"
+}
+
+// `zone` is the lab's time zone, which decides when one day ends and the next begins. `closed` has
+// single days, such as holidays.
+pub data Calendar {
+  first_day: Date,
+  last_day: Date,
+  zone: Text,
+  weekdays: List<Weekday> = Weekday.all,
+  closed: List<Date> = [],
+}
+
+pub fn Calendar.is_open_on(self, day: Date) -> Bool {
+  @first_day <= day <= @last_day
+    and @weekdays.any(weekday => weekday.number == day.weekday())
+    and not @closed.has(day)
+}

@@ -35,3 +35,7 @@ fieldset[name=code] { display: contents }
 
 /* A session's place in its study, which marks it in lists and on calendars. */
 .session-number { display: inline-grid; flex: none; place-items: center; width: 1.6rem; height: 1.6rem; border-radius: 50%; font-size: 0.8rem; font-weight: 600; color: var(--primary-text); background: color-mix(in oklab, var(--primary) 14%, var(--background)) }
+
+/* A day on a calendar. */
+.day { display: flex; gap: 0; align-items: center; justify-content: center; width: 100%; height: 2.4rem; padding: 0; border-radius: 8px; font-variant-numeric: tabular-nums }
+.day.closed { color: var(--muted-foreground); opacity: 0.55 }

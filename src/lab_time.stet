@@ -19,6 +19,11 @@ pub fn check_calendar(calendar: Calendar) {
     fail calls.invalid("A study can run for up to five years.", field: "last_day")
   }
 
+  if calendar.weekdays.is_empty() { fail calls.invalid("Choose at least one day of the week.") }
+  if calendar.closed.size > max_days or calendar.weekdays.size > 7 {
+    fail calls.invalid("That's more days than a study can have.")
+  }
+
   if tzdata.load(calendar.zone) is none {
     fail calls.invalid("Choose a time zone from the list.", field: "zone")
   }

@@ -1,8 +1,9 @@
-// The lab's studies. Staff list them, and a lead researcher creates them.
+// The lab's studies. Staff list them, and a lead researcher creates and changes them.
+import calls { Edit }
 import text_search
 import time { Date }
 import tzdata
-import server/backend { Staff, Tx }
+import server/backend { Now, Staff, Tx }
 import ../share/protocol { Protocol }
 import ../share/study { Calendar, Details, Title }
 import ./access
@@ -20,15 +21,21 @@ export query list(staff: Staff, db: State) -> List<ListedStudy> {
   })
 }
 
-pub data ShownStudy { id: Text, details: Details, calendar: Calendar, protocol: Protocol }
+pub data ShownStudy {
+  id: Text,
+  details: Details,
+  calendar: Calendar,
+  protocol: Protocol,
+  today: Date,
+}
 
-export query get(staff: Staff, db: State, id: Text) -> ShownStudy {
+export query get(staff: Staff, db: State, now: Now, id: Text) -> ShownStudy {
   Study { details, calendar, protocol } = access.study(db, staff, id)
-  ShownStudy { id, details, calendar, protocol }
+  ShownStudy { id, details, calendar, protocol, today: lab_time.today(calendar, now) }
 }
 
 export query time_zones(_: Staff, search: Text) -> List<Text> {
-  tzdata.names().filter(name => text_search.contains(name.replace("_", " "), search))
+  tzdata.names().filter(name => text_search.contains(name, search.replace(" ", "_")))
 }
 
 // Returns the new study's id.
@@ -47,4 +54,29 @@ export mutation create(
   id = tx.new_id()
   db.studies.insert(id, Study { details: Details { title }, calendar })
   id
+}
+
+export mutation set_details(
+  staff: Staff,
+  edit db: State,
+  id: Text,
+  change: Edit<Details>,
+) -> Details {
+  study = access.study_to_change(db, staff, id)
+  details = change.over(study.details)
+  db.studies.put(id, Study { ..study, details })
+  details
+}
+
+export mutation set_calendar(
+  staff: Staff,
+  edit db: State,
+  id: Text,
+  change: Edit<Calendar>,
+) -> Calendar {
+  study = access.study_to_change(db, staff, id)
+  calendar = change.over(study.calendar)
+  lab_time.check_calendar(calendar)
+  db.studies.put(id, Study { ..study, calendar })
+  calendar
 }

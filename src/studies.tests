@@ -1,7 +1,7 @@
 import test_tabs { css }
 import server/scenarios
 import ./account { joined, signed_in }
-import ./helpers { march, refusal }
+import ./helpers { drafted_study, march, refusal }
 import ./main { play }
 import ./people { invited }
 
@@ -18,7 +18,7 @@ test "a lead researcher creates a study, and it's listed" with test_tabs {
     tab.click("Create study")
     expect tab.is_visible("The last day can't be before the first.")
     tab.type("Last day", "2027-06-30")
-    tab.type("Time zone", "America/New York")
+    tab.type("Time zone", "America/New_York")
     tab.click("Create study")
     tab.visit("/studies")
     expect tab.texts(css(".study-card h2")) == ["Word pairs"]
@@ -44,5 +44,47 @@ test "a study needs a real time zone, and can't run for over five years" {
     too_late = Date { year: 2032, month: 3, day: 2 }
     expect refusal(lead, Server.studies.create("Faces", march(1), too_late, "UTC"))
       == "A study can run for up to five years."
+  })
+}
+
+test "a lead researcher closes the lab on weekends and on a holiday" with test_tabs {
+  play(() => {
+    lead = signed_in("admin")
+    id = drafted_study(lead)
+    tab = lead.open_tab("/studies/{id}/settings")
+    tab.click("Sat")
+    tab.click("Sun")
+    tab.click("Closed on Wednesday, March 17, 2027")
+    tab.click("Save calendar")
+    tab.type("Directions for participants", "Room 12")
+    tab.click("Save details")
+
+    saved = lead.send(Server.studies.get(id))
+    open_days = march(12).through(march(19)).filter(day => saved.calendar.is_open_on(day))
+    expect open_days == [march(12), march(15), march(16), march(18), march(19)]
+    expect saved.details.directions == "Room 12"
+  })
+}
+
+test "an assistant sees a study's settings, but can't change them" with test_tabs {
+  play(() => {
+    (id, (assistant, _)) = (drafted_study(signed_in("admin")), invited("ash", :assistant))
+    tab = assistant.open_tab("/studies/{id}/settings")
+    expect tab.is_disabled("Sat") and not tab.is_visible("Save calendar")
+    ShownStudy { details, calendar, .. } = assistant.send(Server.studies.get(id))
+    expect refusal(assistant, Server.studies.set_details(id, Edit.of(details, details)))
+      == "Only a lead researcher can do that."
+    expect refusal(assistant, Server.studies.set_calendar(id, Edit.of(calendar, calendar)))
+      == "Only a lead researcher can do that."
+  })
+}
+
+test "a study's day is the one at its lab" {
+  play(() => {
+    lead = signed_in("admin")
+    id = drafted_study(lead, zone: "Pacific/Honolulu")
+    expect lead.send(Server.studies.get(id)).today == Date { year: 2027, month: 2, day: 28 }
+    scenarios.wait(1h)
+    expect lead.send(Server.studies.get(id)).today == march(1)
   })
 }

@@ -40,6 +40,8 @@ view StudyCard(study: ListedStudy) {
 }
 
 view NewStudyDialog(on.close) {
+  var zone = locale.zone_name() else "UTC"
+
   <dialog.Dialog aria-label="New study" on.close={on.close()}>
     <h2>"New study"</h2>
     <form
@@ -53,7 +55,7 @@ view NewStudyDialog(on.close) {
         <Field label="First day" name="first_day" type="date" required/>
         <Field label="Last day" name="last_day" type="date" required/>
       </div>
-      <ZoneField zone={locale.zone_name() else "UTC"}/>
+      <ZoneField name="zone" zone={@zone} on.set={@zone = value}/>
       <footer>
         <button type="button" on.click={on.close()}>"Cancel"</button>
         <button class="primary">"Create study"</button>

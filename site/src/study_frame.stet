@@ -7,6 +7,7 @@ import ./shell { Shell }
 
 table Tab  | label: Str {
   protocol | "Sessions and gaps"
+  settings | "Calendar and details"
 }
 
 pub view StudyFrame(id: Text, children: view()) at "/studies/{id}" in Shell {

@@ -1,22 +1,23 @@
-// A form's field for the lab's time zone.
-import widgets/combobox { Option }
+// A field for the lab's time zone, which suggests zones as the person types.
+import widgets/combobox { Combobox }
 import ../../src/studies
 
-pub view ZoneField(zone: Str) {
-  var search = ""
-  live names = Server.studies.time_zones(@search)
+pub view ZoneField(zone: Str, on.set: Text, name: HtmlName? = none) {
+  live matches = Server.studies.time_zones(zone)
 
   <div>
     <label>
       "Time zone"
-      <combobox.SearchableSelect
-        name="zone"
-        options={@names.map(all => all.map(name => zone_option(name)))}
-        initial={zone_option(zone)}
-        on.search={@search = value}
-      />
+      <Combobox
+        name={name}
+        text={zone}
+        options={@matches else []}
+        on.input={on.set(value)}
+        on.pick={on.set(value)}
+        required
+      >
+        view row(found) { {found} }
+      </Combobox>
     </label>
   </div>
 }
-
-fn zone_option(name: Str) -> Option { Option { value: name, label: name.replace("_", " ") } }

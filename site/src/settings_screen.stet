@@ -1,0 +1,107 @@
+// The days on which a study sees participants, and how it describes itself.
+import editing { Draft }
+import locale
+import time { Date }
+import widgets/toasts
+import ../../share/study { Calendar, Weekday }
+import ../../src/account
+import ../../src/studies { ShownStudy }
+import ./layout { Field }
+import ./months { Months }
+import ./study_frame { StudyFrame }
+import ./zone_field { ZoneField }
+
+view SettingsScreen(id: Text) at "/studies/{id}/settings" in StudyFrame {
+  live study = await Server.studies.get(id)
+  live me = await Server.account.me()
+
+  <div class="sidebar-columns">
+    <DetailsForm study={@study} may_change={@me.is_lead}/>
+    <CalendarForm study={@study} may_change={@me.is_lead}/>
+  </div>
+}
+
+view DetailsForm(study: ShownStudy, may_change: Bool) {
+  var draft = Draft.of(study.details)
+
+  <form
+    class="card"
+    edits={edit @draft}
+    key={study.id}
+    on.submit={
+      await Server.studies.set_details(study.id, form)
+      toasts.show("The details are saved.", kind: :success)
+    }
+  >
+    <h2>"Details"</h2>
+    <Field label="Title" value={edit @draft.title} required disabled={not may_change}/>
+    <label>
+      "Directions for participants"
+      <textarea
+        placeholder="Where to come, at what hours, and whom to ask"
+        value={edit @draft.directions}
+        disabled={not may_change}
+      ></textarea>
+    </label>
+    if may_change { <footer><button>"Save details"</button></footer> }
+  </form>
+}
+
+view CalendarForm(study: ShownStudy, may_change: Bool) {
+  var draft = Draft.of(study.calendar)
+  live typed = @draft.value() else study.calendar
+
+  <form
+    class="card"
+    edits={edit @draft}
+    key={study.id}
+    on.submit={
+      await Server.studies.set_calendar(study.id, form)
+      toasts.show("The calendar is saved.", kind: :success)
+    }
+  >
+    <h2>"Calendar"</h2>
+    <fieldset class="calendar-dates" disabled={not may_change}>
+      <Field label="First day" type="date" value={edit @draft.first_day} required/>
+      <Field label="Last day" type="date" value={edit @draft.last_day} required/>
+      <ZoneField zone={@draft.zone.text()} on.set={@draft.zone.set(value)}/>
+    </fieldset>
+    <fieldset class="weekdays" disabled={not may_change}>
+      <legend>"Open on"</legend>
+      for weekday in Weekday.all {
+        <label>
+          <input type="checkbox" value={weekday} checked={edit @draft.weekdays}/>
+          {weekday.label}
+        </label>
+      }
+    </fieldset>
+    <Months start={max(study.today, @typed.first_day)} today={study.today}>
+      view day(date) {
+        if is_usually_open(@typed, date) {
+          <label class="day closable">
+            <input
+              type="checkbox"
+              aria-label="Closed on {locale.date(date, :full)}"
+              value={date}
+              checked={edit @draft.closed}
+              disabled={not may_change}
+            />
+            {date.day}
+          </label>
+        } else {
+          <span class="day closed">{date.day}</span>
+        }
+      }
+    </Months>
+    if may_change {
+      <p class="muted">
+        "Click a day to close it, as for a holiday. Windows skip the closed days."
+      </p>
+      <footer><button class="primary">"Save calendar"</button></footer>
+    }
+  </form>
+}
+
+fn is_usually_open(calendar: Calendar, day: Date) -> Bool {
+  Calendar { ..calendar, closed: [] }.is_open_on(day)
+}
