@@ -28,6 +28,12 @@ pub fn drafted_study(lead: TestClient, title: Str = "Word pairs", zone: Str = "U
   id
 }
 
+pub fn opened_study(lead: TestClient, title: Str = "Word pairs", zone: Str = "UTC") -> Text {
+  id = drafted_study(lead, title, zone)
+  lead.send(Server.studies.open(id, seen_protocol(lead, id)))
+  id
+}
+
 pub fn seen_protocol(staff: TestClient, id: Str) -> Seen<Protocol> {
   Seen.of(staff.send(Server.studies.get(id)).protocol)
 }

@@ -17,6 +17,7 @@ export query combined(staff: Staff, db: State, id: Text) -> List<Combined> {
 
 export mutation add_session(staff: Staff, edit db: State, id: Text, name: SessionName) {
   study = access.study_to_change(db, staff, id)
+  check_is_draft(study)
   Protocol { sessions, gaps: kept } = study.protocol
   if sessions.size >= max_sessions {
     fail calls.invalid("A study can have up to {max_sessions} sessions.")
@@ -55,6 +56,7 @@ export mutation remove_session(
   session: Position,
 ) {
   study = unchanged_study(db, staff, id, seen)
+  check_is_draft(study)
   check_has_session(study.protocol, session)
   order = positions_without(study.protocol, session)
   if order.size < 2 { fail calls.invalid("A study needs at least two sessions.") }
@@ -70,6 +72,7 @@ export mutation move_session(
   to: Position,
 ) {
   study = unchanged_study(db, staff, id, seen)
+  check_is_draft(study)
   check_has_session(study.protocol, max(from, to))
   var order = positions_without(study.protocol, from)
   order.insert(to, from)
@@ -99,6 +102,12 @@ fn rearranged(protocol: Protocol, order: [Int]) -> Protocol {
   }
 
   changed
+}
+
+fn check_is_draft(study: Study) {
+  if study.is_open {
+    fail calls.invalid("This study is open, so its sessions are fixed.")
+  }
 }
 
 fn check_has_session(protocol: Protocol, session: Position) {

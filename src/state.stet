@@ -12,7 +12,13 @@ import ./roles { Role }
 pub type UserName = Text
   where not it.is_blank() and it.char_count() <= 100, "Enter a name of up to 100 characters."
 
-pub data Study { details: Details, calendar: Calendar, protocol: Protocol = Protocol {} }
+// A study is a draft until it's opened, and only then can people be enrolled.
+pub data Study {
+  details: Details,
+  calendar: Calendar,
+  protocol: Protocol = Protocol {},
+  is_open: Bool = false,
+}
 
 pub type State {
   pub names: store.Table<Text, UserName> = store.Table(),  // by account id
@@ -50,6 +56,13 @@ pub State is saved_state.Stored {
 
     led_by_lead = studies.all_changes(before.studies, (_, _, _) => is_lead)
     tx.guard_rule("only a lead researcher can create or change a study", led_by_lead)
+
+    sessions_are_fixed = studies.all_changes(before.studies, (_, old_study, new_study) => {
+      previous = old_study else return true
+      not previous.is_open or new_study?.protocol.sessions.size == previous.protocol.sessions.size
+    })
+
+    tx.guard_rule("an open study's sessions aren't added or removed", sessions_are_fixed)
   }
 
   // These are true of every row, and a new release tests them before it starts.

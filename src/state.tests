@@ -7,13 +7,16 @@ fn a_study() -> Study {
   Study {
     details: Details { title: "Word pairs" },
     calendar: Calendar { first_day: march(1), last_day: march(31), zone: "UTC" },
+    is_open: true,
   }
 }
 
-// Returns whether the rules let Ann make this edit in that role, to a State that has one study.
+// Returns whether the rules let Ann make this edit in that role, to a State that has one open
+// study and one draft.
 fn is_allowed(role: Role, make_edit: fn(edit State)) -> Bool {
   var before = State {}
   before.studies.insert("study", a_study())
+  before.studies.insert("draft", Study { ..a_study(), is_open: false })
   var after = copy before, tx = saved_state.fake_tx("ann", march(10).start_of_day(), role.rank())
   make_edit(edit after)
   saved_state.run_rules(before, after, edit tx)
@@ -30,7 +33,13 @@ test "only a lead researcher can create or change a study" {
   role = each(Role.participant, Role.assistant, Role.lead)
   renamed = Study { ..a_study(), details: Details { title: "Faces" } }
   expect is_allowed(role, db => db.studies.put(each("study", "new"), renamed)) == (role is :lead)
-  expect is_allowed(role, db => db.studies.remove("study")) == (role is :lead)
+  expect is_allowed(role, db => db.studies.remove("draft")) == (role is :lead)
+}
+
+test "an open study's sessions aren't added or removed" {
+  longer = Study { ..a_study(), protocol: Protocol { sessions: ["A", "B", "C"] } }
+  expect not is_allowed(:lead, db => db.studies.put("study", longer))
+  expect not is_allowed(:lead, db => db.studies.remove("study"))
 }
 
 test "no gap contradicts the others" {
@@ -41,5 +50,5 @@ test "no gap contradicts the others" {
   ]
 
   changed = Study { ..a_study(), protocol: Protocol { sessions: ["A", "B", "C"], gaps } }
-  expect is_allowed(:lead, db => db.studies.put("study", changed)) == is_within_reach
+  expect is_allowed(:lead, db => db.studies.put("new", changed)) == is_within_reach
 }

@@ -1,5 +1,5 @@
 // The lab's studies. Staff list them, and a lead researcher creates and changes them.
-import calls { Edit }
+import calls { Edit, Seen }
 import text_search
 import time { Date }
 import tzdata
@@ -8,9 +8,10 @@ import ../share/protocol { Protocol }
 import ../share/study { Calendar, Details, Title }
 import ./access
 import ./lab_time
+import ./situations
 import ./state { State, Study }
 
-pub data ListedStudy { key id: Text, title: Text, first_day: Date, last_day: Date }
+pub data ListedStudy { key id: Text, title: Text, first_day: Date, last_day: Date, is_open: Bool }
 
 export query list(staff: Staff, db: State) -> List<ListedStudy> {
   access.studies(db, staff).map(((id, study)) => ListedStudy {
@@ -18,6 +19,7 @@ export query list(staff: Staff, db: State) -> List<ListedStudy> {
     title: study.details.title,
     first_day: study.calendar.first_day,
     last_day: study.calendar.last_day,
+    is_open: study.is_open,
   })
 }
 
@@ -26,12 +28,17 @@ pub data ShownStudy {
   details: Details,
   calendar: Calendar,
   protocol: Protocol,
+  is_open: Bool,
   today: Date,
+  last_start: Date?,  // the last day on which someone could begin and still finish
 }
 
 export query get(staff: Staff, db: State, now: Now, id: Text) -> ShownStudy {
-  Study { details, calendar, protocol } = access.study(db, staff, id)
-  ShownStudy { id, details, calendar, protocol, today: lab_time.today(calendar, now) }
+  study = access.study(db, staff, id)
+  Study { details, calendar, protocol, is_open } = study
+  today = lab_time.today(calendar, now)
+  last_start = situations.window(study, [], today, 0).last()
+  ShownStudy { id, details, calendar, protocol, is_open, today, last_start }
 }
 
 export query time_zones(_: Staff, search: Text) -> List<Text> {
@@ -79,4 +86,29 @@ export mutation set_calendar(
   lab_time.check_calendar(calendar)
   db.studies.put(id, Study { ..study, calendar })
   calendar
+}
+
+export mutation open(staff: Staff, edit db: State, now: Now, id: Text, seen: Seen<Protocol>) {
+  study = access.study_to_change(db, staff, id)
+  seen.check_unchanged(study.protocol)
+  if not situations.can_finish(study, [], lab_time.today(study.calendar, now)) {
+    fail calls.invalid("Nobody could finish this study on the days that its calendar has left.")
+  }
+
+  db.studies.put(id, Study { ..study, is_open: true })
+}
+
+export mutation return_to_draft(staff: Staff, edit db: State, id: Text) {
+  study = access.study_to_change(db, staff, id)
+  db.studies.put(id, Study { ..study, is_open: false })
+}
+
+export mutation delete(staff: Staff, edit db: State, id: Text, seen: Seen<Protocol>) {
+  study = access.study_to_change(db, staff, id)
+  if study.is_open {
+    fail calls.invalid("This study is open. Only a draft can be deleted.")
+  }
+
+  seen.check_unchanged(study.protocol)
+  db.studies.remove(id)
 }

@@ -1,9 +1,10 @@
 import test_tabs { css }
 import server/scenarios
 import ./account { joined, signed_in }
-import ./helpers { drafted_study, march, refusal }
+import ./helpers { drafted_study, march, opened_study, refusal, seen_protocol, setting_gap }
 import ./main { play }
 import ./people { invited }
+import ./protocols
 
 with scenarios
 
@@ -86,5 +87,45 @@ test "a study's day is the one at its lab" {
     expect lead.send(Server.studies.get(id)).today == Date { year: 2027, month: 2, day: 28 }
     scenarios.wait(1h)
     expect lead.send(Server.studies.get(id)).today == march(1)
+  })
+}
+
+test "opening a study fixes its sessions, until it's returned to draft" with test_tabs {
+  play(() => {
+    lead = signed_in("admin")
+    id = drafted_study(lead)
+    tab = lead.open_tab("/studies/{id}/protocol")
+    expect tab.has_text(css("hgroup"), "Last day to start is Mar 23")
+    tab.click("Open for enrollment")
+    tab.click("Open")
+    expect not tab.is_visible("New session") and not tab.is_visible("Remove Recall")
+    seen = seen_protocol(lead, id)
+    for call in [
+      Server.protocols.add_session(id, "Debrief"),
+      Server.protocols.move_session(id, seen, 0, 0),
+      Server.protocols.remove_session(id, seen, 2),
+    ] {
+      expect refusal(lead, call) == "This study is open, so its sessions are fixed."
+    }
+
+    tab.click("More about this study")
+    tab.click("Return to draft")
+    tab.click("More about this study")
+    tab.click("Delete this draft")
+    tab.click("Delete")
+    expect tab.address() == "/studies" and lead.send(Server.studies.list()).is_empty()
+  })
+}
+
+test "a study that nobody could finish isn't opened, and an open one isn't deleted" {
+  play(() => {
+    lead = signed_in("admin")
+    id = lead.send(Server.studies.create("Faces", march(1), march(31), "UTC"))
+    lead.send(setting_gap(lead, id, 0, 1, 31, 40))
+    expect refusal(lead, Server.studies.open(id, seen_protocol(lead, id)))
+      == "Nobody could finish this study on the days that its calendar has left."
+    open_id = opened_study(lead)
+    expect refusal(lead, Server.studies.delete(open_id, seen_protocol(lead, open_id)))
+      == "This study is open. Only a draft can be deleted."
   })
 }

@@ -13,7 +13,7 @@ pub view SessionList(study: ShownStudy, may_change: Bool) {
 
   <section class="card stack">
     <h2>"Sessions"</h2>
-    if may_change {
+    if may_change and not study.is_open {
       <Sortable
         items={@names}
         id={name => name}
@@ -47,7 +47,9 @@ pub view SessionList(study: ShownStudy, may_change: Bool) {
       </form>
     } else {
       <ol class="list">
-        for name in @names { <li><SessionRow study={study} name={name}/></li> }
+        for name in @names {
+          <li><SessionRow study={study} name={name} may_rename={may_change}/></li>
+        }
       </ol>
     }
   </section>

@@ -1,0 +1,29 @@
+// Turns a study and someone's dates into the day numbers that windows are worked out in, and back.
+import time { Date }
+import ./schedule { OpenDays, Situation }
+import ./state { Study }
+import ./windows
+
+pub fn situation(study: Study, attended: [Date], today: Date) -> Situation {
+  calendar = study.calendar
+  Situation {
+    session_count: study.protocol.sessions.size,
+    gaps: study.protocol.gaps,
+    open: OpenDays {
+      first: calendar.first_day.day_number(),
+      last: calendar.last_day.day_number(),
+      weekdays: calendar.weekdays.map(weekday => weekday.number),
+      closed: calendar.closed.map(day => Int(day.day_number())),
+    },
+    attended: attended.map(day => day.day_number()),
+    today: today.day_number(),
+  }
+}
+
+pub fn can_finish(study: Study, attended: [Date], today: Date) -> Bool {
+  windows.can_finish(situation(study, attended, today))
+}
+
+pub fn window(study: Study, attended: [Date], today: Date, session: Size) -> List<Date> {
+  windows.window(situation(study, attended, today), session).map(day => Date.from_day_number(day))
+}
