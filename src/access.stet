@@ -2,6 +2,8 @@
 // test the caller themselves.
 import calls
 import server/backend { Staff }
+import server/private_rows { Private }
+import ./enrollment { Enrollment }
 import ./roles { Role }
 import ./state { State, Study }
 
@@ -22,4 +24,19 @@ pub fn study(db: State, _: Staff, id: Str) -> Study {
 pub fn study_to_change(db: State, staff: Staff, id: Str) -> Study {
   check_is_lead(staff)
   study(db, staff, id)
+}
+
+// ## Enrollments
+// Staff may see all of them.
+
+// Returns each enrollment with its id, oldest first.
+pub fn enrollments_in(db: State, staff: Staff, study_id: Str) -> List<(Text, Enrollment)> {
+  db.enrollments
+    .all_with_key(it => it.study, study_id)
+    .map(row => { (row.key(), read_as_staff(staff, row.value())) })
+}
+
+// Only the server can make a Staff, and only for a caller who is one.
+pub fn read_as_staff(_: Staff, stored: Private<Enrollment>) -> Enrollment {
+  stored.read(private_rows.read_as(stored.owner)) else panic("its owner can read a row")
 }

@@ -4,6 +4,8 @@ import time { Date }
 import server/scenarios { TestClient }
 import ../share/protocol { Days, Position, Protocol }
 import ./studies
+import ./enrollment { Contact }
+import ./participants
 import ./protocols
 
 pub fn march(day: Int) -> Date { Date.of(2027, 3, day) else panic("March has no such day") }
@@ -32,6 +34,11 @@ pub fn opened_study(lead: TestClient, title: Str = "Word pairs", zone: Str = "UT
   id = drafted_study(lead, title, zone)
   lead.send(Server.studies.open(id, seen_protocol(lead, id)))
   id
+}
+
+// Enrolls someone, with their name as their ID, and returns the enrollment's id.
+pub fn enrolled(staff: TestClient, study_id: Str, name: Str, email: Str = "") -> Text {
+  staff.send(Server.participants.enroll(study_id, Contact { code: name, name, email }))
 }
 
 pub fn seen_protocol(staff: TestClient, id: Str) -> Seen<Protocol> {

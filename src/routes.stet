@@ -3,9 +3,11 @@ import server/backend
 import server/http
 import ./account
 import ./account_mail
+import ./participants
 import ./people
 import ./protocols
 import ./reset
+import ./roster
 import ./state { database }
 import ./studies
 
@@ -19,9 +21,11 @@ pub fn config() -> http.Config {
 // A file's add_routes serves its queries and mutations.
 pub fn add(edit router: backend.Router) {
   account.add_routes(edit router)
+  participants.add_routes(edit router)
   people.add_routes(edit router)
   protocols.add_routes(edit router)
   reset.add_routes(edit router)
+  roster.add_routes(edit router)
   studies.add_routes(edit router)
   backend.add_sign_out(edit router, database)
   router.background(() => account_mail.send_codes(database))

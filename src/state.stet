@@ -1,10 +1,13 @@
 // What the server saves, and the rules that it follows. Rows are held in memory, and each change is
 // synced to a log on disk before the reply is sent.
+import unicode
 import server/members
+import server/private_rows { Private }
 import server/saved_state
 import server/store
 import ../share/protocol { Protocol }
 import ../share/study { Calendar, Details }
+import ./enrollment { Enrollment }
 import ./gaps
 import ./roles { Role }
 
@@ -20,9 +23,31 @@ pub data Study {
   is_open: Bool = false,
 }
 
+// An enrollment's owner is the participant's account, or else this.
+pub const no_account = ""
+
+pub data EnrollmentIndexes {
+  study: store.Index<Text>,
+  code: store.Index<(Text, Text)>,     // by study, and then the participant's ID
+  account: store.Index<(Text, Text)>,  // by account, and then study
+}
+
+pub EnrollmentIndexes is store.Indexes<Text, Private<Enrollment>> {
+  fn add_keys(edit self, _id: Text, stored: Private<Enrollment>) {
+    enrollment = stored.read_for_index(@study)
+    @study.add(enrollment.study_id)
+    @code.add_unique((enrollment.study_id, unicode.name_key(enrollment.contact.code)))
+    if stored.owner != no_account { @account.add_unique((stored.owner, enrollment.study_id)) }
+  }
+}
+
 pub type State {
   pub names: store.Table<Text, UserName> = store.Table(),  // by account id
   pub studies: store.Table<Text, Study> = store.Table(),   // by id
+
+  // By id. Only access.stet and the rules below can look inside one.
+  pub enrollments: store.Table<Text, Private<Enrollment>, store.InMemory, EnrollmentIndexes> =
+    store.Table(),
 }
 
 pub State is store.Tables
@@ -47,7 +72,7 @@ pub State is saved_state.Stored {
   // This runs after every change, whichever mutation, job or sign-up made it. If a rule is broken,
   // nothing is saved. state.tests breaks each one on purpose.
   fn rules(before: State, after: State, edit tx: saved_state.Tx) {
-    State { names, studies } = after
+    State { names, studies, enrollments } = after
     is_staff = tx.role >= Role.assistant.rank()
     is_lead = tx.role >= Role.lead.rank()
 
@@ -63,6 +88,15 @@ pub State is saved_state.Stored {
     })
 
     tx.guard_rule("an open study's sessions aren't added or removed", sessions_are_fixed)
+
+    stays_open = studies.all_changes(before.studies, (id, _, new_study) => {
+      new_study?.is_open == true or enrollments.count_by(it => it.study, id) == 0
+    })
+
+    tx.guard_rule("a study that has participants stays open", stays_open)
+
+    enrolled_by_staff = enrollments.all_changes(before.enrollments, (_, _, _) => is_staff)
+    tx.guard_rule("only staff can enroll someone", enrolled_by_staff)
   }
 
   // These are true of every row, and a new release tests them before it starts.

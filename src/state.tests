@@ -1,6 +1,7 @@
 // These tests break each rule in `State.rules` on purpose. The mutations never do, so nothing else
 // would notice if a rule were weakened or removed.
 import ../share/protocol { Gap }
+import ./enrollment { Contact }
 import ./helpers { march }
 
 fn a_study() -> Study {
@@ -11,12 +12,17 @@ fn a_study() -> Study {
   }
 }
 
-// Returns whether the rules let Ann make this edit in that role, to a State that has one open
-// study and one draft.
+fn an_enrollment() -> Enrollment {
+  Enrollment { study_id: "study", contact: Contact { code: "P1", name: "Ann" } }
+}
+
+// Returns whether the rules let Ann make this edit in that role. The State has a draft, and an open
+// study that she's enrolled in.
 fn is_allowed(role: Role, make_edit: fn(edit State)) -> Bool {
   var before = State {}
   before.studies.insert("study", a_study())
   before.studies.insert("draft", Study { ..a_study(), is_open: false })
+  before.enrollments.insert("anns", Private("ann", an_enrollment()))
   var after = copy before, tx = saved_state.fake_tx("ann", march(10).start_of_day(), role.rank())
   make_edit(edit after)
   saved_state.run_rules(before, after, edit tx)
@@ -51,4 +57,15 @@ test "no gap contradicts the others" {
 
   changed = Study { ..a_study(), protocol: Protocol { sessions: ["A", "B", "C"], gaps } }
   expect is_allowed(:lead, db => db.studies.put("new", changed)) == is_within_reach
+}
+
+test "a study that has participants stays open" {
+  expect not is_allowed(:lead, db => db.studies.put("study", Study { ..a_study(), is_open: false }))
+}
+
+test "only staff can enroll someone" {
+  role = each(Role.participant, Role.assistant)
+  another = Enrollment { ..an_enrollment(), contact: Contact { code: "P2", name: "Bo" } }
+  expect is_allowed(role, db => db.enrollments.put("bos", Private("bo", another)))
+    == (role is :assistant)
 }

@@ -100,6 +100,10 @@ export mutation open(staff: Staff, edit db: State, now: Now, id: Text, seen: See
 
 export mutation return_to_draft(staff: Staff, edit db: State, id: Text) {
   study = access.study_to_change(db, staff, id)
+  if db.enrollments.count_by(it => it.study, id) > 0 {
+    fail calls.invalid("People are enrolled in this study, so it has to stay open.")
+  }
+
   db.studies.put(id, Study { ..study, is_open: false })
 }
 

@@ -7,6 +7,7 @@ import ./layout { Lobby }
 import ./people_screen
 import ./protocol_screen
 import ./reset_screens
+import ./roster_screen
 import ./settings_screen
 import ./sign_in { SignInForm }
 import ./studies_screen

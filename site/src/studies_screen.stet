@@ -34,7 +34,11 @@ view StudiesScreen() at "/studies" in Shell {
 
 view StudyCard(study: ListedStudy) {
   <li class="card study-card">
-    <h2><a href="/studies/{study.id}/protocol">{study.title}</a></h2>
+    <h2>
+      <a href={if study.is_open { "/studies/{study.id}" } else { "/studies/{study.id}/protocol" }}>
+        {study.title}
+      </a>
+    </h2>
     <p class="muted">"{locale.date(study.first_day)} – {locale.date(study.last_day)}"</p>
     if not study.is_open { <p><span class="badge warning">"Draft"</span></p> }
   </li>

@@ -10,15 +10,16 @@ import ../../src/account
 import ../../src/studies { ShownStudy }
 import ./shell { Shell }
 
-table Tab  | label: Str {
-  protocol | "Sessions and gaps"
-  settings | "Calendar and details"
+table Tab      | label: Str {
+  participants | "Participants"
+  protocol     | "Sessions and gaps"
+  settings     | "Calendar and details"
 }
 
 pub view StudyFrame(id: Text, children: view()) at "/studies/{id}" in Shell {
   live study = await Server.studies.get(id)
   live me = await Server.account.me()
-  live tab = Tab.from_name(router.segments().last() else "") else :protocol
+  live tab = Tab.from_name(router.segments().last() else "") else :participants
 
   <title>{@study.details.title}</title>
   <header>
@@ -44,7 +45,9 @@ pub view StudyFrame(id: Text, children: view()) at "/studies/{id}" in Shell {
     aria-label="This study"
     items={Tab.all}
     selected={@tab}
-    on.select={router.push("/studies/{id}/{value.name}")}
+    on.select={router.push(
+      if value is :participants { "/studies/{id}" } else { "/studies/{id}/{value.name}" }
+    )}
   >
     view label(each_tab) { {each_tab.label} }
   </tabs.Tabs>

@@ -1,0 +1,72 @@
+// How staff enroll people in a study.
+import calls
+import smtp
+import unicode
+import server/backend { After, Staff, Tx }
+import server/members
+import server/password_reset
+import server/private_rows { Private }
+import ./access
+import ./account_mail
+import ./enrollment { Contact, Enrollment }
+import ./state { State, database, no_account }
+
+// Returns the enrollment's id. Reading the mail settings needs a port, which a transaction can't
+// use, so that's done first, and Enrolling's `save` is the transaction.
+export mutation enroll(_: Staff, study_id: Text, contact: Contact) -> After<Enrolling, Text> {
+  After(Enrolling { study_id, contact: tidy(contact), can_mail: account_mail.can_send() })
+}
+
+data Enrolling { study_id: Text, contact: Contact, can_mail: Bool }
+
+Enrolling is backend.Change {
+  fn save(self, staff: Staff, edit db: State, edit tx: Tx) -> Text {
+    if not access.study(db, staff, @study_id).is_open {
+      fail calls.invalid("This study is still a draft, so nobody can be enrolled yet.")
+    }
+
+    id = tx.new_id()
+    owner = account_for(edit db, edit tx, staff, @contact, @can_mail)
+    enrollment = Enrollment { study_id: @study_id, contact: @contact }
+    check_is_distinct(db, id, owner, enrollment)
+    db.enrollments.insert(id, Private(owner, enrollment))
+    id
+  }
+}
+
+fn tidy(contact: Contact) -> Contact { Contact { ..contact, email: unicode.trim(contact.email) } }
+
+// Returns the id of the account that has the contact's address, and invites them if there's none.
+fn account_for(
+  edit db: State,
+  edit tx: Tx,
+  staff: Staff,
+  contact: Contact,
+  can_mail: Bool,
+) -> Text {
+  if contact.email.is_empty() { return no_account }
+  if tx.members.by_name(contact.email) is some(member) { return member.id }
+  if smtp.Address.parse(contact.email) is none {
+    fail calls.invalid("Enter a valid email address.", field: "email")
+  }
+
+  if not can_mail {
+    fail calls.invalid("This site can't send an invitation yet. Leave this blank.", field: "email")
+  }
+
+  member = password_reset.invite(edit tx, contact.email, members.as_staff(staff), database)
+  db.names.put(member.id, contact.name)
+  member.id
+}
+
+fn check_is_distinct(db: State, id: Str, owner: Str, enrollment: Enrollment) {
+  code = (enrollment.study_id, unicode.name_key(enrollment.contact.code))
+  if db.enrollments.find(it => it.code, code) is some((other_id, _)) and other_id != id {
+    fail calls.invalid("Someone else in this study has that ID.", field: "code")
+  }
+
+  seat = (owner, enrollment.study_id)
+  if db.enrollments.find(it => it.account, seat) is some((other_id, _)) and other_id != id {
+    fail calls.invalid("Someone with that address is already in this study.", field: "email")
+  }
+}
