@@ -36,6 +36,11 @@ pub fn enrollments_in(db: State, staff: Staff, study_id: Str) -> List<(Text, Enr
     .map(row => { (row.key(), read_as_staff(staff, row.value())) })
 }
 
+pub fn enrollment(db: State, staff: Staff, id: Str) -> Enrollment {
+  stored = db.enrollments.get(id) else fail calls.not_found("There's no such participant.")
+  read_as_staff(staff, stored)
+}
+
 // Only the server can make a Staff, and only for a caller who is one.
 pub fn read_as_staff(_: Staff, stored: Private<Enrollment>) -> Enrollment {
   stored.read(private_rows.read_as(stored.owner)) else panic("its owner can read a row")

@@ -1,4 +1,5 @@
 // One person's part in one study.
+import time { Date }
 
 pub type ParticipantName = Text
   where not it.is_blank() and it.char_count() <= 100, "Enter a name of up to 100 characters."
@@ -10,4 +11,22 @@ pub type Code = Text
 // `email` is the address of the account that can see these dates, and is empty if there's none.
 pub data Contact { code: Code, name: ParticipantName, email: Text = "" }
 
-pub data Enrollment { study_id: Text, contact: Contact }
+pub type Note = Text where it.char_count() <= 500, "Keep the note to 500 characters."
+
+// `was_offered` is false for a day that was outside the session's window. `by` is an account's id.
+pub data Visit { day: Date, by: Text, was_offered: Bool = true }
+
+pub type Event = enrolled | checked_in(session: Int, day: Date) | undid(session: Int, day: Date)
+
+// A line of the history that staff see. `by` is an account's id.
+pub data Entry { at: Moment, by: Text, event: Event, note: Note = "" }
+
+// `visits` has the sessions that they've attended, in the study's order, so each has one at most.
+pub data Enrollment {
+  study_id: Text,
+  contact: Contact,
+  visits: List<Visit> = [],
+  history: List<Entry> = [],
+}
+
+pub fn Enrollment.attended(self) -> List<Date> { @visits.map(visit => visit.day) }

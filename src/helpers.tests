@@ -4,6 +4,7 @@ import time { Date }
 import server/scenarios { TestClient }
 import ../share/protocol { Days, Position, Protocol }
 import ./studies
+import ./attendance
 import ./enrollment { Contact }
 import ./participants
 import ./protocols
@@ -40,6 +41,14 @@ pub fn opened_study(lead: TestClient, title: Str = "Word pairs", zone: Str = "UT
 pub fn enrolled(staff: TestClient, study_id: Str, name: Str, email: Str = "") -> Text {
   staff.send(Server.participants.enroll(study_id, Contact { code: name, name, email }))
 }
+
+// Records a visit on a day in March that was in its window.
+pub fn attend(staff: TestClient, id: Str, session: Position, day: Int) {
+  expect staff.send(Server.attendance.check_in(id, session, march(day), "")).is_new
+}
+
+// Skips to the same time on a later day.
+pub fn skip_days(count: Int) { scenarios.wait(24h * count) }
 
 pub fn seen_protocol(staff: TestClient, id: Str) -> Seen<Protocol> {
   Seen.of(staff.send(Server.studies.get(id)).protocol)

@@ -8,7 +8,7 @@ import server/password_reset
 import server/private_rows { Private }
 import ./access
 import ./account_mail
-import ./enrollment { Contact, Enrollment }
+import ./enrollment { Contact, Enrollment, Entry }
 import ./state { State, database, no_account }
 
 // Returns the enrollment's id. Reading the mail settings needs a port, which a transaction can't
@@ -27,7 +27,8 @@ Enrolling is backend.Change {
 
     id = tx.new_id()
     owner = account_for(edit db, edit tx, staff, @contact, @can_mail)
-    enrollment = Enrollment { study_id: @study_id, contact: @contact }
+    entry = Entry { at: tx.now, by: tx.user_id, event: :enrolled }
+    enrollment = Enrollment { study_id: @study_id, contact: @contact, history: [entry] }
     check_is_distinct(db, id, owner, enrollment)
     db.enrollments.insert(id, Private(owner, enrollment))
     id

@@ -27,3 +27,8 @@ pub fn can_finish(study: Study, attended: [Date], today: Date) -> Bool {
 pub fn window(study: Study, attended: [Date], today: Date, session: Size) -> List<Date> {
   windows.window(situation(study, attended, today), session).map(day => Date.from_day_number(day))
 }
+
+// Whether `day` is in their next session's window, or was when that day began.
+pub fn is_offered(study: Study, attended: [Date], day: Date) -> Bool {
+  windows.is_offered(situation(study, attended, day), attended.size, day.day_number())
+}

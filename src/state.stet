@@ -9,7 +9,9 @@ import ../share/protocol { Protocol }
 import ../share/study { Calendar, Details }
 import ./enrollment { Enrollment }
 import ./gaps
+import ./lab_time
 import ./roles { Role }
+import ./visit_rules
 
 // A form shows the message that follows each `where`.
 pub type UserName = Text
@@ -51,6 +53,12 @@ pub type State {
 }
 
 pub State is store.Tables
+
+// Saves a change to an enrollment, which keeps its owner.
+pub fn State.put_enrollment(edit self, id: Str, take enrollment: Enrollment) {
+  stored = @enrollments.get(id) else panic("it was read in this change")
+  @enrollments.put(id, Private(stored.owner, enrollment))
+}
 
 pub const database = saved_state.Database<State>.new()
 
@@ -97,6 +105,19 @@ pub State is saved_state.Stored {
 
     enrolled_by_staff = enrollments.all_changes(before.enrollments, (_, _, _) => is_staff)
     tx.guard_rule("only staff can enroll someone", enrolled_by_staff)
+
+    never_overwritten = all_edits(before, after, (was, now) => visit_rules.keeps_days(was, now))
+    tx.guard_rule("a recorded day is never overwritten", never_overwritten)
+
+    is_signed = all_edits(before, after, (was, now) => visit_rules.is_signed(was, now, tx.user_id))
+    tx.guard_rule("the history keeps who recorded or undid each visit", is_signed)
+
+    has_come = all_edits(before, after, (was, now) => {
+      study = studies.get(now.study_id) else return false
+      visit_rules.has_come(was, now, lab_time.today(study.calendar, tx.now))
+    })
+
+    tx.guard_rule("a new visit isn't in the future, or before the previous one", has_come)
   }
 
   // These are true of every row, and a new release tests them before it starts.
@@ -107,5 +128,29 @@ pub State is saved_state.Stored {
       protocol => gaps.agree(protocol),
     )
     checks.guard_rule("no gap contradicts the others", gaps_agree)
+
+    fits_study = after.enrollments.all_new_values(
+      before.enrollments,
+      stored => (contents(stored).study_id, contents(stored).visits.size),
+      ((study_id, visit_count)) => {
+        study = after.studies.get(study_id) else return false
+        study.is_open and visit_count <= study.protocol.sessions.size
+      },
+    )
+
+    checks.guard_rule("an enrollment is in an open study, and only has its sessions", fits_study)
   }
+}
+
+// Tests each enrollment that a change has edited, as it was and as it is now.
+fn all_edits(before: State, after: State, is_allowed: fn(Enrollment, Enrollment) -> Bool) -> Bool {
+  after.enrollments.all_changes(before.enrollments, (_, old_row, new_row) => {
+    (some(was), some(now)) = (old_row, new_row) else return true
+    is_allowed(contents(was), contents(now))
+  })
+}
+
+// This is private, so that only the rules can read everyone's rows with it.
+fn contents(stored: Private<Enrollment>) -> Enrollment {
+  stored.read(private_rows.read_as(stored.owner)) else panic("its owner can read a row")
 }

@@ -1,7 +1,7 @@
 // These tests break each rule in `State.rules` on purpose. The mutations never do, so nothing else
 // would notice if a rule were weakened or removed.
 import ../share/protocol { Gap }
-import ./enrollment { Contact }
+import ./enrollment { Contact, Entry, Visit }
 import ./helpers { march }
 
 fn a_study() -> Study {
@@ -13,7 +13,21 @@ fn a_study() -> Study {
 }
 
 fn an_enrollment() -> Enrollment {
-  Enrollment { study_id: "study", contact: Contact { code: "P1", name: "Ann" } }
+  Enrollment {
+    study_id: "study",
+    contact: Contact { code: "P1", name: "Ann" },
+    visits: [Visit { day: march(5), by: "bo" }],
+    history: [entry_by("bo")],
+  }
+}
+
+fn entry_by(user_id: Str) -> Entry { Entry { at: Moment.epoch(), by: user_id, event: :enrolled } }
+
+// Returns whether Ann, as an assistant, may leave her enrollment with these days and this history.
+fn may_save(days: [Int], signers: [Str] = ["bo", "ann"]) -> Bool {
+  visits = days.map(day => Visit { day: march(day), by: "bo" })
+  changed = Enrollment { ..an_enrollment(), visits, history: signers.map(id => entry_by(id)) }
+  is_allowed(:assistant, db => db.put_enrollment("anns", changed))
 }
 
 // Returns whether the rules let Ann make this edit in that role. The State has a draft, and an open
@@ -68,4 +82,29 @@ test "only staff can enroll someone" {
   another = Enrollment { ..an_enrollment(), contact: Contact { code: "P2", name: "Bo" } }
   expect is_allowed(role, db => db.enrollments.put("bos", Private("bo", another)))
     == (role is :assistant)
+}
+
+test "a recorded day is never overwritten" {
+  expect may_save([5, 8]) and may_save([])
+  expect not may_save([6]) and not may_save([4, 8])
+}
+
+test "the history keeps who recorded or undid each visit" {
+  expect not may_save(each([5, 8], []), signers: each(["bo"], ["bo", "bo"], ["ann", "ann"]))
+  expect not may_save([5], signers: [])
+}
+
+test "a new visit isn't in the future, or before the previous one" {
+  expect may_save([5, 5]) and may_save([5, 10])
+  expect not may_save([5, 4]) and not may_save([5, 11])
+}
+
+test "an enrollment is in an open study, and only has its sessions" {
+  another = Enrollment { ..an_enrollment(), contact: Contact { code: "P2", name: "Bo" } }
+  too_many = List.filled(3, Visit { day: march(5), by: "bo" })
+  misfit = each(
+    Enrollment { ..another, study_id: each("draft", "gone") },
+    Enrollment { ..another, visits: too_many },
+  )
+  expect not is_allowed(:lead, db => db.enrollments.put("bos", Private("bo", misfit)))
 }

@@ -17,6 +17,13 @@ pub fn can_finish(situation: Situation) -> Bool {
   situation.earliest(0, earliest_day) is not none
 }
 
+pub fn is_offered(situation: Situation, session: Size, day: DayNumber) -> Bool {
+  require session < situation.session_count
+  claim result == can_come(situation, session, day)
+
+  situation.earliest(session, day) is some(found) and found[session] == day
+}
+
 // Returns a session's window, in order. It can have holes, as when the lab is closed on a day, or
 // on the only days that a later session could then take.
 pub fn window(situation: Situation, session: Size) -> List<DayNumber> {

@@ -1,0 +1,99 @@
+// How staff record the day that someone came, and take back a mistake.
+import calls
+import time { Date }
+import unicode
+import server/backend { Staff, Tx }
+import ../share/protocol { Position }
+import ./access
+import ./account
+import ./enrollment { Enrollment, Entry, Note, Visit }
+import ./lab_time
+import ./situations
+import ./state { State, Study }
+
+// What's recorded for the session. If someone else got there first, it isn't new, and `by` is them.
+pub data CheckedIn { is_new: Bool, day: Date, by: Text }
+
+// This names the session, and doesn't just take the next one. Otherwise a second assistant who
+// checks in the same visit would record another.
+export mutation check_in(
+  staff: Staff,
+  edit db: State,
+  edit tx: Tx,
+  id: Text,
+  session: Position,
+  day: Date,
+  note: Note,
+) -> CheckedIn {
+  var enrollment = access.enrollment(db, staff, id)
+  if enrollment.visits.get(session) is some(first) {
+    return CheckedIn { is_new: false, day: first.day, by: account.name_of(db, first.by) }
+  }
+
+  study = access.study(db, staff, enrollment.study_id)
+  check_can_attend(study, enrollment, session, day, lab_time.today(study.calendar, tx.now))
+  was_offered = situations.is_offered(study, enrollment.attended(), day)
+  if not was_offered and unicode.trim(note).is_empty() {
+    fail calls.invalid(
+      "That day is outside their window. Say why, to record it anyway.",
+      field: "note",
+    )
+  }
+
+  enrollment.visits.push(Visit { day, by: tx.user_id, was_offered })
+  enrollment.history.push(Entry {
+    at: tx.now,
+    by: tx.user_id,
+    event: :checked_in(session, day),
+    note,
+  })
+
+  db.put_enrollment(id, enrollment)
+  CheckedIn { is_new: true, day, by: account.name_of(db, tx.user_id) }
+}
+
+fn check_can_attend(
+  study: Study,
+  enrollment: Enrollment,
+  session: Position,
+  day: Date,
+  today: Date,
+) {
+  (names, next) = (study.protocol.sessions, enrollment.visits.size)
+  if session >= names.size { fail calls.invalid("There's no such session.") }
+  if session != next {
+    fail calls.invalid("They have to be checked in for {names[next]} first.")
+  }
+
+  if day > today {
+    fail calls.invalid("That day hasn't come yet.", field: "day")
+  }
+
+  if enrollment.visits.last() is some(previous) and day < previous.day {
+    fail calls.invalid("That's before they came for {names[next - 1]}.", field: "day")
+  }
+}
+
+// Takes back their latest check-in. It names the session and the day, so that two people who undo
+// the same mistake don't remove two visits.
+export mutation undo(
+  staff: Staff,
+  edit db: State,
+  edit tx: Tx,
+  id: Text,
+  session: Position,
+  day: Date,
+) {
+  var enrollment = access.enrollment(db, staff, id)
+  if enrollment.visits.get(session)?.day != day {
+    fail calls.invalid("That check-in has already been undone.")
+  }
+
+  if session + 1 < enrollment.visits.size {
+    fail calls.invalid("They've been checked in for a later session. Undo that one first.")
+  }
+
+  _ = enrollment.visits.pop()
+  enrollment.history.push(Entry { at: tx.now, by: tx.user_id, event: :undid(session, day) })
+  db.put_enrollment(id, enrollment)
+}
