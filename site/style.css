@@ -6,6 +6,10 @@
 :root {
   --radius: 10px;
   --font-heading: "Iowan Old Style", "Palatino Linotype", Charter, Georgia, serif;
+
+  /* The colors that mean the same on every calendar. */
+  --attended: light-dark(#2f6f5b, #7fcbb0);
+  --offered: color-mix(in oklab, var(--primary) 32%, var(--background));
 }
 
 /* Signing in */

@@ -47,8 +47,18 @@ pub fn attend(staff: TestClient, id: Str, session: Position, day: Int) {
   expect staff.send(Server.attendance.check_in(id, session, march(day), "")).is_new
 }
 
+// Enrolls someone, and records that they came on these days in March, in their windows or not.
+pub fn came_on(staff: TestClient, study_id: Str, name: Str, days: [Int], email: Str = "") -> Text {
+  id = enrolled(staff, study_id, name, email)
+  for session, day in days {
+    _ = staff.send(Server.attendance.check_in(id, session, march(day), "As it happened"))
+  }
+
+  id
+}
+
 // Skips to the same time on a later day.
-pub fn skip_days(count: Int) { scenarios.wait(24h * count) }
+pub fn skip_days(count: Int) { scenarios.move_clock(24h * count) }
 
 pub fn seen_protocol(staff: TestClient, id: Str) -> Seen<Protocol> {
   Seen.of(staff.send(Server.studies.get(id)).protocol)

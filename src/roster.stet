@@ -1,24 +1,54 @@
 // Everyone in a study, as staff see them.
 import fields
-import server/backend { Staff }
+import time { Date }
+import server/backend { Now, Staff }
+import ../share/status { Status }
 import ./access
-import ./state { State }
+import ./enrollment { Enrollment }
+import ./lab_time
+import ./standing
+import ./standing { Problem }
+import ./state { State, Study }
 
-pub data RosterRow { key id: Text, code: Text, name: Text }
+pub data RosterRow {
+  key id: Text,
+  code: Text,
+  name: Text,
+  status: Status,
+  problem: Problem?,
+  attended: List<Date>,
+  next: Text,                // the next session's name, if there is one
+  offered_soon: List<Date>,  // the part of its window that's in the next two weeks
+  last_day: Date?,           // the end of its window
+}
+
 pub RosterRow is fields.Fields
 
 // `next_code` is an ID to suggest for the next person who's enrolled.
 pub data Roster { rows: List<RosterRow>, next_code: Text }
 
-export query of_study(staff: Staff, db: State, study_id: Text) -> Roster {
-  _ = access.study(db, staff, study_id)
-  rows = access.enrollments_in(db, staff, study_id).map(((id, enrollment)) => RosterRow {
+export query of_study(staff: Staff, db: State, now: Now, study_id: Text) -> Roster {
+  study = access.study(db, staff, study_id)
+  today = lab_time.today(study.calendar, now)
+  enrolled = access.enrollments_in(db, staff, study_id)
+  rows = enrolled.map(((id, enrollment)) => row(study, id, enrollment, today))
+  Roster { next_code: code_after(rows.last()?.code else "P000"), rows }
+}
+
+pub fn row(study: Study, id: Str, enrollment: Enrollment, today: Date) -> RosterRow {
+  next = enrollment.visits.size
+  offered = standing.offered_days(study, enrollment, today, next)
+  RosterRow {
     id,
     code: enrollment.contact.code,
     name: enrollment.contact.name,
-  })
-
-  Roster { next_code: code_after(rows.last()?.code else "P000"), rows }
+    status: standing.status(study, enrollment, today),
+    problem: standing.problem(study, enrollment, today),
+    attended: enrollment.attended(),
+    next: study.protocol.sessions.get(next) else "",
+    offered_soon: offered.filter(day => time.days_between(today, day) < 14),
+    last_day: offered.last(),
+  }
 }
 
 // Adds 1 to the number that a code ends with. Returns "" if it doesn't end with one.

@@ -1,0 +1,12 @@
+// Where a participant stands. `tone` is the class that colors a badge.
+
+pub table Status   | label: Str                   | tone: Literal {
+  on_track         | "On track"                   | "primary"
+  not_started      | "Not started"                | ""
+  cannot_finish    | "Can't finish"               | "danger"
+  finished         | "Finished"                   | "success"
+  finished_outside | "Finished outside the rules" | "warning"
+}
+
+// Whether they have sessions left, and a way to take them within the rules.
+pub fn Status.is_active(self) -> Bool { self is :on_track | :not_started }

@@ -1,0 +1,10 @@
+.strip { display: flex; gap: 2px }
+.strip > span { display: grid; flex: none; place-items: center; width: 1.05rem; height: 1.4rem; border-radius: 4px; font-size: 0.7rem; font-weight: 600; background: var(--muted) }
+.strip > .shut { background: repeating-linear-gradient(135deg, var(--border) 0 1px, transparent 1px 4px) }
+.strip > .offered { background: var(--offered) }
+.strip > .attended { color: var(--background); background: var(--attended) }
+.strip > .today { box-shadow: 0 0 0 1.5px var(--foreground) }
+.heading > span { font-size: 0.62rem; font-weight: 400; background: none }
+.heading > .today { font-weight: 700; color: var(--foreground); box-shadow: none }
+.key { display: flex; flex-wrap: wrap; gap: 0.4rem; align-items: center; font-size: 0.85rem; color: var(--muted-foreground) }
+.key .strip:not(:first-child) { margin-inline-start: 1rem }

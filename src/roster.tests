@@ -1,0 +1,72 @@
+import test_tabs { BrowserTab, css }
+import server/scenarios { TestClient, becomes_true }
+import ./account { signed_in }
+import ./helpers { came_on, opened_study, skip_days }
+import ./main { play }
+
+with scenarios, test_tabs
+
+// On Wednesday, March 10, this has someone in each state. Returns the study's id.
+pub fn busy_study(lead: TestClient) -> Text {
+  study = opened_study(lead)
+  skip_days(9)
+  _ = came_on(lead, study, "ada", [1, 4, 9])
+  _ = came_on(lead, study, "ben", [1, 4, 10])
+  _ = came_on(lead, study, "cyd", [6])
+  _ = came_on(lead, study, "dee", [5])
+  _ = came_on(lead, study, "eli", [7, 9])
+  _ = came_on(lead, study, "fay", [])
+  _ = came_on(lead, study, "gus", [4, 8])
+  _ = came_on(lead, study, "hal", [7])
+  study
+}
+
+fn describe(tab: BrowserTab, name: Str) -> Text {
+  tab.type(css("input[type=search]"), name)
+  test_tabs.wait(1s)
+  (tab.texts(css("tbody .badge")) + tab.texts(css(".next-session > *"))).join(" | ")
+}
+
+test "the roster says who can still finish, and why the others can't" {
+  play(() => {
+    lead = signed_in("admin")
+    tab = lead.open_tab("/studies/{busy_study(lead)}")
+    expect tab.texts(css(".stats dd")) == ["8", "4", "1", "3"]
+    expect tab.texts(css("tbody td:first-child"))
+      == ["cyd", "hal", "gus", "fay", "dee", "eli", "ada", "ben"]
+    expect describe(tab, "ada") == "Finished"
+    expect describe(tab, "ben")
+      == "Finished outside the rules | Retest was 6 days after Recall, and had to be 3 to 5 days."
+    expect describe(tab, "cyd") == "On track | Recall | Last day is today"
+    expect describe(tab, "dee") == "Can't finish | The last day for Recall was Tue, Mar 9."
+    expect describe(tab, "eli") == "Can't finish | No open days fit the sessions that are left."
+    expect describe(tab, "fay") == "Not started | Learning | By Tue, Mar 23"
+    expect describe(tab, "gus") == "On track | Retest | By Sat, Mar 13"
+  })
+}
+
+test "a row's squares mark the visits and the next window" {
+  play(() => {
+    lead = signed_in("admin")
+    tab = lead.open_tab("/studies/{busy_study(lead)}")
+    _ = describe(tab, "gus")
+    expect tab.texts(css("tbody .attended")) == ["1", "2"]
+    expect tab.count(css("tbody .offered")) == 2
+
+    // The squares begin on March 3.
+    for (square, mark) in [
+      (2, "attended"), (6, "attended"), (8, "today"), (10, "offered"), (11, "offered"),
+    ] {
+      expect tab.count(css("tbody .strip > .{mark}:nth-child({square})")) == 1
+    }
+  })
+}
+
+test "a roster that's left open overnight shows who has run out of time" {
+  play(() => {
+    lead = signed_in("admin")
+    tab = lead.open_tab("/studies/{busy_study(lead)}")
+    skip_days(1)
+    expect becomes_true(5s, () => tab.texts(css(".stats dd")) == ["8", "3", "1", "4"])
+  })
+}

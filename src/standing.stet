@@ -1,0 +1,67 @@
+// Whether a participant can still finish within the rules, and if not, why.
+import time { Date }
+import ../share/protocol { Gap }
+import ../share/status { Status }
+import ./enrollment { Enrollment }
+import ./situations
+import ./state { Study }
+
+pub fn status(study: Study, enrollment: Enrollment, today: Date) -> Status {
+  done = enrollment.visits.size
+  is_possible = situations.can_finish(study, enrollment.attended(), today)
+  status_of(is_possible, has_begun: done > 0, has_ended: done == study.protocol.sessions.size)
+}
+
+table status_of(is_possible: Bool, has_begun: Bool, has_ended: Bool) -> Status {
+  true  | _     | true  => :finished
+  false | _     | true  => :finished_outside
+  true  | true  | false => :on_track
+  true  | false | false => :not_started
+  false | _     | false => :cannot_finish
+}
+
+// The days on which they can come to `session`. There are none once they've attended it.
+pub fn offered_days(
+  study: Study,
+  enrollment: Enrollment,
+  today: Date,
+  session: Size,
+) -> List<Date> {
+  if not (enrollment.visits.size <= session < study.protocol.sessions.size) { return [] }
+  situations.window(study, enrollment.attended(), today, session)
+}
+
+pub type Problem =
+  | broke_gap(BrokenGap)
+  | missed(MissedWindow)
+  | no_days_left  // No gap is broken yet, but the days that they came on leave no way to go on.
+
+pub data BrokenGap { from: Text, to: Text, days_apart: Int, least: Int, most: Int? }
+pub data MissedWindow { session: Text, last_day: Date }
+
+// Returns none if they have kept the rules, and can go on keeping them.
+pub fn problem(study: Study, enrollment: Enrollment, today: Date) -> Problem? {
+  attended = enrollment.attended()
+  if situations.can_finish(study, attended, today) { return none }
+  for gap in study.protocol.gaps {
+    if broken(study, gap, attended) is some(found) { return :broke_gap(found) }
+  }
+
+  // This is the window that they had before any of it went by.
+  past_window = offered_days(study, enrollment, study.calendar.first_day, attended.size)
+  last_day = past_window.last() else return :no_days_left
+  :missed(MissedWindow { session: study.protocol.sessions[attended.size], last_day })
+}
+
+fn broken(study: Study, gap: Gap, attended: [Date]) -> BrokenGap? {
+  days_apart = time.days_between(try attended.get(gap.from), try attended.get(gap.to))
+  if gap.least <= days_apart <= (gap.most else days_apart) { return none }
+  names = study.protocol.sessions
+  BrokenGap {
+    from: names[gap.from],
+    to: names[gap.to],
+    days_apart,
+    least: gap.least,
+    most: gap.most,
+  }
+}
