@@ -1,7 +1,7 @@
 // Who may see and do what. Queries and mutations get their rows from these functions, and don't
 // test the caller themselves.
 import calls
-import server/backend { Staff }
+import server/backend { Staff, User }
 import server/private_rows { Private }
 import ./enrollment { Enrollment }
 import ./roles { Role }
@@ -26,8 +26,8 @@ pub fn study_to_change(db: State, staff: Staff, id: Str) -> Study {
   study(db, staff, id)
 }
 
-// ## Enrollments
-// Staff may see all of them.
+// ## Enrollments, for staff
+// They may see all of them.
 
 // Returns each enrollment with its id, oldest first.
 pub fn enrollments_in(db: State, staff: Staff, study_id: Str) -> List<(Text, Enrollment)> {
@@ -44,4 +44,28 @@ pub fn enrollment(db: State, staff: Staff, id: Str) -> Enrollment {
 // Only the server can make a Staff, and only for a caller who is one.
 pub fn read_as_staff(_: Staff, stored: Private<Enrollment>) -> Enrollment {
   stored.read(private_rows.read_as(stored.owner)) else panic("its owner can read a row")
+}
+
+// ## Enrollments, for participants
+// Each may see their own, and the studies that those are in.
+
+pub data OwnEnrollment { id: Text, enrollment: Enrollment, study: Study }
+
+pub fn own_enrollments(db: State, user: User) -> List<OwnEnrollment> {
+  ids = db.enrollments.all_by(it => it.account).under(user.id).keys()
+  ids.map(id => own_enrollment(db, user, id))
+}
+
+// Someone else's enrollment gets the same refusal as one that doesn't exist.
+pub fn own_enrollment(db: State, user: User, id: Str) -> OwnEnrollment {
+  stored = db.enrollments.get(id) else fail calls.not_found()
+  enrollment = read_own(user, stored) else fail calls.not_found()
+  study = db.studies.get(enrollment.study_id) else panic("a study with participants stays")
+  OwnEnrollment { id, enrollment, study }
+}
+
+pub fn read_own(user: User, stored: Private<Enrollment>) -> Enrollment? {
+  claim (result is not none) == (stored.owner == user.id)
+
+  stored.read(private_rows.read_as(user.id))
 }

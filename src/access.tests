@@ -2,8 +2,10 @@ import server/access_test { Customer }
 import server/scenarios { anonymous }
 import server/two_worlds
 import ./account { joined, signed_in }
+import ./helpers { came_on, enrolled, march, opened_study }
 import ./main { play }
 import ./people { invited }
+import ./attendance
 
 // This fails if a user can see or change what's another's, or use what's only for staff. It finds
 // each export by itself.
@@ -30,6 +32,21 @@ test "only staff can tell what a member's email address is" with scenarios {
   })
 }
 
+test "nobody else can tell when a participant came, or whether they did" with scenarios {
+  set_time_limit(5m)
+  two_worlds.run(play, worlds => {
+    (lead, _, quinn) = (signed_in("admin"), joined("pat"), joined("quinn"))
+    study = opened_study(lead)
+    pat = enrolled(lead, study, "pat", "pat@example.com")
+    _ = came_on(lead, study, "quinn", [1], "quinn@example.com")
+    _ = worlds.secretly(
+      owner: lead,
+      outsiders: [quinn, anonymous()],
+      () => lead.post_call(Server.attendance.check_in(pat, 0, march(1), "Arrived late")),
+    )
+  })
+}
+
 // List what a lower role may use after `except`, so that a route that's added later is refused too.
 const only_for_leads = """
   /_calls/people/* /_calls/protocols/* /_calls/studies/*
@@ -44,6 +61,7 @@ fn set_up_users(name: Str) -> Customer {
   expect signed_out.post("/_calls/sign_out", "").status() == 204
   ((clerk, _), (leaver, leaver_id)) =
     (invited("clerk-{name}", :assistant), invited("left-{name}", :assistant))
+  _ = came_on(admin, opened_study(admin, "Study of {name}"), name, [1], "{name}@example.com")
   Customer {
     people: [user],
     staff: [copy admin, copy clerk],  // They may see every user's data.

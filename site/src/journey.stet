@@ -1,0 +1,105 @@
+// One participant's sessions, as a list and on a calendar. They and the staff see the same one.
+import icons { Icon }
+import locale
+import time { Date }
+import ../../share/protocol { day_count }
+import ../../share/runs { runs_of }
+import ../../src/outlook { Outlook, SessionOutlook }
+import ./months { Months }
+import ./wording { day_text }
+
+pub view Journey(outlook: Outlook) {
+  <div class="sidebar-columns journey">
+    <ol class="steps">
+      for position, session in outlook.sessions key position {
+        <Step outlook={outlook} position={position} session={session}/>
+      }
+    </ol>
+    <div class="stack">
+      <Months start={first_day_to_show(outlook)} today={outlook.today} key={outlook.next}>
+        view day(date) { <JourneyDay outlook={outlook} date={date}/> }
+      </Months>
+      <p class="calendar-key">
+        <span class="swatch attended"></span>"Attended"
+        if outlook.status.is_active() {
+          <span class="swatch offered"></span>"Next session"
+          if outlook.next + 1 < outlook.sessions.size {
+            <span class="swatch later"></span>"Later sessions"
+          }
+        }
+      </p>
+    </div>
+  </div>
+}
+
+// The calendar opens on the next window, or else on the first visit.
+fn first_day_to_show(outlook: Outlook) -> Date {
+  outlook.sessions.get(outlook.next)?.offered.first()
+    else outlook.sessions[0].attended
+    else outlook.today
+}
+
+view Step(outlook: Outlook, position: Int, session: SessionOutlook) {
+  live is_next = position == outlook.next and outlook.status.is_active()
+
+  <li class.next={@is_next}>
+    if session.attended is none {
+      <span class="session-number">{position + 1}</span>
+    } else {
+      <span class="session-number done"><Icon name={icons.check}/></span>
+    }
+    <div class="step">
+      <h3>{session.name}</h3>
+      if session.attended is some(day) {
+        <p class="muted">"Attended {day_text(day, outlook.today)}"</p>
+      } else if session.offered.is_empty() {
+        <p class="muted">"No days are offered."</p>
+      } else {
+        <OfferedDays days={session.offered} today={outlook.today}/>
+        if not @is_next {
+          <small>"This may narrow after {outlook.sessions[position - 1].name}."</small>
+        }
+      }
+    </div>
+  </li>
+}
+
+const most_runs_shown = 3
+
+// A window isn't written as one span from its first day to its last, since it may have holes.
+view OfferedDays(days: [Date], today: Date) {
+  live runs = runs_of(days)
+  live shown = @runs[..min(@runs.size, most_runs_shown)]
+  live rest = days.filter(day => @shown.all(run => run.last < day))
+
+  <ul class="runs">
+    for run in @shown key run.first.day_number() {
+      <li>
+        {day_text(run.first, today)}
+        if run.last != run.first { " – {day_text(run.last, today)}" }
+      </li>
+    }
+  </ul>
+  if @rest.last() is some(last) {
+    <small>
+      "And {day_count(@rest.size)} after that, of which the last is {day_text(last, today)}."
+    </small>
+  }
+}
+
+view JourneyDay(outlook: Outlook, date: Date) {
+  live attended = outlook.sessions.filter(session => session.attended == date)
+  live offered = outlook.sessions.find_where(session => session.offered.has(date))
+
+  if @offered is some(position) and position == outlook.next {
+    <span class="day offered" data-tip={outlook.sessions[position].name}>{date.day}</span>
+  } else if not @attended.is_empty() {
+    <span class="day attended" data-tip={locale.list(@attended.map(session => session.name))}>
+      {date.day}
+    </span>
+  } else if @offered is some(position) {
+    <span class="day later" data-tip={outlook.sessions[position].name}>{date.day}</span>
+  } else {
+    <span class="day" class.closed={date < outlook.today}>{date.day}</span>
+  }
+}

@@ -1,0 +1,75 @@
+import calls { Edit }
+import test_tabs { css }
+import server/scenarios { anonymous, becomes_true }
+import ./account { joined, signed_in }
+import ./helpers { attend, came_on, enrolled, march, opened_study, skip_days }
+import ./main { play }
+import ./studies
+import ../share/study { Calendar }
+
+with scenarios, test_tabs
+
+test "a participant's windows narrow as they're checked in, and as days go by" {
+  play(() => {
+    lead = signed_in("admin")
+    tab = joined("pat").open_tab("/")
+    expect tab.has_text(css(".empty"), "You aren't in a study yet.")
+    pat = came_on(lead, opened_study(lead), "pat", [1], "pat@example.com")
+    expect becomes_true(5s, () => tab.is_visible("Your first day for Recall is Thu, Mar 4."))
+    expect tab.texts(css(".runs li")) == ["Thu, Mar 4 – Fri, Mar 5", "Tue, Mar 9 – Wed, Mar 10"]
+    expect tab.texts(css(".day.attended")) == ["1"]
+    expect tab.texts(css(".day.offered")) == ["4", "5"]
+    expect tab.texts(css(".day.later")) == ["9", "10"]
+
+    skip_days(3)
+    expect becomes_true(5s, () => tab.is_visible("You can come for Recall today."))
+    attend(lead, pat, 1, 4)
+    expect becomes_true(5s, () => tab.texts(css(".runs li")) == ["Tue, Mar 9"])
+    skip_days(5)
+    expect becomes_true(5s, () => tab.is_visible("Today is your last day for Retest."))
+    skip_days(1)
+    expect becomes_true(5s, () => tab.has_text(css("article h2"), "There's no day left"))
+    expect tab.count(css(".day.offered")) == 0
+
+    // They had come after all, and an assistant records it a day late.
+    attend(lead, pat, 2, 9)
+    expect becomes_true(5s, () => tab.is_visible("You've finished every session. Thank you!"))
+  })
+}
+
+test "a window with holes is written without the days that wouldn't work" {
+  play(() => {
+    (lead, participant) = (signed_in("admin"), joined("pat"))
+    study = opened_study(lead)
+    calendar = lead.send(Server.studies.get(study)).calendar
+    weekdays = Calendar {
+      ..calendar,
+      weekdays: [:monday, :tuesday, :wednesday, :thursday, :friday],
+    }
+
+    _ = lead.send(Server.studies.set_calendar(study, Edit.of(calendar, weekdays)))
+    _ = enrolled(lead, study, "pat", "pat@example.com")
+    tab = participant.open_tab("/")
+    expect tab.texts(css(".next .runs li"))
+      == ["Mon, Mar 1 – Tue, Mar 2", "Thu, Mar 4", "Mon, Mar 8 – Tue, Mar 9"]
+    expect tab.texts(css(".next small"))
+      == ["And 6 days after that, of which the last is Tue, Mar 23."]
+    expect tab.texts(css(".day.offered"))
+      == ["1", "2", "4", "8", "9", "11", "15", "16", "18", "22", "23"]
+  })
+}
+
+test "a participant sees only their own dates" {
+  play(() => {
+    (lead, pat, quinn) = (signed_in("admin"), joined("pat"), joined("quinn"))
+    study = opened_study(lead)
+    skip_days(1)
+    _ = came_on(lead, study, "pat", [1], "pat@example.com")
+    _ = came_on(lead, study, "quinn", [2], "quinn@example.com")
+    _ = came_on(lead, study, "rae", [2])
+    expect pat.send(Server.mine.outlooks()).map(it => it.sessions[0].attended) == [march(1)]
+    expect quinn.send(Server.mine.outlooks()).map(it => it.sessions[0].attended) == [march(2)]
+    expect anonymous().send(Server.mine.outlooks()) fails e and e.kind is :signed_out
+    expect not pat.open_tab("/studies/{study}").screen().contains("quinn")
+  })
+}
