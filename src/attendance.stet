@@ -2,7 +2,7 @@
 import calls
 import time { Date }
 import unicode
-import server/backend { Staff, Tx }
+import server/backend { Now, Staff, Tx }
 import ../share/protocol { Position }
 import ./access
 import ./account
@@ -71,6 +71,31 @@ fn check_can_attend(
 
   if enrollment.visits.last() is some(previous) and day < previous.day {
     fail calls.invalid("That's before they came for {names[next - 1]}.", field: "day")
+  }
+}
+
+// What it would mean to record a visit. A `harmless` day wasn't offered, as when the lab opened
+// specially, but leaves a way to finish.
+pub type Preview = offered | harmless | breaks_rules | already_recorded | impossible
+
+export query preview(
+  staff: Staff,
+  db: State,
+  now: Now,
+  id: Text,
+  session: Position,
+  day: Date,
+) -> Preview {
+  enrollment = access.enrollment(db, staff, id)
+  if session < enrollment.visits.size { return :already_recorded }
+  study = access.study(db, staff, enrollment.study_id)
+  today = lab_time.today(study.calendar, now)
+  check_can_attend(study, enrollment, session, day, today) catch _ { return :impossible }
+  if situations.is_offered(study, enrollment.attended(), day) { return :offered }
+  if situations.can_finish(study, enrollment.attended() + [day], today) {
+    :harmless
+  } else {
+    :breaks_rules
   }
 }
 

@@ -8,6 +8,7 @@ import ./mine
 import ./participants
 import ./people
 import ./protocols
+import ./records
 import ./reset
 import ./roster
 import ./state { database }
@@ -28,6 +29,7 @@ pub fn add(edit router: backend.Router) {
   participants.add_routes(edit router)
   people.add_routes(edit router)
   protocols.add_routes(edit router)
+  records.add_routes(edit router)
   reset.add_routes(edit router)
   roster.add_routes(edit router)
   studies.add_routes(edit router)

@@ -4,6 +4,7 @@ import site
 import ./account_screen
 import ./home_screen
 import ./layout { Lobby }
+import ./participant_screen
 import ./people_screen
 import ./protocol_screen
 import ./reset_screens

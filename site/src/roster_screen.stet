@@ -66,6 +66,7 @@ view RosterTable(study: ShownStudy, everyone: Roster) {
     }
     view cell(row, field) {
       match field {
+        "name" => <a class="row-link" href="/participants/{row.id}">{row.name}</a>
         "status" => <span class="badge {row.status.tone}">{row.status.label}</span>
         "last_day" => <NextSession row={row} study={study}/>
         "days" => <DayStrip row={row} calendar={study.calendar} today={study.today}/>

@@ -20,7 +20,10 @@ pub view Shell(children: view()) in Layout {
       <a class="brand" href="/"><Icon name={icons.calendar_range}/>"Session Windows"</a>
       if @me.is_staff {
         <nav>
-          <a href="/studies" aria-current={if @section == "studies" { "page" }}>
+          <a
+            href="/studies"
+            aria-current={if @section == "studies" or @section == "participants" { "page" }}
+          >
             <Icon name={icons.flask_conical}/>"Studies"
           </a>
           <a href="/people" aria-current={if @section == "people" { "page" }}>

@@ -1,0 +1,68 @@
+// The form that records the day on which someone came.
+import time { Date }
+import widgets/dialog
+import widgets/toasts
+import ../../src/attendance
+import ../../src/enrollment { Note }
+import ./layout { Field }
+import ./wording { day_text }
+
+// A screen keeps this from when its button was pressed. So if another assistant checks the person
+// in meanwhile, the form doesn't move on to their next session.
+pub data Arrival { id: Text, name: Text, session: Int, session_name: Text, today: Date }
+
+pub view CheckInDialog(arrival: Arrival, on.close) {
+  var day: Date? = arrival.today
+  live preview = Server.attendance.preview(arrival.id, arrival.session, @day else arrival.today)
+
+  action record(note: Note) {
+    skip if running
+
+    chosen = @day else return
+    saved = await Server.attendance.check_in(arrival.id, arrival.session, chosen, note)
+    if saved.is_new {
+      toasts.show("{arrival.name} is checked in for {arrival.session_name}.", kind: :success)
+    } else {
+      when = day_text(saved.day, arrival.today)
+      toasts.show(
+        "{saved.by} had already recorded this visit, for {when}. Nothing was changed.",
+        kind: :warning,
+        duration: 0s,
+      )
+    }
+
+    await on.close()
+  }
+
+  <dialog.Dialog aria-label="Check in {arrival.name}" on.close={on.close()}>
+    <hgroup>
+      <h2>"Check in {arrival.name}"</h2>
+      <p>"Session {arrival.session + 1}: {arrival.session_name}"</p>
+    </hgroup>
+    <form on.submit={record(form)}>
+      <Field label="Day they came" type="date" value={edit @day} max={arrival.today} required/>
+      match @preview {
+        some(:offered) => <p class="alert success">"That day is in their window."</p>
+        some(:harmless) => <p class="alert warning">
+          "That day wasn't offered, but they can still keep the rules. Say why in the note."
+        </p>
+        some(:breaks_rules) => <p class="alert danger">
+          "That day is outside their window, so they won't finish within the rules. Say why in the note."
+        </p>
+        some(:already_recorded) => <p class="alert">"This visit has just been recorded."</p>
+        some(:impossible) | none => {}
+      }
+      <Field
+        label="Note"
+        hint="Only staff can see this."
+        name="note"
+        autocomplete="off"
+        data-never-store=""
+      />
+      <footer>
+        <button type="button" on.click={on.close()}>"Cancel"</button>
+        <button class="primary" autofocus>"Record visit"</button>
+      </footer>
+    </form>
+  </dialog.Dialog>
+}

@@ -1,0 +1,27 @@
+// One participant's whole record, as staff see it.
+import server/backend { Now, Staff }
+import ./access
+import ./account
+import ./enrollment { Contact, Event }
+import ./outlook { Outlook }
+import ./state { State }
+
+// `by` is a name.
+pub data HistoryLine { at: Moment, by: Text, event: Event, note: Text }
+
+pub data Record { study_id: Text, contact: Contact, outlook: Outlook, history: List<HistoryLine> }
+
+export query get(staff: Staff, db: State, now: Now, id: Text) -> Record {
+  enrollment = access.enrollment(db, staff, id)
+  Record {
+    study_id: enrollment.study_id,
+    contact: enrollment.contact,
+    outlook: Outlook(access.study(db, staff, enrollment.study_id), id, enrollment, now),
+    history: enrollment.history.map(entry => HistoryLine {
+      at: entry.at,
+      by: account.name_of(db, entry.by),
+      event: entry.event,
+      note: entry.note,
+    }),
+  }
+}

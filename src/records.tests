@@ -1,0 +1,89 @@
+import test_tabs { css, wait }
+import server/scenarios { TestClient }
+import ./account { signed_in }
+import ./helpers { came_on, march, opened_study, skip_days }
+import ./main { play }
+import ./people { invited }
+
+with scenarios, test_tabs
+
+fn days_attended(staff: TestClient, id: Str) -> List<Int> {
+  sessions = staff.send(Server.records.get(id)).outlook.sessions
+  sessions.filter_map(session => session.attended).map(day => Int(day.day))
+}
+
+test "an assistant checks someone in, undoes it, and the history shows both" {
+  play(() => {
+    (lead, (ash, _)) = (signed_in("admin"), invited("ash", :assistant))
+    study = opened_study(lead)
+    skip_days(4)
+    pat = came_on(lead, study, "pat", [1])
+    tab = ash.open_tab("/studies/{study}")
+    tab.click(css("a", text: "pat"))
+    tab.click("Check in for Recall")
+    expect tab.value("Day they came") == "2027-03-05"
+      and tab.is_visible("That day is in their window.")
+    tab.click("Record visit")
+    expect tab.texts(css(".runs li")) == ["Tue, Mar 9 – Wed, Mar 10"]
+
+    tab.click("More about this participant")
+    tab.click("Undo the last check-in")
+    tab.click("Undo")
+    expect days_attended(lead, pat) == [1]
+    expect tab.texts(css(".history p")) == [
+      "ash undid Recall on Fri, Mar 5.",
+      "ash recorded Recall on Fri, Mar 5.",
+      "Lead researcher recorded Learning on Mon, Mar 1.",
+      "Lead researcher enrolled them.",
+    ]
+  })
+}
+
+test "a day outside the window is warned of, and needs a reason" {
+  play(() => {
+    lead = signed_in("admin")
+    study = opened_study(lead)
+    skip_days(5)
+    tab = lead.open_tab("/participants/{came_on(lead, study, "pat", [1])}")
+    tab.click("Check in for Recall")
+    expect tab.has_text(css("dialog .alert"), "they won't finish within the rules")
+    tab.click("Record visit")
+    expect tab.is_visible("That day is outside their window. Say why, to record it anyway.")
+    tab.type("Note", "Had the flu")
+    tab.click("Record visit")
+    expect tab.is_visible("Recall was 5 days after Learning, and had to be 2 to 4 days.")
+    expect tab.is_visible("“Had the flu”")
+  })
+}
+
+test "the second of two assistants with the form open is told that it's already recorded" {
+  play(() => {
+    (lead, (ash, _), (bea, _)) =
+      (signed_in("admin"), invited("ash", :assistant), invited("bea", :assistant))
+    pat = came_on(lead, opened_study(lead), "pat", [])
+    (first, second) = (ash.open_tab("/participants/{pat}"), bea.open_tab("/participants/{pat}"))
+    first.click("Check in for Learning")
+    second.click("Check in for Learning")
+    first.click("Record visit")
+    wait(5s)
+    expect second.is_visible("This visit has just been recorded.")
+    second.click("Record visit")
+    expect second.is_visible(
+      "ash had already recorded this visit, for Mon, Mar 1. Nothing was changed."
+    )
+    expect days_attended(lead, pat) == [1] and lead.send(Server.records.get(pat)).history.size == 2
+  })
+}
+
+test "a check-in whose reply is lost is recorded once, and the assistant is told that it worked" {
+  play(() => {
+    lead = signed_in("admin")
+    pat = came_on(lead, opened_study(lead), "pat", [])
+    tab = lead.open_tab("/participants/{pat}")
+    tab.click("Check in for Learning")
+    tab.set_network(:lost_reply(1), only: "/_calls/attendance/check_in")
+    tab.click("Record visit")
+    expect test_tabs.becomes_true(30s, () => tab.is_visible("pat is checked in for Learning."))
+    expect days_attended(lead, pat) == [1]
+  })
+}
