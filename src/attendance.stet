@@ -41,6 +41,7 @@ export mutation check_in(
   }
 
   enrollment.visits.push(Visit { day, by: tx.user_id, was_offered })
+  enrollment.booked = none
   enrollment.history.push(Entry {
     at: tx.now,
     by: tx.user_id,
@@ -119,6 +120,7 @@ export mutation undo(
   }
 
   _ = enrollment.visits.pop()
+  enrollment.booked = none
   enrollment.history.push(Entry { at: tx.now, by: tx.user_id, event: :undid(session, day) })
   db.put_enrollment(id, enrollment)
 }

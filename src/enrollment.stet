@@ -26,6 +26,7 @@ pub data Enrollment {
   study_id: Text,
   contact: Contact,
   visits: List<Visit> = [],
+  booked: Date? = none,  // the day that they mean to come for the next session
   history: List<Entry> = [],
 }
 

@@ -1,6 +1,9 @@
 // What a participant can do for themselves.
+import time { Date }
 import server/backend { Now, User }
+import ../share/protocol { Position }
 import ./access
+import ./booking
 import ./outlook { Outlook }
 import ./state { State }
 
@@ -9,4 +12,16 @@ export query outlooks(user: User, db: State, now: Now) -> List<Outlook> {
   access.own_enrollments(db, user)
     .map(own => Outlook(own.study, own.id, own.enrollment, now))
     .sorted_by(outlook => not outlook.status.is_active())
+}
+
+export mutation book(
+  user: User,
+  edit db: State,
+  now: Now,
+  id: Text,
+  session: Position,
+  day: Date?,
+) {
+  own = access.own_enrollment(db, user, id)
+  db.put_enrollment(id, booking.with_booking(own.study, own.enrollment, session, day, now))
 }

@@ -4,10 +4,12 @@ import time { Date }
 import ../share/status { Status }
 import ./enrollment { Enrollment }
 import ./lab_time
+import ./situations
 import ./standing
 import ./standing { Problem }
 import ./state { Study }
 
+// If the next session is booked, the later ones offer only the days that go with that booking.
 pub data SessionOutlook { name: Text, attended: Date?, offered: List<Date> }
 
 pub data Outlook {
@@ -18,12 +20,14 @@ pub data Outlook {
   status: Status,
   problem: Problem?,
   next: Int,  // how many sessions they've attended, and so the position of the next one
+  booked: Date?,
+  lapsed_booking: Date?,  // a booked day that has passed, or that the rules no longer allow
   sessions: List<SessionOutlook>,
 }
 
 pub fn Outlook.new(study: Study, id: Str, enrollment: Enrollment, now: Moment) -> Outlook {
   today = lab_time.today(study.calendar, now)
-  names = study.protocol.sessions
+  booked = standing.booking_that_holds(study, enrollment, today)
   Outlook {
     id,
     title: study.details.title,
@@ -32,10 +36,16 @@ pub fn Outlook.new(study: Study, id: Str, enrollment: Enrollment, now: Moment) -
     status: standing.status(study, enrollment, today),
     problem: standing.problem(study, enrollment, today),
     next: enrollment.visits.size,
-    sessions: List.filled_by(names.size, session => SessionOutlook {
-      name: names[session],
+    booked,
+    lapsed_booking: if booked is none { enrollment.booked } else { none },
+    sessions: List.filled_by(study.protocol.sessions.size, session => SessionOutlook {
+      name: study.protocol.sessions[session],
       attended: enrollment.visits.get(session)?.day,
-      offered: standing.offered_days(study, enrollment, today, session),
+      offered: if booked is some(day) and session > enrollment.visits.size {
+        situations.window(study, enrollment.attended() + [day], today, session)
+      } else {
+        standing.offered_days(study, enrollment, today, session)
+      },
     }),
   }
 }

@@ -1,7 +1,10 @@
 // One participant's whole record, as staff see it.
+import time { Date }
 import server/backend { Now, Staff }
+import ../share/protocol { Position }
 import ./access
 import ./account
+import ./booking
 import ./enrollment { Contact, Event }
 import ./outlook { Outlook }
 import ./state { State }
@@ -24,4 +27,17 @@ export query get(staff: Staff, db: State, now: Now, id: Text) -> Record {
       note: entry.note,
     }),
   }
+}
+
+export mutation book(
+  staff: Staff,
+  edit db: State,
+  now: Now,
+  id: Text,
+  session: Position,
+  day: Date?,
+) {
+  enrollment = access.enrollment(db, staff, id)
+  study = access.study(db, staff, enrollment.study_id)
+  db.put_enrollment(id, booking.with_booking(study, enrollment, session, day, now))
 }

@@ -19,7 +19,8 @@ pub data RosterRow {
   attended: List<Date>,
   next: Text,                // the next session's name, if there is one
   offered_soon: List<Date>,  // the part of its window that's in the next two weeks
-  last_day: Date?,           // the end of its window
+  booked: Date?,
+  last_day: Date?,  // the end of its window
 }
 
 pub RosterRow is fields.Fields
@@ -47,6 +48,7 @@ pub fn row(study: Study, id: Str, enrollment: Enrollment, today: Date) -> Roster
     attended: enrollment.attended(),
     next: study.protocol.sessions.get(next) else "",
     offered_soon: offered.filter(day => time.days_between(today, day) < 14),
+    booked: standing.booking_that_holds(study, enrollment, today),
     last_day: offered.last(),
   }
 }

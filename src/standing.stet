@@ -31,6 +31,12 @@ pub fn offered_days(
   situations.window(study, enrollment.attended(), today, session)
 }
 
+// A booking lapses once its day has left the window.
+pub fn booking_that_holds(study: Study, enrollment: Enrollment, today: Date) -> Date? {
+  day = try enrollment.booked
+  if offered_days(study, enrollment, today, enrollment.visits.size).has(day) { day } else { none }
+}
+
 pub type Problem =
   | broke_gap(BrokenGap)
   | missed(MissedWindow)

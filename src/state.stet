@@ -103,8 +103,17 @@ pub State is saved_state.Stored {
 
     tx.guard_rule("a study that has participants stays open", stays_open)
 
-    enrolled_by_staff = enrollments.all_changes(before.enrollments, (_, _, _) => is_staff)
-    tx.guard_rule("only staff can enroll someone", enrolled_by_staff)
+    only_own_booking = enrollments.all_changes(before.enrollments, (_, old_row, new_row) => {
+      (some(was), some(now)) = (old_row, new_row) else return false
+      was.owner == tx.user_id
+        and now.owner == tx.user_id
+        and contents(now) == Enrollment { ..contents(was), booked: contents(now).booked }
+    })
+
+    tx.guard_rule(
+      "all that a participant can change is their own booking",
+      is_staff or only_own_booking,
+    )
 
     never_overwritten = all_edits(before, after, (was, now) => visit_rules.keeps_days(was, now))
     tx.guard_rule("a recorded day is never overwritten", never_overwritten)

@@ -21,6 +21,10 @@ fn an_enrollment() -> Enrollment {
   }
 }
 
+fn cys_enrollment() -> Enrollment {
+  Enrollment { study_id: "study", contact: Contact { code: "P3", name: "Cy" } }
+}
+
 fn entry_by(user_id: Str) -> Entry { Entry { at: Moment.epoch(), by: user_id, event: :enrolled } }
 
 // Returns whether Ann, as an assistant, may leave her enrollment with these days and this history.
@@ -31,12 +35,13 @@ fn may_save(days: [Int], signers: [Str] = ["bo", "ann"]) -> Bool {
 }
 
 // Returns whether the rules let Ann make this edit in that role. The State has a draft, and an open
-// study that she's enrolled in.
+// study that she and Cy are enrolled in.
 fn is_allowed(role: Role, make_edit: fn(edit State)) -> Bool {
   var before = State {}
   before.studies.insert("study", a_study())
   before.studies.insert("draft", Study { ..a_study(), is_open: false })
   before.enrollments.insert("anns", Private("ann", an_enrollment()))
+  before.enrollments.insert("cys", Private("cy", cys_enrollment()))
   var after = copy before, tx = saved_state.fake_tx("ann", march(10).start_of_day(), role.rank())
   make_edit(edit after)
   saved_state.run_rules(before, after, edit tx)
@@ -107,4 +112,17 @@ test "an enrollment is in an open study, and only has its sessions" {
     Enrollment { ..another, visits: too_many },
   )
   expect not is_allowed(:lead, db => db.enrollments.put("bos", Private("bo", misfit)))
+}
+
+test "all that a participant can change is their own booking" {
+  booked = Enrollment { ..an_enrollment(), booked: march(12) }
+  expect is_allowed(:participant, db => db.put_enrollment("anns", booked))
+  expect not is_allowed(:participant, db => db.enrollments.put("anns", Private("bo", booked)))
+  expect not is_allowed(:participant, db => db.enrollments.remove("anns"))
+  renamed = Enrollment { ..booked, contact: Contact { code: "P1", name: "Annie" } }
+  expect not is_allowed(:participant, db => db.put_enrollment("anns", renamed))
+  expect not is_allowed(:participant, db => db.put_enrollment("cys", Enrollment {
+    ..cys_enrollment(),
+    booked: march(12),
+  }))
 }

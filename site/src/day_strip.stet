@@ -16,6 +16,7 @@ pub view DayStrip(row: RosterRow, calendar: Calendar, today: Date) {
       <span
         class.attended={visit is not none}
         class.offered={row.offered_soon.has(day)}
+        class.booked={row.booked == day}
         class.shut={not calendar.is_open_on(day)}
         class.today={day == today}
         data-tip={day_text(day, today)}
@@ -38,6 +39,7 @@ pub view StripKey() {
   <p class="key">
     <span class="strip"><span class="attended">"1"</span></span>"Session attended"
     <span class="strip"><span class="offered"></span></span>"Window for the next one"
+    <span class="strip"><span class="booked"></span></span>"Booked"
     <span class="strip"><span class="shut"></span></span>"Lab closed"
   </p>
 }

@@ -25,7 +25,7 @@ view OwnStudy(outlook: Outlook) {
       <p>{outlook.title}</p>
       <h2>{headline(outlook)}</h2>
     </hgroup>
-    <Journey outlook={outlook}/>
+    <Journey outlook={outlook} on.book={await Server.mine.book(outlook.id, outlook.next, value)}/>
     if not outlook.directions.is_blank() {
       <p class="directions"><Icon name={icons.map_pin}/>{outlook.directions}</p>
     }
@@ -36,6 +36,10 @@ fn headline(outlook: Outlook) -> Text {
   next = outlook.sessions.get(outlook.next) else return "You've finished every session. Thank you!"
   first = next.offered.first()
     else return "There's no day left that fits this study. Please get in touch with the lab."
+  if outlook.booked is some(day) {
+    return "You're booked for {next.name} {if day == outlook.today { "today" } else { "on {day_text(day, outlook.today)}" }}."
+  }
+
   if first != outlook.today {
     return "Your first day for {next.name} is {day_text(first, outlook.today)}."
   }

@@ -8,21 +8,35 @@ import ../../src/outlook { Outlook, SessionOutlook }
 import ./months { Months }
 import ./wording { day_text }
 
-pub view Journey(outlook: Outlook) {
+// `on.book` is given the day that's chosen for the next session, or none to cancel the booking.
+pub view Journey(outlook: Outlook, on.book: Date?) {
   <div class="sidebar-columns journey">
     <ol class="steps">
       for position, session in outlook.sessions key position {
-        <Step outlook={outlook} position={position} session={session}/>
+        <Step
+          outlook={outlook}
+          position={position}
+          session={session}
+          on.cancel_booking={await on.book(none)}
+        />
       }
     </ol>
     <div class="stack">
+      if outlook.lapsed_booking is some(day) and outlook.status.is_active() {
+        <p class="alert warning">
+          "The booking for {day_text(day, outlook.today)} no longer holds. Choose another day."
+        </p>
+      }
       <Months start={first_day_to_show(outlook)} today={outlook.today} key={outlook.next}>
-        view day(date) { <JourneyDay outlook={outlook} date={date}/> }
+        view day(date) {
+          <JourneyDay outlook={outlook} date={date} on.book={await on.book(date)}/>
+        }
       </Months>
       <p class="calendar-key">
         <span class="swatch attended"></span>"Attended"
         if outlook.status.is_active() {
-          <span class="swatch offered"></span>"Next session"
+          <span class="swatch offered"></span>"Click to book"
+          <span class="swatch booked"></span>"Booked"
           if outlook.next + 1 < outlook.sessions.size {
             <span class="swatch later"></span>"Later sessions"
           }
@@ -39,7 +53,7 @@ fn first_day_to_show(outlook: Outlook) -> Date {
     else outlook.today
 }
 
-view Step(outlook: Outlook, position: Int, session: SessionOutlook) {
+view Step(outlook: Outlook, position: Int, session: SessionOutlook, on.cancel_booking) {
   live is_next = position == outlook.next and outlook.status.is_active()
 
   <li class.next={@is_next}>
@@ -57,11 +71,30 @@ view Step(outlook: Outlook, position: Int, session: SessionOutlook) {
       } else {
         <OfferedDays days={session.offered} today={outlook.today}/>
         if not @is_next {
-          <small>"This may narrow after {outlook.sessions[position - 1].name}."</small>
+          <small>{proviso(outlook, position)}</small>
+        } else if outlook.booked is some(day) {
+          <p>
+            "Booked for {day_text(day, outlook.today)}. "
+            <button
+              class="link"
+              aria-label="Cancel the booking"
+              on.click={await on.cancel_booking()}
+            >
+              "Cancel"
+            </button>
+          </p>
         }
       }
     </div>
   </li>
+}
+
+// What a later session's days depend on.
+fn proviso(outlook: Outlook, position: Int) -> Text {
+  narrows = "This may narrow after {outlook.sessions[position - 1].name}."
+  day = outlook.booked else return narrows
+  assumed = "If {outlook.sessions[outlook.next].name} is on {day_text(day, outlook.today)}."
+  if position == outlook.next + 1 { assumed } else { "{assumed} {narrows}" }
 }
 
 const most_runs_shown = 3
@@ -87,12 +120,20 @@ view OfferedDays(days: [Date], today: Date) {
   }
 }
 
-view JourneyDay(outlook: Outlook, date: Date) {
+view JourneyDay(outlook: Outlook, date: Date, on.book) {
   live attended = outlook.sessions.filter(session => session.attended == date)
   live offered = outlook.sessions.find_where(session => session.offered.has(date))
 
   if @offered is some(position) and position == outlook.next {
-    <span class="day offered" data-tip={outlook.sessions[position].name}>{date.day}</span>
+    <button
+      class="day offered"
+      class.booked={outlook.booked == date}
+      aria-label="Book {locale.date(date, :full)}"
+      aria-pressed={outlook.booked == date}
+      on.click={await on.book()}
+    >
+      {date.day}
+    </button>
   } else if not @attended.is_empty() {
     <span class="day attended" data-tip={locale.list(@attended.map(session => session.name))}>
       {date.day}

@@ -40,7 +40,9 @@ view ParticipantScreen(id: Text) at "/participants/{id}" in Shell {
   if @outlook.problem is some(problem) {
     <p class="alert danger">{problem_text(problem, @outlook.today)}</p>
   }
-  <div class="card"><Journey outlook={@outlook}/></div>
+  <div class="card">
+    <Journey outlook={@outlook} on.book={await Server.records.book(id, @outlook.next, value)}/>
+  </div>
   <History record={@record}/>
   if @arrival is some(chosen) {
     <CheckInDialog arrival={chosen} on.close={@arrival = none}/>

@@ -93,6 +93,8 @@ view NextSession(row: RosterRow, study: ShownStudy) {
       <span>{row.next}</span>
       if last_day == study.today {
         <small class="warning">"Last day is today"</small>
+      } else if row.booked is some(day) {
+        <small>"Booked for {day_text(day, study.today)}"</small>
       } else {
         <small>"By {day_text(last_day, study.today)}"</small>
       }

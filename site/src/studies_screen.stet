@@ -49,6 +49,7 @@ view NewStudyDialog(on.close) {
 
   <dialog.Dialog aria-label="New study" on.close={on.close()}>
     <h2>"New study"</h2>
+    // allow(unchecked-edit): This only adds a study, and the zone that it suggests is the browser's.
     <form
       on.submit={
         id = await Server.studies.create(form)

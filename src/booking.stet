@@ -1,0 +1,26 @@
+// A booking tells the lab which day of their window someone means to come on. It doesn't narrow the
+// window, so they can still come on any other day of it.
+import calls
+import time { Date }
+import ./enrollment { Enrollment }
+import ./lab_time
+import ./standing
+import ./state { Study }
+
+// Returns the enrollment with `day` booked, or with no booking if that's none.
+pub fn with_booking(
+  study: Study,
+  enrollment: Enrollment,
+  session: Int,
+  day: Date?,
+  now: Moment,
+) -> Enrollment {
+  next = enrollment.visits.size
+  if session != next { fail calls.invalid("That's no longer the next session.") }
+  offered = standing.offered_days(study, enrollment, lab_time.today(study.calendar, now), next)
+  if day is some(chosen) and not offered.has(chosen) {
+    fail calls.invalid("That day isn't on offer. Choose one of the marked days.")
+  }
+
+  Enrollment { ..enrollment, booked: day }
+}
