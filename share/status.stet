@@ -10,3 +10,11 @@ pub table Status   | label: Str                   | tone: Literal {
 
 // Whether they have sessions left, and a way to take them within the rules.
 pub fn Status.is_active(self) -> Bool { self is :on_track | :not_started }
+
+// Why someone is on today's list, with the most pressing first.
+pub table Urgency | label: Str     | tone: Literal {
+  last_day        | "Last day"     | "warning"
+  booked          | "Booked today" | "primary"
+  in_window       | "In window"    | ""
+  can_start       | "Can start"    | ""
+}

@@ -12,6 +12,7 @@ import ./roster_screen
 import ./settings_screen
 import ./sign_in { SignInForm }
 import ./studies_screen
+import ./today_screen
 
 const config = site.Config {}
 

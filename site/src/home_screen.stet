@@ -1,5 +1,7 @@
 // The first screen, which shows a participant when they can come back.
 import icons { Icon }
+import router
+import ../../src/account
 import ../../src/mine
 import ../../src/outlook { Outlook }
 import ./journey { Journey }
@@ -8,7 +10,15 @@ import ./wording { day_text }
 
 view HomeScreen() at "/" in Shell {
   live outlooks = await Server.mine.outlooks()
+  live me = await Server.account.me()
 
+  // Staff start at the front desk, unless they're also taking part in a study.
+  live belongs_at_desk = @me.is_staff and @outlooks.is_empty()
+  task go_to_desk {
+    if @belongs_at_desk { router.replace("/today") }
+  }
+
+  if @belongs_at_desk { return }
   <title>"Your sessions"</title>
   <h1>"Your sessions"</h1>
   if @outlooks.is_empty() {

@@ -20,6 +20,9 @@ pub view Shell(children: view()) in Layout {
       <a class="brand" href="/"><Icon name={icons.calendar_range}/>"Session Windows"</a>
       if @me.is_staff {
         <nav>
+          <a href="/today" aria-current={if @section == "today" { "page" }}>
+            <Icon name={icons.clipboard_check}/>"Today"
+          </a>
           <a
             href="/studies"
             aria-current={if @section == "studies" or @section == "participants" { "page" }}
