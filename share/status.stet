@@ -6,6 +6,7 @@ pub table Status   | label: Str                   | tone: Literal {
   cannot_finish    | "Can't finish"               | "danger"
   finished         | "Finished"                   | "success"
   finished_outside | "Finished outside the rules" | "warning"
+  withdrawn        | "Withdrawn"                  | ""
 }
 
 // Whether they have sessions left, and a way to take them within the rules.

@@ -61,6 +61,7 @@ fn check_can_attend(
   today: Date,
 ) {
   (names, next) = (study.protocol.sessions, enrollment.visits.size)
+  if enrollment.is_withdrawn { fail calls.invalid("They've withdrawn from this study.") }
   if session >= names.size { fail calls.invalid("There's no such session.") }
   if session != next {
     fail calls.invalid("They have to be checked in for {names[next]} first.")

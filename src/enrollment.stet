@@ -16,7 +16,13 @@ pub type Note = Text where it.char_count() <= 500, "Keep the note to 500 charact
 // `was_offered` is false for a day that was outside the session's window. `by` is an account's id.
 pub data Visit { day: Date, by: Text, was_offered: Bool = true }
 
-pub type Event = enrolled | checked_in(session: Int, day: Date) | undid(session: Int, day: Date)
+pub type Event =
+  | enrolled
+  | edited
+  | withdrew
+  | reinstated
+  | checked_in(session: Int, day: Date)
+  | undid(session: Int, day: Date)
 
 // A line of the history that staff see. `by` is an account's id.
 pub data Entry { at: Moment, by: Text, event: Event, note: Note = "" }
@@ -27,6 +33,7 @@ pub data Enrollment {
   contact: Contact,
   visits: List<Visit> = [],
   booked: Date? = none,  // the day that they mean to come for the next session
+  is_withdrawn: Bool = false,
   history: List<Entry> = [],
 }
 

@@ -1,5 +1,5 @@
-// How staff enroll people in a study.
-import calls
+// How staff enroll people in a study, correct their details, and take them out of it.
+import calls { Edit, Seen }
 import smtp
 import unicode
 import server/backend { After, Staff, Tx }
@@ -8,7 +8,7 @@ import server/password_reset
 import server/private_rows { Private }
 import ./access
 import ./account_mail
-import ./enrollment { Contact, Enrollment, Entry }
+import ./enrollment { Contact, Enrollment, Entry, Event, Note }
 import ./state { State, database, no_account }
 
 // Returns the enrollment's id. Reading the mail settings needs a port, which a transaction can't
@@ -33,6 +33,54 @@ Enrolling is backend.Change {
     db.enrollments.insert(id, Private(owner, enrollment))
     id
   }
+}
+
+// Changing the address moves the dates to that account, and the old one can no longer see them.
+export mutation set_contact(
+  _: Staff,
+  id: Text,
+  change: Edit<Contact>,
+) -> After<Correcting, Contact> {
+  After(Correcting { id, change, can_mail: account_mail.can_send() })
+}
+
+data Correcting { id: Text, change: Edit<Contact>, can_mail: Bool }
+
+Correcting is backend.Change {
+  fn save(self, staff: Staff, edit db: State, edit tx: Tx) -> Contact {
+    var enrollment = access.enrollment(db, staff, @id)
+    contact = tidy(@change.over(enrollment.contact))
+    if contact == enrollment.contact { return contact }
+    owner = account_for(edit db, edit tx, staff, contact, @can_mail)
+    enrollment.contact = contact
+    enrollment.history.push(Entry { at: tx.now, by: tx.user_id, event: :edited })
+    check_is_distinct(db, @id, owner, enrollment)
+    db.enrollments.put(@id, Private(owner, enrollment))
+    contact
+  }
+}
+
+export mutation set_withdrawn(
+  staff: Staff,
+  edit db: State,
+  edit tx: Tx,
+  id: Text,
+  is_withdrawn: Bool,
+  note: Note,
+) {
+  var enrollment = access.enrollment(db, staff, id)
+  if enrollment.is_withdrawn == is_withdrawn { return }
+  (enrollment.is_withdrawn, enrollment.booked) = (is_withdrawn, none)
+  event: Event = if is_withdrawn { :withdrew } else { :reinstated }
+  enrollment.history.push(Entry { at: tx.now, by: tx.user_id, event, note })
+  db.put_enrollment(id, enrollment)
+}
+
+// For someone who was enrolled by mistake, or has asked for their dates to be deleted.
+export mutation erase(staff: Staff, edit db: State, id: Text, seen: Seen<Contact>) {
+  access.check_is_lead(staff)
+  seen.check_unchanged(access.enrollment(db, staff, id).contact)
+  db.enrollments.remove(id)
 }
 
 fn tidy(contact: Contact) -> Contact { Contact { ..contact, email: unicode.trim(contact.email) } }

@@ -1,11 +1,14 @@
 import test_tabs { css }
 import server/scenarios { anonymous, checkpoint }
 import ./account { joined, mailed_code, signed_in }
-import ./helpers { drafted_study, enrolled, opened_study, refusal }
+import ./helpers { came_on, drafted_study, enrolled, march, opened_study, refusal }
 import ./main { play }
 import ./people { invited }
 import ./reset
 import ./studies
+import ./mine
+import ./attendance
+import ./records
 
 with scenarios
 
@@ -54,5 +57,75 @@ test "a draft has no participants, and a study that has some stays open" {
     _ = enrolled(lead, study, "pat")
     expect refusal(lead, Server.studies.return_to_draft(study))
       == "People are enrolled in this study, so it has to stay open."
+  })
+}
+
+test "correcting an address moves the dates to the right account" with test_tabs {
+  play(() => {
+    (lead, wrong, right) = (signed_in("admin"), joined("pam"), joined("pat"))
+    tab = lead.open_tab(
+      "/participants/{enrolled(lead, opened_study(lead), "pat", "pam@example.com")}"
+    )
+    tab.click("More about this participant")
+    tab.click("Edit their details")
+    tab.type("Email", "pat@example.com")
+    tab.click("Save")
+    expect tab.is_visible("Lead researcher changed their details.")
+    expect wrong.send(Server.mine.outlooks()).is_empty()
+      and right.send(Server.mine.outlooks()).size == 1
+  })
+}
+
+test "someone who withdraws keeps their dates and is offered none, until they're reinstated"
+    with test_tabs {
+  play(() => {
+    (lead, pat) = (signed_in("admin"), joined("pat"))
+    id = came_on(lead, opened_study(lead), "pat", [1], "pat@example.com")
+    tab = lead.open_tab("/participants/{id}")
+    tab.click("More about this participant")
+    tab.click("Withdraw them")
+    tab.type("Note", "Moved away")
+    tab.click("Withdraw")
+    expect tab.is_visible("Withdrawn") and not tab.is_visible("Check in for Recall")
+    expect refusal(lead, Server.attendance.check_in(id, 1, march(1), "Came anyway"))
+      == "They've withdrawn from this study."
+    expect pat.send(Server.mine.book(id, 1, march(4))) fails _
+
+    own_tab = pat.open_tab("/")
+    expect own_tab.is_visible("You've left this study.")
+      and own_tab.is_visible("Attended Mon, Mar 1")
+    expect own_tab.count(css(".runs li")) == 0
+      and not own_tab.received_text().contains("Moved away")
+
+    tab.click("More about this participant")
+    tab.click("Reinstate them")
+    expect tab.texts(css(".next .runs li")) == ["Thu, Mar 4 – Fri, Mar 5"]
+  })
+}
+
+test "only a lead researcher can erase a participant" with test_tabs {
+  play(() => {
+    (lead, (ash, _)) = (signed_in("admin"), invited("ash", :assistant))
+    study = opened_study(lead)
+    id = came_on(lead, study, "pat", [1])
+    seen = Seen.of(ash.send(Server.records.get(id)).contact)
+    expect refusal(ash, Server.participants.erase(id, seen))
+      == "Only a lead researcher can do that."
+
+    tab = lead.open_tab("/participants/{id}")
+    tab.click("More about this participant")
+    tab.click("Erase their record")
+    tab.click("Erase")
+    expect tab.address() == "/studies/{study}" and tab.is_visible("Nobody is enrolled yet.")
+  })
+}
+
+test "an invitation isn't deleted while its person is in a study" {
+  play(() => {
+    lead = signed_in("admin")
+    _ = enrolled(lead, opened_study(lead), "pat", "pat@example.com")
+    pat = lead.send(Server.people.list()).first_where(it => it.is_invited) else panic("not invited")
+    expect refusal(lead, Server.people.withdraw(pat.id))
+      == "They're in a study. Take their address off their record there first."
   })
 }

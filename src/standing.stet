@@ -7,6 +7,7 @@ import ./situations
 import ./state { Study }
 
 pub fn status(study: Study, enrollment: Enrollment, today: Date) -> Status {
+  if enrollment.is_withdrawn { return :withdrawn }
   done = enrollment.visits.size
   is_possible = situations.can_finish(study, enrollment.attended(), today)
   status_of(is_possible, has_begun: done > 0, has_ended: done == study.protocol.sessions.size)
@@ -27,6 +28,7 @@ pub fn offered_days(
   today: Date,
   session: Size,
 ) -> List<Date> {
+  if enrollment.is_withdrawn { return [] }
   if not (enrollment.visits.size <= session < study.protocol.sessions.size) { return [] }
   situations.window(study, enrollment.attended(), today, session)
 }
@@ -45,10 +47,10 @@ pub type Problem =
 pub data BrokenGap { from: Text, to: Text, days_apart: Int, least: Int, most: Int? }
 pub data MissedWindow { session: Text, last_day: Date }
 
-// Returns none if they have kept the rules, and can go on keeping them.
+// Returns none if they have kept the rules, and can go on keeping them, or if they've withdrawn.
 pub fn problem(study: Study, enrollment: Enrollment, today: Date) -> Problem? {
   attended = enrollment.attended()
-  if situations.can_finish(study, attended, today) { return none }
+  if enrollment.is_withdrawn or situations.can_finish(study, attended, today) { return none }
   for gap in study.protocol.gaps {
     if broken(study, gap, attended) is some(found) { return :broke_gap(found) }
   }

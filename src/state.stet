@@ -115,6 +115,10 @@ pub State is saved_state.Stored {
       is_staff or only_own_booking,
     )
 
+    erased_by_lead =
+      enrollments.all_changes(before.enrollments, (_, _, new_row) => new_row is not none or is_lead)
+    tx.guard_rule("only a lead researcher can erase a participant", erased_by_lead)
+
     never_overwritten = all_edits(before, after, (was, now) => visit_rules.keeps_days(was, now))
     tx.guard_rule("a recorded day is never overwritten", never_overwritten)
 

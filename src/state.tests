@@ -126,3 +126,8 @@ test "all that a participant can change is their own booking" {
     booked: march(12),
   }))
 }
+
+test "only a lead researcher can erase a participant" {
+  role = each(Role.assistant, Role.lead)
+  expect is_allowed(role, db => db.enrollments.remove("cys")) == (role is :lead)
+}

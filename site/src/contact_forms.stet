@@ -1,4 +1,4 @@
-// The form that enrolls someone.
+// The forms that enroll someone and correct their details.
 import editing { Draft }
 import widgets/dialog
 import widgets/toasts
@@ -25,6 +25,28 @@ pub view EnrollDialog(study_id: Text, next_code: Str, on.close) {
       <footer>
         <button type="button" on.click={on.close()}>"Cancel"</button>
         <button class="primary">"Enroll"</button>
+      </footer>
+    </form>
+  </dialog.Dialog>
+}
+
+pub view ContactDialog(id: Text, contact: Contact, on.close) {
+  var draft = Draft.of(contact)
+
+  <dialog.Dialog aria-label="Edit their details" on.close={on.close()}>
+    <h2>"Edit their details"</h2>
+    <form
+      edits={edit @draft}
+      key={id}
+      on.submit={
+        await Server.participants.set_contact(id, form)
+        await on.close()
+      }
+    >
+      <ContactFields contact={edit @draft}/>
+      <footer>
+        <button type="button" on.click={on.close()}>"Cancel"</button>
+        <button class="primary">"Save"</button>
       </footer>
     </form>
   </dialog.Dialog>

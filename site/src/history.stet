@@ -25,6 +25,9 @@ pub view History(record: Record) {
 fn event_text(event: Event, outlook: Outlook) -> Text {
   match event {
     :enrolled => "enrolled them."
+    :edited => "changed their details."
+    :withdrew => "withdrew them."
+    :reinstated => "reinstated them."
     :checked_in(session, day) =>
       "recorded {outlook.sessions[session].name} on {day_text(day, outlook.today)}."
     :undid(session, day) =>

@@ -43,6 +43,7 @@ view OwnStudy(outlook: Outlook) {
 }
 
 fn headline(outlook: Outlook) -> Text {
+  if outlook.status is :withdrawn { return "You've left this study." }
   next = outlook.sessions.get(outlook.next) else return "You've finished every session. Thank you!"
   first = next.offered.first()
     else return "There's no day left that fits this study. Please get in touch with the lab."

@@ -1,19 +1,17 @@
 // One participant, as staff see them.
-import icons { Icon }
-import time
-import widgets/dialog
-import widgets/menus
-import ../../src/attendance
+import ../../src/account
 import ../../src/outlook { Outlook }
 import ../../src/records { Record }
 import ./check_in { Arrival, CheckInDialog }
 import ./history { History }
 import ./journey { Journey }
+import ./participant_menu { ParticipantMenu }
 import ./shell { Shell }
-import ./wording { day_text, problem_text }
+import ./wording { problem_text }
 
 view ParticipantScreen(id: Text) at "/participants/{id}" in Shell {
   live record = await Server.records.get(id)
+  live me = await Server.account.me()
   live outlook = @record.outlook
   var arrival: Arrival? = none
 
@@ -34,7 +32,7 @@ view ParticipantScreen(id: Text) at "/participants/{id}" in Shell {
           "Check in for {next.session_name}"
         </button>
       }
-      <MoreMenu record={@record}/>
+      <ParticipantMenu record={@record} may_erase={@me.is_lead}/>
     </div>
   </header>
   if @outlook.problem is some(problem) {
@@ -50,7 +48,8 @@ view ParticipantScreen(id: Text) at "/participants/{id}" in Shell {
 }
 
 fn next_arrival(record: Record) -> Arrival? {
-  Outlook { id, next, sessions, today, .. } = record.outlook
+  Outlook { id, next, sessions, status, today, .. } = record.outlook
+  if status is :withdrawn { return none }
   Arrival {
     id,
     name: record.contact.name,
@@ -58,33 +57,4 @@ fn next_arrival(record: Record) -> Arrival? {
     session_name: (try sessions.get(next)).name,
     today,
   }
-}
-
-view MoreMenu(record: Record) {
-  live outlook = record.outlook
-
-  action undo(session: Int, day: time.Date) {
-    skip if running
-
-    name = @outlook.sessions[session].name
-    detail =
-      "It's recorded for {day_text(day, @outlook.today)}. The history will show that you undid it."
-    if await dialog.confirm(
-      "Undo the check-in for {name}?",
-      detail,
-      accept: "Undo",
-      is_destructive: true,
-    ) {
-      await Server.attendance.undo(@outlook.id, session, day)
-    }
-  }
-
-  <menus.Menu class="icon" aria-label="More about this participant">
-    view label() { <Icon name={icons.ellipsis}/> }
-    if @outlook.sessions.get(@outlook.next - 1)?.attended is some(day) {
-      <menus.MenuItem on.click={undo(@outlook.next - 1, day)}>
-        "Undo the last check-in"
-      </menus.MenuItem>
-    }
-  </menus.Menu>
 }
