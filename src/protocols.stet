@@ -2,9 +2,10 @@
 // sessions, so each mutation takes the protocol as it was seen, and refuses if it has changed.
 import calls { Seen }
 import unicode
-import server/backend { Staff }
+import server/backend { Now, Staff }
 import ../share/protocol { Days, Gap, Position, Protocol, SessionName, days_text, max_sessions }
 import ./access
+import ./amendments
 import ./gaps
 import ./gaps { Combined }
 import ./state { State, Study }
@@ -126,12 +127,14 @@ fn check_name_is_free(sessions: [SessionName], name: Str) {
 export mutation set_gap(
   staff: Staff,
   edit db: State,
+  now: Now,
   id: Text,
   seen: Seen<Protocol>,
   from: Position,
   to: Position,
   least: Days,
   most: Days?,
+  accepted_warning: Text = "",
 ) {
   study = unchanged_study(db, staff, id, seen)
   if to >= study.protocol.sessions.size or from >= to {
@@ -142,8 +145,9 @@ export mutation set_gap(
     fail calls.invalid("The largest gap can't be less than the smallest.", field: "most")
   }
 
-  protocol = with_gap(study.protocol, Gap { from, to, least, most })
-  db.studies.put(id, Study { ..study, protocol })
+  amended = Study { ..study, protocol: with_gap(study.protocol, Gap { from, to, least, most }) }
+  amendments.check_is_accepted(db, staff, id, amended, now, accepted_warning)
+  db.studies.put(id, amended)
 }
 
 export mutation remove_gap(

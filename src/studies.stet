@@ -7,6 +7,7 @@ import server/backend { Now, Staff, Tx }
 import ../share/protocol { Protocol }
 import ../share/study { Calendar, Details, Title }
 import ./access
+import ./amendments
 import ./lab_time
 import ./situations
 import ./state { State, Study }
@@ -78,13 +79,17 @@ export mutation set_details(
 export mutation set_calendar(
   staff: Staff,
   edit db: State,
+  now: Now,
   id: Text,
   change: Edit<Calendar>,
+  accepted_warning: Text = "",
 ) -> Calendar {
   study = access.study_to_change(db, staff, id)
   calendar = change.over(study.calendar)
   lab_time.check_calendar(calendar)
-  db.studies.put(id, Study { ..study, calendar })
+  amended = Study { ..study, calendar }
+  amendments.check_is_accepted(db, staff, id, amended, now, accepted_warning)
+  db.studies.put(id, amended)
   calendar
 }
 

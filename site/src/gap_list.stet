@@ -6,6 +6,7 @@ import ../../share/protocol { Days, Gap, Position, Protocol, days_text }
 import ../../src/gaps { Combined }
 import ../../src/protocols
 import ../../src/studies { ShownStudy }
+import ./amending { SaveFooter, warning_in }
 import ./layout { Field }
 
 pub view GapList(study: ShownStudy, combined: [Combined], may_change: Bool) {
@@ -82,17 +83,24 @@ view GapDialog(id: Text, protocol: Protocol, edited: Gap?, on.close) {
   live title = if edited is none { "Add a gap" } else { "Edit the gap" }
   var from: Int = edited?.from else first_untied(protocol) - 1
   var to: Int = edited?.to else first_untied(protocol)
+  var warning = ""
 
   action save(least: Days, most: Days?) {
     skip if running
 
-    await Server.protocols.set_gap(id, @decision.seen, @from, @to, least, most)
+    await Server.protocols.set_gap(
+      id, @decision.seen, @from, @to, least, most, @warning,
+    ) catch error {
+      @warning = warning_in(error)
+      return
+    }
+
     await on.close()
   }
 
   <dialog.Dialog aria-label={@title} on.close={on.close()}>
     <h2>{@title}</h2>
-    <form on.submit={save(form)}>
+    <form on.submit={save(form)} on.input={@warning = ""}>
       <div class="field-pair">
         <label>
           "From"
@@ -135,10 +143,9 @@ view GapDialog(id: Text, protocol: Protocol, edited: Gap?, on.close) {
           and protocol.gaps.first_where(gap => gap.joins(@from, @to)) is some(old_gap) {
         <p class="alert">"This replaces their gap of {days_text(old_gap.least, old_gap.most)}."</p>
       }
-      <footer>
+      <SaveFooter label="Save gap" warning={@warning}>
         <button type="button" on.click={on.close()}>"Cancel"</button>
-        <button class="primary">"Save gap"</button>
-      </footer>
+      </SaveFooter>
     </form>
   </dialog.Dialog>
 }

@@ -6,6 +6,7 @@ import widgets/toasts
 import ../../share/study { Calendar, Weekday }
 import ../../src/account
 import ../../src/studies { ShownStudy }
+import ./amending { SaveFooter, warning_in }
 import ./layout { Field }
 import ./months { Months }
 import ./study_frame { StudyFrame }
@@ -49,6 +50,7 @@ view DetailsForm(study: ShownStudy, may_change: Bool) {
 
 view CalendarForm(study: ShownStudy, may_change: Bool) {
   var draft = Draft.of(study.calendar)
+  var warning = ""
   live typed = @draft.value() else study.calendar
 
   <form
@@ -56,9 +58,15 @@ view CalendarForm(study: ShownStudy, may_change: Bool) {
     edits={edit @draft}
     key={study.id}
     on.submit={
-      await Server.studies.set_calendar(study.id, form)
+      await Server.studies.set_calendar(study.id, form, accepted_warning: @warning) catch error {
+        @warning = warning_in(error)
+        return
+      }
+
+      @warning = ""
       toasts.show("The calendar is saved.", kind: :success)
     }
+    on.input={@warning = ""}
   >
     <h2>"Calendar"</h2>
     <fieldset class="calendar-dates" disabled={not may_change}>
@@ -97,7 +105,7 @@ view CalendarForm(study: ShownStudy, may_change: Bool) {
       <p class="muted">
         "Click a day to close it, as for a holiday. Windows skip the closed days."
       </p>
-      <footer><button class="primary">"Save calendar"</button></footer>
+      <SaveFooter label="Save calendar" warning={@warning}/>
     }
   </form>
 }

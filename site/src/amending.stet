@@ -1,0 +1,20 @@
+// A form that changes a study's rules may be answered with a warning about whom that would hurt.
+// It then shows the warning, and sends it back with the next press to say that it's accepted.
+import calls { CallError }
+import ../../share/warnings { needs_accepting }
+
+// Returns the warning in a refusal. Any other refusal is passed on.
+pub fn warning_in(error: CallError) -> Text {
+  if error.code != needs_accepting { fail error }
+  error.message
+}
+
+pub view SaveFooter(label: Str, warning: Str, children: view()) {
+  if not warning.is_empty() { <p class="alert warning" role="alert">{warning}</p> }
+  <footer>
+    children()
+    <button class={if warning.is_empty() { "primary" } else { "danger" }}>
+      if warning.is_empty() { {label} } else { "Save anyway" }
+    </button>
+  </footer>
+}

@@ -1,0 +1,64 @@
+import test_tabs
+import server/scenarios
+import ./account { signed_in }
+import ./helpers { came_on, march, opened_study, refusal, seen_protocol, setting_gap, skip_days }
+import ./main { play }
+import ./records
+import ./studies
+import ./roster
+
+with scenarios, test_tabs
+
+test "closing a day warns of who would be stranded or lose a booking, and can be saved anyway" {
+  play(() => {
+    lead = signed_in("admin")
+    study = opened_study(lead)
+    skip_days(4)
+    _ = came_on(lead, study, "P1", [1, 4])  // Retest can only be on the 9th.
+    _ = came_on(lead, study, "P2", [1, 5])  // It can be on the 9th or the 10th.
+    lead.send(Server.records.book(came_on(lead, study, "P3", [1, 5]), 2, march(9)))
+
+    tab = lead.open_tab("/studies/{study}/settings")
+    tab.click("Closed on Tuesday, March 9, 2027")
+    tab.click("Save calendar")
+    expect tab.is_visible("This would put P1 outside the rules. P3 would have to book another day.")
+    expect lead.send(Server.studies.get(study)).calendar.closed.is_empty()
+    tab.click("Save anyway")
+    expect lead.send(Server.roster.of_study(study)).rows.map(row => (row.status, row.booked))
+      == [(:cannot_finish, none), (:on_track, none), (:on_track, none)]
+  })
+}
+
+test "narrowing a gap warns again if someone else has come to be affected" {
+  play(() => {
+    lead = signed_in("admin")
+    study = opened_study(lead)
+    skip_days(4)
+    _ = came_on(lead, study, "P1", [1, 4])
+    _ = came_on(lead, study, "P2", [1, 2])  // They're outside the rules already.
+    tab = lead.open_tab("/studies/{study}/protocol")
+    tab.click("Edit Learning to Recall")
+    tab.type("Smallest gap", "4")
+    tab.click("Save gap")
+    expect tab.is_visible("This would put P1 outside the rules.")
+    _ = came_on(lead, study, "P3", [2, 5])
+    test_tabs.wait(1s)
+    tab.click("Save anyway")
+    expect tab.is_visible("This would put P1, P3 outside the rules.")
+    test_tabs.wait(1s)
+    tab.click("Save anyway")
+    expect tab.is_visible("Recall is exactly 4 days after Learning")
+  })
+}
+
+test "widening a gap needs no warning, and brings someone back within the rules" {
+  play(() => {
+    lead = signed_in("admin")
+    study = opened_study(lead)
+    skip_days(5)
+    id = came_on(lead, study, "P1", [1])
+    expect lead.send(Server.records.get(id)).outlook.status is :cannot_finish
+    lead.send(setting_gap(lead, study, 0, 1, 2, 5))
+    expect lead.send(Server.records.get(id)).outlook.sessions[1].offered == [march(6)]
+  })
+}
