@@ -67,7 +67,8 @@ fn set_up_users(name: Str) -> Customer {
     staff: [copy admin, copy clerk],  // They may see every user's data.
     staff_only: [
       "/_calls/attendance/*", "/_calls/desk/*", "/_calls/participants/*", "/_calls/people/*",
-      "/_calls/protocols/*", "/_calls/records/*", "/_calls/roster/*", "/_calls/studies/*",
+      "/_calls/protocols/*", "/_calls/records/*", "/_calls/roster/*", "/_calls/spreadsheet/*",
+      "/_calls/studies/*",
     ],
     refused: [(signed_out, "/_calls/account/me"), (clerk, only_for_leads)],
     leavers: [(leaver, admin.new_call(Server.people.set_disabled(leaver_id, true)))],

@@ -12,6 +12,7 @@ import ./protocols
 import ./records
 import ./reset
 import ./roster
+import ./spreadsheet
 import ./state { database }
 import ./studies
 
@@ -34,6 +35,7 @@ pub fn add(edit router: backend.Router) {
   records.add_routes(edit router)
   reset.add_routes(edit router)
   roster.add_routes(edit router)
+  spreadsheet.add_routes(edit router)
   studies.add_routes(edit router)
   backend.add_sign_out(edit router, database)
   router.background(() => account_mail.send_codes(database))

@@ -1,8 +1,10 @@
 // Everyone in a study, and whether each can still finish within the rules.
+import browser
 import icons { Icon }
 import extra/data_table { Column, FilterOption }
 import ../../share/status { Status }
 import ../../src/roster { Roster, RosterRow }
+import ../../src/spreadsheet
 import ../../src/studies { ShownStudy }
 import ./contact_forms { EnrollDialog }
 import ./day_strip { DayStrip, StripHeading, StripKey }
@@ -49,10 +51,20 @@ view RosterTable(study: ShownStudy, everyone: Roster) {
     data_table.table(everyone.rows, row => row.id, @columns, default_sort: "status,last_day")
   var is_enrolling = false
 
+  action download() {
+    skip if running
+
+    text = await Server.spreadsheet.of_study(study.id)
+    Files.download(File([text], "{study.details.title}.csv"))
+  }
+
   <div class="row">
     <data_table.Search table={@table}/>
     <data_table.Filter table={@table} field="status"/>
-    <button class="primary end" on.click={@is_enrolling = true}>
+    <button class="ghost end" on.click={download()}>
+      <Icon name={icons.download}/>"Download CSV"
+    </button>
+    <button class="primary" on.click={@is_enrolling = true}>
       <Icon name={icons.user_plus}/>"Enroll someone"
     </button>
   </div>

@@ -1,0 +1,37 @@
+// A study's visits as a CSV file, for analysis. It has participants' IDs, and not their names.
+import csv
+import time
+import server/backend { Now, Staff }
+import ./access
+import ./enrollment { Enrollment }
+import ./lab_time
+import ./standing
+import ./state { State }
+
+const headings: List<Text> = [
+  "participant", "status", "session", "date", "days_since_first", "was_offered",
+]
+
+// There's a row for each participant and session. One that wasn't attended has no date.
+export query of_study(staff: Staff, db: State, now: Now, study_id: Text) -> Text {
+  study = access.study(db, staff, study_id)
+  today = lab_time.today(study.calendar, now)
+  var sheet = csv.Writer.for_people(',', [:words, :words, :words])
+  sheet.write_row(headings)
+  for (_, enrollment) in access.enrollments_in(db, staff, study_id) {
+    status = standing.status(study, enrollment, today)
+    for session, name in study.protocol.sessions {
+      about: List<Text> = [enrollment.contact.code, status.name, name]
+      sheet.write_row(about + visit_cells(enrollment, session))
+    }
+  }
+
+  // Without this mark at the start, Excel misreads letters that aren't ASCII.
+  "\u{feff}{sheet.take_text()}"
+}
+
+fn visit_cells(enrollment: Enrollment, session: Int) -> List<Text> {
+  visit = enrollment.visits.get(session) else return ["", "", ""]
+  days_since_first = time.days_between(enrollment.visits[0].day, visit.day)
+  ["{visit.day}", "{days_since_first}", if visit.was_offered { "yes" } else { "no" }]
+}

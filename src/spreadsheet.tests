@@ -1,0 +1,27 @@
+import test_tabs
+import server/scenarios
+import ./account { signed_in }
+import ./helpers { came_on, opened_study, skip_days }
+import ./main { play }
+
+test "staff download every visit of a study, and none of another's" with scenarios, test_tabs {
+  play(() => {
+    lead = signed_in("admin")
+    study = opened_study(lead)
+    skip_days(9)
+    _ = came_on(lead, study, "P1", [1, 4, 10])
+    _ = came_on(lead, study, "P2", [7])
+    _ = came_on(lead, opened_study(lead, "Faces"), "P3", [10])
+    tab = lead.open_tab("/studies/{study}")
+    tab.click("Download CSV")
+    expect tab.downloads()[0].name == "Word pairs.csv"
+    expect tab.downloads()[0].text().lines()[1..] == [
+      "P1,finished_outside,Learning,2027-03-01,0,yes",
+      "P1,finished_outside,Recall,2027-03-04,3,yes",
+      "P1,finished_outside,Retest,2027-03-10,9,no",
+      "P2,on_track,Learning,2027-03-07,0,yes",
+      "P2,on_track,Recall,,,",
+      "P2,on_track,Retest,,,",
+    ]
+  })
+}
