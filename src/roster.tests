@@ -7,7 +7,7 @@ import ./main { play }
 with scenarios, test_tabs
 
 // On Wednesday, March 10, this has someone in each state. Returns the study's id.
-pub fn busy_study(lead: TestClient) -> Text {
+fn busy_study(lead: TestClient) -> Text {
   study = opened_study(lead)
   skip_days(9)
   _ = came_on(lead, study, "ada", [1, 4, 9])
@@ -68,5 +68,22 @@ test "a roster that's left open overnight shows who has run out of time" {
     tab = lead.open_tab("/studies/{busy_study(lead)}")
     skip_days(1)
     expect becomes_true(5s, () => tab.texts(css(".stats dd")) == ["8", "3", "1", "4"])
+  })
+}
+
+test "each study's card counts its own participants" {
+  play(() => {
+    lead = signed_in("admin")
+    _ = busy_study(lead)
+    _ = came_on(lead, opened_study(lead, "Faces"), "ivy", [])
+    tab = lead.open_tab("/studies")
+    expect tab.texts(css(".study-card:first-child .badge")) == ["1 not started"]
+    expect tab.texts(css(".study-card:last-child .badge")) == [
+      "3 on track",
+      "1 not started",
+      "2 can't finish",
+      "1 finished",
+      "1 finished outside the rules",
+    ]
   })
 }

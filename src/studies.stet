@@ -5,23 +5,48 @@ import time { Date }
 import tzdata
 import server/backend { Now, Staff, Tx }
 import ../share/protocol { Protocol }
+import ../share/status { Status }
 import ../share/study { Calendar, Details, Title }
 import ./access
 import ./amendments
+import ./enrollment { Enrollment }
 import ./lab_time
 import ./situations
+import ./standing
 import ./state { State, Study }
 
-pub data ListedStudy { key id: Text, title: Text, first_day: Date, last_day: Date, is_open: Bool }
+// How many of a study's participants have one status.
+pub data Tally { key status: Status, count: Int }
 
-export query list(staff: Staff, db: State) -> List<ListedStudy> {
+pub data ListedStudy {
+  key id: Text,
+  title: Text,
+  first_day: Date,
+  last_day: Date,
+  is_open: Bool,
+  session_count: Int,
+  tallies: List<Tally>,
+}
+
+export query list(staff: Staff, db: State, now: Now) -> List<ListedStudy> {
   access.studies(db, staff).map(((id, study)) => ListedStudy {
     id,
     title: study.details.title,
     first_day: study.calendar.first_day,
     last_day: study.calendar.last_day,
     is_open: study.is_open,
+    session_count: study.protocol.sessions.size,
+    tallies: tallies(study, access.enrollments_in(db, staff, id), now),
   })
+}
+
+// A status that nobody has is left out.
+fn tallies(study: Study, enrolled: [(Text, Enrollment)], now: Moment) -> List<Tally> {
+  today = lab_time.today(study.calendar, now)
+  statuses = enrolled.map(((_, enrollment)) => standing.status(study, enrollment, today))
+  Status.all
+    .map(status => Tally { status, count: statuses.count(other => other == status) })
+    .filter(tally => tally.count > 0)
 }
 
 pub data ShownStudy {

@@ -23,7 +23,7 @@ test "a lead researcher creates a study, and it's listed" with test_tabs {
     tab.click("Create study")
     tab.visit("/studies")
     expect tab.texts(css(".study-card h2")) == ["Word pairs"]
-    expect tab.is_visible("Mar 8, 2027 – Jun 30, 2027")
+    expect tab.is_visible("2 sessions · Mar 8, 2027 – Jun 30, 2027")
   })
 }
 

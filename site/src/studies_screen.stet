@@ -24,7 +24,12 @@ view StudiesScreen() at "/studies" in Shell {
     }
   </header>
   if @all.is_empty() {
-    <div class="empty"><p>"There are no studies yet."</p></div>
+    <div class="empty">
+      <Icon name={icons.flask_conical}/>
+      <p>
+        "There are no studies yet. A lead researcher creates one, lists its sessions, and sets the gaps between them."
+      </p>
+    </div>
   }
   <ul class="study-cards">
     for study in @all { <StudyCard study={study}/> }
@@ -39,8 +44,26 @@ view StudyCard(study: ListedStudy) {
         {study.title}
       </a>
     </h2>
-    <p class="muted">"{locale.date(study.first_day)} – {locale.date(study.last_day)}"</p>
-    if not study.is_open { <p><span class="badge warning">"Draft"</span></p> }
+    <p class="muted">
+      "{study.session_count} sessions · {locale.date(study.first_day)} – {locale.date(study.last_day)}"
+    </p>
+    <div class="progress" aria-hidden="true">
+      for tally in study.tallies {
+        <span class="share-{tally.status.name}" style.flex-grow={tally.count}></span>
+      }
+    </div>
+    <p class="tallies">
+      if not study.is_open {
+        <span class="badge warning">"Draft"</span>
+      } else if study.tallies.is_empty() {
+        <span class="muted">"Nobody is enrolled yet."</span>
+      }
+      for tally in study.tallies {
+        <span class="badge {tally.status.tone}">
+          "{tally.count} {tally.status.label.lower_ascii()}"
+        </span>
+      }
+    </p>
   </li>
 }
 
