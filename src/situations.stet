@@ -25,6 +25,11 @@ pub fn can_finish(study: Study, attended: [Date], today: Date) -> Bool {
 }
 
 pub fn window(study: Study, attended: [Date], today: Date, session: Size) -> List<Date> {
+  // Nobody is offered a day that has passed, or one on which the lab is closed.
+  claim if session >= attended.size {
+    every day in result { day >= today and study.calendar.is_open_on(day) }
+  }
+
   windows.window(situation(study, attended, today), session).map(day => Date.from_day_number(day))
 }
 

@@ -1,0 +1,115 @@
+// The rules that every change has to keep, whichever mutation, job or sign-up made it. If one is
+// broken, nothing is saved. Those with a `proved require` are also proved never to be broken, and
+// state.tests breaks each one on purpose.
+part of state
+
+pub State is saved_state.Stored {
+  keeps_members = true
+  keeps_jobs = true
+  staff_role = Role.assistant.rank()  // The lowest rank for an export that takes `Staff`.
+
+  fn rules(before: State, after: State, edit tx: saved_state.Tx) {
+    State { names, studies, enrollments } = after
+    is_staff = tx.role >= Role.assistant.rank()
+    is_lead = tx.role >= Role.lead.rank()
+
+    // ## Who may change what
+
+    only_own_name = names.all_changes(before.names, (member_id, _, _) => member_id == tx.user_id)
+    kept_names = tx.keeps_rule("only staff can set someone else's name", only_own_name or is_staff)
+    proved require kept_names
+
+    led_by_lead = studies.all_changes(before.studies, (_, _, _) => is_lead)
+    kept_lead = tx.keeps_rule("only a lead researcher can create or change a study", led_by_lead)
+    proved require kept_lead
+
+    only_own_booking = is_staff or only_books_for(before, after, tx.user_id)
+    kept_booking =
+      tx.keeps_rule("a participant can only change their own booking", only_own_booking)
+    proved require kept_booking
+
+    none_erased =
+      enrollments.all_changes(before.enrollments, (_, _, new_row) => new_row is not none)
+    kept_erasing = tx.keeps_rule("only a lead researcher can erase someone", none_erased or is_lead)
+    proved require kept_erasing
+
+    // ## Studies
+
+    sessions_are_fixed = studies.all_changes(before.studies, (_, old_study, new_study) => {
+      previous = old_study else return true
+      not previous.is_open or new_study?.protocol.sessions.size == previous.protocol.sessions.size
+    })
+
+    kept_sessions = tx.keeps_rule("an open study keeps its sessions", sessions_are_fixed)
+    proved require kept_sessions
+
+    stays_open = studies.all_changes(before.studies, (id, _, new_study) => {
+      new_study?.is_open == true or enrollments.count_by(it => it.study, id) == 0
+    })
+
+    tx.guard_rule("a study that has participants stays open", stays_open)
+
+    // ## Visits
+
+    keeps_days = all_edits(before, after, (was, now) => visit_rules.keeps_days(was, now))
+    kept_days = tx.keeps_rule("a recorded day is never overwritten", keeps_days)
+    proved require kept_days
+
+    is_signed = all_edits(before, after, (was, now) => visit_rules.is_signed(was, now, tx.user_id))
+    kept_history = tx.keeps_rule("the history keeps who recorded or undid each visit", is_signed)
+    proved require kept_history
+
+    has_come = all_edits(before, after, (was, now) => {
+      if now.visits.size <= was.visits.size { return true }
+      study = studies.get(now.study_id) else return false
+      visit_rules.has_come(was, now, lab_time.today(study.calendar, tx.now))
+    })
+
+    kept_order = tx.keeps_rule("a new visit isn't in the future, or before the last", has_come)
+    proved require kept_order
+  }
+
+  // These are true of every row, and a new release tests them before it starts.
+  fn invariants(before: State, after: State, edit checks: saved_state.Checks) {
+    gaps_agree = after.studies.all_new_values(
+      before.studies,
+      study => study.protocol,
+      protocol => gaps.agree(protocol),
+    )
+    checks.guard_rule("no gap contradicts the others", gaps_agree)
+
+    fits_study = after.enrollments.all_new_values(
+      before.enrollments,
+      stored => (contents(stored).study_id, contents(stored).visits.size),
+      ((study_id, visit_count)) => {
+        study = after.studies.get(study_id) else return false
+        study.is_open and visit_count <= study.protocol.sessions.size
+      },
+    )
+
+    checks.guard_rule("an enrollment is in an open study, and only has its sessions", fits_study)
+  }
+}
+
+// Whether all that a change did to the enrollments was to set this user's bookings.
+fn only_books_for(before: State, after: State, user_id: Str) -> Bool {
+  after.enrollments.all_changes(before.enrollments, (_, old_row, new_row) => {
+    (some(was), some(now)) = (old_row, new_row) else return false
+    was.owner == user_id
+      and now.owner == user_id
+      and contents(now) == Enrollment { ..contents(was), booked: contents(now).booked }
+  })
+}
+
+// Tests each enrollment that a change has edited, as it was and as it is now.
+fn all_edits(before: State, after: State, is_allowed: fn(Enrollment, Enrollment) -> Bool) -> Bool {
+  after.enrollments.all_changes(before.enrollments, (_, old_row, new_row) => {
+    (some(was), some(now)) = (old_row, new_row) else return true
+    is_allowed(contents(was), contents(now))
+  })
+}
+
+// This is private, so that only the rules can read everyone's rows with it.
+fn contents(stored: Private<Enrollment>) -> Enrollment {
+  stored.read(private_rows.read_as(stored.owner)) else panic("its owner can read a row")
+}
