@@ -26,31 +26,48 @@ export mutation check_in(
   note: Note,
 ) -> CheckedIn {
   var enrollment = access.enrollment(db, staff, id)
-  if enrollment.visits.get(session) is some(first) {
-    return CheckedIn { is_new: false, day: first.day, by: account.name_of(db, first.by) }
+  study = access.study(db, staff, enrollment.study_id)
+  entry = Entry { at: tx.now, by: tx.user_id, event: :checked_in(session, day), note }
+  today = lab_time.today(study.calendar, tx.now)
+  is_new = record_once(edit enrollment, study, session, day, today, entry)
+  visit = copy enrollment.visits[session]
+  db.put_enrollment(id, enrollment)
+  CheckedIn { is_new, day: visit.day, by: account.name_of(db, visit.by) }
+}
+
+// Returns whether the visit is new. If so, `entry` goes in their history.
+fn record_once(
+  edit enrollment: Enrollment,
+  study: Study,
+  session: Position,
+  day: Date,
+  today: Date,
+  entry: Entry,
+) -> Bool {
+  // A session that's already recorded is left as it is, and nothing is recorded in its place.
+  claim if session < old enrollment.visits.size {
+    succeeds and not result and identical(enrollment, old enrollment)
   }
 
-  study = access.study(db, staff, enrollment.study_id)
-  check_can_attend(study, enrollment, session, day, lab_time.today(study.calendar, tx.now))
+  // Otherwise it's this session that's recorded, on this day.
+  claim if succeeds and session >= old enrollment.visits.size {
+    result and enrollment.visits.size == session + 1 and enrollment.visits[session].day == day
+  }
+
+  if session < enrollment.visits.size { return false }
+  check_can_attend(study, enrollment, session, day, today)
   was_offered = situations.is_offered(study, enrollment.attended(), day)
-  if not was_offered and unicode.trim(note).is_empty() {
+  if not was_offered and unicode.trim(entry.note).is_empty() {
     fail calls.invalid(
       "That day is outside their window. Say why, to record it anyway.",
       field: "note",
     )
   }
 
-  enrollment.visits.push(Visit { day, by: tx.user_id, was_offered })
+  enrollment.visits.push(Visit { day, by: entry.by, was_offered })
   enrollment.booked = none
-  enrollment.history.push(Entry {
-    at: tx.now,
-    by: tx.user_id,
-    event: :checked_in(session, day),
-    note,
-  })
-
-  db.put_enrollment(id, enrollment)
-  CheckedIn { is_new: true, day, by: account.name_of(db, tx.user_id) }
+  enrollment.history.push(entry)
+  true
 }
 
 fn check_can_attend(
@@ -60,6 +77,12 @@ fn check_can_attend(
   day: Date,
   today: Date,
 ) {
+  claim succeeds
+    == (not enrollment.is_withdrawn
+      and session == enrollment.visits.size
+      and session < study.protocol.sessions.size
+      and (enrollment.visits.last()?.day else day) <= day <= today)
+
   (names, next) = (study.protocol.sessions, enrollment.visits.size)
   if enrollment.is_withdrawn { fail calls.invalid("They've withdrawn from this study.") }
   if session >= names.size { fail calls.invalid("There's no such session.") }

@@ -1,39 +1,97 @@
-// Turns a study and someone's dates into the day numbers that windows are worked out in, and back.
-import time { Date }
+// Windows for a study as it's saved. This turns its dates into the day numbers that windows.stet
+// works in, and back, and claims that nothing is lost on the way.
+import time { Date, DayNumber }
+import ../share/study { Calendar }
 import ./schedule { OpenDays, Situation }
 import ./state { Study }
 import ./windows
 
-pub fn situation(study: Study, attended: [Date], today: Date) -> Situation {
-  calendar = study.calendar
-  Situation {
-    session_count: study.protocol.sessions.size,
-    gaps: study.protocol.gaps,
-    open: OpenDays {
-      first: calendar.first_day.day_number(),
-      last: calendar.last_day.day_number(),
-      weekdays: calendar.weekdays.map(weekday => weekday.number),
-      closed: calendar.closed.map(day => Int(day.day_number())),
-    },
-    attended: attended.map(day => day.day_number()),
-    today: today.day_number(),
-  }
+// Whether `days` is a way to finish `study` within its rules, for someone who has come on the days
+// in `attended`. It has a day for each session.
+pub spec fn is_way_to_finish(
+  study: Study,
+  attended: [Date],
+  today: Date,
+  days: [DayNumber],
+) -> Bool {
+  days.size == study.protocol.sessions.size
+    and (every i in 0..attended.size { days[i] == attended[i].day_number() })
+    and (every i in attended.size..days.size {
+      days[i] >= today.day_number() and study.calendar.is_open_on(Date.from_day_number(days[i]))
+    })
+    and (every i in 1..days.size { days[i - 1] <= days[i] })
+    and every gap in study.protocol.gaps {
+      days[gap.to] - days[gap.from] >= gap.least
+        and if gap.most is some(most) { days[gap.to] - days[gap.from] <= most }
+    }
 }
 
 pub fn can_finish(study: Study, attended: [Date], today: Date) -> Bool {
+  require attended.size <= study.protocol.sessions.size
+  claim result == any days: List<DayNumber> { is_way_to_finish(study, attended, today, days) }
+
   windows.can_finish(situation(study, attended, today))
 }
 
 pub fn window(study: Study, attended: [Date], today: Date, session: Size) -> List<Date> {
-  // Nobody is offered a day that has passed, or one on which the lab is closed.
-  claim if session >= attended.size {
-    every day in result { day >= today and study.calendar.is_open_on(day) }
+  require attended.size <= session < study.protocol.sessions.size
+
+  // Any day that's offered leaves all of the remaining sessions possible.
+  claim every day in result {
+    any days: List<DayNumber> {
+      is_way_to_finish(study, attended, today, days) and days[session] == day.day_number()
+    }
   }
+
+  // No such day is held back.
+  claim every days: List<DayNumber> {
+    if is_way_to_finish(study, attended, today, days) {
+      result.has(Date.from_day_number(days[session]))
+    }
+  }
+
+  // Nobody is offered a day that has passed, or one on which the lab is closed.
+  claim every day in result { day >= today and study.calendar.is_open_on(day) }
 
   windows.window(situation(study, attended, today), session).map(day => Date.from_day_number(day))
 }
 
 // Whether `day` is in their next session's window, or was when that day began.
 pub fn is_offered(study: Study, attended: [Date], day: Date) -> Bool {
+  require attended.size < study.protocol.sessions.size
+  claim result == any days: List<DayNumber> {
+    is_way_to_finish(study, attended, day, days) and days[attended.size] == day.day_number()
+  }
+
   windows.is_offered(situation(study, attended, day), attended.size, day.day_number())
+}
+
+fn situation(study: Study, attended: [Date], today: Date) -> Situation {
+  require attended.size <= study.protocol.sessions.size
+  claim result.session_count == study.protocol.sessions.size
+    and result.attended.size == attended.size
+  claim every days: List<DayNumber> {
+    result.is_finished_by(days) == is_way_to_finish(study, attended, today, days)
+  }
+
+  Situation {
+    session_count: study.protocol.sessions.size,
+    gaps: study.protocol.gaps,
+    open: open_days(study.calendar),
+    attended: attended.map(day => day.day_number()),
+    today: today.day_number(),
+  }
+}
+
+fn open_days(calendar: Calendar) -> OpenDays {
+  claim every day: DayNumber {
+    result.has(day) == calendar.is_open_on(Date.from_day_number(day))
+  }
+
+  OpenDays {
+    first: calendar.first_day.day_number(),
+    last: calendar.last_day.day_number(),
+    weekdays: calendar.weekdays.map(weekday => weekday.number),
+    closed: calendar.closed.map(day => Int(day.day_number())),
+  }
 }

@@ -1,4 +1,4 @@
-import ../share/study { Calendar, Details, Weekday }
+import ../share/study { Details, Weekday }
 import ./helpers { march }
 
 type MarchDay = Int where 1 <= it <= 31

@@ -1,5 +1,5 @@
 // Whether a participant can still finish within the rules, and if not, why.
-import time { Date }
+import time { Date, DayNumber }
 import ../share/protocol { Gap }
 import ../share/status { Status }
 import ./enrollment { Enrollment }
@@ -7,6 +7,13 @@ import ./situations
 import ./state { Study }
 
 pub fn status(study: Study, enrollment: Enrollment, today: Date) -> Status {
+  // Someone is shown as within the rules just when there's a way for them to finish within them.
+  claim if not enrollment.is_withdrawn {
+    (result is :on_track | :not_started | :finished) == any days: List<DayNumber> {
+      situations.is_way_to_finish(study, enrollment.attended(), today, days)
+    }
+  }
+
   if enrollment.is_withdrawn { return :withdrawn }
   done = enrollment.visits.size
   is_possible = situations.can_finish(study, enrollment.attended(), today)
