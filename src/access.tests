@@ -1,11 +1,15 @@
 import server/access_test { Customer }
+import server/request_search
 import server/scenarios { anonymous }
 import server/two_worlds
 import ./account { joined, signed_in }
-import ./helpers { came_on, enrolled, march, opened_study }
+import ./helpers { came_on, enrolled, march, opened_study, seen_protocol }
 import ./main { play }
 import ./people { invited }
 import ./attendance
+import ./mine
+import ./studies
+import ./protocols
 
 // This fails if a user can see or change what's another's, or use what's only for staff. It finds
 // each export by itself.
@@ -47,30 +51,53 @@ test "nobody else can tell when a participant came, or whether they did" with sc
   })
 }
 
-// List what a lower role may use after `except`, so that a route that's added later is refused too.
-const only_for_leads = """
-  /_calls/people/* /_calls/protocols/* /_calls/studies/*
-  except /_calls/people/list /_calls/people/invite /_calls/protocols/combined /_calls/studies/get
-  /_calls/people/withdraw /_calls/people/set_disabled /_calls/studies/list /_calls/studies/time_zones
+// This sends generated requests, moves the clock and restarts the server. It fails on a panic, or
+// if a mutation leaves it to `State.rules` to refuse something.
+test "no request breaks a rule" (seed: request_search.Seed) with scenarios {
+  set_time_limit(10m)
+  request_search.run(play, seed, set_up_users, requests: 300)
+}
+
+// Each list names what a role may use after `except`, so a route that's added later is refused too.
+const only_for_staff = """
+  /_calls/* except /_calls/mine/* /_calls/account/* /_calls/reset/* /_calls/live /_calls/session
+  /_calls/sign_out
   """
 
-// This is called for each of two users, on one server. If the test can't make an export work, it
-// prints a line to add here, and a release waits for that.
+const only_for_leads = """
+  /_calls/participants/erase /_calls/people/* /_calls/protocols/* /_calls/studies/*
+  except /_calls/people/list /_calls/people/invite /_calls/people/withdraw
+  /_calls/people/set_disabled /_calls/protocols/combined /_calls/studies/get /_calls/studies/list
+  /_calls/studies/time_zones
+  """
+
+const staff_routes: List<Text> = [
+  "/_calls/attendance/*", "/_calls/desk/*", "/_calls/participants/*", "/_calls/people/*",
+  "/_calls/protocols/*", "/_calls/records/*", "/_calls/roster/*", "/_calls/spreadsheet/*",
+  "/_calls/studies/*",
+]
+
+// This is called for each of two participants, on one server.
 fn set_up_users(name: Str) -> Customer {
-  (user, signed_out, admin) = (joined(name), joined("old-{name}"), signed_in("admin"))
+  (participant, signed_out, lead) = (joined(name), joined("old-{name}"), signed_in("admin"))
   expect signed_out.post("/_calls/sign_out", "").status() == 204
-  ((clerk, _), (leaver, leaver_id)) =
+  ((assistant, _), (leaver, leaver_id)) =
     (invited("clerk-{name}", :assistant), invited("left-{name}", :assistant))
-  _ = came_on(admin, opened_study(admin, "Study of {name}"), name, [1], "{name}@example.com")
+
+  id = came_on(lead, opened_study(lead, "Study of {name}"), name, [1], "{name}@example.com")
+  participant.send(Server.mine.book(id, 1, march(4)))
+  draft = lead.send(Server.studies.create("Draft of {name}", march(1), march(31), "UTC"))
+  lead.send(Server.protocols.move_session(draft, seen_protocol(lead, draft), 0, 1))
+
   Customer {
-    people: [user],
-    staff: [copy admin, copy clerk],  // They may see every user's data.
-    staff_only: [
-      "/_calls/attendance/*", "/_calls/desk/*", "/_calls/participants/*", "/_calls/people/*",
-      "/_calls/protocols/*", "/_calls/records/*", "/_calls/roster/*", "/_calls/spreadsheet/*",
-      "/_calls/studies/*",
+    people: [copy participant],
+    staff: [copy lead, copy assistant],  // They may see every participant's data.
+    staff_only: staff_routes,
+    refused: [
+      (signed_out, "/_calls/account/me /_calls/mine/*"),
+      (participant, only_for_staff),
+      (assistant, only_for_leads),
     ],
-    refused: [(signed_out, "/_calls/account/me"), (clerk, only_for_leads)],
-    leavers: [(leaver, admin.new_call(Server.people.set_disabled(leaver_id, true)))],
+    leavers: [(leaver, lead.new_call(Server.people.set_disabled(leaver_id, true)))],
   }
 }
