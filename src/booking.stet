@@ -15,10 +15,9 @@ pub fn with_booking(
   day: Date?,
   now: Moment,
 ) -> Enrollment {
-  next = enrollment.visits.size
-  if session != next { fail calls.invalid("That's no longer the next session.") }
-  offered = standing.offered_days(study, enrollment, lab_time.today(study.calendar, now), next)
-  if day is some(chosen) and not offered.has(chosen) {
+  if session != enrollment.visits.size { fail calls.invalid("That's no longer the next session.") }
+  today = lab_time.today(study.calendar, now)
+  if day is some(chosen) and not standing.is_on_offer(study, enrollment, today, chosen) {
     fail calls.invalid("That day isn't on offer. Choose one of the marked days.")
   }
 

@@ -50,8 +50,7 @@ fn Desk.add(edit self, study: Study, id: Str, enrollment: Enrollment, day: Date)
   }
 
   next = enrollment.visits.size
-  offered = standing.offered_days(study, enrollment, day, next)
-  (some(first_day), some(last_day)) = (offered.first(), offered.last()) else return
+  (first_day, last_day) = standing.next_ends(study, enrollment, day) else return
   slot = slot_for(study, id, enrollment, next, day)
   booked = standing.booking_that_holds(study, enrollment, day)
   if first_day == day {

@@ -38,7 +38,7 @@ export query of_study(staff: Staff, db: State, now: Now, study_id: Text) -> Rost
 
 pub fn row(study: Study, id: Str, enrollment: Enrollment, today: Date) -> RosterRow {
   next = enrollment.visits.size
-  offered = standing.offered_days(study, enrollment, today, next)
+  two_weeks = today.through(today.plus_days(13) else today)
   RosterRow {
     id,
     code: enrollment.contact.code,
@@ -47,9 +47,9 @@ pub fn row(study: Study, id: Str, enrollment: Enrollment, today: Date) -> Roster
     problem: standing.problem(study, enrollment, today),
     attended: enrollment.attended(),
     next: study.protocol.sessions.get(next) else "",
-    offered_soon: offered.filter(day => time.days_between(today, day) < 14),
+    offered_soon: two_weeks.filter(day => standing.is_on_offer(study, enrollment, today, day)),
     booked: standing.booking_that_holds(study, enrollment, today),
-    last_day: offered.last(),
+    last_day: standing.next_ends(study, enrollment, today)?.1,
   }
 }
 

@@ -56,6 +56,12 @@ pub fn window(study: Study, attended: [Date], today: Date, session: Size) -> Lis
   windows.window(situation(study, attended, today), session).map(day => Date.from_day_number(day))
 }
 
+// Returns the first and last days of their next session's window.
+pub fn next_ends(study: Study, attended: [Date], today: Date) -> (Date, Date)? {
+  (first, last) = try windows.ends(situation(study, attended, today), attended.size)
+  (Date.from_day_number(first), Date.from_day_number(last))
+}
+
 // Whether `day` is in their next session's window, or was when that day began.
 pub fn is_offered(study: Study, attended: [Date], day: Date) -> Bool {
   require attended.size < study.protocol.sessions.size

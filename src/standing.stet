@@ -40,10 +40,30 @@ pub fn offered_days(
   situations.window(study, enrollment.attended(), today, session)
 }
 
+// The first and last days on which they can come to their next session.
+pub fn next_ends(study: Study, enrollment: Enrollment, today: Date) -> (Date, Date)? {
+  if has_next(study, enrollment) {
+    situations.next_ends(study, enrollment.attended(), today)
+  } else {
+    none
+  }
+}
+
+// Whether they can come to their next session on `day`.
+pub fn is_on_offer(study: Study, enrollment: Enrollment, today: Date, day: Date) -> Bool {
+  has_next(study, enrollment)
+    and day >= today
+    and situations.is_offered(study, enrollment.attended(), day)
+}
+
+fn has_next(study: Study, enrollment: Enrollment) -> Bool {
+  not enrollment.is_withdrawn and enrollment.visits.size < study.protocol.sessions.size
+}
+
 // A booking lapses once its day has left the window.
 pub fn booking_that_holds(study: Study, enrollment: Enrollment, today: Date) -> Date? {
   day = try enrollment.booked
-  if offered_days(study, enrollment, today, enrollment.visits.size).has(day) { day } else { none }
+  if is_on_offer(study, enrollment, today, day) { day } else { none }
 }
 
 pub type Problem =
@@ -63,8 +83,7 @@ pub fn problem(study: Study, enrollment: Enrollment, today: Date) -> Problem? {
   }
 
   // This is the window that they had before any of it went by.
-  past_window = offered_days(study, enrollment, study.calendar.first_day, attended.size)
-  last_day = past_window.last() else return :no_days_left
+  (_, last_day) = next_ends(study, enrollment, study.calendar.first_day) else return :no_days_left
   :missed(MissedWindow { session: study.protocol.sessions[attended.size], last_day })
 }
 

@@ -63,7 +63,7 @@ export query get(staff: Staff, db: State, now: Now, id: Text) -> ShownStudy {
   study = access.study(db, staff, id)
   Study { details, calendar, protocol, is_open } = study
   today = lab_time.today(calendar, now)
-  last_start = situations.window(study, [], today, 0).last()
+  last_start = situations.next_ends(study, [], today)?.1
   ShownStudy { id, details, calendar, protocol, is_open, today, last_start }
 }
 

@@ -57,3 +57,36 @@ pub fn window(situation: Situation, session: Size) -> List<DayNumber> {
 
   offered
 }
+
+// Returns the first and last days of a session's window, or none if it's empty. A long list of
+// people uses this, since it doesn't visit every day in between.
+pub fn ends(situation: Situation, session: Size) -> (DayNumber, DayNumber)? {
+  require situation.attended.size <= session < situation.session_count
+  claim if result is some((first, last)) {
+    can_come(situation, session, first) and can_come(situation, session, last)
+  }
+
+  claim every days: List<DayNumber> {
+    if situation.is_finished_by(days) {
+      result is some((first, last)) and first <= days[session] <= last
+    }
+  }
+
+  first = (try situation.earliest(session, earliest_day))[session]
+  var last = first, too_late = Int(situation.open.last) + 1
+  while last + 1 < too_late {
+    invariant can_come(situation, session, last)
+    invariant every days: List<DayNumber> {
+      if situation.is_finished_by(days) { days[session] < too_late }
+    }
+
+    middle = last + (too_late - last) / 2
+    if situation.earliest(session, middle) is some(found) {
+      last = found[session]
+    } else {
+      too_late = middle
+    }
+  }
+
+  (first, last)
+}

@@ -101,6 +101,9 @@ test "a window has just the days of the schedules that work" (
   for session in 0..4 {
     expected = List.filled_by(12, i => i + 1).filter(day => working.any(it => it[session] == day))
     expect offered(situation, session) == expected
+    if session < so_far.size { continue }
+    expect ends(situation, session)?.0 == expected.first().map(day => number(day))
+    expect ends(situation, session)?.1 == expected.last().map(day => number(day))
   }
 }
 

@@ -1,0 +1,78 @@
+#!/usr/bin/env node
+// Runs the built server with the largest study that it allows: 20 sessions over five years, with a
+// gap between every pair. It enrolls 500 people, and fails if a screen's query is wrong or slow.
+import assert from "node:assert/strict"
+import { spawn } from "node:child_process"
+import { randomUUID } from "node:crypto"
+import { setTimeout as sleep } from "node:timers/promises"
+
+const { PROGRAM, URL: base } = process.env
+const [email, password] = ["lead@example.com", "a-long-password"]
+const [sessionCount, participantCount, slowestMs] = [20, 500, 5000]
+let cookie = ""
+
+async function call(name, args = {}) {
+  const reply = await fetch(`${base}/_calls/${name}`, {
+    method: "POST",
+    headers: { "content-type": "application/json", "idempotency-key": randomUUID(), origin: base, cookie },
+    body: JSON.stringify(args),
+  })
+  const text = await reply.text()
+  assert(reply.ok, `${name}: ${reply.status} ${text}`)
+  cookie = reply.headers.get("set-cookie")?.split(";")[0] ?? cookie
+  return text ? JSON.parse(text) : null
+}
+
+async function timed(name, args) {
+  const start = performance.now()
+  const result = await call(name, args)
+  const ms = Math.round(performance.now() - start)
+  console.log(`${name}: ${ms} ms`)
+  assert(ms < slowestMs, `${name} is too slow`)
+  return result
+}
+
+const inDays = (count) => new Date(Date.now() + count * 86_400_000).toISOString().slice(0, 10)
+
+// No gap has a largest size, so every window runs nearly to the end of the study.
+async function openLargestStudy() {
+  const id = await call("studies/create", { title: "Large", first_day: inDays(-100), last_day: inDays(1726), zone: "UTC" })
+  for (let i = 2; i < sessionCount; i++) await call("protocols/add_session", { id, name: `Session ${i + 1}` })
+  const seen = async () => (await call("studies/get", { id })).protocol
+  for (let to = 1; to < sessionCount; to++) {
+    for (let from = 0; from < to; from++) {
+      await call("protocols/set_gap", { id, seen: await seen(), from, to, least: to - from, most: null })
+    }
+  }
+  await call("studies/open", { id, seen: await seen() })
+  return id
+}
+
+async function waitForServer() {
+  for (let tries = 0; tries < 300; tries++) {
+    if (await fetch(`${base}/healthz`).then((reply) => reply.ok, () => false)) return
+    await sleep(100)
+  }
+  assert.fail("the server didn't start")
+}
+
+const env = { ...process.env, ADMIN_EMAIL: email, ADMIN_PASSWORD: password }
+const server = spawn(PROGRAM, { env, stdio: "ignore" })
+try {
+  await waitForServer()
+  await call("account/sign_in", { email, password })
+  const study_id = await openLargestStudy()
+  let id
+  for (let i = 1; i <= participantCount; i++) {
+    id = await call("participants/enroll", { study_id, contact: { code: `P${i}`, name: `Person ${i}`, email: "" } })
+    if (i % 2) await call("attendance/check_in", { id, session: 0, day: inDays(-2 - (i % 97)), note: "" })
+  }
+
+  assert.equal((await timed("roster/of_study", { study_id })).rows.length, participantCount)
+  assert.equal((await timed("desk/today")).due.length, participantCount)
+  assert.equal((await timed("studies/list"))[0].tallies.length, 2)
+  assert.equal((await timed("protocols/combined", { id: study_id })).length, 190)
+  assert((await timed("records/get", { id })).outlook.sessions.every((session) => session.offered.length > 1700))
+} finally {
+  server.kill()
+}
