@@ -9,7 +9,7 @@
 
   /* The colors that mean the same on every calendar. */
   --attended: light-dark(#2f6f5b, #7fcbb0);
-  --offered: color-mix(in oklab, var(--primary) 32%, var(--background));
+  --offered: light-dark(#bdc5ea, #39437f);
 }
 
 /* Signing in */
@@ -43,3 +43,11 @@ fieldset[name=code] { display: contents }
 /* A day on a calendar. */
 .day { display: flex; gap: 0; align-items: center; justify-content: center; width: 100%; height: 2.4rem; padding: 0; border-radius: 8px; font-variant-numeric: tabular-nums }
 .day.closed { color: var(--muted-foreground); opacity: 0.55 }
+
+/* The figures at the top of a screen. */
+.stats { grid-template-columns: repeat(auto-fit, minmax(9rem, 1fr)); gap: 0.75rem; margin-bottom: 0.5rem }
+.stats > div { padding: 0.8rem 1rem; border: 0; border-radius: var(--radius); background: color-mix(in oklab, var(--primary) 7%, var(--background)) }
+
+.card.stack:has(> .list) { --gap: 0.5rem }
+hgroup .badge { margin-inline-end: 0.3rem }
+p.alert { max-width: none }

@@ -3,7 +3,7 @@ import calls { CallError }
 import site
 import ./account_screen
 import ./home_screen
-import ./layout { Lobby }
+import ./layout { Layout, Lobby }
 import ./participant_screen
 import ./people_screen
 import ./protocol_screen
@@ -18,14 +18,16 @@ const config = site.Config {}
 
 // This takes a screen's place if there's no such address, or if a query that the screen awaits is
 // refused.
-view ErrorPage(error: CallError) at else in Lobby {
-  // If a session has just ended, the layout is already offering a sign-in.
-  if error.kind is :signed_out and not Server.session_ended {
-    <SignInForm/>
-  } else {
-    <div class="card stack">
-      <h1>{error.message}</h1>
-      <a href="/">"Back to the start"</a>
-    </div>
-  }
+view ErrorPage(error: CallError) at else in Layout {
+  <Lobby>
+    // If a session has just ended, the layout is already offering a sign-in.
+    if error.kind is :signed_out and not Server.session_ended {
+      <SignInForm/>
+    } else {
+      <div class="card stack">
+        <h1>{error.message}</h1>
+        <a href="/">"Back to the start"</a>
+      </div>
+    }
+  </Lobby>
 }

@@ -1,3 +1,4 @@
+.heading { align-items: center }
 .origin { display: flex; gap: 0.6rem; align-items: center; white-space: nowrap }
 .chart { display: grid; gap: 0.6rem; padding: 0; list-style: none }
 .chart li { display: grid; grid-template-columns: 13rem 1fr; gap: 0.2rem 1rem; align-items: center }

@@ -10,7 +10,7 @@ pub view CombinedGaps(sessions: [SessionName], combined: [Combined]) {
   live step = tick_step(@length)
 
   <section class="card stack">
-    <div class="row">
+    <div class="row heading">
       <h2>"All the gaps together"</h2>
       <label class="origin end">
         "Days after"

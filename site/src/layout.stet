@@ -13,8 +13,8 @@ pub view Layout(children: view()) {
   if Server.session_ended { <title>"Sign in again"</title> }
 }
 
-// Goes around the screens that a visitor can reach, such as the sign-in form.
-pub view Lobby(children: view()) in Layout {
+// The frame for what a visitor can reach, such as the sign-in form.
+pub view Lobby(children: view()) {
   <main class="lobby">
     <header>
       <p class="lobby-name"><Icon name={icons.calendar_range}/>"Session Windows"</p>

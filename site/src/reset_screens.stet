@@ -1,9 +1,11 @@
 // A form that asks for a link by email, and the form that a reset link or an invitation opens.
 import router
 import ../../src/reset
-import ./layout { Field, Lobby }
+import ./layout { Field, Layout, Lobby }
 
-view ForgotPassword() at "/forgot-password" in Lobby {
+view ResetLayout(children: view()) in Layout { <Lobby>children()</Lobby> }
+
+view ForgotPassword() at "/forgot-password" in ResetLayout {
   var is_sent = false
 
   <title>"Forgot your password?"</title>
@@ -28,7 +30,7 @@ view ForgotPassword() at "/forgot-password" in Lobby {
 }
 
 // The mailed link is /reset#CODE. Opening a second one in the same tab changes only the code.
-view ChoosePassword() at "/reset" in Lobby {
+view ChoosePassword() at "/reset" in ResetLayout {
   var is_set = false
 
   <title>"Choose a password"</title>

@@ -29,7 +29,7 @@ view Totals(rows: [RosterRow]) {
   <dl class="stats">
     <div><dt>"Enrolled"</dt><dd>{rows.size}</dd></div>
     <div><dt>"Can still finish"</dt><dd>{rows.count(row => row.status.is_active())}</dd></div>
-    <div><dt>"Finished in the rules"</dt><dd>{rows.count(row => row.status is :finished)}</dd></div>
+    <div><dt>"Finished"</dt><dd>{rows.count(row => row.status is :finished)}</dd></div>
     <div><dt>"Outside the rules"</dt><dd class.danger={@outside > 0}>{@outside}</dd></div>
   </dl>
 }

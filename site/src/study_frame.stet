@@ -13,7 +13,7 @@ import ./shell { Shell }
 table Tab      | label: Str {
   participants | "Participants"
   protocol     | "Sessions and gaps"
-  settings     | "Calendar and details"
+  settings     | "Settings"
 }
 
 pub view StudyFrame(id: Text, children: view()) at "/studies/{id}" in Shell {

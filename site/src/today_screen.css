@@ -1,4 +1,4 @@
-.desk { display: grid; gap: 1.5rem; align-items: start }
+.desk { display: grid; grid-template-columns: minmax(0, 1fr); gap: 1.5rem; margin-top: 1.5rem; align-items: start }
 @media (width >= 60rem) {
   .desk { grid-template-columns: minmax(0, 1fr) 20rem }
 }

@@ -10,7 +10,9 @@ view TodayScreen() at "/today" in Shell {
   var arrival: Arrival? = none
 
   <title>"Today"</title>
-  <h1>"Today"</h1>
+  <hgroup>
+    <h1>"Today"</h1><p>"Everyone whose window is open, across all of the studies."</p>
+  </hgroup>
   <dl class="stats">
     <div><dt>"Can come today"</dt><dd>{@desk.due.size}</dd></div>
     <div>
@@ -68,7 +70,7 @@ view DueTable(due: List<Due>, on.arrive: Slot) {
         }
       }
     </data_table.Table>
-    <data_table.Footer table={@table}/>
+    if due.size > 10 { <data_table.Footer table={@table}/> }
   </div>
 }
 
