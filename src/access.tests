@@ -3,13 +3,13 @@ import server/request_search
 import server/scenarios { anonymous }
 import server/two_worlds
 import ./account { joined, signed_in }
+import ./attendance
 import ./helpers { came_on, enrolled, march, opened_study, seen_protocol }
 import ./main { play }
-import ./people { invited }
-import ./attendance
 import ./mine
-import ./studies
+import ./people { invited }
 import ./protocols
+import ./studies
 
 // This fails if a user can see or change what's another's, or use what's only for staff. It finds
 // each export by itself.

@@ -4,8 +4,8 @@ import ./account { signed_in }
 import ./helpers { came_on, march, opened_study, refusal, seen_protocol, setting_gap, skip_days }
 import ./main { play }
 import ./records
-import ./studies
 import ./roster
+import ./studies
 
 with scenarios, test_tabs
 

@@ -1,10 +1,11 @@
 import test_tabs { css }
 import server/scenarios { becomes_true }
 import ./account { joined, signed_in }
+import ./attendance
 import ./helpers { attend, came_on, march, opened_study, refusal, skip_days }
 import ./main { play }
-import ./records
 import ./mine
+import ./records
 
 with scenarios, test_tabs
 
@@ -56,5 +57,26 @@ test "only an offered day of one's own next session can be booked" {
     expect quinn.send(Server.mine.book(id, 1, march(5))) fails e and e.kind is :not_found
     expect quinn.send(Server.records.book(id, 1, march(5))) fails e and e.kind is :forbidden
     pat.send(Server.mine.book(id, 1, march(5)))
+  })
+}
+
+test "undoing a check-in drops the booking for the session after it" {
+  play(() => {
+    lead = signed_in("admin")
+    id = came_on(lead, opened_study(lead), "pat", [1])
+    lead.send(Server.records.book(id, 1, march(4)))
+    lead.send(Server.attendance.undo(id, 0, march(1)))
+    expect lead.send(Server.records.get(id)).outlook.booked is none
+  })
+}
+
+test "the roster marks a booked day" {
+  play(() => {
+    lead = signed_in("admin")
+    study = opened_study(lead)
+    lead.send(Server.records.book(came_on(lead, study, "pat", [1]), 1, march(4)))
+    tab = lead.open_tab("/studies/{study}")
+    expect tab.attribute(css("tbody .booked"), "data-tip") == "Thu, Mar 4"
+    expect tab.is_visible("Booked for Thu, Mar 4")
   })
 }

@@ -3,11 +3,11 @@ import calls { CallError, ExportCall, Seen }
 import time { Date }
 import server/scenarios { TestClient }
 import ../share/protocol { Days, Position, Protocol }
-import ./studies
 import ./attendance
 import ./enrollment { Contact }
 import ./participants
 import ./protocols
+import ./studies
 
 pub fn march(day: Int) -> Date { Date.of(2027, 3, day) else panic("March has no such day") }
 

@@ -1,8 +1,11 @@
 import calls { Edit }
 import test_tabs { css }
+import time { Date }
 import server/scenarios { anonymous, becomes_true }
 import ./account { joined, signed_in }
-import ./helpers { attend, came_on, enrolled, march, opened_study, skip_days }
+import ./helpers {
+  attend, came_on, enrolled, march, opened_study, seen_protocol, setting_gap, skip_days,
+}
 import ./main { play }
 import ./studies
 import ../share/study { Calendar }
@@ -71,5 +74,22 @@ test "a participant sees only their own dates" {
     expect quinn.send(Server.mine.outlooks()).map(it => it.sessions[0].attended) == [march(2)]
     expect anonymous().send(Server.mine.outlooks()) fails e and e.kind is :signed_out
     expect not pat.open_tab("/studies/{study}").screen().contains("quinn")
+  })
+}
+
+test "a window in another year says so, and the calendar opens there with each day under its weekday" {
+  play(() => {
+    (lead, pat) = (signed_in("admin"), joined("pat"))
+    study = lead.send(
+      Server.studies.create("A year on", march(1), Date { year: 2028, month: 6, day: 30 }, "UTC")
+    )
+    lead.send(setting_gap(lead, study, 0, 1, 365, 365))
+    lead.send(Server.studies.open(study, seen_protocol(lead, study)))
+    _ = came_on(lead, study, "pat", [1], "pat@example.com")
+    tab = pat.open_tab("/")
+    expect tab.texts(css(".runs li")) == ["Tue, Feb 29, 2028"]
+    expect tab.texts(css(".month h3")) == ["February 2028", "March 2028"]
+    tuesdays = tab.bounding_boxes(css(".weekday", text: "Tue"))[0]
+    expect (tab.bounding_box(css(".day.offered")).x - tuesdays.x).abs() < 1.0
   })
 }

@@ -1,14 +1,14 @@
 import test_tabs { css }
 import server/scenarios { anonymous, checkpoint }
 import ./account { joined, mailed_code, signed_in }
+import ./attendance
 import ./helpers { came_on, drafted_study, enrolled, march, opened_study, refusal }
 import ./main { play }
+import ./mine
 import ./people { invited }
+import ./records
 import ./reset
 import ./studies
-import ./mine
-import ./attendance
-import ./records
 
 with scenarios
 

@@ -3,10 +3,10 @@ import server/scenarios { TestClient, anonymous, checkpoint }
 import ./account { mailed_code, signed_in }
 import ./helpers { enrolled, opened_study, skip_days }
 import ./main { play }
+import ./mine
 import ./people
 import ./reset
 import ./roles { Role }
-import ./mine
 
 // Returns someone whom the first lead has invited, and their account's id.
 pub fn invited(name: Str, role: Role = :participant) -> (TestClient, Text) {

@@ -1,9 +1,12 @@
+import calls { Edit }
 import test_tabs { css, wait }
 import server/scenarios { TestClient }
+import ../share/study { Calendar }
 import ./account { signed_in }
 import ./helpers { came_on, march, opened_study, skip_days }
 import ./main { play }
 import ./people { invited }
+import ./studies
 
 with scenarios, test_tabs
 
@@ -85,5 +88,24 @@ test "a check-in whose reply is lost is recorded once, and the assistant is told
     tab.click("Record visit")
     expect test_tabs.becomes_true(30s, () => tab.is_visible("pat is checked in for Learning."))
     expect days_attended(lead, pat) == [1]
+  })
+}
+
+test "a visit on a closed day needs a reason, but doesn't break the rules" {
+  play(() => {
+    lead = signed_in("admin")
+    study = opened_study(lead)
+    calendar = lead.send(Server.studies.get(study)).calendar
+    _ = lead.send(Server.studies.set_calendar(study, Edit.of(calendar, Calendar {
+      ..calendar,
+      closed: [march(1)],
+    })))
+
+    tab = lead.open_tab("/participants/{came_on(lead, study, "pat", [])}")
+    tab.click("Check in for Learning")
+    expect tab.has_text(css("dialog .alert"), "wasn't offered, but they can still keep the rules")
+    tab.type("Note", "Opened specially")
+    tab.click("Record visit")
+    expect tab.is_visible("On track")
   })
 }
