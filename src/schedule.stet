@@ -49,6 +49,7 @@ pub fn Situation.earliest(self, session: Size, not_before: Int) -> List<DayNumbe
 
   var days = List<DayNumber>.filled_by(@session_count, i => @attended.get(i) else @today)
   loop {
+    // No schedule that works has any session earlier than it is in `days`.
     invariant @has_right_start(days)
     invariant every other: List<DayNumber> {
       if @is_finished_by(other) and other[session] >= not_before { is_no_later(days, other) }

@@ -75,6 +75,7 @@ pub fn ends(situation: Situation, session: Size) -> (DayNumber, DayNumber)? {
   first = (try situation.earliest(session, earliest_day))[session]
   var last = first, too_late = Int(situation.open.last) + 1
   while last + 1 < too_late {
+    // The window has `last`, and ends before `too_late`.
     invariant can_come(situation, session, last)
     invariant every days: List<DayNumber> {
       if situation.is_finished_by(days) { days[session] < too_late }
