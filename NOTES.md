@@ -4,8 +4,9 @@
 The brief is silent on these. Each says what the app does for now.
 
 - **What if someone comes on a day that wasn't offered?** It happened, so it can be recorded, but only with a written reason. If that day breaks a gap, they're shown as outside the rules, and are offered no more days.
-- **May the rules change once people are enrolled?** The sessions are fixed then, but the lead researcher can still change the gaps and the open days. The new rules apply to everyone, even to those who have finished. A change that would put someone outside the rules names them, and has to be confirmed.
+- **May the rules change once people are enrolled?** The sessions are fixed then, but the lead researcher can still change the gaps and the open days. The new rules apply to everyone, even to those who have finished. A change that would put someone outside the rules, or cancel their booking, names them, and has to be confirmed.
 - **Are sessions taken in order?** Yes, in the order that they're listed. Two can share a day, unless a gap keeps them apart.
+- **Does a day have a limited number of places?** No. The app deals in days, and not in times or rooms.
 - **Is there one lab?** Yes. Every assistant and lead researcher works on every study.
 
 ## Rules that always hold
@@ -25,6 +26,21 @@ The brief is silent on these. Each says what the app does for now.
 
 ### Who may see and do what
 - **A participant** sees only their own dates. They can book a day for their next session, and can't record or undo a visit.
-- **An assistant** sees every study and participant, enrolls people, books for them, checks them in and withdraws them.
+- **An assistant** sees every study and participant, enrolls people, books for them, checks them in and withdraws them. They can also disable a participant's account.
 - **A lead researcher** does all of that, and is the only one who can create or change a study, erase a participant, or give someone a role.
 - **Someone who has only made an account** sees no study until they're enrolled, and a visitor sees nothing.
+
+## Other rules
+- A study has 2 to 20 sessions with different names, and runs for up to five years. A pair of sessions has one gap at most, and its largest size can be left open.
+- Gaps count calendar days in the study's time zone, including days when the lab is closed.
+- A study begins as a draft. It can only be opened if a new participant could finish it, and can only go back to being a draft while nobody is enrolled. Only a draft can be deleted.
+- Removing a session removes its gaps. A session can't be moved to where a gap couldn't be kept.
+- A later session's window has each day that works with some choice for the sessions before it, so it may narrow as those are attended.
+- A visit can be recorded late. It's judged by the window as it was on the day of the visit.
+- A visit on a closed day, or outside the study's dates, needs a reason but doesn't by itself break the rules.
+- A booking is for the next session, and the rest of that window stays open. It lapses when its day passes or stops being offered, and is dropped by a check-in, an undo or a withdrawal.
+- A participant's ID and address are each used once in a study. Someone with no address has no account, and staff tell them their dates.
+- Changing a participant's address moves their dates to that account. An address with no account is sent an invitation, which can't be deleted while they're enrolled.
+- Someone who is withdrawn keeps their dates, is offered no days, and can't be checked in until they're reinstated.
+- Erasing a participant removes their dates and history in that study, and leaves their account.
+- Notes and histories are only shown to staff. The CSV has participants' IDs, and not their names.
