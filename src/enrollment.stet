@@ -37,4 +37,8 @@ pub data Enrollment {
   history: List<Entry> = [],
 }
 
-pub fn Enrollment.attended(self) -> List<Date> { @visits.map(visit => visit.day) }
+pub fn Enrollment.attended(self) -> List<Date> {
+  claim result.size == @visits.size and every i in 0..result.size { result[i] == @visits[i].day }
+
+  @visits.map(visit => visit.day)
+}

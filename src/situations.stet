@@ -26,6 +26,19 @@ pub spec fn is_way_to_finish(
     }
 }
 
+// Whether they could come to `session` on `day`, and still finish within the rules.
+pub spec fn can_come(
+  study: Study,
+  attended: [Date],
+  today: Date,
+  session: Size,
+  day: Date,
+) -> Bool {
+  any days: List<DayNumber> {
+    is_way_to_finish(study, attended, today, days) and days[session] == day.day_number()
+  }
+}
+
 pub fn can_finish(study: Study, attended: [Date], today: Date) -> Bool {
   require attended.size <= study.protocol.sessions.size
   claim result == any days: List<DayNumber> { is_way_to_finish(study, attended, today, days) }
@@ -53,11 +66,26 @@ pub fn window(study: Study, attended: [Date], today: Date, session: Size) -> Lis
   // Nobody is offered a day that has passed, or one on which the lab is closed.
   claim every day in result { day >= today and study.calendar.is_open_on(day) }
 
+  // The page takes the first and last of them, and joins those in between into runs.
+  claim every i in 1..result.size { result[i - 1] < result[i] }
+
   windows.window(situation(study, attended, today), session).map(day => Date.from_day_number(day))
 }
 
 // Returns the first and last days of their next session's window.
 pub fn next_ends(study: Study, attended: [Date], today: Date) -> (Date, Date)? {
+  require attended.size < study.protocol.sessions.size
+  spec next = attended.size
+  claim if result is some((first, last)) {
+    can_come(study, attended, today, next, first) and can_come(study, attended, today, next, last)
+  }
+
+  claim every day: Date {
+    if can_come(study, attended, today, next, day) {
+      result is some((first, last)) and first <= day <= last
+    }
+  }
+
   (first, last) = try windows.ends(situation(study, attended, today), attended.size)
   (Date.from_day_number(first), Date.from_day_number(last))
 }

@@ -14,6 +14,19 @@ pub fn status(study: Study, enrollment: Enrollment, today: Date) -> Status {
     }
   }
 
+  claim (result is :withdrawn) == enrollment.is_withdrawn
+
+  // Nobody is shown as finished while they have a session left, or as not started once they've
+  // come.
+  claim if not enrollment.is_withdrawn {
+    (result is :finished | :finished_outside)
+      == (enrollment.visits.size == study.protocol.sessions.size)
+  }
+
+  claim if result is :on_track | :not_started {
+    (result is :not_started) == enrollment.visits.is_empty()
+  }
+
   if enrollment.is_withdrawn { return :withdrawn }
   done = enrollment.visits.size
   is_possible = situations.can_finish(study, enrollment.attended(), today)
@@ -28,6 +41,24 @@ table status_of(is_possible: Bool, has_begun: Bool, has_ended: Bool) -> Status {
   false | _     | false => :cannot_finish
 }
 
+// Whether `day` belongs in their window for `session`. The claims about what's shown and booked all
+// rest on this.
+pub spec fn may_come(
+  study: Study,
+  enrollment: Enrollment,
+  today: Date,
+  session: Size,
+  day: Date,
+) -> Bool {
+  not enrollment.is_withdrawn
+    and enrollment.visits.size <= session < study.protocol.sessions.size
+    and situations.can_come(study, enrollment.attended(), today, session, day)
+}
+
+pub spec fn may_come_next(study: Study, enrollment: Enrollment, today: Date, day: Date) -> Bool {
+  may_come(study, enrollment, today, enrollment.visits.size, day)
+}
+
 // The days on which they can come to `session`. There are none once they've attended it.
 pub fn offered_days(
   study: Study,
@@ -35,6 +66,13 @@ pub fn offered_days(
   today: Date,
   session: Size,
 ) -> List<Date> {
+  claim every day: Date {
+    result.has(day) == may_come(study, enrollment, today, session, day)
+  }
+
+  claim every day in result { day >= today and study.calendar.is_open_on(day) }
+  claim every i in 1..result.size { result[i - 1] < result[i] }
+
   if enrollment.is_withdrawn { return [] }
   if not (enrollment.visits.size <= session < study.protocol.sessions.size) { return [] }
   situations.window(study, enrollment.attended(), today, session)
@@ -42,6 +80,16 @@ pub fn offered_days(
 
 // The first and last days on which they can come to their next session.
 pub fn next_ends(study: Study, enrollment: Enrollment, today: Date) -> (Date, Date)? {
+  claim if result is some((first, last)) {
+    may_come_next(study, enrollment, today, first) and may_come_next(study, enrollment, today, last)
+  }
+
+  claim every day: Date {
+    if may_come_next(study, enrollment, today, day) {
+      result is some((first, last)) and first <= day <= last
+    }
+  }
+
   if has_next(study, enrollment) {
     situations.next_ends(study, enrollment.attended(), today)
   } else {
@@ -51,6 +99,8 @@ pub fn next_ends(study: Study, enrollment: Enrollment, today: Date) -> (Date, Da
 
 // Whether they can come to their next session on `day`.
 pub fn is_on_offer(study: Study, enrollment: Enrollment, today: Date, day: Date) -> Bool {
+  claim result == may_come_next(study, enrollment, today, day)
+
   has_next(study, enrollment)
     and day >= today
     and situations.is_offered(study, enrollment.attended(), day)
@@ -62,6 +112,13 @@ fn has_next(study: Study, enrollment: Enrollment) -> Bool {
 
 // A booking lapses once its day has left the window.
 pub fn booking_that_holds(study: Study, enrollment: Enrollment, today: Date) -> Date? {
+  claim result
+    == if enrollment.booked is some(day) and may_come_next(study, enrollment, today, day) {
+      some(day)
+    } else {
+      none
+    }
+
   day = try enrollment.booked
   if is_on_offer(study, enrollment, today, day) { day } else { none }
 }
@@ -76,6 +133,11 @@ pub data MissedWindow { session: Text, last_day: Date }
 
 // Returns none if they have kept the rules, and can go on keeping them, or if they've withdrawn.
 pub fn problem(study: Study, enrollment: Enrollment, today: Date) -> Problem? {
+  claim (result is none)
+    == (enrollment.is_withdrawn or any days: List<DayNumber> {
+      situations.is_way_to_finish(study, enrollment.attended(), today, days)
+    })
+
   attended = enrollment.attended()
   if enrollment.is_withdrawn or situations.can_finish(study, attended, today) { return none }
   for gap in study.protocol.gaps {
