@@ -5,7 +5,7 @@ import server/backend { Staff, User }
 import server/private_rows { Private }
 import ./enrollment { Enrollment }
 import ./roles { Role }
-import ./state { State, Study }
+import ./state { State, Study, no_account }
 
 pub fn check_is_lead(staff: Staff) {
   if staff.role < Role.lead.rank() { fail calls.forbidden("Only a lead researcher can do that.") }
@@ -51,13 +51,34 @@ pub fn read_as_staff(_: Staff, stored: Private<Enrollment>) -> Enrollment {
 
 pub data OwnEnrollment { id: Text, enrollment: Enrollment, study: Study }
 
+// Whether `own` is one of the user's saved enrollments, together with its study.
+pub spec fn is_own(db: State, user: User, own: OwnEnrollment) -> Bool {
+  db.enrollments.row(own.id) is some(stored)
+    and stored.owner == user.id
+    and identical(read_own(user, stored), some(own.enrollment))
+    and identical(db.studies.row(own.enrollment.study_id), some(own.study))
+}
+
 pub fn own_enrollments(db: State, user: User) -> List<OwnEnrollment> {
+  claim if succeeds {
+    every own in result { is_own(db, user, own) }
+  }
+
+  claim if succeeds and user.id != no_account {
+    every id: Text {
+      if db.enrollments.row(id)?.owner == user.id { result.any(own => own.id == id) }
+    }
+  }
+
   ids = db.enrollments.all_by(it => it.account).under(user.id).keys()
   ids.map(id => own_enrollment(db, user, id))
 }
 
 // Someone else's enrollment gets the same refusal as one that doesn't exist.
 pub fn own_enrollment(db: State, user: User, id: Str) -> OwnEnrollment {
+  claim succeeds == (db.enrollments.row(id)?.owner == user.id)
+  claim if succeeds { result.id == id and is_own(db, user, result) }
+
   stored = db.enrollments.get(id) else fail calls.not_found()
   enrollment = read_own(user, stored) else fail calls.not_found()
   study = db.studies.get(enrollment.study_id) else panic("a study with participants stays")

@@ -45,6 +45,13 @@ export query today(staff: Staff, db: State, now: Now) -> Desk {
 }
 
 fn Desk.add(edit self, study: Study, id: Str, enrollment: Enrollment, day: Date) {
+  // Someone is listed as due just when their window has today.
+  claim if standing.may_come_next(study, enrollment, day, day) {
+    @due.size == old @due.size + 1 and @due.last()?.slot.id == id
+  } else {
+    identical(@due, old @due)
+  }
+
   for session, visit in enrollment.visits {
     if visit.day == day { @arrived.push(slot_for(study, id, enrollment, session, day)) }
   }

@@ -5,10 +5,25 @@ import ../share/protocol { Position }
 import ./access
 import ./booking
 import ./outlook { Outlook }
-import ./state { State }
+import ./state { State, no_account }
 
 // Studies that they still have to come back for are first.
 export query outlooks(user: User, db: State, now: Now) -> List<Outlook> {
+  claim if succeeds {
+    every outlook in result {
+      db.enrollments.row(outlook.id) is some(stored)
+        and access.read_own(user, stored) is some(enrollment)
+        and db.studies.row(enrollment.study_id) is some(study)
+        and outlook.shows(study, enrollment, now)
+    }
+  }
+
+  claim if succeeds and user.id != no_account {
+    every id: Text {
+      if db.enrollments.row(id)?.owner == user.id { result.any(outlook => outlook.id == id) }
+    }
+  }
+
   access.own_enrollments(db, user)
     .map(own => Outlook(own.study, own.id, own.enrollment, now))
     .sorted_by(outlook => not outlook.status.is_active())

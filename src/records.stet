@@ -15,6 +15,13 @@ pub data HistoryLine { at: Moment, by: Text, event: Event, note: Text }
 pub data Record { study_id: Text, contact: Contact, outlook: Outlook, history: List<HistoryLine> }
 
 export query get(staff: Staff, db: State, now: Now, id: Text) -> Record {
+  claim if succeeds {
+    db.enrollments.row(id) is some(stored)
+      and db.studies.row(result.study_id) is some(study)
+      and result.study_id == access.read_as_staff(staff, stored).study_id
+      and result.outlook.shows(study, access.read_as_staff(staff, stored), now)
+  }
+
   enrollment = access.enrollment(db, staff, id)
   Record {
     study_id: enrollment.study_id,

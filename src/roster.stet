@@ -37,6 +37,18 @@ export query of_study(staff: Staff, db: State, now: Now, study_id: Text) -> Rost
 }
 
 pub fn row(study: Study, id: Str, enrollment: Enrollment, today: Date) -> RosterRow {
+  claim result.id == id and result.status == standing.status(study, enrollment, today)
+  claim every day in result.offered_soon { standing.may_come_next(study, enrollment, today, day) }
+  claim every day: Date {
+    if standing.may_come_next(study, enrollment, today, day)
+        and today.plus_days(13) is some(last)
+        and day <= last {
+      result.offered_soon.has(day)
+    }
+  }
+
+  claim result.last_day == standing.next_ends(study, enrollment, today)?.1
+
   next = enrollment.visits.size
   two_weeks = today.through(today.plus_days(13) else today)
   RosterRow {
