@@ -51,6 +51,19 @@ pub State is saved_state.Stored {
 
     // ## Visits
 
+    // The rules after these two look only at edits, so these leave no other way to get a visit.
+    begins_empty = enrollments.all_changes(before.enrollments, (_, old_row, new_row) => {
+      (none, some(added)) = (old_row, new_row) else return true
+      contents(added).visits.is_empty() and contents(added).booked is none
+    })
+
+    kept_start = tx.keeps_rule("an enrollment begins with no visits or booking", begins_empty)
+    proved require kept_start
+
+    stays_in_study = all_edits(before, after, (was, now) => now.study_id == was.study_id)
+    kept_study = tx.keeps_rule("an enrollment never moves to another study", stays_in_study)
+    proved require kept_study
+
     keeps_days = all_edits(before, after, (was, now) => visit_rules.keeps_days(was, now))
     kept_days = tx.keeps_rule("a recorded day is never overwritten", keeps_days)
     proved require kept_days

@@ -1,7 +1,8 @@
 // These tests break each rule in `State.rules` on purpose. The mutations never do, so nothing else
-// would notice if a rule were weakened or removed.
+// would notice if a rule were weakened or removed. Each names the rule that it expects to be
+// broken, or else one rule could hide the loss of another.
 import ../share/protocol { Gap }
-import ./enrollment { Contact, Entry, Visit }
+import ./enrollment { Contact, Entry, Event, Visit }
 import ./helpers { march }
 
 fn a_study() -> Study {
@@ -25,46 +26,75 @@ fn cys_enrollment() -> Enrollment {
   Enrollment { study_id: "study", contact: Contact { code: "P3", name: "Cy" } }
 }
 
-fn entry_by(user_id: Str) -> Entry { Entry { at: Moment.epoch(), by: user_id, event: :enrolled } }
-
-// Returns whether Ann, as an assistant, may leave her enrollment with these days and this history.
-fn may_save(days: [Int], signers: [Str] = ["bo", "ann"]) -> Bool {
-  visits = days.map(day => Visit { day: march(day), by: "bo" })
-  changed = Enrollment { ..an_enrollment(), visits, history: signers.map(id => entry_by(id)) }
-  is_allowed(:assistant, db => db.put_enrollment("anns", changed))
+fn a_newcomer() -> Enrollment {
+  Enrollment { study_id: "study", contact: Contact { code: "P2", name: "Bo" } }
 }
 
-// Returns whether the rules let Ann make this edit in that role. The State has a draft, and an open
-// study that she and Cy are enrolled in.
-fn is_allowed(role: Role, make_edit: fn(edit State)) -> Bool {
+fn entry_by(user_id: Str) -> Entry { Entry { at: Moment.epoch(), by: user_id, event: :enrolled } }
+
+// Returns the enrollment as it is once Ann has checked it in for its next session.
+fn with_visit(take enrollment: Enrollment, day: Int) -> Enrollment {
+  event: Event = :checked_in(enrollment.visits.size, march(day))
+  enrollment.visits.push(Visit { day: march(day), by: "ann" })
+  enrollment.history.push(Entry { ..entry_by("ann"), event })
+  enrollment
+}
+
+// Returns Ann's enrollment as it is once she has undone its visit.
+fn with_visit_undone() -> Enrollment {
+  undoing = Entry { ..entry_by("ann"), event: :undid(0, march(5)) }
+  Enrollment { ..an_enrollment(), visits: [], history: [entry_by("bo"), undoing] }
+}
+
+// Returns the rule that Ann would break by making this edit in that role, on March 10. The State
+// has a draft, an open study that she and Cy are enrolled in, and another open one.
+fn rule_broken(role: Role, make_edit: fn(edit State), anns: Enrollment = an_enrollment()) -> Text? {
   var before = State {}
   before.studies.insert("study", a_study())
+  before.studies.insert("other", a_study())
   before.studies.insert("draft", Study { ..a_study(), is_open: false })
-  before.enrollments.insert("anns", Private("ann", an_enrollment()))
+  before.enrollments.insert("anns", Private("ann", anns))
   before.enrollments.insert("cys", Private("cy", cys_enrollment()))
   var after = copy before, tx = saved_state.fake_tx("ann", march(10).start_of_day(), role.rank())
   make_edit(edit after)
   saved_state.run_rules(before, after, edit tx)
-  tx.broken_rule is none
+  tx.broken_rule.map(error => Text(error.text()))
+}
+
+// The same, for an assistant who edits Ann's enrollment.
+fn broken_by_saving(changed: Enrollment, was: Enrollment = an_enrollment()) -> Text? {
+  rule_broken(:assistant, db => db.put_enrollment("anns", changed), anns: was)
+}
+
+fn broken_by_adding(role: Role, added: Enrollment) -> Text? {
+  rule_broken(role, db => db.enrollments.put("bos", Private(no_account, added)))
 }
 
 test "only staff can set someone else's name" {
-  expect is_allowed(:participant, db => db.names.put("ann", "Ann"))
-  expect not is_allowed(:participant, db => db.names.put("bo", "Bo"))
-  expect is_allowed(:assistant, db => db.names.put("bo", "Bo"))
+  expect rule_broken(:participant, db => db.names.put("ann", "Ann")) is none
+  expect rule_broken(:participant, db => db.names.put("bo", "Bo"))
+    == "only staff can set someone else's name"
+  expect rule_broken(:assistant, db => db.names.put("bo", "Bo")) is none
 }
 
 test "only a lead researcher can create or change a study" {
   role = each(Role.participant, Role.assistant, Role.lead)
+  rule: Text? = if role is :lead {
+    none
+  } else {
+    "only a lead researcher can create or change a study"
+  }
+
   renamed = Study { ..a_study(), details: Details { title: "Faces" } }
-  expect is_allowed(role, db => db.studies.put(each("study", "new"), renamed)) == (role is :lead)
-  expect is_allowed(role, db => db.studies.remove("draft")) == (role is :lead)
+  expect rule_broken(role, db => db.studies.put(each("study", "new"), renamed)) == rule
+  expect rule_broken(role, db => db.studies.remove("draft")) == rule
 }
 
 test "an open study's sessions aren't added or removed" {
+  rule = "an open study keeps its sessions"
   longer = Study { ..a_study(), protocol: Protocol { sessions: ["A", "B", "C"] } }
-  expect not is_allowed(:lead, db => db.studies.put("study", longer))
-  expect not is_allowed(:lead, db => db.studies.remove("study"))
+  expect rule_broken(:lead, db => db.studies.put("study", longer)) == rule
+  expect rule_broken(:lead, db => db.studies.remove(each("study", "other"))) == rule
 }
 
 test "no gap contradicts the others" {
@@ -75,59 +105,97 @@ test "no gap contradicts the others" {
   ]
 
   changed = Study { ..a_study(), protocol: Protocol { sessions: ["A", "B", "C"], gaps } }
-  expect is_allowed(:lead, db => db.studies.put("new", changed)) == is_within_reach
+  rule: Text? = if is_within_reach { none } else { "no gap contradicts the others" }
+  expect rule_broken(:lead, db => db.studies.put("new", changed)) == rule
 }
 
 test "a study that has participants stays open" {
-  expect not is_allowed(:lead, db => db.studies.put("study", Study { ..a_study(), is_open: false }))
+  draft = Study { ..a_study(), is_open: false }
+  expect rule_broken(:lead, db => db.studies.put("study", draft))
+    == "a study that has participants stays open"
+  expect rule_broken(:lead, db => db.studies.put("other", draft)) is none
 }
 
 test "only staff can enroll someone" {
-  role = each(Role.participant, Role.assistant)
-  another = Enrollment { ..an_enrollment(), contact: Contact { code: "P2", name: "Bo" } }
-  expect is_allowed(role, db => db.enrollments.put("bos", Private("bo", another)))
-    == (role is :assistant)
+  expect broken_by_adding(:participant, a_newcomer())
+    == "a participant can only change their own booking"
+  expect broken_by_adding(:assistant, a_newcomer()) is none
+}
+
+test "an enrollment begins with no visits or booking" {
+  early = each(with_visit(a_newcomer(), 5), Enrollment { ..a_newcomer(), booked: march(12) })
+  expect broken_by_adding(:lead, early) == "an enrollment begins with no visits or booking"
+}
+
+test "a recorded day isn't overwritten by saving its enrollment under another id" {
+  forged = Enrollment { ..an_enrollment(), visits: [Visit { day: march(6), by: "bo" }] }
+  rule = rule_broken(:lead, db => {
+    db.enrollments.remove("anns")
+    db.enrollments.insert("forged", Private(no_account, forged))
+  })
+
+  expect rule == "an enrollment begins with no visits or booking"
+}
+
+test "an enrollment never moves to another study" {
+  expect broken_by_saving(Enrollment { ..an_enrollment(), study_id: "other" })
+    == "an enrollment never moves to another study"
 }
 
 test "a recorded day is never overwritten" {
-  expect may_save([5, 8]) and may_save([])
-  expect not may_save([6]) and not may_save([4, 8])
+  checked_in = with_visit(an_enrollment(), 8)
+  expect broken_by_saving(checked_in) is none and broken_by_saving(with_visit_undone()) is none
+  visits = each([6], [4, 8]).map(day => Visit { day: march(day), by: "bo" })
+  expect broken_by_saving(Enrollment { ..checked_in, visits })
+    == "a recorded day is never overwritten"
+}
+
+test "only the latest visit can be undone" {
+  was = with_visit(an_enrollment(), 8)
+  visits = each(List<Visit>(), [was.visits[1]])
+  expect broken_by_saving(Enrollment { ..was, visits }, was: was)
+    == "a recorded day is never overwritten"
 }
 
 test "the history keeps who recorded or undid each visit" {
-  expect not may_save(each([5, 8], []), signers: each(["bo"], ["bo", "bo"], ["ann", "ann"]))
-  expect not may_save([5], signers: [])
+  rule = "the history keeps who recorded or undid each visit"
+  changed = each(with_visit(an_enrollment(), 8), with_visit_undone())
+  line = changed.history[1]
+  history: List<Entry> =
+    each([entry_by("bo")], [entry_by("bo"), Entry { ..line, by: "bo" }], [entry_by("ann"), line])
+
+  expect broken_by_saving(Enrollment { ..changed, history }) == rule
+  expect broken_by_saving(Enrollment { ..an_enrollment(), history: [] }) == rule
 }
 
 test "a new visit isn't in the future, or before the previous one" {
-  expect may_save([5, 5]) and may_save([5, 10])
-  expect not may_save([5, 4]) and not may_save([5, 11])
+  expect broken_by_saving(with_visit(an_enrollment(), each(5, 10))) is none
+  expect broken_by_saving(with_visit(an_enrollment(), each(4, 11)))
+    == "a new visit isn't in the future, or before the last"
 }
 
 test "an enrollment is in an open study, and only has its sessions" {
-  another = Enrollment { ..an_enrollment(), contact: Contact { code: "P2", name: "Bo" } }
-  too_many = List.filled(3, Visit { day: march(5), by: "bo" })
-  misfit = each(
-    Enrollment { ..another, study_id: each("draft", "gone") },
-    Enrollment { ..another, visits: too_many },
-  )
-  expect not is_allowed(:lead, db => db.enrollments.put("bos", Private("bo", misfit)))
+  rule = "an enrollment is in an open study, and only has its sessions"
+  expect broken_by_adding(:lead, Enrollment { ..a_newcomer(), study_id: each("draft", "gone") })
+    == rule
+  finished = with_visit(an_enrollment(), 8)
+  expect broken_by_saving(with_visit(finished, 9), was: finished) == rule
 }
 
 test "all that a participant can change is their own booking" {
+  rule = "a participant can only change their own booking"
   booked = Enrollment { ..an_enrollment(), booked: march(12) }
-  expect is_allowed(:participant, db => db.put_enrollment("anns", booked))
-  expect not is_allowed(:participant, db => db.enrollments.put("anns", Private("bo", booked)))
-  expect not is_allowed(:participant, db => db.enrollments.remove("anns"))
+  expect rule_broken(:participant, db => db.put_enrollment("anns", booked)) is none
+  expect rule_broken(:participant, db => db.enrollments.put("anns", Private("bo", booked))) == rule
+  expect rule_broken(:participant, db => db.enrollments.remove("anns")) == rule
   renamed = Enrollment { ..booked, contact: Contact { code: "P1", name: "Annie" } }
-  expect not is_allowed(:participant, db => db.put_enrollment("anns", renamed))
-  expect not is_allowed(:participant, db => db.put_enrollment("cys", Enrollment {
-    ..cys_enrollment(),
-    booked: march(12),
-  }))
+  expect rule_broken(:participant, db => db.put_enrollment("anns", renamed)) == rule
+  for_cy = Enrollment { ..cys_enrollment(), booked: march(12) }
+  expect rule_broken(:participant, db => db.put_enrollment("cys", for_cy)) == rule
 }
 
 test "only a lead researcher can erase a participant" {
-  role = each(Role.assistant, Role.lead)
-  expect is_allowed(role, db => db.enrollments.remove("cys")) == (role is :lead)
+  expect rule_broken(:assistant, db => db.enrollments.remove("cys"))
+    == "only a lead researcher can erase someone"
+  expect rule_broken(:lead, db => db.enrollments.remove("cys")) is none
 }
