@@ -129,3 +129,21 @@ test "an invitation isn't deleted while its person is in a study" {
       == "They're in a study. Take their address off their record there first."
   })
 }
+
+test "an address finds its account however it's spelled, even if that's invited or disabled" {
+  play(() => {
+    (lead, (_, pat_id)) = (signed_in("admin"), invited("pat"))
+    lead.send(Server.people.set_disabled(pat_id, true))
+    for (title, addresses) in [
+      ("Words", ["PAT@example.com", " Quinn@Example.COM "]),
+      ("Faces", ["pat@EXAMPLE.com", "quinn@example.com"]),
+    ] {
+      study = opened_study(lead, title)
+      for i, address in addresses { _ = enrolled(lead, study, "P{i}", address) }
+    }
+
+    expect lead.send(Server.people.list()).size == 3
+    lead.send(Server.people.set_disabled(pat_id, false))
+    expect signed_in("pat").send(Server.mine.outlooks()).map(it => it.title) == ["Words", "Faces"]
+  })
+}

@@ -33,6 +33,19 @@ pub State is saved_state.Stored {
     kept_erasing = tx.keeps_rule("only a lead researcher can erase someone", none_erased or is_lead)
     proved require kept_erasing
 
+    // An enrollment's owner is who can see its dates.
+    is_theirs = enrollments.all_new_values(
+      before.enrollments,
+      stored => (stored.owner, contents(stored).contact.email),
+      ((owner, email)) => if email.is_empty() {
+        owner == no_account
+      } else {
+        tx.members.by_name(email)?.id == owner
+      },
+    )
+
+    tx.guard_rule("an enrollment belongs to the account that has its address", is_theirs)
+
     // ## Studies
 
     sessions_are_fixed = studies.all_changes(before.studies, (_, old_study, new_study) => {
@@ -80,6 +93,45 @@ pub State is saved_state.Stored {
 
     kept_order = tx.keeps_rule("a new visit isn't in the future, or before the last", has_come)
     proved require kept_order
+
+    is_described = all_edits(before, after, (was, now) => visit_rules.is_described(was, now))
+    kept_lines = tx.keeps_rule("the history says which visit was recorded or undone", is_described)
+    proved require kept_lines
+
+    is_taking_part = all_edits(before, after, (was, now) => {
+      now.visits.size <= was.visits.size or not now.is_withdrawn
+    })
+
+    kept_withdrawal = tx.keeps_rule("someone who is withdrawn isn't checked in", is_taking_part)
+    proved require kept_withdrawal
+
+    is_excused = all_edits(before, after, (was, now) => {
+      study = studies.get(now.study_id) else return now.visits.size <= was.visits.size
+      visit_rules.is_offered_or_excused(study, was, now)
+    })
+
+    kept_reason =
+      tx.keeps_rule("a visit outside its window is marked, and has a reason", is_excused)
+    proved require kept_reason
+
+    // ## Bookings
+
+    is_on_offer = all_edits(before, after, (was, now) => {
+      day = now.booked else return true
+      if was.booked == day { return true }
+      study = studies.get(now.study_id) else return false
+      standing.is_on_offer(study, now, lab_time.today(study.calendar, tx.now), day)
+    })
+
+    kept_offer = tx.keeps_rule("only a day that's on offer is booked", is_on_offer)
+    proved require kept_offer
+
+    is_dropped = all_edits(before, after, (was, now) => {
+      now.booked is none or (now.visits == was.visits and now.is_withdrawn == was.is_withdrawn)
+    })
+
+    kept_drop = tx.keeps_rule("a check-in, an undo or a withdrawal drops a booking", is_dropped)
+    proved require kept_drop
   }
 
   // These are true of every row, and a new release tests them before it starts.

@@ -13,6 +13,7 @@ import ./enrollment { Enrollment }
 import ./gaps
 import ./lab_time
 import ./roles { Role }
+import ./standing
 import ./visit_rules
 
 // A form shows the message that follows each `where`.

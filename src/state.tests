@@ -5,10 +5,17 @@ import ../share/protocol { Gap }
 import ./enrollment { Contact, Entry, Event, Visit }
 import ./helpers { march }
 
+const closed_day = 7
+
 fn a_study() -> Study {
   Study {
     details: Details { title: "Word pairs" },
-    calendar: Calendar { first_day: march(1), last_day: march(31), zone: "UTC" },
+    calendar: Calendar {
+      first_day: march(1),
+      last_day: march(31),
+      zone: "UTC",
+      closed: [march(closed_day)],
+    },
     is_open: true,
   }
 }
@@ -172,6 +179,78 @@ test "a new visit isn't in the future, or before the previous one" {
   expect broken_by_saving(with_visit(an_enrollment(), each(5, 10))) is none
   expect broken_by_saving(with_visit(an_enrollment(), each(4, 11)))
     == "a new visit isn't in the future, or before the last"
+}
+
+test "the history says which visit was recorded or undone" {
+  rule = "the history says which visit was recorded or undone"
+  var changed = each(with_visit(an_enrollment(), 8), with_visit_undone())
+  changed.history[1].event = each(
+    Event.edited,
+    Event.checked_in(0, march(8)),
+    Event.checked_in(1, march(9)),
+    Event.undid(0, march(8)),
+    Event.undid(1, march(5)),
+  )
+
+  expect broken_by_saving(changed) == rule
+  var in_anothers_name = with_visit(an_enrollment(), 8)
+  in_anothers_name.visits[1].by = "bo"
+  expect broken_by_saving(in_anothers_name) == rule
+}
+
+test "someone who is withdrawn isn't checked in, but a mistake of theirs can be undone" {
+  was = Enrollment { ..an_enrollment(), is_withdrawn: true }
+  expect broken_by_saving(with_visit(was, 8), was: was)
+    == "someone who is withdrawn isn't checked in"
+  expect broken_by_saving(Enrollment { ..with_visit_undone(), is_withdrawn: true }, was: was)
+    is none
+}
+
+test "a visit outside its window is marked, and has a reason" {
+  (day, was_offered, note) = (each(8, closed_day), each(true, false), each("", " ", "Flu"))
+  var changed = with_visit(an_enrollment(), day)
+  changed.visits[1].was_offered = was_offered
+  changed.history[1].note = note
+  is_allowed = if day == closed_day { not was_offered and note == "Flu" } else { was_offered }
+  rule: Text? = if is_allowed {
+    none
+  } else {
+    "a visit outside its window is marked, and has a reason"
+  }
+
+  expect broken_by_saving(changed) == rule
+}
+
+test "only a day that's on offer is booked" {
+  rule = "only a day that's on offer is booked"
+  expect broken_by_saving(Enrollment { ..an_enrollment(), booked: march(each(10, 31)) }) is none
+  expect broken_by_saving(Enrollment { ..an_enrollment(), booked: march(9) }) == rule
+  left = Enrollment { ..an_enrollment(), is_withdrawn: true }
+  expect broken_by_saving(Enrollment { ..left, booked: march(12) }, was: left) == rule
+}
+
+test "a booking that has lapsed doesn't stop other changes" {
+  was = Enrollment { ..an_enrollment(), booked: march(9) }
+  renamed = Enrollment { ..was, contact: Contact { code: "P1", name: "Annie" } }
+  expect broken_by_saving(renamed, was: was) is none
+}
+
+test "a check-in, an undo or a withdrawal drops a booking" {
+  was = Enrollment { ..an_enrollment(), booked: march(12) }
+  changed = each(with_visit(was, 8), with_visit_undone(), Enrollment { ..was, is_withdrawn: true })
+  expect broken_by_saving(Enrollment { ..changed, booked: none }, was: was) is none
+  expect broken_by_saving(Enrollment { ..changed, booked: march(12) }, was: was)
+    == "a check-in, an undo or a withdrawal drops a booking"
+}
+
+// No account has an address here. The scenes that enroll people show that the right one is allowed.
+test "an enrollment belongs to the account that has its address" {
+  rule = "an enrollment belongs to the account that has its address"
+  expect rule_broken(:lead, db => db.enrollments.put("cys", Private("bo", cys_enrollment())))
+    == rule
+  expect rule_broken(:lead, db => db.enrollments.put("bos", Private("bo", a_newcomer()))) == rule
+  moved = Contact { code: "P1", name: "Ann", email: "ann@elsewhere.example" }
+  expect broken_by_saving(Enrollment { ..an_enrollment(), contact: moved }) == rule
 }
 
 test "an enrollment is in an open study, and only has its sessions" {

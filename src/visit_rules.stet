@@ -1,7 +1,10 @@
 // How an enrollment's visits may change. `State.rules` tests these, whichever mutation made the
-// change, so they share no code with the mutations.
+// change, so they share no code with the mutations, apart from the proved test of a window.
 import time { Date }
+import unicode
 import ./enrollment { Enrollment }
+import ./situations
+import ./state { Study }
 
 // The visits are as they were, but for one that's added at the end or taken off it.
 pub fn keeps_days(was: Enrollment, now: Enrollment) -> Bool {
@@ -20,4 +23,26 @@ pub fn is_signed(was: Enrollment, now: Enrollment, user_id: Str) -> Bool {
 pub fn has_come(was: Enrollment, now: Enrollment, today: Date) -> Bool {
   added = now.visits.get(was.visits.size) else return true
   added.day <= today and (was.visits.last()?.day else added.day) <= added.day
+}
+
+// The new line in the history names the session and the day, and a new visit has the same signer.
+pub fn is_described(was: Enrollment, now: Enrollment) -> Bool {
+  if now.visits.size == was.visits.size { return true }
+  line = now.history.get(was.history.size) else return false
+  session = min(was.visits.size, now.visits.size)
+  if now.visits.get(session) is some(added) {
+    line.event == :checked_in(session, added.day) and line.by == added.by
+  } else {
+    line.event == :undid(session, was.visits[session].day)
+  }
+}
+
+pub fn is_offered_or_excused(study: Study, was: Enrollment, now: Enrollment) -> Bool {
+  added = now.visits.get(was.visits.size) else return true
+
+  // A visit past the last session has no window, and `State.invariants` refuses it.
+  if was.visits.size >= study.protocol.sessions.size { return true }
+  line = now.history.get(was.history.size) else return false
+  added.was_offered == situations.is_offered(study, was.attended(), added.day)
+    and (added.was_offered or not unicode.trim(line.note).is_empty())
 }
