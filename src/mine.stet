@@ -1,6 +1,7 @@
 // What a participant can do for themselves.
 import time { Date }
 import server/backend { Now, User }
+import server/private_rows { Private }
 import ../share/protocol { Position }
 import ./access
 import ./booking
@@ -37,6 +38,20 @@ export mutation book(
   session: Position,
   day: Date?,
 ) {
+  // Their own enrollment gets the booking that `with_booking` allows, and nothing else changes.
+  claim if access.own_enrollment(old db, user, id) returns own {
+    if booking.with_booking(own.study, own.enrollment, session, day, now) returns booked {
+      succeeds and identical(db.enrollments.row(id), some(Private(user.id, booked)))
+    } else {
+      fails
+    }
+  } else {
+    fails
+  }
+
+  claim db.enrollments.differs_only_at(old db.enrollments, id)
+  claim identical(db.studies, old db.studies) and identical(db.names, old db.names)
+
   own = access.own_enrollment(db, user, id)
   db.put_enrollment(id, booking.with_booking(own.study, own.enrollment, session, day, now))
 }

@@ -67,6 +67,8 @@ spec fn is_shown(
 pub fn Outlook.new(study: Study, id: Str, enrollment: Enrollment, now: Moment) -> Outlook {
   claim result.id == id and result.shows(study, enrollment, now)
 
+  claim every session in result.sessions { session.offered.strictly_sorted((a, b) => a < b) }
+
   // Booked or not, nobody is shown a day that would leave them unable to finish.
   claim every i in 0..result.sessions.size {
     every day in result.sessions[i].offered {

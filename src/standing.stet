@@ -140,13 +140,19 @@ pub fn problem(study: Study, enrollment: Enrollment, today: Date) -> Problem? {
 
   attended = enrollment.attended()
   if enrollment.is_withdrawn or situations.can_finish(study, attended, today) { return none }
-  for gap in study.protocol.gaps {
-    if broken(study, gap, attended) is some(found) { return :broke_gap(found) }
-  }
+  if first_broken(study, attended) is some(found) { return :broke_gap(found) }
 
   // This is the window that they had before any of it went by.
   (_, last_day) = next_ends(study, enrollment, study.calendar.first_day) else return :no_days_left
   :missed(MissedWindow { session: study.protocol.sessions[attended.size], last_day })
+}
+
+fn first_broken(study: Study, attended: [Date]) -> BrokenGap? {
+  for gap in study.protocol.gaps {
+    if broken(study, gap, attended) is some(found) { return found }
+  }
+
+  none
 }
 
 fn broken(study: Study, gap: Gap, attended: [Date]) -> BrokenGap? {

@@ -1,0 +1,186 @@
+// Proves that participants see only their own dates. Nothing calls this code.
+//
+// Each proof takes two States that look alike to a user, and shows that a call is answered in the
+// same way by both. They cover each export that takes a `User` and reads the State, so add one for
+// any new export of that kind.
+import calls { Edit }
+import time { Date }
+import server/backend { Now, User }
+import ../share/protocol { Position }
+import ./access
+import ./account
+import ./enrollment { Enrollment }
+import ./mine
+import ./outlook { Outlook }
+import ./state { State, Study, UserName, no_account }
+
+// The user has the same name and the same dates in both, in studies that are the same. Anything
+// else may differ: other people's enrollments, other studies, and what staff have noted on their
+// own.
+spec fn look_alike(a: State, b: State, user: User) -> Bool {
+  user.id != no_account and a.names.row(user.id) == b.names.row(user.id) and every id: Text {
+    match (owned(a, user, id), owned(b, user, id)) {
+      (none, none) => true
+      (some(in_a), some(in_b)) => has_same_dates(in_a, in_b)
+        and identical(a.studies.row(in_a.study_id), b.studies.row(in_b.study_id))
+      else => false
+    }
+  }
+}
+
+// `read_own` claims that it opens a row just for its owner.
+spec fn owned(db: State, user: User, id: Str) -> Enrollment? {
+  access.read_own(user, try db.enrollments.row(id))
+}
+
+// This leaves out the history with its notes, who recorded each visit, and the contact details.
+spec fn has_same_dates(a: Enrollment, b: Enrollment) -> Bool {
+  a.study_id == b.study_id
+    and a.visits.size == b.visits.size
+    and (every i in 0..a.visits.size { a.visits[i].day == b.visits[i].day })
+    and a.booked == b.booked
+    and a.is_withdrawn == b.is_withdrawn
+}
+
+type Outcome<T, E> = replied(T) | refused(E)
+
+fn outcome<T, E>(call: fn() -> T fails E) -> Outcome<T, E> {
+  :replied(call() catch refusal { return :refused(refusal) })
+}
+
+pub fn outlooks_show_nothing_else(a: State, b: State, user: User, now: Now) -> ProofOnly<Bool>
+    fails nothing {
+  proved require look_alike(a, b, user)
+  claim result
+
+  in_a = access.own_enrollments(a, user) catch _ { return proof_only(false) }
+  in_b = access.own_enrollments(b, user) catch _ { return proof_only(false) }
+  (places_a, places_b) =
+    (in_a.map(own => access.place_of(own)), in_b.map(own => access.place_of(own)))
+  prove every own in in_a { in_b.any(other => other.id == own.id) }
+  prove every own in in_b { in_a.any(other => other.id == own.id) }
+  prove every place in places_a { places_b.has(place) }
+  prove every place in places_b { places_a.has(place) }
+  proof same_members_sorted(places_a, places_b, (x, y) => x < y)
+  prove in_a.size == in_b.size
+  prove every i in 0..in_a.size {
+    in_a[i].id == in_b[i].id
+      and identical(in_a[i].study, in_b[i].study)
+      and has_same_dates(in_a[i].enrollment, in_b[i].enrollment)
+  }
+
+  shown_a = in_a.map(own => Outlook(own.study, own.id, own.enrollment, now))
+  shown_b = in_b.map(own => Outlook(own.study, own.id, own.enrollment, now))
+  prove every i in 0..in_a.size { identical(shown_a[i], shown_b[i]) } by {
+    outlook_has_only_dates(
+      in_a[i].study,
+      in_a[i].id,
+      in_a[i].enrollment,
+      in_b[i].enrollment,
+      now,
+      shown_a[i],
+      shown_b[i],
+    )
+  }
+
+  prove identical(shown_a, shown_b)
+  first = outcome(() => mine.outlooks(user, a, now))
+  second = outcome(() => mine.outlooks(user, b, now))
+  proof_only(identical(first, second))
+}
+
+proof fn outlook_has_only_dates(
+  study: Study,
+  id: Str,
+  a: Enrollment,
+  b: Enrollment,
+  now: Moment,
+  first: Outlook,
+  second: Outlook,
+) {
+  require has_same_dates(a, b)
+  require Outlook(study, id, a, now) returns _ and identical(Outlook(study, id, a, now), first)
+  require Outlook(study, id, b, now) returns _ and identical(Outlook(study, id, b, now), second)
+  claim identical(first, second)
+
+  prove identical(a.attended(), b.attended())
+  prove first.problem == second.problem
+  prove first.status == second.status
+  prove first.booked == second.booked
+  prove every i in 0..first.sessions.size {
+    identical(first.sessions[i].offered, second.sessions[i].offered)
+  } by {
+    prove every day: Date {
+      first.sessions[i].offered.has(day) == second.sessions[i].offered.has(day)
+    }
+
+    same_members_sorted(first.sessions[i].offered, second.sessions[i].offered, (x, y) => x < y)
+  }
+
+  prove every i in 0..first.sessions.size { identical(first.sessions[i], second.sessions[i]) }
+}
+
+// They still look alike afterwards, so no run of calls tells the two apart either.
+pub fn booking_shows_nothing_else(
+  a: State,
+  b: State,
+  user: User,
+  now: Now,
+  id: Text,
+  session: Position,
+  day: Date?,
+) -> ProofOnly<Bool> fails nothing {
+  proved require look_alike(a, b, user)
+  claim result
+
+  first = outcome(() => after_booking(copy a, user, now, id, session, day))
+  second = outcome(() => after_booking(copy b, user, now, id, session, day))
+  prove if owned(a, user, id) is some(in_a) and owned(b, user, id) is some(in_b) {
+    identical(in_a.attended(), in_b.attended())
+  }
+
+  prove (first is :replied(_)) == (second is :replied(_))
+  prove if first is :refused(x) and second is :refused(y) { identical(x, y) }
+  (:replied(new_a), :replied(new_b)) =
+    (first, second) else return proof_only(identical(first, second))
+  prove every other: Text {
+    other == id
+      or (identical(owned(new_a, user, other), owned(a, user, other))
+        and identical(owned(new_b, user, other), owned(b, user, other)))
+  }
+
+  prove owned(a, user, id) is some(was)
+    and identical(owned(new_a, user, id), some(Enrollment { ..was, booked: day }))
+  prove owned(b, user, id) is some(was)
+    and identical(owned(new_b, user, id), some(Enrollment { ..was, booked: day }))
+  prove identical(new_a.studies, a.studies) and identical(new_b.studies, b.studies)
+  proof_only(look_alike(new_a, new_b, user))
+}
+
+fn after_booking(
+  take db: State,
+  user: User,
+  now: Now,
+  id: Text,
+  session: Position,
+  day: Date?,
+) -> State {
+  mine.book(user, edit db, now, id, session, day)
+  db
+}
+
+pub fn account_shows_nothing_else(
+  edit a: State,
+  edit b: State,
+  user: User,
+  change: Edit<UserName>,
+) -> ProofOnly<Bool> fails nothing {
+  proved require look_alike(a, b, user)
+  claim result
+
+  first =
+    (outcome(() => account.me(user, a)), outcome(() => account.set_name(user, edit a, change)))
+  second =
+    (outcome(() => account.me(user, b)), outcome(() => account.set_name(user, edit b, change)))
+  proof_only(identical(first, second) and look_alike(a, b, user))
+}
