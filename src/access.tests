@@ -1,12 +1,15 @@
+import calls { Seen }
 import server/access_test { Customer }
 import server/request_search
 import server/scenarios { anonymous }
 import server/two_worlds
 import ./account { joined, signed_in }
 import ./attendance
+import ./enrollment { Contact }
 import ./helpers { came_on, enrolled, march, opened_study, seen_protocol }
 import ./main { play }
 import ./mine
+import ./participants
 import ./people { invited }
 import ./protocols
 import ./studies
@@ -48,6 +51,53 @@ test "nobody else can tell when a participant came, or whether they did" with sc
       outsiders: [quinn, anonymous()],
       () => lead.post_call(Server.attendance.check_in(pat, 0, march(1), "Arrived late")),
     )
+  })
+}
+
+// Each secret is about a different person, so that none of them undoes another.
+test "nobody else can tell who has booked, withdrawn, been enrolled or been erased" with scenarios {
+  set_time_limit(5m)
+  two_worlds.run(play, worlds => {
+    (lead, pat, quinn) = (signed_in("admin"), joined("pat"), joined("quinn"))
+    study = opened_study(lead)
+    pats = came_on(lead, study, "pat", [1], "pat@example.com")
+    quinns = came_on(lead, study, "quinn", [1], "quinn@example.com")
+    (raes, sams) = (enrolled(lead, study, "rae"), enrolled(lead, study, "sam"))
+    newcomer = worlds.secretly(owner: lead, outsiders: [quinn, anonymous()], () => {
+      pat.send(Server.mine.book(pats, 1, march(4)))
+      lead.send(Server.participants.set_withdrawn(raes, true, "Moved away"))
+      lead.send(Server.participants.erase(sams, Seen.of(Contact { code: "sam", name: "sam" })))
+      lead.post_call(Server.participants.enroll(study, Contact { code: "tay", name: "tay" }))
+    })
+
+    // Quinn asks for the same day as Pat, tries the others' ids, and is given a new id of her own.
+    quinn.send(Server.mine.book(quinns, 1, march(4)))
+    for id in [pats, raes, sams, newcomer.text_at("")] {
+      expect quinn.send(Server.mine.book(id, 1, march(4))) fails e and e.kind is :not_found
+    }
+
+    _ = enrolled(lead, opened_study(lead, "Faces"), "quinn", "quinn@example.com")
+  })
+}
+
+test "a participant can't tell what staff have noted on their own record, or who did"
+    with scenarios {
+  set_time_limit(5m)
+  two_worlds.run(play, worlds => {
+    (lead, (ash, _), pat) = (signed_in("admin"), invited("ash", :assistant), joined("pat"))
+    id = enrolled(lead, opened_study(lead), "pat", "pat@example.com")
+    _ = worlds.secretly_either(
+      owner: lead,
+      outsiders: [pat, anonymous()],
+      () => lead.post_call(Server.attendance.check_in(id, 0, march(1), "")),
+      () => {
+        ash.send(Server.participants.set_withdrawn(id, true, "Rude on the phone"))
+        ash.send(Server.participants.set_withdrawn(id, false, "Apologized"))
+        ash.post_call(Server.attendance.check_in(id, 0, march(1), "Seemed drunk"))
+      },
+    )
+
+    pat.send(Server.mine.book(id, 1, march(4)))
   })
 }
 
