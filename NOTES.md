@@ -35,10 +35,10 @@ The brief is silent on these. Each says what the app does for now.
 - Gaps count calendar days in the study's time zone, including days when the lab is closed.
 - A study begins as a draft. It can only be opened if a new participant could finish it, and can only go back to being a draft while nobody is enrolled. Only a draft can be deleted.
 - Removing a session removes its gaps. A session can't be moved to where a gap couldn't be kept.
-- A later session's window has each day that works with some choice for the sessions before it, so it may narrow as those are attended.
+- A later session's window has each day that works with some choice for the sessions before it, so it may narrow as those are attended. While the next session is booked, it has just the days that go with that booking.
 - A visit can be recorded late. It's judged by the window as it was on the day of the visit.
 - A visit on a closed day, or outside the study's dates, needs a reason but doesn't by itself break the rules.
-- A booking is for the next session, and the rest of that window stays open. It lapses when its day passes or stops being offered, and is dropped by a check-in, an undo or a withdrawal.
+- A booking is for the next session, and the rest of that window stays open. It lapses when its day passes or stops being offered, and holds again if a change of rules offers that day again. It's dropped by a check-in, an undo or a withdrawal.
 - A participant's ID and address are each used once in a study. Someone with no address has no account, and staff tell them their dates.
 - Changing a participant's address moves their dates to that account. An address with no account is sent an invitation, which can't be deleted while they're enrolled.
 - Someone who is withdrawn keeps their dates, is offered no days, and can't be checked in until they're reinstated.

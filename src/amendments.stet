@@ -33,8 +33,8 @@ fn warning_for(db: State, staff: Staff, id: Str, amended: Study, now: Moment) ->
     if standing.problem(study, enrollment, today) is not none { continue }
     if standing.problem(amended, enrollment, new_today) is not none {
       stranded.push(enrollment.contact.code)
-    } else if standing.booking_that_holds(study, enrollment, today)
-        != standing.booking_that_holds(amended, enrollment, new_today) {
+    } else if standing.booking_that_holds(study, enrollment, today) is not none
+        and standing.booking_that_holds(amended, enrollment, new_today) is none {
       unbooked.push(enrollment.contact.code)
     }
   }

@@ -1,5 +1,7 @@
+import calls { Edit }
 import test_tabs
 import server/scenarios
+import ../share/study { Calendar }
 import ./account { signed_in }
 import ./helpers { came_on, march, opened_study, refusal, seen_protocol, setting_gap, skip_days }
 import ./main { play }
@@ -60,5 +62,23 @@ test "widening a gap needs no warning, and brings someone back within the rules"
     expect lead.send(Server.records.get(id)).outlook.status is :cannot_finish
     lead.send(setting_gap(lead, study, 0, 1, 2, 5))
     expect lead.send(Server.records.get(id)).outlook.sessions[1].offered == [march(6)]
+  })
+}
+
+test "opening a day again needs no warning, and brings back a booking for it" {
+  play(() => {
+    lead = signed_in("admin")
+    study = opened_study(lead)
+    id = came_on(lead, study, "P1", [1])
+    lead.send(Server.records.book(id, 1, march(4)))
+    open = lead.send(Server.studies.get(study)).calendar
+    closed = Calendar { ..open, closed: [march(4)] }
+    warning = "P1 would have to book another day."
+    _ = lead.send(
+      Server.studies.set_calendar(study, Edit.of(open, closed), accepted_warning: warning)
+    )
+    expect lead.send(Server.records.get(id)).outlook.lapsed_booking == march(4)
+    _ = lead.send(Server.studies.set_calendar(study, Edit.of(closed, open)))
+    expect lead.send(Server.records.get(id)).outlook.booked == march(4)
   })
 }
