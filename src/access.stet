@@ -31,9 +31,21 @@ pub fn study_to_change(db: State, staff: Staff, id: Str) -> Study {
 
 // Returns each enrollment with its id, oldest first.
 pub fn enrollments_in(db: State, staff: Staff, study_id: Str) -> List<(Text, Enrollment)> {
+  claim every (id, found) in result { identical(row_in(db, staff, study_id, id), some(found)) }
+  claim every id: Text {
+    if row_in(db, staff, study_id, id) is not none { result.any(((other, _)) => other == id) }
+  }
+
   db.enrollments
     .all_with_key(it => it.study, study_id)
-    .map(row => { (row.key(), read_as_staff(staff, row.value())) })
+    .to_list()
+    .map(((id, stored)) => (id, read_as_staff(staff, stored)))
+}
+
+// The enrollment that has this id, if it's in that study.
+pub spec fn row_in(db: State, staff: Staff, study_id: Str, id: Str) -> Enrollment? {
+  found = read_as_staff(staff, try db.enrollments.row(id))
+  if found.study_id == study_id { found } else { none }
 }
 
 pub fn enrollment(db: State, staff: Staff, id: Str) -> Enrollment {

@@ -1,10 +1,13 @@
 // A change to a study's gaps or calendar applies to everyone who's already enrolled. So one that
 // would hurt any of them is refused with a warning, until the lead researcher accepts that.
 import calls
+import time { DayNumber }
 import server/backend { Staff }
 import ../share/warnings { needs_accepting }
 import ./access
+import ./enrollment { Enrollment }
 import ./lab_time
+import ./situations
 import ./standing
 import ./state { State, Study }
 
@@ -18,25 +21,50 @@ pub fn check_is_accepted(
   now: Moment,
   accepted: Str,
 ) {
+  // A change that hurts nobody goes through, and any other needs a warning to have been accepted.
+  claim if db.studies.has(id) and hurts_nobody(db, staff, id, amended, now) { succeeds }
+  claim if succeeds and accepted.is_empty() { hurts_nobody(db, staff, id, amended, now) }
+
   warning = warning_for(db, staff, id, amended, now)
   if not warning.is_empty() and warning != accepted {
     fail calls.invalid(warning).with_code(needs_accepting)
   }
 }
 
-// Returns "" if the change hurts nobody.
-fn warning_for(db: State, staff: Staff, id: Str, amended: Study, now: Moment) -> Text {
-  study = access.study(db, staff, id)
-  (today, new_today) = (lab_time.today(study.calendar, now), lab_time.today(amended.calendar, now))
-  var stranded = List<Text>(), unbooked = List<Text>()
-  for (_, enrollment) in access.enrollments_in(db, staff, id) {
-    if standing.problem(study, enrollment, today) is not none { continue }
-    if standing.problem(amended, enrollment, new_today) is not none {
-      stranded.push(enrollment.contact.code)
-    } else if standing.booking_that_holds(study, enrollment, today) is not none
-        and standing.booking_that_holds(amended, enrollment, new_today) is none {
-      unbooked.push(enrollment.contact.code)
+pub spec fn hurts_nobody(db: State, staff: Staff, id: Str, amended: Study, now: Moment) -> Bool {
+  study = db.studies.row(id) else return true
+  every key: Text {
+    if access.row_in(db, staff, id, key) is some(enrollment) {
+      not is_stranded(study, amended, enrollment, now)
+        and not is_unbooked(study, amended, enrollment, now)
     }
+  }
+}
+
+fn warning_for(db: State, staff: Staff, id: Str, amended: Study, now: Moment) -> Text {
+  claim succeeds == db.studies.has(id)
+  claim if succeeds {
+    result.is_empty() == hurts_nobody(db, staff, id, amended, now)
+  }
+
+  enrolled = access.enrollments_in(db, staff, id)
+  study = access.study(db, staff, id)
+  Hurt { stranded, unbooked } = hurt_by(study, amended, enrolled, now)
+  prove every (_, it) in enrolled {
+    not is_stranded(study, amended, it, now) or stranded.has(it.contact.code)
+  }
+
+  prove every (_, it) in enrolled {
+    not is_unbooked(study, amended, it, now) or unbooked.has(it.contact.code)
+  }
+
+  prove if stranded.is_empty() and unbooked.is_empty() { hurts_nobody(db, staff, id, amended, now) }
+  prove if stranded.first() is some(code) {
+    stranded.has(code) and not hurts_nobody(db, staff, id, amended, now)
+  }
+
+  prove if unbooked.first() is some(code) {
+    unbooked.has(code) and not hurts_nobody(db, staff, id, amended, now)
   }
 
   var sentences = List<Text>()
@@ -49,4 +77,77 @@ fn warning_for(db: State, staff: Staff, id: Str, amended: Study, now: Moment) ->
   }
 
   sentences.join(" ")
+}
+
+// Participants' IDs.
+data Hurt { stranded: List<Text> = [], unbooked: List<Text> = [] }
+
+fn hurt_by(study: Study, amended: Study, enrolled: [(Text, Enrollment)], now: Moment) -> Hurt {
+  claim every code: Text {
+    result.stranded.has(code) == any (_, it) in enrolled {
+      it.contact.code == code and is_stranded(study, amended, it, now)
+    }
+  }
+
+  claim every code: Text {
+    result.unbooked.has(code) == any (_, it) in enrolled {
+      it.contact.code == code and is_unbooked(study, amended, it, now)
+    }
+  }
+
+  (today, new_today) = (lab_time.today(study.calendar, now), lab_time.today(amended.calendar, now))
+  var hurt = Hurt {}
+  for at, (_, enrollment) in enrolled {
+    invariant every code: Text {
+      hurt.stranded.has(code) == any (_, it) in enrolled[..at] {
+        it.contact.code == code and is_stranded(study, amended, it, now)
+      }
+    }
+
+    invariant every code: Text {
+      hurt.unbooked.has(code) == any (_, it) in enrolled[..at] {
+        it.contact.code == code and is_unbooked(study, amended, it, now)
+      }
+    }
+
+    if standing.problem(study, enrollment, today) is not none { continue }
+    if standing.problem(amended, enrollment, new_today) is not none {
+      hurt.stranded.push(enrollment.contact.code)
+    } else if standing.booking_that_holds(study, enrollment, today) is not none
+        and standing.booking_that_holds(amended, enrollment, new_today) is none {
+      hurt.unbooked.push(enrollment.contact.code)
+    }
+  }
+
+  hurt
+}
+
+// They had finished within the rules, or still could, and the change ends that.
+spec fn is_stranded(study: Study, amended: Study, enrollment: Enrollment, now: Moment) -> Bool {
+  is_within_rules(study, enrollment, now) and not is_within_rules(amended, enrollment, now)
+}
+
+// They can still finish, but no longer by coming on the day that they've booked.
+spec fn is_unbooked(study: Study, amended: Study, enrollment: Enrollment, now: Moment) -> Bool {
+  is_within_rules(amended, enrollment, now)
+    and has_booking(study, enrollment, now)
+    and not has_booking(amended, enrollment, now)
+}
+
+spec fn is_within_rules(study: Study, enrollment: Enrollment, now: Moment) -> Bool {
+  not enrollment.is_withdrawn
+    and enrollment.visits.size <= study.protocol.sessions.size
+    and any days: List<DayNumber> {
+      situations.is_way_to_finish(
+        study,
+        enrollment.attended(),
+        lab_time.today(study.calendar, now),
+        days,
+      )
+    }
+}
+
+spec fn has_booking(study: Study, enrollment: Enrollment, now: Moment) -> Bool {
+  enrollment.booked is some(day)
+    and standing.may_come_next(study, enrollment, lab_time.today(study.calendar, now), day)
 }
