@@ -1,6 +1,7 @@
 // How a lead researcher edits a study's sessions and gaps. Both go by positions in the list of
 // sessions, so each mutation takes the protocol as it was seen, and refuses if it has changed.
 import calls { Seen }
+import time { DayNumber }
 import unicode
 import server/backend { Now, Staff }
 import ../share/protocol { Days, Gap, Position, Protocol, SessionName, days_text, max_sessions }
@@ -8,6 +9,7 @@ import ./access
 import ./amendments
 import ./gaps
 import ./gaps { Combined }
+import ./roles { Role }
 import ./state { State, Study }
 
 export query combined(staff: Staff, db: State, id: Text) -> List<Combined> {
@@ -136,6 +138,34 @@ export mutation set_gap(
   most: Days?,
   accepted_warning: Text = "",
 ) {
+  // A gap that contradicts the others is refused, and any that's accepted is saved.
+  claim if succeeds {
+    (old db).studies.row(id) is some(was)
+      and from < to
+      and fits(was.protocol, Gap { from, to, least, most })
+      and db.studies.row(id) is some(saved)
+      and identical(saved, Study {
+        ..was,
+        protocol: with_gap(was.protocol, Gap { from, to, least, most }),
+      })
+  }
+
+  // One that fits is accepted from a lead whose screen is up to date, if it hurts nobody.
+  claim if staff.role >= Role.lead.rank()
+      and (old db).studies.row(id) is some(was)
+      and seen.value == was.protocol
+      and from < to < was.protocol.sessions.size {
+    if with_gap(was.protocol, Gap { from, to, least, most }) returns changed {
+      succeeds
+        or not amendments.hurts_nobody(old db, staff, id, Study { ..was, protocol: changed }, now)
+    }
+  }
+
+  // Nobody is hurt without a warning.
+  claim if succeeds and accepted_warning.is_empty() {
+    db.studies.row(id) is some(saved) and amendments.hurts_nobody(old db, staff, id, saved, now)
+  }
+
   study = unchanged_study(db, staff, id, seen)
   if to >= study.protocol.sessions.size or from >= to {
     fail calls.invalid("Choose a session that comes after the first one.", field: "to")
@@ -168,7 +198,27 @@ fn unchanged_study(db: State, staff: Staff, id: Str, seen: Seen<Protocol>) -> St
   study
 }
 
+// Whether some schedule keeps `gap` and all the others, apart from one that it replaces.
+spec fn fits(protocol: Protocol, gap: Gap) -> Bool {
+  any days: List<DayNumber> {
+    gaps.is_in_order(protocol, days) and gaps.keeps(gap, days) and every other in protocol.gaps {
+      (other.from == gap.from and other.to == gap.to) or gaps.keeps(other, days)
+    }
+  }
+}
+
 fn with_gap(protocol: Protocol, gap: Gap) -> Protocol {
+  require gap.to < protocol.sessions.size
+  claim succeeds == fits(protocol, gap)
+
+  // No other gap is lost or altered.
+  claim if succeeds {
+    result.sessions == protocol.sessions and every it: Gap {
+      result.gaps.has(it)
+        == if it.from == gap.from and it.to == gap.to { it == gap } else { protocol.gaps.has(it) }
+    }
+  }
+
   others = protocol.without_gap(gap.from, gap.to)
   changed = Protocol { sessions: others.sessions, gaps: in_order(others.gaps + [gap]) }
 

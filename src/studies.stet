@@ -109,6 +109,11 @@ export mutation set_calendar(
   change: Edit<Calendar>,
   accepted_warning: Text = "",
 ) -> Calendar {
+  // Nobody is hurt without a warning.
+  claim if succeeds and accepted_warning.is_empty() {
+    db.studies.row(id) is some(saved) and amendments.hurts_nobody(old db, staff, id, saved, now)
+  }
+
   study = access.study_to_change(db, staff, id)
   calendar = change.over(study.calendar)
   lab_time.check_calendar(calendar)
