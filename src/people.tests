@@ -1,10 +1,15 @@
+import calls { Edit }
+import tasks
 import test_tabs { open_tab }
 import server/scenarios { TestClient, anonymous, checkpoint }
-import ./account { mailed_code, signed_in }
-import ./helpers { enrolled, opened_study, skip_days }
+import ./account { Me, joined, mailed_code, signed_in }
+import ./enrollment { Contact }
+import ./helpers { came_on, enrolled, opened_study, skip_days }
 import ./main { play }
 import ./mine
+import ./participants
 import ./people
+import ./records
 import ./reset
 import ./roles { Role }
 
@@ -78,6 +83,100 @@ test "an assistant invites a participant again, whose first link has expired"
     tab.click("Change pat@example.com")
     tab.click("Invite again")
     anonymous().send(Server.reset.set_password(mailed_code("pat", second), "a-password"))
+    expect signed_in("pat").send(Server.mine.outlooks()).size == 1
+  })
+}
+
+test "deleting an unused invitation ends its link and frees its address" with scenarios, test_tabs {
+  play(() => {
+    (lead, since) = (signed_in("admin"), checkpoint())
+    lead.send(Server.people.invite("Annabel", "ann@example.com", :lead))
+    (code, tab) = (mailed_code("ann", since), lead.open_tab("/people"))
+    tab.click("Change ann@example.com")
+    tab.click("Delete the invitation")
+    expect not tab.screen().contains("ann@example.com")
+    expect lead.send(Server.people.list()).map(it => copy it.email) == ["admin@example.com"]
+    expect not scenarios.stored_rows("names").any(row => row.value.contains("Annabel"))
+    expect anonymous().send(Server.reset.set_password(code, "a-password")) fails e
+      and e.kind is :invalid
+
+    // Whoever joins with that address gets neither the name nor the role.
+    expect joined("ann").send(Server.account.me())
+      == Me { name: "ann", is_staff: false, is_lead: false }
+  })
+}
+
+test "an invitation that has been accepted isn't deleted, even from a list that's out of date"
+    with scenarios {
+  play(() => {
+    (lead, (ann, ann_id)) = (signed_in("admin"), invited("ann"))
+    expect lead.post_call(Server.people.withdraw(ann_id)).status() == 409
+    expect ann.send(Server.account.me()).name == "ann"
+  })
+}
+
+test "an assistant can delete or resend a participant's invitation, but not a colleague's"
+    with scenarios {
+  role = each(Role.participant, Role.assistant, Role.lead)
+  play(() => {
+    (lead, (ash, _)) = (signed_in("admin"), invited("ash", :assistant))
+    lead.send(Server.people.invite("bo", "bo@example.com", role))
+    (resending, deleting) = (
+      Server.people.invite("Bob", "bo@example.com", :participant),
+      Server.people.withdraw(id_of(lead, "bo")),
+    )
+    if role is :participant {
+      ash.send(resending)
+      ash.send(deleting)
+    } else {
+      expect ash.send(resending) fails e and e.kind is :forbidden
+      expect ash.send(deleting) fails e and e.kind is :forbidden
+    }
+
+    left = lead.send(Server.people.list()).filter(it => it.is_invited)
+    expect left.size == if role is :participant { 0 } else { 1 }
+    expect left.all(it => it.name == "bo" and it.role == role)
+  })
+}
+
+test "an invitation can be deleted once its address is off their record, which stays"
+    with scenarios {
+  play(() => {
+    lead = signed_in("admin")
+    id = came_on(lead, opened_study(lead), "pat", [1], "pat@example.com")
+    contact = lead.send(Server.records.get(id)).contact
+    _ = lead.send(Server.participants.set_contact(id, Edit.of(contact, Contact {
+      ..contact,
+      email: "",
+    })))
+
+    lead.send(Server.people.withdraw(id_of(lead, "pat")))
+    expect lead.send(Server.records.get(id)).outlook.next == 1
+    expect joined("pat").send(Server.mine.outlooks()).is_empty()
+  })
+}
+
+test "if an invitation is deleted just as its person is enrolled, they can still get to their dates"
+    with scenarios {
+  (delay_of_deleting, delay_of_enrolling) = each((0ms, 0ms), (50ms, 0ms), (0ms, 50ms))
+  play(() => {
+    (lead, (ash, _)) = (signed_in("admin"), invited("ash", :assistant))
+    (study, since) = (opened_study(lead), checkpoint())
+    lead.send(Server.people.invite("pat", "pat@example.com", :participant))
+    first_id = id_of(lead, "pat")
+    _ = tasks.all(
+      () => {
+        scenarios.wait(delay_of_deleting)
+        lead.post_call(Server.people.withdraw(first_id)).status()
+      },
+      () => {
+        scenarios.wait(delay_of_enrolling)
+        enrolled(ash, study, "pat", "pat@example.com")
+      },
+    )
+
+    scenarios.wait(1m)
+    anonymous().send(Server.reset.set_password(mailed_code("pat", since), "a-password"))
     expect signed_in("pat").send(Server.mine.outlooks()).size == 1
   })
 }
