@@ -50,7 +50,11 @@ pub fn row(study: Study, id: Str, enrollment: Enrollment, today: Date) -> Roster
   claim result.last_day == standing.next_ends(study, enrollment, today)?.1
 
   next = enrollment.visits.size
+  last_day = standing.next_ends(study, enrollment, today)?.1
+
+  // A day after the window's end is slow to rule out, since that may search the whole calendar.
   two_weeks = today.through(today.plus_days(13) else today)
+  candidates = two_weeks.filter(day => last_day is some(last) and day <= last)
   RosterRow {
     id,
     code: enrollment.contact.code,
@@ -59,9 +63,9 @@ pub fn row(study: Study, id: Str, enrollment: Enrollment, today: Date) -> Roster
     problem: standing.problem(study, enrollment, today),
     attended: enrollment.attended(),
     next: study.protocol.sessions.get(next) else "",
-    offered_soon: two_weeks.filter(day => standing.is_on_offer(study, enrollment, today, day)),
+    offered_soon: candidates.filter(day => standing.is_on_offer(study, enrollment, today, day)),
     booked: standing.booking_that_holds(study, enrollment, today),
-    last_day: standing.next_ends(study, enrollment, today)?.1,
+    last_day,
   }
 }
 

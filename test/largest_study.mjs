@@ -1,6 +1,7 @@
 #!/usr/bin/env node
 // Runs the built server with the largest study that it allows: 20 sessions over five years, with a
-// gap between every pair. It enrolls 500 people, and fails if a screen's query is wrong or slow.
+// gap between every pair. It enrolls 500 people, and fails if a screen's query is wrong or slow. Then
+// it changes the rules so that nobody can finish, which is the most work to find out.
 import assert from "node:assert/strict"
 import { spawn } from "node:child_process"
 import { randomUUID } from "node:crypto"
@@ -23,12 +24,12 @@ async function call(name, args = {}) {
   return text ? JSON.parse(text) : null
 }
 
-async function timed(name, args) {
+async function timed(name, args, limitMs = slowestMs) {
   const start = performance.now()
   const result = await call(name, args)
   const ms = Math.round(performance.now() - start)
   console.log(`${name}: ${ms} ms`)
-  assert(ms < slowestMs, `${name} is too slow`)
+  assert(ms < limitMs, `${name} is too slow`)
   return result
 }
 
@@ -46,6 +47,20 @@ async function openLargestStudy() {
   }
   await call("studies/open", { id, seen: await seen() })
   return id
+}
+
+// Closes the lab on Sundays, and asks for 20 days in a row. Returns the IDs that the warning names.
+async function strandEveryone(id) {
+  const { protocol: seen, calendar: was } = await call("studies/get", { id })
+  const gap = { id, seen, from: 0, to: sessionCount - 1, least: 0 }
+  await assert.rejects(call("protocols/set_gap", { ...gap, most: sessionCount - 2 }), /contradicts/)
+  const change = { was, now: { ...was, weekdays: was.weekdays.slice(0, 6) } }
+  await call("studies/set_calendar", { id, change })
+  const tightest = { ...gap, most: sessionCount - 1 }
+  const refusal = await call("protocols/set_gap", tightest).catch((error) => error.message)
+  const warning = JSON.parse(refusal.slice(refusal.indexOf("{"))).message
+  await call("protocols/set_gap", { ...tightest, accepted_warning: warning })
+  return warning.match(/P\d+/g)
 }
 
 async function waitForServer() {
@@ -73,6 +88,15 @@ try {
   assert.equal((await timed("studies/list"))[0].tallies.length, 2)
   assert.equal((await timed("protocols/combined", { id: study_id })).length, 190)
   assert((await timed("records/get", { id })).outlook.sessions.every((session) => session.offered.length > 1700))
+
+  assert.equal((await strandEveryone(study_id)).length, participantCount)
+
+  // The desk now searches the whole calendar once for each person. The roster needs four such searches, and
+  // would take eighteen if it tried each day that it shows.
+  const start = performance.now()
+  assert.equal((await call("desk/today")).due.length, 0)
+  const { rows } = await timed("roster/of_study", { study_id }, Math.max(slowestMs, 12 * (performance.now() - start)))
+  assert(rows.every((row) => row.status === "cannot_finish"))
 } finally {
   server.kill()
 }
