@@ -109,9 +109,12 @@ test "no request breaks a rule" (seed: request_search.Seed) with scenarios {
 }
 
 // Each list names what a role may use after `except`, so a route that's added later is refused too.
+// Before you add one here that reads the State, give it a proof in privacy.stet.
 const only_for_staff = """
-  /_calls/* except /_calls/mine/* /_calls/account/* /_calls/reset/* /_calls/live /_calls/session
-  /_calls/sign_out
+  /_calls/* except /_calls/mine/outlooks /_calls/mine/book /_calls/account/me
+  /_calls/account/set_name /_calls/account/join /_calls/account/sign_in
+  /_calls/account/change_password /_calls/reset/send_link /_calls/reset/set_password /_calls/live
+  /_calls/session /_calls/sign_out
   """
 
 const only_for_leads = """

@@ -19,8 +19,6 @@ pub fn agree(protocol: Protocol) -> Bool {
     if is_kept_by(protocol, days) {
       always_open(protocol, longest_span).is_finished_by(squeezed(days))
     }
-  } by {
-    squeezing_keeps_gaps(protocol, days)
   }
 
   windows.can_finish(always_open(protocol, longest_span))
@@ -40,11 +38,6 @@ pub spec fn keeps(gap: Gap, days: [DayNumber]) -> Bool {
     and if gap.most is some(most) { days[gap.to] - days[gap.from] <= most }
 }
 
-proof fn squeezing_keeps_gaps(protocol: Protocol, days: [DayNumber]) {
-  require is_kept_by(protocol, days)
-  claim always_open(protocol, longest_span).is_finished_by(squeezed(days))
-}
-
 // Only the proof uses this. It begins on day 0, and cuts each wait down to the longest that a gap
 // can name.
 fn squeezed(days: [DayNumber]) -> List<DayNumber> {
@@ -55,6 +48,7 @@ fn squeezed(days: [DayNumber]) -> List<DayNumber> {
 
   var short: List<DayNumber> = [0]
   for i in 1..days.size {
+    // Any two days so far are as far apart as they were, or else still beyond any gap's reach.
     invariant short.size == i and is_squeezed(short, days)
 
     short.push(short[i - 1] + min(Int(days[i]) - days[i - 1], longest_gap))
