@@ -9,6 +9,7 @@ import ./account
 import ./enrollment { Enrollment, Entry, Note, Visit }
 import ./lab_time
 import ./situations
+import ./standing
 import ./state { State, Study }
 
 // What's recorded for the session. If someone else got there first, it isn't new, and `by` is them.
@@ -52,6 +53,13 @@ fn record_once(
   // Otherwise it's this session that's recorded, on this day.
   claim if succeeds and session >= old enrollment.visits.size {
     result and enrollment.visits.size == session + 1 and enrollment.visits[session].day == day
+  }
+
+  // Nobody who comes today, on a day that they're offered, is turned away.
+  claim if day == today
+      and session == old enrollment.visits.size
+      and standing.may_come_next(study, old enrollment, today, day) {
+    succeeds
   }
 
   if session < enrollment.visits.size { return false }

@@ -7,7 +7,7 @@ import random
 import time { Date }
 import server/scenarios { TestClient }
 import ../share/status { Status }
-import ../share/study { Calendar }
+import ../share/study { Calendar, Weekday }
 import ../share/warnings { needs_accepting }
 import ./account { joined, signed_in }
 import ./attendance
@@ -40,6 +40,7 @@ data Limits { least: Int, most: Int? }
 data Lab {
   gaps: Map<Pair, Limits> = Map(),
   closed: List<Int> = [],
+  closed_weekday: Int? = none,  // its position in `week`
   last_day: Int = 14,
   zone: Zone = :utc,
   hour: Int = 9,
@@ -54,6 +55,9 @@ data Person {
 }
 
 const session_count = 3
+
+// March 1 is a Monday.
+const week: List<Weekday> = [:monday, :tuesday, :wednesday, :thursday, :friday, :saturday, :sunday]
 
 fn date(day: Int) -> Date { march(1).plus_days(day - 1) else panic("it's near March") }
 
@@ -79,7 +83,8 @@ fn Lab.gaps_agree(self) -> Bool {
 
 fn Lab.ways_to_finish(self, person: Person, from_day: Int) -> List<List<Int>> {
   if person.has_left { return [] }
-  free_days = days_through(@last_day).filter(day => day >= from_day and not @closed.has(day))
+  free_days = days_through(@last_day)
+    .filter(day => day >= from_day and not @closed.has(day) and @closed_weekday != (day - 1) % 7)
   schedules(person.visits, free_days).filter(days => @keeps_gaps(days))
 }
 
@@ -210,9 +215,10 @@ fn World.change_a_gap(edit self) {
 // Booked days are closed and opened more often than others.
 fn World.change_the_calendar(edit self) {
   var amended = copy @lab
-  match @rng.below(5) {
+  match @rng.below(6) {
     0 => amended.zone = Zone.all[@rng.below(3)]
     1 => amended.last_day = 10 + @rng.below(9)
+    2 => amended.closed_weekday = if @rng.below(3) == 0 { none } else { @rng.below(7) }
     else => {
       day = @people[@rng.below(3)].booked else @lab.today() + @rng.below(6)
       if amended.closed.has(day) {
@@ -236,6 +242,7 @@ fn Lab.calendar(self) -> Calendar {
     first_day: march(1),
     last_day: date(@last_day),
     zone: @zone.place,
+    weekdays: week.filter(day => @closed_weekday != week.find(day)),
     closed: @closed.map(day => date(day)),
   }
 }
