@@ -5,6 +5,7 @@ The brief is silent on these. Each says what the app does for now.
 
 - **What if someone comes on a day that wasn't offered?** It happened, so it can be recorded, but only with a written reason. If that day breaks a gap, they're shown as outside the rules, and are offered no more days.
 - **May the rules change once people are enrolled?** The sessions are fixed then, but the lead researcher can still change the gaps and the open days. The new rules apply to everyone, even to those who have finished. A change that would put someone outside the rules, or cancel their booking, names them, and has to be confirmed.
+- **Does a lapsed booking come back?** Yes, if a later change of rules offers its day again and they haven't booked another. Nobody is warned of that.
 - **Are sessions taken in order?** Yes, in the order that they're listed. Two can share a day, unless a gap keeps them apart.
 - **Does a day have a limited number of places?** No. The app deals in days, and not in times or rooms.
 - **Is there one lab?** Yes. Every assistant and lead researcher works on every study.
@@ -22,6 +23,7 @@ The brief is silent on these. Each says what the app does for now.
 - If two assistants check someone in for the same session, it's recorded once.
 - A recorded day is never overwritten. Only the latest check-in can be undone, and the participant's history keeps who did that.
 - Nobody is checked in for a day that hasn't come yet, or for a day before their previous session.
+- An enrollment begins with no visits, and never moves to another study.
 - A study's sessions aren't added or removed once it's open.
 
 ### Who may see and do what
@@ -38,7 +40,7 @@ The brief is silent on these. Each says what the app does for now.
 - A later session's window has each day that works with some choice for the sessions before it, so it may narrow as those are attended. While the next session is booked, it has just the days that go with that booking.
 - A visit can be recorded late. It's judged by the window as it was on the day of the visit.
 - A visit on a closed day, or outside the study's dates, needs a reason but doesn't by itself break the rules.
-- A booking is for the next session, and the rest of that window stays open. It lapses when its day passes or stops being offered, and holds again if a change of rules offers that day again. It's dropped by a check-in, an undo or a withdrawal.
+- A booking is for the next session, and the rest of that window stays open. It lapses when its day passes or stops being offered, and is dropped by a check-in, an undo or a withdrawal.
 - A participant's ID and address are each used once in a study. Someone with no address has no account, and staff tell them their dates.
 - Changing a participant's address moves their dates to that account. An address with no account is sent an invitation, which can't be deleted while they're enrolled.
 - Someone who is withdrawn keeps their dates, is offered no days, and can't be checked in until they're reinstated.

@@ -19,24 +19,39 @@ Open http://127.0.0.1:8081 and sign in with those, as the first lead researcher.
     stet prove             # the proofs
 
 ## What's proved
-- **A window has exactly the days that work.** Any day in it leaves a way to take all of the remaining sessions, in order, on open days and within every gap. No such day is left out, and none has passed. This is proved from a saved study, the days attended and today's date (src/situations.stet).
-- **Someone who hasn't withdrawn has a status that's within the rules just when they've finished within them, or still can** (src/standing.stet).
-- **The test for contradictory gaps is exact.** It passes just when some schedule of up to a hundred years keeps them all (src/gaps.stet). That no saved study fails it is checked on every save.
-- **A check-in for a session that's already recorded changes nothing,** and any other that succeeds records that session on that day (`record_once`, in src/attendance.stet).
-- **No mutation breaks these rules** (src/rules.stet):
-  - A recorded day is never overwritten, and only the latest can be removed. Either change to the visits adds a line to the history, in the name of whoever made it.
-  - A new visit isn't after the lab's today, or before the previous one.
+Each proof is about calls that return, and takes Stet's store at its word. "Today" is whatever src/lab_time.stet says, and "open" is `Calendar.is_open_on`. Those two are only tested.
+
+- **A window has exactly the days that work.** Any day in it leaves a way to take all of the remaining sessions, in order, on open days and within every gap. No such day is left out, and none has passed. This is proved from the saved rows to the reply that a participant gets (src/mine.stet), and the one that staff get for their record (src/records.stet). Drawing it on the page is only tested.
+- **After a booking, each later window has exactly the days that go with it** (src/outlook.stet).
+- **A participant can book any day of their next window, and no other** (src/booking.stet, src/mine.stet). Staff can't book any other either, but that their route accepts the right ones is only tested.
+- **Someone who hasn't withdrawn has a status that's within the rules just when they've finished within them, or still can** (src/standing.stet). A row of the roster has that status, the next two weeks of their window and its last day, and the desk counts someone as due just when their window has today. Gathering those rows into lists is only tested.
+- **Participants see only their own dates** (src/privacy.stet). Their windows, their name and role, and the answer to a booking or a change of name, refusals included, are the same whatever is in anyone else's record, in a study that they aren't in, or in staff's notes on their own. This trusts the sign-in to say who is calling, and a record's owner to be the right account. It doesn't cover signing in, mail or timing. An open page refreshes after anyone's save, so it can tell that something was saved, but not what.
+- **A gap is refused if no schedule could keep it with the others** (`set_gap`, in src/protocols.stet). One that fits is accepted from a lead whose screen is up to date, if it hurts nobody, and the other gaps stay as they were.
+- **Setting a gap or the calendar needs a warning just when it would hurt someone** (src/amendments.stet). The warning lists just those who would be put outside the rules, and those who would lose a booking. Its wording, and that it has to be sent back exactly, are only tested.
+- **A check-in for a session that's already recorded changes nothing.** Any other that succeeds records that session on that day, and one for today succeeds if today is in their next window (`record_once`, in src/attendance.stet). The route that calls it is held to the rules below, and is otherwise only tested.
+- **No mutation breaks these rules** (src/rules.stet), which are also checked on every save:
+  - An enrollment begins with no visits or booking, and never moves to another study.
+  - A recorded day is never overwritten, and only the latest can be removed. Either change adds a line to the history that names the session, the day and whoever made it.
+  - A new visit isn't after the lab's today, before the previous one, or for someone who is withdrawn. If its day wasn't offered, it's marked so and has a reason.
+  - A day is only booked while it's on offer, and a check-in, an undo or a withdrawal drops the booking.
   - All that a participant can change in a study is their own booking.
   - Only a lead can change a study or erase a participant, and an open study keeps its number of sessions.
-- **Only three functions can open a saved participant's record.** One opens it just for its owner, one needs a member of staff, and one is private to the rules.
+- **Only three functions can open a saved participant's record,** apart from its indexes. One opens it just for its owner, one needs a member of staff, and one is private to the rules.
+
+## What's checked on every save
+These aren't proved, but a change that broke one would be refused.
+- No study's gaps contradict each other. The test for that is proved exact (src/gaps.stet).
+- An enrollment belongs to the account that has its address, or to nobody if it has none.
+- An enrollment is in an open study, and has no more visits than that has sessions.
 
 ## What's only tested
-- That the screens show those windows and statuses. That includes the later windows after a booking, the roster, today's list and the CSV.
-- Which day it is in the lab's time zone.
-- That a participant learns nothing of anyone else's dates. One test tries every route as each role, and another compares what they're sent with and without someone else's visit.
-- That a gap which fits is accepted, the combined gaps in the chart, the reason that someone can't finish, and the warning before a change of rules.
+- **The whole server against a slow model** that tries every schedule (src/model.tests). It draws runs of changes to gaps, open days and time zones, with bookings, check-ins, undos, withdrawals and passing time. It compares whether each call is refused, each warning, and everyone's windows, status, roster row and place at the desk. It's the main test that removing a gap needs no warning.
+- **Which day it is at the lab,** on both sides of its midnight and of summer time, for check-ins, bookings, windows and pages that are left open (src/lab_time.tests).
+- **That each route refuses the wrong role,** and that no route at all tells a participant of others' visits, bookings, withdrawals or enrollments, or of staff's notes (src/access.tests). Those tests can't find arguments for a few routes, and say which.
+- That the screens and the CSV show what they're sent, the combined gaps in the chart, and the reason that someone can't finish.
+- Accounts and invitations, including deleting one that's unused.
 - Two assistants at once, a lost reply, an out-of-date screen and a crash.
-- Speed. test/largest_study.mjs runs 20 sessions over five years, with 190 gaps and 500 people.
+- Speed. test/largest_study.mjs runs 20 sessions over five years, with 190 gaps and 500 people. Its screens take well under a second, unless the rules are changed so that nobody can finish. The roster then takes about four.
 
 ## The code
 Start at src/schedule.stet, which finds the earliest way to finish by postponing a session only when a rule forces it to. src/windows.stet builds every window from that. src/state.stet has the saved data, and src/access.stet says who may see it. The page is in site/, and share/ has what both sides use. After changing a saved type, run `stet accept`.
