@@ -76,6 +76,19 @@ test "correcting an address moves the dates to the right account" with test_tabs
   })
 }
 
+test "whoever has an address that was typed by mistake doesn't learn the participant's name" {
+  play(() => {
+    (lead, since) = (signed_in("admin"), checkpoint())
+    mistyped = Contact { code: "P1", name: "Patricia Okafor", email: "pam@example.com" }
+    id = lead.send(Server.participants.enroll(opened_study(lead), mistyped))
+    corrected = Contact { ..mistyped, email: "pat@example.com" }
+    _ = lead.send(Server.participants.set_contact(id, Edit.of(mistyped, corrected)))
+
+    anonymous().send(Server.reset.set_password(mailed_code("pam", since), "a-password"))
+    expect not signed_in("pam").send(Server.account.me()).name.contains("Okafor")
+  })
+}
+
 test "someone who withdraws keeps their dates and is offered none, until they're reinstated"
     with test_tabs {
   play(() => {
