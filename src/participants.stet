@@ -9,7 +9,7 @@ import server/private_rows { Private }
 import ./access
 import ./account_mail
 import ./enrollment { Contact, Enrollment, Entry, Event, Note }
-import ./state { State, database, no_account }
+import ./state { State, UserName, database, no_account }
 
 // Returns the enrollment's id. Reading the mail settings needs a port, which a transaction can't
 // use, so that's done first, and Enrolling's `save` is the transaction.
@@ -26,7 +26,7 @@ Enrolling is backend.Change {
     }
 
     id = tx.new_id()
-    owner = account_for(edit db, edit tx, staff, @contact, @can_mail)
+    owner = account_for(edit db, edit tx, staff, @contact.email, @can_mail)
     entry = Entry { at: tx.now, by: tx.user_id, event: :enrolled }
     enrollment = Enrollment { study_id: @study_id, contact: @contact, history: [entry] }
     check_is_distinct(db, id, owner, enrollment)
@@ -51,7 +51,7 @@ Correcting is backend.Change {
     var enrollment = access.enrollment(db, staff, @id)
     contact = tidy(@change.over(enrollment.contact))
     if contact == enrollment.contact { return contact }
-    owner = account_for(edit db, edit tx, staff, contact, @can_mail)
+    owner = account_for(edit db, edit tx, staff, contact.email, @can_mail)
     enrollment.contact = contact
     enrollment.history.push(Entry { at: tx.now, by: tx.user_id, event: :edited })
     check_is_distinct(db, @id, owner, enrollment)
@@ -85,17 +85,11 @@ export mutation erase(staff: Staff, edit db: State, id: Text, seen: Seen<Contact
 
 fn tidy(contact: Contact) -> Contact { Contact { ..contact, email: unicode.trim(contact.email) } }
 
-// Returns the id of the account that has the contact's address, and invites them if there's none.
-fn account_for(
-  edit db: State,
-  edit tx: Tx,
-  staff: Staff,
-  contact: Contact,
-  can_mail: Bool,
-) -> Text {
-  if contact.email.is_empty() { return no_account }
-  if tx.members.by_name(contact.email) is some(member) { return member.id }
-  if smtp.Address.parse(contact.email) is none {
+// Returns the id of the account that has this address, and invites them if there's none.
+fn account_for(edit db: State, edit tx: Tx, staff: Staff, email: Str, can_mail: Bool) -> Text {
+  if email.is_empty() { return no_account }
+  if tx.members.by_name(email) is some(member) { return member.id }
+  if smtp.Address.parse(email) is none {
     fail calls.invalid("Enter a valid email address.", field: "email")
   }
 
@@ -103,8 +97,11 @@ fn account_for(
     fail calls.invalid("This site can't send an invitation yet. Leave this blank.", field: "email")
   }
 
-  member = password_reset.invite(edit tx, contact.email, members.as_staff(staff), database)
-  db.names.put(member.id, contact.name)
+  member = password_reset.invite(edit tx, email, members.as_staff(staff), database)
+
+  // The record's name stays out of the account, since the address may be mistyped.
+  name = UserName.of(email.cut('@').0) else panic("an address has 1 to 64 characters before its @")
+  db.names.put(member.id, name)
   member.id
 }
 

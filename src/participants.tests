@@ -27,7 +27,7 @@ test "an assistant enrolls people, who are invited if they give an address" with
     expect tab.has_text(css("tbody tr", showing: "Pat"), "P001")
     expect tab.has_text(css("tbody tr", showing: "Quinn"), "P002")
     anonymous().send(Server.reset.set_password(mailed_code("pat", since), "a-password"))
-    expect signed_in("pat").send(Server.account.me()).name == "Pat"
+    expect signed_in("pat").send(Server.account.me()).name == "pat"
   })
 }
 
