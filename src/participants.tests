@@ -2,7 +2,7 @@ import test_tabs { css }
 import server/scenarios { anonymous, checkpoint }
 import ./account { joined, mailed_code, signed_in }
 import ./attendance
-import ./helpers { came_on, drafted_study, enrolled, march, opened_study, refusal }
+import ./helpers { came_on, drafted_study, enrolled, march, opened_study, refusal, skip_days }
 import ./main { play }
 import ./mine
 import ./people { invited }
@@ -86,6 +86,19 @@ test "whoever has an address that was typed by mistake doesn't learn the partici
 
     anonymous().send(Server.reset.set_password(mailed_code("pam", since), "a-password"))
     expect not signed_in("pam").send(Server.account.me()).name.contains("Okafor")
+  })
+}
+
+test "someone who let an invitation expire is invited again when they're enrolled again" {
+  play(() => {
+    lead = signed_in("admin")
+    _ = enrolled(lead, opened_study(lead), "pat", "pat@example.com")
+    scenarios.wait(1m)
+    skip_days(8)
+    since = checkpoint()
+    _ = enrolled(lead, opened_study(lead, "Faces"), "pat", "pat@example.com")
+    anonymous().send(Server.reset.set_password(mailed_code("pat", since), "a-password"))
+    expect signed_in("pat").send(Server.mine.outlooks()).size == 2
   })
 }
 
