@@ -5,7 +5,7 @@ import random
 import server/scenarios { Checkpoint, TestClient, anonymous, checkpoint }
 import ./account { mailed_code, signed_in }
 import ./enrollment { Contact }
-import ./helpers { opened_study }
+import ./helpers { opened_study, skip_days }
 import ./main { play }
 import ./mine
 import ./participants
@@ -18,6 +18,7 @@ const readers: List<Text> = ["ann", "bo", "cy"]
 data Saved { id: Text, secret: Text, contact: Contact }
 
 // Each of the `seats` is a study with room for one record, so no two clash over an address.
+// `invited` has those whose address has been put on a record in the last week.
 data Lab {
   lead: TestClient,
   since: Checkpoint,
@@ -56,15 +57,24 @@ fn Lab.change_a_record(edit self) {
   }
 
   @seats[seat].1 = Saved { id, secret, contact }
-  if reader is some(name) { @invited.add(name) }
+  if reader is some(name) and was?.contact.email != email { @invited.add(name) }
 }
 
-// They follow their newest link, if they've been sent one and have no password yet.
+// Whatever came before, anyone who has just been given a record can get in, by their newest link.
 fn Lab.accept_invitation(edit self, reader: Str) {
   if not @invited.has(reader) or @signed_in.has(reader) { return }
   scenarios.wait(1m)
   anonymous().send(Server.reset.set_password(mailed_code(reader, @since), "a-password"))
   @signed_in[reader] = signed_in(reader)
+}
+
+// Sessions expire too, so everyone signs in again.
+fn Lab.let_links_expire(edit self) {
+  scenarios.wait(1m)
+  skip_days(8)
+  @invited.clear()
+  @lead = signed_in("admin")
+  for reader in @signed_in.keys() { @signed_in[reader] = signed_in(reader) }
 }
 
 fn Lab.check(self) {
@@ -86,14 +96,15 @@ fn Lab.check(self) {
   }
 }
 
-test "an address is sent the records that have it now, and nothing from any other" (seed: u32)
+test "an address can reach the records that have it now, and nothing from any other" (seed: u32)
     with scenarios {
   set_time_limit(2m)
   play(() => {
     var lab = Lab(seed)
-    for _ in 0..20 {
-      match lab.rng.below(4) {
+    for _ in 0..40 {
+      match lab.rng.below(8) {
         0 => lab.accept_invitation(readers[lab.rng.below(readers.size)])
+        1..=2 => lab.let_links_expire()
         else => lab.change_a_record()
       }
 
