@@ -43,6 +43,7 @@ The brief is silent on these. Each says what the app does for now.
 - A booking is for the next session, and the rest of that window stays open. It lapses when its day passes or stops being offered, and is dropped by a check-in, an undo or a withdrawal.
 - A participant's ID and address are each used once in a study. Someone with no address has no account, and staff tell them their dates.
 - Changing a participant's address moves their dates to that account. An address with no account is sent an invitation, which can't be deleted while they're enrolled.
+- If a participant hasn't used their invitation, putting their address on another record sends a new link, and ends the old one.
 - An account that's made by enrolling someone is named after its address, such as pat for pat@example.com, until they change that. It gets nothing from their record, since the address may be mistyped.
 - Someone who is withdrawn keeps their dates, is offered no days, and can't be checked in until they're reinstated.
 - Erasing a participant removes their dates and history in that study, and leaves their account.

@@ -9,6 +9,7 @@ import server/private_rows { Private }
 import ./access
 import ./account_mail
 import ./enrollment { Contact, Enrollment, Entry, Event, Note }
+import ./roles { Role }
 import ./state { State, UserName, database, no_account }
 
 // Returns the enrollment's id. Reading the mail settings needs a port, which a transaction can't
@@ -26,6 +27,7 @@ Enrolling is backend.Change {
     }
 
     id = tx.new_id()
+    if @can_mail { renew_invitation(edit tx, staff, @contact.email) }
     owner = account_for(edit db, edit tx, staff, @contact.email, @can_mail)
     entry = Entry { at: tx.now, by: tx.user_id, event: :enrolled }
     enrollment = Enrollment { study_id: @study_id, contact: @contact, history: [entry] }
@@ -51,6 +53,10 @@ Correcting is backend.Change {
     var enrollment = access.enrollment(db, staff, @id)
     contact = tidy(@change.over(enrollment.contact))
     if contact == enrollment.contact { return contact }
+    if @can_mail and contact.email != enrollment.contact.email {
+      renew_invitation(edit tx, staff, contact.email)
+    }
+
     owner = account_for(edit db, edit tx, staff, contact.email, @can_mail)
     enrollment.contact = contact
     enrollment.history.push(Entry { at: tx.now, by: tx.user_id, event: :edited })
@@ -84,6 +90,15 @@ export mutation erase(staff: Staff, edit db: State, id: Text, seen: Seen<Contact
 }
 
 fn tidy(contact: Contact) -> Contact { Contact { ..contact, email: unicode.trim(contact.email) } }
+
+// An unused invitation holds its address even after it has expired, so its person couldn't join. A
+// colleague's is left for a lead researcher to renew, since it gives them a role.
+fn renew_invitation(edit tx: Tx, staff: Staff, email: Str) {
+  member = tx.members.by_name(email) else return
+  if member.invited and not member.disabled and member.role == Role.participant.rank() {
+    _ = password_reset.invite(edit tx, member.name, members.as_staff(staff), database)
+  }
+}
 
 // Returns the id of the account that has this address, and invites them if there's none.
 fn account_for(edit db: State, edit tx: Tx, staff: Staff, email: Str, can_mail: Bool) -> Text {

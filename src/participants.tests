@@ -102,6 +102,29 @@ test "someone who let an invitation expire is invited again when they're enrolle
   })
 }
 
+test "correcting a name, or enrolling a colleague or someone who is disabled, sends no new link" {
+  play(() => {
+    (lead, (ash, _)) = (signed_in("admin"), invited("ash", :assistant))
+    (study, pat) =
+      (opened_study(lead), Contact { code: "P1", name: "Pta", email: "pat@example.com" })
+    id = ash.send(Server.participants.enroll(study, pat))
+    lead.send(Server.people.invite("lee", "lee@example.com", :lead))
+    lead.send(Server.people.invite("dee", "dee@example.com", :participant))
+    dee = lead.send(Server.people.list()).first_where(it => it.name == "dee")
+      else panic("not listed")
+    lead.send(Server.people.set_disabled(dee.id, true))
+    scenarios.wait(1m)
+
+    since = checkpoint()
+    _ = ash.send(Server.participants.set_contact(id, Edit.of(pat, Contact { ..pat, name: "Pat" })))
+    for name in ["lee", "dee"] { _ = enrolled(ash, study, name, "{name}@example.com") }
+    scenarios.wait(1m)
+    for name in ["pat", "lee", "dee"] {
+      expect since.outgoing_calls("MAIL {name}@example.com").is_empty()
+    }
+  })
+}
+
 test "someone who withdraws keeps their dates and is offered none, until they're reinstated"
     with test_tabs {
   play(() => {
