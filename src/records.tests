@@ -78,6 +78,26 @@ test "the second of two assistants with the form open is told that it's already 
   })
 }
 
+test "the second of two people who withdraw someone doesn't lose their note" {
+  play(() => {
+    (lead, (ash, _)) = (signed_in("admin"), invited("ash", :assistant))
+    pat = came_on(lead, opened_study(lead), "pat", [1])
+    (first, second) = (lead.open_tab("/participants/{pat}"), ash.open_tab("/participants/{pat}"))
+    for tab in [first, second] {
+      tab.click("More about this participant")
+      tab.click("Withdraw them")
+    }
+
+    second.type("Note", "Fainted in the scanner")
+    for tab in [first, second, second] {
+      if tab.is_visible("Withdraw") { tab.click("Withdraw") }
+      wait(2s)
+    }
+
+    expect lead.send(Server.records.get(pat)).history.last()?.note == "Fainted in the scanner"
+  })
+}
+
 test "a check-in whose reply is lost is recorded once, and the assistant is told that it worked" {
   play(() => {
     lead = signed_in("admin")
