@@ -3,8 +3,9 @@ import test_tabs { css, wait }
 import server/scenarios { TestClient }
 import ../share/study { Calendar }
 import ./account { signed_in }
-import ./helpers { came_on, march, opened_study, skip_days }
+import ./helpers { attend, came_on, march, opened_study, skip_days }
 import ./main { play }
+import ./participants
 import ./people { invited }
 import ./studies
 
@@ -95,6 +96,42 @@ test "the second of two people who withdraw someone doesn't lose their note" {
     }
 
     expect lead.send(Server.records.get(pat)).history.last()?.note == "Fainted in the scanner"
+  })
+}
+
+type NoteForm = check_in | withdrawal
+type Meanwhile = nothing | checked_in | withdrew
+
+test "a note is saved or stays on the screen, whatever a colleague has done meanwhile" {
+  form = each(NoteForm.check_in, NoteForm.withdrawal)
+  meanwhile = each(Meanwhile.nothing, Meanwhile.checked_in, Meanwhile.withdrew)
+  play(() => {
+    (lead, (ash, _), note) = (signed_in("admin"), invited("ash", :assistant), "Felt dizzy")
+    pat = came_on(lead, opened_study(lead), "pat", [])
+    tab = ash.open_tab("/participants/{pat}")
+    (steps, save): (List<Text>, Text) = match form {
+      :check_in => (["Check in for Learning"], "Record visit")
+      :withdrawal => (["More about this participant", "Withdraw them"], "Withdraw")
+    }
+
+    for step in steps { tab.click(step) }
+    tab.type("Note", note)
+    match meanwhile {
+      :nothing => {}
+      :checked_in => attend(lead, pat, 0, 1)
+      :withdrew => lead.send(Server.participants.set_withdrawn(pat, true, "Moved away"))
+    }
+
+    // They press again if they're refused.
+    for _ in 0..2 {
+      wait(2s)
+      if tab.is_visible(save) { tab.click(save) }
+    }
+
+    wait(1m)
+    is_saved = lead.send(Server.records.get(pat)).history.any(line => line.note == note)
+    is_in_form = tab.is_visible(save) and tab.value("Note") == note
+    expect is_saved or is_in_form or tab.screen().contains(note)
   })
 }
 
