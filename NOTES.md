@@ -46,5 +46,6 @@ The brief is silent on these. Each says what the app does for now.
 - If a participant hasn't used their invitation, putting their address on another record sends a new link, and ends the old one.
 - An account that's made by enrolling someone is named after its address, such as pat for pat@example.com, until they change that. It gets nothing from their record, since the address may be mistyped.
 - Someone who is withdrawn keeps their dates, is offered no days, and can't be checked in until they're reinstated.
+- If two people withdraw someone, the history keeps both of their notes. The second of two check-ins saves nothing, and its note is shown back to whoever wrote it.
 - Erasing a participant removes their dates and history in that study, and leaves their account.
 - Notes and histories are only shown to staff. The CSV has participants' IDs, and not their names.

@@ -75,8 +75,12 @@ export mutation set_withdrawn(
   note: Note,
 ) {
   var enrollment = access.enrollment(db, staff, id)
-  if enrollment.is_withdrawn == is_withdrawn { return }
-  (enrollment.is_withdrawn, enrollment.booked) = (is_withdrawn, none)
+  if enrollment.is_withdrawn != is_withdrawn {
+    (enrollment.is_withdrawn, enrollment.booked) = (is_withdrawn, none)
+  } else if note.is_blank() {
+    return  // A colleague got there first, and there's nothing to add to the history.
+  }
+
   event: Event = if is_withdrawn { :withdrew } else { :reinstated }
   enrollment.history.push(Entry { at: tx.now, by: tx.user_id, event, note })
   db.put_enrollment(id, enrollment)

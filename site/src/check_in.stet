@@ -24,8 +24,9 @@ pub view CheckInDialog(arrival: Arrival, on.close) {
       toasts.show("{arrival.name} is checked in for {arrival.session_name}.", kind: :success)
     } else {
       when = day_text(saved.day, arrival.today)
+      unsaved: Text = if note.is_blank() { "" } else { " Your note was “{note}”." }
       toasts.show(
-        "{saved.by} had already recorded this visit, for {when}. Nothing was changed.",
+        "{saved.by} had already recorded this visit, for {when}. Nothing was changed.{unsaved}",
         kind: :warning,
         duration: 0s,
       )
