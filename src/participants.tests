@@ -2,12 +2,15 @@ import test_tabs { css }
 import server/scenarios { anonymous, checkpoint }
 import ./account { joined, mailed_code, signed_in }
 import ./attendance
-import ./helpers { came_on, drafted_study, enrolled, march, opened_study, refusal, skip_days }
+import ./helpers {
+  attend, came_on, drafted_study, enrolled, march, opened_study, refusal, skip_days,
+}
 import ./main { play }
 import ./mine
 import ./people { invited }
 import ./records
 import ./reset
+import ./roster
 import ./studies
 
 with scenarios
@@ -166,6 +169,23 @@ test "only a lead researcher can erase a participant" with test_tabs {
     tab.click("Erase their record")
     tab.click("Erase")
     expect tab.address() == "/studies/{study}" and tab.is_visible("Nobody is enrolled yet.")
+  })
+}
+
+test "a visit that's recorded while a lead is asked about erasing isn't erased unseen"
+    with test_tabs {
+  play(() => {
+    (lead, (ash, _)) = (signed_in("admin"), invited("ash", :assistant))
+    study = opened_study(lead)
+    id = enrolled(lead, study, "pat")
+    tab = lead.open_tab("/participants/{id}")
+    tab.click("More about this participant")
+    tab.click("Erase their record")
+    attend(ash, id, 0, 1)
+    test_tabs.wait(2s)
+    tab.click("Erase")
+    expect lead.send(Server.roster.of_study(study)).rows.map(row => copy row.attended)
+      == [[march(1)]]
   })
 }
 
