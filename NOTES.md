@@ -23,6 +23,7 @@ The brief is silent on these. Each says what the app does for now.
 - If two assistants check someone in for the same session, it's recorded once.
 - A recorded day is never overwritten. Only the latest check-in can be undone, and the participant's history keeps who did that.
 - Nobody is checked in for a day that hasn't come yet, or for a day before their previous session.
+- Nobody is erased, withdrawn or reinstated, no check-in is undone and no draft is deleted, from a screen that's out of date. A booking doesn't count as a change.
 - An enrollment begins with no visits, and never moves to another study.
 - A study's sessions aren't added or removed once it's open.
 

@@ -6,7 +6,9 @@ import server/two_worlds
 import ./account { joined, signed_in }
 import ./attendance
 import ./enrollment { Contact }
-import ./helpers { came_on, enrolled, march, opened_study, seen_protocol }
+import ./helpers {
+  came_on, enrolled, march, opened_study, seen_protocol, seen_record, set_withdrawn,
+}
 import ./main { play }
 import ./mine
 import ./participants
@@ -65,8 +67,8 @@ test "nobody else can tell who has booked, withdrawn, been enrolled or been eras
     (raes, sams) = (enrolled(lead, study, "rae"), enrolled(lead, study, "sam"))
     newcomer = worlds.secretly(owner: lead, outsiders: [quinn, anonymous()], () => {
       pat.send(Server.mine.book(pats, 1, march(4)))
-      lead.send(Server.participants.set_withdrawn(raes, true, "Moved away"))
-      lead.send(Server.participants.erase(sams, Seen.of(Contact { code: "sam", name: "sam" })))
+      set_withdrawn(lead, raes, true, "Moved away")
+      lead.send(Server.participants.erase(sams, seen_record(lead, sams)))
       lead.post_call(Server.participants.enroll(study, Contact { code: "tay", name: "tay" }))
     })
 
@@ -91,8 +93,8 @@ test "a participant can't tell what staff have noted on their own record, or who
       outsiders: [pat, anonymous()],
       () => lead.post_call(Server.attendance.check_in(id, 0, march(1), "")),
       () => {
-        ash.send(Server.participants.set_withdrawn(id, true, "Rude on the phone"))
-        ash.send(Server.participants.set_withdrawn(id, false, "Apologized"))
+        set_withdrawn(ash, id, true, "Rude on the phone")
+        set_withdrawn(ash, id, false, "Apologized")
         ash.post_call(Server.attendance.check_in(id, 0, march(1), "Seemed drunk"))
       },
     )

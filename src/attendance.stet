@@ -1,5 +1,5 @@
 // How staff record the day that someone came, and take back a mistake.
-import calls
+import calls { Seen }
 import time { Date }
 import unicode
 import server/backend { Now, Staff, Tx }
@@ -139,6 +139,7 @@ export mutation undo(
   edit db: State,
   edit tx: Tx,
   id: Text,
+  seen: Seen<Int>,
   session: Position,
   day: Date,
 ) {
@@ -151,6 +152,7 @@ export mutation undo(
     fail calls.invalid("They've been checked in for a later session. Undo that one first.")
   }
 
+  seen.check_unchanged(enrollment.revision())
   _ = enrollment.visits.pop()
   enrollment.booked = none
   enrollment.history.push(Entry { at: tx.now, by: tx.user_id, event: :undid(session, day) })

@@ -1,7 +1,7 @@
 import tasks
 import server/scenarios { kill, start }
 import ./account { joined, signed_in }
-import ./helpers { attend, enrolled, march, opened_study, refusal, skip_days }
+import ./helpers { attend, enrolled, march, opened_study, refusal, skip_days, undoing }
 import ./main { play }
 import ./people { invited }
 
@@ -75,13 +75,13 @@ test "two people who undo the same check-in remove only that one" {
     skip_days(4)
     attend(lead, pat, 0, 1)
     attend(lead, pat, 1, 4)
-    expect refusal(lead, Server.attendance.undo(pat, 0, march(1)))
+    expect refusal(lead, undoing(lead, pat, 0, march(1)))
       == "They've been checked in for a later session. Undo that one first."
-    lead.send(Server.attendance.undo(pat, 1, march(4)))
-    expect refusal(lead, Server.attendance.undo(pat, 1, march(4)))
+    lead.send(undoing(lead, pat, 1, march(4)))
+    expect refusal(lead, undoing(lead, pat, 1, march(4)))
       == "That check-in has already been undone."
     attend(lead, pat, 1, 5)
-    expect refusal(lead, Server.attendance.undo(pat, 1, march(4)))
+    expect refusal(lead, undoing(lead, pat, 1, march(4)))
       == "That check-in has already been undone."
   })
 }
@@ -93,7 +93,6 @@ test "a participant can't check themselves in, or undo a visit" {
     expect participant.send(Server.attendance.check_in(pat, 0, march(1), "")) fails e
       and e.kind is :forbidden
     attend(lead, pat, 0, 1)
-    expect participant.send(Server.attendance.undo(pat, 0, march(1))) fails e
-      and e.kind is :forbidden
+    expect participant.send(undoing(lead, pat, 0, march(1))) fails e and e.kind is :forbidden
   })
 }

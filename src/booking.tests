@@ -2,7 +2,7 @@ import test_tabs { css }
 import server/scenarios { becomes_true }
 import ./account { joined, signed_in }
 import ./attendance
-import ./helpers { attend, came_on, march, opened_study, refusal, skip_days }
+import ./helpers { attend, came_on, march, opened_study, refusal, skip_days, undoing }
 import ./main { play }
 import ./mine
 import ./records
@@ -65,7 +65,7 @@ test "undoing a check-in drops the booking for the session after it" {
     lead = signed_in("admin")
     id = came_on(lead, opened_study(lead), "pat", [1])
     lead.send(Server.records.book(id, 1, march(4)))
-    lead.send(Server.attendance.undo(id, 0, march(1)))
+    lead.send(undoing(lead, id, 0, march(1)))
     expect lead.send(Server.records.get(id)).outlook.booked is none
   })
 }

@@ -1,12 +1,15 @@
 // A press that removes or reverses something is held up on the network, while a colleague changes
-// that same thing. Their work has to stand, and a second press has to go through.
+// that same thing. Their work has to stand, and a press on a fresh screen has to go through.
 import calls { Edit }
 import test_tabs { BrowserTab, wait }
 import server/scenarios
 import ../share/study { Calendar, Details }
 import ./account { signed_in }
 import ./attendance
-import ./helpers { attend, came_on, drafted_study, march, opened_study, setting_gap, skip_days }
+import ./helpers {
+  attend, came_on, drafted_study, march, opened_study, set_withdrawn, setting_gap, skip_days,
+  undoing,
+}
 import ./main { play }
 import ./participants
 import ./people { invited }
@@ -23,12 +26,8 @@ table Decision | item: Str                | confirmation: Str {
 }
 
 fn Decision.make(self, tab: BrowserTab) {
-  // A form that was refused is still open.
-  if self is not :withdraw or not tab.is_visible(@confirmation) {
-    tab.click("More about this participant")
-    tab.click(@item)
-  }
-
+  tab.click("More about this participant")
+  tab.click(@item)
   if self is not :reinstate { tab.click(@confirmation) }
 }
 
@@ -45,27 +44,29 @@ test "a decision about a participant isn't carried out on a record that has chan
     skip_days(3)
     id = came_on(lead, study, "pat", [1])
     is_away = decision is :reinstate
-    ash.send(Server.participants.set_withdrawn(id, is_away, ""))
+    set_withdrawn(ash, id, is_away)
     tab = lead.open_tab("/participants/{id}")
     tab.set_network(:late_request(3s))
     decision.make(tab)
 
-    ash.send(Server.participants.set_withdrawn(id, false, ""))
+    set_withdrawn(ash, id, false)
     match change {
       :next_visit => attend(ash, id, 1, 4)
       :same_visit_again => {
-        ash.send(Server.attendance.undo(id, 0, march(1)))
+        ash.send(undoing(ash, id, 0, march(1)))
         attend(ash, id, 0, 1)
       }
-      :withdrawn_and_back => ash.send(Server.participants.set_withdrawn(id, true, ""))
+      :withdrawn_and_back => set_withdrawn(ash, id, true)
     }
 
-    ash.send(Server.participants.set_withdrawn(id, is_away, ""))
+    set_withdrawn(ash, id, is_away)
     left = ash.send(Server.records.get(id))
     tab.set_network(:ok)
     wait(10s)
     expect ash.send(Server.records.get(id)) == left
 
+    // Without this, the page would stop one more press, for the change that it has just drawn.
+    tab.reload()
     decision.make(tab)
     if decision is :erase {
       expect ash.send(Server.records.get(id)) fails e and e.kind is :not_found

@@ -42,3 +42,7 @@ pub fn Enrollment.attended(self) -> List<Date> {
 
   @visits.map(visit => visit.day)
 }
+
+// A decision about a record names the revision that it was made on. `State.rules` sees to it that
+// this goes up with any change but a booking, even one that puts things back as they were.
+pub fn Enrollment.revision(self) -> Int { @history.size }

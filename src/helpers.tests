@@ -7,6 +7,7 @@ import ./attendance
 import ./enrollment { Contact }
 import ./participants
 import ./protocols
+import ./records
 import ./studies
 
 pub fn march(day: Int) -> Date { Date.of(2027, 3, day) else panic("March has no such day") }
@@ -55,6 +56,18 @@ pub fn came_on(staff: TestClient, study_id: Str, name: Str, days: [Int], email: 
   }
 
   id
+}
+
+pub fn seen_record(staff: TestClient, id: Str) -> Seen<Int> {
+  Seen.of(staff.send(Server.records.get(id)).revision)
+}
+
+pub fn set_withdrawn(staff: TestClient, id: Str, is_withdrawn: Bool, note: Str = "") {
+  staff.send(Server.participants.set_withdrawn(id, seen_record(staff, id), is_withdrawn, note))
+}
+
+pub fn undoing(staff: TestClient, id: Str, session: Position, day: Date) -> ExportCall<()> {
+  Server.attendance.undo(id, seen_record(staff, id), session, day)
 }
 
 // Skips to the same time on a later day.

@@ -12,7 +12,7 @@ import ../share/warnings { needs_accepting }
 import ./account { joined, signed_in }
 import ./attendance
 import ./desk
-import ./helpers { enrolled, march, seen_protocol }
+import ./helpers { enrolled, march, seen_protocol, undoing }
 import ./main { play }
 import ./mine
 import ./participants
@@ -283,14 +283,14 @@ fn World.check_in(edit self) {
 fn World.undo(edit self) {
   edit person = @people[@rng.below(3)]
   day = person.visits.pop() else return
-  @lead.send(Server.attendance.undo(person.id, person.visits.size, date(day)))
+  @lead.send(undoing(@lead, person.id, person.visits.size, date(day)))
   person.booked = none
 }
 
 fn World.set_withdrawn(edit self) {
   edit person = @people[@rng.below(3)]
   has_left = @rng.below(3) == 0
-  @lead.send(Server.participants.set_withdrawn(person.id, has_left, ""))
+  helpers.set_withdrawn(@lead, person.id, has_left)
   if has_left != person.has_left { (person.has_left, person.booked) = (has_left, none) }
 }
 

@@ -71,10 +71,12 @@ export mutation set_withdrawn(
   edit db: State,
   edit tx: Tx,
   id: Text,
+  seen: Seen<Int>,
   is_withdrawn: Bool,
   note: Note,
 ) {
   var enrollment = access.enrollment(db, staff, id)
+  seen.check_unchanged(enrollment.revision())
   if enrollment.is_withdrawn != is_withdrawn {
     (enrollment.is_withdrawn, enrollment.booked) = (is_withdrawn, none)
   } else if note.is_blank() {
@@ -87,9 +89,9 @@ export mutation set_withdrawn(
 }
 
 // For someone who was enrolled by mistake, or has asked for their dates to be deleted.
-export mutation erase(staff: Staff, edit db: State, id: Text, seen: Seen<Contact>) {
+export mutation erase(staff: Staff, edit db: State, id: Text, seen: Seen<Int>) {
   access.check_is_lead(staff)
-  seen.check_unchanged(access.enrollment(db, staff, id).contact)
+  seen.check_unchanged(access.enrollment(db, staff, id).revision())
   db.enrollments.remove(id)
 }
 

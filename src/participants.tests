@@ -3,7 +3,7 @@ import server/scenarios { anonymous, checkpoint }
 import ./account { joined, mailed_code, signed_in }
 import ./attendance
 import ./helpers {
-  attend, came_on, drafted_study, enrolled, march, opened_study, refusal, skip_days,
+  attend, came_on, drafted_study, enrolled, march, opened_study, refusal, seen_record, skip_days,
 }
 import ./main { play }
 import ./mine
@@ -160,7 +160,7 @@ test "only a lead researcher can erase a participant" with test_tabs {
     (lead, (ash, _)) = (signed_in("admin"), invited("ash", :assistant))
     study = opened_study(lead)
     id = came_on(lead, study, "pat", [1])
-    seen = Seen.of(ash.send(Server.records.get(id)).contact)
+    seen = seen_record(ash, id)
     expect refusal(ash, Server.participants.erase(id, seen))
       == "Only a lead researcher can do that."
 

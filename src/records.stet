@@ -12,7 +12,13 @@ import ./state { State }
 // `by` is a name.
 pub data HistoryLine { at: Moment, by: Text, event: Event, note: Text }
 
-pub data Record { study_id: Text, contact: Contact, outlook: Outlook, history: List<HistoryLine> }
+pub data Record {
+  study_id: Text,
+  revision: Int,
+  contact: Contact,
+  outlook: Outlook,
+  history: List<HistoryLine>,
+}
 
 export query get(staff: Staff, db: State, now: Now, id: Text) -> Record {
   claim if succeeds {
@@ -25,6 +31,7 @@ export query get(staff: Staff, db: State, now: Now, id: Text) -> Record {
   enrollment = access.enrollment(db, staff, id)
   Record {
     study_id: enrollment.study_id,
+    revision: enrollment.revision(),
     contact: enrollment.contact,
     outlook: Outlook(access.study(db, staff, enrollment.study_id), id, enrollment, now),
     history: enrollment.history.map(entry => HistoryLine {

@@ -3,7 +3,7 @@ import test_tabs { css, wait }
 import server/scenarios { TestClient }
 import ../share/study { Calendar }
 import ./account { signed_in }
-import ./helpers { attend, came_on, march, opened_study, skip_days }
+import ./helpers { attend, came_on, march, opened_study, set_withdrawn, skip_days }
 import ./main { play }
 import ./participants
 import ./people { invited }
@@ -119,7 +119,7 @@ test "a note is saved or stays on the screen, whatever a colleague has done mean
     match meanwhile {
       :nothing => {}
       :checked_in => attend(lead, pat, 0, 1)
-      :withdrew => lead.send(Server.participants.set_withdrawn(pat, true, "Moved away"))
+      :withdrew => set_withdrawn(lead, pat, true, "Moved away")
     }
 
     // They press again if they're refused.

@@ -132,6 +132,16 @@ pub State is saved_state.Stored {
 
     kept_drop = tx.keeps_rule("a check-in, an undo or a withdrawal drops a booking", is_dropped)
     proved require kept_drop
+
+    // ## Decisions
+
+    is_revised = all_edits(before, after, (was, now) => {
+      now.revision() > was.revision() or now == Enrollment { ..was, booked: now.booked }
+    })
+
+    kept_revision =
+      tx.keeps_rule("any change to a record but a booking is a new revision", is_revised)
+    proved require kept_revision
   }
 
   // These are true of every row, and a new release tests them before it starts.

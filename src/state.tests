@@ -43,6 +43,10 @@ fn entry_by(user_id: Str) -> Entry { Entry { at: Moment.epoch(), by: user_id, ev
 fn with_visit(take enrollment: Enrollment, day: Int) -> Enrollment {
   event: Event = :checked_in(enrollment.visits.size, march(day))
   enrollment.visits.push(Visit { day: march(day), by: "ann" })
+  with_line(enrollment, event)
+}
+
+fn with_line(take enrollment: Enrollment, event: Event) -> Enrollment {
   enrollment.history.push(Entry { ..entry_by("ann"), event })
   enrollment
 }
@@ -232,15 +236,26 @@ test "only a day that's on offer is booked" {
 test "a booking that has lapsed doesn't stop other changes" {
   was = Enrollment { ..an_enrollment(), booked: march(9) }
   renamed = Enrollment { ..was, contact: Contact { code: "P1", name: "Annie" } }
-  expect broken_by_saving(renamed, was: was) is none
+  expect broken_by_saving(with_line(renamed, :edited), was: was) is none
 }
 
 test "a check-in, an undo or a withdrawal drops a booking" {
   was = Enrollment { ..an_enrollment(), booked: march(12) }
-  changed = each(with_visit(was, 8), with_visit_undone(), Enrollment { ..was, is_withdrawn: true })
+  withdrawn = with_line(Enrollment { ..was, is_withdrawn: true }, :withdrew)
+  changed = each(with_visit(was, 8), with_visit_undone(), withdrawn)
   expect broken_by_saving(Enrollment { ..changed, booked: none }, was: was) is none
   expect broken_by_saving(Enrollment { ..changed, booked: march(12) }, was: was)
     == "a check-in, an undo or a withdrawal drops a booking"
+}
+
+test "any change to a record but a booking is a new revision" {
+  changed = each(
+    Enrollment { ..an_enrollment(), is_withdrawn: true },
+    Enrollment { ..an_enrollment(), contact: Contact { code: "P1", name: "Annie" } },
+  )
+
+  expect broken_by_saving(changed) == "any change to a record but a booking is a new revision"
+  expect broken_by_saving(with_line(changed, :edited)) is none
 }
 
 // No account has an address here. The scenes that enroll people show that the right one is allowed.

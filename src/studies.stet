@@ -142,12 +142,16 @@ export mutation return_to_draft(staff: Staff, edit db: State, id: Text) {
   db.studies.put(id, Study { ..study, is_open: false })
 }
 
-export mutation delete(staff: Staff, edit db: State, id: Text, seen: Seen<Protocol>) {
+// All that's lost when a draft is deleted.
+pub data Design { details: Details, calendar: Calendar, protocol: Protocol }
+
+export mutation delete(staff: Staff, edit db: State, id: Text, seen: Seen<Design>) {
   study = access.study_to_change(db, staff, id)
   if study.is_open {
     fail calls.invalid("This study is open. Only a draft can be deleted.")
   }
 
-  seen.check_unchanged(study.protocol)
+  Study { details, calendar, protocol, .. } = study
+  seen.check_unchanged(Design { details, calendar, protocol })
   db.studies.remove(id)
 }

@@ -125,7 +125,11 @@ test "a study that nobody could finish isn't opened, and an open one isn't delet
     expect refusal(lead, Server.studies.open(id, seen_protocol(lead, id)))
       == "Nobody could finish this study on the days that its calendar has left."
     open_id = opened_study(lead)
-    expect refusal(lead, Server.studies.delete(open_id, seen_protocol(lead, open_id)))
-      == "This study is open. Only a draft can be deleted."
+    ShownStudy { details, calendar, protocol, .. } = lead.send(Server.studies.get(open_id))
+    expect refusal(lead, Server.studies.delete(open_id, Seen.of(Design {
+      details,
+      calendar,
+      protocol,
+    }))) == "This study is open. Only a draft can be deleted."
   })
 }

@@ -1,5 +1,5 @@
 // The rarer things that staff do to a participant's record.
-import calls
+import calls { Seen }
 import icons { Icon }
 import router
 import time { Date }
@@ -14,7 +14,7 @@ import ./wording { day_text }
 
 pub view ParticipantMenu(record: Record, may_erase: Bool) {
   live outlook = record.outlook
-  live decision = calls.deciding_on(record.contact)
+  live decision = calls.deciding_on(record.revision)
   var is_editing = false
   var is_withdrawing = false
 
@@ -25,7 +25,7 @@ pub view ParticipantMenu(record: Record, may_erase: Bool) {
     detail =
       "It's recorded for {day_text(day, @outlook.today)}. The history will show that you undid it."
     if await dialog.confirm(title, detail, accept: "Undo", is_destructive: true) {
-      await Server.attendance.undo(@outlook.id, session, day)
+      await Server.attendance.undo(@outlook.id, @decision.seen, session, day)
     }
   }
 
@@ -49,7 +49,7 @@ pub view ParticipantMenu(record: Record, may_erase: Bool) {
       </menus.MenuItem>
     }
     if @outlook.status is :withdrawn {
-      <menus.MenuItem on.click={Server.participants.set_withdrawn(@outlook.id, false, "")}>
+      <menus.MenuItem on.click={Server.participants.set_withdrawn(@outlook.id, @decision.seen, false, "")}>
         "Reinstate them"
       </menus.MenuItem>
     } else {
@@ -63,11 +63,11 @@ pub view ParticipantMenu(record: Record, may_erase: Bool) {
     <ContactDialog id={@outlook.id} contact={record.contact} on.close={@is_editing = false}/>
   }
   if @is_withdrawing {
-    <WithdrawDialog record={record} on.close={@is_withdrawing = false}/>
+    <WithdrawDialog record={record} seen={@decision.seen} on.close={@is_withdrawing = false}/>
   }
 }
 
-view WithdrawDialog(record: Record, on.close) {
+view WithdrawDialog(record: Record, seen: Seen<Int>, on.close) {
   <dialog.Dialog aria-label="Withdraw {record.contact.name}" on.close={on.close()}>
     <hgroup>
       <h2>"Withdraw {record.contact.name}"</h2>
@@ -75,7 +75,7 @@ view WithdrawDialog(record: Record, on.close) {
     </hgroup>
     <form
       on.submit={
-        await Server.participants.set_withdrawn(record.outlook.id, true, form)
+        await Server.participants.set_withdrawn(record.outlook.id, seen, true, form)
         await on.close()
       }
     >

@@ -7,7 +7,7 @@ import widgets/dialog
 import widgets/menus
 import widgets/tabs
 import ../../src/account
-import ../../src/studies { ShownStudy }
+import ../../src/studies { Design, ShownStudy }
 import ./shell { Shell }
 
 table Tab      | label: Str {
@@ -55,14 +55,15 @@ pub view StudyFrame(id: Text, children: view()) at "/studies/{id}" in Shell {
 }
 
 view StudyActions(study: ShownStudy) {
-  live decision = calls.deciding_on(study.protocol)
+  live opening = calls.deciding_on(study.protocol)
+  live deleting = calls.deciding_on(Design { details: study.details, calendar: study.calendar, protocol: study.protocol })
 
   action open() {
     skip if running
 
     detail = "Assistants can then enroll people. You can still change the gaps and the calendar, but not add or remove sessions."
     if await dialog.confirm("Open this study?", detail, accept: "Open") {
-      await Server.studies.open(study.id, @decision.seen)
+      await Server.studies.open(study.id, @opening.seen)
     }
   }
 
@@ -74,7 +75,7 @@ view StudyActions(study: ShownStudy) {
       accept: "Delete",
       is_destructive: true,
     ) {
-      await Server.studies.delete(study.id, @decision.seen)
+      await Server.studies.delete(study.id, @deleting.seen)
       router.push("/studies")
     }
   }
