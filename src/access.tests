@@ -7,7 +7,7 @@ import ./account { joined, signed_in }
 import ./attendance
 import ./enrollment { Contact }
 import ./helpers {
-  came_on, enrolled, march, opened_study, seen_protocol, seen_record, set_withdrawn,
+  came_on, enrolled, march, opened_study, seen_protocol, seen_record, set_withdrawn, undoing,
 }
 import ./main { play }
 import ./mine
@@ -107,7 +107,20 @@ test "a participant can't tell what staff have noted on their own record, or who
 // if a mutation leaves it to `State.rules` to refuse something.
 test "no request breaks a rule" (seed: request_search.Seed) with scenarios {
   set_time_limit(10m)
-  request_search.run(play, seed, set_up_users, requests: 300)
+  request_search.run(play, seed, set_up_for_search, requests: 300)
+}
+
+// The search can't guess what a screen has seen, so this shows it one of each decision.
+fn set_up_for_search(name: Str) -> Customer {
+  (customer, lead) = (set_up_users(name), signed_in("admin"))
+  id = came_on(lead, opened_study(lead, "Pilot of {name}"), name, [1])
+  lead.send(undoing(lead, id, 0, march(1)))
+  set_withdrawn(lead, id, true)
+  lead.send(Server.participants.erase(id, seen_record(lead, id)))
+  draft = lead.send(Server.studies.create("Idea of {name}", march(1), march(31), "UTC"))
+  studies.ShownStudy { details, calendar, protocol, .. } = lead.send(Server.studies.get(draft))
+  lead.send(Server.studies.delete(draft, Seen.of(studies.Design { details, calendar, protocol })))
+  customer
 }
 
 // Each list names what a role may use after `except`, so a route that's added later is refused too.
