@@ -1,4 +1,4 @@
-import test_tabs { css }
+import test_tabs { BrowserTab, css }
 import server/scenarios
 import ./account { signed_in }
 import ./helpers { drafted_study, refusal, seen_protocol, setting_gap }
@@ -160,4 +160,27 @@ test "gaps follow their sessions as those are added, moved, renamed and removed"
     expect tab.texts(css(".gaps p")) == ["Final test is 8 to 10 days after Learning"]
     expect tab.texts(css(".chart small")) == ["any number of days", "at least 8 days"]
   })
+}
+
+test "a gap that's being edited isn't saved onto other sessions, when one before it is removed"
+    with test_tabs {
+  play(() => {
+    (lead, (lee, _)) = (signed_in("admin"), invited("lee", :lead))
+    id = drafted_study(lead)
+    lead.send(Server.protocols.add_session(id, "Debrief"))
+    tab = lead.open_tab("/studies/{id}/protocol")
+    tab.click("Edit Recall to Retest")
+    tab.type("Largest gap", "6")
+    lee.send(Server.protocols.remove_session(id, seen_protocol(lee, id), 0))
+    press_until_done(tab, "Save gap")
+    expect not tab.texts(css(".gaps p")).any(text => text.contains("Debrief"))
+  })
+}
+
+// Someone who is told to check and try again may just press again.
+fn press_until_done(tab: BrowserTab, button: Str) {
+  for _ in 0..3 {
+    test_tabs.wait(2s)
+    if tab.is_visible(button) and not tab.is_disabled(button) { tab.click(button) }
+  }
 }
