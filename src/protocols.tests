@@ -1,9 +1,10 @@
 import test_tabs { BrowserTab, css }
 import server/scenarios
 import ./account { signed_in }
-import ./helpers { drafted_study, refusal, seen_protocol, setting_gap }
+import ./helpers { drafted_study, march, refusal, seen_protocol, setting_gap }
 import ./main { play }
 import ./people { invited }
+import ./studies
 
 with scenarios
 
@@ -174,6 +175,54 @@ test "a gap that's being edited isn't saved onto other sessions, when one before
     lee.send(Server.protocols.remove_session(id, seen_protocol(lee, id), 0))
     press_until_done(tab, "Save gap")
     expect not tab.texts(css(".gaps p")).any(text => text.contains("Debrief"))
+  })
+}
+
+type Edited = old_gap | new_gap | removed_gap | renamed_session | removed_session
+type Reshuffle = first_removed | last_moved_first
+
+// The names of each gap's two sessions.
+fn pairs_in(protocol: Protocol) -> List<(Text, Text)> {
+  protocol.gaps.map(gap => (Text(protocol.sessions[gap.from]), Text(protocol.sessions[gap.to])))
+}
+
+test "a form only changes the sessions that it was opened for, wherever they have moved to"
+    with test_tabs {
+  set_time_limit(2m)
+  edited = each(
+    Edited.old_gap, Edited.new_gap, Edited.removed_gap, Edited.renamed_session,
+    Edited.removed_session,
+  )
+  reshuffle = each(Reshuffle.first_removed, Reshuffle.last_moved_first)
+  play(() => {
+    (lead, (lee, _)) = (signed_in("admin"), invited("lee", :lead))
+    id = lead.send(Server.studies.create("Letters", march(1), march(31), "UTC"))
+    for name in ["C", "D", "E"] { lead.send(Server.protocols.add_session(id, name)) }
+    lead.send(setting_gap(lead, id, 2, 3, 1, 1))
+    tab = lead.open_tab("/studies/{id}/protocol")
+    (opener, button) = match edited {
+      :old_gap => ("Edit C to D", "Save gap")
+      :new_gap => ("Add a gap", "Save gap")
+      :removed_gap => ("Remove C to D", "Remove gap")
+      :renamed_session => ("Rename C", "Rename")
+      :removed_session => ("Remove C", "Remove session")
+    }
+
+    tab.click(opener)
+    if edited is :new_gap { tab.type("From", "C") }
+    if edited is :old_gap | :new_gap { tab.type("Smallest gap", "0") }
+    if edited is :renamed_session { tab.type("Name", "See") }
+    lee.send(match reshuffle {
+      :first_removed => Server.protocols.remove_session(id, seen_protocol(lee, id), 0)
+      :last_moved_first => Server.protocols.move_session(id, seen_protocol(lee, id), 4, 0)
+    })
+
+    before = seen_protocol(lee, id).value
+    press_until_done(tab, button)
+    after = seen_protocol(lee, id).value
+    expect after.sessions.filter(it => it != "C" and it != "See")
+      == before.sessions.filter(it => it != "C")
+    expect pairs_in(after).all(pair => pair == ("C", "D") or pair == ("See", "D"))
   })
 }
 
