@@ -175,6 +175,7 @@ test "a gap that's being edited isn't saved onto other sessions, when one before
     lee.send(Server.protocols.remove_session(id, seen_protocol(lee, id), 0))
     press_until_done(tab, "Save gap")
     expect not tab.texts(css(".gaps p")).any(text => text.contains("Debrief"))
+    expect tab.has_text(css("dialog"), "Someone has changed the sessions since you opened this.")
   })
 }
 

@@ -85,8 +85,15 @@ view GapDialog(id: Text, protocol: Protocol, edited: Gap?, on.close) {
   var to: Int = edited?.to else first_untied(protocol)
   var warning = ""
 
+  // `from` and `to` are positions in this list, and would mean other sessions in a newer one.
+  var sessions = protocol.sessions
+
   action save(least: Days, most: Days?) {
     skip if running
+
+    if @sessions != protocol.sessions {
+      fail calls.invalid("Someone has changed the sessions since you opened this. Cancel, and start again.")
+    }
 
     await Server.protocols.set_gap(
       id, @decision.seen, @from, @to, least, most, @warning,
@@ -109,16 +116,16 @@ view GapDialog(id: Text, protocol: Protocol, edited: Gap?, on.close) {
             value={edit @from}
             on.change={@to = max(@to, @from + 1)}
           >
-            for i in 0..protocol.sessions.size - 1 {
-              <option value={i}>{protocol.sessions[i]}</option>
+            for i in 0..@sessions.size - 1 {
+              <option value={i}>{@sessions[i]}</option>
             }
           </select>
         </label>
         <label>
           "To"
           <select disabled={edited is not none} value={edit @to}>
-            for i in @from + 1..protocol.sessions.size {
-              <option value={i}>{protocol.sessions[i]}</option>
+            for i in @from + 1..@sessions.size {
+              <option value={i}>{@sessions[i]}</option>
             }
           </select>
         </label>
@@ -140,6 +147,7 @@ view GapDialog(id: Text, protocol: Protocol, edited: Gap?, on.close) {
         />
       </div>
       if edited is none
+          and @sessions == protocol.sessions
           and protocol.gaps.first_where(gap => gap.joins(@from, @to)) is some(old_gap) {
         <p class="alert">"This replaces their gap of {days_text(old_gap.least, old_gap.most)}."</p>
       }
