@@ -1,5 +1,5 @@
 import calls { Edit }
-import test_tabs { css }
+import test_tabs { BrowserTab, css }
 import time { Date }
 import server/scenarios { anonymous, becomes_true }
 import ./account { joined, signed_in }
@@ -60,6 +60,28 @@ test "a window with holes is written without the days that wouldn't work" {
     expect tab.texts(css(".day.offered"))
       == ["1", "2", "4", "8", "9", "11", "15", "16", "18", "22", "23"]
   })
+}
+
+test "a later window's fourth stretch of days can be read without a mouse" {
+  play(() => {
+    (lead, participant) = (signed_in("admin"), joined("pat"))
+    study = opened_study(lead)
+    calendar = lead.send(Server.studies.get(study)).calendar
+    closed = Calendar { ..calendar, closed: [march(10), march(12), march(14), march(16)] }
+    _ = lead.send(Server.studies.set_calendar(study, Edit.of(calendar, closed)))
+    _ = enrolled(lead, study, "pat", "pat@example.com")
+    expect listed_runs(participant.open_tab("/"), 2).has("Mon, Mar 15")
+  })
+}
+
+// What's written out for a session, once any button that shows more has been pressed by its key.
+fn listed_runs(tab: BrowserTab, session: Int) -> List<Text> {
+  step: Text = ".steps > li:nth-child({session + 1})"
+  if tab.count(css("{step} [aria-expanded=false]")) > 0 {
+    tab.press_in(css("{step} [aria-expanded=false]"), "enter")
+  }
+
+  tab.texts(css("{step} .runs li"))
 }
 
 test "a participant sees only their own dates" {
