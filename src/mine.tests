@@ -1,4 +1,5 @@
 import calls { Edit }
+import random
 import test_tabs { BrowserTab, css }
 import time { Date }
 import server/scenarios { anonymous, becomes_true }
@@ -72,6 +73,33 @@ test "a later window's fourth stretch of days can be read without a mouse" {
     _ = enrolled(lead, study, "pat", "pat@example.com")
     expect listed_runs(participant.open_tab("/"), 2).has("Mon, Mar 15")
   })
+}
+
+test "every day of every window can be read without a mouse" (seed: u32) {
+  set_time_limit(2m)
+  play(() => {
+    (lead, participant) = (signed_in("admin"), joined("pat"))
+    study = opened_study(lead)
+    var rng = random.new(seed)
+    calendar = lead.send(Server.studies.get(study)).calendar
+    closed = march(1).through(march(31)).filter(_ => rng.below(4) == 0)
+    _ = lead.send(Server.studies.set_calendar(study, Edit.of(calendar, Calendar {
+      ..calendar,
+      closed,
+    })))
+
+    _ = enrolled(lead, study, "pat", "pat@example.com")
+    tab = participant.open_tab("/")
+    for i, session in participant.send(Server.mine.outlooks())[0].sessions {
+      expect listed_runs(tab, i).flat_map(run => days_in(run)) == session.offered
+    }
+  })
+}
+
+// Reads "Thu, Mar 4" or "Thu, Mar 4 – Fri, Mar 5".
+fn days_in(run: Str) -> List<Date> {
+  days = run.words().list().filter_map(word => word.to_int())
+  march(days[0]).through(march(days[days.size - 1]))
 }
 
 // What's written out for a session, once any button that shows more has been pressed by its key.
