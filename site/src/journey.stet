@@ -69,7 +69,7 @@ view Step(outlook: Outlook, position: Int, session: SessionOutlook, on.cancel_bo
       } else if session.offered.is_empty() {
         <p class="muted">"No days are offered."</p>
       } else {
-        <OfferedDays days={session.offered} today={outlook.today}/>
+        <OfferedDays name={session.name} days={session.offered} today={outlook.today}/>
         if not @is_next {
           <small>{proviso(outlook, position)}</small>
         } else if outlook.booked is some(day) {
@@ -100,9 +100,10 @@ fn proviso(outlook: Outlook, position: Int) -> Text {
 const most_runs_shown = 3
 
 // A window isn't written as one span from its first day to its last, since it may have holes.
-view OfferedDays(days: [Date], today: Date) {
+view OfferedDays(name: Str, days: [Date], today: Date) {
+  var is_expanded = false
   live runs = runs_of(days)
-  live shown = @runs[..min(@runs.size, most_runs_shown)]
+  live shown = @runs[..if @is_expanded { @runs.size } else { min(@runs.size, most_runs_shown) }]
   live rest = days.filter(day => @shown.all(run => run.last < day))
 
   <ul class="runs">
@@ -117,6 +118,19 @@ view OfferedDays(days: [Date], today: Date) {
     <small>
       "And {day_count(@rest.size)} after that, of which the last is {day_text(last, today)}."
     </small>
+  }
+  if @runs.size > most_runs_shown {
+    label = if @is_expanded { "Show fewer days" } else { "Show all days" }
+    <p>
+      <button
+        class="link"
+        aria-label="{label} for {name}"
+        aria-expanded={@is_expanded}
+        on.click={@is_expanded = not @is_expanded}
+      >
+        {label}
+      </button>
+    </p>
   }
 }
 
