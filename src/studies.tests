@@ -133,3 +133,14 @@ test "a study that nobody could finish isn't opened, and an open one isn't delet
     }))) == "This study is open. Only a draft can be deleted."
   })
 }
+
+test "the last day to start says which year it's in" with test_tabs {
+  play(() => {
+    lead = signed_in("admin")
+    last_day = Date { year: 2029, month: 3, day: 2 }
+    id = lead.send(Server.studies.create("Faces", march(1), last_day, "UTC"))
+    lead.send(setting_gap(lead, id, 0, 1, 365, 365))
+    expect lead.open_tab("/studies/{id}")
+      .has_text(css("hgroup"), "Last day to start is Mar 2, 2028")
+  })
+}
