@@ -29,7 +29,7 @@ pub view StudyFrame(id: Text, children: view()) at "/studies/{id}" in Shell {
         if not @study.is_open { <span class="badge warning">"Draft"</span> " " }
         "{locale.date(@study.calendar.first_day)} – {locale.date(@study.calendar.last_day)}"
         if @study.last_start is some(day) {
-          " · Last day to start is {locale.date(day, :month_and_day)}"
+          " · Last day to start is {locale.date(day)}"
         }
       </p>
     </hgroup>
