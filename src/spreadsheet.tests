@@ -1,8 +1,9 @@
 import test_tabs
 import server/scenarios
 import ./account { signed_in }
-import ./helpers { came_on, opened_study, skip_days }
+import ./helpers { came_on, enrolled, opened_study, skip_days }
 import ./main { play }
+import ./roster
 
 test "staff download every visit of a study, and none of another's" with scenarios, test_tabs {
   play(() => {
@@ -23,5 +24,16 @@ test "staff download every visit of a study, and none of another's" with scenari
       "P2,on_track,Recall,,,",
       "P2,on_track,Retest,,,",
     ]
+  })
+}
+
+test "an ID that's pasted with spaces around it is saved without them" with scenarios {
+  play(() => {
+    lead = signed_in("admin")
+    study = opened_study(lead)
+    _ = enrolled(lead, study, each("P007 ", "\u{a0}P007\t"))
+    expect lead.send(Server.spreadsheet.of_study(study)).lines()[1]
+      == "P007,not_started,Learning,,,"
+    expect lead.send(Server.roster.of_study(study)).next_code == "P008"
   })
 }
