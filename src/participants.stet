@@ -8,7 +8,7 @@ import server/password_reset
 import server/private_rows { Private }
 import ./access
 import ./account_mail
-import ./enrollment { Contact, Enrollment, Entry, Event, Note }
+import ./enrollment { Code, Contact, Enrollment, Entry, Event, Note }
 import ./roles { Role }
 import ./state { State, UserName, database, no_account }
 
@@ -95,7 +95,10 @@ export mutation erase(staff: Staff, edit db: State, id: Text, seen: Seen<Int>) {
   db.enrollments.remove(id)
 }
 
-fn tidy(contact: Contact) -> Contact { Contact { ..contact, email: unicode.trim(contact.email) } }
+fn tidy(contact: Contact) -> Contact {
+  code = Code.of(unicode.trim(contact.code)) else panic("an ID isn't blank")
+  Contact { ..contact, code, email: unicode.trim(contact.email) }
+}
 
 // An unused invitation holds its address even after it has expired, so its person couldn't join. A
 // colleague's is left for a lead researcher to renew, since it gives them a role.
