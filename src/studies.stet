@@ -11,6 +11,7 @@ import ./access
 import ./amendments
 import ./enrollment { Enrollment }
 import ./lab_time
+import ./roles { Role }
 import ./situations
 import ./standing
 import ./state { State, Study }
@@ -109,6 +110,17 @@ export mutation set_calendar(
   change: Edit<Calendar>,
   accepted_warning: Text = "",
 ) -> Calendar {
+  // A lead's valid calendar is saved as it was sent, unless it would hurt someone.
+  claim if staff.role >= Role.lead.rank() and (old db).studies.row(id) is some(was) {
+    if change.over(was.calendar) returns sent and lab_time.check_calendar(sent) returns _ {
+      if succeeds {
+        identical(db.studies.row(id), some(Study { ..was, calendar: sent }))
+      } else {
+        not amendments.hurts_nobody(old db, staff, id, Study { ..was, calendar: sent }, now)
+      }
+    }
+  }
+
   // Nobody is hurt without a warning.
   claim if succeeds and accepted_warning.is_empty() {
     db.studies.row(id) is some(saved) and amendments.hurts_nobody(old db, staff, id, saved, now)
