@@ -1,7 +1,6 @@
 import test_tabs { css }
 import server/scenarios { becomes_true }
 import ./account { joined, signed_in }
-import ./attendance
 import ./helpers { attend, came_on, march, opened_study, refusal, skip_days, undoing }
 import ./main { play }
 import ./mine

@@ -5,13 +5,11 @@ import test_tabs { BrowserTab, wait }
 import server/scenarios
 import ../share/study { Calendar, Details }
 import ./account { signed_in }
-import ./attendance
 import ./helpers {
   attend, came_on, drafted_study, march, opened_study, set_withdrawn, setting_gap, skip_days,
   undoing,
 }
 import ./main { play }
-import ./participants
 import ./people { invited }
 import ./records
 import ./studies

@@ -15,7 +15,6 @@ import ./desk
 import ./helpers { enrolled, march, seen_protocol, undoing }
 import ./main { play }
 import ./mine
-import ./participants
 import ./protocols
 import ./records
 import ./roster

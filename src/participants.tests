@@ -8,7 +8,6 @@ import ./helpers {
 import ./main { play }
 import ./mine
 import ./people { invited }
-import ./records
 import ./reset
 import ./roster
 import ./studies

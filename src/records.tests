@@ -5,7 +5,6 @@ import ../share/study { Calendar }
 import ./account { signed_in }
 import ./helpers { attend, came_on, march, opened_study, set_withdrawn, skip_days }
 import ./main { play }
-import ./participants
 import ./people { invited }
 import ./studies
 

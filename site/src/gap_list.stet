@@ -92,7 +92,9 @@ view GapDialog(id: Text, protocol: Protocol, edited: Gap?, on.close) {
     skip if running
 
     if @sessions != protocol.sessions {
-      fail calls.invalid("Someone has changed the sessions since you opened this. Cancel, and start again.")
+      fail calls.invalid(
+        "Someone has changed the sessions since you opened this. Cancel, and start again."
+      )
     }
 
     await Server.protocols.set_gap(

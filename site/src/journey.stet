@@ -121,7 +121,7 @@ view OfferedDays(name: Str, days: [Date], today: Date) {
   }
   if @runs.size > most_runs_shown {
     label = if @is_expanded { "Show fewer days" } else { "Show all days" }
-    <p>
+    <div>
       <button
         class="link"
         aria-label="{label} for {name}"
@@ -130,7 +130,7 @@ view OfferedDays(name: Str, days: [Date], today: Date) {
       >
         {label}
       </button>
-    </p>
+    </div>
   }
 }
 

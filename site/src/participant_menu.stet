@@ -49,7 +49,9 @@ pub view ParticipantMenu(record: Record, may_erase: Bool) {
       </menus.MenuItem>
     }
     if @outlook.status is :withdrawn {
-      <menus.MenuItem on.click={Server.participants.set_withdrawn(@outlook.id, @decision.seen, false, "")}>
+      <menus.MenuItem
+        on.click={Server.participants.set_withdrawn(@outlook.id, @decision.seen, false, "")}
+      >
         "Reinstate them"
       </menus.MenuItem>
     } else {

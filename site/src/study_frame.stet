@@ -28,9 +28,7 @@ pub view StudyFrame(id: Text, children: view()) at "/studies/{id}" in Shell {
       <p>
         if not @study.is_open { <span class="badge warning">"Draft"</span> " " }
         "{locale.date(@study.calendar.first_day)} – {locale.date(@study.calendar.last_day)}"
-        if @study.last_start is some(day) {
-          " · Last day to start is {locale.date(day)}"
-        }
+        if @study.last_start is some(day) { " · Last day to start is {locale.date(day)}" }
       </p>
     </hgroup>
     if @me.is_lead { <StudyActions study={@study}/> }
@@ -56,7 +54,11 @@ pub view StudyFrame(id: Text, children: view()) at "/studies/{id}" in Shell {
 
 view StudyActions(study: ShownStudy) {
   live opening = calls.deciding_on(study.protocol)
-  live deleting = calls.deciding_on(Design { details: study.details, calendar: study.calendar, protocol: study.protocol })
+  live deleting = calls.deciding_on(Design {
+    details: study.details,
+    calendar: study.calendar,
+    protocol: study.protocol,
+  })
 
   action open() {
     skip if running
