@@ -87,6 +87,22 @@ test "an assistant invites a participant again, whose first link has expired"
   })
 }
 
+test "a late Invite again doesn't give back a role that another lead has taken away"
+    with scenarios, test_tabs {
+  play(() => {
+    (lead, (lee, _)) = (signed_in("admin"), invited("lee", :lead))
+    lead.send(Server.people.invite("bo", "bo@example.com", :lead))
+    tab = lead.open_tab("/people")
+    tab.click("Change bo@example.com")
+    tab.set_network(:late_request(3s))
+    tab.click("Invite again")
+    lee.send(Server.people.set_role(id_of(lee, "bo"), :participant))
+    tab.set_network(:ok)
+    test_tabs.wait(10s)
+    expect lee.send(Server.people.list()).first_where(it => it.name == "bo")?.role == :participant
+  })
+}
+
 test "deleting an unused invitation ends its link and frees its address" with scenarios, test_tabs {
   play(() => {
     (lead, since) = (signed_in("admin"), checkpoint())
