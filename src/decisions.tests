@@ -109,3 +109,34 @@ test "a draft isn't deleted if it has changed since" {
 fn delete_draft(tab: BrowserTab) {
   for step in ["More about this study", "Delete this draft", "Delete"] { tab.click(step) }
 }
+
+type InvitationChange = demoted | promoted | renamed | disabled | deleted
+
+test "sending an invitation again changes nobody's name, role or account" {
+  change = each(
+    InvitationChange.demoted, InvitationChange.promoted, InvitationChange.renamed,
+    InvitationChange.disabled, InvitationChange.deleted,
+  )
+  play(() => {
+    (lead, (lee, _)) = (signed_in("admin"), invited("lee", :lead))
+    lead.send(Server.people.invite("bo", "bo@example.com", :assistant))
+    tab = lead.open_tab("/people")
+    tab.click("Change bo@example.com")
+    tab.set_network(:late_request(3s))
+    tab.click("Invite again")
+
+    bo = lee.send(Server.people.list()).first_where(it => it.is_invited) else panic("not listed")
+    match change {
+      :demoted => lee.send(Server.people.set_role(bo.id, :participant))
+      :promoted => lee.send(Server.people.set_role(bo.id, :lead))
+      :renamed => lee.send(Server.people.invite("Bob", bo.email, :assistant))
+      :disabled => lee.send(Server.people.set_disabled(bo.id, true))
+      :deleted => lee.send(Server.people.withdraw(bo.id))
+    }
+
+    left = lee.send(Server.people.list())
+    tab.set_network(:ok)
+    wait(10s)
+    expect lee.send(Server.people.list()) == left
+  })
+}
