@@ -134,9 +134,9 @@ const only_for_staff = """
 
 const only_for_leads = """
   /_calls/participants/erase /_calls/people/* /_calls/protocols/* /_calls/studies/*
-  except /_calls/people/list /_calls/people/invite /_calls/people/withdraw
-  /_calls/people/set_disabled /_calls/protocols/combined /_calls/studies/get /_calls/studies/list
-  /_calls/studies/time_zones
+  except /_calls/people/list /_calls/people/invite /_calls/people/invite_again
+  /_calls/people/withdraw /_calls/people/set_disabled /_calls/protocols/combined /_calls/studies/get
+  /_calls/studies/list /_calls/studies/time_zones
   """
 
 const staff_routes: List<Text> = [

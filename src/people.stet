@@ -73,6 +73,21 @@ Invitation is backend.Change {
   }
 }
 
+// Mails a new link, and leaves their name and role as they are now.
+export mutation invite_again(_: Staff, id: Text) -> After<Reminder, ()> {
+  account_mail.check_can_send()
+  After(Reminder { id })
+}
+
+data Reminder { id: Text }
+
+Reminder is backend.Change {
+  fn save(self, staff: Staff, edit _db: State, edit tx: Tx) {
+    member = tx.members.get(@id) else fail calls.not_found("That invitation has been deleted.")
+    _ = password_reset.invite(edit tx, member.name, members.as_staff(staff), database)
+  }
+}
+
 // Removes someone who hasn't accepted, which ends their link and frees their address.
 export mutation withdraw(staff: Staff, edit db: State, edit tx: Tx, id: Text) {
   if db.enrollments.all_by(it => it.account).under(id).count() > 0 {

@@ -122,11 +122,12 @@ test "deleting an unused invitation ends its link and frees its address" with sc
   })
 }
 
-test "an invitation that has been accepted isn't deleted, even from a list that's out of date"
+test "an invitation that has been accepted isn't deleted or sent again, even from a list that's out of date"
     with scenarios {
   play(() => {
     (lead, (ann, ann_id)) = (signed_in("admin"), invited("ann"))
     expect lead.post_call(Server.people.withdraw(ann_id)).status() == 409
+    expect lead.post_call(Server.people.invite_again(ann_id)).status() == 409
     expect ann.send(Server.account.me()).name == "ann"
   })
 }
@@ -141,10 +142,14 @@ test "an assistant can delete or resend a participant's invitation, but not a co
       Server.people.invite("Bob", "bo@example.com", :participant),
       Server.people.withdraw(id_of(lead, "bo")),
     )
+    reminding = Server.people.invite_again(id_of(lead, "bo"))
+    lead.send(reminding)
     if role is :participant {
+      ash.send(reminding)
       ash.send(resending)
       ash.send(deleting)
     } else {
+      expect ash.send(reminding) fails e and e.kind is :forbidden
       expect ash.send(resending) fails e and e.kind is :forbidden
       expect ash.send(deleting) fails e and e.kind is :forbidden
     }

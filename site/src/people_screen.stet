@@ -71,7 +71,7 @@ view PersonMenu(person: Person, is_lead: Bool) {
   action invite_again() {
     skip if running
 
-    await Server.people.invite(person.name, person.email, person.role)
+    await Server.people.invite_again(person.id)
     toasts.show("A new link is on its way to {person.email}.", kind: :success)
   }
 
