@@ -25,15 +25,16 @@ Each proof is about calls that return, and takes Stet's store at its word. "Toda
 - **After a booking, each later window has exactly the days that go with it** (src/outlook.stet).
 - **A participant can book any day of their next window, and no other** (src/booking.stet, src/mine.stet). Staff can't book any other either, but that their route accepts the right ones is only tested.
 - **Someone who hasn't withdrawn has a status that's within the rules just when they've finished within them, or still can** (src/standing.stet). A row of the roster has that status, the next two weeks of their window and its last day, and the desk counts someone as due just when their window has today. Gathering those rows into lists is only tested.
-- **Participants see only their own dates** (src/privacy.stet). Their windows, their name and role, and the answer to a booking or a change of name, refusals included, are the same whatever is in anyone else's record, in a study that they aren't in, or in staff's notes on their own. This trusts the sign-in to say who is calling, and a record's owner to be the right account. It doesn't cover signing in, mail or timing. An open page refreshes after anyone's save, so it can tell that something was saved, but not what.
+- **Participants see only their own dates** (src/privacy.stet). Their windows, their name and role, and the answer to a booking or a change of name, refusals included, are the same whatever is in anyone else's record, in a study that they aren't in, or in staff's notes on their own. This trusts the sign-in to say who is calling, and a record's owner to be the right account. It takes their account's name as given, so that nothing from a record is copied there is only tested. It doesn't cover signing in, mail or timing. An open page refreshes after anyone's save, so it can tell that something was saved, but not what.
 - **A gap is refused if no schedule could keep it with the others** (`set_gap`, in src/protocols.stet). One that fits is accepted from a lead whose screen is up to date, if it hurts nobody, and the other gaps stay as they were.
-- **Setting a gap or the calendar needs a warning just when it would hurt someone** (src/amendments.stet). The warning lists just those who would be put outside the rules, and those who would lose a booking. Its wording, and that it has to be sent back exactly, are only tested.
+- **Setting a gap or the calendar needs a warning just when it would hurt someone** (src/amendments.stet). The lists that it's made from have just those who would be put outside the rules, and those who would lose a booking. Putting them into words is only tested, and so is refusing a change that comes with the wrong warning.
 - **A check-in for a session that's already recorded changes nothing.** Any other that succeeds records that session on that day, and one for today succeeds if today is in their next window (`record_once`, in src/attendance.stet). The route that calls it is held to the rules below, and is otherwise only tested.
 - **No mutation breaks these rules** (src/rules.stet), which are also checked on every save:
   - An enrollment begins with no visits or booking, and never moves to another study.
   - A recorded day is never overwritten, and only the latest can be removed. Either change adds a line to the history that names the session, the day and whoever made it.
   - A new visit isn't after the lab's today, before the previous one, or for someone who is withdrawn. If its day wasn't offered, it's marked so and has a reason.
   - A day is only booked while it's on offer, and a check-in, an undo or a withdrawal drops the booking.
+  - Any change to a record but a booking gives it a new revision. That erasing, undoing, withdrawing and reinstating are refused for an old revision is only tested.
   - All that a participant can change in a study is their own booking.
   - Only a lead can change a study or erase a participant, and an open study keeps its number of sessions.
 - **Only three functions can open a saved participant's record,** apart from its indexes. One opens it just for its owner, one needs a member of staff, and one is private to the rules.
@@ -41,7 +42,7 @@ Each proof is about calls that return, and takes Stet's store at its word. "Toda
 ## What's checked on every save
 These aren't proved, but a change that broke one would be refused.
 - No study's gaps contradict each other. The test for that is proved exact (src/gaps.stet).
-- An enrollment belongs to the account that has its address, or to nobody if it has none.
+- When an enrollment is given an address or an owner, it belongs to the account that has that address, or to nobody if it has none. That the account isn't deleted afterwards is only tested.
 - An enrollment is in an open study, and has no more visits than that has sessions.
 
 ## What's only tested
@@ -49,9 +50,9 @@ These aren't proved, but a change that broke one would be refused.
 - **Which day it is at the lab,** on both sides of its midnight and of summer time, for check-ins, bookings, windows and pages that are left open (src/lab_time.tests).
 - **That each route refuses the wrong role,** and that no route at all tells a participant of others' visits, bookings, withdrawals or enrollments, or of staff's notes (src/access.tests). Those tests can't find arguments for a few routes, and say which.
 - That the screens and the CSV show what they're sent, the combined gaps in the chart, and the reason that someone can't finish.
-- Accounts and invitations, including deleting one that's unused.
-- Two assistants at once, a lost reply, an out-of-date screen and a crash.
-- Speed. test/largest_study.mjs runs 20 sessions over five years, with 190 gaps and 500 people. Its screens take well under a second, unless the rules are changed so that nobody can finish. The roster then takes about four.
+- Accounts and invitations, including deleting one that's unused. Drawn runs of enrolling, correcting and erasing check that each address can reach its own records, and is sent nothing from any other (src/addresses.tests).
+- Two assistants at once, a lost reply and a crash. A press that arrives after a colleague's change doesn't undo that (src/decisions.tests), and a note that it overtakes isn't lost.
+- Speed. test/largest_study.mjs runs 20 sessions over five years, with 190 gaps and 500 people. Its screens take well under a second. Gaps that seldom fit the calendar are much slower, since the search then tries one day after another for each person. The roster takes about 4 seconds if nobody can finish. The worst that has been measured, by hand, is 20 sessions on consecutive days with one day closed in every week but the first five. The roster then takes 20 seconds, and so does the Today screen, which every study shares, and a change of rules holds up other saves for 6.
 
 ## The code
 Start at src/schedule.stet, which finds the earliest way to finish by postponing a session only when a rule forces it to. src/windows.stet builds every window from that. src/state.stet has the saved data, and src/access.stet says who may see it. The page is in site/, and share/ has what both sides use. After changing a saved type, run `stet accept`.
