@@ -3,19 +3,13 @@
 ## Open questions
 The brief is silent on these. Each says what the app does for now.
 
-- **What if someone comes on a day that wasn't offered?** It happened, so it can be recorded, but only with a written reason. If that day breaks a gap, they're shown as outside the rules, and are offered no more days.
 - **May the rules change once people are enrolled?** The number and order of the sessions are fixed then, but the lead researcher can still change the gaps and the open days. The new rules apply to everyone, even to those who have finished. A change that would put someone outside the rules, or cancel their booking, names them, and has to be confirmed, though it leaves out anyone who is withdrawn.
 - **Should a change of rules leave a trace?** It doesn't. Widening a gap turns "finished outside the rules" into "finished", in the CSV too, and renaming sessions relabels the visits that were recorded. The alternative is a history for each study, or keeping each person to the rules that they began under.
 - **Does a lapsed booking come back?** Yes, if a later change of rules offers its day again and they haven't booked another. Nobody is warned of that, so the lab may expect someone who was told that their booking had lapsed. The alternative is to drop it for good.
-- **May a participant tell when others are being seen to?** Their open page gets an empty refresh after anyone's save, so in a quiet lab they could guess when someone was checked in, but not who. The alternative is to refresh their page on a timer.
-- **May staff record their own visits?** Yes, if they're enrolled in a study. The alternative is to need a colleague.
 - **Does a history have to tell two people with one name apart?** It keeps their accounts, but shows only their present names, which anyone can change to a colleague's. The alternative is to show the address too.
 - **May an erased participant's ID be used again?** Yes, and if they were the latest, it's the one that's suggested next. Files outside the app could then mix two people up. The alternative is to keep the ID and refuse it.
 - **Is the CSV for a spreadsheet or for a script?** A spreadsheet. An ID such as 007 or E14 gets a ' in front, so that it isn't read as a number, and a script has to remove that. The alternative is to write IDs as they are.
 - **How large a study has to be quick?** The limits allow one that slows the front desk for the whole lab, as README.md measures. The alternative is lower limits, or a faster search.
-- **Are sessions taken in order?** Yes, in the order that they're listed. Two can share a day, unless a gap keeps them apart.
-- **Does a day have a limited number of places?** No. The app deals in days, and not in times or rooms.
-- **Is there one lab?** Yes. Every assistant and lead researcher works on every study.
 
 ## Rules that always hold
 
@@ -41,12 +35,16 @@ The brief is silent on these. Each says what the app does for now.
 - **Someone who has only made an account** sees no study until they're enrolled, and a visitor sees nothing.
 
 ## Other rules
+- There's one lab, and all of its staff work on every study. A day has no limit on places, and no times or rooms.
 - A study has 2 to 20 sessions with different names, and runs for up to five years. A pair of sessions has one gap at most, and its largest size can be left open.
+- Sessions are taken in the order that they're listed. Two can share a day, unless a gap keeps them apart.
 - Gaps count calendar days in the study's time zone, including days when the lab is closed.
 - A study begins as a draft. It can only be opened if a new participant could finish it, and can only go back to being a draft while nobody is enrolled. Only a draft can be deleted.
 - Removing a session removes its gaps. A session can't be moved to where a gap couldn't be kept.
 - A later session's window has each day that works with some choice for the sessions before it, so it may narrow as those are attended. While the next session is booked, it has just the days that go with that booking.
 - A visit can be recorded late. It's judged by the window that today's rules would have given on the day of the visit.
+- A visit on a day that wasn't offered can be recorded, with a written reason. If it breaks a gap, they're shown as outside the rules, and are offered no more days.
+- Staff who are enrolled in a study may record their own visits.
 - A visit on a closed day, or outside the study's dates, needs a reason but doesn't by itself break the rules.
 - A booking is for the next session, and the rest of that window stays open. It lapses when its day passes or stops being offered, and is dropped by a check-in, an undo or a withdrawal.
 - No two records in a study share an ID or an address, and spaces around either are dropped. Someone with no address has no account, and staff tell them their dates.
@@ -57,3 +55,4 @@ The brief is silent on these. Each says what the app does for now.
 - If two people withdraw someone, the history keeps both of their notes. The second of two check-ins saves nothing, and its note is shown back to whoever wrote it.
 - Erasing a participant removes their dates and history in that study, and leaves their account. The server's files can hold what was erased for another day, and backups for longer.
 - Notes and histories are only shown to staff. The CSV has participants' IDs, and not their names.
+- A participant's open page gets an empty refresh after anyone's save, so they could guess when someone was checked in, but not who.
