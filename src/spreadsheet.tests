@@ -1,8 +1,9 @@
 import test_tabs
-import server/scenarios
+import server/scenarios { TestClient }
 import ./account { signed_in }
-import ./helpers { came_on, enrolled, opened_study, skip_days }
+import ./helpers { came_on, enrolled, opened_study, seen_protocol, skip_days }
 import ./main { play }
+import ./protocols
 import ./roster
 
 test "staff download every visit of a study, and none of another's" with scenarios, test_tabs {
@@ -35,5 +36,35 @@ test "an ID that's pasted with spaces around it is saved without them" with scen
     expect lead.send(Server.spreadsheet.of_study(study)).lines()[1]
       == "P007,not_started,Learning,,,"
     expect lead.send(Server.roster.of_study(study)).next_code == "P008"
+  })
+}
+
+// Uses `typed` as an ID and as a session's name, and reads both back from the CSV.
+fn expect_cell(lead: TestClient, typed: Str, written: Str) {
+  study = opened_study(lead)
+  lead.send(Server.protocols.rename_session(study, seen_protocol(lead, study), 0, typed))
+  _ = enrolled(lead, study, typed)
+  row = csv.rows(lead.send(Server.spreadsheet.of_study(study)), ',')[1]
+  expect row[0] == written and row[2] == written
+}
+
+test "IDs and sessions' names are written exactly" with scenarios {
+  play(() => {
+    lead = signed_in("admin")
+    for typed in ["007", "E14", "1e3", "3-4", "-5", "true", "'007", "Max's", `a, "b"`, "Zoé"] {
+      expect_cell(lead, typed, typed)
+    }
+  })
+}
+
+test "a cell that a spreadsheet could run as a formula is guarded" with scenarios {
+  play(() => {
+    lead = signed_in("admin")
+    for typed in ["=1+1", "+1+1", "-A1", "@SUM(A1)", "='x'!A1"] {
+      expect_cell(lead, typed, "'{typed}")
+    }
+
+    // Some spreadsheets begin a new cell at a semicolon.
+    expect_cell(lead, "x;=1+1", "x;'=1+1")
   })
 }
