@@ -68,3 +68,13 @@ test "a cell that a spreadsheet could run as a formula is guarded" with scenario
     expect_cell(lead, "x;=1+1", "x;'=1+1")
   })
 }
+
+// None of these can begin a formula.
+const pieces: List<Text> = ["0", "7", "e", "E", "x", ".", "/", ":", "%", "'", "\"", ",", ";", "é"]
+type Piece = Int where 0 <= it < pieces.size
+
+test "any text that has no formula in it is written exactly" (first: Piece, rest: [Piece?; 4])
+    with scenarios {
+  typed = pieces[first] + rest.filter_map(piece => piece).map(piece => copy pieces[piece]).join("")
+  play(() => expect_cell(signed_in("admin"), typed, typed))
+}
