@@ -8,7 +8,6 @@ The brief is silent on these. Each says what the app does for now.
 - **Does a lapsed booking come back?** Yes, if a later change of rules offers its day again and they haven't booked another. Nobody is warned of that, so the lab may expect someone who was told that their booking had lapsed. The alternative is to drop it for good.
 - **Does a history have to tell two people with one name apart?** It keeps their accounts, but shows only their present names, which anyone can change to a colleague's. The alternative is to show the address too.
 - **May an erased participant's ID be used again?** Yes, and if they were the latest, it's the one that's suggested next. Files outside the app could then mix two people up. The alternative is to keep the ID and refuse it.
-- **Is the CSV for a spreadsheet or for a script?** A spreadsheet. An ID such as 007 or E14 gets a ' in front, so that it isn't read as a number, and a script has to remove that. The alternative is to write IDs as they are.
 - **How large a study has to be quick?** The limits allow one that slows the front desk for the whole lab, as README.md measures. The alternative is lower limits, or a faster search.
 
 ## Rules that always hold

@@ -6,6 +6,8 @@ A scheduler for experiments that have several sessions. A lead researcher lists 
 - **Assistants** start at a list of who can come today, with those on their last day first. They enroll people, check them in, and download the visits as CSV.
 - **Lead researchers** also design the studies, are warned before a change of rules strands anyone, and give out roles. Any lead can demote or disable another.
 
+The CSV has IDs and sessions' names exactly as they're saved, except that anything which could run as a formula, such as =1+1, gets a ' in front. **Import the IDs into a spreadsheet as text,** or it will turn 007 into 7.
+
 NOTES.md has the rules, and the questions that the brief left open.
 
 ## Starting it

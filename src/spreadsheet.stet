@@ -16,19 +16,25 @@ const headings: List<Text> = [
 export query of_study(staff: Staff, db: State, now: Now, study_id: Text) -> Text {
   study = access.study(db, staff, study_id)
   today = lab_time.today(study.calendar, now)
-  var sheet = csv.Writer.for_people(',', [:words, :words, :words])
+  var sheet = csv.Writer.for_people(',')  // This puts a ' before whatever could run as a formula.
   sheet.write_row(headings)
   for (_, enrollment) in access.enrollments_in(db, staff, study_id) {
     status = standing.status(study, enrollment, today)
     for session, name in study.protocol.sessions {
-      about: List<Text> = [enrollment.contact.code, status.name, name]
+      about: List<Text> = [masked(enrollment.contact.code), status.name, masked(name)]
       sheet.write_row(about + visit_cells(enrollment, session))
     }
   }
 
   // Without this mark at the start, Excel misreads letters that aren't ASCII.
-  "\u{feff}{sheet.take_text()}"
+  "\u{feff}{unmasked(sheet.take_text())}"
 }
+
+// The writer would also double a ' that looks like one of its own, as in '007. So each that was
+// typed goes through it behind a letter, which is never where the writer puts one.
+fn masked(cell: Str) -> Text { cell.replace("'", "x'") }
+
+fn unmasked(text: Str) -> Text { text.replace("x'", "'") }
 
 fn visit_cells(enrollment: Enrollment, session: Int) -> List<Text> {
   visit = enrollment.visits.get(session) else return ["", "", ""]
