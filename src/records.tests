@@ -2,8 +2,8 @@ import calls { Edit }
 import test_tabs { css, wait }
 import server/scenarios { TestClient }
 import ../share/study { Calendar }
-import ./account { signed_in }
-import ./helpers { attend, came_on, march, opened_study, set_withdrawn, skip_days }
+import ./account { joined, signed_in }
+import ./helpers { attend, came_on, enrolled, march, opened_study, set_withdrawn, skip_days }
 import ./main { play }
 import ./people { invited }
 import ./studies
@@ -39,6 +39,23 @@ test "an assistant checks someone in, undoes it, and the history shows both" {
       "Lead researcher recorded Learning on Mon, Mar 1.",
       "Lead researcher enrolled them.",
     ]
+  })
+}
+
+test "an assistant who takes the lead's name is told apart by an address that only staff see" {
+  play(() => {
+    (lead, (ada, _), pat) = (signed_in("admin"), invited("ada", :assistant), joined("pat"))
+    id = enrolled(lead, opened_study(lead), "pat", "pat@example.com")
+    _ = ada.send(Server.account.set_name(Edit.of("ada", "Lead researcher")))
+    attend(ada, id, 0, 1)
+    expect lead.open_tab("/participants/{id}").texts(css(".history p")) == [
+      "Lead researcher (ada@example.com) recorded Learning on Mon, Mar 1.",
+      "Lead researcher (admin@example.com) enrolled them.",
+    ]
+
+    received = pat.open_tab("/").received_text()
+    expect received.contains("Learning")
+    expect not ["ada@", "Lead researcher", "checked_in"].any(secret => received.contains(secret))
   })
 }
 
