@@ -3,8 +3,11 @@ import test_tabs { css, wait }
 import server/scenarios { TestClient }
 import ../share/study { Calendar }
 import ./account { joined, signed_in }
-import ./helpers { attend, came_on, enrolled, march, opened_study, set_withdrawn, skip_days }
+import ./helpers {
+  attend, came_on, enrolled, march, opened_study, set_withdrawn, skip_days, undoing,
+}
 import ./main { play }
+import ./participants
 import ./people { invited }
 import ./studies
 
@@ -56,6 +59,23 @@ test "an assistant who takes the lead's name is told apart by an address that on
     received = pat.open_tab("/").received_text()
     expect received.contains("Learning")
     expect not ["ada@", "Lead researcher", "checked_in"].any(secret => received.contains(secret))
+  })
+}
+
+test "every kind of line has its author's address, whatever they call themselves later" {
+  name = each("Lead researcher", "Lead researcher (admin@example.com)", "admin@example.com")
+  play(() => {
+    (lead, (ada, adas_id)) = (signed_in("admin"), invited("ada", :assistant))
+    id = came_on(ada, opened_study(lead), "pat", [1])
+    ada.send(undoing(ada, id, 0, march(1)))
+    for is_withdrawn in [true, false] { set_withdrawn(ada, id, is_withdrawn) }
+    was = Contact { code: "pat", name: "pat" }
+    _ = ada.send(Server.participants.set_contact(id, Edit.of(was, Contact { ..was, name: "Pat" })))
+
+    _ = ada.send(Server.account.set_name(Edit.of("ada", name)))
+    lead.send(Server.people.set_disabled(adas_id, true))
+    addresses = lead.open_tab("/participants/{id}").texts(css(".history .address"))
+    expect addresses.size == 6 and addresses.all(address => address == "(ada@example.com)")
   })
 }
 
