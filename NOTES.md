@@ -6,7 +6,6 @@ The brief is silent on these. Each says what the app does for now.
 - **May the rules change once people are enrolled?** The number and order of the sessions are fixed then, but the lead researcher can still change the gaps and the open days. The new rules apply to everyone, even to those who have finished. A change that would put someone outside the rules, or cancel their booking, names them, and has to be confirmed, though it leaves out anyone who is withdrawn.
 - **Should a change of rules leave a trace?** It doesn't. Widening a gap turns "finished outside the rules" into "finished", in the CSV too, and renaming sessions relabels the visits that were recorded. The alternative is a history for each study, or keeping each person to the rules that they began under.
 - **Does a lapsed booking come back?** Yes, if a later change of rules offers its day again and they haven't booked another. Nobody is warned of that, so the lab may expect someone who was told that their booking had lapsed. The alternative is to drop it for good.
-- **Does a history have to tell two people with one name apart?** It keeps their accounts, but shows only their present names, which anyone can change to a colleague's. The alternative is to show the address too.
 - **May an erased participant's ID be used again?** Yes, and if they were the latest, it's the one that's suggested next. Files outside the app could then mix two people up. The alternative is to keep the ID and refuse it.
 - **How large a study has to be quick?** The limits allow one that slows the front desk for the whole lab, as README.md measures. The alternative is lower limits, or a faster search.
 
@@ -54,4 +53,5 @@ The brief is silent on these. Each says what the app does for now.
 - If two people withdraw someone, the history keeps both of their notes. The second of two check-ins saves nothing, and its note is shown back to whoever wrote it.
 - Erasing a participant removes their dates and history in that study, and leaves their account. The server's files can hold what was erased for another day, and backups for longer.
 - Notes and histories are only shown to staff. The CSV has participants' IDs, and not their names.
+- A line of a history shows its author's present name, and their account's address.
 - A participant's open page gets an empty refresh after anyone's save, so they could guess when someone was checked in, but not who.

@@ -1,6 +1,7 @@
 // Joining, signing in, and a user's own account.
 import calls { Edit }
 import server/backend { Password, Session, User }
+import server/members { Members }
 import ../share/joining { anyone_may_join }
 import ./account_mail
 import ./roles { Role }
@@ -9,6 +10,14 @@ import ./state { database, State }
 pub type UserName = state.UserName
 
 pub fn name_of(db: State, user_id: Str) -> Text { db.names.get(user_id) else "" }
+
+// Whoever made a line of a history. Anyone can take another's name, but not their address.
+pub data Author { name: Text, email: Text }
+
+pub fn author(db: State, accounts: Members, user_id: Str) -> Author {
+  member = accounts.get(user_id) else panic("an account stays once it has been used")
+  Author { name: name_of(db, user_id), email: member.name }
+}
 
 fn own_name(db: State, user: User) -> UserName {
   db.names.get(user.id) else panic("every account has a name")

@@ -72,7 +72,7 @@ test "correcting an address moves the dates to the right account" with test_tabs
     tab.click("Edit their details")
     tab.type("Email", "pat@example.com")
     tab.click("Save")
-    expect tab.is_visible("Lead researcher changed their details.")
+    expect tab.is_visible("Lead researcher (admin@example.com) changed their details.")
     expect wrong.send(Server.mine.outlooks()).is_empty()
       and right.send(Server.mine.outlooks()).size == 1
   })

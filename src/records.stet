@@ -1,16 +1,18 @@
 // One participant's whole record, as staff see it.
 import time { Date }
 import server/backend { Now, Staff }
+import server/http
+import server/members { Members }
 import ../share/protocol { Position }
 import ./access
 import ./account
+import ./account { Author }
 import ./booking
 import ./enrollment { Contact, Event }
 import ./outlook { Outlook }
-import ./state { State }
+import ./state { State, database }
 
-// `by` is a name.
-pub data HistoryLine { at: Moment, by: Text, event: Event, note: Text }
+pub data HistoryLine { at: Moment, by: Author, event: Event, note: Text }
 
 pub data Record {
   study_id: Text,
@@ -20,7 +22,13 @@ pub data Record {
   history: List<HistoryLine>,
 }
 
-export query get(staff: Staff, db: State, now: Now, id: Text) -> Record {
+// The accounts' addresses aren't in the State, and a query that's given the State can't read them.
+export query get(staff: Staff, request: http.Request, now: Now, id: Text) -> Record {
+  accounts = database.members()
+  database.read(request, db => record(staff, db, accounts, now, id))
+}
+
+fn record(staff: Staff, db: State, accounts: Members, now: Now, id: Str) -> Record {
   claim if succeeds {
     db.enrollments.row(id) is some(stored)
       and db.studies.row(result.study_id) is some(study)
@@ -36,7 +44,7 @@ export query get(staff: Staff, db: State, now: Now, id: Text) -> Record {
     outlook: Outlook(access.study(db, staff, enrollment.study_id), id, enrollment, now),
     history: enrollment.history.map(entry => HistoryLine {
       at: entry.at,
-      by: account.name_of(db, entry.by),
+      by: account.author(db, accounts, entry.by),
       event: entry.event,
       note: entry.note,
     }),

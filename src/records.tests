@@ -37,10 +37,10 @@ test "an assistant checks someone in, undoes it, and the history shows both" {
     tab.click("Undo")
     expect days_attended(lead, pat) == [1]
     expect tab.texts(css(".history p")) == [
-      "ash undid Recall on Fri, Mar 5.",
-      "ash recorded Recall on Fri, Mar 5.",
-      "Lead researcher recorded Learning on Mon, Mar 1.",
-      "Lead researcher enrolled them.",
+      "ash (ash@example.com) undid Recall on Fri, Mar 5.",
+      "ash (ash@example.com) recorded Recall on Fri, Mar 5.",
+      "Lead researcher (admin@example.com) recorded Learning on Mon, Mar 1.",
+      "Lead researcher (admin@example.com) enrolled them.",
     ]
   })
 }

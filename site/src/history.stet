@@ -1,5 +1,6 @@
 // What staff have done to a participant's record, newest first.
 import locale
+import ../../src/account { Author }
 import ../../src/enrollment { Event }
 import ../../src/outlook { Outlook }
 import ../../src/records { Record }
@@ -12,7 +13,7 @@ pub view History(record: Record) {
       for i, line in record.history.reversed() key i {
         <li>
           <div>
-            <p>"{line.by} {event_text(line.event, record.outlook)}"</p>
+            <p><Byline author={line.by}/>" {event_text(line.event, record.outlook)}"</p>
             if not line.note.is_blank() { <small>"“{line.note}”"</small> }
           </div>
           <span class="muted">{locale.date_time(line.at)}</span>
@@ -20,6 +21,11 @@ pub view History(record: Record) {
       }
     </ol>
   </section>
+}
+
+// <bdi> stops a name that's written from right to left from reordering the address.
+pub view Byline(author: Author) {
+  <bdi>{author.name}</bdi> " " <span class="address muted">"({author.email})"</span>
 }
 
 fn event_text(event: Event, outlook: Outlook) -> Text {
