@@ -1,8 +1,10 @@
 import test_tabs { BrowserTab, css }
 import server/scenarios { TestClient, becomes_true }
 import ./account { signed_in }
-import ./helpers { came_on, opened_study, skip_days }
+import ./helpers { came_on, enrolled, opened_study, seen_record, skip_days }
 import ./main { play }
+import ./participants
+import ./records
 
 with scenarios, test_tabs
 
@@ -85,5 +87,43 @@ test "each study's card counts its own participants" {
       "1 finished",
       "1 finished outside the rules",
     ]
+  })
+}
+
+// ## The ID that's suggested
+
+fn suggested(staff: TestClient, study: Str) -> Text {
+  staff.send(Server.roster.of_study(study)).next_code
+}
+
+fn erase(lead: TestClient, id: Str) {
+  lead.send(Server.participants.erase(id, seen_record(lead, id)))
+}
+
+test "an erased ID isn't suggested again, but can be typed" {
+  play(() => {
+    lead = signed_in("admin")
+    study = opened_study(lead)
+    _ = enrolled(lead, study, "P001")
+    erase(lead, came_on(lead, study, "P002", [1]))
+    expect suggested(lead, study) == "P003"
+    scenarios.kill()
+    scenarios.start([])
+    tab = lead.open_tab("/studies/{study}")
+    tab.click("Enroll someone")
+    expect tab.value("Participant ID") == "P003"
+
+    record = lead.send(Server.records.get(enrolled(lead, study, "P002")))
+    expect record.outlook.status is :not_started
+    expect record.history.map(line => line.event) == [:enrolled]
+  })
+}
+
+test "an ID that's in use isn't suggested" {
+  play(() => {
+    lead = signed_in("admin")
+    study = opened_study(lead)
+    for code in ["P002", "P001"] { _ = enrolled(lead, study, code) }
+    expect suggested(lead, study) == "P003"
   })
 }
