@@ -127,3 +127,31 @@ test "an ID that's in use isn't suggested" {
     expect suggested(lead, study) == "P003"
   })
 }
+
+type SmallNumber = Int where 1 <= it <= 5
+type IdStep { is_in_first_study: Bool, number: SmallNumber, is_lower_case: Bool }
+
+// A step erases whoever has its ID, or else enrolls someone under it.
+test "the suggestion is the next ID that its study has never had" (steps: [IdStep; 12]) {
+  play(() => {
+    lead = signed_in("admin")
+    (first, second) = (opened_study(lead), opened_study(lead, "Faces"))
+    var used = Set<(Text, Int)>()
+    for step in steps {
+      study = if step.is_in_first_study { first } else { second }
+      rows = lead.send(Server.roster.of_study(study)).rows
+      if rows.first_where(row => row.code.ends_with("{step.number}")) is some(holder) {
+        erase(lead, holder.id)
+      } else {
+        _ = enrolled(lead, study, "{if step.is_lower_case { "p" } else { "P" }}00{step.number}")
+        _ = used.add((study, step.number))
+      }
+
+      roster = lead.send(Server.roster.of_study(study))
+      latest = roster.rows.last()?.code else "P000"
+      var number = (latest[1..].to_int() else panic("it ends with a number")) + 1
+      while used.has((study, number)) { number += 1 }
+      expect roster.next_code == "{latest[..1]}00{number}"
+    }
+  })
+}
