@@ -6,7 +6,6 @@ The brief is silent on these. Each says what the app does for now.
 - **May the rules change once people are enrolled?** The number and order of the sessions are fixed then, but the lead researcher can still change the gaps and the open days. The new rules apply to everyone, even to those who have finished. A change that would put someone outside the rules, or cancel their booking, names them, and has to be confirmed, though it leaves out anyone who is withdrawn.
 - **Should a change of rules leave a trace?** It doesn't. Widening a gap turns "finished outside the rules" into "finished", in the CSV too, and renaming sessions relabels the visits that were recorded. The alternative is a history for each study, or keeping each person to the rules that they began under.
 - **Does a lapsed booking come back?** Yes, if a later change of rules offers its day again and they haven't booked another. Nobody is warned of that, so the lab may expect someone who was told that their booking had lapsed. The alternative is to drop it for good.
-- **May an erased participant's ID be used again?** Yes, and if they were the latest, it's the one that's suggested next. Files outside the app could then mix two people up. The alternative is to keep the ID and refuse it.
 - **How large a study has to be quick?** The limits allow one that slows the front desk for the whole lab, as README.md measures. The alternative is lower limits, or a faster search.
 
 ## Rules that always hold
@@ -46,12 +45,13 @@ The brief is silent on these. Each says what the app does for now.
 - A visit on a closed day, or outside the study's dates, needs a reason but doesn't by itself break the rules.
 - A booking is for the next session, and the rest of that window stays open. It lapses when its day passes or stops being offered, and is dropped by a check-in, an undo or a withdrawal.
 - No two records in a study share an ID or an address, and spaces around either are dropped. Someone with no address has no account, and staff tell them their dates.
+- The suggested ID counts on from the latest record's, and skips any that's in use in that study or was erased from it, in either case of letters. Staff can still type an erased one. IDs that were erased before the app kept them aren't known.
 - Changing a participant's address moves their dates to that account. An address with no account is sent an invitation, which can't be deleted while they're enrolled.
 - If a participant hasn't used their invitation, putting their address on another record sends a new link, and ends the old one.
 - An account that's made by enrolling someone is named after its address, such as pat for pat@example.com, until they change that. It gets nothing from their record, since the address may be mistyped.
 - Someone who is withdrawn keeps their dates, is offered no days, and can't be checked in until they're reinstated.
 - If two people withdraw someone, the history keeps both of their notes. The second of two check-ins saves nothing, and its note is shown back to whoever wrote it.
-- Erasing a participant removes their dates and history in that study, and leaves their account. The server's files can hold what was erased for another day, and backups for longer.
+- Erasing a participant removes all of their record in that study but its ID, and leaves their account. The server's files can hold what was erased for another day, and backups for longer.
 - Notes and histories are only shown to staff. The CSV has participants' IDs, and not their names.
 - A line of a history shows its author's present name, and their account's address.
 - A participant's open page gets an empty refresh after anyone's save, so they could guess when someone was checked in, but not who.

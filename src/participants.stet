@@ -10,7 +10,7 @@ import ./access
 import ./account_mail
 import ./enrollment { Code, Contact, Enrollment, Entry, Event, Note }
 import ./roles { Role }
-import ./state { State, UserName, database, no_account }
+import ./state { State, UserName, code_key, database, no_account }
 
 // Returns the enrollment's id. Reading the mail settings needs a port, which a transaction can't
 // use, so that's done first, and Enrolling's `save` is the transaction.
@@ -91,8 +91,11 @@ export mutation set_withdrawn(
 // For someone who was enrolled by mistake, or has asked for their dates to be deleted.
 export mutation erase(staff: Staff, edit db: State, id: Text, seen: Seen<Int>) {
   access.check_is_lead(staff)
-  seen.check_unchanged(access.enrollment(db, staff, id).revision())
+  enrollment = access.enrollment(db, staff, id)
+  seen.check_unchanged(enrollment.revision())
   db.enrollments.remove(id)
+  code = enrollment.contact.code
+  db.erased_codes.put(code_key(enrollment.study_id, code), code)
 }
 
 fn tidy(contact: Contact) -> Contact {
@@ -130,7 +133,7 @@ fn account_for(edit db: State, edit tx: Tx, staff: Staff, email: Str, can_mail: 
 }
 
 fn check_is_distinct(db: State, id: Str, owner: Str, enrollment: Enrollment) {
-  code = (enrollment.study_id, unicode.name_key(enrollment.contact.code))
+  code = code_key(enrollment.study_id, enrollment.contact.code)
   if db.enrollments.find(it => it.code, code) is some((other_id, _)) and other_id != id {
     fail calls.invalid("Someone else in this study has that ID.", field: "code")
   }

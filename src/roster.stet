@@ -8,7 +8,7 @@ import ./enrollment { Enrollment }
 import ./lab_time
 import ./standing
 import ./standing { Problem }
-import ./state { State, Study }
+import ./state { State, Study, code_key }
 
 pub data RosterRow {
   key id: Text,
@@ -33,7 +33,7 @@ export query of_study(staff: Staff, db: State, now: Now, study_id: Text) -> Rost
   today = lab_time.today(study.calendar, now)
   enrolled = access.enrollments_in(db, staff, study_id)
   rows = enrolled.map(((id, enrollment)) => row(study, id, enrollment, today))
-  Roster { next_code: code_after(rows.last()?.code else "P000"), rows }
+  Roster { next_code: free_code_after(db, study_id, rows.last()?.code else "P000"), rows }
 }
 
 pub fn row(study: Study, id: Str, enrollment: Enrollment, today: Date) -> RosterRow {
@@ -67,6 +67,18 @@ pub fn row(study: Study, id: Str, enrollment: Enrollment, today: Date) -> Roster
     booked: standing.booking_that_holds(study, enrollment, today),
     last_day,
   }
+}
+
+// Counts on from `latest`, past any ID that's in use in the study or was erased from it.
+fn free_code_after(db: State, study_id: Str, latest: Str) -> Text {
+  var code = code_after(latest)
+  while not code.is_empty() {
+    key = code_key(study_id, code)
+    if db.enrollments.count_by(it => it.code, key) == 0 and not db.erased_codes.has(key) { break }
+    code = code_after(code)
+  }
+
+  code
 }
 
 // Adds 1 to the number that a code ends with. Returns "" if it doesn't end with one.

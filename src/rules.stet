@@ -9,7 +9,7 @@ pub State is saved_state.Stored {
   staff_role = Role.assistant.rank()  // The lowest rank for an export that takes `Staff`.
 
   fn rules(before: State, after: State, edit tx: saved_state.Tx) {
-    State { names, studies, enrollments } = after
+    State { names, studies, enrollments, erased_codes } = after
     is_staff = tx.role >= Role.assistant.rank()
     is_lead = tx.role >= Role.lead.rank()
 
@@ -61,6 +61,12 @@ pub State is saved_state.Stored {
     })
 
     tx.guard_rule("a study that has participants stays open", stays_open)
+
+    leaves_nothing = studies.all_changes(before.studies, (id, _, new_study) => {
+      new_study is not none or erased_codes.count_under(id) == 0
+    })
+
+    tx.guard_rule("a deleted study leaves nothing behind", leaves_nothing)
 
     // ## Visits
 

@@ -9,7 +9,7 @@ import server/saved_state
 import server/store
 import ../share/protocol { Protocol }
 import ../share/study { Calendar, Details }
-import ./enrollment { Enrollment }
+import ./enrollment { Code, Enrollment }
 import ./gaps
 import ./lab_time
 import ./roles { Role }
@@ -31,6 +31,9 @@ pub data Study {
 // An enrollment's owner is the participant's account, or else this.
 pub const no_account = ""
 
+// Two IDs in a study count as the same if they differ only in case.
+pub fn code_key(study_id: Str, code: Str) -> (Text, Text) { (study_id, unicode.name_key(code)) }
+
 pub data EnrollmentIndexes {
   study: store.Index<Text>,
   code: store.Index<(Text, Text)>,     // by study, and then the participant's ID
@@ -41,7 +44,7 @@ pub EnrollmentIndexes is store.Indexes<Text, Private<Enrollment>> {
   fn add_keys(edit self, _id: Text, stored: Private<Enrollment>) {
     enrollment = stored.read_for_index(@study)
     @study.add(enrollment.study_id)
-    @code.add_unique((enrollment.study_id, unicode.name_key(enrollment.contact.code)))
+    @code.add_unique(code_key(enrollment.study_id, enrollment.contact.code))
     if stored.owner != no_account { @account.add_unique((stored.owner, enrollment.study_id)) }
   }
 }
@@ -53,6 +56,9 @@ pub type State {
   // By id. Only access.stet and the rules can look inside one.
   pub enrollments: store.Table<Text, Private<Enrollment>, store.InMemory, EnrollmentIndexes> =
     store.Table(),
+
+  // All that's kept of an erased record is its ID, by `code_key`.
+  pub erased_codes: store.Table<(Text, Text), Code> = store.Table(),
 }
 
 pub State is store.Tables

@@ -127,6 +127,15 @@ test "a study that has participants stays open" {
   expect rule_broken(:lead, db => db.studies.put("other", draft)) is none
 }
 
+test "a deleted study leaves nothing behind" {
+  rule = rule_broken(:lead, db => {
+    db.erased_codes.put(code_key("draft", "P9"), "P9")
+    db.studies.remove("draft")
+  })
+
+  expect rule == "a deleted study leaves nothing behind"
+}
+
 test "only staff can enroll someone" {
   expect broken_by_adding(:participant, a_newcomer())
     == "a participant can only change their own booking"

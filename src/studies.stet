@@ -166,4 +166,5 @@ export mutation delete(staff: Staff, edit db: State, id: Text, seen: Seen<Design
   Study { details, calendar, protocol, .. } = study
   seen.check_unchanged(Design { details, calendar, protocol })
   db.studies.remove(id)
+  _ = db.erased_codes.remove_range(:under(id))
 }
