@@ -1,7 +1,8 @@
 #!/usr/bin/env node
 // Runs the built server with the largest study that it allows: 20 sessions over five years, with a
 // gap between every pair. It enrolls 500 people, and fails if a screen's query is wrong or slow. Then
-// it changes the rules so that nobody can finish, which is the most work to find out.
+// it changes the rules so that nobody can finish, which is the most work to find out. A second study
+// has gaps that seldom fit its calendar.
 import assert from "node:assert/strict"
 import { spawn } from "node:child_process"
 import { randomUUID } from "node:crypto"
@@ -9,7 +10,7 @@ import { setTimeout as sleep } from "node:timers/promises"
 
 const { PROGRAM, URL: base } = process.env
 const [email, password] = ["lead@example.com", "a-long-password"]
-const [sessionCount, participantCount, slowestMs] = [20, 500, 5000]
+const [sessionCount, participantCount, slowestMs] = [20, 500, 3000]
 let cookie = ""
 
 async function call(name, args = {}) {
@@ -33,16 +34,17 @@ async function timed(name, args, limitMs = slowestMs) {
   return result
 }
 
-const inDays = (count) => new Date(Date.now() + count * 86_400_000).toISOString().slice(0, 10)
+const startedAt = Date.now()
+const inDays = (count) => new Date(startedAt + count * 86_400_000).toISOString().slice(0, 10)
 
-// No gap has a largest size, so every window runs nearly to the end of the study.
-async function openLargestStudy() {
-  const id = await call("studies/create", { title: "Large", first_day: inDays(-100), last_day: inDays(1726), zone: "UTC" })
+// Sessions are at least a day apart. If `isExact`, they're on consecutive days.
+async function openLargestStudy(start, isExact) {
+  const id = await call("studies/create", { title: "Large", first_day: inDays(start), last_day: inDays(start + 1826), zone: "UTC" })
   for (let i = 2; i < sessionCount; i++) await call("protocols/add_session", { id, name: `Session ${i + 1}` })
   const seen = async () => (await call("studies/get", { id })).protocol
   for (let to = 1; to < sessionCount; to++) {
     for (let from = 0; from < to; from++) {
-      await call("protocols/set_gap", { id, seen: await seen(), from, to, least: to - from, most: null })
+      await call("protocols/set_gap", { id, seen: await seen(), from, to, least: to - from, most: isExact ? to - from : null })
     }
   }
   await call("studies/open", { id, seen: await seen() })
@@ -63,6 +65,25 @@ async function strandEveryone(id) {
   return warning.match(/P\d+/g)
 }
 
+// `isClosed` is given each day's distance from today.
+async function closeDays(id, isClosed) {
+  const { calendar: was } = await call("studies/get", { id })
+  const closed = [...Array(1827).keys()].filter(isClosed).map(inDays)
+  await timed("studies/set_calendar", { id, change: { was, now: { ...was, closed } } })
+}
+
+async function checkTightStudy() {
+  const study_id = await openLargestStudy(0, true)
+  for (let i = 1; i <= participantCount; i++) {
+    await call("participants/enroll", { study_id, contact: { code: `P${i}`, name: `Person ${i}`, email: "" } })
+  }
+
+  await closeDays(study_id, (day) => day >= 35 && day % 7 === 0)
+  const { rows } = await timed("roster/of_study", { study_id })
+  assert(rows.every((row) => row.last_day === inDays(15) && row.offered_soon.length === 14))
+  assert.equal((await timed("desk/today")).due.length, participantCount)
+}
+
 async function waitForServer() {
   for (let tries = 0; tries < 300; tries++) {
     if (await fetch(`${base}/healthz`).then((reply) => reply.ok, () => false)) return
@@ -76,7 +97,7 @@ const server = spawn(PROGRAM, { env, stdio: "ignore" })
 try {
   await waitForServer()
   await call("account/sign_in", { email, password })
-  const study_id = await openLargestStudy()
+  const study_id = await openLargestStudy(-100, false)
   let id
   for (let i = 1; i <= participantCount; i++) {
     id = await call("participants/enroll", { study_id, contact: { code: `P${i}`, name: `Person ${i}`, email: "" } })
@@ -97,6 +118,8 @@ try {
   assert.equal((await call("desk/today")).due.length, 0)
   const { rows } = await timed("roster/of_study", { study_id }, Math.max(slowestMs, 12 * (performance.now() - start)))
   assert(rows.every((row) => row.status === "cannot_finish"))
+
+  await checkTightStudy()
 } finally {
   server.kill()
 }
