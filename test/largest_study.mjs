@@ -1,8 +1,8 @@
 #!/usr/bin/env node
 // Runs the built server with the largest study that it allows: 20 sessions over five years, with a
 // gap between every pair. It enrolls 500 people, and fails if a screen's query is wrong or slow. Then
-// it changes the rules so that nobody can finish, which is the most work to find out. A second study
-// has gaps that seldom fit its calendar.
+// it changes the rules so that nobody can finish, which is the most work to find out. Two more studies
+// have gaps that seldom fit their calendars.
 import assert from "node:assert/strict"
 import { spawn } from "node:child_process"
 import { randomUUID } from "node:crypto"
@@ -25,30 +25,40 @@ async function call(name, args = {}) {
   return text ? JSON.parse(text) : null
 }
 
-async function timed(name, args, limitMs = slowestMs) {
+async function timed(name, args) {
   const start = performance.now()
   const result = await call(name, args)
   const ms = Math.round(performance.now() - start)
   console.log(`${name}: ${ms} ms`)
-  assert(ms < limitMs, `${name} is too slow`)
+  assert(ms < slowestMs, `${name} is too slow`)
   return result
 }
 
 const startedAt = Date.now()
 const inDays = (count) => new Date(startedAt + count * 86_400_000).toISOString().slice(0, 10)
 
-// Sessions are at least a day apart. If `isExact`, they're on consecutive days.
-async function openLargestStudy(start, isExact) {
+// Sessions are at least a day apart. From `firstTied` on, they're on consecutive days.
+async function openLargestStudy(start, firstTied) {
   const id = await call("studies/create", { title: "Large", first_day: inDays(start), last_day: inDays(start + 1826), zone: "UTC" })
   for (let i = 2; i < sessionCount; i++) await call("protocols/add_session", { id, name: `Session ${i + 1}` })
   const seen = async () => (await call("studies/get", { id })).protocol
   for (let to = 1; to < sessionCount; to++) {
     for (let from = 0; from < to; from++) {
-      await call("protocols/set_gap", { id, seen: await seen(), from, to, least: to - from, most: isExact ? to - from : null })
+      await call("protocols/set_gap", { id, seen: await seen(), from, to, least: to - from, most: from >= firstTied ? to - from : null })
     }
   }
   await call("studies/open", { id, seen: await seen() })
   return id
+}
+
+// Changes a study's rules, and accepts any warning. Returns the IDs that it named.
+async function amend(name, args) {
+  const refusal = await timed(name, args).then(() => null, (error) => error.message)
+  if (!refusal) return []
+  assert.match(refusal, /needs_accepting/)
+  const warning = JSON.parse(refusal.slice(refusal.indexOf("{"))).message
+  await timed(name, { ...args, accepted_warning: warning })
+  return warning.match(/P\d+/g)
 }
 
 // Closes the lab on Sundays, and asks for 20 days in a row. Returns the IDs that the warning names.
@@ -58,30 +68,42 @@ async function strandEveryone(id) {
   await assert.rejects(call("protocols/set_gap", { ...gap, most: sessionCount - 2 }), /contradicts/)
   const change = { was, now: { ...was, weekdays: was.weekdays.slice(0, 6) } }
   await call("studies/set_calendar", { id, change })
-  const tightest = { ...gap, most: sessionCount - 1 }
-  const refusal = await call("protocols/set_gap", tightest).catch((error) => error.message)
-  const warning = JSON.parse(refusal.slice(refusal.indexOf("{"))).message
-  await call("protocols/set_gap", { ...tightest, accepted_warning: warning })
-  return warning.match(/P\d+/g)
+  return amend("protocols/set_gap", { ...gap, most: sessionCount - 1 })
 }
 
-// `isClosed` is given each day's distance from today.
+// `isClosed` is given each day's distance from today. Returns the IDs that the warning names.
 async function closeDays(id, isClosed) {
-  const { calendar: was } = await call("studies/get", { id })
+  const { calendar: was } = await timed("studies/get", { id })
   const closed = [...Array(1827).keys()].filter(isClosed).map(inDays)
-  await timed("studies/set_calendar", { id, change: { was, now: { ...was, closed } } })
+  return amend("studies/set_calendar", { id, change: { was, now: { ...was, closed } } })
 }
 
-async function checkTightStudy() {
-  const study_id = await openLargestStudy(0, true)
+// The consecutive sessions fit only at the start, then nowhere, and then only at the end. Those who have begun
+// all came on different days, so no two have the same search.
+async function checkTightStudy({ hasBegun }) {
+  const next = hasBegun ? 1 : 0
+  const study_id = await openLargestStudy(0, next)
+  const dueElsewhere = (await call("desk/today")).due.length
+  let id
   for (let i = 1; i <= participantCount; i++) {
-    await call("participants/enroll", { study_id, contact: { code: `P${i}`, name: `Person ${i}`, email: "" } })
+    id = await call("participants/enroll", { study_id, contact: { code: `P${i}`, name: `Person ${i}`, email: "" } })
+    if (hasBegun) await call("attendance/check_in", { id, session: 0, day: inDays(-i), note: "Came early" })
+    await call("records/book", { id, session: next, day: inDays(5) })
   }
 
-  await closeDays(study_id, (day) => day >= 35 && day % 7 === 0)
-  const { rows } = await timed("roster/of_study", { study_id })
-  assert(rows.every((row) => row.last_day === inDays(15) && row.offered_soon.length === 14))
-  assert.equal((await timed("desk/today")).due.length, participantCount)
+  for (const [isClosed, lastDay, hurtCount, dueCount] of [
+    [(day) => day % 7 === 0 && day >= 35, inDays(15 + next), 0, participantCount],
+    [(day) => day % 7 === 0, null, participantCount, 0],
+    [(day) => day % 7 === 0 && day < 1790, inDays(1807 + next), 0, 0],
+  ]) {
+    assert.equal((await closeDays(study_id, isClosed)).length, hurtCount)
+    const { rows } = await timed("roster/of_study", { study_id })
+    assert(rows.every((row) => (row.last_day ?? null) === lastDay && row.offered_soon.length === (dueCount ? 14 : 0)))
+    assert.equal((await timed("desk/today")).due.length, dueElsewhere + dueCount)
+    await timed("studies/list")
+    await timed("spreadsheet/of_study", { study_id })
+    await timed("records/get", { id })
+  }
 }
 
 async function waitForServer() {
@@ -97,7 +119,7 @@ const server = spawn(PROGRAM, { env, stdio: "ignore" })
 try {
   await waitForServer()
   await call("account/sign_in", { email, password })
-  const study_id = await openLargestStudy(-100, false)
+  const study_id = await openLargestStudy(-100, sessionCount)
   let id
   for (let i = 1; i <= participantCount; i++) {
     id = await call("participants/enroll", { study_id, contact: { code: `P${i}`, name: `Person ${i}`, email: "" } })
@@ -112,14 +134,12 @@ try {
 
   assert.equal((await strandEveryone(study_id)).length, participantCount)
 
-  // The desk now searches the whole calendar once for each person. The roster needs four such searches, and
-  // would take eighteen if it tried each day that it shows.
-  const start = performance.now()
-  assert.equal((await call("desk/today")).due.length, 0)
-  const { rows } = await timed("roster/of_study", { study_id }, Math.max(slowestMs, 12 * (performance.now() - start)))
+  assert.equal((await timed("desk/today")).due.length, 0)
+  const { rows } = await timed("roster/of_study", { study_id })
   assert(rows.every((row) => row.status === "cannot_finish"))
 
-  await checkTightStudy()
+  await checkTightStudy({ hasBegun: false })
+  await checkTightStudy({ hasBegun: true })
 } finally {
   server.kill()
 }
