@@ -6,7 +6,6 @@ The brief is silent on these. Each says what the app does for now.
 - **May the rules change once people are enrolled?** The number and order of the sessions are fixed then, but the lead researcher can still change the gaps and the open days. The new rules apply to everyone, even to those who have finished. A change that would put someone outside the rules, or cancel their booking, names them, and has to be confirmed, though it leaves out anyone who is withdrawn.
 - **Should a change of rules leave a trace?** It doesn't. Widening a gap turns "finished outside the rules" into "finished", in the CSV too, and renaming sessions relabels the visits that were recorded. The alternative is a history for each study, or keeping each person to the rules that they began under.
 - **Does a lapsed booking come back?** Yes, if a later change of rules offers its day again and they haven't booked another. Nobody is warned of that, so the lab may expect someone who was told that their booking had lapsed. The alternative is to drop it for good.
-- **How large a study has to be quick?** The limits allow one that slows the front desk for the whole lab, as README.md measures. The alternative is lower limits, or a faster search.
 
 ## Rules that always hold
 

@@ -98,7 +98,7 @@ fn always_open(protocol: Protocol, last: DayNumber) -> Situation {
   Situation {
     session_count: protocol.sessions.size,
     gaps: protocol.gaps,
-    open: OpenDays { first: 0, last, weekdays: [1, 2, 3, 4, 5, 6, 7], closed: [] },
+    open: OpenDays(0, last, weekdays: [1, 2, 3, 4, 5, 6, 7], closed: []),
     attended: [],
     today: 0,
   }

@@ -5,11 +5,43 @@ import time { DayNumber }
 import ../share/protocol { Gap }
 
 // The days on which the lab sees participants. A weekday runs from 1 for Monday to 7 for Sunday.
-pub data OpenDays { first: DayNumber, last: DayNumber, weekdays: List<Int>, closed: List<Int> }
+// `is_closed` has an entry for each day from `first`, since a search asks about thousands of them.
+pub data OpenDays { first: DayNumber, last: DayNumber, weekdays: List<Int>, is_closed: List<Bool> }
+  where is_closed.size > Int(last) - first
+
+pub fn OpenDays.new(first: DayNumber, last: DayNumber, weekdays: [Int], closed: [Int]) -> OpenDays {
+  claim every day: DayNumber {
+    result.has(day) == (first <= day <= last and weekdays.has(weekday(day)) and not closed.has(day))
+  }
+
+  var is_closed = List.filled(max(Int(last) - first + 1, 0), false)
+  for at, day in closed {
+    invariant every i in 0..is_closed.size { is_closed[i] == closed[..at].has(first + i) }
+
+    if first <= day <= last { is_closed[day - first] = true }
+  }
+
+  OpenDays { first, last, weekdays, is_closed }
+}
 
 pub fn OpenDays.has(self, day: DayNumber) -> Bool {
-  // Day 0 was a Thursday.
-  @first <= day <= @last and @weekdays.has((day + 3).floor_mod(7) + 1) and not @closed.has(day)
+  @first <= day <= @last and @weekdays.has(weekday(day)) and not @is_closed[Int(day) - @first]
+}
+
+// Day 0 was a Thursday.
+fn weekday(day: DayNumber) -> Int { (day + 3).floor_mod(7) + 1 }
+
+fn OpenDays.first_from(self, start: Int) -> DayNumber? {
+  claim if result is some(found) { found >= start and @has(found) }
+  claim every day: DayNumber {
+    if day >= start and @has(day) { result is some(found) and found <= day }
+  }
+
+  for day in max(start, @first)..=@last {
+    if @has(day) { return day }
+  }
+
+  none
 }
 
 // All that decides how one participant can go on. `attended` has the day of each session so far.
@@ -33,37 +65,42 @@ pub spec fn Situation.is_finished_by(self, days: [DayNumber]) -> Bool {
     }
 }
 
-// Returns the schedule that has every session as early as it can be, given that `session` is no
-// earlier than `not_before`. Returns none if there's no such schedule.
+// Returns the schedule that has every session as early as it can be, given that `session` is from
+// `not_before` to `not_after`. Returns none if there's no such schedule.
 //
 // It starts with every session too early, and postpones one only as far as a rule forces it to. So
 // it can't pass a schedule that works, and it stops at the first one.
-pub fn Situation.earliest(self, session: Size, not_before: Int) -> List<DayNumber>? {
+pub fn Situation.earliest(
+  self,
+  session: Size,
+  not_before: Int,
+  not_after: Int = Int.max_value(),
+) -> List<DayNumber>? {
   require session < @session_count
-  claim if result is some(found) { @is_finished_by(found) and found[session] >= not_before }
+  claim if result is some(found) {
+    @is_finished_by(found) and not_before <= found[session] <= not_after
+  }
+
   claim every other: List<DayNumber> {
-    if @is_finished_by(other) and other[session] >= not_before {
+    if @is_finished_by(other) and not_before <= other[session] <= not_after {
       result is some(found) and is_no_later(found, other)
     }
   }
 
   var days = List<DayNumber>.filled_by(@session_count, i => @attended.get(i) else @today)
-  loop {
+  if not @postpone(edit days, session, not_before) { return none }
+  while days[session] <= not_after {
     // No schedule that works has any session earlier than it is in `days`.
-    invariant @has_right_start(days)
+    invariant @has_right_start(days) and days[session] >= not_before
     invariant every other: List<DayNumber> {
       if @is_finished_by(other) and other[session] >= not_before { is_no_later(days, other) }
     }
 
-    delay = if days[session] < not_before {
-      Delay { session, until: not_before }
-    } else {
-      @forced_delay(days) else return days
-    }
-
-    if delay.session < @attended.size or delay.until > @open.last { return none }
-    days[delay.session] = delay.until
+    if @keeps_every_rule(days) { return days }
+    if not @apply_every_rule(edit days) { return none }
   }
+
+  none
 }
 
 // The sessions so far are on the days that they were attended, and the rest aren't in the past.
@@ -77,39 +114,69 @@ pub spec fn is_no_later(days: [DayNumber], other: [DayNumber]) -> Bool {
   days.size == other.size and every i in 0..days.size { days[i] <= other[i] }
 }
 
-data Delay { session: Size, until: Int }
-
-// Finds a rule that `days` breaks, and returns a delay that no later schedule can do without.
-fn Situation.forced_delay(self, days: [DayNumber]) -> Delay? {
+fn Situation.keeps_every_rule(self, days: [DayNumber]) -> Bool {
   proved require @has_right_start(days)
-  claim if result is none { @is_finished_by(days) }
-  claim if result is some(delay) {
-    delay.session < days.size and delay.until > days[delay.session]
-  }
-
-  claim every other: List<DayNumber> {
-    if result is some(delay) and @is_finished_by(other) and is_no_later(days, other) {
-      other[delay.session] >= delay.until
-    }
-  }
+  claim result == @is_finished_by(days)
 
   for gap in @gaps {
-    (from, to) = (Int(days[gap.from]), Int(days[gap.to]))
-    if to < from + gap.least { return Delay { session: gap.to, until: from + gap.least } }
-    if gap.most is some(most) and from < to - most {
-      return Delay { session: gap.from, until: to - most }
-    }
+    apart = Int(days[gap.to]) - days[gap.from]
+    if apart < gap.least or (gap.most is some(most) and apart > most) { return false }
   }
 
   for i in 1..days.size {
-    if days[i] < days[i - 1] { return Delay { session: i, until: days[i - 1] } }
+    if days[i] < days[i - 1] { return false }
   }
 
-  for i in @attended.size..days.size {
-    if not @open.has(days[i]) {
-      return Delay { session: i, until: max(days[i] + 1, @open.first) }
-    }
+  days[@attended.size..].all(day => @open.has(day))
+}
+
+// Postpones whatever each rule forces, in turn. Returns false if that shows that nothing works.
+fn Situation.apply_every_rule(self, edit days: List<DayNumber>) -> Bool {
+  proved require @has_right_start(days)
+  claim if result { @loses_nothing(old days, days) } else { @is_hopeless(old days) }
+
+  for i in 0..days.size {
+    invariant @loses_nothing(old days, days)
+
+    if not @postpone(edit days, i, days[max(i - 1, 0)]) { return false }
   }
 
-  none
+  // Gaps are saved in the order of their later sessions. So one pass carries a delay forward to
+  // the last session, and one in reverse carries it back to the first.
+  for gap in @gaps {
+    invariant @loses_nothing(old days, days)
+
+    until = Int(days[gap.from]) + gap.least
+    if days[gap.to] < until and not @postpone(edit days, gap.to, until) { return false }
+  }
+
+  for gap in reverse @gaps {
+    invariant @loses_nothing(old days, days)
+
+    most = gap.most else continue
+    until = Int(days[gap.to]) - most
+    if days[gap.from] < until and not @postpone(edit days, gap.from, until) { return false }
+  }
+
+  true
+}
+
+// Going from `before` to `after` only postpones sessions, and passes no schedule that works.
+spec fn Situation.loses_nothing(self, before: [DayNumber], after: [DayNumber]) -> Bool {
+  @has_right_start(after) and is_no_later(before, after) and every other: List<DayNumber> {
+    if @is_finished_by(other) and is_no_later(before, other) { is_no_later(after, other) }
+  }
+}
+
+// No schedule that works can be reached from `days` by postponing.
+spec fn Situation.is_hopeless(self, days: [DayNumber]) -> Bool {
+  every other: List<DayNumber> { not (@is_finished_by(other) and is_no_later(days, other)) }
+}
+
+// Moves a session on until it's on an open day, and no earlier than `until`. Returns whether it
+// could. One that has been attended stays where it is.
+fn Situation.postpone(self, edit days: List<DayNumber>, session: Size, until: Int) -> Bool {
+  if session < @attended.size { return days[session] >= until }
+  days[session] = @open.first_from(max(until, days[session])) else return false
+  true
 }

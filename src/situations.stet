@@ -122,10 +122,10 @@ fn open_days(calendar: Calendar) -> OpenDays {
     result.has(day) == calendar.is_open_on(Date.from_day_number(day))
   }
 
-  OpenDays {
-    first: calendar.first_day.day_number(),
-    last: calendar.last_day.day_number(),
-    weekdays: calendar.weekdays.map(weekday => weekday.number),
-    closed: calendar.closed.map(day => Int(day.day_number())),
-  }
+  OpenDays(
+    calendar.first_day.day_number(),
+    calendar.last_day.day_number(),
+    calendar.weekdays.map(weekday => weekday.number),
+    calendar.closed.map(day => Int(day.day_number())),
+  )
 }

@@ -21,7 +21,7 @@ pub fn is_offered(situation: Situation, session: Size, day: DayNumber) -> Bool {
   require session < situation.session_count
   claim result == can_come(situation, session, day)
 
-  situation.earliest(session, day) is some(found) and found[session] == day
+  situation.earliest(session, day, not_after: day) is not none
 }
 
 // Returns a session's window, in order. It can have holes, as when the lab is closed on a day, or
@@ -82,7 +82,7 @@ pub fn ends(situation: Situation, session: Size) -> (DayNumber, DayNumber)? {
     }
 
     middle = last + (too_late - last) / 2
-    if situation.earliest(session, middle) is some(found) {
+    if situation.earliest(session, middle, not_after: too_late - 1) is some(found) {
       last = found[session]
     } else {
       too_late = middle

@@ -16,7 +16,7 @@ fn memory_study(attended: [Int], today: Int, weekdays: [Int] = every_day) -> Sit
       Gap { from: 1, to: 2, least: 3, most: 5 },
       Gap { from: 0, to: 2, least: 8, most: 10 },
     ],
-    open: OpenDays { first: number(1), last: number(31), weekdays, closed: [] },
+    open: OpenDays(number(1), number(31), weekdays, closed: []),
     attended: attended.map(day => number(day)),
     today: number(today),
   }
@@ -83,12 +83,12 @@ test "a window has just the days of the schedules that work" (
   situation = Situation {
     session_count: 4,
     gaps,
-    open: OpenDays {
+    open: OpenDays(
       first: number(2),
       last: number(12),
       weekdays: every_day.filter(day => not closed_weekdays.has(day)),
       closed: [number(closed_day)],
-    },
+    ),
     attended: so_far.map(day => number(day)),
     today: number(today),
   }
