@@ -3,7 +3,9 @@ import test_tabs
 import server/scenarios
 import ../share/study { Calendar }
 import ./account { signed_in }
-import ./helpers { came_on, march, opened_study, refusal, seen_protocol, setting_gap, skip_days }
+import ./helpers {
+  came_on, march, opened_study, refusal, seen_protocol, set_withdrawn, setting_gap, skip_days,
+}
 import ./main { play }
 import ./records
 import ./roster
@@ -50,6 +52,26 @@ test "narrowing a gap warns again if someone else has come to be affected" {
     test_tabs.wait(1s)
     tab.click("Save anyway")
     expect tab.is_visible("Recall is exactly 4 days after Learning")
+  })
+}
+
+test "the warning names someone who is withdrawn, if they could no longer come back and finish" {
+  play(() => {
+    lead = signed_in("admin")
+    study = opened_study(lead)
+    skip_days(4)
+    set_withdrawn(lead, came_on(lead, study, "P001", [1, 4]), true)
+    set_withdrawn(lead, came_on(lead, study, "P002", [1, 5]), true)
+    was = lead.send(Server.studies.get(study))
+    tab = lead.open_tab("/studies/{study}/protocol")
+    tab.click("Edit Learning to Recall")
+    tab.type("Largest gap", "3")
+    tab.click("Save gap")
+    expect tab.is_visible("This would put P002 (withdrawn) outside the rules.")
+    expect lead.send(Server.studies.get(study)) == was
+    test_tabs.wait(1s)
+    tab.click("Save anyway")
+    expect tab.is_visible("Recall is 2 to 3 days after Learning")
   })
 }
 
