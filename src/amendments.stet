@@ -134,9 +134,9 @@ spec fn is_unbooked(study: Study, amended: Study, enrollment: Enrollment, now: M
     and not has_booking(amended, enrollment, now)
 }
 
+// This doesn't ask whether they're withdrawn, since they may be reinstated.
 spec fn is_within_rules(study: Study, enrollment: Enrollment, now: Moment) -> Bool {
-  not enrollment.is_withdrawn
-    and enrollment.visits.size <= study.protocol.sessions.size
+  enrollment.visits.size <= study.protocol.sessions.size
     and any days: List<DayNumber> {
       situations.is_way_to_finish(
         study,

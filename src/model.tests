@@ -114,16 +114,19 @@ fn Lab.status(self, person: Person) -> Status {
 }
 
 fn warning(before: Lab, after: Lab, people: [Person]) -> Text {
-  stranded = people.filter(it => before.can_finish(it) and not after.can_finish(it))
+  stranded = people.filter(it => {
+    reinstated = Person { ..it, has_left: false }
+    before.can_finish(reinstated) and not after.can_finish(reinstated)
+  })
+
   unbooked = people.filter(it => {
     after.can_finish(it) and before.booking(it) is not none and after.booking(it) is none
   })
 
   var sentences = List<Text>()
   if not stranded.is_empty() {
-    sentences.push(
-      "This would put {stranded.map(it => copy it.code).join(", ")} outside the rules."
-    )
+    names = stranded.map(it => if it.has_left { "{it.code} (withdrawn)" } else { copy it.code })
+    sentences.push("This would put {names.join(", ")} outside the rules.")
   }
 
   if not unbooked.is_empty() {
