@@ -3,7 +3,6 @@
 ## Open questions
 The brief is silent on these. Each says what the app does for now.
 
-- **May the rules change once people are enrolled?** The number and order of the sessions are fixed then, but the lead researcher can still change the gaps and the open days. The new rules apply to everyone, even to those who have finished. A change that would put someone outside the rules, or cancel their booking, names them, and has to be confirmed, though it leaves out anyone who is withdrawn.
 - **Should a change of rules leave a trace?** It doesn't. Widening a gap turns "finished outside the rules" into "finished", in the CSV too, and renaming sessions relabels the visits that were recorded. The alternative is a history for each study, or keeping each person to the rules that they began under.
 - **Does a lapsed booking come back?** Yes, if a later change of rules offers its day again and they haven't booked another. Nobody is warned of that, so the lab may expect someone who was told that their booking had lapsed. The alternative is to drop it for good.
 
@@ -24,6 +23,9 @@ The brief is silent on these. Each says what the app does for now.
 - An enrollment begins with no visits, and never moves to another study.
 - A study's sessions aren't added or removed once it's open.
 
+### Changes of rules
+- No change of rules puts anyone outside them without a warning, even someone who is withdrawn.
+
 ### Who may see and do what
 - **A participant** sees only their own dates. They can book a day for their next session, and can't record or undo a visit.
 - **An assistant** sees every study and participant, enrolls people, books for them, checks them in and withdraws them. They can also disable a participant's account.
@@ -37,6 +39,8 @@ The brief is silent on these. Each says what the app does for now.
 - Gaps count calendar days in the study's time zone, including days when the lab is closed.
 - A study begins as a draft. It can only be opened if a new participant could finish it, and can only go back to being a draft while nobody is enrolled. Only a draft can be deleted.
 - Removing a session removes its gaps. A session can't be moved to where a gap couldn't be kept.
+- An open study's gaps, calendar and sessions' names can still change. Statuses follow today's rules, even for those who have finished.
+- A change that would put someone outside the rules, or end their booking, names them and has to be confirmed. Someone who is withdrawn is judged as if they were reinstated, and is marked as withdrawn.
 - A later session's window has each day that works with some choice for the sessions before it, so it may narrow as those are attended. While the next session is booked, it has just the days that go with that booking.
 - A visit can be recorded late. It's judged by the window that today's rules would have given on the day of the visit.
 - A visit on a day that wasn't offered can be recorded, with a written reason. If it breaks a gap, they're shown as outside the rules, and are offered no more days.

@@ -51,11 +51,11 @@ fn warning_for(db: State, staff: Staff, id: Str, amended: Study, now: Moment) ->
   study = access.study(db, staff, id)
   Hurt { stranded, unbooked } = hurt_by(study, amended, enrolled, now)
   prove every (_, it) in enrolled {
-    not is_stranded(study, amended, it, now) or stranded.has(it.contact.code)
+    not is_stranded(study, amended, it, now) or stranded.has(label(it))
   }
 
   prove every (_, it) in enrolled {
-    not is_unbooked(study, amended, it, now) or unbooked.has(it.contact.code)
+    not is_unbooked(study, amended, it, now) or unbooked.has(label(it))
   }
 
   prove if stranded.is_empty() and unbooked.is_empty() { hurts_nobody(db, staff, id, amended, now) }
@@ -79,20 +79,24 @@ fn warning_for(db: State, staff: Staff, id: Str, amended: Study, now: Moment) ->
   sentences.join(" ")
 }
 
-// Participants' IDs.
+// What a warning calls someone.
+fn label(enrollment: Enrollment) -> Text {
+  code = enrollment.contact.code
+  if enrollment.is_withdrawn { "{code} (withdrawn)" } else { code }
+}
+
+// Participants' labels.
 data Hurt { stranded: List<Text> = [], unbooked: List<Text> = [] }
 
 fn hurt_by(study: Study, amended: Study, enrolled: [(Text, Enrollment)], now: Moment) -> Hurt {
   claim every code: Text {
-    result.stranded.has(code) == any (_, it) in enrolled {
-      it.contact.code == code and is_stranded(study, amended, it, now)
-    }
+    result.stranded.has(code)
+      == any (_, it) in enrolled { label(it) == code and is_stranded(study, amended, it, now) }
   }
 
   claim every code: Text {
-    result.unbooked.has(code) == any (_, it) in enrolled {
-      it.contact.code == code and is_unbooked(study, amended, it, now)
-    }
+    result.unbooked.has(code)
+      == any (_, it) in enrolled { label(it) == code and is_unbooked(study, amended, it, now) }
   }
 
   (today, new_today) = (lab_time.today(study.calendar, now), lab_time.today(amended.calendar, now))
@@ -100,22 +104,23 @@ fn hurt_by(study: Study, amended: Study, enrolled: [(Text, Enrollment)], now: Mo
   for at, (_, enrollment) in enrolled {
     invariant every code: Text {
       hurt.stranded.has(code) == any (_, it) in enrolled[..at] {
-        it.contact.code == code and is_stranded(study, amended, it, now)
+        label(it) == code and is_stranded(study, amended, it, now)
       }
     }
 
     invariant every code: Text {
       hurt.unbooked.has(code) == any (_, it) in enrolled[..at] {
-        it.contact.code == code and is_unbooked(study, amended, it, now)
+        label(it) == code and is_unbooked(study, amended, it, now)
       }
     }
 
-    if standing.problem(study, enrollment, today) is not none { continue }
-    if standing.problem(amended, enrollment, new_today) is not none {
-      hurt.stranded.push(enrollment.contact.code)
+    attended = enrollment.attended()
+    if not situations.can_finish(study, attended, today) { continue }
+    if not situations.can_finish(amended, attended, new_today) {
+      hurt.stranded.push(label(enrollment))
     } else if standing.booking_that_holds(study, enrollment, today) is not none
         and standing.booking_that_holds(amended, enrollment, new_today) is none {
-      hurt.unbooked.push(enrollment.contact.code)
+      hurt.unbooked.push(label(enrollment))
     }
   }
 
@@ -136,15 +141,14 @@ spec fn is_unbooked(study: Study, amended: Study, enrollment: Enrollment, now: M
 
 // This doesn't ask whether they're withdrawn, since they may be reinstated.
 spec fn is_within_rules(study: Study, enrollment: Enrollment, now: Moment) -> Bool {
-  enrollment.visits.size <= study.protocol.sessions.size
-    and any days: List<DayNumber> {
-      situations.is_way_to_finish(
-        study,
-        enrollment.attended(),
-        lab_time.today(study.calendar, now),
-        days,
-      )
-    }
+  enrollment.visits.size <= study.protocol.sessions.size and any days: List<DayNumber> {
+    situations.is_way_to_finish(
+      study,
+      enrollment.attended(),
+      lab_time.today(study.calendar, now),
+      days,
+    )
+  }
 }
 
 spec fn has_booking(study: Study, enrollment: Enrollment, now: Moment) -> Bool {
