@@ -1,12 +1,16 @@
 import calls { Edit }
-import test_tabs
+import test_tabs { css }
 import server/scenarios
 import ../share/study { Calendar }
-import ./account { signed_in }
+import ./account { joined, signed_in }
+import ./desk
 import ./helpers {
-  came_on, march, opened_study, refusal, seen_protocol, set_withdrawn, setting_gap, skip_days,
+  came_on, close_days, march, opened_study, refusal, seen_protocol, set_withdrawn, setting_gap,
+  skip_days,
 }
 import ./main { play }
+import ./mine
+import ./protocols
 import ./records
 import ./roster
 import ./studies
@@ -87,20 +91,64 @@ test "widening a gap needs no warning, and brings someone back within the rules"
   })
 }
 
-test "opening a day again needs no warning, and brings back a booking for it" {
+test "opening a day again needs no warning, and doesn't bring back a booking for it" {
+  play(() => {
+    (lead, pat) = (signed_in("admin"), joined("pat"))
+    study = opened_study(lead)
+    id = came_on(lead, study, "Pat", [1], "pat@example.com")
+    pat.send(Server.mine.book(id, 1, march(4)))
+    close_days(lead, study, [4], "Pat would have to book another day.")
+    expect lead.send(Server.records.get(id)).outlook.lapsed_booking == march(4)
+    close_days(lead, study, [])
+    for _ in 0..2 {
+      expect pat.send(Server.mine.outlooks())[0].booked is none
+      expect lead.send(Server.roster.of_study(study)).rows[0].booked is none
+      expect lead.send(Server.desk.today()).upcoming.map(it => it.is_booked) == [false]
+      scenarios.kill()
+      scenarios.start([])
+    }
+
+    tab = pat.open_tab("/")
+    expect tab.is_visible("The booking for Thu, Mar 4 no longer holds. Choose another day.")
+    expect tab.texts(css(".runs li")) == ["Thu, Mar 4 – Fri, Mar 5", "Tue, Mar 9 – Wed, Mar 10"]
+    tab.click("Book Thursday, March 4, 2027")
+    expect tab.texts(css(".runs li")) == ["Thu, Mar 4 – Fri, Mar 5", "Tue, Mar 9"]
+    expect tab.count(css(".alert")) == 0
+  })
+}
+
+test "removing a gap doesn't bring back a booking that it ended, and leaves the others" {
   play(() => {
     lead = signed_in("admin")
     study = opened_study(lead)
-    id = came_on(lead, study, "P1", [1])
+    (pat, quinn) = (came_on(lead, study, "Pat", [1]), came_on(lead, study, "Quinn", [1]))
+    lead.send(Server.records.book(pat, 1, march(5)))
+    lead.send(Server.records.book(quinn, 1, march(4)))
+    warning = refusal(lead, setting_gap(lead, study, 0, 1, 2, 3))
+    expect warning == "Pat would have to book another day."
+    lead.send(Server.protocols.set_gap(study, seen_protocol(lead, study), 0, 1, 2, 3, warning))
+    lead.send(Server.protocols.remove_gap(study, seen_protocol(lead, study), 0, 1))
+
+    rows = lead.send(Server.roster.of_study(study)).rows
+    expect rows.all(row => row.offered_soon == march(4).through(march(8)))
+    expect rows.map(row => row.booked) == [none, some(march(4))]
+  })
+}
+
+test "moving the lab's clock back doesn't bring back a booking whose day had passed" {
+  play(() => {
+    lead = signed_in("admin")
+    study = opened_study(lead)
+    id = came_on(lead, study, "Pat", [1])
     lead.send(Server.records.book(id, 1, march(4)))
-    open = lead.send(Server.studies.get(study)).calendar
-    closed = Calendar { ..open, closed: [march(4)] }
-    warning = "P1 would have to book another day."
-    _ = lead.send(
-      Server.studies.set_calendar(study, Edit.of(open, closed), accepted_warning: warning)
-    )
-    expect lead.send(Server.records.get(id)).outlook.lapsed_booking == march(4)
-    _ = lead.send(Server.studies.set_calendar(study, Edit.of(closed, open)))
-    expect lead.send(Server.records.get(id)).outlook.booked == march(4)
+    skip_days(4)
+    (was, revision) =
+      (lead.send(Server.studies.get(study)).calendar, lead.send(Server.records.get(id)).revision)
+    moved = Calendar { ..was, zone: "Pacific/Honolulu" }
+    _ = lead.send(Server.studies.set_calendar(study, Edit.of(was, moved)))
+
+    record = lead.send(Server.records.get(id))
+    expect record.outlook.today == march(4) and record.revision == revision
+    expect record.outlook.booked is none and record.outlook.lapsed_booking == march(4)
   })
 }

@@ -1,8 +1,9 @@
 // What the tests share. A scene starts on Monday, March 1, 2027, just after 09:00 UTC.
-import calls { CallError, ExportCall, Seen }
+import calls { CallError, Edit, ExportCall, Seen }
 import time { Date }
 import server/scenarios { TestClient }
 import ../share/protocol { Days, Position, Protocol }
+import ../share/study { Calendar }
 import ./attendance
 import ./enrollment { Contact }
 import ./participants
@@ -86,4 +87,11 @@ pub fn setting_gap(
   most: Days?,
 ) -> ExportCall<()> {
   Server.protocols.set_gap(id, seen_protocol(staff, id), from, to, least, most)
+}
+
+// Makes these days in March the only ones that are closed.
+pub fn close_days(lead: TestClient, id: Str, days: [Int], accepted_warning: Str = "") {
+  was = lead.send(Server.studies.get(id)).calendar
+  change = Edit.of(was, Calendar { ..was, closed: days.map(day => march(day)) })
+  _ = lead.send(Server.studies.set_calendar(id, change, accepted_warning: accepted_warning))
 }
