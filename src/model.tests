@@ -50,6 +50,7 @@ data Person {
   code: Text,
   visits: List<Int> = [],
   booked: Int? = none,
+  is_booking_ended: Bool = false,  // by a change of rules, or before one
   has_left: Bool = false,
 }
 
@@ -99,7 +100,7 @@ fn Lab.next_window(self, person: Person) -> List<Int> {
 
 fn Lab.booking(self, person: Person) -> Int? {
   day = try person.booked
-  if @next_window(person).has(day) { day } else { none }
+  if not person.is_booking_ended and @next_window(person).has(day) { day } else { none }
 }
 
 fn Lab.status(self, person: Person) -> Status {
@@ -187,6 +188,10 @@ fn World.amend<T: Owned>(edit self, amended: Lab, change: fn(Str) -> ExportCall<
     _ = @lead.send(change(expected))
   }
 
+  for edit person in @people {
+    person.is_booking_ended = @lab.booking(person) is none or amended.booking(person) is none
+  }
+
   @lab = amended
 }
 
@@ -262,7 +267,7 @@ fn World.book(edit self) {
 
   is_allowed = day.map(it => @lab.next_window(person).has(it)) else true
   expect (refusal is none) == is_allowed
-  if is_allowed { person.booked = day }
+  if is_allowed { (person.booked, person.is_booking_ended) = (day, false) }
 }
 
 fn World.check_in(edit self) {

@@ -139,6 +139,19 @@ pub State is saved_state.Stored {
     kept_drop = tx.keeps_rule("a check-in, an undo or a withdrawal drops a booking", is_dropped)
     proved require kept_drop
 
+    gives_none = studies.all_changes(before.studies, (id, old_study, new_study) => {
+      (some(previous), some(amended)) = (old_study, new_study) else return true
+      today = lab_time.today(previous.calendar, tx.now)
+      new_today = lab_time.today(amended.calendar, tx.now)
+      enrollments.all_with_key(it => it.study, id).to_list().all(((key, stored)) => {
+        day = standing.booking_that_holds(amended, contents(stored), new_today) else return true
+        was = before.enrollments.get(key) else return false
+        standing.booking_that_holds(previous, contents(was), today) == day
+      })
+    })
+
+    tx.guard_rule("no change of rules gives anyone a booking", gives_none)
+
     // ## Decisions
 
     is_revised = all_edits(before, after, (was, now) => {

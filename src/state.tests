@@ -59,9 +59,14 @@ fn with_visit_undone() -> Enrollment {
 
 // Returns the rule that Ann would break by making this edit in that role, on March 10. The State
 // has a draft, an open study that she and Cy are enrolled in, and another open one.
-fn rule_broken(role: Role, make_edit: fn(edit State), anns: Enrollment = an_enrollment()) -> Text? {
+fn rule_broken(
+  role: Role,
+  make_edit: fn(edit State),
+  anns: Enrollment = an_enrollment(),
+  study: Study = a_study(),
+) -> Text? {
   var before = State {}
-  before.studies.insert("study", a_study())
+  before.studies.insert("study", study)
   before.studies.insert("other", a_study())
   before.studies.insert("draft", Study { ..a_study(), is_open: false })
   before.enrollments.insert("anns", Private("ann", anns))
@@ -255,6 +260,15 @@ test "a check-in, an undo or a withdrawal drops a booking" {
   expect broken_by_saving(Enrollment { ..changed, booked: none }, was: was) is none
   expect broken_by_saving(Enrollment { ..changed, booked: march(12) }, was: was)
     == "a check-in, an undo or a withdrawal drops a booking"
+}
+
+test "no change of rules gives anyone a booking" {
+  var closed = a_study()
+  closed.calendar.closed.push(march(12))
+  day = each(12, 13)
+  anns = Enrollment { ..an_enrollment(), booked: march(day) }
+  rule: Text? = if day == 12 { "no change of rules gives anyone a booking" } else { none }
+  expect rule_broken(:lead, db => db.studies.put("study", a_study()), anns, closed) == rule
 }
 
 test "any change to a record but a booking is a new revision" {
