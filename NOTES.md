@@ -4,7 +4,6 @@
 The brief is silent on these. Each says what the app does for now.
 
 - **Should a change of rules leave a trace?** It doesn't. Widening a gap turns "finished outside the rules" into "finished", in the CSV too, and renaming sessions relabels the visits that were recorded. The alternative is a history for each study, or keeping each person to the rules that they began under.
-- **Does a lapsed booking come back?** Yes, if a later change of rules offers its day again and they haven't booked another. Nobody is warned of that, so the lab may expect someone who was told that their booking had lapsed. The alternative is to drop it for good.
 
 ## Rules that always hold
 
@@ -24,6 +23,7 @@ The brief is silent on these. Each says what the app does for now.
 - A study's sessions aren't added or removed once it's open.
 
 ### Changes of rules
+- No change of rules ever gives someone a booking.
 - No change of rules puts anyone outside them without a warning, even someone who is withdrawn.
 
 ### Who may see and do what
@@ -46,7 +46,7 @@ The brief is silent on these. Each says what the app does for now.
 - A visit on a day that wasn't offered can be recorded, with a written reason. If it breaks a gap, they're shown as outside the rules, and are offered no more days.
 - Staff who are enrolled in a study may record their own visits.
 - A visit on a closed day, or outside the study's dates, needs a reason but doesn't by itself break the rules.
-- A booking is for the next session, and the rest of that window stays open. It lapses when its day passes or stops being offered, and is dropped by a check-in, an undo or a withdrawal.
+- A booking is for the next session, and the rest of that window stays open. It lapses when its day passes or stops being offered, and is dropped by a check-in, an undo or a withdrawal. One that has lapsed never comes back, though its day can be booked afresh if it's offered.
 - No two records in a study share an ID or an address, and spaces around either are dropped. Someone with no address has no account, and staff tell them their dates.
 - The suggested ID counts on from the latest record's, and skips any that's in use in that study or was erased from it, in either case of letters. Staff can still type an erased one. IDs that were erased before the app kept them aren't known.
 - Changing a participant's address moves their dates to that account. An address with no account is sent an invitation, which can't be deleted while they're enrolled.

@@ -11,6 +11,26 @@ import ./situations
 import ./standing
 import ./state { State, Study }
 
+// Saves a change to a study's rules.
+pub fn save(edit db: State, staff: Staff, id: Str, amended: Study, now: Moment) {
+  claim succeeds == (old db).studies.has(id)
+  claim if succeeds { identical(db.studies.row(id), some(amended)) }
+
+  end_lapsed_bookings(edit db, staff, id, access.study(db, staff, id), now)
+  db.studies.put(id, amended)
+}
+
+// A saved booking holds whenever its day is on offer. So before the rules change, each that has
+// lapsed is ended for good, or the new rules might bring it back.
+fn end_lapsed_bookings(edit db: State, staff: Staff, id: Str, study: Study, now: Moment) {
+  today = lab_time.today(study.calendar, now)
+  for (key, enrollment) in access.enrollments_in(db, staff, id) {
+    if enrollment.booked is some(day) and not standing.is_on_offer(study, enrollment, today, day) {
+      db.put_enrollment(key, Enrollment { ..enrollment, booked: none, lapsed: day })
+    }
+  }
+}
+
 // `accepted` is the warning that they were shown. If someone else is affected by now, it no longer
 // matches, and they're warned again.
 pub fn check_is_accepted(

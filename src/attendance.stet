@@ -73,7 +73,7 @@ fn record_once(
   }
 
   enrollment.visits.push(Visit { day, by: entry.by, was_offered })
-  enrollment.booked = none
+  enrollment.drop_booking()
   enrollment.history.push(entry)
   true
 }
@@ -154,7 +154,7 @@ export mutation undo(
 
   seen.check_unchanged(enrollment.revision())
   _ = enrollment.visits.pop()
-  enrollment.booked = none
+  enrollment.drop_booking()
   enrollment.history.push(Entry { at: tx.now, by: tx.user_id, event: :undid(session, day) })
   db.put_enrollment(id, enrollment)
 }

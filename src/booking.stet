@@ -22,7 +22,9 @@ pub fn with_booking(
     == (session == enrollment.visits.size
       and if day is some(chosen) { standing.may_come_next(study, enrollment, lab_day, chosen) })
 
-  claim if succeeds { identical(result, Enrollment { ..enrollment, booked: day }) }
+  claim if succeeds {
+    identical(result, Enrollment { ..enrollment, booked: day, lapsed: none })
+  }
 
   // Nobody is booked for a day that has passed, or into a lab that's closed.
   claim if succeeds and result.booked is some(chosen) {
@@ -35,5 +37,5 @@ pub fn with_booking(
     fail calls.invalid("That day isn't on offer. Choose one of the marked days.")
   }
 
-  Enrollment { ..enrollment, booked: day }
+  Enrollment { ..enrollment, booked: day, lapsed: none }
 }

@@ -33,6 +33,7 @@ pub data Enrollment {
   contact: Contact,
   visits: List<Visit> = [],
   booked: Date? = none,  // the day that they mean to come for the next session
+  lapsed: Date? = none,  // a booking that has ended for good, which their page tells them of
   is_withdrawn: Bool = false,
   history: List<Entry> = [],
 }
@@ -42,6 +43,8 @@ pub fn Enrollment.attended(self) -> List<Date> {
 
   @visits.map(visit => visit.day)
 }
+
+pub fn Enrollment.drop_booking(edit self) { (@booked, @lapsed) = (none, none) }
 
 // A decision about a record names the revision that it was made on. `State.rules` sees to it that
 // this goes up with any change but a booking, even one that puts things back as they were.

@@ -21,7 +21,7 @@ pub data Outlook {
   problem: Problem?,
   next: Int,  // how many sessions they've attended, and so the position of the next one
   booked: Date?,
-  lapsed_booking: Date?,  // a booked day that has passed, or that the rules no longer allow
+  lapsed_booking: Date?,  // a booked day that has passed, or that a change of rules ended
   sessions: List<SessionOutlook>,
 }
 
@@ -92,7 +92,7 @@ pub fn Outlook.new(study: Study, id: Str, enrollment: Enrollment, now: Moment) -
     problem: standing.problem(study, enrollment, today),
     next: enrollment.visits.size,
     booked,
-    lapsed_booking: if booked is none { enrollment.booked } else { none },
+    lapsed_booking: if booked is none { enrollment.booked else enrollment.lapsed } else { none },
     sessions: List.filled_by(study.protocol.sessions.size, session => SessionOutlook {
       name: study.protocol.sessions[session],
       attended: enrollment.visits.get(session)?.day,

@@ -78,7 +78,8 @@ export mutation set_withdrawn(
   var enrollment = access.enrollment(db, staff, id)
   seen.check_unchanged(enrollment.revision())
   if enrollment.is_withdrawn != is_withdrawn {
-    (enrollment.is_withdrawn, enrollment.booked) = (is_withdrawn, none)
+    enrollment.is_withdrawn = is_withdrawn
+    enrollment.drop_booking()
   } else if note.is_blank() {
     return  // A colleague got there first, and there's nothing to add to the history.
   }

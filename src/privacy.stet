@@ -39,6 +39,7 @@ spec fn has_same_dates(a: Enrollment, b: Enrollment) -> Bool {
     and a.visits.size == b.visits.size
     and (every i in 0..a.visits.size { a.visits[i].day == b.visits[i].day })
     and a.booked == b.booked
+    and a.lapsed == b.lapsed
     and a.is_withdrawn == b.is_withdrawn
 }
 
@@ -143,9 +144,9 @@ pub fn booking_shows_nothing_else(
   }
 
   prove owned(a, user, id) is some(was)
-    and identical(owned(new_a, user, id), some(Enrollment { ..was, booked: day }))
+    and identical(owned(new_a, user, id), some(Enrollment { ..was, booked: day, lapsed: none }))
   prove owned(b, user, id) is some(was)
-    and identical(owned(new_b, user, id), some(Enrollment { ..was, booked: day }))
+    and identical(owned(new_b, user, id), some(Enrollment { ..was, booked: day, lapsed: none }))
   prove identical(new_a.studies, a.studies) and identical(new_b.studies, b.studies)
   proof_only(look_alike(new_a, new_b, user))
 }

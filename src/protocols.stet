@@ -177,19 +177,21 @@ export mutation set_gap(
 
   amended = Study { ..study, protocol: with_gap(study.protocol, Gap { from, to, least, most }) }
   amendments.check_is_accepted(db, staff, id, amended, now, accepted_warning)
-  db.studies.put(id, amended)
+  amendments.save(edit db, staff, id, amended, now)
 }
 
 export mutation remove_gap(
   staff: Staff,
   edit db: State,
+  now: Now,
   id: Text,
   seen: Seen<Protocol>,
   from: Position,
   to: Position,
 ) {
   study = unchanged_study(db, staff, id, seen)
-  db.studies.put(id, Study { ..study, protocol: study.protocol.without_gap(from, to) })
+  amended = Study { ..study, protocol: study.protocol.without_gap(from, to) }
+  amendments.save(edit db, staff, id, amended, now)
 }
 
 fn unchanged_study(db: State, staff: Staff, id: Str, seen: Seen<Protocol>) -> Study {

@@ -133,7 +133,8 @@ pub State is saved_state.Stored {
     proved require kept_offer
 
     is_dropped = all_edits(before, after, (was, now) => {
-      now.booked is none or (now.visits == was.visits and now.is_withdrawn == was.is_withdrawn)
+      (now.booked is none and now.lapsed is none)
+        or (now.visits == was.visits and now.is_withdrawn == was.is_withdrawn)
     })
 
     kept_drop = tx.keeps_rule("a check-in, an undo or a withdrawal drops a booking", is_dropped)
@@ -155,7 +156,8 @@ pub State is saved_state.Stored {
     // ## Decisions
 
     is_revised = all_edits(before, after, (was, now) => {
-      now.revision() > was.revision() or now == Enrollment { ..was, booked: now.booked }
+      now.revision() > was.revision()
+        or now == Enrollment { ..was, booked: now.booked, lapsed: now.lapsed }
     })
 
     kept_revision =
@@ -191,7 +193,8 @@ fn only_books_for(before: State, after: State, user_id: Str) -> Bool {
     (some(was), some(now)) = (old_row, new_row) else return false
     was.owner == user_id
       and now.owner == user_id
-      and contents(now) == Enrollment { ..contents(was), booked: contents(now).booked }
+      and contents(now)
+        == Enrollment { ..contents(was), booked: contents(now).booked, lapsed: none }
   })
 }
 

@@ -258,8 +258,11 @@ test "a check-in, an undo or a withdrawal drops a booking" {
   withdrawn = with_line(Enrollment { ..was, is_withdrawn: true }, :withdrew)
   changed = each(with_visit(was, 8), with_visit_undone(), withdrawn)
   expect broken_by_saving(Enrollment { ..changed, booked: none }, was: was) is none
-  expect broken_by_saving(Enrollment { ..changed, booked: march(12) }, was: was)
-    == "a check-in, an undo or a withdrawal drops a booking"
+  kept = each(
+    Enrollment { ..changed, booked: march(12) },
+    Enrollment { ..changed, booked: none, lapsed: march(12) },
+  )
+  expect broken_by_saving(kept, was: was) == "a check-in, an undo or a withdrawal drops a booking"
 }
 
 test "no change of rules gives anyone a booking" {

@@ -131,7 +131,7 @@ export mutation set_calendar(
   lab_time.check_calendar(calendar)
   amended = Study { ..study, calendar }
   amendments.check_is_accepted(db, staff, id, amended, now, accepted_warning)
-  db.studies.put(id, amended)
+  amendments.save(edit db, staff, id, amended, now)
   calendar
 }
 
