@@ -24,6 +24,7 @@ The brief is silent on these. Each says what the app does for now.
 
 ### Changes of rules
 - No change of rules ever gives someone a booking.
+- An open study's rules never change without a line that says who changed what, and no line is ever altered.
 - No change of rules puts anyone outside them without a warning, even someone who is withdrawn.
 
 ### Who may see and do what

@@ -9,7 +9,7 @@ pub State is saved_state.Stored {
   staff_role = Role.assistant.rank()  // The lowest rank for an export that takes `Staff`.
 
   fn rules(before: State, after: State, edit tx: saved_state.Tx) {
-    State { names, studies, enrollments, erased_codes } = after
+    State { names, studies, enrollments, amendments, erased_codes } = after
     is_staff = tx.role >= Role.assistant.rank()
     is_lead = tx.role >= Role.lead.rank()
 
@@ -62,8 +62,28 @@ pub State is saved_state.Stored {
 
     tx.guard_rule("a study that has participants stays open", stays_open)
 
+    has_line = studies.all_changes(before.studies, (id, old_study, new_study) => {
+      (some(was), some(now)) = (old_study, new_study) else return true
+      if not was.is_open { return true }
+      if now.protocol.sessions.size != was.protocol.sessions.size { return false }
+      line = Amendment { at: tx.now, by: tx.user_id, changes: rule_changes.between(was, now) }
+      key = (id, before.amendments.count_under(id))
+      line.changes.is_empty() or (not before.amendments.has(key) and amendments.get(key) == line)
+    })
+
+    kept_line = tx.keeps_rule("a change to an open study's rules is in its history", has_line)
+    proved require kept_line
+
+    lines_stay = amendments.all_changes(before.amendments, (key, old_line, new_line) => {
+      old_line is none or (new_line is none and not studies.has(key.0))
+    })
+
+    kept_old_lines = tx.keeps_rule("no line of a study's history is altered", lines_stay)
+    proved require kept_old_lines
+
     leaves_nothing = studies.all_changes(before.studies, (id, _, new_study) => {
-      new_study is not none or erased_codes.count_under(id) == 0
+      new_study is not none
+        or (amendments.count_under(id) == 0 and erased_codes.count_under(id) == 0)
     })
 
     tx.guard_rule("a deleted study leaves nothing behind", leaves_nothing)

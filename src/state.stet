@@ -13,6 +13,8 @@ import ./enrollment { Code, Enrollment }
 import ./gaps
 import ./lab_time
 import ./roles { Role }
+import ./rule_changes
+import ./rule_changes { Amendment }
 import ./standing
 import ./visit_rules
 
@@ -56,6 +58,9 @@ pub type State {
   // By id. Only access.stet and the rules can look inside one.
   pub enrollments: store.Table<Text, Private<Enrollment>, store.InMemory, EnrollmentIndexes> =
     store.Table(),
+
+  // Each study's history, by its id and then the line's number from 0.
+  pub amendments: store.Table<(Text, Int), Amendment> = store.Table(),
 
   // All that's kept of an erased record is its ID, by `code_key`.
   pub erased_codes: store.Table<(Text, Text), Code> = store.Table(),

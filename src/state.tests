@@ -4,6 +4,7 @@
 import ../share/protocol { Gap }
 import ./enrollment { Contact, Entry, Event, Visit }
 import ./helpers { march }
+import ./rule_changes { RuleChange }
 
 const closed_day = 7
 
@@ -57,6 +58,10 @@ fn with_visit_undone() -> Enrollment {
   Enrollment { ..an_enrollment(), visits: [], history: [entry_by("bo"), undoing] }
 }
 
+fn line_for(change: RuleChange) -> Amendment {
+  Amendment { at: march(10).start_of_day(), by: "ann", changes: [change] }
+}
+
 // Returns the rule that Ann would break by making this edit in that role, on March 10. The State
 // has a draft, an open study that she and Cy are enrolled in, and another open one.
 fn rule_broken(
@@ -69,6 +74,7 @@ fn rule_broken(
   before.studies.insert("study", study)
   before.studies.insert("other", a_study())
   before.studies.insert("draft", Study { ..a_study(), is_open: false })
+  before.amendments.insert(("other", 0), line_for(:closed([march(closed_day)])))
   before.enrollments.insert("anns", Private("ann", anns))
   before.enrollments.insert("cys", Private("cy", cys_enrollment()))
   var after = copy before, tx = saved_state.fake_tx("ann", march(10).start_of_day(), role.rank())
@@ -132,9 +138,43 @@ test "a study that has participants stays open" {
   expect rule_broken(:lead, db => db.studies.put("other", draft)) is none
 }
 
+fn amend(edit db: State, amended: Study, line: Amendment?) {
+  db.studies.put("study", amended)
+  if line is some(added) { db.amendments.put(("study", 0), added) }
+}
+
+test "a change to an open study's rules is in its history, with who made it and when" {
+  var shorter = a_study()
+  shorter.calendar.last_day = march(30)
+  right = line_for(:last_day(march(31), march(30)))
+  wrong: Amendment? = each(
+    none,
+    some(Amendment { ..right, by: "bo" }),
+    some(Amendment { ..right, at: Moment.epoch() }),
+    some(line_for(:last_day(march(29), march(30)))),
+  )
+
+  expect rule_broken(:lead, db => amend(edit db, shorter, right)) is none
+  expect rule_broken(:lead, db => amend(edit db, shorter, wrong))
+    == "a change to an open study's rules is in its history"
+}
+
+test "no line of a study's history is altered" {
+  rule = "no line of a study's history is altered"
+  forged = line_for(:closed([march(8)]))
+  expect rule_broken(:lead, db => db.amendments.put(("other", 0), forged)) == rule
+  expect rule_broken(:lead, db => db.amendments.remove(("other", 0))) == rule
+}
+
 test "a deleted study leaves nothing behind" {
+  is_line = each(true, false)
   rule = rule_broken(:lead, db => {
-    db.erased_codes.put(code_key("draft", "P9"), "P9")
+    if is_line {
+      db.amendments.put(("draft", 0), line_for(:zone("UTC", "Asia/Tokyo")))
+    } else {
+      db.erased_codes.put(code_key("draft", "P9"), "P9")
+    }
+
     db.studies.remove("draft")
   })
 
@@ -271,7 +311,8 @@ test "no change of rules gives anyone a booking" {
   day = each(12, 13)
   anns = Enrollment { ..an_enrollment(), booked: march(day) }
   rule: Text? = if day == 12 { "no change of rules gives anyone a booking" } else { none }
-  expect rule_broken(:lead, db => db.studies.put("study", a_study()), anns, closed) == rule
+  line = line_for(:reopened([march(12)]))
+  expect rule_broken(:lead, db => amend(edit db, a_study(), line), anns, closed) == rule
 }
 
 test "any change to a record but a booking is a new revision" {
