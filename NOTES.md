@@ -1,9 +1,7 @@
 # Notes
 
 ## Open questions
-The brief is silent on these. Each says what the app does for now.
-
-- **Should a change of rules leave a trace?** It doesn't. Widening a gap turns "finished outside the rules" into "finished", in the CSV too, and renaming sessions relabels the visits that were recorded. The alternative is a history for each study, or keeping each person to the rules that they began under.
+There are none.
 
 ## Rules that always hold
 
@@ -42,6 +40,8 @@ The brief is silent on these. Each says what the app does for now.
 - Removing a session removes its gaps. A session can't be moved to where a gap couldn't be kept.
 - An open study's gaps, calendar and sessions' names can still change. Statuses follow today's rules, even for those who have finished.
 - A change that would put someone outside the rules, or end their booking, names them and has to be confirmed. Someone who is withdrawn is judged as if they were reinstated, and is marked as withdrawn.
+- While a study is open, each save that changes a gap, its calendar or a session's name adds one line to its history, with who, when, what it was and what it became. A refused save adds none, and nor does one that only lists the same days in another order.
+- A study's lines name no participant, and call sessions what they were called then. They stay until it's deleted, even while it's a draft again, though a draft's changes add none. Changes from before the app kept this history have none.
 - A later session's window has each day that works with some choice for the sessions before it, so it may narrow as those are attended. While the next session is booked, it has just the days that go with that booking.
 - A visit can be recorded late. It's judged by the window that today's rules would have given on the day of the visit.
 - A visit on a day that wasn't offered can be recorded, with a written reason. If it breaks a gap, they're shown as outside the rules, and are offered no more days.

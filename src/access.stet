@@ -5,6 +5,7 @@ import server/backend { Staff, User }
 import server/private_rows { Private }
 import ./enrollment { Enrollment }
 import ./roles { Role }
+import ./rule_changes { Amendment }
 import ./state { State, Study, no_account }
 
 pub fn check_is_lead(staff: Staff) {
@@ -24,6 +25,11 @@ pub fn study(db: State, _: Staff, id: Str) -> Study {
 pub fn study_to_change(db: State, staff: Staff, id: Str) -> Study {
   check_is_lead(staff)
   study(db, staff, id)
+}
+
+pub fn amendments_to(db: State, staff: Staff, id: Str) -> List<Amendment> {
+  _ = study(db, staff, id)
+  db.amendments.all().under(id).values()
 }
 
 // ## Enrollments, for staff

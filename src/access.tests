@@ -7,7 +7,7 @@ import ./account { joined, signed_in }
 import ./attendance
 import ./enrollment { Contact }
 import ./helpers {
-  came_on, enrolled, march, opened_study, seen_protocol, seen_record, set_withdrawn, undoing,
+  came_on, enrolled, march, opened_study, seen_protocol, seen_record, set_withdrawn, setting_gap, undoing,
 }
 import ./main { play }
 import ./mine
@@ -103,6 +103,25 @@ test "a participant can't tell what staff have noted on their own record, or who
   })
 }
 
+test "a participant can't tell who changed a study's rules, or what they were in between"
+    with scenarios {
+  set_time_limit(5m)
+  two_worlds.run(play, worlds => {
+    (lead, (lee, _), pat) = (signed_in("admin"), invited("lee", :lead), joined("pat"))
+    study = opened_study(lead)
+    _ = enrolled(lead, study, "pat", "pat@example.com")
+    _ = worlds.secretly_either(
+      owner: lead,
+      outsiders: [pat, anonymous()],
+      () => lead.post_call(setting_gap(lead, study, 1, 2, 3, 6)),
+      () => {
+        lee.send(setting_gap(lee, study, 1, 2, 3, 7))
+        lee.post_call(setting_gap(lee, study, 1, 2, 3, 6))
+      },
+    )
+  })
+}
+
 // This sends generated requests, moves the clock and restarts the server. It fails on a panic, or
 // if a mutation leaves it to `State.rules` to refuse something.
 test "no request breaks a rule" (seed: request_search.Seed) with scenarios {
@@ -142,7 +161,7 @@ const only_for_leads = """
 const staff_routes: List<Text> = [
   "/_calls/attendance/*", "/_calls/desk/*", "/_calls/participants/*", "/_calls/people/*",
   "/_calls/protocols/*", "/_calls/records/*", "/_calls/roster/*", "/_calls/spreadsheet/*",
-  "/_calls/studies/*",
+  "/_calls/studies/*", "/_calls/study_history/*",
 ]
 
 // This is called for each of two participants, on one server.

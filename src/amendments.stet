@@ -2,21 +2,27 @@
 // would hurt any of them is refused with a warning, until the lead researcher accepts that.
 import calls
 import time { DayNumber }
-import server/backend { Staff }
+import server/backend { Staff, Tx }
 import ../share/warnings { needs_accepting }
 import ./access
 import ./enrollment { Enrollment }
 import ./lab_time
+import ./rule_changes
+import ./rule_changes { Amendment }
 import ./situations
 import ./standing
 import ./state { State, Study }
 
-// Saves a change to a study's rules.
-pub fn save(edit db: State, staff: Staff, id: Str, amended: Study, now: Moment) {
-  claim succeeds == (old db).studies.has(id)
-  claim if succeeds { identical(db.studies.row(id), some(amended)) }
+// Saves a change to a study's rules, with a line in its history if it's open.
+pub fn save(edit db: State, staff: Staff, tx: Tx, id: Str, amended: Study) {
+  study = access.study(db, staff, id)
+  changes = rule_changes.between(study, amended)
+  if study.is_open and not changes.is_empty() {
+    line = Amendment { at: tx.now, by: tx.user_id, changes }
+    db.amendments.insert((id, db.amendments.count_under(id)), line)
+  }
 
-  end_lapsed_bookings(edit db, staff, id, access.study(db, staff, id), now)
+  end_lapsed_bookings(edit db, staff, id, study, tx.now)
   db.studies.put(id, amended)
 }
 

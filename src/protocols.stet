@@ -3,7 +3,7 @@
 import calls { Seen }
 import time { DayNumber }
 import unicode
-import server/backend { Now, Staff }
+import server/backend { Staff, Tx }
 import ../share/protocol { Days, Gap, Position, Protocol, SessionName, days_text, max_sessions }
 import ./access
 import ./amendments
@@ -36,18 +36,25 @@ export mutation add_session(staff: Staff, edit db: State, id: Text, name: Sessio
 export mutation rename_session(
   staff: Staff,
   edit db: State,
+  edit tx: Tx,
   id: Text,
   seen: Seen<Protocol>,
   session: Position,
   name: SessionName,
 ) {
+  // It needs no warning.
+  claim if succeeds {
+    db.studies.row(id) is some(saved) and amendments.hurts_nobody(old db, staff, id, saved, tx.now)
+  }
+
   study = unchanged_study(db, staff, id, seen)
   check_has_session(study.protocol, session)
   var sessions = study.protocol.sessions
   _ = sessions.remove(session)
   check_name_is_free(sessions, name)
   sessions.insert(session, name)
-  db.studies.put(id, Study { ..study, protocol: Protocol { sessions, gaps: study.protocol.gaps } })
+  amended = Study { ..study, protocol: Protocol { sessions, gaps: study.protocol.gaps } }
+  amendments.save(edit db, staff, tx, id, amended)
 }
 
 // The session's gaps go with it.
@@ -129,7 +136,7 @@ fn check_name_is_free(sessions: [SessionName], name: Str) {
 export mutation set_gap(
   staff: Staff,
   edit db: State,
-  now: Now,
+  edit tx: Tx,
   id: Text,
   seen: Seen<Protocol>,
   from: Position,
@@ -157,13 +164,19 @@ export mutation set_gap(
       and from < to < was.protocol.sessions.size {
     if with_gap(was.protocol, Gap { from, to, least, most }) returns changed {
       succeeds
-        or not amendments.hurts_nobody(old db, staff, id, Study { ..was, protocol: changed }, now)
+        or not amendments.hurts_nobody(
+          old db,
+          staff,
+          id,
+          Study { ..was, protocol: changed },
+          tx.now,
+        )
     }
   }
 
   // Nobody is hurt without a warning.
   claim if succeeds and accepted_warning.is_empty() {
-    db.studies.row(id) is some(saved) and amendments.hurts_nobody(old db, staff, id, saved, now)
+    db.studies.row(id) is some(saved) and amendments.hurts_nobody(old db, staff, id, saved, tx.now)
   }
 
   study = unchanged_study(db, staff, id, seen)
@@ -176,22 +189,27 @@ export mutation set_gap(
   }
 
   amended = Study { ..study, protocol: with_gap(study.protocol, Gap { from, to, least, most }) }
-  amendments.check_is_accepted(db, staff, id, amended, now, accepted_warning)
-  amendments.save(edit db, staff, id, amended, now)
+  amendments.check_is_accepted(db, staff, id, amended, tx.now, accepted_warning)
+  amendments.save(edit db, staff, tx, id, amended)
 }
 
 export mutation remove_gap(
   staff: Staff,
   edit db: State,
-  now: Now,
+  edit tx: Tx,
   id: Text,
   seen: Seen<Protocol>,
   from: Position,
   to: Position,
 ) {
+  // It needs no warning.
+  claim if succeeds {
+    db.studies.row(id) is some(saved) and amendments.hurts_nobody(old db, staff, id, saved, tx.now)
+  }
+
   study = unchanged_study(db, staff, id, seen)
   amended = Study { ..study, protocol: study.protocol.without_gap(from, to) }
-  amendments.save(edit db, staff, id, amended, now)
+  amendments.save(edit db, staff, tx, id, amended)
 }
 
 fn unchanged_study(db: State, staff: Staff, id: Str, seen: Seen<Protocol>) -> Study {

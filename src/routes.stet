@@ -15,6 +15,7 @@ import ./roster
 import ./spreadsheet
 import ./state { database }
 import ./studies
+import ./study_history
 
 // To keep one user from filling the server, add `calls_per_tenant` (`stet doc OVERLOAD`).
 pub fn config() -> http.Config {
@@ -37,6 +38,7 @@ pub fn add(edit router: backend.Router) {
   roster.add_routes(edit router)
   spreadsheet.add_routes(edit router)
   studies.add_routes(edit router)
+  study_history.add_routes(edit router)
   backend.add_sign_out(edit router, database)
   router.background(() => account_mail.send_codes(database))
   router.background(() => account_mail.send_links(database))

@@ -105,7 +105,7 @@ export mutation set_details(
 export mutation set_calendar(
   staff: Staff,
   edit db: State,
-  now: Now,
+  edit tx: Tx,
   id: Text,
   change: Edit<Calendar>,
   accepted_warning: Text = "",
@@ -116,22 +116,22 @@ export mutation set_calendar(
       if succeeds {
         identical(db.studies.row(id), some(Study { ..was, calendar: sent }))
       } else {
-        not amendments.hurts_nobody(old db, staff, id, Study { ..was, calendar: sent }, now)
+        not amendments.hurts_nobody(old db, staff, id, Study { ..was, calendar: sent }, tx.now)
       }
     }
   }
 
   // Nobody is hurt without a warning.
   claim if succeeds and accepted_warning.is_empty() {
-    db.studies.row(id) is some(saved) and amendments.hurts_nobody(old db, staff, id, saved, now)
+    db.studies.row(id) is some(saved) and amendments.hurts_nobody(old db, staff, id, saved, tx.now)
   }
 
   study = access.study_to_change(db, staff, id)
   calendar = change.over(study.calendar)
   lab_time.check_calendar(calendar)
   amended = Study { ..study, calendar }
-  amendments.check_is_accepted(db, staff, id, amended, now, accepted_warning)
-  amendments.save(edit db, staff, id, amended, now)
+  amendments.check_is_accepted(db, staff, id, amended, tx.now, accepted_warning)
+  amendments.save(edit db, staff, tx, id, amended)
   calendar
 }
 
@@ -166,5 +166,6 @@ export mutation delete(staff: Staff, edit db: State, id: Text, seen: Seen<Design
   Study { details, calendar, protocol, .. } = study
   seen.check_unchanged(Design { details, calendar, protocol })
   db.studies.remove(id)
+  _ = db.amendments.remove_range(:under(id))
   _ = db.erased_codes.remove_range(:under(id))
 }

@@ -2,6 +2,7 @@
 import calls { CallError }
 import site
 import ./account_screen
+import ./history_screen
 import ./home_screen
 import ./layout { Layout, Lobby }
 import ./participant_screen

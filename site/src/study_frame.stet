@@ -14,6 +14,7 @@ table Tab      | label: Str {
   participants | "Participants"
   protocol     | "Sessions and gaps"
   settings     | "Settings"
+  history      | "History"
 }
 
 pub view StudyFrame(id: Text, children: view()) at "/studies/{id}" in Shell {
