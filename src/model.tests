@@ -19,6 +19,7 @@ import ./protocols
 import ./records
 import ./roster
 import ./studies
+import ./study_history
 
 // None of these has summer time.
 table Zone | place: Str           | hours_ahead: Int {
@@ -146,6 +147,7 @@ data World {
   study: Text,
   lab: Lab = Lab {},
   people: List<Person>,
+  change_count: Int = 0,
   rng: random.Rng,
 }
 
@@ -192,6 +194,7 @@ fn World.amend<T: Owned>(edit self, amended: Lab, change: fn(Str) -> ExportCall<
     person.is_booking_ended = @lab.booking(person) is none or amended.booking(person) is none
   }
 
+  if amended != @lab { @change_count += 1 }
   @lab = amended
 }
 
@@ -314,6 +317,8 @@ fn World.compare(self) {
       .map(it => (Int(it.from), Int(it.to), Int(it.least), Int(it.most else -1)))
       .sorted()
     == @lab.gaps.map((pair, it) => (pair.from, pair.to, it.least, it.most else -1)).sorted()
+
+  expect @lead.send(Server.study_history.lines(@study)).size == @change_count
 
   rows = @lead.send(Server.roster.of_study(@study)).rows
   due = @lead.send(Server.desk.today()).due
