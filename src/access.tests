@@ -7,7 +7,8 @@ import ./account { joined, signed_in }
 import ./attendance
 import ./enrollment { Contact }
 import ./helpers {
-  came_on, enrolled, march, opened_study, seen_protocol, seen_record, set_withdrawn, setting_gap, undoing,
+  came_on, enrolled, march, opened_study, seen_protocol, seen_record, set_withdrawn, setting_gap,
+  undoing,
 }
 import ./main { play }
 import ./mine

@@ -60,12 +60,14 @@ fn of_gaps(was: Protocol, now: Protocol) -> List<RuleChange> {
 
   set = without(now.gaps, was.gaps)
   removed = without(was.gaps, now.gaps).filter(gap => not set.any(it => it.joins(gap.from, gap.to)))
-  (set + removed).map(gap => RuleChange.gap(
-    now.sessions[gap.from],
-    now.sessions[gap.to],
-    was.gaps.first_where(it => it.joins(gap.from, gap.to)),
-    now.gaps.first_where(it => it.joins(gap.from, gap.to)),
-  ))
+  (set + removed).map(
+    gap => RuleChange.gap(
+      now.sessions[gap.from],
+      now.sessions[gap.to],
+      was.gaps.first_where(it => it.joins(gap.from, gap.to)),
+      now.gaps.first_where(it => it.joins(gap.from, gap.to)),
+    )
+  )
 }
 
 fn of_calendar(was: Calendar, now: Calendar) -> List<RuleChange> {
