@@ -1,16 +1,23 @@
 # Notes
 
 ## Open questions
-There are none.
+- Is giving a study its first limit "lowering" one? It's taken not to be, so it's accepted even if more than that have already come today, and today is then overfull.
+- Should undoing a check-in give back a place on a day that others have since filled? It doesn't, since that would be a hold on a full day. They may then be waiting, and can be checked in again with a reason.
 
 ## Rules that always hold
 
 ### Windows
 - Any day in an offered window leaves all the remaining sessions possible.
-- Every day that leaves them all possible is offered.
-- Nobody is offered a day that has passed, or one on which the lab is closed.
-- Someone is shown as able to finish just when there's still a way to keep every gap.
+- Every day that leaves them all possible is offered. A day that's full for someone counts as closed, for each of their remaining sessions.
+- Nobody is offered a day that has passed, one on which the lab is closed, or one that's full for them.
+- Someone is shown as within the rules just when there's still a way to keep every gap. If each such way has a day that's full for them, they're waiting for a place, and are offered nothing.
 - A gap that contradicts the others is refused, and one that doesn't is accepted.
+
+### Places
+- Nobody gets a booking or a hold on a day that's full for them, even when two ask at once.
+- Held days are always a way to finish, and nothing that another participant books or attends takes them away.
+- Nothing is held in a study with no limit, or by someone who is waiting, withdrawn or outside the rules.
+- A participant learns nothing of the others, except which days are full for them.
 
 ### Attendance
 - If two assistants check someone in for the same session, it's recorded once.
@@ -32,18 +39,26 @@ There are none.
 - **Someone who has only made an account** sees no study until they're enrolled, and a visitor sees nothing.
 
 ## Other rules
-- There's one lab, and all of its staff work on every study. A day has no limit on places, and no times or rooms.
+- There's one lab, and all of its staff work on every study. A day has no times or rooms.
+- A lead can limit a study to 1 to 500 places a day. A person takes one place on each day that they attended or hold, however many sessions fall on it, and even if they've since withdrawn. A day is full for someone if they have no place on it and others take them all.
+- In a limited study, someone who has begun or booked holds a day for each remaining session: their booked day, if any, and the last day of each other window as then shown. A hold isn't a booking, and doesn't narrow its owner's windows.
+- Held days are worked out afresh at each of their owner's bookings, cancellations, check-ins, undos and reinstatements. Canceling counts even if the booking had already lapsed. Once the first held day has passed, they all lapse for good.
+- When room appears, someone who was waiting is offered days again, but holds nothing yet. The CSV calls their status `waiting`.
+- A limit can't be lowered below what's taken on any day from today on, and the refusal names the first such day.
+- After a change of rules, held days that still make a way to finish stay. Those that don't are all freed, and their owners get theirs afresh, as does anyone who holds none when the limit changes. Those with bookings are served first, and then the rest, each in order of enrollment. A booking that isn't offered at its turn lapses, and its owner joins the rest.
+- The staff's calendar of a study with no limit counts those who attended or have booked. A study's "last day to start" goes by its rules, and not by its places.
 - A study has 2 to 20 sessions with different names, and runs for up to five years. A pair of sessions has one gap at most, and its largest size can be left open.
 - Sessions are taken in the order that they're listed. Two can share a day, unless a gap keeps them apart.
 - Gaps count calendar days in the study's time zone, including days when the lab is closed.
 - A study begins as a draft. It can only be opened if a new participant could finish it, and can only go back to being a draft while nobody is enrolled. Only a draft can be deleted.
 - Removing a session removes its gaps. A session can't be moved to where a gap couldn't be kept.
-- An open study's gaps, calendar and sessions' names can still change. Statuses follow today's rules, even for those who have finished.
-- A change that would put someone outside the rules, or end their booking, names them and has to be confirmed. Someone who is withdrawn is judged as if they were reinstated, and is marked as withdrawn.
-- While a study is open, each save that changes a gap, its calendar or a session's name adds one line to its history, with who, when, what it was and what it became. A refused save adds none, and nor does one that only lists the same days in another order.
+- An open study's gaps, calendar, limit and sessions' names can still change. Statuses follow today's rules, even for those who have finished.
+- A change that would put someone outside the rules, leave them waiting when they're on track, or end their booking, names them once and has to be confirmed. Someone who is withdrawn is judged as if they were reinstated, and is marked as withdrawn.
+- While a study is open, each save that changes a gap, its calendar, its limit or a session's name adds one line to its history, with who, when, what it was and what it became. A refused save adds none, and nor does one that only lists the same days in another order.
 - A study's lines name no participant, and call sessions what they were called then. They stay until it's deleted, even while it's a draft again, though a draft's changes add none. Changes from before the app kept this history have none.
 - A later session's window has each day that works with some choice for the sessions before it, so it may narrow as those are attended. While the next session is booked, it has just the days that go with that booking.
-- A visit can be recorded late. It's judged by the window that today's rules would have given on the day of the visit.
+- A visit can be recorded late. It's judged by the window that today's rules would have given on the day of the visit, as if no day were full. A visit today is judged with places.
+- A visit that wasn't offered for lack of room needs a reason. It may overfill the day, breaks no rule, and displaces nobody.
 - A visit on a day that wasn't offered can be recorded, with a written reason. If it breaks a gap, they're shown as outside the rules, and are offered no more days.
 - Staff who are enrolled in a study may record their own visits.
 - A visit on a closed day, or outside the study's dates, needs a reason but doesn't by itself break the rules.
