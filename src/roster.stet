@@ -20,7 +20,8 @@ pub data RosterRow {
   next: Text,                // the next session's name, if there is one
   offered_soon: List<Date>,  // the part of its window that's in the next two weeks
   booked: Date?,
-  last_day: Date?,  // the end of its window
+  first_day: Date?,  // the start of its window
+  last_day: Date?,   // and the end
 }
 
 pub RosterRow is fields.Fields
@@ -47,10 +48,12 @@ pub fn row(study: Study, id: Str, enrollment: Enrollment, today: Date) -> Roster
     }
   }
 
+  claim result.first_day == standing.next_ends(study, enrollment, today)?.0
   claim result.last_day == standing.next_ends(study, enrollment, today)?.1
 
   next = enrollment.visits.size
-  last_day = standing.next_ends(study, enrollment, today)?.1
+  ends = standing.next_ends(study, enrollment, today)
+  last_day = ends?.1
 
   // A day after the window's end is slow to rule out, since that may search the whole calendar.
   two_weeks = today.through(today.plus_days(13) else today)
@@ -65,6 +68,7 @@ pub fn row(study: Study, id: Str, enrollment: Enrollment, today: Date) -> Roster
     next: study.protocol.sessions.get(next) else "",
     offered_soon: candidates.filter(day => standing.is_on_offer(study, enrollment, today, day)),
     booked: standing.booking_that_holds(study, enrollment, today),
+    first_day: ends?.0,
     last_day,
   }
 }

@@ -43,7 +43,31 @@ test "the roster says who can still finish, and why the others can't" {
     expect describe(tab, "dee") == "Can't finish | The last day for Recall was Tue, Mar 9."
     expect describe(tab, "eli") == "Can't finish | No open days fit the sessions that are left."
     expect describe(tab, "fay") == "Not started | Learning | By Tue, Mar 23"
-    expect describe(tab, "gus") == "On track | Retest | By Sat, Mar 13"
+    expect describe(tab, "gus") == "On track | Retest | Between Fri, Mar 12 and Sat, Mar 13"
+    expect describe(tab, "hal") == "On track | Recall | By Thu, Mar 11"
+  })
+}
+
+test "a window of one day that hasn't come is given as that day" {
+  play(() => {
+    lead = signed_in("admin")
+    study = opened_study(lead)
+    skip_days(3)
+    _ = came_on(lead, study, "ada", [1, 4])
+    expect describe(lead.open_tab("/studies/{study}"), "ada")
+      == "On track | Retest | Only on Tue, Mar 9"
+  })
+}
+
+test "the squares are headed by their months, weekdays and dates" {
+  play(() => {
+    lead = signed_in("admin")
+    study = opened_study(lead)
+    _ = enrolled(lead, study, "ada")
+    tab = lead.open_tab("/studies/{study}")
+    expect tab.texts(css(".heading > :nth-child(1) > *")) == ["Feb", "Mo", "22"]
+    expect tab.texts(css(".heading > .today > *")) == ["Mar", "Mo", "1"]
+    expect tab.texts(css(".heading > :nth-child(21) > *")) == ["", "Su", "14"]
   })
 }
 

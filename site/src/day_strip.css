@@ -5,7 +5,9 @@
 .strip > .booked { background: var(--primary) }
 .strip > .attended { color: var(--background); background: var(--attended) }
 .strip > .today { box-shadow: 0 0 0 1.5px var(--foreground) }
-.heading > span { font-size: 0.62rem; font-weight: 400; background: none }
+.heading > span { grid-template: repeat(3, 0.85rem) / 100%; height: auto; font-size: 0.62rem; font-weight: 400; background: none }
+.month-name { justify-self: start; font-weight: 700; color: var(--foreground) }
+.ends-month .month-name { justify-self: end }
 .heading > .today { font-weight: 700; color: var(--foreground); box-shadow: none }
 .key { display: flex; flex-wrap: wrap; gap: 0.4rem; align-items: center; font-size: 0.85rem; color: var(--muted-foreground) }
 .key .strip:not(:first-child) { margin-inline-start: 1rem }

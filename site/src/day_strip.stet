@@ -1,6 +1,7 @@
 // One participant's past week and next two, as a row of small squares.
+import locale
 import time { Date }
-import ../../share/study { Calendar }
+import ../../share/study { Calendar, Weekday }
 import ../../src/roster { RosterRow }
 import ./wording { day_text }
 
@@ -28,9 +29,18 @@ pub view DayStrip(row: RosterRow, calendar: Calendar, today: Date) {
 }
 
 pub view StripHeading(today: Date) {
+  live days = strip_days(today)
+
   <div class="strip heading" role="img" aria-label="The past week and the next two">
-    for day in strip_days(today) key day.day_number() {
-      <span class.today={day == today}>{day.day}</span>
+    for at, day in @days key day.day_number() {
+      // A month's name is wider than a day, so one that ends with the first day is pushed left.
+      <span class.today={day == today} class.ends-month={at == 0 and @days[1].day == 1}>
+        <span class="month-name">
+          if at == 0 or day.day == 1 { {locale.date(day, :short_month)} }
+        </span>
+        <span class="weekday">{Weekday.all[day.weekday() - 1].label[..2]}</span>
+        <span class="date">{day.day}</span>
+      </span>
     }
   </div>
 }

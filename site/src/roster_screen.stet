@@ -107,6 +107,10 @@ view NextSession(row: RosterRow, study: ShownStudy) {
         <small class="warning">"Last day is today"</small>
       } else if row.booked is some(day) {
         <small>"Booked for {day_text(day, study.today)}"</small>
+      } else if row.first_day == last_day {
+        <small>"Only on {day_text(last_day, study.today)}"</small>
+      } else if row.first_day is some(day) and day > study.today {
+        <small>"Between {day_text(day, study.today)} and {day_text(last_day, study.today)}"</small>
       } else {
         <small>"By {day_text(last_day, study.today)}"</small>
       }
