@@ -1,4 +1,5 @@
-// Finds the earliest way for someone to finish a study. Every window is built on this.
+// Finds the earliest way for someone to finish a study, which every window is built on, and the
+// latest, which is the one that's held for them.
 //
 // A day is a number here, as `Date.day_number` gives it. A schedule has a day for each session.
 import time { DayNumber }
@@ -38,6 +39,19 @@ fn OpenDays.first_from(self, start: Int) -> DayNumber? {
   }
 
   for day in max(start, @first)..=@last {
+    if @has(day) { return day }
+  }
+
+  none
+}
+
+fn OpenDays.last_between(self, start: Int, end: Int) -> DayNumber? {
+  claim if result is some(found) { start <= found <= end and @has(found) }
+  claim every day: DayNumber {
+    if start <= day <= end and @has(day) { result is some(found) and found >= day }
+  }
+
+  for day in reverse max(start, @first)..=min(end, @last) {
     if @has(day) { return day }
   }
 
@@ -178,5 +192,74 @@ spec fn Situation.is_hopeless(self, days: [DayNumber]) -> Bool {
 fn Situation.postpone(self, edit days: List<DayNumber>, session: Size, until: Int) -> Bool {
   if session < @attended.size { return days[session] >= until }
   days[session] = @open.first_from(max(until, days[session])) else return false
+  true
+}
+
+// ## The latest way
+// This is the search above in a mirror.
+
+// Returns the schedule that has every session as late as it can be, or none if there's none at all.
+pub fn Situation.latest(self) -> List<DayNumber>? {
+  claim if result is some(found) { @is_finished_by(found) }
+  claim every other: List<DayNumber> {
+    if @is_finished_by(other) { result is some(found) and is_no_later(other, found) }
+  }
+
+  end = max(@open.last, @today)
+  var days = List<DayNumber>.filled_by(@session_count, i => @attended.get(i) else end)
+  while not @keeps_every_rule(days) {
+    invariant @is_ceiling(days)
+
+    if not @hasten_by_every_rule(edit days) { return none }
+  }
+
+  days
+}
+
+// No schedule that works has any session later than it is in `days`.
+spec fn Situation.is_ceiling(self, days: [DayNumber]) -> Bool {
+  @has_right_start(days) and every other: List<DayNumber> {
+    if @is_finished_by(other) { is_no_later(other, days) }
+  }
+}
+
+// Brings forward whatever each rule forces, in turn. Returns false if that shows that nothing works.
+fn Situation.hasten_by_every_rule(self, edit days: List<DayNumber>) -> Bool {
+  proved require @is_ceiling(days)
+  claim if result {
+    @is_ceiling(days)
+  } else {
+    every other: List<DayNumber> { not @is_finished_by(other) }
+  }
+
+  for gap in @gaps {
+    invariant @is_ceiling(days)
+
+    most = gap.most else continue
+    until = Int(days[gap.from]) + most
+    if days[gap.to] > until and not @hasten(edit days, gap.to, until) { return false }
+  }
+
+  for gap in reverse @gaps {
+    invariant @is_ceiling(days)
+
+    until = Int(days[gap.to]) - gap.least
+    if days[gap.from] > until and not @hasten(edit days, gap.from, until) { return false }
+  }
+
+  for i in reverse 0..days.size {
+    invariant @is_ceiling(days)
+
+    if not @hasten(edit days, i, days[min(i + 1, days.size - 1)]) { return false }
+  }
+
+  true
+}
+
+// Moves a session back until it's on an open day, and no later than `until`, but not into the past.
+// Returns whether it could. One that has been attended stays where it is.
+fn Situation.hasten(self, edit days: List<DayNumber>, session: Size, until: Int) -> Bool {
+  if session < @attended.size { return days[session] <= until }
+  days[session] = @open.last_between(@today, min(until, days[session])) else return false
   true
 }

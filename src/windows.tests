@@ -53,6 +53,12 @@ test "someone who has attended every session has finished only if they kept the 
   expect not can_finish(memory_study([1, 4, 10], today: 31))
 }
 
+test "the latest way to finish has the last day of each window" {
+  expect memory_study([1], today: 1).latest() == [1, 5, 10].map(day => number(day))
+  expect memory_study([], today: 1).latest() == [23, 27, 31].map(day => number(day))
+  expect memory_study([1], today: 6).latest() is none
+}
+
 // ## Against a search of every schedule
 
 type SmallGap { from: Choice, to: Choice, least: Choice, slack: Choice? }
@@ -98,6 +104,7 @@ test "a window has just the days of the schedules that work" (
       days => gaps.all(gap => gap.least <= days[gap.to] - days[gap.from] <= (gap.most else 99))
     )
   expect can_finish(situation) == not working.is_empty()
+  expect situation.latest() == working.last().map(days => days.map(day => number(day)))
   for session in 0..4 {
     expected = List.filled_by(12, i => i + 1).filter(day => working.any(it => it[session] == day))
     expect offered(situation, session) == expected
