@@ -10,6 +10,9 @@ pub type Directions = Text where it.char_count() <= 1_000, "Keep this to 1,000 c
 // `directions` tells participants where to come, and whom to ask.
 pub data Details { title: Title, directions: Directions = "" }
 
+// How many people a study can see in a day.
+pub type Limit = Int where 1 <= it <= 500, "Enter a number from 1 to 500, or leave this blank."
+
 // Five years. A window is worked out a day at a time, so this limits the work.
 pub const max_days = 1_827
 

@@ -3,7 +3,7 @@ import calls { CallError, Edit, ExportCall, Seen }
 import time { Date }
 import server/scenarios { TestClient }
 import ../share/protocol { Days, Position, Protocol }
-import ../share/study { Calendar }
+import ../share/study { Calendar, Limit }
 import ./attendance
 import ./enrollment { Contact }
 import ./participants
@@ -94,4 +94,21 @@ pub fn close_days(lead: TestClient, id: Str, days: [Int], accepted_warning: Str 
   was = lead.send(Server.studies.get(id)).calendar
   change = Edit.of(was, Calendar { ..was, closed: days.map(day => march(day)) })
   _ = lead.send(Server.studies.set_calendar(id, change, accepted_warning: accepted_warning))
+}
+
+pub fn setting_limit(
+  staff: TestClient,
+  id: Str,
+  limit: Limit?,
+  accepted_warning: Str = "",
+) -> ExportCall<Limit?> {
+  change = Edit.of(staff.send(Server.studies.get(id)).limit, limit)
+  Server.studies.set_limit(id, change, accepted_warning: accepted_warning)
+}
+
+// The study of `opened_study`, with this many places a day.
+pub fn limited_study(lead: TestClient, limit: Limit = 1, title: Str = "Word pairs") -> Text {
+  id = opened_study(lead, title)
+  _ = lead.send(setting_limit(lead, id, limit))
+  id
 }

@@ -1,7 +1,7 @@
-// What a study's history says about a change to its gaps, its calendar or its sessions' names.
+// What a study's history says about a change to its gaps, calendar, limit or sessions' names.
 import time { Date }
 import ../share/protocol { Gap, Protocol }
-import ../share/study { Calendar, Weekday }
+import ../share/study { Calendar, Limit, Weekday }
 import ./state { Study }
 
 // A gap has the names that its sessions had at the time, and is none if it wasn't set.
@@ -14,6 +14,7 @@ pub type RuleChange =
   | weekdays(was: List<Weekday>, became: List<Weekday>)
   | closed(days: List<Date>)
   | reopened(days: List<Date>)
+  | limit(was: Limit?, became: Limit?)
 
 // A line of a study's history, with all that one save changed. `by` is an account's id.
 pub data Amendment { at: Moment, by: Text, changes: List<RuleChange> }
@@ -23,11 +24,13 @@ pub fn between(was: Study, now: Study) -> List<RuleChange> {
   claim result.is_empty()
     == (was.protocol.sessions == now.protocol.sessions
       and has_same_items(was.protocol.gaps, now.protocol.gaps)
-      and is_same_calendar(was.calendar, now.calendar))
+      and is_same_calendar(was.calendar, now.calendar)
+      and was.limit == now.limit)
 
   of_names(was.protocol, now.protocol)
     + of_gaps(was.protocol, now.protocol)
     + of_calendar(was.calendar, now.calendar)
+    + of_limit(was.limit, now.limit)
 }
 
 spec fn is_same_calendar(a: Calendar, b: Calendar) -> Bool {
@@ -85,6 +88,10 @@ fn of_calendar(was: Calendar, now: Calendar) -> List<RuleChange> {
   if not closed.is_empty() { changes.push(:closed(closed)) }
   if not reopened.is_empty() { changes.push(:reopened(reopened)) }
   changes
+}
+
+fn of_limit(was: Limit?, now: Limit?) -> List<RuleChange> {
+  if was == now { [] } else { [:limit(was, now)] }
 }
 
 fn without<T: Equal + Copy + Owned>(items: [T], others: [T]) -> List<T> {

@@ -8,7 +8,7 @@ import server/private_rows { Private }
 import server/saved_state
 import server/store
 import ../share/protocol { Protocol }
-import ../share/study { Calendar, Details }
+import ../share/study { Calendar, Details, Limit }
 import ./enrollment { Code, Enrollment }
 import ./gaps
 import ./lab_time
@@ -28,6 +28,7 @@ pub data Study {
   calendar: Calendar,
   protocol: Protocol = Protocol {},
   is_open: Bool = false,
+  limit: Limit? = none,
 }
 
 // An enrollment's owner is the participant's account, or else this.

@@ -6,7 +6,7 @@ import tzdata
 import server/backend { Now, Staff, Tx }
 import ../share/protocol { Protocol }
 import ../share/status { Status }
-import ../share/study { Calendar, Details, Title }
+import ../share/study { Calendar, Details, Limit, Title }
 import ./access
 import ./amendments
 import ./enrollment { Enrollment }
@@ -56,16 +56,17 @@ pub data ShownStudy {
   calendar: Calendar,
   protocol: Protocol,
   is_open: Bool,
+  limit: Limit?,
   today: Date,
   last_start: Date?,  // the last day on which someone could begin and still finish
 }
 
 export query get(staff: Staff, db: State, now: Now, id: Text) -> ShownStudy {
   study = access.study(db, staff, id)
-  Study { details, calendar, protocol, is_open } = study
+  Study { details, calendar, protocol, is_open, limit } = study
   today = lab_time.today(calendar, now)
   last_start = situations.next_ends(study, [], today)?.1
-  ShownStudy { id, details, calendar, protocol, is_open, today, last_start }
+  ShownStudy { id, details, calendar, protocol, is_open, limit, today, last_start }
 }
 
 export query time_zones(_: Staff, search: Text) -> List<Text> {
@@ -135,6 +136,27 @@ export mutation set_calendar(
   calendar
 }
 
+export mutation set_limit(
+  staff: Staff,
+  edit db: State,
+  edit tx: Tx,
+  id: Text,
+  change: Edit<Limit?>,
+  accepted_warning: Text = "",
+) -> Limit? {
+  // Nobody is hurt without a warning.
+  claim if succeeds and accepted_warning.is_empty() {
+    db.studies.row(id) is some(saved) and amendments.hurts_nobody(old db, staff, id, saved, tx.now)
+  }
+
+  study = access.study_to_change(db, staff, id)
+  limit = change.over(study.limit)
+  amended = Study { ..study, limit }
+  amendments.check_is_accepted(db, staff, id, amended, tx.now, accepted_warning)
+  amendments.save(edit db, staff, tx, id, amended)
+  limit
+}
+
 export mutation open(staff: Staff, edit db: State, now: Now, id: Text, seen: Seen<Protocol>) {
   study = access.study_to_change(db, staff, id)
   seen.check_unchanged(study.protocol)
@@ -155,7 +177,7 @@ export mutation return_to_draft(staff: Staff, edit db: State, id: Text) {
 }
 
 // All that's lost when a draft is deleted.
-pub data Design { details: Details, calendar: Calendar, protocol: Protocol }
+pub data Design { details: Details, calendar: Calendar, protocol: Protocol, limit: Limit? = none }
 
 export mutation delete(staff: Staff, edit db: State, id: Text, seen: Seen<Design>) {
   study = access.study_to_change(db, staff, id)
@@ -163,8 +185,8 @@ export mutation delete(staff: Staff, edit db: State, id: Text, seen: Seen<Design
     fail calls.invalid("This study is open. Only a draft can be deleted.")
   }
 
-  Study { details, calendar, protocol, .. } = study
-  seen.check_unchanged(Design { details, calendar, protocol })
+  Study { details, calendar, protocol, limit, .. } = study
+  seen.check_unchanged(Design { details, calendar, protocol, limit })
   db.studies.remove(id)
   _ = db.amendments.remove_range(:under(id))
   _ = db.erased_codes.remove_range(:under(id))

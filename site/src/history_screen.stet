@@ -2,7 +2,7 @@
 import locale
 import time { Date }
 import ../../share/protocol { Gap, days_text }
-import ../../share/study { Weekday }
+import ../../share/study { Limit, Weekday }
 import ../../src/rule_changes { RuleChange }
 import ../../src/study_history
 import ./history { Byline }
@@ -40,6 +40,8 @@ fn change_text(change: RuleChange) -> Text {
     :weekdays(was, became) => sentence("The lab's week", week_text(was), week_text(became))
     :closed(days) => "Closed {dates_text(days)}."
     :reopened(days) => "Reopened {dates_text(days)}."
+    :limit(was, none) => "The limit was {limit_text(was)}, and was removed."
+    :limit(was, became) => sentence("The limit", limit_text(was), limit_text(became))
   }
 }
 
@@ -48,6 +50,10 @@ fn sentence(subject: Str, was: Str, became: Str) -> Text {
 }
 
 fn gap_text(gap: Gap?) -> Text { gap.map(it => days_text(it.least, it.most)) else "not set" }
+
+fn limit_text(limit: Limit?) -> Text {
+  limit.map(it => "{it.with_noun("place", "places")} a day") else "not set"
+}
 
 fn week_text(open: [Weekday]) -> Text {
   Weekday.all.filter(day => open.has(day)).map(day => Text(day.label)).join(", ")

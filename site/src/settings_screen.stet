@@ -1,4 +1,4 @@
-// The days on which a study sees participants, and how it describes itself.
+// The days on which a study sees participants, how many it can see, and how it describes itself.
 import editing { Draft }
 import locale
 import time { Date }
@@ -17,7 +17,10 @@ view SettingsScreen(id: Text) at "/studies/{id}/settings" in StudyFrame {
   live me = await Server.account.me()
 
   <div class="sidebar-columns">
-    <DetailsForm study={@study} may_change={@me.is_lead}/>
+    <div class="stack">
+      <DetailsForm study={@study} may_change={@me.is_lead}/>
+      <LimitForm study={@study} may_change={@me.is_lead}/>
+    </div>
     <CalendarForm study={@study} may_change={@me.is_lead}/>
   </div>
 }
@@ -45,6 +48,37 @@ view DetailsForm(study: ShownStudy, may_change: Bool) {
       ></textarea>
     </label>
     if may_change { <footer><button>"Save details"</button></footer> }
+  </form>
+}
+
+view LimitForm(study: ShownStudy, may_change: Bool) {
+  var draft = Draft.of(study.limit)
+  var warning = ""
+
+  <form
+    class="card"
+    edits={edit @draft}
+    key={study.id}
+    on.submit={
+      await Server.studies.set_limit(study.id, form, accepted_warning: @warning) catch error {
+        @warning = warning_in(error)
+        return
+      }
+
+      @warning = ""
+      toasts.show("The limit is saved.", kind: :success)
+    }
+    on.input={@warning = ""}
+  >
+    <h2>"Limit"</h2>
+    <Field
+      label="Places a day"
+      hint="Leave this blank for no limit. With one, everyone who has begun or booked holds a place for each session that they have left."
+      inputmode="numeric"
+      value={edit @draft}
+      disabled={not may_change}
+    />
+    if may_change { <SaveFooter label="Save limit" warning={@warning}/> }
   </form>
 }
 

@@ -59,12 +59,13 @@ view StudyActions(study: ShownStudy) {
     details: study.details,
     calendar: study.calendar,
     protocol: study.protocol,
+    limit: study.limit,
   })
 
   action open() {
     skip if running
 
-    detail = "Assistants can then enroll people. You can still change the gaps and the calendar, but not add or remove sessions."
+    detail = "Assistants can then enroll people. You can still change the gaps, the calendar and the limit, but not add or remove sessions."
     if await dialog.confirm("Open this study?", detail, accept: "Open") {
       await Server.studies.open(study.id, @opening.seen)
     }
