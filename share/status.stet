@@ -3,13 +3,14 @@
 pub table Status   | label: Str                   | tone: Literal {
   on_track         | "On track"                   | "primary"
   not_started      | "Not started"                | ""
+  waiting          | "Waiting for a place"        | "warning"
   cannot_finish    | "Can't finish"               | "danger"
   finished         | "Finished"                   | "success"
   finished_outside | "Finished outside the rules" | "warning"
   withdrawn        | "Withdrawn"                  | ""
 }
 
-// Whether they have sessions left, and a way to take them within the rules.
+// Whether they have sessions left, and are offered days for them.
 pub fn Status.is_active(self) -> Bool { self is :on_track | :not_started }
 
 // Why someone is on today's list, with the most pressing first.

@@ -1,9 +1,12 @@
 // Who may see and do what. Queries and mutations get their rows from these functions, and don't
 // test the caller themselves.
 import calls
+import time { Date }
 import server/backend { Staff, User }
 import server/private_rows { Private }
 import ./enrollment { Enrollment }
+import ./lab_time
+import ./places { Places }
 import ./roles { Role }
 import ./rule_changes { Amendment }
 import ./state { State, Study, no_account }
@@ -116,4 +119,52 @@ pub fn read_own(user: User, stored: Private<Enrollment>) -> Enrollment? {
   claim (result is not none) == (stored.owner == user.id)
 
   stored.read(private_rows.read_as(user.id))
+}
+
+// ## Places
+// Anyone may know which days are full for them.
+
+// `enrollment` is the one that has this id, as it's saved or is about to be.
+pub fn full_days(
+  db: State,
+  study: Study,
+  id: Str,
+  enrollment: Enrollment,
+  now: Moment,
+) -> List<Date> {
+  claim every day: Date {
+    result.has(day) == is_full(db, study, id, enrollment, now, day)
+  }
+
+  claim every i in 1..result.size { result[i - 1] < result[i] }
+
+  if study.limit is none { return [] }
+  today = lab_time.today(study.calendar, now)
+  Places(study, others(db, enrollment.study_id, id), today).full_for(enrollment)
+}
+
+pub spec fn is_full(
+  db: State,
+  study: Study,
+  id: Str,
+  enrollment: Enrollment,
+  now: Moment,
+  day: Date,
+) -> Bool {
+  today = lab_time.today(study.calendar, now)
+  places.is_full(study, others(db, enrollment.study_id, id), enrollment, today, day)
+}
+
+// This is private, so that only the full days come out of it.
+fn others(db: State, study_id: Str, id: Str) -> List<(Text, Enrollment)> {
+  db.enrollments
+    .all_with_key(it => it.study, study_id)
+    .to_list()
+    .filter(((key, _)) => key != id)
+    .map(((key, stored)) => {
+      (
+        key,
+        copy stored.read(private_rows.read_as(stored.owner)) else panic("its owner can read a row"),
+      )
+    })
 }

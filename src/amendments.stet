@@ -38,7 +38,8 @@ fn end_lapsed_bookings(edit db: State, staff: Staff, id: Str, study: Study, now:
 
     stored = db.enrollments.get(key) else panic("its key was just read")
     enrollment = access.read_as_staff(staff, stored)
-    if enrollment.booked is some(day) and not standing.is_on_offer(study, enrollment, today, day) {
+    if enrollment.booked is some(day)
+        and not standing.is_on_offer(study, enrollment, today, day, []) {
       prove identical((old db).enrollments.row(key), some(stored))
       db.put_enrollment(key, Enrollment { ..enrollment, booked: none, lapsed: day })
       prove identical(db.enrollments.row(key), some(with_booking_ended(staff, stored)))
@@ -166,8 +167,8 @@ fn hurt_by(study: Study, amended: Study, enrolled: [(Text, Enrollment)], now: Mo
     if not situations.can_finish(study, attended, today) { continue }
     if not situations.can_finish(amended, attended, new_today) {
       hurt.stranded.push(label(enrollment))
-    } else if standing.booking_that_holds(study, enrollment, today) is not none
-        and standing.booking_that_holds(amended, enrollment, new_today) is none {
+    } else if standing.booking_that_holds(study, enrollment, today, []) is not none
+        and standing.booking_that_holds(amended, enrollment, new_today, []) is none {
       hurt.unbooked.push(label(enrollment))
     }
   }
@@ -195,11 +196,12 @@ spec fn is_within_rules(study: Study, enrollment: Enrollment, now: Moment) -> Bo
       enrollment.attended(),
       lab_time.today(study.calendar, now),
       days,
+      [],
     )
   }
 }
 
 spec fn has_booking(study: Study, enrollment: Enrollment, now: Moment) -> Bool {
   enrollment.booked is some(day)
-    and standing.may_come_next(study, enrollment, lab_time.today(study.calendar, now), day)
+    and standing.may_come_next(study, enrollment, lab_time.today(study.calendar, now), day, [])
 }

@@ -58,7 +58,7 @@ fn record_once(
   // Nobody who comes today, on a day that they're offered, is turned away.
   claim if day == today
       and session == old enrollment.visits.size
-      and standing.may_come_next(study, old enrollment, today, day) {
+      and standing.may_come_next(study, old enrollment, today, day, []) {
     succeeds
   }
 

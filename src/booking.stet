@@ -14,26 +14,29 @@ pub fn with_booking(
   session: Int,
   day: Date?,
   now: Moment,
+  full: [Date],
 ) -> Enrollment {
   spec lab_day = lab_time.today(study.calendar, now)
 
   // Any day of their next session's window can be booked, and no other.
   claim succeeds
     == (session == enrollment.visits.size
-      and if day is some(chosen) { standing.may_come_next(study, enrollment, lab_day, chosen) })
+      and if day is some(chosen) {
+        standing.may_come_next(study, enrollment, lab_day, chosen, full)
+      })
 
   claim if succeeds {
     identical(result, Enrollment { ..enrollment, booked: day, lapsed: none })
   }
 
-  // Nobody is booked for a day that has passed, or into a lab that's closed.
+  // Nobody is booked for a day that has passed, into a lab that's closed, or for a full day.
   claim if succeeds and result.booked is some(chosen) {
-    chosen >= lab_day and study.calendar.is_open_on(chosen)
+    chosen >= lab_day and study.calendar.is_open_on(chosen) and not full.has(chosen)
   }
 
   if session != enrollment.visits.size { fail calls.invalid("That's no longer the next session.") }
   today = lab_time.today(study.calendar, now)
-  if day is some(chosen) and not standing.is_on_offer(study, enrollment, today, chosen) {
+  if day is some(chosen) and not standing.is_on_offer(study, enrollment, today, chosen, full) {
     fail calls.invalid("That day isn't on offer. Choose one of the marked days.")
   }
 

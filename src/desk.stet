@@ -6,6 +6,7 @@ import ../share/status { Urgency }
 import ./access
 import ./enrollment { Enrollment }
 import ./lab_time
+import ./places { Places }
 import ./standing
 import ./state { State, Study }
 
@@ -34,8 +35,10 @@ export query today(staff: Staff, db: State, now: Now) -> Desk {
   var desk = Desk {}
   for (study_id, study) in access.studies(db, staff) {
     day = lab_time.today(study.calendar, now)
-    for (id, enrollment) in access.enrollments_in(db, staff, study_id) {
-      desk.add(study, id, enrollment, day)
+    enrolled = access.enrollments_in(db, staff, study_id)
+    places = Places(study, enrolled, day)
+    for (id, enrollment) in enrolled {
+      desk.add(study, id, enrollment, day, places.full_for(enrollment))
     }
   }
 
@@ -44,9 +47,9 @@ export query today(staff: Staff, db: State, now: Now) -> Desk {
   desk
 }
 
-fn Desk.add(edit self, study: Study, id: Str, enrollment: Enrollment, day: Date) {
+fn Desk.add(edit self, study: Study, id: Str, enrollment: Enrollment, day: Date, full: [Date]) {
   // Someone is listed as due just when their window has today.
-  claim if standing.may_come_next(study, enrollment, day, day) {
+  claim if standing.may_come_next(study, enrollment, day, day, full) {
     @due.size == old @due.size + 1 and @due.last()?.slot.id == id
   } else {
     identical(@due, old @due)
@@ -57,9 +60,9 @@ fn Desk.add(edit self, study: Study, id: Str, enrollment: Enrollment, day: Date)
   }
 
   next = enrollment.visits.size
-  (first_day, last_day) = standing.next_ends(study, enrollment, day) else return
+  (first_day, last_day) = standing.next_ends(study, enrollment, day, full) else return
   slot = slot_for(study, id, enrollment, next, day)
-  booked = standing.booking_that_holds(study, enrollment, day)
+  booked = standing.booking_that_holds(study, enrollment, day, full)
   if first_day == day {
     urgency = urgency_of(last_day == day, booked == day, has_begun: next > 0)
     @due.push(Due { slot, urgency, last_day, booked })

@@ -44,6 +44,11 @@ pub fn Enrollment.attended(self) -> List<Date> {
   @visits.map(visit => visit.day)
 }
 
+// The days from `today` on which they take a place. One that has several sessions is repeated.
+pub fn Enrollment.places_from(self, today: Date) -> List<Date> {
+  @attended().filter(day => day >= today)
+}
+
 pub fn Enrollment.drop_booking(edit self) { (@booked, @lapsed) = (none, none) }
 
 // A decision about a record names the revision that it was made on. `State.rules` sees to it that

@@ -19,7 +19,12 @@ import ./routes
 import ./state { database }
 
 // Nothing else can look inside a saved enrollment. This doesn't cover a copy of what's in one.
-claim never uses private_rows.read_as except [access.read_as_staff, access.read_own, state.contents]
+claim never uses private_rows.read_as except [
+  access.read_as_staff,
+  access.read_own,
+  access.others,
+  state.contents,
+]
 
 fn main() {
   system.private_file_modes()  // so that this machine's other users can't read what it saves

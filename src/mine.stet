@@ -4,6 +4,7 @@ import server/backend { Now, User }
 import server/private_rows { Private }
 import ../share/protocol { Position }
 import ./access
+import ./access { OwnEnrollment }
 import ./booking
 import ./outlook { Outlook }
 import ./state { State, no_account }
@@ -15,7 +16,12 @@ export query outlooks(user: User, db: State, now: Now) -> List<Outlook> {
       db.enrollments.row(outlook.id) is some(stored)
         and access.read_own(user, stored) is some(enrollment)
         and db.studies.row(enrollment.study_id) is some(study)
-        and outlook.shows(study, enrollment, now)
+        and outlook.shows(
+          study,
+          enrollment,
+          now,
+          access.full_days(db, study, outlook.id, enrollment, now),
+        )
     }
   }
 
@@ -26,7 +32,7 @@ export query outlooks(user: User, db: State, now: Now) -> List<Outlook> {
   }
 
   access.own_enrollments(db, user)
-    .map(own => Outlook(own.study, own.id, own.enrollment, now))
+    .map(own => Outlook(own.study, own.id, own.enrollment, now, full_days(db, own, now)))
     .sorted_by(outlook => not outlook.status.is_active())
 }
 
@@ -40,7 +46,14 @@ export mutation book(
 ) {
   // Their own enrollment gets the booking that `with_booking` allows, and nothing else changes.
   claim if access.own_enrollment(old db, user, id) returns own {
-    if booking.with_booking(own.study, own.enrollment, session, day, now) returns booked {
+    if booking.with_booking(
+      own.study,
+      own.enrollment,
+      session,
+      day,
+      now,
+      full_days(old db, own, now),
+    ) returns booked {
       succeeds and identical(db.enrollments.row(id), some(Private(user.id, booked)))
     } else {
       fails
@@ -53,5 +66,10 @@ export mutation book(
   claim identical(db.studies, old db.studies) and identical(db.names, old db.names)
 
   own = access.own_enrollment(db, user, id)
-  db.put_enrollment(id, booking.with_booking(own.study, own.enrollment, session, day, now))
+  full = full_days(db, own, now)
+  db.put_enrollment(id, booking.with_booking(own.study, own.enrollment, session, day, now, full))
+}
+
+pub fn full_days(db: State, own: OwnEnrollment, now: Moment) -> List<Date> {
+  access.full_days(db, own.study, own.id, own.enrollment, now)
 }

@@ -26,19 +26,26 @@ pub data Outlook {
 }
 
 // Whether this shows the enrollment as it stands on the day that it is at the lab.
-pub spec fn Outlook.shows(self, study: Study, enrollment: Enrollment, now: Moment) -> Bool {
+pub spec fn Outlook.shows(
+  self,
+  study: Study,
+  enrollment: Enrollment,
+  now: Moment,
+  full: [Date],
+) -> Bool {
   opaque
 
   @today == lab_time.today(study.calendar, now)
-    and @status == standing.status(study, enrollment, @today)
+    and @status == standing.status(study, enrollment, @today, full)
     and @next == enrollment.visits.size
-    and @booked == standing.booking_that_holds(study, enrollment, @today)
+    and @booked == standing.booking_that_holds(study, enrollment, @today, full)
     and @sessions.size == study.protocol.sessions.size
     and every i in 0..@sessions.size {
       @sessions[i].name == study.protocol.sessions[i]
         and @sessions[i].attended == enrollment.visits.get(i)?.day
         and every day: Date {
-          @sessions[i].offered.has(day) == is_shown(study, enrollment, @today, @booked, i, day)
+          @sessions[i].offered.has(day)
+            == is_shown(study, enrollment, @today, @booked, i, day, full)
         }
     }
 }
@@ -51,28 +58,36 @@ spec fn is_shown(
   booked: Date?,
   session: Size,
   day: Date,
+  full: [Date],
 ) -> Bool {
   next = enrollment.visits.size
   if booked is some(booked_day) and session > next {
     any days: List<DayNumber> {
-      situations.is_way_to_finish(study, enrollment.attended(), today, days)
+      situations.is_way_to_finish(study, enrollment.attended(), today, days, full)
         and days[next] == booked_day.day_number()
         and days[session] == day.day_number()
     }
   } else {
-    standing.may_come(study, enrollment, today, session, day)
+    standing.may_come(study, enrollment, today, session, day, full)
   }
 }
 
-pub fn Outlook.new(study: Study, id: Str, enrollment: Enrollment, now: Moment) -> Outlook {
-  claim result.id == id and result.shows(study, enrollment, now)
+// `full` has the days that are full for them.
+pub fn Outlook.new(
+  study: Study,
+  id: Str,
+  enrollment: Enrollment,
+  now: Moment,
+  full: [Date],
+) -> Outlook {
+  claim result.id == id and result.shows(study, enrollment, now, full)
 
   claim every session in result.sessions { session.offered.strictly_sorted((a, b) => a < b) }
 
   // Booked or not, nobody is shown a day that would leave them unable to finish.
   claim every i in 0..result.sessions.size {
     every day in result.sessions[i].offered {
-      standing.may_come(study, enrollment, result.today, i, day)
+      standing.may_come(study, enrollment, result.today, i, day, full)
     }
   }
 
@@ -82,13 +97,13 @@ pub fn Outlook.new(study: Study, id: Str, enrollment: Enrollment, now: Moment) -
   }
 
   today = lab_time.today(study.calendar, now)
-  booked = standing.booking_that_holds(study, enrollment, today)
+  booked = standing.booking_that_holds(study, enrollment, today, full)
   Outlook {
     id,
     title: study.details.title,
     directions: study.details.directions,
     today,
-    status: standing.status(study, enrollment, today),
+    status: standing.status(study, enrollment, today, full),
     problem: standing.problem(study, enrollment, today),
     next: enrollment.visits.size,
     booked,
@@ -96,7 +111,7 @@ pub fn Outlook.new(study: Study, id: Str, enrollment: Enrollment, now: Moment) -
     sessions: List.filled_by(study.protocol.sessions.size, session => SessionOutlook {
       name: study.protocol.sessions[session],
       attended: enrollment.visits.get(session)?.day,
-      offered: days_to_show(study, enrollment, today, booked, session),
+      offered: days_to_show(study, enrollment, today, booked, session, full),
     }),
   }
 }
@@ -107,25 +122,29 @@ fn days_to_show(
   today: Date,
   booked: Date?,
   session: Size,
+  full: [Date],
 ) -> List<Date> {
   proved require session < study.protocol.sessions.size
-  proved require if booked is some(day) { standing.may_come_next(study, enrollment, today, day) }
+  proved require if booked is some(day) {
+    standing.may_come_next(study, enrollment, today, day, full)
+  }
+
   claim every day: Date {
-    result.has(day) == is_shown(study, enrollment, today, booked, session, day)
+    result.has(day) == is_shown(study, enrollment, today, booked, session, day, full)
   }
 
   claim every i in 1..result.size { result[i - 1] < result[i] }
   claim if not enrollment.is_withdrawn and session >= enrollment.visits.size {
     every days: List<DayNumber> {
-      if situations.is_way_to_finish(study, enrollment.attended(), today, days) {
+      if situations.is_way_to_finish(study, enrollment.attended(), today, days, full) {
         not result.is_empty()
       }
     }
   }
 
   if booked is some(day) and session > enrollment.visits.size {
-    situations.window(study, enrollment.attended() + [day], today, session)
+    situations.window(study, enrollment.attended() + [day], today, session, full)
   } else {
-    standing.offered_days(study, enrollment, today, session)
+    standing.offered_days(study, enrollment, today, session, full)
   }
 }

@@ -64,8 +64,10 @@ pub fn outlooks_show_nothing_else(a: State, b: State, user: User, now: Now) -> P
   proof same_members_sorted(places_a, places_b, (x, y) => x < y)
 
   // Each of those is shown in the same way.
-  shown_a = in_a.map(own => Outlook(own.study, own.id, own.enrollment, now))
-  shown_b = in_b.map(own => Outlook(own.study, own.id, own.enrollment, now))
+  shown_a =
+    in_a.map(own => Outlook(own.study, own.id, own.enrollment, now, mine.full_days(a, own, now)))
+  shown_b =
+    in_b.map(own => Outlook(own.study, own.id, own.enrollment, now, mine.full_days(b, own, now)))
   prove every i in 0..in_a.size { identical(shown_a[i], shown_b[i]) } by {
     outlook_has_only_dates(
       in_a[i].study,
@@ -73,6 +75,7 @@ pub fn outlooks_show_nothing_else(a: State, b: State, user: User, now: Now) -> P
       in_a[i].enrollment,
       in_b[i].enrollment,
       now,
+      mine.full_days(a, in_a[i], now),
       shown_a[i],
       shown_b[i],
     )
@@ -89,12 +92,15 @@ proof fn outlook_has_only_dates(
   a: Enrollment,
   b: Enrollment,
   now: Moment,
+  full: [Date],
   first: Outlook,
   second: Outlook,
 ) {
   require has_same_dates(a, b)
-  require Outlook(study, id, a, now) returns _ and identical(Outlook(study, id, a, now), first)
-  require Outlook(study, id, b, now) returns _ and identical(Outlook(study, id, b, now), second)
+  require Outlook(study, id, a, now, full) returns _
+    and identical(Outlook(study, id, a, now, full), first)
+  require Outlook(study, id, b, now, full) returns _
+    and identical(Outlook(study, id, b, now, full), second)
   claim identical(first, second)
 
   prove identical(a.attended(), b.attended())

@@ -30,18 +30,19 @@ export query get(staff: Staff, request: http.Request, now: Now, id: Text) -> Rec
 
 fn record(staff: Staff, db: State, accounts: Members, now: Now, id: Str) -> Record {
   claim if succeeds {
-    db.enrollments.row(id) is some(stored)
+    db.enrollments.row(id).map(stored => access.read_as_staff(staff, stored)) is some(saved)
       and db.studies.row(result.study_id) is some(study)
-      and result.study_id == access.read_as_staff(staff, stored).study_id
-      and result.outlook.shows(study, access.read_as_staff(staff, stored), now)
+      and result.study_id == saved.study_id
+      and result.outlook.shows(study, saved, now, access.full_days(db, study, id, saved, now))
   }
 
   enrollment = access.enrollment(db, staff, id)
+  study = access.study(db, staff, enrollment.study_id)
   Record {
     study_id: enrollment.study_id,
     revision: enrollment.revision(),
     contact: enrollment.contact,
-    outlook: Outlook(access.study(db, staff, enrollment.study_id), id, enrollment, now),
+    outlook: Outlook(study, id, enrollment, now, access.full_days(db, study, id, enrollment, now)),
     history: enrollment.history.map(entry => HistoryLine {
       at: entry.at,
       by: account.author(db, accounts, entry.by),
@@ -61,5 +62,6 @@ export mutation book(
 ) {
   enrollment = access.enrollment(db, staff, id)
   study = access.study(db, staff, enrollment.study_id)
-  db.put_enrollment(id, booking.with_booking(study, enrollment, session, day, now))
+  full = access.full_days(db, study, id, enrollment, now)
+  db.put_enrollment(id, booking.with_booking(study, enrollment, session, day, now, full))
 }

@@ -6,6 +6,7 @@ import ../share/status { Status }
 import ./access
 import ./enrollment { Enrollment }
 import ./lab_time
+import ./places { Places }
 import ./standing
 import ./standing { Problem }
 import ./state { State, Study, code_key }
@@ -33,26 +34,30 @@ export query of_study(staff: Staff, db: State, now: Now, study_id: Text) -> Rost
   study = access.study(db, staff, study_id)
   today = lab_time.today(study.calendar, now)
   enrolled = access.enrollments_in(db, staff, study_id)
-  rows = enrolled.map(((id, enrollment)) => row(study, id, enrollment, today))
+  places = Places(study, enrolled, today)
+  rows = enrolled.map(((id, it)) => row(study, id, it, today, places.full_for(it)))
   Roster { next_code: free_code_after(db, study_id, rows.last()?.code else "P000"), rows }
 }
 
-pub fn row(study: Study, id: Str, enrollment: Enrollment, today: Date) -> RosterRow {
-  claim result.id == id and result.status == standing.status(study, enrollment, today)
-  claim every day in result.offered_soon { standing.may_come_next(study, enrollment, today, day) }
+pub fn row(study: Study, id: Str, enrollment: Enrollment, today: Date, full: [Date]) -> RosterRow {
+  claim result.id == id and result.status == standing.status(study, enrollment, today, full)
+  claim every day in result.offered_soon {
+    standing.may_come_next(study, enrollment, today, day, full)
+  }
+
   claim every day: Date {
-    if standing.may_come_next(study, enrollment, today, day)
+    if standing.may_come_next(study, enrollment, today, day, full)
         and today.plus_days(13) is some(last)
         and day <= last {
       result.offered_soon.has(day)
     }
   }
 
-  claim result.first_day == standing.next_ends(study, enrollment, today)?.0
-  claim result.last_day == standing.next_ends(study, enrollment, today)?.1
+  claim result.first_day == standing.next_ends(study, enrollment, today, full)?.0
+  claim result.last_day == standing.next_ends(study, enrollment, today, full)?.1
 
   next = enrollment.visits.size
-  ends = standing.next_ends(study, enrollment, today)
+  ends = standing.next_ends(study, enrollment, today, full)
   last_day = ends?.1
 
   // A day after the window's end is slow to rule out, since that may search the whole calendar.
@@ -62,12 +67,14 @@ pub fn row(study: Study, id: Str, enrollment: Enrollment, today: Date) -> Roster
     id,
     code: enrollment.contact.code,
     name: enrollment.contact.name,
-    status: standing.status(study, enrollment, today),
+    status: standing.status(study, enrollment, today, full),
     problem: standing.problem(study, enrollment, today),
     attended: enrollment.attended(),
     next: study.protocol.sessions.get(next) else "",
-    offered_soon: candidates.filter(day => standing.is_on_offer(study, enrollment, today, day)),
-    booked: standing.booking_that_holds(study, enrollment, today),
+    offered_soon: candidates.filter(
+      day => standing.is_on_offer(study, enrollment, today, day, full)
+    ),
+    booked: standing.booking_that_holds(study, enrollment, today, full),
     first_day: ends?.0,
     last_day,
   }

@@ -146,7 +146,7 @@ pub State is saved_state.Stored {
       day = now.booked else return true
       if was.booked == day { return true }
       study = studies.get(now.study_id) else return false
-      standing.is_on_offer(study, now, lab_time.today(study.calendar, tx.now), day)
+      standing.is_on_offer(study, now, lab_time.today(study.calendar, tx.now), day, [])
     })
 
     kept_offer = tx.keeps_rule("only a day that's on offer is booked", is_on_offer)
@@ -165,9 +165,9 @@ pub State is saved_state.Stored {
       today = lab_time.today(previous.calendar, tx.now)
       new_today = lab_time.today(amended.calendar, tx.now)
       enrollments.all_with_key(it => it.study, id).to_list().all(((key, stored)) => {
-        day = standing.booking_that_holds(amended, contents(stored), new_today) else return true
+        day = standing.booking_that_holds(amended, contents(stored), new_today, []) else return true
         was = before.enrollments.get(key) else return false
-        standing.booking_that_holds(previous, contents(was), today) == day
+        standing.booking_that_holds(previous, contents(was), today, []) == day
       })
     })
 

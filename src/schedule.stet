@@ -223,7 +223,8 @@ spec fn Situation.is_ceiling(self, days: [DayNumber]) -> Bool {
   }
 }
 
-// Brings forward whatever each rule forces, in turn. Returns false if that shows that nothing works.
+// Brings forward whatever each rule forces, in turn. Returns false if that shows that nothing
+// works.
 fn Situation.hasten_by_every_rule(self, edit days: List<DayNumber>) -> Bool {
   proved require @is_ceiling(days)
   claim if result {

@@ -8,6 +8,7 @@ test "with no gaps, a window is just the days that are left on the calendar" (
   last: MarchDay,
   weekdays: List<Weekday>,
   closed: List<MarchDay>,
+  full: List<MarchDay>,
   today: MarchDay,
 ) {
   calendar = Calendar {
@@ -19,6 +20,8 @@ test "with no gaps, a window is just the days that are left on the calendar" (
   }
 
   study = Study { details: Details { title: "Faces" }, calendar }
-  expect window(study, [], march(today), 0)
-    == march(today).through(march(31)).filter(day => calendar.is_open_on(day))
+  expect window(study, [], march(today), 0, full.map(day => march(day)))
+    == march(today)
+      .through(march(31))
+      .filter(day => calendar.is_open_on(day) and not full.has(day.day))
 }

@@ -5,6 +5,7 @@ import server/backend { Now, Staff }
 import ./access
 import ./enrollment { Enrollment }
 import ./lab_time
+import ./places { Places }
 import ./standing
 import ./state { State }
 
@@ -18,8 +19,10 @@ export query of_study(staff: Staff, db: State, now: Now, study_id: Text) -> Text
   today = lab_time.today(study.calendar, now)
   var sheet = csv.Writer.for_people(',')  // This puts a ' before whatever could run as a formula.
   sheet.write_row(headings)
-  for (_, enrollment) in access.enrollments_in(db, staff, study_id) {
-    status = standing.status(study, enrollment, today)
+  enrolled = access.enrollments_in(db, staff, study_id)
+  places = Places(study, enrolled, today)
+  for (_, enrollment) in enrolled {
+    status = standing.status(study, enrollment, today, places.full_for(enrollment))
     for session, name in study.protocol.sessions {
       about: List<Text> = [masked(enrollment.contact.code), status.name, masked(name)]
       sheet.write_row(about + visit_cells(enrollment, session))

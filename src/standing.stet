@@ -1,4 +1,5 @@
-// Whether a participant can still finish within the rules, and if not, why.
+// Whether a participant can still finish within the rules, and if not, why. `full` has the days
+// that are full for them.
 import time { Date, DayNumber }
 import ../share/protocol { Gap }
 import ../share/status { Status }
@@ -6,11 +7,18 @@ import ./enrollment { Enrollment }
 import ./situations
 import ./state { Study }
 
-pub fn status(study: Study, enrollment: Enrollment, today: Date) -> Status {
+pub fn status(study: Study, enrollment: Enrollment, today: Date, full: [Date]) -> Status {
   // Someone is shown as within the rules just when there's a way for them to finish within them.
   claim if not enrollment.is_withdrawn {
+    (result is :on_track | :not_started | :waiting | :finished) == any days: List<DayNumber> {
+      situations.is_way_to_finish(study, enrollment.attended(), today, days, [])
+    }
+  }
+
+  // Of those, they're waiting just when every way has a full day.
+  claim if not enrollment.is_withdrawn {
     (result is :on_track | :not_started | :finished) == any days: List<DayNumber> {
-      situations.is_way_to_finish(study, enrollment.attended(), today, days)
+      situations.is_way_to_finish(study, enrollment.attended(), today, days, full)
     }
   }
 
@@ -28,8 +36,12 @@ pub fn status(study: Study, enrollment: Enrollment, today: Date) -> Status {
   }
 
   if enrollment.is_withdrawn { return :withdrawn }
-  done = enrollment.visits.size
-  is_possible = situations.can_finish(study, enrollment.attended(), today)
+  (attended, done) = (enrollment.attended(), enrollment.visits.size)
+  is_possible = situations.can_finish(study, attended, today, full)
+  if not is_possible and not full.is_empty() and situations.can_finish(study, attended, today) {
+    return :waiting
+  }
+
   status_of(is_possible, has_begun: done > 0, has_ended: done == study.protocol.sessions.size)
 }
 
@@ -49,14 +61,21 @@ pub spec fn may_come(
   today: Date,
   session: Size,
   day: Date,
+  full: [Date],
 ) -> Bool {
   not enrollment.is_withdrawn
     and enrollment.visits.size <= session < study.protocol.sessions.size
-    and situations.can_come(study, enrollment.attended(), today, session, day)
+    and situations.can_come(study, enrollment.attended(), today, session, day, full)
 }
 
-pub spec fn may_come_next(study: Study, enrollment: Enrollment, today: Date, day: Date) -> Bool {
-  may_come(study, enrollment, today, enrollment.visits.size, day)
+pub spec fn may_come_next(
+  study: Study,
+  enrollment: Enrollment,
+  today: Date,
+  day: Date,
+  full: [Date],
+) -> Bool {
+  may_come(study, enrollment, today, enrollment.visits.size, day, full)
 }
 
 // The days on which they can come to `session`. There are none once they've attended it.
@@ -65,45 +84,56 @@ pub fn offered_days(
   enrollment: Enrollment,
   today: Date,
   session: Size,
+  full: [Date],
 ) -> List<Date> {
   claim every day: Date {
-    result.has(day) == may_come(study, enrollment, today, session, day)
+    result.has(day) == may_come(study, enrollment, today, session, day, full)
   }
 
-  claim every day in result { day >= today and study.calendar.is_open_on(day) }
+  claim every day in result {
+    day >= today and study.calendar.is_open_on(day) and not full.has(day)
+  }
+
   claim every i in 1..result.size { result[i - 1] < result[i] }
 
   if enrollment.is_withdrawn { return [] }
   if not (enrollment.visits.size <= session < study.protocol.sessions.size) { return [] }
-  situations.window(study, enrollment.attended(), today, session)
+  situations.window(study, enrollment.attended(), today, session, full)
 }
 
 // The first and last days on which they can come to their next session.
-pub fn next_ends(study: Study, enrollment: Enrollment, today: Date) -> (Date, Date)? {
+pub fn next_ends(study: Study, enrollment: Enrollment, today: Date, full: [Date]) -> (Date, Date)? {
   claim if result is some((first, last)) {
-    may_come_next(study, enrollment, today, first) and may_come_next(study, enrollment, today, last)
+    may_come_next(study, enrollment, today, first, full)
+      and may_come_next(study, enrollment, today, last, full)
   }
 
   claim every day: Date {
-    if may_come_next(study, enrollment, today, day) {
+    if may_come_next(study, enrollment, today, day, full) {
       result is some((first, last)) and first <= day <= last
     }
   }
 
   if has_next(study, enrollment) {
-    situations.next_ends(study, enrollment.attended(), today)
+    situations.next_ends(study, enrollment.attended(), today, full)
   } else {
     none
   }
 }
 
 // Whether they can come to their next session on `day`.
-pub fn is_on_offer(study: Study, enrollment: Enrollment, today: Date, day: Date) -> Bool {
-  claim result == may_come_next(study, enrollment, today, day)
+pub fn is_on_offer(
+  study: Study,
+  enrollment: Enrollment,
+  today: Date,
+  day: Date,
+  full: [Date],
+) -> Bool {
+  claim result == may_come_next(study, enrollment, today, day, full)
 
   has_next(study, enrollment)
     and day >= today
-    and situations.is_offered(study, enrollment.attended(), day)
+    and situations.is_offered(study, enrollment.attended(), day, full)
 }
 
 fn has_next(study: Study, enrollment: Enrollment) -> Bool {
@@ -111,16 +141,21 @@ fn has_next(study: Study, enrollment: Enrollment) -> Bool {
 }
 
 // A booking lapses once its day has left the window.
-pub fn booking_that_holds(study: Study, enrollment: Enrollment, today: Date) -> Date? {
+pub fn booking_that_holds(
+  study: Study,
+  enrollment: Enrollment,
+  today: Date,
+  full: [Date],
+) -> Date? {
   claim result
-    == if enrollment.booked is some(day) and may_come_next(study, enrollment, today, day) {
+    == if enrollment.booked is some(day) and may_come_next(study, enrollment, today, day, full) {
       some(day)
     } else {
       none
     }
 
   day = try enrollment.booked
-  if is_on_offer(study, enrollment, today, day) { day } else { none }
+  if is_on_offer(study, enrollment, today, day, full) { day } else { none }
 }
 
 pub type Problem =
@@ -135,7 +170,7 @@ pub data MissedWindow { session: Text, last_day: Date }
 pub fn problem(study: Study, enrollment: Enrollment, today: Date) -> Problem? {
   claim (result is none)
     == (enrollment.is_withdrawn or any days: List<DayNumber> {
-      situations.is_way_to_finish(study, enrollment.attended(), today, days)
+      situations.is_way_to_finish(study, enrollment.attended(), today, days, [])
     })
 
   attended = enrollment.attended()
@@ -143,7 +178,8 @@ pub fn problem(study: Study, enrollment: Enrollment, today: Date) -> Problem? {
   if first_broken(study, attended) is some(found) { return :broke_gap(found) }
 
   // This is the window that they had before any of it went by.
-  (_, last_day) = next_ends(study, enrollment, study.calendar.first_day) else return :no_days_left
+  (_, last_day) =
+    next_ends(study, enrollment, study.calendar.first_day, []) else return :no_days_left
   :missed(MissedWindow { session: study.protocol.sessions[attended.size], last_day })
 }
 

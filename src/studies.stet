@@ -11,6 +11,7 @@ import ./access
 import ./amendments
 import ./enrollment { Enrollment }
 import ./lab_time
+import ./places { Places }
 import ./roles { Role }
 import ./situations
 import ./standing
@@ -44,7 +45,8 @@ export query list(staff: Staff, db: State, now: Now) -> List<ListedStudy> {
 // A status that nobody has is left out.
 fn tallies(study: Study, enrolled: [(Text, Enrollment)], now: Moment) -> List<Tally> {
   today = lab_time.today(study.calendar, now)
-  statuses = enrolled.map(((_, enrollment)) => standing.status(study, enrollment, today))
+  places = Places(study, enrolled, today)
+  statuses = enrolled.map(((_, it)) => standing.status(study, it, today, places.full_for(it)))
   Status.all
     .map(status => Tally { status, count: statuses.count(other => other == status) })
     .filter(tally => tally.count > 0)

@@ -44,6 +44,10 @@ view OwnStudy(outlook: Outlook) {
 
 fn headline(outlook: Outlook) -> Text {
   if outlook.status is :withdrawn { return "You've left this study." }
+  if outlook.status is :waiting {
+    return "You're waiting for a place. Days will be offered here if room appears."
+  }
+
   next = outlook.sessions.get(outlook.next) else return "You've finished every session. Thank you!"
   first = next.offered.first()
     else return "There's no day left that fits this study. Please get in touch with the lab."

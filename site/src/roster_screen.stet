@@ -16,19 +16,22 @@ view RosterScreen(id: Text) at "/studies/{id}" in StudyFrame {
   live everyone = await Server.roster.of_study(id)
 
   if @study.is_open {
-    <Totals rows={@everyone.rows}/>
+    <Totals rows={@everyone.rows} is_limited={@study.limit is not none}/>
     <RosterTable study={@study} everyone={@everyone}/>
   } else {
     <p class="empty">"People can be enrolled once a lead researcher has opened this study."</p>
   }
 }
 
-view Totals(rows: [RosterRow]) {
+view Totals(rows: [RosterRow], is_limited: Bool) {
   live outside = rows.count(row => row.status is :cannot_finish | :finished_outside)
 
   <dl class="stats">
     <div><dt>"Enrolled"</dt><dd>{rows.size}</dd></div>
     <div><dt>"Can still finish"</dt><dd>{rows.count(row => row.status.is_active())}</dd></div>
+    if is_limited {
+      <div><dt>"Waiting for a place"</dt><dd>{rows.count(row => row.status is :waiting)}</dd></div>
+    }
     <div><dt>"Finished"</dt><dd>{rows.count(row => row.status is :finished)}</dd></div>
     <div><dt>"Outside the rules"</dt><dd class.danger={@outside > 0}>{@outside}</dd></div>
   </dl>

@@ -10,6 +10,7 @@
 .progress span { background: var(--border) }
 .progress .share-on_track { background: var(--primary) }
 .progress .share-not_started { background: var(--offered) }
+.progress .share-waiting { background: light-dark(#ecd08a, #8a7130) }
 .progress .share-cannot_finish { background: var(--destructive) }
 .progress .share-finished { background: var(--attended) }
 .progress .share-finished_outside { background: light-dark(#d9a521, #e0b54a) }
