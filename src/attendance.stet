@@ -7,6 +7,7 @@ import ../share/protocol { Position }
 import ./access
 import ./account
 import ./enrollment { Enrollment, Entry, Note, Visit }
+import ./holds
 import ./lab_time
 import ./situations
 import ./standing
@@ -32,7 +33,7 @@ export mutation check_in(
   today = lab_time.today(study.calendar, tx.now)
   is_new = record_once(edit enrollment, study, session, day, today, entry)
   visit = copy enrollment.visits[session]
-  db.put_enrollment(id, enrollment)
+  if is_new { holds.save_afresh(edit db, study, id, enrollment, tx.now) }
   CheckedIn { is_new, day: visit.day, by: account.name_of(db, visit.by) }
 }
 
@@ -156,5 +157,5 @@ export mutation undo(
   _ = enrollment.visits.pop()
   enrollment.drop_booking()
   enrollment.history.push(Entry { at: tx.now, by: tx.user_id, event: :undid(session, day) })
-  db.put_enrollment(id, enrollment)
+  holds.save_afresh(edit db, access.study(db, staff, enrollment.study_id), id, enrollment, tx.now)
 }

@@ -3,11 +3,13 @@
 import calls
 import time { Date }
 import ./enrollment { Enrollment }
+import ./holds
 import ./lab_time
 import ./standing
 import ./state { Study }
 
-// Returns the enrollment with `day` booked, or with no booking if that's none.
+// Returns the enrollment with `day` booked, or with no booking if that's none, and with its held
+// days worked out afresh.
 pub fn with_booking(
   study: Study,
   enrollment: Enrollment,
@@ -26,7 +28,11 @@ pub fn with_booking(
       })
 
   claim if succeeds {
-    identical(result, Enrollment { ..enrollment, booked: day, lapsed: none })
+    identical(result, Enrollment { ..enrollment, booked: day, lapsed: none, held: result.held })
+      and identical(
+        result.held,
+        holds.afresh(study, Enrollment { ..enrollment, booked: day, lapsed: none }, lab_day, full),
+      )
   }
 
   // Nobody is booked for a day that has passed, into a lab that's closed, or for a full day.
@@ -40,5 +46,6 @@ pub fn with_booking(
     fail calls.invalid("That day isn't on offer. Choose one of the marked days.")
   }
 
-  Enrollment { ..enrollment, booked: day, lapsed: none }
+  booked = Enrollment { ..enrollment, booked: day, lapsed: none }
+  Enrollment { ..booked, held: holds.afresh(study, booked, today, full) }
 }

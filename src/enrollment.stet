@@ -36,6 +36,7 @@ pub data Enrollment {
   lapsed: Date? = none,  // a booking that has ended for good, which their page tells them of
   is_withdrawn: Bool = false,
   history: List<Entry> = [],
+  held: List<Date> = [],  // a day for each remaining session, or none. Read it through `holds`.
 }
 
 pub fn Enrollment.attended(self) -> List<Date> {
@@ -44,13 +45,19 @@ pub fn Enrollment.attended(self) -> List<Date> {
   @visits.map(visit => visit.day)
 }
 
+// Once the first of their held days has passed, they all lapse.
+pub fn Enrollment.holds(self, today: Date) -> List<Date> {
+  if @held.first() is some(first) and first >= today { copy @held } else { [] }
+}
+
 // The days from `today` on which they take a place. One that has several sessions is repeated.
 pub fn Enrollment.places_from(self, today: Date) -> List<Date> {
-  @attended().filter(day => day >= today)
+  (@attended() + @holds(today)).filter(day => day >= today)
 }
 
 pub fn Enrollment.drop_booking(edit self) { (@booked, @lapsed) = (none, none) }
 
 // A decision about a record names the revision that it was made on. `State.rules` sees to it that
-// this goes up with any change but a booking, even one that puts things back as they were.
+// this goes up with any change but a booking or a hold, even one that puts things back as they
+// were.
 pub fn Enrollment.revision(self) -> Int { @history.size }

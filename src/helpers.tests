@@ -3,6 +3,7 @@ import calls { CallError, Edit, ExportCall, Seen }
 import time { Date }
 import server/scenarios { TestClient }
 import ../share/protocol { Days, Position, Protocol }
+import ../share/status { Status }
 import ../share/study { Calendar, Limit }
 import ./attendance
 import ./enrollment { Contact }
@@ -111,4 +112,18 @@ pub fn limited_study(lead: TestClient, limit: Limit = 1, title: Str = "Word pair
   id = opened_study(lead, title)
   _ = lead.send(setting_limit(lead, id, limit))
   id
+}
+
+// The days in March that someone holds.
+pub fn held(staff: TestClient, id: Str) -> List<Int> {
+  staff.send(Server.records.get(id)).outlook.held.map(day => Int(day.day))
+}
+
+pub fn status_of(staff: TestClient, id: Str) -> Status {
+  staff.send(Server.records.get(id)).outlook.status
+}
+
+// Books a day in March for someone's next session.
+pub fn book(staff: TestClient, id: Str, day: Int) {
+  staff.send(Server.records.book(id, staff.send(Server.records.get(id)).outlook.next, march(day)))
 }

@@ -22,6 +22,7 @@ pub data Outlook {
   next: Int,  // how many sessions they've attended, and so the position of the next one
   booked: Date?,
   lapsed_booking: Date?,  // a booked day that has passed, or that a change of rules ended
+  held: List<Date>,       // a day for each remaining session, or none
   sessions: List<SessionOutlook>,
 }
 
@@ -39,6 +40,7 @@ pub spec fn Outlook.shows(
     and @status == standing.status(study, enrollment, @today, full)
     and @next == enrollment.visits.size
     and @booked == standing.booking_that_holds(study, enrollment, @today, full)
+    and @held == enrollment.holds(@today)
     and @sessions.size == study.protocol.sessions.size
     and every i in 0..@sessions.size {
       @sessions[i].name == study.protocol.sessions[i]
@@ -108,6 +110,7 @@ pub fn Outlook.new(
     next: enrollment.visits.size,
     booked,
     lapsed_booking: if booked is none { enrollment.booked else enrollment.lapsed } else { none },
+    held: enrollment.holds(today),
     sessions: List.filled_by(study.protocol.sessions.size, session => SessionOutlook {
       name: study.protocol.sessions[session],
       attended: enrollment.visits.get(session)?.day,

@@ -9,6 +9,7 @@ import server/private_rows { Private }
 import ./access
 import ./account_mail
 import ./enrollment { Code, Contact, Enrollment, Entry, Event, Note }
+import ./holds
 import ./roles { Role }
 import ./state { State, UserName, code_key, database, no_account }
 
@@ -77,16 +78,15 @@ export mutation set_withdrawn(
 ) {
   var enrollment = access.enrollment(db, staff, id)
   seen.check_unchanged(enrollment.revision())
+  event: Event = if is_withdrawn { :withdrew } else { :reinstated }
+  enrollment.history.push(Entry { at: tx.now, by: tx.user_id, event, note })
   if enrollment.is_withdrawn != is_withdrawn {
     enrollment.is_withdrawn = is_withdrawn
     enrollment.drop_booking()
-  } else if note.is_blank() {
-    return  // A colleague got there first, and there's nothing to add to the history.
+    holds.save_afresh(edit db, access.study(db, staff, enrollment.study_id), id, enrollment, tx.now)
+  } else if not note.is_blank() {
+    db.put_enrollment(id, enrollment)  // A colleague got there first, so only the note is new.
   }
-
-  event: Event = if is_withdrawn { :withdrew } else { :reinstated }
-  enrollment.history.push(Entry { at: tx.now, by: tx.user_id, event, note })
-  db.put_enrollment(id, enrollment)
 }
 
 // For someone who was enrolled by mistake, or has asked for their dates to be deleted.

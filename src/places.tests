@@ -1,12 +1,18 @@
 // Full days, and the places that are held. Each study has one place a day, unless a test says not.
+import tasks
 import test_tabs { css }
 import server/scenarios { TestClient }
 import ./account { joined, signed_in }
-import ./helpers { attend, came_on, enrolled, limited_study, march, refusal, skip_days }
+import ./helpers {
+  attend, book, came_on, enrolled, held, limited_study, march, opened_study, refusal, seen_protocol,
+  seen_record, set_withdrawn, setting_limit, skip_days, status_of, undoing,
+}
 import ./main { play }
 import ./mine
+import ./participants
 import ./records
 import ./spreadsheet
+import ./studies
 
 with scenarios, test_tabs
 
@@ -14,19 +20,163 @@ fn offered(staff: TestClient, id: Str, session: Int) -> List<Int> {
   staff.send(Server.records.get(id)).outlook.sessions[session].offered.map(day => Int(day.day))
 }
 
+fn days(first: Int, last: Int) -> List<Int> { List.filled_by(last - first + 1, i => first + i) }
+
+const not_on_offer = "That day isn't on offer. Choose one of the marked days."
+
+test "a booking holds a day for every session, which nobody else is offered until it's canceled" {
+  play(() => {
+    (lead, pat, quinn) = (signed_in("admin"), joined("pat"), joined("quinn"))
+    study = limited_study(lead)
+    pats = enrolled(lead, study, "Pat", "pat@example.com")
+    quinns = enrolled(lead, study, "Quinn", "quinn@example.com")
+    tab = pat.open_tab("/")
+    tab.click("Book Friday, March 5, 2027")
+    for shown in [tab, lead.open_tab("/participants/{pats}")] {
+      expect shown.texts(css(".hold")) == [
+        "A place is held on Fri, Mar 5.",
+        "A place is held on Tue, Mar 9.",
+        "A place is held on Sun, Mar 14.",
+      ]
+      expect shown.texts(css(".day.held")) == ["5", "9", "14"]
+    }
+
+    expect offered(lead, pats, 0) == days(1, 23)
+    expect offered(lead, quinns, 0) == days(2, 23).filter(day => not [5, 9, 14].has(day))
+    expect refusal(quinn, Server.mine.book(quinns, 0, march(1))) == not_on_offer
+    tab.click("Cancel the booking")
+    expect held(lead, pats).is_empty() and tab.count(css(".held")) == 0
+    expect offered(lead, quinns, 0) == days(1, 23)
+  })
+}
+
+test "someone who has begun keeps a way to finish, whatever others book" {
+  play(() => {
+    lead = signed_in("admin")
+    study = limited_study(lead)
+    (pat, quinn) = (came_on(lead, study, "Pat", [1]), enrolled(lead, study, "Quinn"))
+    expect held(lead, pat) == [5, 10] and offered(lead, pat, 1) == [4, 5]
+    book(lead, quinn, 4)
+    for _ in 0..2 {
+      expect held(lead, quinn) == [4, 8, 13]
+      expect offered(lead, pat, 1) == [5] and offered(lead, pat, 2) == [9, 10]
+      scenarios.kill()
+      scenarios.start([])
+    }
+
+    skip_days(3)
+    attend(lead, quinn, 0, 4)
+    skip_days(1)
+    attend(lead, pat, 1, 5)
+    expect held(lead, pat) == [10]
+    lead.send(undoing(lead, pat, 1, march(5)))
+    expect held(lead, pat) == [5, 10]
+  })
+}
+
+// Returns the refusal, or "" if the day was booked.
+fn try_to_book(client: TestClient, id: Str, day: Int) -> Text {
+  client.send(Server.mine.book(id, 0, march(day))) catch error { return error.message }
+  ""
+}
+
+test "if three people ask for two places at once, two get them" {
+  play(() => {
+    lead = signed_in("admin")
+    study = limited_study(lead, 2)
+    names: List<Text> = ["pat", "quinn", "rae"]
+    clients = names.map(name => joined(name))
+    ids = names.map(name => enrolled(lead, study, name, "{name}@example.com"))
+    (first, second, third) = tasks.all(
+      () => try_to_book(clients[0], ids[0], 2),
+      () => try_to_book(clients[1], ids[1], 2),
+      () => try_to_book(clients[2], ids[2], 2),
+    )
+
+    answers = [first, second, third]
+    expect answers.sorted() == ["", "", not_on_offer]
+    for i, id in ids {
+      expect held(lead, id) == if answers[i].is_empty() { [2, 6, 11] } else { List<Int>() }
+    }
+  })
+}
+
+test "held days lapse once the first has passed, and others can then take them" {
+  play(() => {
+    lead = signed_in("admin")
+    study = limited_study(lead)
+    (pat, quinn) = (came_on(lead, study, "Pat", [1]), enrolled(lead, study, "Quinn"))
+    book(lead, pat, 4)
+    skip_days(3)
+    expect held(lead, pat) == [4, 9]
+    skip_days(1)
+    expect held(lead, pat).is_empty() and offered(lead, pat, 1) == [5]
+    book(lead, quinn, 5)
+    expect status_of(lead, pat) is :waiting
+    skip_days(1)
+    expect status_of(lead, pat) is :cannot_finish
+  })
+}
+
+// It has two sessions with no gap.
+fn gapless_study(lead: TestClient) -> Text {
+  study = lead.send(Server.studies.create("Faces", march(1), march(31), "UTC"))
+  _ = lead.send(setting_limit(lead, study, 1))
+  lead.send(Server.studies.open(study, seen_protocol(lead, study)))
+  study
+}
+
+test "two sessions on one day take one place" {
+  play(() => {
+    lead = signed_in("admin")
+    study = gapless_study(lead)
+    pat = enrolled(lead, study, "Pat")
+    book(lead, pat, 1)
+    expect held(lead, pat) == [1, 31]
+    attend(lead, pat, 0, 1)
+    attend(lead, pat, 1, 1)
+    expect held(lead, pat).is_empty()
+  })
+}
+
+test "withdrawing or erasing someone frees their held days, and only in their study" {
+  play(() => {
+    lead = signed_in("admin")
+    (study, other) = (limited_study(lead), limited_study(lead, title: "Faces"))
+    (pat, quinn) = (enrolled(lead, study, "Pat"), enrolled(lead, study, "Quinn"))
+    book(lead, pat, 5)
+    expect offered(lead, enrolled(lead, other, "Rae"), 0) == days(1, 23)
+    if each(true, false) {
+      set_withdrawn(lead, pat, true)
+    } else {
+      lead.send(Server.participants.erase(pat, seen_record(lead, pat)))
+    }
+
+    expect offered(lead, quinn, 0) == days(1, 23)
+  })
+}
+
+test "nothing is held in a study with no limit" {
+  play(() => {
+    lead = signed_in("admin")
+    pat = came_on(lead, opened_study(lead), "Pat", [1])
+    book(lead, pat, 4)
+    expect held(lead, pat).is_empty()
+  })
+}
+
 test "someone whose only day is full is waiting, which isn't outside the rules" {
   play(() => {
     (lead, pat) = (signed_in("admin"), joined("pat"))
     study = limited_study(lead)
+    pats = came_on(lead, study, "Pat", [1], "pat@example.com")
+    book(lead, pats, 4)
     skip_days(4)
-    (pats, quinns) =
-      (came_on(lead, study, "Pat", [1], "pat@example.com"), enrolled(lead, study, "Quinn"))
-    attend(lead, quinns, 0, 5)
+    attend(lead, enrolled(lead, study, "Quinn"), 0, 5)
     expect offered(lead, pats, 1).is_empty() and offered(lead, pats, 2).is_empty()
     expect pat.open_tab("/")
       .is_visible("You're waiting for a place. Days will be offered here if room appears.")
-    expect refusal(pat, Server.mine.book(pats, 1, march(5)))
-      == "That day isn't on offer. Choose one of the marked days."
+    expect refusal(pat, Server.mine.book(pats, 1, march(5))) == not_on_offer
     expect lead.send(Server.spreadsheet.of_study(study)).contains("Pat,waiting,Recall")
     tab = lead.open_tab("/studies/{study}")
     expect tab.texts(css("tbody .badge")) == ["On track", "Waiting for a place"]

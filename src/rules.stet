@@ -177,11 +177,11 @@ pub State is saved_state.Stored {
 
     is_revised = all_edits(before, after, (was, now) => {
       now.revision() > was.revision()
-        or now == Enrollment { ..was, booked: now.booked, lapsed: now.lapsed }
+        or now == Enrollment { ..was, booked: now.booked, lapsed: now.lapsed, held: now.held }
     })
 
     kept_revision =
-      tx.keeps_rule("any change to a record but a booking is a new revision", is_revised)
+      tx.keeps_rule("any change to a record but a booking or a hold is a new revision", is_revised)
     proved require kept_revision
   }
 
@@ -207,14 +207,19 @@ pub State is saved_state.Stored {
   }
 }
 
-// Whether all that a change did to the enrollments was to set this user's bookings.
+// Whether all that a change did to the enrollments was to set this user's bookings, and the days
+// that they hold.
 fn only_books_for(before: State, after: State, user_id: Str) -> Bool {
   after.enrollments.all_changes(before.enrollments, (_, old_row, new_row) => {
     (some(was), some(now)) = (old_row, new_row) else return false
     was.owner == user_id
       and now.owner == user_id
-      and contents(now)
-        == Enrollment { ..contents(was), booked: contents(now).booked, lapsed: none }
+      and contents(now) == Enrollment {
+        ..contents(was),
+        booked: contents(now).booked,
+        lapsed: none,
+        held: contents(now).held,
+      }
   })
 }
 

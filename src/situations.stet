@@ -118,6 +118,35 @@ pub fn is_offered(study: Study, attended: [Date], day: Date, full: [Date] = []) 
   windows.is_offered(situation(study, attended, day, full), attended.size, day.day_number())
 }
 
+// Whether coming on the days in `planned`, one for each remaining session, is a way to finish.
+pub spec fn is_plan(
+  study: Study,
+  attended: [Date],
+  today: Date,
+  planned: [Date],
+  full: [Date],
+) -> Bool {
+  attended.size + planned.size == study.protocol.sessions.size and any days: List<DayNumber> {
+    is_way_to_finish(study, attended, today, days, full)
+      and every i in 0..planned.size { days[attended.size + i] == planned[i].day_number() }
+  }
+}
+
+// Returns the last day of each remaining session's window. Together they're a way to finish.
+pub fn last_days(study: Study, attended: [Date], today: Date, full: [Date]) -> List<Date>? {
+  require attended.size <= study.protocol.sessions.size
+  claim if result is some(found) { is_plan(study, attended, today, found, full) }
+  claim every days: List<DayNumber> {
+    if is_way_to_finish(study, attended, today, days, full) {
+      result is some(found)
+        and every i in 0..found.size { days[attended.size + i] <= found[i].day_number() }
+    }
+  }
+
+  latest = try situation(study, attended, today, full).latest()
+  latest[attended.size..].map(day => Date.from_day_number(day))
+}
+
 fn situation(study: Study, attended: [Date], today: Date, full: [Date]) -> Situation {
   require attended.size <= study.protocol.sessions.size
   claim result.session_count == study.protocol.sessions.size

@@ -315,13 +315,14 @@ test "no change of rules gives anyone a booking" {
   expect rule_broken(:lead, db => amend(edit db, a_study(), line), anns, closed) == rule
 }
 
-test "any change to a record but a booking is a new revision" {
+test "any change to a record but a booking or a hold is a new revision" {
   changed = each(
     Enrollment { ..an_enrollment(), is_withdrawn: true },
     Enrollment { ..an_enrollment(), contact: Contact { code: "P1", name: "Annie" } },
   )
 
-  expect broken_by_saving(changed) == "any change to a record but a booking is a new revision"
+  expect broken_by_saving(changed)
+    == "any change to a record but a booking or a hold is a new revision"
   expect broken_by_saving(with_line(changed, :edited)) is none
 }
 

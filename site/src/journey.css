@@ -21,3 +21,9 @@
 .calendar-key { display: flex; flex-wrap: wrap; gap: 0.4rem; align-items: center; font-size: 0.85rem; color: var(--muted-foreground) }
 .swatch { width: 1rem; height: 1rem; border-radius: 4px }
 .swatch:not(:first-child) { margin-inline-start: 0.8rem }
+
+/* A held day has a dot under its number. */
+.held { position: relative }
+.held::after { content: ""; position: absolute; inset: auto calc(50% - 3px) 2px; height: 6px; border-radius: 50%; background: currentColor }
+.swatch.held { flex: none; background: var(--muted) }
+.hold { display: flex; gap: 0.4rem; align-items: center }

@@ -41,7 +41,13 @@ pub view Journey(outlook: Outlook, on.book: Date?) {
             <span class="swatch later"></span>"Later sessions"
           }
         }
+        if not outlook.held.is_empty() { <span class="swatch held"></span>"Place held" }
       </p>
+      if outlook.held.first() is some(day) {
+        <small class="muted">
+          "The held places lapse if {day_text(day, outlook.today)} passes without a visit. Other days may fill up."
+        </small>
+      }
     </div>
   </div>
 }
@@ -66,6 +72,8 @@ view Step(outlook: Outlook, position: Int, session: SessionOutlook, on.cancel_bo
       <h3>{session.name}</h3>
       if session.attended is some(day) {
         <p class="muted">"Attended {day_text(day, outlook.today)}"</p>
+      } else if outlook.status is :waiting {
+        <p class="muted">"Waiting for a place."</p>
       } else if session.offered.is_empty() {
         <p class="muted">"No days are offered."</p>
       } else {
@@ -82,6 +90,11 @@ view Step(outlook: Outlook, position: Int, session: SessionOutlook, on.cancel_bo
             >
               "Cancel"
             </button>
+          </p>
+        }
+        if outlook.held.get(position - outlook.next) is some(day) {
+          <p class="hold">
+            <span class="swatch held"></span>"A place is held on {day_text(day, outlook.today)}."
           </p>
         }
       }
@@ -142,6 +155,7 @@ view JourneyDay(outlook: Outlook, date: Date, on.book) {
     <button
       class="day offered"
       class.booked={outlook.booked == date}
+      class.held={outlook.held.has(date)}
       aria-label="Book {locale.date(date, :full)}"
       aria-pressed={outlook.booked == date}
       on.click={await on.book()}
@@ -153,7 +167,13 @@ view JourneyDay(outlook: Outlook, date: Date, on.book) {
       {date.day}
     </span>
   } else if @offered is some(position) {
-    <span class="day later" data-tip={outlook.sessions[position].name}>{date.day}</span>
+    <span
+      class="day later"
+      class.held={outlook.held.has(date)}
+      data-tip={outlook.sessions[position].name}
+    >
+      {date.day}
+    </span>
   } else {
     <span class="day" class.closed={date < outlook.today}>{date.day}</span>
   }
