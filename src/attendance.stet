@@ -31,7 +31,8 @@ export mutation check_in(
   study = access.study(db, staff, enrollment.study_id)
   entry = Entry { at: tx.now, by: tx.user_id, event: :checked_in(session, day), note }
   today = lab_time.today(study.calendar, tx.now)
-  is_new = record_once(edit enrollment, study, session, day, today, entry)
+  full = access.full_days(db, study, id, enrollment, tx.now)
+  is_new = record_once(edit enrollment, study, session, day, today, full, entry)
   visit = copy enrollment.visits[session]
   if is_new { holds.save_afresh(edit db, study, id, enrollment, tx.now) }
   CheckedIn { is_new, day: visit.day, by: account.name_of(db, visit.by) }
@@ -44,6 +45,7 @@ fn record_once(
   session: Position,
   day: Date,
   today: Date,
+  full: [Date],
   entry: Entry,
 ) -> Bool {
   // A session that's already recorded is left as it is, and nothing is recorded in its place.
@@ -59,24 +61,45 @@ fn record_once(
   // Nobody who comes today, on a day that they're offered, is turned away.
   claim if day == today
       and session == old enrollment.visits.size
-      and standing.may_come_next(study, old enrollment, today, day, []) {
+      and standing.may_come_next(study, old enrollment, today, day, full) {
     succeeds
+  }
+
+  // Nor is anyone who gives a reason, however full the day is.
+  claim if check_can_attend(study, old enrollment, session, day, today) returns _ {
+    succeeds or unicode.trim(entry.note).is_empty()
   }
 
   if session < enrollment.visits.size { return false }
   check_can_attend(study, enrollment, session, day, today)
-  was_offered = situations.is_offered(study, enrollment.attended(), day)
+  offer = offer_of(study, enrollment, day, today, full)
+  was_offered = offer is :offered
   if not was_offered and unicode.trim(entry.note).is_empty() {
-    fail calls.invalid(
-      "That day is outside their window. Say why, to record it anyway.",
-      field: "note",
-    )
+    fail calls.invalid("{offer.why_not} Say why, to record it anyway.", field: "note")
   }
 
   enrollment.visits.push(Visit { day, by: entry.by, was_offered })
   enrollment.drop_booking()
   enrollment.history.push(entry)
   true
+}
+
+table Offer      | why_not: Str {
+  offered        | ""
+  outside_window | "That day is outside their window."
+  day_is_full    | "Today is full."
+  no_room_later  | "Coming today leaves them no place for a later session."
+}
+
+// Today is judged with places, and an earlier day without.
+fn offer_of(study: Study, enrollment: Enrollment, day: Date, today: Date, full: [Date]) -> Offer {
+  attended = enrollment.attended()
+  if not situations.is_offered(study, attended, day) { return :outside_window }
+  if day != today or full.is_empty() or situations.is_offered(study, attended, day, full) {
+    return :offered
+  }
+
+  if full.has(day) { :day_is_full } else { :no_room_later }
 }
 
 fn check_can_attend(
@@ -109,8 +132,15 @@ fn check_can_attend(
 }
 
 // What it would mean to record a visit. A `harmless` day wasn't offered, as when the lab opened
-// specially, but leaves a way to finish.
-pub type Preview = offered | harmless | breaks_rules | already_recorded | impossible
+// specially, but leaves a way to finish. The two cases after that weren't offered for lack of room.
+pub type Preview =
+  | offered
+  | harmless
+  | day_is_full
+  | no_room_later
+  | breaks_rules
+  | already_recorded
+  | impossible
 
 export query preview(
   staff: Staff,
@@ -125,11 +155,13 @@ export query preview(
   study = access.study(db, staff, enrollment.study_id)
   today = lab_time.today(study.calendar, now)
   check_can_attend(study, enrollment, session, day, today) catch _ { return :impossible }
-  if situations.is_offered(study, enrollment.attended(), day) { return :offered }
-  if situations.can_finish(study, enrollment.attended() + [day], today) {
-    :harmless
-  } else {
-    :breaks_rules
+  match offer_of(study, enrollment, day, today, access.full_days(db, study, id, enrollment, now)) {
+    :offered => :offered
+    :day_is_full => :day_is_full
+    :no_room_later => :no_room_later
+    :outside_window if situations.can_finish(study, enrollment.attended() + [day], today) =>
+      :harmless
+    :outside_window => :breaks_rules
   }
 }
 

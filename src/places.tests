@@ -7,6 +7,7 @@ import ./helpers {
   attend, book, came_on, enrolled, held, limited_study, march, opened_study, refusal, seen_protocol,
   seen_record, set_withdrawn, setting_limit, skip_days, status_of, undoing,
 }
+import ./attendance
 import ./main { play }
 import ./mine
 import ./participants
@@ -183,5 +184,80 @@ test "someone whose only day is full is waiting, which isn't outside the rules" 
     expect tab.texts(css(".stats dd")) == ["2", "1", "1", "0", "0"]
     tab.visit("/studies")
     expect tab.texts(css(".study-card .badge")) == ["1 on track", "1 waiting for a place"]
+  })
+}
+
+// ## Check-ins
+
+fn walk_in(staff: TestClient, id: Str) {
+  expect staff.send(Server.attendance.check_in(id, 0, march(1), "Came a long way")).is_new
+}
+
+test "a visit on a full day needs a reason, and displaces nobody" {
+  play(() => {
+    lead = signed_in("admin")
+    study = limited_study(lead)
+    [pat, quinn, rae] =
+      ["Pat", "Quinn", "Rae"].map(name => enrolled(lead, study, name)) else panic("three")
+    book(lead, pat, 1)
+    tab = lead.open_tab("/participants/{quinn}")
+    tab.click("Check in for Learning")
+    expect tab.has_text(css("dialog .alert"), "Today is full, so it wasn't offered.")
+    tab.click("Record visit")
+    expect tab.is_visible("Today is full. Say why, to record it anyway.")
+    tab.type("Note", "Came a long way")
+    tab.click("Record visit")
+    expect held(lead, quinn) == [4, 9]
+
+    walk_in(lead, rae)
+    expect status_of(lead, rae) is :waiting and held(lead, rae).is_empty()
+    attend(lead, pat, 0, 1)
+    expect held(lead, pat) == [5, 10]
+    sheet = lead.send(Server.spreadsheet.of_study(study))
+    expect sheet.contains("Pat,on_track,Learning,2027-03-01,0,yes")
+      and sheet.contains("Quinn,on_track,Learning,2027-03-01,0,no")
+
+    set_withdrawn(lead, quinn, true)
+    expect status_of(lead, rae) is :on_track and offered(lead, rae, 1) == [4]
+    expect held(lead, rae).is_empty()
+    book(lead, rae, 4)
+    expect held(lead, rae) == [4, 9]
+    set_withdrawn(lead, quinn, false)
+    expect status_of(lead, quinn) is :waiting and held(lead, quinn).is_empty()
+  })
+}
+
+test "a visit on an empty day needs a reason if it leaves no place for a later session" {
+  play(() => {
+    lead = signed_in("admin")
+    study = limited_study(lead)
+    book(lead, enrolled(lead, study, "Pat"), 5)
+    quinn = enrolled(lead, study, "Quinn")
+    tab = lead.open_tab("/participants/{quinn}")
+    tab.click("Check in for Learning")
+    expect tab.has_text(
+      css("dialog .alert"),
+      "the days that it leaves for a later session are full",
+    )
+    expect refusal(lead, Server.attendance.check_in(quinn, 0, march(1), ""))
+      == "Coming today leaves them no place for a later session. Say why, to record it anyway."
+
+    // An earlier day is judged without places.
+    skip_days(1)
+    attend(lead, quinn, 0, 1)
+    expect status_of(lead, quinn) is :waiting
+  })
+}
+
+test "undoing a visit that overfilled a day leaves no hold on it" {
+  play(() => {
+    lead = signed_in("admin")
+    study = limited_study(lead)
+    skip_days(4)
+    attend(lead, enrolled(lead, study, "Quinn"), 0, 5)
+    pat = came_on(lead, study, "Pat", [1, 5])
+    expect held(lead, pat) == [10]
+    lead.send(undoing(lead, pat, 1, march(5)))
+    expect status_of(lead, pat) is :waiting and held(lead, pat).is_empty()
   })
 }

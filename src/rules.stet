@@ -99,19 +99,20 @@ pub State is saved_state.Stored {
     kept_start = tx.keeps_rule("an enrollment begins with no visits or booking", begins_empty)
     proved require kept_start
 
-    stays_in_study = all_edits(before, after, (was, now) => now.study_id == was.study_id)
+    stays_in_study = all_edits(before, after, (_, was, now) => now.study_id == was.study_id)
     kept_study = tx.keeps_rule("an enrollment never moves to another study", stays_in_study)
     proved require kept_study
 
-    keeps_days = all_edits(before, after, (was, now) => visit_rules.keeps_days(was, now))
+    keeps_days = all_edits(before, after, (_, was, now) => visit_rules.keeps_days(was, now))
     kept_days = tx.keeps_rule("a recorded day is never overwritten", keeps_days)
     proved require kept_days
 
-    is_signed = all_edits(before, after, (was, now) => visit_rules.is_signed(was, now, tx.user_id))
+    is_signed =
+      all_edits(before, after, (_, was, now) => visit_rules.is_signed(was, now, tx.user_id))
     kept_history = tx.keeps_rule("the history keeps who recorded or undid each visit", is_signed)
     proved require kept_history
 
-    has_come = all_edits(before, after, (was, now) => {
+    has_come = all_edits(before, after, (_, was, now) => {
       if now.visits.size <= was.visits.size { return true }
       study = studies.get(now.study_id) else return false
       visit_rules.has_come(was, now, lab_time.today(study.calendar, tx.now))
@@ -120,20 +121,28 @@ pub State is saved_state.Stored {
     kept_order = tx.keeps_rule("a new visit isn't in the future, or before the last", has_come)
     proved require kept_order
 
-    is_described = all_edits(before, after, (was, now) => visit_rules.is_described(was, now))
+    is_described = all_edits(before, after, (_, was, now) => visit_rules.is_described(was, now))
     kept_lines = tx.keeps_rule("the history says which visit was recorded or undone", is_described)
     proved require kept_lines
 
-    is_taking_part = all_edits(before, after, (was, now) => {
+    is_taking_part = all_edits(before, after, (_, was, now) => {
       now.visits.size <= was.visits.size or not now.is_withdrawn
     })
 
     kept_withdrawal = tx.keeps_rule("someone who is withdrawn isn't checked in", is_taking_part)
     proved require kept_withdrawal
 
-    is_excused = all_edits(before, after, (was, now) => {
-      study = studies.get(now.study_id) else return now.visits.size <= was.visits.size
-      visit_rules.is_offered_or_excused(study, was, now)
+    is_excused = all_edits(before, after, (id, was, now) => {
+      if now.visits.size <= was.visits.size { return true }
+      study = studies.get(now.study_id) else return false
+      full = access.full_days(before, study, id, was, tx.now)
+      visit_rules.is_offered_or_excused(
+        study,
+        was,
+        now,
+        lab_time.today(study.calendar, tx.now),
+        full,
+      )
     })
 
     kept_reason =
@@ -142,17 +151,18 @@ pub State is saved_state.Stored {
 
     // ## Bookings
 
-    is_on_offer = all_edits(before, after, (was, now) => {
+    is_on_offer = all_edits(before, after, (id, was, now) => {
       day = now.booked else return true
       if was.booked == day { return true }
       study = studies.get(now.study_id) else return false
-      standing.is_on_offer(study, now, lab_time.today(study.calendar, tx.now), day, [])
+      full = access.full_days(before, study, id, was, tx.now)
+      standing.is_on_offer(study, now, lab_time.today(study.calendar, tx.now), day, full)
     })
 
     kept_offer = tx.keeps_rule("only a day that's on offer is booked", is_on_offer)
     proved require kept_offer
 
-    is_dropped = all_edits(before, after, (was, now) => {
+    is_dropped = all_edits(before, after, (_, was, now) => {
       (now.booked is none and now.lapsed is none)
         or (now.visits == was.visits and now.is_withdrawn == was.is_withdrawn)
     })
@@ -175,7 +185,7 @@ pub State is saved_state.Stored {
 
     // ## Decisions
 
-    is_revised = all_edits(before, after, (was, now) => {
+    is_revised = all_edits(before, after, (_, was, now) => {
       now.revision() > was.revision()
         or now == Enrollment { ..was, booked: now.booked, lapsed: now.lapsed, held: now.held }
     })
@@ -223,11 +233,15 @@ fn only_books_for(before: State, after: State, user_id: Str) -> Bool {
   })
 }
 
-// Tests each enrollment that a change has edited, as it was and as it is now.
-fn all_edits(before: State, after: State, is_allowed: fn(Enrollment, Enrollment) -> Bool) -> Bool {
-  after.enrollments.all_changes(before.enrollments, (_, old_row, new_row) => {
+// Tests each enrollment that a change has edited, with its id, as it was and as it is now.
+fn all_edits(
+  before: State,
+  after: State,
+  is_allowed: fn(Text, Enrollment, Enrollment) -> Bool,
+) -> Bool {
+  after.enrollments.all_changes(before.enrollments, (id, old_row, new_row) => {
     (some(was), some(now)) = (old_row, new_row) else return true
-    is_allowed(contents(was), contents(now))
+    is_allowed(id, contents(was), contents(now))
   })
 }
 

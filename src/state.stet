@@ -9,6 +9,7 @@ import server/saved_state
 import server/store
 import ../share/protocol { Protocol }
 import ../share/study { Calendar, Details, Limit }
+import ./access
 import ./enrollment { Code, Enrollment }
 import ./gaps
 import ./lab_time

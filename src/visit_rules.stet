@@ -1,5 +1,6 @@
 // How an enrollment's visits may change. `State.rules` tests these, whichever mutation made the
-// change, so they share no code with the mutations, apart from the proved test of a window.
+// change, so they share no code with the mutations, apart from the proved tests of a window and
+// of a full day.
 import time { Date }
 import unicode
 import ./enrollment { Enrollment }
@@ -37,12 +38,24 @@ pub fn is_described(was: Enrollment, now: Enrollment) -> Bool {
   }
 }
 
-pub fn is_offered_or_excused(study: Study, was: Enrollment, now: Enrollment) -> Bool {
+// `full` has the days that were full for them, which only count against a visit today.
+pub fn is_offered_or_excused(
+  study: Study,
+  was: Enrollment,
+  now: Enrollment,
+  today: Date,
+  full: [Date],
+) -> Bool {
   added = now.visits.get(was.visits.size) else return true
 
   // A visit past the last session has no window, and `State.invariants` refuses it.
   if was.visits.size >= study.protocol.sessions.size { return true }
   line = now.history.get(was.history.size) else return false
-  added.was_offered == situations.is_offered(study, was.attended(), added.day)
-    and (added.was_offered or not unicode.trim(line.note).is_empty())
+  is_offered = if added.day == today {
+    situations.is_offered(study, was.attended(), today, full)
+  } else {
+    situations.is_offered(study, was.attended(), added.day)
+  }
+
+  added.was_offered == is_offered and (added.was_offered or not unicode.trim(line.note).is_empty())
 }

@@ -47,6 +47,12 @@ pub view CheckInDialog(arrival: Arrival, on.close) {
         some(:harmless) => <p class="alert warning">
           "That day wasn't offered, but they can still keep the rules. Say why in the note."
         </p>
+        some(:day_is_full) => <p class="alert warning">
+          "Today is full, so it wasn't offered. Recording it breaks no rule, and takes nobody's place. Say why in the note."
+        </p>
+        some(:no_room_later) => <p class="alert warning">
+          "Today wasn't offered, since the days that it leaves for a later session are full. They'll be waiting for a place. Say why in the note."
+        </p>
         some(:breaks_rules) => <p class="alert danger">
           "That day is outside their window, so they won't finish within the rules. Say why in the note."
         </p>
