@@ -1,15 +1,15 @@
-// A change to a study's gaps or calendar applies to everyone who's already enrolled. So one that
-// would hurt any of them is refused with a warning, until the lead researcher accepts that.
+// A change to a study's gaps, calendar or limit applies to everyone who's already enrolled. So one
+// that would hurt any of them is refused with a warning, until the lead researcher accepts that.
 import calls
 import time { DayNumber }
 import server/backend { Staff, Tx }
-import server/private_rows { Private }
 import ../share/warnings { needs_accepting }
 import ./access
 import ./enrollment { Enrollment }
 import ./lab_time
 import ./rule_changes
 import ./rule_changes { Amendment }
+import ./serving
 import ./situations
 import ./standing
 import ./state { State, Study }
@@ -23,41 +23,30 @@ pub fn save(edit db: State, staff: Staff, tx: Tx, id: Str, amended: Study) {
     db.amendments.insert((id, db.amendments.count_under(id)), line)
   }
 
-  end_lapsed_bookings(edit db, staff, id, study, tx.now)
+  save_people(edit db, staff, id, study, amended, tx.now)
   db.studies.put(id, amended)
 }
 
-// A saved booking holds whenever its day is on offer. So before the rules change, each that has
-// lapsed is ended for good, or the new rules might bring it back.
-fn end_lapsed_bookings(edit db: State, staff: Staff, id: Str, study: Study, now: Moment) {
-  claim only_ends_bookings(old db, db, staff)
+fn save_people(edit db: State, staff: Staff, id: Str, study: Study, amended: Study, now: Moment) {
+  claim keeps_records(old db, db, staff)
 
-  today = lab_time.today(study.calendar, now)
-  for key in db.enrollments.all_with_key(it => it.study, id).keys() {
-    invariant only_ends_bookings(old db, db, staff)
+  enrolled = access.enrollments_in(db, staff, id)
+  for at, (key, served) in serving.after_change(study, amended, enrolled, now) {
+    invariant keeps_records(old db, db, staff)
 
-    stored = db.enrollments.get(key) else panic("its key was just read")
-    enrollment = access.read_as_staff(staff, stored)
-    if enrollment.booked is some(day)
-        and not standing.is_on_offer(study, enrollment, today, day, []) {
-      prove identical((old db).enrollments.row(key), some(stored))
-      db.put_enrollment(key, Enrollment { ..enrollment, booked: none, lapsed: day })
-      prove identical(db.enrollments.row(key), some(with_booking_ended(staff, stored)))
+    if served != enrolled[at].1 { db.put_enrollment(key, served) }
+  }
+}
+
+spec fn keeps_records(before: State, after: State, staff: Staff) -> Bool {
+  every key: Text {
+    match (before.enrollments.row(key), after.enrollments.row(key)) {
+      (none, none) => true
+      (some(was), some(now)) => now.owner == was.owner
+        and serving.keeps_record(access.read_as_staff(staff, was), access.read_as_staff(staff, now))
+      else => false
     }
   }
-}
-
-spec fn only_ends_bookings(before: State, after: State, staff: Staff) -> Bool {
-  every key: Text {
-    identical(after.enrollments.row(key), before.enrollments.row(key))
-      or (before.enrollments.row(key) is some(stored)
-        and identical(after.enrollments.row(key), some(with_booking_ended(staff, stored))))
-  }
-}
-
-spec fn with_booking_ended(staff: Staff, stored: Private<Enrollment>) -> Private<Enrollment> {
-  was = access.read_as_staff(staff, stored)
-  Private(stored.owner, Enrollment { ..was, booked: none, lapsed: was.booked })
 }
 
 // `accepted` is the warning that they were shown. If someone else is affected by now, it no longer

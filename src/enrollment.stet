@@ -57,6 +57,11 @@ pub fn Enrollment.places_from(self, today: Date) -> List<Date> {
 
 pub fn Enrollment.drop_booking(edit self) { (@booked, @lapsed) = (none, none) }
 
+// Ends their booking for good, and keeps its day to tell them of.
+pub fn Enrollment.end_booking(edit self) {
+  if @booked is some(day) { (@booked, @lapsed) = (none, day) }
+}
+
 // A decision about a record names the revision that it was made on. `State.rules` sees to it that
 // this goes up with any change but a booking or a hold, even one that puts things back as they
 // were.

@@ -2,10 +2,15 @@
 import calls { Edit }
 import test_tabs { css }
 import server/scenarios
+import ../share/study { Calendar }
 import ./account { signed_in }
-import ./helpers { limited_study, opened_study, refusal, setting_limit }
+import ./helpers {
+  book, came_on, close_days, enrolled, held, limited_study, march, opened_study, refusal,
+  setting_limit, skip_days,
+}
 import ./main { play }
 import ./people { invited }
+import ./records
 import ./studies
 
 with scenarios, test_tabs
@@ -51,5 +56,49 @@ test "limits of 0 and 501 are refused, and so is any from an assistant or an old
     expect ash.open_tab("/studies/{study}/settings").is_disabled("Places a day")
     expect lead.send(Server.studies.set_limit(study, Edit.of(none, 3))) fails _
     expect lead.send(Server.studies.get(study)).limit == 2
+  })
+}
+
+// ## Held days
+
+test "held days that a change breaks are worked out afresh, and the others stay" {
+  play(() => {
+    lead = signed_in("admin")
+    study = limited_study(lead)
+    (pat, quinn) = (came_on(lead, study, "Pat", [1]), enrolled(lead, study, "Quinn"))
+    book(lead, quinn, 4)
+    close_days(lead, study, [10])
+    expect held(lead, pat) == [5, 9] and held(lead, quinn) == [4, 8, 13]
+    close_days(lead, study, [])
+    expect held(lead, pat) == [5, 9]
+  })
+}
+
+test "a first limit serves those with bookings first, and removing it frees every hold" {
+  play(() => {
+    lead = signed_in("admin")
+    study = opened_study(lead)
+    (pat, quinn) = (came_on(lead, study, "Pat", [1]), came_on(lead, study, "Quinn", [1]))
+    rae = enrolled(lead, study, "Rae")
+    book(lead, quinn, 5)
+    _ = lead.send(setting_limit(lead, study, 1))
+    expect [pat, quinn, rae].map(id => held(lead, id)) == [[4, 9], [5, 10], []]
+    _ = lead.send(setting_limit(lead, study, none))
+    expect [pat, quinn, rae].all(id => held(lead, id).is_empty())
+    expect lead.send(Server.records.get(quinn)).outlook.booked == march(5)
+  })
+}
+
+test "moving the lab's clock back doesn't bring back held days that had lapsed" {
+  play(() => {
+    lead = signed_in("admin")
+    study = limited_study(lead)
+    pat = came_on(lead, study, "Pat", [1])
+    skip_days(5)
+    was = lead.send(Server.studies.get(study)).calendar
+    moved = Calendar { ..was, zone: "Pacific/Honolulu" }
+    _ = lead.send(Server.studies.set_calendar(study, Edit.of(was, moved)))
+    outlook = lead.send(Server.records.get(pat)).outlook
+    expect outlook.today == march(5) and outlook.status is :on_track and outlook.held.is_empty()
   })
 }

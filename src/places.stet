@@ -33,7 +33,7 @@ pub fn Places.new(study: Study, people: [(Text, Enrollment)], today: Date) -> Pl
   for at, (_, enrollment) in people {
     invariant places.are_taken_by(study, people[..at], today)
 
-    places.add(enrollment)
+    places.add(enrollment.places_from(today))
   }
 
   places
@@ -52,14 +52,14 @@ pub spec fn Places.are_taken_by(
     }
 }
 
-pub fn Places.add(edit self, enrollment: Enrollment) {
+// Counts one more person on each of these days.
+pub fn Places.add(edit self, days: [Date]) {
   claim @limit == old @limit and @today == old @today
   claim every day: Date {
-    @taken_on(day)
-      == old @taken_on(day) + if enrollment.places_from(@today).has(day) { 1 } else { 0 }
+    @taken_on(day) == old @taken_on(day) + if days.has(day) { 1 } else { 0 }
   }
 
-  for day in Set.of(enrollment.places_from(@today)) { @counts.get_or_insert(day, 0) += 1 }
+  for day in Set.of(days) { @counts.get_or_insert(day, 0) += 1 }
 }
 
 pub fn Places.taken_on(self, day: Date) -> Int { @counts.get(day) else 0 }

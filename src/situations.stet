@@ -132,6 +132,15 @@ pub spec fn is_plan(
   }
 }
 
+// The same, by the rules alone.
+pub fn keeps_rules(study: Study, attended: [Date], today: Date, planned: [Date]) -> Bool {
+  claim result == is_plan(study, attended, today, planned, [])
+
+  attended.size + planned.size == study.protocol.sessions.size
+    and planned.all(day => day >= today and study.calendar.is_open_on(day))
+    and can_finish(study, attended + planned, today)
+}
+
 // Returns the last day of each remaining session's window. Together they're a way to finish.
 pub fn last_days(study: Study, attended: [Date], today: Date, full: [Date]) -> List<Date>? {
   require attended.size <= study.protocol.sessions.size
