@@ -1,12 +1,14 @@
 // A change to a study's gaps, calendar or limit applies to everyone who's already enrolled. So one
 // that would hurt any of them is refused with a warning, until the lead researcher accepts that.
 import calls
-import time { DayNumber }
+import time { Date, DayNumber }
 import server/backend { Staff, Tx }
+import ../share/status { Status }
 import ../share/warnings { needs_accepting }
 import ./access
 import ./enrollment { Enrollment }
 import ./lab_time
+import ./places { Places }
 import ./rule_changes
 import ./rule_changes { Amendment }
 import ./serving
@@ -71,11 +73,8 @@ pub fn check_is_accepted(
 
 pub spec fn hurts_nobody(db: State, staff: Staff, id: Str, amended: Study, now: Moment) -> Bool {
   study = db.studies.row(id) else return true
-  every key: Text {
-    if access.row_in(db, staff, id, key) is some(enrollment) {
-      not is_stranded(study, amended, enrollment, now)
-        and not is_unbooked(study, amended, enrollment, now)
-    }
+  every fate in fates(study, amended, access.enrollments_in(db, staff, id), now) {
+    harm(study, amended, fate, now) is none
   }
 }
 
@@ -85,36 +84,30 @@ fn warning_for(db: State, staff: Staff, id: Str, amended: Study, now: Moment) ->
     result.is_empty() == hurts_nobody(db, staff, id, amended, now)
   }
 
-  enrolled = access.enrollments_in(db, staff, id)
   study = access.study(db, staff, id)
-  Hurt { stranded, unbooked } = hurt_by(study, amended, enrolled, now)
-  prove every (_, it) in enrolled {
-    not is_stranded(study, amended, it, now) or stranded.has(label(it))
-  }
-
-  prove every (_, it) in enrolled {
-    not is_unbooked(study, amended, it, now) or unbooked.has(label(it))
-  }
-
-  prove if stranded.is_empty() and unbooked.is_empty() { hurts_nobody(db, staff, id, amended, now) }
-  prove if stranded.first() is some(code) {
-    stranded.has(code) and not hurts_nobody(db, staff, id, amended, now)
-  }
-
-  prove if unbooked.first() is some(code) {
-    unbooked.has(code) and not hurts_nobody(db, staff, id, amended, now)
-  }
-
+  hurt =
+    hurt_by(study, amended, fates(study, amended, access.enrollments_in(db, staff, id), now), now)
   var sentences = List<Text>()
-  if not stranded.is_empty() {
-    sentences.push("This would put {stranded.join(", ")} outside the rules.")
+  if named(hurt, :stranded) is some(names) {
+    sentences.push("This would put {names} outside the rules.")
   }
 
-  if not unbooked.is_empty() {
-    sentences.push("{unbooked.join(", ")} would have to book another day.")
+  if named(hurt, :left_waiting) is some(names) {
+    sentences.push("{names} would be left waiting for a place.")
+  }
+
+  if named(hurt, :unbooked) is some(names) {
+    sentences.push("{names} would have to book another day.")
   }
 
   sentences.join(" ")
+}
+
+fn named(hurt: [(Text, Harm)], harm: Harm) -> Text? {
+  claim (result is none) == every (_, it) in hurt { it != harm }
+
+  labels = hurt.filter(((_, it)) => it == harm).map(((name, _)) => copy name)
+  if labels.is_empty() { none } else { labels.join(", ") }
 }
 
 // What a warning calls someone.
@@ -123,58 +116,76 @@ fn label(enrollment: Enrollment) -> Text {
   if enrollment.is_withdrawn { "{code} (withdrawn)" } else { code }
 }
 
-// Participants' labels.
-data Hurt { stranded: List<Text> = [], unbooked: List<Text> = [] }
+// Someone's record, with the days that are full for them.
+data Seat { enrollment: Enrollment, full: List<Date> }
 
-fn hurt_by(study: Study, amended: Study, enrolled: [(Text, Enrollment)], now: Moment) -> Hurt {
-  claim every code: Text {
-    result.stranded.has(code)
-      == any (_, it) in enrolled { label(it) == code and is_stranded(study, amended, it, now) }
-  }
+data Fate { before: Seat, after: Seat }
 
-  claim every code: Text {
-    result.unbooked.has(code)
-      == any (_, it) in enrolled { label(it) == code and is_unbooked(study, amended, it, now) }
+fn fates(study: Study, amended: Study, enrolled: [(Text, Enrollment)], now: Moment) -> List<Fate> {
+  claim result.size == enrolled.size
+    and every i in 0..result.size { identical(result[i].before.enrollment, enrolled[i].1) }
+
+  served = serving.after_change(study, amended, enrolled, now)
+  before = Places(study, enrolled, lab_time.today(study.calendar, now))
+  after = Places(amended, served, lab_time.today(amended.calendar, now))
+  List.filled_by(enrolled.size, i => Fate {
+    before: Seat { enrollment: enrolled[i].1, full: before.full_for(enrolled[i].1) },
+    after: Seat { enrollment: served[i].1, full: after.full_for(served[i].1) },
+  })
+}
+
+type Harm = stranded | left_waiting | unbooked
+
+// Returns the label of each person who would be hurt, and how.
+fn hurt_by(study: Study, amended: Study, all: [Fate], now: Moment) -> List<(Text, Harm)> {
+  claim every name: Text, how: Harm {
+    result.has((name, how)) == any fate in all {
+      label(fate.before.enrollment) == name and harm(study, amended, fate, now) == how
+    }
   }
 
   (today, new_today) = (lab_time.today(study.calendar, now), lab_time.today(amended.calendar, now))
-  var hurt = Hurt {}
-  for at, (_, enrollment) in enrolled {
-    invariant every code: Text {
-      hurt.stranded.has(code) == any (_, it) in enrolled[..at] {
-        label(it) == code and is_stranded(study, amended, it, now)
-      }
-    }
+  all.filter_map(fate => {
+    (label(fate.before.enrollment), try harm_on(study, amended, fate, today, new_today))
+  })
+}
 
-    invariant every code: Text {
-      hurt.unbooked.has(code) == any (_, it) in enrolled[..at] {
-        label(it) == code and is_unbooked(study, amended, it, now)
-      }
-    }
-
-    attended = enrollment.attended()
-    if not situations.can_finish(study, attended, today) { continue }
-    if not situations.can_finish(amended, attended, new_today) {
-      hurt.stranded.push(label(enrollment))
-    } else if standing.booking_that_holds(study, enrollment, today, []) is not none
-        and standing.booking_that_holds(amended, enrollment, new_today, []) is none {
-      hurt.unbooked.push(label(enrollment))
-    }
+fn harm_on(study: Study, amended: Study, fate: Fate, today: Date, new_today: Date) -> Harm? {
+  Fate { before, after } = fate
+  attended = before.enrollment.attended()
+  if not situations.can_finish(study, attended, today) { return none }
+  if not situations.can_finish(amended, attended, new_today) { return :stranded }
+  if not after.full.is_empty()
+      and standing.status(amended, after.enrollment, new_today, after.full) is :waiting
+      and standing.status(study, before.enrollment, today, before.full) is :on_track {
+    return :left_waiting
   }
 
-  hurt
+  if standing.booking_that_holds(study, before.enrollment, today, before.full) is not none
+      and standing.booking_that_holds(amended, after.enrollment, new_today, after.full) is none {
+    return :unbooked
+  }
+
+  none
 }
 
-// They had finished within the rules, or still could, and the change ends that.
-spec fn is_stranded(study: Study, amended: Study, enrollment: Enrollment, now: Moment) -> Bool {
-  is_within_rules(study, enrollment, now) and not is_within_rules(amended, enrollment, now)
+// Only the worst is given.
+spec fn harm(study: Study, amended: Study, fate: Fate, now: Moment) -> Harm? {
+  Fate { before, after } = fate
+  if is_within_rules(study, before.enrollment, now)
+      and not is_within_rules(amended, before.enrollment, now) {
+    :stranded
+  } else if status(study, before, now) is :on_track and status(amended, after, now) is :waiting {
+    :left_waiting
+  } else if has_booking(study, before, now) and not has_booking(amended, after, now) {
+    :unbooked
+  } else {
+    none
+  }
 }
 
-// They can still finish, but no longer by coming on the day that they've booked.
-spec fn is_unbooked(study: Study, amended: Study, enrollment: Enrollment, now: Moment) -> Bool {
-  is_within_rules(amended, enrollment, now)
-    and has_booking(study, enrollment, now)
-    and not has_booking(amended, enrollment, now)
+spec fn status(study: Study, seat: Seat, now: Moment) -> Status {
+  standing.status(study, seat.enrollment, lab_time.today(study.calendar, now), seat.full)
 }
 
 // This doesn't ask whether they're withdrawn, since they may be reinstated.
@@ -190,7 +201,13 @@ spec fn is_within_rules(study: Study, enrollment: Enrollment, now: Moment) -> Bo
   }
 }
 
-spec fn has_booking(study: Study, enrollment: Enrollment, now: Moment) -> Bool {
-  enrollment.booked is some(day)
-    and standing.may_come_next(study, enrollment, lab_time.today(study.calendar, now), day, [])
+spec fn has_booking(study: Study, seat: Seat, now: Moment) -> Bool {
+  seat.enrollment.booked is some(day)
+    and standing.may_come_next(
+      study,
+      seat.enrollment,
+      lab_time.today(study.calendar, now),
+      day,
+      seat.full,
+    )
 }

@@ -6,12 +6,13 @@ import ../share/study { Calendar }
 import ./account { signed_in }
 import ./helpers {
   book, came_on, close_days, enrolled, held, limited_study, march, opened_study, refusal,
-  setting_limit, skip_days,
+  setting_limit, skip_days, status_of,
 }
 import ./main { play }
 import ./people { invited }
 import ./records
 import ./studies
+import ./study_history
 
 with scenarios, test_tabs
 
@@ -71,6 +72,12 @@ test "held days that a change breaks are worked out afresh, and the others stay"
     expect held(lead, pat) == [5, 9] and held(lead, quinn) == [4, 8, 13]
     close_days(lead, study, [])
     expect held(lead, pat) == [5, 9]
+
+    warning = "Pat would be left waiting for a place."
+    expect close_days(lead, study, [5, 10]) fails e and e.message == warning
+    close_days(lead, study, [5, 10], warning)
+    expect status_of(lead, pat) is :waiting and held(lead, pat).is_empty()
+    expect held(lead, quinn) == [4, 8, 13]
   })
 }
 
@@ -100,5 +107,53 @@ test "moving the lab's clock back doesn't bring back held days that had lapsed" 
     _ = lead.send(Server.studies.set_calendar(study, Edit.of(was, moved)))
     outlook = lead.send(Server.records.get(pat)).outlook
     expect outlook.today == march(5) and outlook.status is :on_track and outlook.held.is_empty()
+  })
+}
+
+test "a limit warns of who would be left waiting, and can't go below what's taken" {
+  play(() => {
+    lead = signed_in("admin")
+    study = opened_study(lead)
+    ids = ["P001", "P002", "P003"].map(code => came_on(lead, study, code, [1]))
+    skip_days(1)
+    book(lead, ids[2], 5)
+    tab = lead.open_tab("/studies/{study}/settings")
+    tab.type("Places a day", "1")
+    tab.click("Save limit")
+    expect tab.texts(css(".alert")) == ["P002 would be left waiting for a place."]
+    expect lead.send(Server.studies.get(study)).limit is none and held(lead, ids[0]).is_empty()
+    tab.click("Save anyway")
+    expect ids.map(id => held(lead, id)) == [[4, 9], [], [5, 10]]
+    expect status_of(lead, ids[1]) is :waiting
+
+    _ = lead.send(setting_limit(lead, study, 2))
+    expect ids.map(id => held(lead, id)) == [[4, 9], [5, 10], [5, 10]]
+    expect refusal(lead, setting_limit(lead, study, 1))
+      == "2 places are taken on Fri, Mar 5, 2027, so the limit can't be 1."
+    _ = lead.send(setting_limit(lead, study, none))
+    expect ids.all(id => held(lead, id).is_empty())
+    expect lead.send(Server.records.get(ids[2])).outlook.booked == march(5)
+    expect lead.send(Server.study_history.lines(study)).size == 3
+  })
+}
+
+test "a booking that isn't offered at its turn lapses, and its owner is served with the rest" {
+  play(() => {
+    lead = signed_in("admin")
+    study = opened_study(lead)
+    (pat, quinn) = (came_on(lead, study, "Pat", [1]), came_on(lead, study, "Quinn", [1]))
+    book(lead, quinn, 5)
+    book(lead, pat, 5)
+    warning = "Quinn would have to book another day."
+    expect refusal(lead, setting_limit(lead, study, 1)) == warning
+    _ = lead.send(setting_limit(lead, study, 1, warning))
+    expect held(lead, pat) == [5, 10] and held(lead, quinn) == [4, 9]
+
+    // Today is overfull, which stops the limit from being lowered, and not from being raised.
+    _ = came_on(lead, study, "Rae", [1])
+    _ = lead.send(setting_limit(lead, study, 2))
+    outlook = lead.send(Server.records.get(quinn)).outlook
+    expect outlook.booked is none and outlook.lapsed_booking == march(5)
+    expect refusal(lead, setting_limit(lead, study, 1)).contains("Mon, Mar 1, 2027")
   })
 }

@@ -64,6 +64,15 @@ pub fn Places.add(edit self, days: [Date]) {
 
 pub fn Places.taken_on(self, day: Date) -> Int { @counts.get(day) else 0 }
 
+pub fn Places.first_day_over(self, limit: Limit) -> Date? {
+  claim if result is some(found) { @taken_on(found) > limit }
+  claim every day: Date {
+    if @taken_on(day) > limit { result is some(found) and found <= day }
+  }
+
+  @counts.keys().filter(day => @taken_on(day) > limit).min()
+}
+
 // The days that are full for someone, in order, so that the list says nothing else about the
 // others.
 pub fn Places.full_for(self, enrollment: Enrollment) -> List<Date> {

@@ -3,6 +3,7 @@ import calls { Edit, Seen }
 import text_search
 import time { Date }
 import tzdata
+import zone { format }
 import server/backend { Now, Staff, Tx }
 import ../share/protocol { Protocol }
 import ../share/status { Status }
@@ -11,7 +12,7 @@ import ./access
 import ./amendments
 import ./enrollment { Enrollment }
 import ./lab_time
-import ./places { Places }
+import ./places { Places, takers }
 import ./roles { Role }
 import ./situations
 import ./standing
@@ -153,10 +154,29 @@ export mutation set_limit(
 
   study = access.study_to_change(db, staff, id)
   limit = change.over(study.limit)
+  if (study.limit, limit) is (some(was), some(lower)) and lower < was {
+    check_has_room(study, access.enrollments_in(db, staff, id), lower, tx.now)
+  }
+
   amended = Study { ..study, limit }
   amendments.check_is_accepted(db, staff, id, amended, tx.now, accepted_warning)
   amendments.save(edit db, staff, tx, id, amended)
   limit
+}
+
+fn check_has_room(study: Study, enrolled: [(Text, Enrollment)], limit: Limit, now: Moment) {
+  claim if study.limit is not none {
+    succeeds == every day: Date {
+      takers(enrolled, lab_time.today(study.calendar, now), day) <= limit
+    }
+  }
+
+  places = Places(study, enrolled, lab_time.today(study.calendar, now))
+  day = places.first_day_over(limit) else return
+  named = format("%a, %b %-d, %Y", day.start_of_day())
+  fail calls.invalid(
+    "{places.taken_on(day)} places are taken on {named}, so the limit can't be {limit}."
+  )
 }
 
 export mutation open(staff: Staff, edit db: State, now: Now, id: Text, seen: Seen<Protocol>) {
