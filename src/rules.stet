@@ -174,14 +174,41 @@ pub State is saved_state.Stored {
       (some(previous), some(amended)) = (old_study, new_study) else return true
       today = lab_time.today(previous.calendar, tx.now)
       new_today = lab_time.today(amended.calendar, tx.now)
-      enrollments.all_with_key(it => it.study, id).to_list().all(((key, stored)) => {
-        day = standing.booking_that_holds(amended, contents(stored), new_today, []) else return true
+      people_in(after, id).all(((key, it)) => {
+        day = standing.booking_that_holds(amended, it, new_today, []) else return true
         was = before.enrollments.get(key) else return false
         standing.booking_that_holds(previous, contents(was), today, []) == day
       })
     })
 
     tx.guard_rule("no change of rules gives anyone a booking", gives_none)
+
+    // ## Places
+
+    holds_finish = enrollments.all_changes(before.enrollments, (_, _, new_row) => {
+      enrollment = contents(new_row else return true)
+      study = studies.get(enrollment.study_id) else return true
+      hold_rules.is_way_to_finish(study, enrollment, lab_time.today(study.calendar, tx.now))
+    })
+
+    all_finish = studies.all_changes(before.studies, (id, _, new_study) => {
+      study = new_study else return true
+      today = lab_time.today(study.calendar, tx.now)
+      people_in(after, id).all(((_, it)) => hold_rules.is_way_to_finish(study, it, today))
+    })
+
+    tx.guard_rule("held days are a way to finish", holds_finish and all_finish)
+
+    // A change of rules may give days to everyone, so its study is counted once for them all.
+    all_fit = studies.all_changes(before.studies, (id, _, _) => has_room(before, after, id, tx.now))
+    holds_fit = all_edits(before, after, (_, was, now) => {
+      now.held.is_empty()
+        or now.held == was.held
+        or studies.get(now.study_id) != before.studies.get(now.study_id)
+        or has_room(before, after, now.study_id, tx.now)
+    })
+
+    tx.guard_rule("nobody gets a place on a day that's full for them", holds_fit and all_fit)
 
     // ## Decisions
 
@@ -243,6 +270,24 @@ fn all_edits(
     (some(was), some(now)) = (old_row, new_row) else return true
     is_allowed(id, contents(was), contents(now))
   })
+}
+
+fn has_room(before: State, after: State, study_id: Str, now: Moment) -> Bool {
+  study = after.studies.get(study_id) else return true
+  limit = study.limit else return true
+  (people, today) = (people_in(after, study_id), lab_time.today(study.calendar, now))
+  places = Places(study, people, today)
+  people.all(((key, it)) => {
+    was = before.enrollments.get(key).map(stored => contents(stored))
+    hold_rules.has_room(places, limit, was, it, today)
+  })
+}
+
+fn people_in(db: State, study_id: Str) -> List<(Text, Enrollment)> {
+  db.enrollments
+    .all_with_key(it => it.study, study_id)
+    .to_list()
+    .map(((key, stored)) => (key, contents(stored)))
 }
 
 // This is private, so that only the rules can read everyone's rows with it.

@@ -12,7 +12,9 @@ import ../share/study { Calendar, Details, Limit }
 import ./access
 import ./enrollment { Code, Enrollment }
 import ./gaps
+import ./hold_rules
 import ./lab_time
+import ./places { Places }
 import ./roles { Role }
 import ./rule_changes
 import ./rule_changes { Amendment }

@@ -69,6 +69,7 @@ fn rule_broken(
   make_edit: fn(edit State),
   anns: Enrollment = an_enrollment(),
   study: Study = a_study(),
+  cys: Enrollment = cys_enrollment(),
 ) -> Text? {
   var before = State {}
   before.studies.insert("study", study)
@@ -76,7 +77,7 @@ fn rule_broken(
   before.studies.insert("draft", Study { ..a_study(), is_open: false })
   before.amendments.insert(("other", 0), line_for(:closed([march(closed_day)])))
   before.enrollments.insert("anns", Private("ann", anns))
-  before.enrollments.insert("cys", Private("cy", cys_enrollment()))
+  before.enrollments.insert("cys", Private("cy", cys))
   var after = copy before, tx = saved_state.fake_tx("ann", march(10).start_of_day(), role.rank())
   make_edit(edit after)
   saved_state.run_rules(before, after, edit tx)
@@ -313,6 +314,85 @@ test "no change of rules gives anyone a booking" {
   rule: Text? = if day == 12 { "no change of rules gives anyone a booking" } else { none }
   line = line_for(:reopened([march(12)]))
   expect rule_broken(:lead, db => amend(edit db, a_study(), line), anns, closed) == rule
+}
+
+fn a_limited_study() -> Study { Study { ..a_study(), limit: 1 } }
+
+fn holding(take enrollment: Enrollment, days: [Int], booked: Int? = none) -> Enrollment {
+  Enrollment {
+    ..enrollment,
+    held: days.map(day => march(day)),
+    booked: booked.map(day => march(day)),
+  }
+}
+
+fn broken_with_limit(make_edit: fn(edit State), anns: Enrollment = an_enrollment()) -> Text? {
+  rule_broken(:lead, make_edit, anns, a_limited_study())
+}
+
+test "held days are a way to finish" {
+  rule = "held days are a way to finish"
+  right = each(holding(an_enrollment(), [12]), holding(an_enrollment(), [12], booked: 12))
+  expect broken_with_limit(db => db.put_enrollment("anns", right)) is none
+  expect broken_by_saving(right) == rule
+  (id, wrong) = each(
+    ("anns", holding(an_enrollment(), [12, 13])),
+    ("anns", holding(an_enrollment(), [12], booked: 13)),
+    ("anns", holding(an_enrollment(), [], booked: 13)),
+    (
+      "anns",
+      holding(Enrollment { ..with_line(an_enrollment(), :withdrew), is_withdrawn: true }, [12]),
+    ),
+    ("cys", holding(cys_enrollment(), [12, 13])),
+    ("cys", holding(cys_enrollment(), [13, 12], booked: 13)),
+  )
+
+  expect broken_with_limit(db => db.put_enrollment(id, wrong)) == rule
+}
+
+test "no change of rules leaves held days that aren't a way to finish" {
+  var closed = a_limited_study()
+  closed.calendar.closed.push(march(12))
+  (amended, change) =
+    each((closed, RuleChange.closed([march(12)])), (a_study(), RuleChange.limit(1, none)))
+  expect broken_with_limit(
+    db => amend(edit db, amended, line_for(change)),
+    holding(an_enrollment(), [12]),
+  ) == "held days are a way to finish"
+}
+
+test "nobody gets a place on a day that's full for them, by itself or with a change of rules" {
+  (day, is_amended) = (each(13, 14), each(false, true))
+  rule: Text? = if day == 13 { "nobody gets a place on a day that's full for them" } else { none }
+  var shorter = a_limited_study()
+  shorter.calendar.last_day = march(30)
+  broken = rule_broken(
+    :lead,
+    db => {
+      if is_amended {
+        amend(edit db, shorter, line_for(:last_day(march(31), march(30))))
+      }
+
+      db.put_enrollment("anns", holding(an_enrollment(), [day]))
+    },
+    study: a_limited_study(),
+    cys: holding(cys_enrollment(), [12, 13], booked: 12),
+  )
+
+  expect broken == rule
+}
+
+test "a full day isn't booked, and a visit on one is marked and has a reason" {
+  anns = holding(an_enrollment(), [10])
+  booked = holding(cys_enrollment(), [10, 12], booked: 10)
+  expect broken_with_limit(db => db.put_enrollment("cys", booked), anns)
+    == "only a day that's on offer is booked"
+  var came = with_visit(cys_enrollment(), 10)
+  expect broken_with_limit(db => db.put_enrollment("cys", came), anns)
+    == "a visit outside its window is marked, and has a reason"
+  came.visits[0].was_offered = false
+  came.history[0].note = "Came a long way"
+  expect broken_with_limit(db => db.put_enrollment("cys", came), anns) is none
 }
 
 test "any change to a record but a booking or a hold is a new revision" {
