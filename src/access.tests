@@ -160,9 +160,9 @@ const only_for_leads = """
   """
 
 const staff_routes: List<Text> = [
-  "/_calls/attendance/*", "/_calls/desk/*", "/_calls/participants/*", "/_calls/people/*",
-  "/_calls/protocols/*", "/_calls/records/*", "/_calls/roster/*", "/_calls/spreadsheet/*",
-  "/_calls/studies/*", "/_calls/study_history/*",
+  "/_calls/attendance/*", "/_calls/calendars/*", "/_calls/desk/*", "/_calls/participants/*",
+  "/_calls/people/*", "/_calls/protocols/*", "/_calls/records/*", "/_calls/roster/*",
+  "/_calls/spreadsheet/*", "/_calls/studies/*", "/_calls/study_history/*",
 ]
 
 // This is called for each of two participants, on one server.

@@ -1,6 +1,7 @@
 // Full days, and the places that are held. Each study has one place a day, unless a test says not.
 import tasks
-import test_tabs { css }
+import test_tabs { BrowserTab, css }
+import zone
 import server/scenarios { TestClient }
 import ./account { joined, signed_in }
 import ./helpers {
@@ -22,6 +23,12 @@ fn offered(staff: TestClient, id: Str, session: Int) -> List<Int> {
 }
 
 fn days(first: Int, last: Int) -> List<Int> { List.filled_by(last - first + 1, i => first + i) }
+
+// What a study's calendar of places says about a day in March: its count, and then who takes them.
+fn places_on(tab: BrowserTab, day: Int) -> List<Text> {
+  tab.click("Places on {zone.format("%A, %B %-d, %Y", march(day).start_of_day())}")
+  tab.texts(css(".day[aria-pressed=true] small")) + tab.texts(css(".takers a, .takers .badge"))
+}
 
 const not_on_offer = "That day isn't on offer. Choose one of the marked days."
 
@@ -99,6 +106,16 @@ test "if three people ask for two places at once, two get them" {
     for i, id in ids {
       expect held(lead, id) == if answers[i].is_empty() { [2, 6, 11] } else { List<Int>() }
     }
+
+    [one, other] =
+      names.filter(name => answers[names.find(name) else 0].is_empty()) else panic("two")
+    tab = lead.open_tab("/studies/{study}/places")
+    expect places_on(tab, 2) == ["2 of 2", "Full", one, "Booked", other, "Booked"]
+    for day in [6, 11] {
+      expect places_on(tab, day) == ["2 of 2", "Full", one, "Held", other, "Held"]
+    }
+
+    expect tab.texts(css(".is-full > span")) == ["2", "6", "11"]
   })
 }
 
@@ -136,7 +153,9 @@ test "two sessions on one day take one place" {
     expect held(lead, pat) == [1, 31]
     attend(lead, pat, 0, 1)
     attend(lead, pat, 1, 1)
-    expect held(lead, pat).is_empty()
+    tab = lead.open_tab("/studies/{study}/places")
+    expect places_on(tab, 1) == ["1 of 1", "Full", "Pat", "Attended"]
+    expect places_on(tab, 31) == ["0 of 1"] and tab.is_visible("Nobody has a place on this day.")
   })
 }
 
@@ -160,9 +179,13 @@ test "withdrawing or erasing someone frees their held days, and only in their st
 test "nothing is held in a study with no limit" {
   play(() => {
     lead = signed_in("admin")
-    pat = came_on(lead, opened_study(lead), "Pat", [1])
+    study = opened_study(lead)
+    pat = came_on(lead, study, "Pat", [1])
     book(lead, pat, 4)
     expect held(lead, pat).is_empty()
+    tab = lead.open_tab("/studies/{study}")
+    tab.click("Places")
+    expect places_on(tab, 4) == ["1", "Pat", "Booked"] and places_on(tab, 9) == ["0"]
   })
 }
 
@@ -213,6 +236,10 @@ test "a visit on a full day needs a reason, and displaces nobody" {
     expect status_of(lead, rae) is :waiting and held(lead, rae).is_empty()
     attend(lead, pat, 0, 1)
     expect held(lead, pat) == [5, 10]
+    tab.visit("/studies/{study}/places")
+    expect places_on(tab, 1)
+      == ["3 of 1", "Overfull", "Pat", "Attended", "Quinn", "Attended", "Rae", "Attended"]
+    expect tab.texts(css(".is-overfull > span")) == ["1"]
     sheet = lead.send(Server.spreadsheet.of_study(study))
     expect sheet.contains("Pat,on_track,Learning,2027-03-01,0,yes")
       and sheet.contains("Quinn,on_track,Learning,2027-03-01,0,no")

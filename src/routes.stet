@@ -4,6 +4,7 @@ import server/http
 import ./account
 import ./account_mail
 import ./attendance
+import ./calendars
 import ./desk
 import ./mine
 import ./participants
@@ -28,6 +29,7 @@ pub fn config() -> http.Config {
 pub fn add(edit router: backend.Router) {
   account.add_routes(edit router)
   attendance.add_routes(edit router)
+  calendars.add_routes(edit router)
   desk.add_routes(edit router)
   mine.add_routes(edit router)
   participants.add_routes(edit router)

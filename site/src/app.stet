@@ -7,6 +7,7 @@ import ./home_screen
 import ./layout { Layout, Lobby }
 import ./participant_screen
 import ./people_screen
+import ./places_screen
 import ./protocol_screen
 import ./reset_screens
 import ./roster_screen

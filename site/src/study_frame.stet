@@ -12,6 +12,7 @@ import ./shell { Shell }
 
 table Tab      | label: Str {
   participants | "Participants"
+  places       | "Places"
   protocol     | "Sessions and gaps"
   settings     | "Settings"
   history      | "History"

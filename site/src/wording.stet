@@ -10,6 +10,23 @@ pub fn day_text(day: Date, today: Date) -> Text {
   "{locale.date(day, :short_weekday)}, {style}"
 }
 
+// Such as "3 of 4", or just "3" if there's no limit.
+pub fn count_text(taken: Int, limit: Int?) -> Text {
+  if limit is some(places) { "{taken} of {places}" } else { "{taken}" }
+}
+
+// `tone` is the class that colors a day or a badge.
+pub table Fullness | label: Str | tone: Literal {
+  has_room         | ""         | ""
+  full             | "Full"     | "warning"
+  overfull         | "Overfull" | "danger"
+}
+
+pub fn fullness(taken: Int, limit: Int?) -> Fullness {
+  places = limit else return :has_room
+  if taken < places { :has_room } else if taken == places { :full } else { :overfull }
+}
+
 pub fn problem_text(problem: Problem, today: Date) -> Text {
   match problem {
     :broke_gap(gap) => "{gap.to} was {day_count(gap.days_apart)} after {gap.from}, and had to be {days_text(gap.least, gap.most)}."
