@@ -27,7 +27,17 @@ pub Due is fields.Fields
 // `day` is the one that they've booked, or else the first of their window.
 pub data Upcoming { slot: Slot, day: Date, is_booked: Bool }
 
-pub data Desk { due: List<Due> = [], arrived: List<Slot> = [], upcoming: List<Upcoming> = [] }
+// Today's places in a study that has a limit.
+pub data StudyCount { key id: Text, title: Text, taken: Int, limit: Int }
+
+// `waiting` has those who have begun, and are waiting for a place.
+pub data Desk {
+  due: List<Due> = [],
+  arrived: List<Slot> = [],
+  upcoming: List<Upcoming> = [],
+  waiting: List<Slot> = [],
+  counts: List<StudyCount> = [],
+}
 
 const days_ahead = 7
 
@@ -37,6 +47,15 @@ export query today(staff: Staff, db: State, now: Now) -> Desk {
     day = lab_time.today(study.calendar, now)
     enrolled = access.enrollments_in(db, staff, study_id)
     places = Places(study, enrolled, day)
+    if study.is_open and study.limit is some(limit) {
+      desk.counts.push(StudyCount {
+        id: study_id,
+        title: study.details.title,
+        taken: places.taken_on(day),
+        limit,
+      })
+    }
+
     for (id, enrollment) in enrolled {
       desk.add(study, id, enrollment, day, places.full_for(enrollment))
     }
@@ -60,7 +79,16 @@ fn Desk.add(edit self, study: Study, id: Str, enrollment: Enrollment, day: Date,
   }
 
   next = enrollment.visits.size
-  (first_day, last_day) = standing.next_ends(study, enrollment, day, full) else return
+  (first_day, last_day) = standing.next_ends(study, enrollment, day, full) else {
+    if next > 0
+        and not full.is_empty()
+        and standing.status(study, enrollment, day, full) is :waiting {
+      @waiting.push(slot_for(study, id, enrollment, next, day))
+    }
+
+    return
+  }
+
   slot = slot_for(study, id, enrollment, next, day)
   booked = standing.booking_that_holds(study, enrollment, day, full)
   if first_day == day {

@@ -1,7 +1,9 @@
 import test_tabs { css }
 import server/scenarios
 import ./account { signed_in }
-import ./helpers { came_on, march, opened_study, skip_days }
+import ./helpers {
+  book, came_on, enrolled, limited_study, march, opened_study, skip_days, status_of,
+}
 import ./main { play }
 import ./people { invited }
 import ./records
@@ -35,6 +37,27 @@ test "an assistant starts at today's list, with the most pressing first, and che
     expect tab.texts(css(".stats dd")) == ["4", "1", "0", "2"]
     expect tab.texts(css(".arrived .two-lines > *")) == ["early", "Learning", "urgent", "Recall"]
     expect tab.texts(css(".upcoming a")) == ["later", "early", "urgent"]
+  })
+}
+
+test "Today has each limited study's count, and those who have begun and are waiting" {
+  play(() => {
+    lead = signed_in("admin")
+    (words, faces) = (limited_study(lead), limited_study(lead, 4, "Faces"))
+    _ = came_on(lead, opened_study(lead, "Tones"), "free", [1])
+    skip_days(22)
+    _ = came_on(lead, words, "holds", [19])
+    _ = came_on(lead, words, "next", [19, 22])
+    _ = came_on(lead, words, "waits", [19, 22])
+    expect status_of(lead, enrolled(lead, words, "new")) is :waiting
+    _ = came_on(lead, faces, "came", [23])
+    book(lead, enrolled(lead, faces, "booked"), 23)
+    _ = came_on(lead, faces, "due", [19])
+
+    tab = lead.open_tab("/today")
+    expect tab.texts(css(".counts a, .counts span"))
+      == ["Faces", "3 of 4", "Word pairs", "1 of 1", "Full"]
+    expect tab.texts(css(".waiting a")) == ["waits"]
   })
 }
 

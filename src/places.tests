@@ -127,8 +127,12 @@ test "held days lapse once the first has passed, and others can then take them" 
     book(lead, pat, 4)
     skip_days(3)
     expect held(lead, pat) == [4, 9]
+    expect lead.open_tab("/studies/{study}").count(css(".next-session", text: "Holds no places"))
+      == 0
     skip_days(1)
     expect held(lead, pat).is_empty() and offered(lead, pat, 1) == [5]
+    expect lead.open_tab("/studies/{study}").texts(css(".next-session > *"))
+      == ["Recall", "Last day is today", "Holds no places", "Learning", "By Tue, Mar 23"]
     book(lead, quinn, 5)
     expect status_of(lead, pat) is :waiting
     skip_days(1)
@@ -234,6 +238,8 @@ test "a visit on a full day needs a reason, and displaces nobody" {
 
     walk_in(lead, rae)
     expect status_of(lead, rae) is :waiting and held(lead, rae).is_empty()
+    tab.visit("/today")
+    expect tab.texts(css(".waiting a")) == ["Rae"]
     attend(lead, pat, 0, 1)
     expect held(lead, pat) == [5, 10]
     tab.visit("/studies/{study}/places")

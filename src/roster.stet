@@ -21,8 +21,9 @@ pub data RosterRow {
   next: Text,                // the next session's name, if there is one
   offered_soon: List<Date>,  // the part of its window that's in the next two weeks
   booked: Date?,
-  first_day: Date?,  // the start of its window
-  last_day: Date?,   // and the end
+  lacks_holds: Bool,  // They're on track in a limited study, but hold nothing.
+  first_day: Date?,   // the start of its window
+  last_day: Date?,    // and the end
 }
 
 pub RosterRow is fields.Fields
@@ -57,6 +58,7 @@ pub fn row(study: Study, id: Str, enrollment: Enrollment, today: Date, full: [Da
   claim result.last_day == standing.next_ends(study, enrollment, today, full)?.1
 
   next = enrollment.visits.size
+  status = standing.status(study, enrollment, today, full)
   ends = standing.next_ends(study, enrollment, today, full)
   last_day = ends?.1
 
@@ -67,7 +69,7 @@ pub fn row(study: Study, id: Str, enrollment: Enrollment, today: Date, full: [Da
     id,
     code: enrollment.contact.code,
     name: enrollment.contact.name,
-    status: standing.status(study, enrollment, today, full),
+    status,
     problem: standing.problem(study, enrollment, today),
     attended: enrollment.attended(),
     next: study.protocol.sessions.get(next) else "",
@@ -75,6 +77,9 @@ pub fn row(study: Study, id: Str, enrollment: Enrollment, today: Date, full: [Da
       day => standing.is_on_offer(study, enrollment, today, day, full)
     ),
     booked: standing.booking_that_holds(study, enrollment, today, full),
+    lacks_holds: study.limit is not none
+      and status is :on_track
+      and enrollment.holds(today).is_empty(),
     first_day: ends?.0,
     last_day,
   }

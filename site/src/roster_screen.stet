@@ -117,6 +117,7 @@ view NextSession(row: RosterRow, study: ShownStudy) {
       } else {
         <small>"By {day_text(last_day, study.today)}"</small>
       }
+      if row.lacks_holds { <small class="warning">"Holds no places"</small> }
     }
   </div>
 }

@@ -1,9 +1,9 @@
 // The front desk's screen, where assistants check in whoever arrives.
 import extra/data_table
-import ../../src/desk { Due, Slot, Upcoming }
+import ../../src/desk { Due, Slot, StudyCount, Upcoming }
 import ./check_in { Arrival, CheckInDialog }
 import ./shell { Shell }
-import ./wording { day_text }
+import ./wording { count_text, day_text, fullness }
 
 view TodayScreen() at "/today" in Shell {
   live desk = await Server.desk.today()
@@ -26,6 +26,10 @@ view TodayScreen() at "/today" in Shell {
   <div class="desk">
     <DueTable due={@desk.due} on.arrive={@arrival = arrival_of(value)}/>
     <div class="stack">
+      if not @desk.counts.is_empty() {
+        <CountList counts={@desk.counts}/>
+        <WaitingList waiting={@desk.waiting}/>
+      }
       <ArrivedList arrived={@desk.arrived}/>
       <UpcomingList upcoming={@desk.upcoming}/>
     </div>
@@ -89,6 +93,36 @@ view DueWindow(due: Due) {
       <small>"By {day_text(due.last_day, @today)}"</small>
     }
   </div>
+}
+
+view CountList(counts: [StudyCount]) {
+  <section class="card stack">
+    <h2>"Places today"</h2>
+    <ul class="list counts">
+      for count in counts {
+        state = fullness(count.taken, count.limit)
+        <li>
+          <div class="two-lines"><a href="/studies/{count.id}/places">{count.title}</a></div>
+          <div class="two-lines when">
+            <span>{count_text(count.taken, count.limit)}</span>
+            if state is not :has_room { <span class="badge {state.tone}">{state.label}</span> }
+          </div>
+        </li>
+      }
+    </ul>
+  </section>
+}
+
+view WaitingList(waiting: [Slot]) {
+  <section class="card stack">
+    <h2>"Waiting for a place"</h2>
+    if waiting.is_empty() { <p class="muted">"Nobody who has begun is waiting."</p> }
+    <ul class="list waiting">
+      for slot in waiting {
+        <li><SlotText slot={slot}/><small class="muted">{slot.study}</small></li>
+      }
+    </ul>
+  </section>
 }
 
 view ArrivedList(arrived: [Slot]) {
