@@ -5,14 +5,16 @@
 import calls { CallError, Edit, ExportCall }
 import random
 import time { Date }
+import zone
 import server/scenarios { TestClient }
 import ../share/status { Status }
 import ../share/study { Calendar, Weekday }
 import ../share/warnings { needs_accepting }
 import ./account { joined, signed_in }
 import ./attendance
+import ./calendars
 import ./desk
-import ./helpers { enrolled, march, seen_protocol, undoing }
+import ./helpers { enrolled, march, seen_protocol, setting_limit, undoing }
 import ./main { play }
 import ./mine
 import ./protocols
@@ -43,6 +45,7 @@ data Lab {
   closed_weekday: Int? = none,  // its position in `week`
   last_day: Int = 14,
   zone: Zone = :utc,
+  limit: Int? = none,
   hour: Int = 9,
 }
 
@@ -53,6 +56,7 @@ data Person {
   booked: Int? = none,
   is_booking_ended: Bool = false,  // by a change of rules, or before one
   has_left: Bool = false,
+  held: List<Int> = [],
 }
 
 const session_count = 3
@@ -82,30 +86,65 @@ fn Lab.gaps_agree(self) -> Bool {
   schedules([1], days_through(20)).any(days => @keeps_gaps(days))
 }
 
-fn Lab.ways_to_finish(self, person: Person, from_day: Int) -> List<List<Int>> {
+// `full` has the days that are full for them.
+fn Lab.ways_to_finish(self, person: Person, from_day: Int, full: [Int] = []) -> List<List<Int>> {
   if person.has_left { return [] }
   free_days = days_through(@last_day)
     .filter(day => day >= from_day and not @closed.has(day) and @closed_weekday != (day - 1) % 7)
+    .filter(day => not full.has(day))
   schedules(person.visits, free_days).filter(days => @keeps_gaps(days))
 }
 
 fn Lab.can_finish(self, person: Person) -> Bool { not @ways_to_finish(person, @today()).is_empty() }
 
+fn Person.takes(self, day: Int) -> Bool { @visits.has(day) or @held.has(day) }
+
+fn Lab.full_for(self, person: Person, people: [Person]) -> List<Int> {
+  limit = @limit else return []
+  days_through(31).filter(day => {
+    not person.takes(day) and people.count(it => it.id != person.id and it.takes(day)) >= limit
+  })
+}
+
+fn Lab.ways_with_room(self, person: Person, people: [Person]) -> List<List<Int>> {
+  @ways_to_finish(person, @today(), @full_for(person, people))
+}
+
 fn window_in(ways: [List<Int>], session: Int) -> List<Int> {
   days_through(31).filter(day => ways.any(days => days.get(session) == day))
 }
 
-fn Lab.next_window(self, person: Person) -> List<Int> {
-  window_in(@ways_to_finish(person, @today()), person.visits.size)
+fn Lab.next_window(self, person: Person, people: [Person]) -> List<Int> {
+  window_in(@ways_with_room(person, people), person.visits.size)
 }
 
-fn Lab.booking(self, person: Person) -> Int? {
+fn Lab.booking(self, person: Person, people: [Person]) -> Int? {
   day = try person.booked
-  if not person.is_booking_ended and @next_window(person).has(day) { day } else { none }
+  if not person.is_booking_ended and @next_window(person, people).has(day) { day } else { none }
 }
 
-fn Lab.status(self, person: Person) -> Status {
+// What's shown for each session.
+fn Lab.windows(self, person: Person, people: [Person]) -> List<List<Int>> {
+  (ways, next, booked) =
+    (@ways_with_room(person, people), person.visits.size, @booking(person, people))
+  List.filled_by(session_count, session => {
+    fitting = ways.filter(days => session == next or booked is none or days[next] == booked)
+    if session < next { List<Int>() } else { window_in(fitting, session) }
+  })
+}
+
+fn Lab.hold_afresh(self, edit people: List<Person>, who: Int) {
+  person = copy people[who]
+  var held = @windows(person, people).filter_map(window => window.last())
+  booked = @booking(person, people)
+  if booked is some(day) { held[0] = day }
+  is_owed = @limit is not none and (booked is not none or not person.visits.is_empty())
+  people[who].held = if is_owed { held } else { [] }
+}
+
+fn Lab.status(self, person: Person, people: [Person]) -> Status {
   if person.has_left { return :withdrawn }
+  if @can_finish(person) and @ways_with_room(person, people).is_empty() { return :waiting }
   match (@can_finish(person), person.visits.size) {
     (true, 0) => :not_started
     (true, 3) => :finished
@@ -115,24 +154,60 @@ fn Lab.status(self, person: Person) -> Status {
   }
 }
 
-fn warning(before: Lab, after: Lab, people: [Person]) -> Text {
-  stranded = people.filter(it => {
-    reinstated = Person { ..it, has_left: false }
-    before.can_finish(reinstated) and not after.can_finish(reinstated)
-  })
+// Returns everyone as they'd be after a change of rules.
+fn served(before: Lab, after: Lab, were: [Person]) -> List<Person> {
+  var people = were.map(it => Person { ..it, is_booking_ended: before.booking(it, were) is none })
+  var queue = List<Int>()
+  for who, it in were {
+    is_kept = if it.held.is_empty() {
+      after.limit == before.limit
+    } else {
+      after.limit is not none and after.ways_to_finish(it, after.today()).has(it.visits + it.held)
+    }
 
-  unbooked = people.filter(it => {
-    after.can_finish(it) and before.booking(it) is not none and after.booking(it) is none
-  })
+    if is_kept { continue }
+    people[who].held = []
+    queue.push(who)
+  }
+
+  var rest = List<Int>()
+  for who in queue {
+    if after.booking(people[who], people) is none {
+      people[who].is_booking_ended = true
+      rest.push(who)
+    } else {
+      after.hold_afresh(edit people, who)
+    }
+  }
+
+  for who in rest { after.hold_afresh(edit people, who) }
+  people.map(it => Person { ..it, is_booking_ended: after.booking(it, people) is none })
+}
+
+fn warning(before: Lab, after: Lab, were: [Person], people: [Person]) -> Text {
+  var stranded = List<Text>(), waiting = List<Text>(), unbooked = List<Text>()
+  for who, was in were {
+    (reinstated, now) = (Person { ..was, has_left: false }, people[who])
+    if before.can_finish(reinstated) and not after.can_finish(reinstated) {
+      stranded.push(if was.has_left { "{was.code} (withdrawn)" } else { copy was.code })
+    } else if before.status(was, were) is :on_track and after.status(now, people) is :waiting {
+      waiting.push(was.code)
+    } else if before.booking(was, were) is not none and after.booking(now, people) is none {
+      unbooked.push(was.code)
+    }
+  }
 
   var sentences = List<Text>()
   if not stranded.is_empty() {
-    names = stranded.map(it => if it.has_left { "{it.code} (withdrawn)" } else { copy it.code })
-    sentences.push("This would put {names.join(", ")} outside the rules.")
+    sentences.push("This would put {stranded.join(", ")} outside the rules.")
+  }
+
+  if not waiting.is_empty() {
+    sentences.push("{waiting.join(", ")} would be left waiting for a place.")
   }
 
   if not unbooked.is_empty() {
-    sentences.push("{unbooked.map(it => copy it.code).join(", ")} would have to book another day.")
+    sentences.push("{unbooked.join(", ")} would have to book another day.")
   }
 
   sentences.join(" ")
@@ -151,18 +226,20 @@ data World {
   rng: random.Rng,
 }
 
-fn World.new(seed: u32) -> World {
+fn World.new(seed: u32, people_count: Size) -> World {
   (lead, pat) = (signed_in("admin"), joined("pat"))
   study = lead.send(Server.studies.create("Drawn", march(1), march(14), "UTC"))
   lead.send(Server.protocols.add_session(study, "Session 3"))
   lead.send(Server.studies.open(study, seen_protocol(lead, study)))
-  people = [("P1", "pat@example.com"), ("P2", ""), ("P3", "")].map(((code, email)) => Person {
-    id: enrolled(lead, study, code, email),
-    code,
+  people = List.filled_by(people_count, who => Person {
+    id: enrolled(lead, study, "P{who + 1}", if who == 0 { "pat@example.com" } else { "" }),
+    code: "P{who + 1}",
   })
 
   World { lead, pat, study, people, rng: random.new(seed) }
 }
+
+fn World.someone(edit self) -> Int { @rng.below(@people.size) }
 
 fn refusal_of<T: Owned>(client: TestClient, call: ExportCall<T>) -> CallError? {
   _ = client.send(call) catch error {
@@ -182,7 +259,8 @@ fn World.amend<T: Owned>(edit self, amended: Lab, change: fn(Str) -> ExportCall<
     return
   }
 
-  expected = warning(@lab, amended, @people)
+  people = served(@lab, amended, @people)
+  expected = warning(@lab, amended, @people, people)
   expect (refusal?.message else "") == expected
   if refusal is some(error) {
     expect error.code == needs_accepting
@@ -190,10 +268,7 @@ fn World.amend<T: Owned>(edit self, amended: Lab, change: fn(Str) -> ExportCall<
     _ = @lead.send(change(expected))
   }
 
-  for edit person in @people {
-    person.is_booking_ended = @lab.booking(person) is none or amended.booking(person) is none
-  }
-
+  @people = people
   if amended != @lab { @change_count += 1 }
   @lab = amended
 }
@@ -222,7 +297,7 @@ fn World.change_a_gap(edit self) {
   })
 }
 
-// Booked days are closed and opened more often than others.
+// Booked and held days are closed and opened more often than others.
 fn World.change_the_calendar(edit self) {
   var amended = copy @lab
   match @rng.below(6) {
@@ -230,7 +305,8 @@ fn World.change_the_calendar(edit self) {
     1 => amended.last_day = 10 + @rng.below(9)
     2 => amended.closed_weekday = if @rng.below(3) == 0 { none } else { @rng.below(7) }
     else => {
-      day = @people[@rng.below(3)].booked else @lab.today() + @rng.below(6)
+      who = @someone()
+      day = @people[who].booked else @people[who].held.last() else @lab.today() + @rng.below(6)
       if amended.closed.has(day) {
         amended.closed.retain(it => it != day)
       } else {
@@ -247,6 +323,22 @@ fn World.change_the_calendar(edit self) {
   )
 }
 
+fn World.change_the_limit(edit self) {
+  limit: Int? = if @rng.below(6) == 0 { none } else { [1, 1, 1, 2, 2, 3][@rng.below(6)] }
+  (lead, study) = (copy @lead, copy @study)
+  if (@lab.limit, limit) is (some(was), some(lower)) and lower < was {
+    if days_through(99).first_where(day => {
+      day >= @lab.today() and @people.count(it => it.takes(day)) > lower
+    }) is some(day) {
+      named = zone.format("%b %-d, %Y", date(day).start_of_day())
+      expect refusal_of(lead, setting_limit(lead, study, lower))?.message.contains(named) == true
+      return
+    }
+  }
+
+  @amend(Lab { ..@lab, limit }, accepted => setting_limit(lead, study, limit, accepted))
+}
+
 fn Lab.calendar(self) -> Calendar {
   Calendar {
     first_day: march(1),
@@ -258,9 +350,9 @@ fn Lab.calendar(self) -> Calendar {
 }
 
 fn World.book(edit self) {
-  who = @rng.below(3)
-  edit person = @people[who]
+  who = @someone()
   day: Int? = if @rng.below(8) == 0 { none } else { @lab.today() - 1 + @rng.below(7) }
+  person = copy @people[who]
   (id, next, chosen) = (copy person.id, person.visits.size, day.map(it => date(it)))
   refusal = if who == 0 {
     refusal_of(@pat, Server.mine.book(id, next, chosen))
@@ -268,16 +360,25 @@ fn World.book(edit self) {
     refusal_of(@lead, Server.records.book(id, next, chosen))
   }
 
-  is_allowed = day.map(it => @lab.next_window(person).has(it)) else true
+  is_allowed = day.map(it => @lab.next_window(person, @people).has(it)) else true
   expect (refusal is none) == is_allowed
-  if is_allowed { (person.booked, person.is_booking_ended) = (day, false) }
+  if is_allowed {
+    @save(who, Person { ..person, booked: day, is_booking_ended: false })
+  }
+}
+
+fn World.save(edit self, who: Int, person: Person) {
+  @people[who] = person
+  @lab.hold_afresh(edit @people, who)
 }
 
 fn World.check_in(edit self) {
-  edit person = @people[@rng.below(3)]
+  who = @someone()
+  person = copy @people[who]
   (day, next) = (@lab.today() + [-2, -1, 0, 0, 0, 1][@rng.below(6)], person.visits.size)
   note = if @rng.below(4) == 0 { "A reason" } else { "" }
-  was_offered = window_in(@lab.ways_to_finish(person, day), next).has(day)
+  full = if day == @lab.today() { @lab.full_for(person, @people) } else { List<Int>() }
+  was_offered = window_in(@lab.ways_to_finish(person, day, full), next).has(day)
   is_allowed = not person.has_left
     and next < session_count
     and (person.visits.last() else day) <= day <= @lab.today()
@@ -285,34 +386,40 @@ fn World.check_in(edit self) {
 
   refusal = refusal_of(@lead, Server.attendance.check_in(person.id, next, date(day), note))
   expect (refusal is none) == is_allowed
-  if not is_allowed { return }
-  person.visits.push(day)
-  person.booked = none
+  if is_allowed {
+    @save(who, Person { ..person, visits: person.visits + [day], booked: none })
+  }
 }
 
 fn World.undo(edit self) {
-  edit person = @people[@rng.below(3)]
+  who = @someone()
+  var person = copy @people[who]
   day = person.visits.pop() else return
   @lead.send(undoing(@lead, person.id, person.visits.size, date(day)))
-  person.booked = none
+  @save(who, Person { ..person, booked: none })
 }
 
 fn World.set_withdrawn(edit self) {
-  edit person = @people[@rng.below(3)]
-  has_left = @rng.below(3) == 0
+  who = @someone()
+  (person, has_left) = (copy @people[who], @rng.below(3) == 0)
   helpers.set_withdrawn(@lead, person.id, has_left)
-  if has_left != person.has_left { (person.has_left, person.booked) = (has_left, none) }
+  if has_left != person.has_left { @save(who, Person { ..person, has_left, booked: none }) }
 }
 
 fn World.let_time_pass(edit self) {
   hours = 1 + @rng.below(30)
   scenarios.move_clock(1h * hours)
   @lab.hour += hours
+  today = @lab.today()
+  for edit person in @people {
+    if person.held.any(day => day < today) { person.held = [] }
+  }
 }
 
 fn World.compare(self) {
   study = @lead.send(Server.studies.get(@study))
   expect study.today == date(@lab.today()) and study.calendar == @lab.calendar()
+  expect study.limit == @lab.limit
   expect study.protocol.gaps
       .map(it => (Int(it.from), Int(it.to), Int(it.least), Int(it.most else -1)))
       .sorted()
@@ -321,47 +428,72 @@ fn World.compare(self) {
   expect @lead.send(Server.study_history.lines(@study)).size == @change_count
 
   rows = @lead.send(Server.roster.of_study(@study)).rows
-  due = @lead.send(Server.desk.today()).due
+  at_desk = @lead.send(Server.desk.today())
   for i, person in @people {
     outlook = @lead.send(Server.records.get(person.id)).outlook
     if i == 0 { expect @pat.send(Server.mine.outlooks()) == [outlook] }
-    (ways, next, booked) =
-      (@lab.ways_to_finish(person, @lab.today()), person.visits.size, @lab.booking(person))
-    expect outlook.status == @lab.status(person) and outlook.booked == booked.map(day => date(day))
+    (status, booked) = (@lab.status(person, @people), @lab.booking(person, @people))
+    expect outlook.status == status and outlook.booked == booked.map(day => date(day))
     expect outlook.lapsed_booking
       == if booked is none { person.booked.map(day => date(day)) } else { none }
-    expect (outlook.problem is none) == (person.has_left or not ways.is_empty())
+    expect (outlook.problem is none) == (person.has_left or @lab.can_finish(person))
+    expect outlook.held == person.held.map(day => date(day))
+    windows = @lab.windows(person, @people)
     for session, shown in outlook.sessions {
-      fitting = ways.filter(days => session == next or booked is none or days[next] == booked)
-      expected = if session < next { List<Int>() } else { window_in(fitting, session) }
-      expect shown.offered == expected.map(day => date(day))
+      expect shown.offered == windows[session].map(day => date(day))
       expect shown.attended == person.visits.get(session).map(day => date(day))
     }
 
-    window = window_in(ways, next).map(day => date(day))
-    expect (rows[i].status, rows[i].booked, rows[i].last_day)
-      == (outlook.status, outlook.booked, window.last())
+    window = @lab.next_window(person, @people).map(day => date(day))
+    expect (rows[i].status, rows[i].booked, rows[i].first_day, rows[i].last_day)
+      == (outlook.status, outlook.booked, window.first(), window.last())
     expect rows[i].offered_soon == window.filter(day => day < date(@lab.today() + 14))
-    expect due.filter(it => it.slot.id == person.id).map(it => it.last_day)
+    expect rows[i].lacks_holds
+      == (@lab.limit is not none and status is :on_track and person.held.is_empty())
+    expect at_desk.due.filter(it => it.slot.id == person.id).map(it => it.last_day)
       == if window.has(study.today) { [window[window.size - 1]] } else { List<Date>() }
+    expect at_desk.waiting.any(it => it.id == person.id)
+      == (status is :waiting and not person.visits.is_empty())
+  }
+
+  if @lab.limit is none { return }
+  expect at_desk.counts.map(it => it.taken) == [@people.count(it => it.takes(@lab.today()))]
+  taken = Set.of(@people.flat_map(it => it.visits + it.held)).keys().sorted()
+  expect @lead.send(Server.calendars.counts(@study)).map(it => (it.day, it.taken))
+    == taken.map(day => (date(day), @people.count(it => it.takes(day))))
+}
+
+fn World.take_a_step(edit self) {
+  match @rng.below(20) {
+    0..=3 => @change_a_gap()
+    4..=7 => @change_the_calendar()
+    8..=11 => @book()
+    12..=14 => @check_in()
+    15 => @undo()
+    16 => @set_withdrawn()
+    else => @let_time_pass()
   }
 }
 
 test "the server agrees with a model that tries every schedule" (seed: u32) with scenarios {
   set_time_limit(5m)
   play(() => {
-    var world = World(seed)
+    var world = World(seed, 3)
     for _ in 0..60 {
-      match world.rng.below(20) {
-        0..=3 => world.change_a_gap()
-        4..=7 => world.change_the_calendar()
-        8..=11 => world.book()
-        12..=14 => world.check_in()
-        15 => world.undo()
-        16 => world.set_withdrawn()
-        else => world.let_time_pass()
-      }
+      world.take_a_step()
+      world.compare()
+    }
+  })
+}
 
+// Gaps come first, or everyone would hold the study's last day.
+test "it agrees too when more people share a limit that comes and goes" (seed: u32) with scenarios {
+  set_time_limit(5m)
+  play(() => {
+    var world = World(seed, 5)
+    for _ in 0..3 { world.change_a_gap() }
+    for step in 0..60 {
+      if step % 8 == 3 { world.change_the_limit() } else { world.take_a_step() }
       world.compare()
     }
   })
