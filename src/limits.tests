@@ -6,7 +6,7 @@ import ../share/study { Calendar }
 import ./account { signed_in }
 import ./helpers {
   book, came_on, close_days, enrolled, held, limited_study, march, opened_study, refusal,
-  setting_limit, skip_days, status_of,
+  seen_protocol, setting_limit, skip_days, status_of,
 }
 import ./main { play }
 import ./people { invited }
@@ -93,6 +93,18 @@ test "a first limit serves those with bookings first, and removing it frees ever
     _ = lead.send(setting_limit(lead, study, none))
     expect [pat, quinn, rae].all(id => held(lead, id).is_empty())
     expect lead.send(Server.records.get(quinn)).outlook.booked == march(5)
+  })
+}
+
+test "someone who is served a day that they've already come on takes no second place" {
+  play(() => {
+    lead = signed_in("admin")
+    study = lead.send(Server.studies.create("Faces", march(1), march(31), "UTC"))
+    lead.send(Server.studies.open(study, seen_protocol(lead, study)))
+    (pat, quinn) = (came_on(lead, study, "Pat", [1]), enrolled(lead, study, "Quinn"))
+    for id in [pat, quinn] { book(lead, id, 1) }
+    _ = lead.send(setting_limit(lead, study, 2))
+    expect held(lead, pat) == [1] and held(lead, quinn) == [1, 31]
   })
 }
 
