@@ -7,14 +7,15 @@ import ./account { joined, signed_in }
 import ./attendance
 import ./enrollment { Contact }
 import ./helpers {
-  came_on, enrolled, march, opened_study, seen_protocol, seen_record, set_withdrawn, setting_gap,
-  undoing,
+  book, came_on, enrolled, limited_study, march, opened_study, seen_protocol, seen_record,
+  set_withdrawn, setting_gap, undoing,
 }
 import ./main { play }
 import ./mine
 import ./participants
 import ./people { invited }
 import ./protocols
+import ./records
 import ./studies
 
 // This fails if a user can see or change what's another's, or use what's only for staff. It finds
@@ -83,6 +84,32 @@ test "nobody else can tell who has booked, withdrawn, been enrolled or been eras
   })
 }
 
+// Either way the 5th, 9th and 14th are full. Other days have room, with or without someone on them.
+test "a participant can tell which days are full for them, but not how many come, or who"
+    with scenarios {
+  set_time_limit(5m)
+  two_worlds.run(play, worlds => {
+    (lead, quinn) = (signed_in("admin"), joined("quinn"))
+    study = limited_study(lead, 2)
+    quinns = enrolled(lead, study, "quinn", "quinn@example.com")
+    (pats, raes, sams) =
+      (enrolled(lead, study, "pat"), enrolled(lead, study, "rae"), enrolled(lead, study, "sam"))
+    book(lead, pats, 5)
+    _ = worlds.secretly_either(
+      owner: lead,
+      outsiders: [quinn, anonymous()],
+      () => lead.post_call(Server.records.book(raes, 0, march(5))),
+      () => {
+        book(lead, raes, 20)
+        lead.post_call(Server.records.book(sams, 0, march(5)))
+      },
+    )
+
+    expect quinn.send(Server.mine.book(quinns, 0, march(5))) fails e and e.kind is :invalid
+    quinn.send(Server.mine.book(quinns, 0, march(2)))
+  })
+}
+
 test "a participant can't tell what staff have noted on their own record, or who did"
     with scenarios {
   set_time_limit(5m)
@@ -137,6 +164,9 @@ fn set_up_for_search(name: Str) -> Customer {
   lead.send(undoing(lead, id, 0, march(1)))
   set_withdrawn(lead, id, true)
   lead.send(Server.participants.erase(id, seen_record(lead, id)))
+  crowded = limited_study(lead, title: "Crowd of {name}")
+  book(lead, enrolled(lead, crowded, name, "{name}@example.com"), 4)
+  _ = came_on(lead, crowded, "walk-in", [1])
   draft = lead.send(Server.studies.create("Idea of {name}", march(1), march(31), "UTC"))
   studies.ShownStudy { details, calendar, protocol, .. } = lead.send(Server.studies.get(draft))
   lead.send(Server.studies.delete(draft, Seen.of(studies.Design { details, calendar, protocol })))
