@@ -2,7 +2,7 @@
 // Runs the built server with the largest study that it allows: 20 sessions over five years, with a
 // gap between every pair. It enrolls 500 people, and fails if a screen's query is wrong or slow. Then
 // it changes the rules so that nobody can finish, which is the most work to find out. Two more studies
-// have gaps that seldom fit their calendars.
+// have gaps that seldom fit their calendars, and the last ones have weekly sessions and a limit.
 import assert from "node:assert/strict"
 import { spawn } from "node:child_process"
 import { randomUUID } from "node:crypto"
@@ -11,6 +11,7 @@ import { setTimeout as sleep } from "node:timers/promises"
 const { PROGRAM, URL: base } = process.env
 const [email, password] = ["lead@example.com", "a-long-password"]
 const [sessionCount, participantCount, slowestMs] = [20, 500, 3000]
+const slowestWeeklyMs = 1000
 let cookie = ""
 
 async function call(name, args = {}) {
@@ -25,12 +26,12 @@ async function call(name, args = {}) {
   return text ? JSON.parse(text) : null
 }
 
-async function timed(name, args) {
+async function timed(name, args, allowedMs = slowestMs) {
   const start = performance.now()
   const result = await call(name, args)
   const ms = Math.round(performance.now() - start)
   console.log(`${name}: ${ms} ms`)
-  assert(ms < slowestMs, `${name} is too slow`)
+  assert(ms < allowedMs, `${name} is too slow`)
   return result
 }
 
@@ -52,12 +53,12 @@ async function openLargestStudy(start, firstTied) {
 }
 
 // Changes a study's rules, and accepts any warning. Returns the IDs that it named.
-async function amend(name, args) {
-  const refusal = await timed(name, args).then(() => null, (error) => error.message)
+async function amend(name, args, allowedMs) {
+  const refusal = await timed(name, args, allowedMs).then(() => null, (error) => error.message)
   if (!refusal) return []
   assert.match(refusal, /needs_accepting/)
   const warning = JSON.parse(refusal.slice(refusal.indexOf("{"))).message
-  await timed(name, { ...args, accepted_warning: warning })
+  await timed(name, { ...args, accepted_warning: warning }, allowedMs)
   return warning.match(/P\d+/g)
 }
 
@@ -106,6 +107,55 @@ async function checkTightStudy({ hasBegun }) {
   }
 }
 
+// Each session is a week after the one before, give or take `slack` days. Everyone who can books one of the
+// first days that they're offered. Then the rules change so that they all have to be served afresh.
+async function checkWeeklyStudy({ limit, slack }) {
+  console.log(`weekly, with a limit of ${limit} and a slack of ${slack}`)
+  const quick = (name, args) => timed(name, args, slowestWeeklyMs)
+  const study_id = await call("studies/create", { title: "Weekly", first_day: inDays(-7), last_day: inDays(1819), zone: "UTC" })
+  const study = () => call("studies/get", { id: study_id })
+  const setLimit = async (now) =>
+    amend("studies/set_limit", { id: study_id, change: { was: (await study()).limit ?? null, now } }, slowestWeeklyMs)
+  for (let i = 2; i < sessionCount; i++) await call("protocols/add_session", { id: study_id, name: `Session ${i + 1}` })
+  for (let to = 1; to < sessionCount; to++) {
+    await call("protocols/set_gap", { id: study_id, seen: (await study()).protocol, from: to - 1, to, least: 7 - slack, most: 7 + slack })
+  }
+  await call("studies/open", { id: study_id, seen: (await study()).protocol })
+  await setLimit(limit)
+
+  const ids = []
+  for (let i = 1; i <= participantCount; i++) {
+    const id = await call("participants/enroll", { study_id, contact: { code: `P${i}`, name: `Person ${i}`, email: "" } })
+    const send = i === participantCount ? quick : call
+    if (i % 5 === 0) await send("attendance/check_in", { id, session: 0, day: inDays(-(i % 6)), note: "Came early" })
+    const { next, sessions } = (await send("records/get", { id })).outlook
+    const { offered } = sessions[next]
+    if (offered.length) await send("records/book", { id, session: next, day: offered[i % Math.min(offered.length, 30)] })
+    ids.push(id)
+  }
+
+  async function checkScreens() {
+    const { rows } = await quick("roster/of_study", { study_id })
+    const counts = await quick("calendars/counts", { study_id })
+    const ahead = counts.filter(({ day }) => day > inDays(1))
+    assert(ahead.some(({ taken }) => taken === limit) && ahead.every(({ taken }) => taken <= limit))
+    assert(rows.every((row) => !row.lacks_holds))
+    assert.equal((await quick("calendars/takers", { study_id, day: ahead[0].day })).length, ahead[0].taken)
+    await quick("desk/today")
+    await quick("studies/list")
+    await quick("spreadsheet/of_study", { study_id })
+    await quick("records/get", { id: ids.at(-2) })
+  }
+
+  await checkScreens()
+  const { calendar: was } = await study()
+  const closed = [...Array(1819).keys()].filter((day) => day % 100 === 20).map(inDays)
+  await amend("studies/set_calendar", { id: study_id, change: { was, now: { ...was, closed } } }, slowestWeeklyMs)
+  await setLimit(null)
+  await setLimit(limit)
+  await checkScreens()
+}
+
 async function waitForServer() {
   for (let tries = 0; tries < 300; tries++) {
     if (await fetch(`${base}/healthz`).then((reply) => reply.ok, () => false)) return
@@ -140,6 +190,8 @@ try {
 
   await checkTightStudy({ hasBegun: false })
   await checkTightStudy({ hasBegun: true })
+  await checkWeeklyStudy({ limit: 1, slack: 0 })
+  await checkWeeklyStudy({ limit: 4, slack: 2 })
 } finally {
   server.kill()
 }
