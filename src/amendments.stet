@@ -3,12 +3,11 @@
 import calls
 import time { Date, DayNumber }
 import server/backend { Staff, Tx }
-import ../share/status { Status }
 import ../share/warnings { needs_accepting }
 import ./access
 import ./enrollment { Enrollment }
 import ./lab_time
-import ./places { Places }
+import ./places { Places, takers }
 import ./rule_changes
 import ./rule_changes { Amendment }
 import ./serving
@@ -74,7 +73,7 @@ pub fn check_is_accepted(
 pub spec fn hurts_nobody(db: State, staff: Staff, id: Str, amended: Study, now: Moment) -> Bool {
   study = db.studies.row(id) else return true
   every fate in fates(study, amended, access.enrollments_in(db, staff, id), now) {
-    harm(study, amended, fate, now) is none
+    harm(study, amended, fate) is none
   }
 }
 
@@ -85,8 +84,8 @@ fn warning_for(db: State, staff: Staff, id: Str, amended: Study, now: Moment) ->
   }
 
   study = access.study(db, staff, id)
-  hurt =
-    hurt_by(study, amended, fates(study, amended, access.enrollments_in(db, staff, id), now), now)
+  all = fates(study, amended, access.enrollments_in(db, staff, id), now)
+  hurt = hurt_by(study, amended, all)
   var sentences = List<Text>()
   if named(hurt, :stranded) is some(names) {
     sentences.push("This would put {names} outside the rules.")
@@ -116,98 +115,123 @@ fn label(enrollment: Enrollment) -> Text {
   if enrollment.is_withdrawn { "{code} (withdrawn)" } else { code }
 }
 
-// Someone's record, with the days that are full for them.
-data Seat { enrollment: Enrollment, full: List<Date> }
+// How things stand for someone. `full` has the days that are full for them.
+data Seat { today: Date, full: List<Date>, booked: Date? }
 
-data Fate { before: Seat, after: Seat }
+data Fate { enrollment: Enrollment, before: Seat, after: Seat }
 
 fn fates(study: Study, amended: Study, enrolled: [(Text, Enrollment)], now: Moment) -> List<Fate> {
-  claim result.size == enrolled.size
-    and every i in 0..result.size { identical(result[i].before.enrollment, enrolled[i].1) }
+  claim result.size == enrolled.size and every i in 0..result.size {
+    identical(result[i].enrollment, enrolled[i].1)
+      and result[i].before.booked == enrolled[i].1.booked
+      and result[i].before.today == lab_time.today(study.calendar, now)
+      and result[i].after.today == lab_time.today(amended.calendar, now)
+  }
 
+  claim if serving.is_no_stricter(study, amended) {
+    every fate in result { harm(study, amended, fate) is none }
+  }
+
+  (today, new_today) = (lab_time.today(study.calendar, now), lab_time.today(amended.calendar, now))
   served = serving.after_change(study, amended, enrolled, now)
-  before = Places(study, enrolled, lab_time.today(study.calendar, now))
-  after = Places(amended, served, lab_time.today(amended.calendar, now))
-  List.filled_by(enrolled.size, i => Fate {
-    before: Seat { enrollment: enrolled[i].1, full: before.full_for(enrolled[i].1) },
-    after: Seat { enrollment: served[i].1, full: after.full_for(served[i].1) },
+  (before, after) = (Places(study, enrolled, today), Places(amended, served, new_today))
+  all = List.filled_by(enrolled.size, i => Fate {
+    enrollment: enrolled[i].1,
+    before: Seat { today, full: before.full_for(enrolled[i].1), booked: enrolled[i].1.booked },
+    after: Seat { today: new_today, full: after.full_for(served[i].1), booked: served[i].1.booked },
   })
+
+  prove if serving.is_no_stricter(study, amended) and study.limit is not none {
+    every day: Date { takers(served, today, day) == takers(enrolled, today, day) }
+  }
+
+  prove if serving.is_no_stricter(study, amended) {
+    every i in 0..all.size {
+      every day: Date { all[i].after.full.has(day) == all[i].before.full.has(day) }
+    }
+  }
+
+  prove every i in 0..all.size {
+    if serving.is_no_stricter(study, amended) { harm(study, amended, all[i]) is none }
+  } by {
+    loosening_is_harmless(study, amended, all[i])
+  }
+
+  all
+}
+
+proof fn loosening_is_harmless(study: Study, amended: Study, fate: Fate) {
+  require serving.is_no_stricter(study, amended) and fate.after.today == fate.before.today
+  require every day: Date { fate.after.full.has(day) == fate.before.full.has(day) }
+  require not has_booking(study, fate.enrollment, fate.before)
+    or fate.after.booked == fate.before.booked
+  claim harm(study, amended, fate) is none
 }
 
 type Harm = stranded | left_waiting | unbooked
 
 // Returns the label of each person who would be hurt, and how.
-fn hurt_by(study: Study, amended: Study, all: [Fate], now: Moment) -> List<(Text, Harm)> {
-  claim every name: Text, how: Harm {
-    result.has((name, how)) == any fate in all {
-      label(fate.before.enrollment) == name and harm(study, amended, fate, now) == how
+fn hurt_by(study: Study, amended: Study, all: [Fate]) -> List<(Text, Harm)> {
+  claim every (name, how) in result {
+    any fate in all {
+      label(fate.enrollment) == name and harm(study, amended, fate) == how
     }
   }
 
-  (today, new_today) = (lab_time.today(study.calendar, now), lab_time.today(amended.calendar, now))
-  all.filter_map(fate => {
-    (label(fate.before.enrollment), try harm_on(study, amended, fate, today, new_today))
-  })
+  claim every fate in all {
+    if harm(study, amended, fate) is some(how) { result.has((label(fate.enrollment), how)) }
+  }
+
+  all.filter_map(fate => (label(fate.enrollment), try harm_to(study, amended, fate)))
 }
 
-fn harm_on(study: Study, amended: Study, fate: Fate, today: Date, new_today: Date) -> Harm? {
-  Fate { before, after } = fate
-  attended = before.enrollment.attended()
-  if not situations.can_finish(study, attended, today) { return none }
-  if not situations.can_finish(amended, attended, new_today) { return :stranded }
+fn harm_to(study: Study, amended: Study, fate: Fate) -> Harm? {
+  claim result == harm(study, amended, fate)
+
+  Fate { enrollment, before, after } = fate
+  attended = enrollment.attended()
+  if not situations.can_finish(study, attended, before.today) { return none }
+  if not situations.can_finish(amended, attended, after.today) { return :stranded }
   if not after.full.is_empty()
-      and standing.status(amended, after.enrollment, new_today, after.full) is :waiting
-      and standing.status(study, before.enrollment, today, before.full) is :on_track {
+      and standing.status(study, enrollment, before.today, before.full) is :on_track
+      and not situations.can_finish(amended, attended, after.today, after.full) {
     return :left_waiting
   }
 
-  if standing.booking_that_holds(study, before.enrollment, today, before.full) is not none
-      and standing.booking_that_holds(amended, after.enrollment, new_today, after.full) is none {
-    return :unbooked
-  }
-
-  none
+  day = try before.booked
+  if not standing.is_on_offer(study, enrollment, before.today, day, before.full) { return none }
+  is_kept =
+    after.booked == day and standing.is_on_offer(amended, enrollment, after.today, day, after.full)
+  if is_kept { none } else { :unbooked }
 }
 
-// Only the worst is given.
-spec fn harm(study: Study, amended: Study, fate: Fate, now: Moment) -> Harm? {
-  Fate { before, after } = fate
-  if is_within_rules(study, before.enrollment, now)
-      and not is_within_rules(amended, before.enrollment, now) {
+// Only the worst is given. Someone who is withdrawn can be stranded, since they may be reinstated.
+spec fn harm(study: Study, amended: Study, fate: Fate) -> Harm? {
+  opaque
+
+  Fate { enrollment, before, after } = fate
+  if has_way(study, enrollment, before.today, [])
+      and not has_way(amended, enrollment, after.today, []) {
     :stranded
-  } else if status(study, before, now) is :on_track and status(amended, after, now) is :waiting {
+  } else if not enrollment.is_withdrawn
+      and 0 < enrollment.visits.size < study.protocol.sessions.size
+      and has_way(study, enrollment, before.today, before.full)
+      and not has_way(amended, enrollment, after.today, after.full) {
     :left_waiting
-  } else if has_booking(study, before, now) and not has_booking(amended, after, now) {
+  } else if has_booking(study, enrollment, before)
+      and not (after.booked == before.booked and has_booking(amended, enrollment, after)) {
     :unbooked
   } else {
     none
   }
 }
 
-spec fn status(study: Study, seat: Seat, now: Moment) -> Status {
-  standing.status(study, seat.enrollment, lab_time.today(study.calendar, now), seat.full)
-}
-
-// This doesn't ask whether they're withdrawn, since they may be reinstated.
-spec fn is_within_rules(study: Study, enrollment: Enrollment, now: Moment) -> Bool {
+spec fn has_way(study: Study, enrollment: Enrollment, today: Date, full: [Date]) -> Bool {
   enrollment.visits.size <= study.protocol.sessions.size and any days: List<DayNumber> {
-    situations.is_way_to_finish(
-      study,
-      enrollment.attended(),
-      lab_time.today(study.calendar, now),
-      days,
-      [],
-    )
+    situations.is_way_to_finish(study, enrollment.attended(), today, days, full)
   }
 }
 
-spec fn has_booking(study: Study, seat: Seat, now: Moment) -> Bool {
-  seat.enrollment.booked is some(day)
-    and standing.may_come_next(
-      study,
-      seat.enrollment,
-      lab_time.today(study.calendar, now),
-      day,
-      seat.full,
-    )
+spec fn has_booking(study: Study, enrollment: Enrollment, seat: Seat) -> Bool {
+  seat.booked is some(day) and standing.may_come_next(study, enrollment, seat.today, day, seat.full)
 }

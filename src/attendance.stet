@@ -94,11 +94,12 @@ table Offer      | why_not: Str {
 // Today is judged with places, and an earlier day without.
 fn offer_of(study: Study, enrollment: Enrollment, day: Date, today: Date, full: [Date]) -> Offer {
   attended = enrollment.attended()
-  if not situations.is_offered(study, attended, day) { return :outside_window }
-  if day != today or full.is_empty() or situations.is_offered(study, attended, day, full) {
-    return :offered
+  if day != today {
+    return if situations.is_offered(study, attended, day) { :offered } else { :outside_window }
   }
 
+  if situations.is_offered(study, attended, today, full) { return :offered }
+  if not situations.is_offered(study, attended, today) { return :outside_window }
   if full.has(day) { :day_is_full } else { :no_room_later }
 }
 

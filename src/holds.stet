@@ -10,6 +10,10 @@ import ./state { State, Study }
 
 // Saves a change to someone's record, with their held days worked out afresh.
 pub fn save_afresh(edit db: State, study: Study, id: Str, enrollment: Enrollment, now: Moment) {
+  // Nobody else's days change.
+  claim db.enrollments.differs_only_at(old db.enrollments, id)
+    and identical(db.studies, old db.studies)
+
   full = access.full_days(db, study, id, enrollment, now)
   held = afresh(study, enrollment, lab_time.today(study.calendar, now), full)
   db.put_enrollment(id, Enrollment { ..enrollment, held })

@@ -15,27 +15,47 @@ pub fn after_change(
   enrolled: [(Text, Enrollment)],
   now: Moment,
 ) -> List<(Text, Enrollment)> {
+  spec lab_day = lab_time.today(study.calendar, now)
   claim keeps_records(enrolled, result)
 
-  (today, new_today) = (lab_time.today(study.calendar, now), lab_time.today(amended.calendar, now))
-  places = Places(study, enrolled, today)
-  var people =
-    enrolled.map(((id, it)) => (copy id, without_lapsed(study, it, today, places.full_for(it))))
-  var queue = List<Size>()
-  for at in 0..people.size {
-    invariant keeps_records(enrolled, people)
-
-    edit person = people[at].1
-    if amended.limit is none {
-      person.held = []
-    } else if needs_days(study, amended, person, today, new_today) {
-      person.held = []
-      queue.push(at)
+  // A change that only loosens the gaps costs nobody a booking or a held day.
+  claim if is_no_stricter(study, amended) {
+    every i in 0..result.size {
+      loses_nothing(study, enrolled, lab_day, enrolled[i].1, result[i].1)
     }
   }
 
+  (today, new_today) = (lab_time.today(study.calendar, now), lab_time.today(amended.calendar, now))
+  var people = without_lapsed(study, enrolled, today)
+  if amended.limit is none {
+    return people.map(((id, it)) => (copy id, Enrollment { ..it, held: [] }))
+  }
+
+  queue = List<Size>
+    .filled_by(people.size, at => at)
+    .filter(at => needs_days(study, amended, people[at].1, today, new_today))
+  prove if queue.first() is some(at) { queue.has(at) and not is_no_stricter(study, amended) }
   if not queue.is_empty() { serve(amended, edit people, queue, new_today) }
   people
+}
+
+pub spec fn is_no_stricter(study: Study, amended: Study) -> Bool {
+  identical(amended.calendar, study.calendar)
+    and amended.limit == study.limit
+    and amended.protocol.sessions.size == study.protocol.sessions.size
+    and every gap in amended.protocol.gaps { study.protocol.gaps.has(gap) }
+}
+
+pub spec fn loses_nothing(
+  study: Study,
+  enrolled: [(Text, Enrollment)],
+  today: Date,
+  was: Enrollment,
+  now: Enrollment,
+) -> Bool {
+  full = Places(study, enrolled, today).full_for(was)
+  (study.limit is none or identical(now.places_from(today), was.places_from(today)))
+    and (standing.booking_that_holds(study, was, today, full) is none or now.booked == was.booked)
 }
 
 // All that has changed is what they hold, and that some bookings have ended.
@@ -47,23 +67,31 @@ pub spec fn keeps_records(before: [(Text, Enrollment)], after: [(Text, Enrollmen
 
 pub spec fn keeps_record(was: Enrollment, now: Enrollment) -> Bool {
   identical(now, Enrollment { ..was, held: now.held })
-    or identical(now, Enrollment { ..was, held: now.held, booked: none, lapsed: was.booked })
+    or (was.booked is not none
+      and identical(now, Enrollment { ..was, held: now.held, booked: none, lapsed: was.booked }))
 }
 
 // A saved booking holds whenever its day is on offer, and held days until the first has passed. So
 // before the rules change, what has lapsed is ended for good, or the new rules might bring it back.
 fn without_lapsed(
   study: Study,
-  take enrollment: Enrollment,
+  enrolled: [(Text, Enrollment)],
   today: Date,
-  full: [Date],
-) -> Enrollment {
-  if standing.booking_that_holds(study, enrollment, today, full) is none {
-    enrollment.end_booking()
+) -> List<(Text, Enrollment)> {
+  claim keeps_records(enrolled, result)
+  claim every i in 0..result.size {
+    loses_nothing(study, enrolled, today, enrolled[i].1, result[i].1)
   }
 
-  enrollment.held = enrollment.holds(today)
-  enrollment
+  places = Places(study, enrolled, today)
+  enrolled.map(((id, was)) => {
+    var person = Enrollment { ..was, held: was.holds(today) }
+    if standing.booking_that_holds(study, was, today, places.full_for(was)) is none {
+      person.end_booking()
+    }
+
+    (copy id, person)
+  })
 }
 
 // The change breaks their held days, or else they have none and it's a change of limit.
@@ -74,16 +102,24 @@ fn needs_days(
   today: Date,
   new_today: Date,
 ) -> Bool {
+  claim if is_no_stricter(study, amended) and new_today == today { not result }
+
   if person.held.is_empty() { return amended.limit != study.limit }
   attended = person.attended()
   not situations.keeps_rules(amended, attended, new_today, person.held)
     and situations.keeps_rules(study, attended, today, person.held)
 }
 
-// Gives held days to those whose positions are in `queue`: first to each whose booking is offered
-// at their turn, and then to the rest.
+// Frees the held days of everyone whose position is in `queue`. Then it serves each whose booking
+// is offered at their turn, and then the rest.
 fn serve(study: Study, edit people: List<(Text, Enrollment)>, queue: [Size], today: Date) {
   claim keeps_records(old people, people)
+
+  for at in queue {
+    invariant keeps_records(old people, people)
+
+    people[at].1.held = []
+  }
 
   var places = Places(study, people, today)
   for at in queue {
