@@ -155,16 +155,34 @@ pub spec fn is_full(
   places.is_full(study, others(db, enrollment.study_id, id), enrollment, today, day)
 }
 
-// This is private, so that only the full days come out of it.
-fn others(db: State, study_id: Str, id: Str) -> List<(Text, Enrollment)> {
+// These are private, so that only the full days come out of them.
+fn everyone_in(db: State, study_id: Str) -> List<(Text, Enrollment)> {
+  claim every (key, found) in result {
+    found.study_id == study_id
+      and db.enrollments.row(key) is some(stored)
+      and identical(read_to_count(stored), found)
+  }
+
+  claim every key: Text {
+    if db.enrollments.row(key) is some(stored) and read_to_count(stored).study_id == study_id {
+      result.any(((other, _)) => other == key)
+    }
+  }
+
+  claim every j in 0..result.size {
+    every i in 0..j { result[i].0 != result[j].0 }
+  }
+
   db.enrollments
     .all_with_key(it => it.study, study_id)
     .to_list()
-    .filter(((key, _)) => key != id)
-    .map(((key, stored)) => {
-      (
-        key,
-        copy stored.read(private_rows.read_as(stored.owner)) else panic("its owner can read a row"),
-      )
-    })
+    .map(((key, stored)) => (key, read_to_count(stored)))
+}
+
+fn others(db: State, study_id: Str, id: Str) -> List<(Text, Enrollment)> {
+  everyone_in(db, study_id).filter(((key, _)) => key != id)
+}
+
+fn read_to_count(stored: Private<Enrollment>) -> Enrollment {
+  stored.read(private_rows.read_as(stored.owner)) else panic("its owner can read a row")
 }

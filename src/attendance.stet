@@ -27,6 +27,10 @@ export mutation check_in(
   day: Date,
   note: Note,
 ) -> CheckedIn {
+  // It displaces nobody.
+  claim db.enrollments.differs_only_at(old db.enrollments, id)
+    and identical(db.studies, old db.studies)
+
   var enrollment = access.enrollment(db, staff, id)
   study = access.study(db, staff, enrollment.study_id)
   entry = Entry { at: tx.now, by: tx.user_id, event: :checked_in(session, day), note }

@@ -50,8 +50,16 @@ pub fn Enrollment.holds(self, today: Date) -> List<Date> {
   if @held.first() is some(first) and first >= today { copy @held } else { [] }
 }
 
-// The days from `today` on which they take a place. One that has several sessions is repeated.
+// Whether they take a place on `day`, which is `today` or later.
+pub spec fn Enrollment.takes(self, today: Date, day: Date) -> Bool {
+  day >= today
+    and ((any visit in @visits { visit.day == day }) or (@held.has(day) and @held[0] >= today))
+}
+
+// A day that has several sessions is repeated.
 pub fn Enrollment.places_from(self, today: Date) -> List<Date> {
+  claim every day: Date { result.has(day) == @takes(today, day) }
+
   (@attended() + @holds(today)).filter(day => day >= today)
 }
 

@@ -4,6 +4,7 @@ import time { Date, DayNumber }
 import ./access
 import ./enrollment { Enrollment }
 import ./lab_time
+import ./places
 import ./situations
 import ./standing
 import ./state { State, Study }
@@ -57,4 +58,17 @@ pub fn afresh(study: Study, enrollment: Enrollment, today: Date, full: [Date]) -
 
   if attended.is_empty() { return [] }
   situations.last_days(study, attended, today, full) else []
+}
+
+// Held days that keep the rules are a way to finish, whatever `others` have booked or attended.
+pub proof fn nobody_takes_held_days(
+  study: Study,
+  others: [(Text, Enrollment)],
+  enrollment: Enrollment,
+  today: Date,
+  full: [Date],
+) {
+  require every day in full { places.is_full(study, others, enrollment, today, day) }
+  require situations.is_plan(study, enrollment.attended(), today, enrollment.holds(today), [])
+  claim situations.is_plan(study, enrollment.attended(), today, enrollment.holds(today), full)
 }

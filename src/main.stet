@@ -22,7 +22,7 @@ import ./state { database }
 claim never uses private_rows.read_as except [
   access.read_as_staff,
   access.read_own,
-  access.others,
+  access.read_to_count,
   state.contents,
 ]
 

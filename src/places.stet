@@ -5,7 +5,7 @@ import ./enrollment { Enrollment }
 import ./state { Study }
 
 pub spec fn takers(people: [(Text, Enrollment)], today: Date, day: Date) -> Int {
-  people.count(((_, it)) => it.places_from(today).has(day))
+  people.count(((_, it)) => it.takes(today, day))
 }
 
 // They have no place on `day`, and `people` take them all. It makes no difference whether their own
@@ -18,12 +18,16 @@ pub spec fn is_full(
   day: Date,
 ) -> Bool {
   study.limit is some(limit)
-    and not enrollment.places_from(today).has(day)
+    and not enrollment.takes(today, day)
     and takers(people, today, day) >= limit
 }
 
 // A study's places from `today` on. Nobody is counted unless it has a limit.
-pub type Places { limit: Limit?, today: Date, counts: Map<Date, Int> = Map() }
+pub type Places {
+  pub readonly limit: Limit?,
+  pub readonly today: Date,
+  counts: Map<Date, Int> = Map(),
+}
 
 pub fn Places.new(study: Study, people: [(Text, Enrollment)], today: Date) -> Places {
   claim result.are_taken_by(study, people, today)
@@ -78,9 +82,7 @@ pub fn Places.first_day_over(self, limit: Limit) -> Date? {
 pub fn Places.full_for(self, enrollment: Enrollment) -> List<Date> {
   claim every day: Date {
     result.has(day)
-      == (@limit is some(limit)
-        and not enrollment.places_from(@today).has(day)
-        and @taken_on(day) >= limit)
+      == (@limit is some(limit) and not enrollment.takes(@today, day) and @taken_on(day) >= limit)
   }
 
   claim every i in 1..result.size { result[i - 1] < result[i] }

@@ -60,6 +60,10 @@ export mutation book(
   session: Position,
   day: Date?,
 ) {
+  // Nobody else's days change.
+  claim db.enrollments.differs_only_at(old db.enrollments, id)
+    and identical(db.studies, old db.studies)
+
   enrollment = access.enrollment(db, staff, id)
   study = access.study(db, staff, enrollment.study_id)
   full = access.full_days(db, study, id, enrollment, now)

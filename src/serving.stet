@@ -3,7 +3,7 @@ import time { Date }
 import ./enrollment { Enrollment }
 import ./holds
 import ./lab_time
-import ./places { Places }
+import ./places { Places, takers }
 import ./situations
 import ./standing
 import ./state { Study }
@@ -17,6 +17,21 @@ pub fn after_change(
 ) -> List<(Text, Enrollment)> {
   spec lab_day = lab_time.today(study.calendar, now)
   claim keeps_records(enrolled, result)
+
+  // Held days that still make a way to finish stay.
+  claim every i, (_, was) in enrolled {
+    if amended.limit is not none
+        and not was.holds(lab_day).is_empty()
+        and situations.is_plan(
+          amended,
+          was.attended(),
+          lab_time.today(amended.calendar, now),
+          was.holds(lab_day),
+          [],
+        ) {
+      identical(result[i].1.held, was.held)
+    }
+  }
 
   // A change that only loosens the gaps costs nobody a booking or a held day.
   claim if is_no_stricter(study, amended) {
@@ -54,7 +69,7 @@ pub spec fn loses_nothing(
   now: Enrollment,
 ) -> Bool {
   full = Places(study, enrolled, today).full_for(was)
-  (study.limit is none or identical(now.places_from(today), was.places_from(today)))
+  (study.limit is none or every day: Date { now.takes(today, day) == was.takes(today, day) })
     and (standing.booking_that_holds(study, was, today, full) is none or now.booked == was.booked)
 }
 
@@ -79,6 +94,7 @@ fn without_lapsed(
   today: Date,
 ) -> List<(Text, Enrollment)> {
   claim keeps_records(enrolled, result)
+  claim every i in 0..result.size { identical(result[i].1.held, enrolled[i].1.holds(today)) }
   claim every i in 0..result.size {
     loses_nothing(study, enrolled, today, enrolled[i].1, result[i].1)
   }
@@ -113,17 +129,28 @@ fn needs_days(
 // Frees the held days of everyone whose position is in `queue`. Then it serves each whose booking
 // is offered at their turn, and then the rest.
 fn serve(study: Study, edit people: List<(Text, Enrollment)>, queue: [Size], today: Date) {
-  claim keeps_records(old people, people)
+  proved require study.limit is not none
+  claim keeps_records(old people, people) and only_moves(queue, old people, people)
+
+  // It puts no day over the limit, or further over it.
+  claim every day: Date {
+    takers(people, today, day) <= room(study, old people, today, day)
+  }
 
   for at in queue {
-    invariant keeps_records(old people, people)
+    invariant keeps_records(old people, people) and only_moves(queue, old people, people)
+    invariant every day: Date { takers(people, today, day) <= takers(old people, today, day) }
 
     people[at].1.held = []
   }
 
   var places = Places(study, people, today)
   for at in queue {
-    invariant keeps_records(old people, people)
+    invariant keeps_records(old people, people) and only_moves(queue, old people, people)
+    invariant places.limit == study.limit and places.today == today
+    invariant every day: Date {
+      takers(people, today, day) <= places.taken_on(day) <= room(study, old people, today, day)
+    }
 
     edit person = people[at].1
     if person.booked is none { continue }
@@ -135,14 +162,43 @@ fn serve(study: Study, edit people: List<(Text, Enrollment)>, queue: [Size], tod
   }
 
   for at in queue {
-    invariant keeps_records(old people, people)
+    invariant keeps_records(old people, people) and only_moves(queue, old people, people)
+    invariant places.limit == study.limit and places.today == today
+    invariant every day: Date {
+      takers(people, today, day) <= places.taken_on(day) <= room(study, old people, today, day)
+    }
 
     edit person = people[at].1
     if person.booked is none { give_days(study, edit person, edit places, today) }
   }
 }
 
+spec fn only_moves(
+  queue: [Size],
+  before: [(Text, Enrollment)],
+  after: [(Text, Enrollment)],
+) -> Bool {
+  after.size == before.size
+    and every i in 0..after.size { queue.has(i) or identical(after[i], before[i]) }
+}
+
+spec fn room(study: Study, people: [(Text, Enrollment)], today: Date, day: Date) -> Int {
+  max(study.limit else 0, takers(people, today, day))
+}
+
 fn give_days(study: Study, edit person: Enrollment, edit places: Places, today: Date) {
+  proved require places.limit is not none and places.today == today
+  claim identical(person, Enrollment { ..old person, held: person.held })
+  claim places.limit == old places.limit and places.today == today
+  claim every day: Date {
+    if person.takes(today, day) and not (old person).takes(today, day) {
+      places.taken_on(day) == (old places).taken_on(day) + 1
+        and places.taken_on(day) <= (places.limit else 0)
+    } else {
+      places.taken_on(day) == (old places).taken_on(day)
+    }
+  }
+
   had = person.places_from(today)
   person.held = holds.afresh(study, person, today, places.full_for(person))
   places.add(person.held.filter(day => not had.has(day)))

@@ -147,6 +147,16 @@ export mutation set_limit(
   change: Edit<Limit?>,
   accepted_warning: Text = "",
 ) -> Limit? {
+  // It's saved as it was sent, and is never lowered below what's taken on a day from today on.
+  claim if succeeds {
+    (old db).studies.row(id) is some(was)
+      and change.over(was.limit) == result
+      and identical(db.studies.row(id), some(Study { ..was, limit: result }))
+      and if (was.limit, result) is (some(higher), some(lower)) and lower < higher {
+        has_room(was, access.enrollments_in(old db, staff, id), lower, tx.now)
+      }
+  }
+
   // Nobody is hurt without a warning.
   claim if succeeds and accepted_warning.is_empty() {
     db.studies.row(id) is some(saved) and amendments.hurts_nobody(old db, staff, id, saved, tx.now)
@@ -164,12 +174,14 @@ export mutation set_limit(
   limit
 }
 
-fn check_has_room(study: Study, enrolled: [(Text, Enrollment)], limit: Limit, now: Moment) {
-  claim if study.limit is not none {
-    succeeds == every day: Date {
-      takers(enrolled, lab_time.today(study.calendar, now), day) <= limit
-    }
+spec fn has_room(study: Study, enrolled: [(Text, Enrollment)], limit: Limit, now: Moment) -> Bool {
+  every day: Date {
+    takers(enrolled, lab_time.today(study.calendar, now), day) <= limit
   }
+}
+
+fn check_has_room(study: Study, enrolled: [(Text, Enrollment)], limit: Limit, now: Moment) {
+  claim if study.limit is not none { succeeds == has_room(study, enrolled, limit, now) }
 
   places = Places(study, enrolled, lab_time.today(study.calendar, now))
   day = places.first_day_over(limit) else return
