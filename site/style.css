@@ -29,6 +29,7 @@ fieldset[name=code] { display: contents }
 .account-link { display: flex; gap: 0.5rem; align-items: center; color: inherit; text-decoration: none }
 .short-form { max-width: 28rem }
 .field-pair { display: grid; grid-template-columns: 1fr 1fr; gap: 1rem; align-items: start }
+[role=tablist] { flex-wrap: wrap; row-gap: 0 }
 .tab-panel { --gap: 1.25rem; padding: 0 }
 
 /* A narrow column and then a wide one, which stack on a phone. */

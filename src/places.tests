@@ -208,6 +208,7 @@ test "someone whose only day is full is waiting, which isn't outside the rules" 
     expect lead.send(Server.spreadsheet.of_study(study)).contains("Pat,waiting,Recall")
     tab = lead.open_tab("/studies/{study}")
     expect tab.texts(css("tbody .badge")) == ["On track", "Waiting for a place"]
+    expect tab.texts(css(".next-session > span")) == ["Recall", "Recall"]
     expect tab.texts(css(".stats dd")) == ["2", "1", "1", "0", "0"]
     tab.visit("/studies")
     expect tab.texts(css(".study-card .badge")) == ["1 on track", "1 waiting for a place"]

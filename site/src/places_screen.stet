@@ -1,7 +1,7 @@
 // A calendar of a study's places, and who takes them on the day that's chosen.
 import locale
 import time { Date }
-import ../../src/calendars { Place, Taker }
+import ../../src/calendars { Place }
 import ../../src/studies { ShownStudy }
 import ./months { Months }
 import ./study_frame { StudyFrame }
@@ -33,12 +33,13 @@ view PlacesScreen(id: Text) at "/studies/{id}/places" in StudyFrame {
           />
         }
       </Months>
-      if @study.limit is not none {
-        <p class="key">
+      <p class="key">
+        "Click a day to see who takes its places."
+        if @study.limit is not none {
           <span class="swatch full"></span>"Full"
           <span class="swatch overfull"></span>"Overfull"
-        </p>
-      }
+        }
+      </p>
     </section>
     <Takers study={@study} date={@shown}/>
   </div>

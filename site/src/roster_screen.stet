@@ -104,6 +104,8 @@ view NextSession(row: RosterRow, study: ShownStudy) {
   <div class="next-session">
     if row.problem is some(problem) {
       <small>{problem_text(problem, study.today)}</small>
+    } else if row.status is :waiting {
+      <span>{row.next}</span>
     } else if row.last_day is some(last_day) {
       <span>{row.next}</span>
       if last_day == study.today {
