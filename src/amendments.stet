@@ -7,7 +7,7 @@ import ../share/warnings { needs_accepting }
 import ./access
 import ./enrollment { Enrollment }
 import ./lab_time
-import ./places { Places, takers }
+import ./places { Places, is_full, takers }
 import ./rule_changes
 import ./rule_changes { Amendment }
 import ./serving
@@ -118,14 +118,30 @@ fn label(enrollment: Enrollment) -> Text {
 // How things stand for someone. `full` has the days that are full for them.
 data Seat { today: Date, full: List<Date>, booked: Date? }
 
+spec fn Seat.describes(
+  self,
+  study: Study,
+  people: [(Text, Enrollment)],
+  at: Size,
+  now: Moment,
+) -> Bool {
+  @today == lab_time.today(study.calendar, now)
+    and @booked == people[at].1.booked
+    and every day: Date {
+      @full.has(day) == is_full(study, people, people[at].1, @today, day)
+    }
+}
+
 data Fate { enrollment: Enrollment, before: Seat, after: Seat }
 
 fn fates(study: Study, amended: Study, enrolled: [(Text, Enrollment)], now: Moment) -> List<Fate> {
-  claim result.size == enrolled.size and every i in 0..result.size {
-    identical(result[i].enrollment, enrolled[i].1)
-      and result[i].before.booked == enrolled[i].1.booked
-      and result[i].before.today == lab_time.today(study.calendar, now)
-      and result[i].after.today == lab_time.today(amended.calendar, now)
+  claim result.size == enrolled.size
+  claim if serving.after_change(study, amended, enrolled, now) returns changed {
+    every i, fate in result {
+      identical(fate.enrollment, enrolled[i].1)
+        and fate.before.describes(study, enrolled, i, now)
+        and fate.after.describes(amended, changed, i, now)
+    }
   }
 
   claim if serving.is_no_stricter(study, amended) {
@@ -199,10 +215,16 @@ fn harm_to(study: Study, amended: Study, fate: Fate) -> Harm? {
   }
 
   day = try before.booked
-  if not standing.is_on_offer(study, enrollment, before.today, day, before.full) { return none }
-  is_kept =
-    after.booked == day and standing.is_on_offer(amended, enrollment, after.today, day, after.full)
-  if is_kept { none } else { :unbooked }
+  if after.booked == day
+      and standing.is_on_offer(amended, enrollment, after.today, day, after.full) {
+    return none
+  }
+
+  if standing.is_on_offer(study, enrollment, before.today, day, before.full) {
+    :unbooked
+  } else {
+    none
+  }
 }
 
 // Only the worst is given. Someone who is withdrawn can be stranded, since they may be reinstated.
