@@ -3,6 +3,7 @@
 import calls
 import time { Date, DayNumber }
 import server/backend { Staff, Tx }
+import server/private_rows { Private }
 import ../share/warnings { needs_accepting }
 import ./access
 import ./enrollment { Enrollment }
@@ -35,7 +36,13 @@ fn save_people(edit db: State, staff: Staff, id: Str, study: Study, amended: Stu
   for at, (key, served) in serving.after_change(study, amended, enrolled, now) {
     invariant keeps_records(old db, db, staff)
 
-    if served != enrolled[at].1 { db.put_enrollment(key, served) }
+    if served != enrolled[at].1 {
+      prove identical(access.row_in(old db, staff, id, key), some(enrolled[at].1))
+      prove serving.keeps_record(enrolled[at].1, served)
+      db.put_enrollment(key, served)
+      prove (old db).enrollments.row(key) is some(was)
+        and identical(db.enrollments.row(key), some(Private(was.owner, served)))
+    }
   }
 }
 

@@ -62,6 +62,37 @@ fn record_once(
     result and enrollment.visits.size == session + 1 and enrollment.visits[session].day == day
   }
 
+  // It's marked as offered just when it was, and otherwise has a reason. Nothing else changes.
+  claim if succeeds and result {
+    spec was = old enrollment
+    spec was_in_window = if day == today {
+      standing.may_come_next(study, was, today, today, full)
+    } else {
+      standing.may_come_next(study, was, day, day, [])
+    }
+
+    not was.is_withdrawn
+      and session == was.visits.size
+      and (was.visits.last()?.day else day) <= day <= today
+      and (was_in_window or not unicode.trim(entry.note).is_empty())
+      and identical(enrollment.visits[..session], was.visits[..])
+      and identical(enrollment.visits[session], Visit {
+        day,
+        by: entry.by,
+        was_offered: was_in_window,
+      })
+      and enrollment.history.size == was.history.size + 1
+      and identical(enrollment.history[..was.history.size], was.history[..])
+      and identical(enrollment.history[was.history.size], entry)
+      and identical(enrollment, Enrollment {
+        ..was,
+        visits: enrollment.visits,
+        history: enrollment.history,
+        booked: none,
+        lapsed: none,
+      })
+  }
+
   // Nobody who comes today, on a day that they're offered, is turned away.
   claim if day == today
       and session == old enrollment.visits.size

@@ -1,6 +1,7 @@
 // In a study that has a limit, someone who has begun or booked holds a place for each session that
 // they have left, so that they can finish whatever the others do.
 import time { Date, DayNumber }
+import server/private_rows { Private }
 import ./access
 import ./enrollment { Enrollment }
 import ./lab_time
@@ -13,7 +14,13 @@ import ./state { State, Study }
 pub fn save_afresh(edit db: State, study: Study, id: Str, enrollment: Enrollment, now: Moment) {
   // Nobody else's days change.
   claim db.enrollments.differs_only_at(old db.enrollments, id)
-    and identical(db.studies, old db.studies)
+  claim identical(db, State { ..old db, enrollments: db.enrollments })
+  claim (old db).enrollments.row(id) is some(stored) and any days: List<Date> {
+    identical(
+      db.enrollments.row(id),
+      some(Private(stored.owner, Enrollment { ..enrollment, held: days })),
+    )
+  }
 
   full = access.full_days(db, study, id, enrollment, now)
   held = afresh(study, enrollment, lab_time.today(study.calendar, now), full)

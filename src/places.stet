@@ -89,5 +89,10 @@ pub fn Places.full_for(self, enrollment: Enrollment) -> List<Date> {
 
   limit = @limit else return []
   own = enrollment.places_from(@today)
-  @counts.keys().filter(day => @taken_on(day) >= limit and not own.has(day)).sorted()
+  full = @counts.keys().filter(day => @taken_on(day) >= limit and not own.has(day))
+  prove every j in 0..full.size {
+    every i in 0..j { full[i] != full[j] }
+  }
+
+  full.sorted()
 }
