@@ -36,25 +36,27 @@ fn save_people(edit db: State, staff: Staff, id: Str, study: Study, amended: Stu
   for at, (key, served) in serving.after_change(study, amended, enrolled, now) {
     invariant keeps_records(old db, db, staff)
 
-    if served != enrolled[at].1 {
-      prove identical(access.row_in(old db, staff, id, key), some(enrolled[at].1))
-      prove serving.keeps_record(enrolled[at].1, served)
-      db.put_enrollment(key, served)
-      prove (old db).enrollments.row(key) is some(was)
-        and identical(db.enrollments.row(key), some(Private(was.owner, served)))
-    }
+    prove identical(access.row_in(old db, staff, id, key), some(enrolled[at].1))
+    prove (old db).enrollments.row(key) is some(was)
+      and keeps_row(staff, was, Private(was.owner, served))
+    if served != enrolled[at].1 { db.put_enrollment(key, served) }
   }
 }
 
 spec fn keeps_records(before: State, after: State, staff: Staff) -> Bool {
   every key: Text {
-    match (before.enrollments.row(key), after.enrollments.row(key)) {
-      (none, none) => true
-      (some(was), some(now)) => now.owner == was.owner
-        and serving.keeps_record(access.read_as_staff(staff, was), access.read_as_staff(staff, now))
-      else => false
-    }
+    identical(after.enrollments.row(key), before.enrollments.row(key))
+      or (before.enrollments.row(key) is some(was)
+        and after.enrollments.row(key) is some(now)
+        and now.owner == was.owner
+        and keeps_row(staff, was, now))
   }
+}
+
+spec fn keeps_row(staff: Staff, was: Private<Enrollment>, now: Private<Enrollment>) -> Bool {
+  opaque
+
+  serving.keeps_record(access.read_as_staff(staff, was), access.read_as_staff(staff, now))
 }
 
 // `accepted` is the warning that they were shown. If someone else is affected by now, it no longer
