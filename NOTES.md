@@ -1,8 +1,7 @@
 # Notes
 
 ## Open questions
-- Is giving a study its first limit "lowering" one? It's taken not to be, so it's accepted even if more than that have already come today, and today is then overfull.
-- Should undoing a check-in give back a place on a day that others have since filled? It doesn't, since that would be a hold on a full day. They may then be waiting, and can be checked in again with a reason.
+- What should reinstating someone do if their dropped day is no longer offered, because it or their later days have filled, or the rules have changed? The ticket doesn't list that as an exception, but booking it would break the rules under Windows and Places. So they're reinstated with no booking and the plain line, and nobody is told which day it was.
 
 ## Rules that always hold
 
@@ -24,6 +23,8 @@
 - A recorded day is never overwritten. Only the latest check-in can be undone, and the participant's history keeps who did that.
 - Nobody is checked in for a day that hasn't come yet, or for a day before their previous session.
 - Nobody is erased, withdrawn or reinstated, no check-in is undone and no draft is deleted, from a screen that's out of date. A booking doesn't count as a change.
+- Someone who is withdrawn has no booking.
+- Reinstating someone never books any day but the one that their latest withdrawal dropped, and only for the same session.
 - An enrollment begins with no visits, and never moves to another study.
 - A study's sessions aren't added or removed once it's open.
 
@@ -43,8 +44,9 @@
 - A lead can limit a study to 1 to 500 places a day. A person takes one place on each day that they attended or hold, however many sessions fall on it, and even if they've since withdrawn. A day is full for someone if they have no place on it and others take them all.
 - In a limited study, someone who has begun or booked holds a day for each remaining session: their booked day, if any, and the last day of each other window as then shown. A hold isn't a booking, and doesn't narrow its owner's windows.
 - Held days are worked out afresh at each of their owner's bookings, cancellations, check-ins, undos and reinstatements. Canceling counts even if the booking had already lapsed. Once the first held day has passed, they all lapse for good.
+- Undoing a check-in doesn't give back a place on a day that others have since filled. That person may then be waiting, and can be checked in again with a reason.
 - When room appears, someone who was waiting is offered days again, but holds nothing yet. The CSV calls their status `waiting`.
-- A limit can't be lowered below what's taken on any day from today on, and the refusal names the first such day.
+- A limit can't be lowered below what's taken on any day from today on, and the refusal names the first such day. A study's first limit isn't a lowering, so it's accepted even if more than that have already come today, and today is then overfull.
 - After a change of rules, held days that still make a way to finish stay. Those that don't are all freed, and their owners get theirs afresh, as does anyone who holds none when the limit changes. Those with bookings are served first, and then the rest, each in order of enrollment. A booking that isn't offered at its turn lapses, and its owner joins the rest.
 - The staff's calendar of a study with no limit counts those who attended or have booked. A study's "last day to start" goes by its rules, and not by its places.
 - A study has 2 to 20 sessions with different names, and runs for up to five years. A pair of sessions has one gap at most, and its largest size can be left open.
@@ -53,7 +55,7 @@
 - A study begins as a draft. It can only be opened if a new participant could finish it, and can only go back to being a draft while nobody is enrolled. Only a draft can be deleted.
 - Removing a session removes its gaps. A session can't be moved to where a gap couldn't be kept.
 - An open study's gaps, calendar, limit and sessions' names can still change. Statuses follow today's rules, even for those who have finished.
-- A change that would put someone outside the rules, leave them waiting when they're on track, or end their booking, names them once and has to be confirmed. Someone who is withdrawn is judged as if they were reinstated, and is marked as withdrawn.
+- A change that would put someone outside the rules, leave them waiting when they're on track, or end their booking, names them once and has to be confirmed. Someone who is withdrawn is named, and marked as withdrawn, only if it would put them outside the rules once they were reinstated.
 - While a study is open, each save that changes a gap, its calendar, its limit or a session's name adds one line to its history, with who, when, what it was and what it became. A refused save adds none, and nor does one that only lists the same days in another order.
 - A study's lines name no participant, and call sessions what they were called then. They stay until it's deleted, even while it's a draft again, though a draft's changes add none. Changes from before the app kept this history have none.
 - A later session's window has each day that works with some choice for the sessions before it, so it may narrow as those are attended. While the next session is booked, it has just the days that go with that booking.
@@ -69,6 +71,9 @@
 - If a participant hasn't used their invitation, putting their address on another record sends a new link, and ends the old one.
 - An account that's made by enrolling someone is named after its address, such as pat for pat@example.com, until they change that. It gets nothing from their record, since the address may be mistyped.
 - Someone who is withdrawn keeps their dates, is offered no days, and can't be checked in until they're reinstated.
+- Reinstating someone gives back the booking that their withdrawal dropped, if its day is offered to them at that moment, whatever it was in between. Their later windows and held days go with it, and the history's line names the day.
+- There's nothing to give back if they had no booking when they were withdrawn, or only one that had lapsed, or if one of their check-ins has been undone since. Nor is there for anyone who was withdrawn before the app kept that day.
+- While someone is withdrawn, their dropped day is shown to nobody and takes no place. A second withdrawal, or a Cancel that arrives after the first, makes no difference to it.
 - If two people withdraw someone, the history keeps both of their notes. The second of two check-ins saves nothing, and its note is shown back to whoever wrote it.
 - Erasing a participant removes all of their record in that study but its ID, and leaves their account. The server's files can hold what was erased for another day, and backups for longer.
 - Notes and histories are only shown to staff. The CSV has participants' IDs, and not their names.
