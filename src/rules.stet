@@ -151,6 +151,15 @@ pub State is saved_state.Stored {
 
     // ## Bookings
 
+    is_unbooked = enrollments.all_new_values(
+      before.enrollments,
+      stored => (contents(stored).is_withdrawn, contents(stored).booked),
+      ((is_withdrawn, booked)) => not is_withdrawn or booked is none,
+    )
+
+    kept_unbooked = tx.keeps_rule("someone who is withdrawn has no booking", is_unbooked)
+    proved require kept_unbooked
+
     is_on_offer = all_edits(before, after, (id, was, now) => {
       day = now.booked else return true
       if was.booked == day { return true }

@@ -280,12 +280,17 @@ test "a visit outside its window is marked, and has a reason" {
   expect broken_by_saving(changed) == rule
 }
 
+test "someone who is withdrawn has no booking" {
+  left = with_line(Enrollment { ..an_enrollment(), is_withdrawn: true }, :withdrew)
+  was = each(left, Enrollment { ..an_enrollment(), booked: march(12) })
+  expect broken_by_saving(Enrollment { ..left, booked: march(12) }, was: was)
+    == "someone who is withdrawn has no booking"
+}
+
 test "only a day that's on offer is booked" {
   rule = "only a day that's on offer is booked"
   expect broken_by_saving(Enrollment { ..an_enrollment(), booked: march(each(10, 31)) }) is none
   expect broken_by_saving(Enrollment { ..an_enrollment(), booked: march(9) }) == rule
-  left = Enrollment { ..an_enrollment(), is_withdrawn: true }
-  expect broken_by_saving(Enrollment { ..left, booked: march(12) }, was: left) == rule
 }
 
 test "a booking that has lapsed doesn't stop other changes" {
@@ -303,7 +308,12 @@ test "a check-in, an undo or a withdrawal drops a booking" {
     Enrollment { ..changed, booked: march(12) },
     Enrollment { ..changed, booked: none, lapsed: march(12) },
   )
-  expect broken_by_saving(kept, was: was) == "a check-in, an undo or a withdrawal drops a booking"
+  expect broken_by_saving(kept, was: was)
+    == if kept.is_withdrawn and kept.booked is not none {
+      "someone who is withdrawn has no booking"
+    } else {
+      "a check-in, an undo or a withdrawal drops a booking"
+    }
 }
 
 test "no change of rules gives anyone a booking" {
