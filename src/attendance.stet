@@ -90,6 +90,7 @@ fn record_once(
         history: enrollment.history,
         booked: none,
         lapsed: none,
+        set_aside: none,
       })
   }
 

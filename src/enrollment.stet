@@ -23,6 +23,7 @@ pub type Event =
   | reinstated
   | checked_in(session: Int, day: Date)
   | undid(session: Int, day: Date)
+  | reinstated_with_booking(day: Date)
 
 // A line of the history that staff see. `by` is an account's id.
 pub data Entry { at: Moment, by: Text, event: Event, note: Note = "" }
@@ -36,7 +37,8 @@ pub data Enrollment {
   lapsed: Date? = none,  // a booking that has ended for good, which their page tells them of
   is_withdrawn: Bool = false,
   history: List<Entry> = [],
-  held: List<Date> = [],  // a day for each remaining session, or none. Read it through `holds`.
+  held: List<Date> = [],    // a day for each remaining session, or none. Read it through `holds`.
+  set_aside: Date? = none,  // while they're withdrawn, the booking that their withdrawal dropped
 }
 
 pub fn Enrollment.attended(self) -> List<Date> {
@@ -63,7 +65,7 @@ pub fn Enrollment.places_from(self, today: Date) -> List<Date> {
   (@attended() + @holds(today)).filter(day => day >= today)
 }
 
-pub fn Enrollment.drop_booking(edit self) { (@booked, @lapsed) = (none, none) }
+pub fn Enrollment.drop_booking(edit self) { (@booked, @lapsed, @set_aside) = (none, none, none) }
 
 // Ends their booking for good, and keeps its day to tell them of.
 pub fn Enrollment.end_booking(edit self) {

@@ -1,6 +1,8 @@
 // What the tests share. A scene starts on Monday, March 1, 2027, just after 09:00 UTC.
 import calls { CallError, Edit, ExportCall, Seen }
+import test_tabs { BrowserTab, css }
 import time { Date }
+import zone
 import server/scenarios { TestClient }
 import ../share/protocol { Days, Position, Protocol }
 import ../share/status { Status }
@@ -126,4 +128,17 @@ pub fn status_of(staff: TestClient, id: Str) -> Status {
 // Books a day in March for someone's next session.
 pub fn book(staff: TestClient, id: Str, day: Int) {
   staff.send(Server.records.book(id, staff.send(Server.records.get(id)).outlook.next, march(day)))
+}
+
+// The days in March that someone is shown for a session.
+pub fn offered(staff: TestClient, id: Str, session: Int) -> List<Int> {
+  staff.send(Server.records.get(id)).outlook.sessions[session].offered.map(day => Int(day.day))
+}
+
+pub fn days(first: Int, last: Int) -> List<Int> { List.filled_by(last - first + 1, i => first + i) }
+
+// What a study's calendar of places says about a day in March: its count, and then who takes them.
+pub fn places_on(tab: BrowserTab, day: Int) -> List<Text> {
+  tab.click("Places on {zone.format("%A, %B %-d, %Y", march(day).start_of_day())}")
+  tab.texts(css(".day[aria-pressed=true] small")) + tab.texts(css(".takers a, .takers .badge"))
 }

@@ -57,6 +57,7 @@ data Person {
   is_booking_ended: Bool = false,  // by a change of rules, or before one
   has_left: Bool = false,
   held: List<Int> = [],
+  dropped: Int? = none,  // by their latest withdrawal
 }
 
 const session_count = 3
@@ -396,14 +397,22 @@ fn World.undo(edit self) {
   var person = copy @people[who]
   day = person.visits.pop() else return
   @lead.send(undoing(@lead, person.id, person.visits.size, date(day)))
-  @save(who, Person { ..person, booked: none })
+  @save(who, Person { ..person, booked: none, dropped: none })
 }
 
 fn World.set_withdrawn(edit self) {
   who = @someone()
   (person, has_left) = (copy @people[who], @rng.below(3) == 0)
   helpers.set_withdrawn(@lead, person.id, has_left)
-  if has_left != person.has_left { @save(who, Person { ..person, has_left, booked: none }) }
+  if has_left == person.has_left { return }
+  var changed = Person { ..person, has_left, booked: none, is_booking_ended: false }
+  if has_left {
+    changed.dropped = @lab.booking(person, @people)
+  } else if person.dropped is some(day) and @lab.next_window(changed, @people).has(day) {
+    changed.booked = day
+  }
+
+  @save(who, changed)
 }
 
 fn World.let_time_pass(edit self) {

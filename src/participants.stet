@@ -10,8 +10,10 @@ import ./access
 import ./account_mail
 import ./enrollment { Code, Contact, Enrollment, Entry, Event, Note }
 import ./holds
+import ./lab_time
 import ./roles { Role }
 import ./state { State, UserName, code_key, database, no_account }
+import ./withdrawal
 
 // Returns the enrollment's id. Reading the mail settings needs a port, which a transaction can't
 // use, so that's done first, and Enrolling's `save` is the transaction.
@@ -79,14 +81,26 @@ export mutation set_withdrawn(
   var enrollment = access.enrollment(db, staff, id)
   seen.check_unchanged(enrollment.revision())
   event: Event = if is_withdrawn { :withdrew } else { :reinstated }
-  enrollment.history.push(Entry { at: tx.now, by: tx.user_id, event, note })
-  if enrollment.is_withdrawn != is_withdrawn {
-    enrollment.is_withdrawn = is_withdrawn
-    enrollment.drop_booking()
-    holds.save_afresh(edit db, access.study(db, staff, enrollment.study_id), id, enrollment, tx.now)
-  } else if not note.is_blank() {
-    db.put_enrollment(id, enrollment)  // A colleague got there first, so only the note is new.
+  var entry = Entry { at: tx.now, by: tx.user_id, event, note }
+  if enrollment.is_withdrawn == is_withdrawn {
+    // A colleague got there first, so only the note is new.
+    enrollment.history.push(entry)
+    if not note.is_blank() { db.put_enrollment(id, enrollment) }
+    return
   }
+
+  study = access.study(db, staff, enrollment.study_id)
+  today = lab_time.today(study.calendar, tx.now)
+  full = access.full_days(db, study, id, enrollment, tx.now)
+  if is_withdrawn {
+    withdrawal.withdraw(edit enrollment, study, today, full)
+  } else {
+    withdrawal.reinstate(edit enrollment, study, today, full)
+    if enrollment.booked is some(day) { entry.event = :reinstated_with_booking(day) }
+  }
+
+  enrollment.history.push(entry)
+  holds.save_afresh(edit db, study, id, enrollment, tx.now)
 }
 
 // For someone who was enrolled by mistake, or has asked for their dates to be deleted.

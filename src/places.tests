@@ -1,34 +1,21 @@
 // Full days, and the places that are held. Each study has one place a day, unless a test says not.
 import tasks
-import test_tabs { BrowserTab, css }
-import zone
+import test_tabs { css }
 import server/scenarios { TestClient }
 import ./account { joined, signed_in }
 import ./helpers {
-  attend, book, came_on, enrolled, held, limited_study, march, opened_study, refusal, seen_protocol,
-  seen_record, set_withdrawn, setting_limit, skip_days, status_of, undoing,
+  attend, book, came_on, days, enrolled, held, limited_study, march, offered, opened_study,
+  places_on, refusal, seen_protocol, seen_record, set_withdrawn, setting_limit, skip_days,
+  status_of, undoing,
 }
 import ./attendance
 import ./main { play }
 import ./mine
 import ./participants
-import ./records
 import ./spreadsheet
 import ./studies
 
 with scenarios, test_tabs
-
-fn offered(staff: TestClient, id: Str, session: Int) -> List<Int> {
-  staff.send(Server.records.get(id)).outlook.sessions[session].offered.map(day => Int(day.day))
-}
-
-fn days(first: Int, last: Int) -> List<Int> { List.filled_by(last - first + 1, i => first + i) }
-
-// What a study's calendar of places says about a day in March: its count, and then who takes them.
-fn places_on(tab: BrowserTab, day: Int) -> List<Text> {
-  tab.click("Places on {zone.format("%A, %B %-d, %Y", march(day).start_of_day())}")
-  tab.texts(css(".day[aria-pressed=true] small")) + tab.texts(css(".takers a, .takers .badge"))
-}
 
 const not_on_offer = "That day isn't on offer. Choose one of the marked days."
 

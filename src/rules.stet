@@ -93,7 +93,8 @@ pub State is saved_state.Stored {
     // The rules after these two look only at edits, so these leave no other way to get a visit.
     begins_empty = enrollments.all_changes(before.enrollments, (_, old_row, new_row) => {
       (none, some(added)) = (old_row, new_row) else return true
-      contents(added).visits.is_empty() and contents(added).booked is none
+      enrollment = contents(added)
+      enrollment.visits.is_empty() and enrollment.booked is none and enrollment.set_aside is none
     })
 
     kept_start = tx.keeps_rule("an enrollment begins with no visits or booking", begins_empty)
@@ -173,11 +174,32 @@ pub State is saved_state.Stored {
 
     is_dropped = all_edits(before, after, (_, was, now) => {
       (now.booked is none and now.lapsed is none)
-        or (now.visits == was.visits and now.is_withdrawn == was.is_withdrawn)
+        or (now.visits == was.visits and (was.is_withdrawn or not now.is_withdrawn))
     })
 
     kept_drop = tx.keeps_rule("a check-in, an undo or a withdrawal drops a booking", is_dropped)
     proved require kept_drop
+
+    // So a day that's set aside is the one that their latest withdrawal dropped, and their next
+    // session is still the one that it was for.
+    is_set_aside = all_edits(before, after, (_, was, now) => {
+      day = now.set_aside else return true
+      dropped = if was.is_withdrawn { was.set_aside } else { was.booked }
+      now.is_withdrawn and now.visits == was.visits and dropped == day
+    })
+
+    kept_aside =
+      tx.keeps_rule("only the booking that a withdrawal dropped is set aside", is_set_aside)
+    proved require kept_aside
+
+    is_given_back = all_edits(before, after, (_, was, now) => {
+      if not was.is_withdrawn or now.is_withdrawn { return true }
+      now.lapsed is none and (now.booked is none or now.booked == was.set_aside)
+    })
+
+    kept_return =
+      tx.keeps_rule("reinstating someone only books the day that was set aside", is_given_back)
+    proved require kept_return
 
     gives_none = studies.all_changes(before.studies, (id, old_study, new_study) => {
       (some(previous), some(amended)) = (old_study, new_study) else return true

@@ -189,7 +189,11 @@ test "only staff can enroll someone" {
 }
 
 test "an enrollment begins with no visits or booking" {
-  early = each(with_visit(a_newcomer(), 5), Enrollment { ..a_newcomer(), booked: march(12) })
+  early = each(
+    with_visit(a_newcomer(), 5),
+    Enrollment { ..a_newcomer(), booked: march(12) },
+    Enrollment { ..a_newcomer(), is_withdrawn: true, set_aside: march(12) },
+  )
   expect broken_by_adding(:lead, early) == "an enrollment begins with no visits or booking"
 }
 
@@ -314,6 +318,46 @@ test "a check-in, an undo or a withdrawal drops a booking" {
     } else {
       "a check-in, an undo or a withdrawal drops a booking"
     }
+}
+
+// Ann's enrollment, once a withdrawal has dropped her booking for the 12th.
+fn with_booking_set_aside() -> Enrollment {
+  with_line(Enrollment { ..an_enrollment(), is_withdrawn: true, set_aside: march(12) }, :withdrew)
+}
+
+test "only the booking that a withdrawal dropped is set aside" {
+  (booked, left) = (Enrollment { ..an_enrollment(), booked: march(12) }, with_booking_set_aside())
+  expect broken_by_saving(left, was: booked) is none
+  expect broken_by_saving(with_line(left, :withdrew), was: left) is none
+  (was, changed) = each(
+    (an_enrollment(), left),
+    (booked, Enrollment { ..left, set_aside: march(13) }),
+    (booked, Enrollment { ..left, is_withdrawn: false }),
+    (left, with_line(Enrollment { ..left, set_aside: march(13) }, :withdrew)),
+    (left, with_line(Enrollment { ..left, is_withdrawn: false }, :reinstated)),
+    (left, with_line(Enrollment { ..left, visits: [] }, :undid(0, march(5)))),
+  )
+
+  expect broken_by_saving(changed, was: was)
+    == "only the booking that a withdrawal dropped is set aside"
+}
+
+test "reinstating someone only books the day that was set aside, and for the same session" {
+  rule = "reinstating someone only books the day that was set aside"
+  left = with_booking_set_aside()
+  back = with_line(Enrollment { ..left, is_withdrawn: false, set_aside: none }, :reinstated)
+  booked = Enrollment { ..back, booked: march(12) }
+  expect broken_by_saving(back, was: left) is none and broken_by_saving(booked, was: left) is none
+  expect broken_by_saving(booked, was: Enrollment {
+    ..left,
+    set_aside: each(none, some(march(13))),
+  }) == rule
+
+  expect broken_by_saving(Enrollment { ..back, lapsed: march(12) }, was: left) == rule
+  undone =
+    with_line(Enrollment { ..booked, visits: [], history: left.history }, :undid(0, march(5)))
+  expect broken_by_saving(undone, was: left)
+    == "a check-in, an undo or a withdrawal drops a booking"
 }
 
 test "no change of rules gives anyone a booking" {

@@ -34,6 +34,8 @@ fn event_text(event: Event, outlook: Outlook) -> Text {
     :edited => "changed their details."
     :withdrew => "withdrew them."
     :reinstated => "reinstated them."
+    :reinstated_with_booking(day) =>
+      "reinstated them, with their booking for {day_text(day, outlook.today)}."
     :checked_in(session, day) =>
       "recorded {outlook.sessions[session].name} on {day_text(day, outlook.today)}."
     :undid(session, day) =>

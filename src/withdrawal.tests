@@ -1,0 +1,127 @@
+// Each study has one place a day, unless a test says not.
+import test_tabs { css }
+import server/scenarios { TestClient }
+import ./account { joined, signed_in }
+import ./helpers {
+  book, came_on, days, enrolled, held, limited_study, march, offered, opened_study, places_on,
+  set_withdrawn, skip_days, status_of, undoing,
+}
+import ./main { play }
+import ./people { invited }
+import ./records
+
+with scenarios, test_tabs
+
+fn booked(staff: TestClient, id: Str) -> Int? {
+  staff.send(Server.records.get(id)).outlook.booked.map(day => Int(day.day))
+}
+
+// Reinstates someone from their record, and returns what its one new line says was done.
+fn press_reinstate(staff: TestClient, id: Str) -> Text {
+  tab = staff.open_tab("/participants/{id}")
+  were = tab.texts(css(".history p"))
+  tab.click("More about this participant")
+  tab.click("Reinstate them")
+  lines = tab.texts(css(".history p"))
+  expect lines[1..] == were and tab.count(css(".journey .alert")) == 0
+  lines[0].cut_text(") ").1 else panic("a line begins with its author")
+}
+
+// Pat comes for Learning on the 1st, books the 4th, and is withdrawn.
+fn withdrawn_pat(staff: TestClient, study: Str, email: Str = "") -> Text {
+  pat = came_on(staff, study, "Pat", [1], email)
+  book(staff, pat, 4)
+  set_withdrawn(staff, pat, true)
+  pat
+}
+
+test "reinstating someone gives back their booking and its held days, even after a restart" {
+  play(() => {
+    (lead, (ash, _)) = (signed_in("admin"), invited("ash", :assistant))
+    study = limited_study(lead)
+    pat = withdrawn_pat(lead, study)
+    expect booked(lead, pat) is none and held(lead, pat).is_empty()
+    expect places_on(lead.open_tab("/studies/{study}/places"), 4) == ["0 of 1"]
+
+    scenarios.kill()
+    scenarios.start([])
+    skip_days(1)
+    expect press_reinstate(ash, pat) == "reinstated them, with their booking for Thu, Mar 4."
+    expect booked(lead, pat) == 4 and held(lead, pat) == [4, 9]
+    expect lead.send(Server.records.get(pat)).outlook.next == 1
+    expect places_on(lead.open_tab("/studies/{study}/places"), 4)
+      == ["1 of 1", "Full", "Pat", "Booked"]
+  })
+}
+
+test "with no limit, a booking comes back on its own day, and narrows the later windows" {
+  play(() => {
+    lead = signed_in("admin")
+    pat = enrolled(lead, opened_study(lead), "Pat")
+    book(lead, pat, 5)
+    set_withdrawn(lead, pat, true)
+    skip_days(4)
+    expect press_reinstate(lead, pat) == "reinstated them, with their booking for Fri, Mar 5."
+    expect lead.open_tab("/today").texts(css("tbody a, tbody .badge")) == ["Pat", "Booked today"]
+    expect held(lead, pat).is_empty()
+    expect offered(lead, pat, 1) == [8, 9] and offered(lead, pat, 2) == [13, 14]
+  })
+}
+
+test "a booking whose day has passed isn't given back" {
+  play(() => {
+    lead = signed_in("admin")
+    pat = withdrawn_pat(lead, limited_study(lead))
+    skip_days(4)
+    expect press_reinstate(lead, pat) == "reinstated them."
+    expect status_of(lead, pat) is :on_track
+    expect booked(lead, pat) is none and held(lead, pat) == [5, 10]
+  })
+}
+
+test "a booking isn't given back once a check-in has been undone" {
+  play(() => {
+    lead = signed_in("admin")
+    pat = withdrawn_pat(lead, limited_study(lead))
+    lead.send(undoing(lead, pat, 0, march(1)))
+    expect press_reinstate(lead, pat) == "reinstated them."
+    expect status_of(lead, pat) is :not_started and offered(lead, pat, 0) == days(1, 23)
+    expect booked(lead, pat) is none and held(lead, pat).is_empty()
+  })
+}
+
+test "a second withdrawal keeps the dropped day, and a later one with no booking has none" {
+  play(() => {
+    (lead, (ash, _), (bea, _)) =
+      (signed_in("admin"), invited("ash", :assistant), invited("bea", :assistant))
+    pat = enrolled(lead, limited_study(lead), "Pat")
+    book(lead, pat, 5)
+    set_withdrawn(ash, pat, true, "Moved away")
+    set_withdrawn(bea, pat, true, "Rang to say so")
+    expect press_reinstate(ash, pat) == "reinstated them, with their booking for Fri, Mar 5."
+    expect booked(lead, pat) == 5 and held(lead, pat) == [5, 9, 14]
+
+    lead.send(Server.records.book(pat, 0, none))
+    set_withdrawn(ash, pat, true)
+    expect press_reinstate(ash, pat) == "reinstated them."
+    expect booked(lead, pat) is none and held(lead, pat).is_empty()
+  })
+}
+
+test "a booking isn't given back on a day that has filled" {
+  play(() => {
+    lead = signed_in("admin")
+    study = limited_study(lead)
+    (pat, quinn) = (withdrawn_pat(lead, study), enrolled(lead, study, "Quinn"))
+    book(lead, quinn, 4)
+    expect press_reinstate(lead, pat) == "reinstated them."
+    expect booked(lead, pat) is none and held(lead, pat) == [5, 10]
+    expect held(lead, quinn) == [4, 8, 13]
+
+    // Nor does it come back afterwards.
+    lead.send(Server.records.book(quinn, 0, none))
+    expect booked(lead, pat) is none
+    set_withdrawn(lead, pat, true)
+    expect press_reinstate(lead, pat) == "reinstated them."
+  })
+}
