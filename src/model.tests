@@ -14,6 +14,7 @@ import ./account { joined, signed_in }
 import ./attendance
 import ./calendars
 import ./desk
+import ./enrollment { Event }
 import ./helpers { enrolled, march, seen_protocol, setting_limit, undoing }
 import ./main { play }
 import ./mine
@@ -400,9 +401,14 @@ fn World.undo(edit self) {
   @save(who, Person { ..person, booked: none, dropped: none })
 }
 
-fn World.set_withdrawn(edit self) {
+fn World.withdraw_or_reinstate(edit self) {
   who = @someone()
-  (person, has_left) = (copy @people[who], @rng.below(3) == 0)
+  has_left = @rng.below(3) == 0
+  @set_withdrawn(who, has_left)
+}
+
+fn World.set_withdrawn(edit self, who: Int, has_left: Bool) {
+  person = copy @people[who]
   helpers.set_withdrawn(@lead, person.id, has_left)
   if has_left == person.has_left { return }
   var changed = Person { ..person, has_left, booked: none, is_booking_ended: false }
@@ -413,6 +419,13 @@ fn World.set_withdrawn(edit self) {
   }
 
   @save(who, changed)
+  if has_left { return }
+  expect @lead.send(Server.records.get(person.id)).history.last()?.event
+    == if changed.booked is some(day) {
+      Event.reinstated_with_booking(date(day))
+    } else {
+      Event.reinstated
+    }
 }
 
 fn World.let_time_pass(edit self) {
@@ -479,7 +492,7 @@ fn World.take_a_step(edit self) {
     8..=11 => @book()
     12..=14 => @check_in()
     15 => @undo()
-    16 => @set_withdrawn()
+    16 => @withdraw_or_reinstate()
     else => @let_time_pass()
   }
 }
@@ -503,6 +516,26 @@ test "it agrees too when more people share a limit that comes and goes" (seed: u
     for _ in 0..3 { world.change_a_gap() }
     for step in 0..60 {
       if step % 8 == 3 { world.change_the_limit() } else { world.take_a_step() }
+      world.compare()
+    }
+  })
+}
+
+// The runs above seldom withdraw someone who has a booking and then reinstate them.
+test "it agrees too on what's given back to those who are withdrawn for a while" (seed: u32)
+    with scenarios {
+  set_time_limit(5m)
+  play(() => {
+    var world = World(seed, 3)
+    for _ in 0..3 { world.change_a_gap() }
+    for _ in 0..8 {
+      for _ in 0..4 { world.book() }
+      who = world.people.find_where(it => it.booked is not none) else 0
+      world.set_withdrawn(who, true)
+      if world.rng.below(3) == 0 { world.change_the_limit() }
+      for _ in 0..3 { world.take_a_step() }
+      world.compare()
+      world.set_withdrawn(who, false)
       world.compare()
     }
   })

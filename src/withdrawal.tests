@@ -1,12 +1,16 @@
 // Each study has one place a day, unless a test says not.
+import calls
+import tasks
 import test_tabs { css }
 import server/scenarios { TestClient }
 import ./account { joined, signed_in }
 import ./helpers {
-  book, came_on, days, enrolled, held, limited_study, march, offered, opened_study, places_on,
-  set_withdrawn, skip_days, status_of, undoing,
+  book, came_on, close_days, days, enrolled, held, limited_study, march, offered, opened_study,
+  places_on, seen_record, set_withdrawn, setting_gap, setting_limit, skip_days, status_of, undoing,
 }
 import ./main { play }
+import ./mine
+import ./participants
 import ./people { invited }
 import ./records
 
@@ -123,5 +127,109 @@ test "a booking isn't given back on a day that has filled" {
     expect booked(lead, pat) is none
     set_withdrawn(lead, pat, true)
     expect press_reinstate(lead, pat) == "reinstated them."
+  })
+}
+
+type Obstacle = later_day_filled | day_closed | later_day_closed | gap_changed
+
+// Recall on the 4th leaves only the 9th for Retest.
+test "a booking isn't given back if it would leave no way to finish" {
+  obstacle = each(
+    Obstacle.later_day_filled, Obstacle.day_closed, Obstacle.later_day_closed, Obstacle.gap_changed,
+  )
+  play(() => {
+    lead = signed_in("admin")
+    study = limited_study(lead)
+    pat = withdrawn_pat(lead, study)
+    match obstacle {
+      :later_day_filled => book(lead, enrolled(lead, study, "Quinn"), 9)
+      :day_closed => close_days(lead, study, [4])
+      :later_day_closed => close_days(lead, study, [9])
+      :gap_changed => lead.send(setting_gap(lead, study, 0, 1, 4, 4))
+    }
+
+    expect press_reinstate(lead, pat) == "reinstated them."
+    expect booked(lead, pat) is none and held(lead, pat) == [5, 10]
+  })
+}
+
+test "only a booking that had lapsed before the withdrawal stays lost when its day reopens" {
+  had_lapsed = each(true, false)
+  play(() => {
+    lead = signed_in("admin")
+    study = opened_study(lead)
+    pat = came_on(lead, study, "Pat", [1])
+    book(lead, pat, 4)
+    if not had_lapsed { set_withdrawn(lead, pat, true) }
+    close_days(
+      lead,
+      study,
+      [4],
+      if had_lapsed { "Pat would have to book another day." } else { "" },
+    )
+    set_withdrawn(lead, pat, true)
+    close_days(lead, study, [])
+    set_withdrawn(lead, pat, false)
+    expect booked(lead, pat) == if had_lapsed { none } else { some(4) }
+  })
+}
+
+test "a limit that's set while someone is withdrawn holds their days once they're back" {
+  play(() => {
+    lead = signed_in("admin")
+    study = opened_study(lead)
+    pat = withdrawn_pat(lead, study)
+    _ = lead.send(setting_limit(lead, study, 1))
+    expect held(lead, pat).is_empty()
+    set_withdrawn(lead, pat, false)
+    expect booked(lead, pat) == 4 and held(lead, pat) == [4, 9]
+  })
+}
+
+test "while someone is withdrawn, their dropped day shows nowhere, and a late Cancel leaves it" {
+  play(() => {
+    (lead, pat) = (signed_in("admin"), joined("pat"))
+    study = if each(true, false) { limited_study(lead) } else { opened_study(lead) }
+    id = withdrawn_pat(lead, study, "pat@example.com")
+    pat.send(Server.mine.book(id, 1, none))
+    for tab in [
+      pat.open_tab("/"),
+      lead.open_tab("/participants/{id}"),
+      lead.open_tab("/studies/{study}"),
+      lead.open_tab("/studies/{study}/places"),
+      lead.open_tab("/today"),
+    ] {
+      expect tab.received_text().contains("2027-03-01")
+      expect not tab.received_text().contains("2027-03-04")
+    }
+
+    set_withdrawn(lead, id, false)
+    expect pat.open_tab("/").is_visible("You're booked for Recall on Thu, Mar 4.")
+  })
+}
+
+// Returns whether it went through.
+fn is_sent(client: TestClient, call: calls.ExportCall<()>) -> Bool {
+  client.send(call) catch _ { return false }
+  true
+}
+
+test "if two assistants reinstate someone as another person asks for their day, one has it" {
+  play(() => {
+    (lead, (ash, _), quinn) = (signed_in("admin"), invited("ash", :assistant), joined("quinn"))
+    study = limited_study(lead)
+    (pat, quinns) =
+      (withdrawn_pat(lead, study), enrolled(lead, study, "Quinn", "quinn@example.com"))
+    seen = seen_record(lead, pat)
+    (by_lead, by_ash, quinn_has_it) = tasks.all(
+      () => is_sent(lead, Server.participants.set_withdrawn(pat, seen, false, "")),
+      () => is_sent(ash, Server.participants.set_withdrawn(pat, seen, false, "")),
+      () => is_sent(quinn, Server.mine.book(quinns, 0, march(4))),
+    )
+
+    expect by_lead != by_ash
+    expect (booked(lead, pat), booked(lead, quinns))
+      == if quinn_has_it { (none, some(4)) } else { (some(4), none) }
+    expect held(lead, pat) == if quinn_has_it { [5, 10] } else { [4, 9] }
   })
 }
