@@ -28,11 +28,9 @@ test "a booking holds a day for every session, which nobody else is offered unti
     tab = pat.open_tab("/")
     tab.click("Book Friday, March 5, 2027")
     for shown in [tab, lead.open_tab("/participants/{pats}")] {
-      expect shown.texts(css(".hold")) == [
-        "A place is held on Fri, Mar 5.",
-        "A place is held on Tue, Mar 9.",
-        "A place is held on Sun, Mar 14.",
-      ]
+      expect shown.has_text(css(".next"), "Booked for Fri, Mar 5.")
+      expect shown.texts(css(".hold"))
+        == ["A place is held on Tue, Mar 9.", "A place is held on Sun, Mar 14."]
       expect shown.texts(css(".day.held")) == ["5", "9", "14"]
     }
 
@@ -147,6 +145,20 @@ test "two sessions on one day take one place" {
     tab = lead.open_tab("/studies/{study}/places")
     expect places_on(tab, 1) == ["1 of 1", "Full", "Pat", "Attended"]
     expect places_on(tab, 31) == ["0 of 1"] and tab.is_visible("Nobody has a place on this day.")
+  })
+}
+
+test "a held place is left unsaid only under the session that's booked" {
+  play(() => {
+    lead = signed_in("admin")
+    pat = enrolled(lead, gapless_study(lead), "Pat")
+    book(lead, pat, 31)
+    tab = lead.open_tab("/participants/{pat}")
+    expect tab.count(css(".next .hold")) == 0
+    expect tab.texts(css(".hold")) == ["A place is held on Wed, Mar 31."]
+    attend(lead, pat, 0, 1)
+    tab.reload()
+    expect tab.texts(css(".next .hold")) == ["A place is held on Wed, Mar 31."]
   })
 }
 

@@ -61,6 +61,7 @@ fn first_day_to_show(outlook: Outlook) -> Date {
 
 view Step(outlook: Outlook, position: Int, session: SessionOutlook, on.cancel_booking) {
   live is_next = position == outlook.next and outlook.status.is_active()
+  live booked = if @is_next { outlook.booked } else { none }
 
   <li class.next={@is_next}>
     if session.attended is none {
@@ -80,7 +81,7 @@ view Step(outlook: Outlook, position: Int, session: SessionOutlook, on.cancel_bo
         <OfferedDays name={session.name} days={session.offered} today={outlook.today}/>
         if not @is_next {
           <small>{proviso(outlook, position)}</small>
-        } else if outlook.booked is some(day) {
+        } else if @booked is some(day) {
           <p>
             "Booked for {day_text(day, outlook.today)}. "
             <button
@@ -92,7 +93,7 @@ view Step(outlook: Outlook, position: Int, session: SessionOutlook, on.cancel_bo
             </button>
           </p>
         }
-        if outlook.held.get(position - outlook.next) is some(day) {
+        if outlook.held.get(position - outlook.next) is some(day) and day != @booked {
           <p class="hold">
             <span class="swatch held"></span>"A place is held on {day_text(day, outlook.today)}."
           </p>
