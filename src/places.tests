@@ -101,6 +101,7 @@ test "if three people ask for two places at once, two get them" {
     }
 
     expect tab.texts(css(".is-full > span")) == ["2", "6", "11"]
+    expect tab.texts(css(".key > span")) == ["Some places taken", "Full", "Overfull"]
   })
 }
 
@@ -189,6 +190,7 @@ test "nothing is held in a study with no limit" {
     tab = lead.open_tab("/studies/{study}")
     tab.click("Places")
     expect places_on(tab, 4) == ["1", "Pat", "Booked"] and places_on(tab, 9) == ["0"]
+    expect tab.texts(css(".key > span")) == ["Attended or booked"]
   })
 }
 

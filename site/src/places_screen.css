@@ -12,10 +12,12 @@
 .counted { padding-inline: 3px; border: 0; font-weight: 600; white-space: normal; background: var(--offered); box-shadow: none }
 .counted small { font-size: 0.68rem; font-weight: 400; line-height: 1.1; color: inherit }
 .is-empty { font-weight: 400; background: var(--muted) }
+.swatch.taken { background: var(--offered) }
 .is-full, .swatch.full { color: #332400; background: #f0c24b }
 .is-overfull, .swatch.overfull { color: var(--background); background: var(--destructive) }
 .counted[aria-pressed=true] { box-shadow: inset 0 0 0 2px var(--primary) }
-.key { display: flex; flex-wrap: wrap; gap: 0.4rem; align-items: center; font-size: 0.85rem; color: var(--muted-foreground) }
-.swatch { width: 1rem; height: 1rem; margin-inline-start: 0.8rem; border-radius: 4px }
+.key { display: flex; flex-wrap: wrap; gap: 0.4rem 1.2rem; align-items: center; font-size: 0.85rem; color: var(--muted-foreground) }
+.key > span { display: flex; gap: 0.4rem; align-items: center }
+.swatch { width: 1rem; height: 1rem; border-radius: 4px }
 .takers a { font-weight: 600; color: inherit; overflow-wrap: anywhere }
 .list:empty { display: none }

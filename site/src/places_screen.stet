@@ -35,9 +35,12 @@ view PlacesScreen(id: Text) at "/studies/{id}/places" in StudyFrame {
       </Months>
       <p class="key">
         "Click a day to see who takes its places."
-        if @study.limit is not none {
-          <span class="swatch full"></span>"Full"
-          <span class="swatch overfull"></span>"Overfull"
+        if @study.limit is none {
+          <span><span class="swatch taken"></span>"Attended or booked"</span>
+        } else {
+          <span><span class="swatch taken"></span>"Some places taken"</span>
+          <span><span class="swatch full"></span>"Full"</span>
+          <span><span class="swatch overfull"></span>"Overfull"</span>
         }
       </p>
     </section>
