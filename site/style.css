@@ -29,8 +29,13 @@ fieldset[name=code] { display: contents }
 .account-link { display: flex; gap: 0.5rem; align-items: center; color: inherit; text-decoration: none }
 .short-form { max-width: 28rem }
 .field-pair { display: grid; grid-template-columns: 1fr 1fr; gap: 1rem; align-items: start }
-[role=tablist] { flex-wrap: wrap; row-gap: 0 }
 .tab-panel { --gap: 1.25rem; padding: 0 }
+
+/* A study's tabs close up to fit a phone, and scroll sideways if they still don't. */
+@media (width < 28rem) {
+  [role=tablist] { justify-content: space-between; column-gap: 0.5rem }
+  [role=tab] { font-size: clamp(0.75rem, 3.4vw, 0.875rem) }
+}
 
 /* A narrow column and then a wide one, which stack on a phone. */
 .sidebar-columns { display: grid; gap: 1.25rem; align-items: start }

@@ -144,3 +144,24 @@ test "the last day to start says which year it's in" with test_tabs {
       .has_text(css("hgroup"), "Last day to start is Mar 2, 2028")
   })
 }
+
+test "on a phone, a study's tabs stay on one row" with test_tabs {
+  play(() => {
+    lead = signed_in("admin")
+    tab = lead.open_tab("/studies/{opened_study(lead)}")
+    for width in [430, 390, 360, 320] {
+      tab.resize(width, 800)
+      (row, boxes) =
+        (tab.bounding_box(css("[role=tablist]")), tab.bounding_boxes(css("[role=tab]")))
+      expect boxes.size == 5
+        and boxes.all(box => box.y == boxes[0].y and box.height == boxes[0].height)
+      expect row.x + row.width <= F64(width)
+
+      // Only the narrowest phones have to scroll the row.
+      expect width < 390 or boxes[4].x + boxes[4].width <= F64(width)
+    }
+
+    tab.click("History")
+    expect tab.address().ends_with("/history")
+  })
+}
