@@ -72,6 +72,15 @@ async function strandEveryone(id) {
   return amend("protocols/set_gap", { ...gap, most: sessionCount - 1 })
 }
 
+// Withdraws someone who has a booking, and reinstates them, which has to put all their days back.
+async function checkReinstating(id, allowedMs) {
+  const { revision, outlook } = await call("records/get", { id })
+  assert(outlook.booked)
+  await timed("participants/set_withdrawn", { id, seen: revision, is_withdrawn: true, note: "" }, allowedMs)
+  await timed("participants/set_withdrawn", { id, seen: revision + 1, is_withdrawn: false, note: "" }, allowedMs)
+  assert.deepEqual((await call("records/get", { id })).outlook, outlook)
+}
+
 // `isClosed` is given each day's distance from today. Returns the IDs that the warning names.
 async function closeDays(id, isClosed) {
   const { calendar: was } = await timed("studies/get", { id })
@@ -91,6 +100,8 @@ async function checkTightStudy({ hasBegun }) {
     if (hasBegun) await call("attendance/check_in", { id, session: 0, day: inDays(-i), note: "Came early" })
     await call("records/book", { id, session: next, day: inDays(5) })
   }
+
+  await checkReinstating(id)
 
   for (const [isClosed, lastDay, hurtCount, dueCount] of [
     [(day) => day % 7 === 0 && day >= 35, inDays(15 + next), 0, participantCount],
@@ -148,6 +159,8 @@ async function checkWeeklyStudy({ limit, slack }) {
   }
 
   await checkScreens()
+  const { rows } = await call("roster/of_study", { study_id })
+  await checkReinstating(rows.findLast((row) => row.booked).id, slowestWeeklyMs)
   const { calendar: was } = await study()
   const closed = [...Array(1819).keys()].filter((day) => day % 100 === 20).map(inDays)
   await amend("studies/set_calendar", { id: study_id, change: { was, now: { ...was, closed } } }, slowestWeeklyMs)
