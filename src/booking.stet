@@ -35,6 +35,11 @@ pub fn with_booking(
       )
   }
 
+  // This is the test that `State.rules` makes of a new booking.
+  claim if succeeds and day is some(chosen) {
+    standing.is_on_offer(study, result, lab_day, chosen, full)
+  }
+
   // Nobody is booked for a day that has passed, into a lab that's closed, or for a full day.
   claim if succeeds and result.booked is some(chosen) {
     chosen >= lab_day and study.calendar.is_open_on(chosen) and not full.has(chosen)

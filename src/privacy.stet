@@ -250,6 +250,24 @@ fn after_booking(
   session: Position,
   day: Date?,
 ) -> State {
+  claim if succeeds {
+    access.own_enrollment(old db, user, id) returns own
+      and identical(
+        owned(result, user, id),
+        some(Enrollment {
+          ..own.enrollment,
+          booked: day,
+          lapsed: none,
+          held: holds.afresh(
+            own.study,
+            Enrollment { ..own.enrollment, booked: day, lapsed: none },
+            lab_time.today(own.study.calendar, now),
+            mine.full_days(old db, own, now),
+          ),
+        }),
+      )
+  }
+
   mine.book(user, edit db, now, id, session, day)
   db
 }

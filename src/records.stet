@@ -3,6 +3,7 @@ import time { Date }
 import server/backend { Now, Staff }
 import server/http
 import server/members { Members }
+import server/private_rows { Private }
 import ../share/protocol { Position }
 import ./access
 import ./account
@@ -60,6 +61,22 @@ export mutation book(
   session: Position,
   day: Date?,
 ) {
+  // They get the booking that `with_booking` allows.
+  claim if succeeds {
+    (old db).enrollments.row(id) is some(stored)
+      and access.enrollment(old db, staff, id) returns was
+      and db.studies.row(was.study_id) is some(rules)
+      and booking.with_booking(
+        rules,
+        was,
+        session,
+        day,
+        now,
+        access.full_days(old db, rules, id, was, now),
+      ) returns booked
+      and identical(db.enrollments.row(id), some(Private(stored.owner, booked)))
+  }
+
   // Nobody else's days change.
   claim db.enrollments.differs_only_at(old db.enrollments, id)
     and identical(db.studies, old db.studies)

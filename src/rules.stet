@@ -184,8 +184,9 @@ pub State is saved_state.Stored {
     // session is still the one that it was for.
     is_set_aside = all_edits(before, after, (_, was, now) => {
       day = now.set_aside else return true
-      dropped = if was.is_withdrawn { was.set_aside } else { was.booked }
-      now.is_withdrawn and now.visits == was.visits and dropped == day
+      if now.visits != was.visits { return false }
+      if now.is_withdrawn == was.is_withdrawn { return was.set_aside == day }
+      now.is_withdrawn and was.booked == day
     })
 
     kept_aside =
