@@ -5,7 +5,7 @@ A scheduler for experiments that have several sessions. A lead researcher lists 
 A study can limit each day's places. Everyone who has begun or booked then holds a place for each session that they have left, so that nobody who starts finds a later session full.
 
 - **Participants** see their windows on a calendar, and can book a day to see what it leaves for the later sessions. They also see the days that are held for them.
-- **Assistants** start at a list of who can come today, with those on their last day first. They enroll people, check them in, see who takes each day's places, read each study's history of changes to its rules, and download the visits as CSV.
+- **Assistants** start at a list of who can come today, with those on their last day first. They enroll people, check them in, withdraw and reinstate them, see who takes each day's places, read each study's history of changes to its rules, and download the visits as CSV.
 - **Lead researchers** also design the studies, set their limits under Settings, are warned before a change of rules strands anyone, and give out roles. Any lead can demote or disable another.
 
 The CSV has IDs and sessions' names exactly as they're saved, except that anything which could run as a formula, such as =1+1, gets a ' in front. **Import the IDs into a spreadsheet as text,** or it will turn 007 into 7.
@@ -28,10 +28,11 @@ Each proof is about calls that return, and takes Stet's store at its word. "Toda
 - **A window has exactly the days that work.** Any day in it leaves a way to take all of the remaining sessions, in order, on open days that aren't full for them, and within every gap. No such day is left out, and none has passed. This is proved from the saved rows to the reply that a participant gets (src/mine.stet), and the one that staff get for their record (src/records.stet). Drawing it on the page is only tested.
 - **After a booking, each later window has exactly the days that go with it** (src/outlook.stet).
 - **A day is full for someone just when they have no place on it and others take them all** (src/places.stet, src/access.stet). That's proved from the saved rows for a participant's page and record, and for their own booking. That the roster, Today and the CSV count the right people is only tested.
-- **Days that are worked out to be held are a way to finish, and none is full for their owner** (src/holds.stet). They begin with the booked day, if there's one, and are otherwise as late as they can be. Someone in a limited study who has begun or booked gets them whenever there's such a way, and nobody else does. That this happens at each check-in, undo, reinstatement and booking by staff is only tested.
+- **Days that are worked out to be held are a way to finish, and none is full for their owner** (src/holds.stet). They begin with the booked day, if there's one, and are otherwise as late as they can be. Someone in a limited study who has begun or booked gets them whenever there's such a way, and nobody else does. That this happens at each check-in, undo and reinstatement is only tested.
 - **Nobody else's booking or check-in takes a held day away.** Neither changes any other record or the study, and held days that keep the rules are a way to finish whatever the others take.
 - **A change of rules keeps each person's held days if they're still a way to finish and there's still a limit,** and serving the rest puts no day over the limit or further over it (src/serving.stet). A limit isn't lowered below what's taken on any day from today on. Who is served, in what order, and that the result is what's saved, are only tested.
 - **A participant can book any day of their next window, and no other** (src/booking.stet, src/mine.stet). Staff can't book any other either, but that their route accepts the right ones is only tested.
+- **A withdrawal sets aside the booking that they had, unless it had lapsed, and reinstating them gives it back just when its day is in their next window** (src/withdrawal.stet). So it's never a day that has passed, is closed or is full for them. The route that calls those is held to the rules below. That it does save the booking, and that the history names the day, are only tested.
 - **Someone who hasn't withdrawn has a status that's within the rules just when they've finished within them, or still can if no day is full** (src/standing.stet). They're waiting just when each way to finish has a day that's full for them. A row of the roster has that status, the next two weeks of their window and its last day, and the desk counts someone as due just when their window has today. Gathering those rows into lists is only tested.
 - **Participants see only their own dates, and which days are full for them** (src/privacy.stet). So long as those days are the same, their windows and held days, their name and role, and the answer to a booking or a change of name, refusals included, are the same whatever is in anyone else's record, in a study that they aren't in, or in staff's notes on their own. This trusts the sign-in to say who is calling, and a record's owner to be the right account. It takes their account's name as given, so that nothing from a record is copied there is only tested. It doesn't cover signing in, mail or timing. An open page refreshes after anyone's save, so it can tell that something was saved, but not what.
 - **A gap is refused if no schedule could keep it with the others** (`set_gap`, in src/protocols.stet). One that fits is accepted from a lead whose screen is up to date, if it hurts nobody, and the other gaps stay as they were.
@@ -42,6 +43,8 @@ Each proof is about calls that return, and takes Stet's store at its word. "Toda
   - A recorded day is never overwritten, and only the latest can be removed. Either change adds a line to the history that names the session, the day and whoever made it.
   - A new visit isn't after the lab's today, before the previous one, or for someone who is withdrawn. If its day wasn't offered, it's marked so and has a reason. Only a visit today is judged with places.
   - A day is only booked while it's on offer, so never when it's full for them, and a check-in, an undo or a withdrawal drops the booking.
+  - Someone who is withdrawn has no booking.
+  - Reinstating someone books no day but the one that their latest withdrawal dropped, and only if their visits haven't changed since, so it's for the same session.
   - Any change to a record but a booking or a hold gives it a new revision. That erasing, undoing, withdrawing and reinstating are refused for an old revision is only tested.
   - All that a participant can change in a study is their own booking and held days.
   - Only a lead can change a study or erase a participant, and an open study keeps its number of sessions.
@@ -60,13 +63,13 @@ These aren't proved, but a change that broke one would be refused.
 - An enrollment is in an open study, and has no more visits than that has sessions.
 
 ## What's only tested
-- **The whole server against a slow model** that tries every schedule (src/model.tests). It draws runs of changes to gaps, open days, time zones and limits, with bookings, check-ins, undos, withdrawals and passing time. It compares whether each call is refused, each warning, and everyone's windows, held days, status, roster row and place at the desk, and each day's count.
+- **The whole server against a slow model** that tries every schedule (src/model.tests). It draws runs of changes to gaps, open days, time zones and limits, with bookings, check-ins, undos, withdrawals, reinstatements and passing time. It compares whether each call is refused, each warning, and everyone's windows, held days, status, roster row and place at the desk, and each day's count.
 - **Which day it is at the lab,** on both sides of its midnight and of summer time, for check-ins, bookings, windows and pages that are left open (src/lab_time.tests).
 - **That each route refuses the wrong role,** and that no route at all tells a participant of others' visits, bookings, withdrawals or enrollments, or of how many take a day, staff's notes or a study's history (src/access.tests). Those tests can't find arguments for a few routes, and say which.
 - That the screens and the CSV show what they're sent, the combined gaps in the chart, and the reason that someone can't finish.
 - The ID that's suggested, over drawn runs of enrolling and erasing, and the address on each line of a history.
 - Accounts and invitations, including deleting one that's unused. Drawn runs of enrolling, correcting and erasing check that each address can reach its own records, and is sent nothing from any other (src/addresses.tests).
-- Three people who ask for two places at once, two assistants at once, a lost reply and a crash. A press that arrives after a colleague's change doesn't undo that (src/decisions.tests), and a note that it overtakes isn't lost.
+- Three people who ask for two places at once, a reinstatement as someone else asks for its day, two assistants at once, a lost reply and a crash. A press that arrives after a colleague's change doesn't undo that (src/decisions.tests), and a note that it overtakes isn't lost.
 - Speed. test/largest_study.mjs runs 20 sessions over five years, with 190 gaps and 500 people. That includes sessions on consecutive days with every seventh day closed. Each screen and change of rules takes 0.3 seconds or less, and the script allows 3.
   - It also runs 500 people through 20 weekly sessions over five years, with 1 and 4 places a day. Each screen and save takes 0.25 seconds or less, and the script allows 1.
   - **The slowest case that's known** was measured by hand, at that size, with everyone booked. Only the last two sessions have to be on consecutive days, and every other day is closed until the last five weeks, so each search crosses the whole calendar. One participant's page then takes 4 seconds, the roster 3, and a change of rules 1, or 2.5 if it sets a limit. If the open weeks come first, Today takes 1.6 seconds, and it adds up the time of every study.
