@@ -23,29 +23,33 @@ Open http://127.0.0.1:8081 and sign in with those, as the first lead researcher.
     stet prove             # the proofs
 
 ## What's proved
-Each proof is about calls that return, and takes Stet's store at its word. "Today" is whatever src/lab_time.stet says, and "open" is `Calendar.is_open_on`. Those two are only tested.
+The proofs are about the server's calls that return, and take Stet's store at its word. They rest on three things that are only tested: which day it is at the lab (src/lab_time.stet), whether the lab is open on a day (`Calendar.is_open_on`), and whose places count against someone (`others`, in src/access.stet). What the screens show and say is only tested too.
 
-- **A window has exactly the days that work.** Any day in it leaves a way to take all of the remaining sessions, in order, on open days that aren't full for them, and within every gap. No such day is left out, and none has passed. This is proved from the saved rows to the reply that a participant gets (src/mine.stet), and the one that staff get for their record (src/records.stet). Drawing it on the page is only tested.
+A "way to finish" is a day for each remaining session, in order and within every gap, on open days that haven't passed.
+
+- **A window has exactly the days that work.** Each day in it is part of a way to finish that uses no day that's full for them, and no such day is left out. This is proved from the saved data to the reply that a participant gets (src/mine.stet), and the one that staff get for their record (src/records.stet).
 - **After a booking, each later window has exactly the days that go with it** (src/outlook.stet).
-- **A day is full for someone just when they have no place on it and others take them all** (src/places.stet, src/access.stet). That's proved from the saved rows for a participant's page and record, and for their own booking. That the roster, Today and the CSV count the right people is only tested.
-- **Days that are worked out to be held are a way to finish, and none is full for their owner** (src/holds.stet). They begin with the booked day, if there's one, and are otherwise as late as they can be. Someone in a limited study who has begun or booked gets them whenever there's such a way, and nobody else does. That this happens at each check-in, undo and reinstatement is only tested.
-- **Nobody else's booking or check-in takes a held day away.** Neither changes any other record or the study, and held days that keep the rules are a way to finish whatever the others take.
-- **A change of rules keeps each person's held days if they're still a way to finish and there's still a limit,** and serving the rest puts no day over the limit or further over it (src/serving.stet). A limit isn't lowered below what's taken on any day from today on. Who is served, in what order, and that the result is what's saved, are only tested.
-- **A participant can book any day of their next window, and no other** (src/booking.stet, src/mine.stet). Staff can't book any other either, but that their route accepts the right ones is only tested.
-- **A withdrawal sets aside the booking that they had, unless it had lapsed, and reinstating them gives it back just when its day is in their next window** (src/withdrawal.stet). So it's never a day that has passed, is closed or is full for them. The route that calls those is held to the rules below. That it does save the booking, and that the history names the day, are only tested.
-- **Someone who hasn't withdrawn has a status that's within the rules just when they've finished within them, or still can if no day is full** (src/standing.stet). They're waiting just when each way to finish has a day that's full for them. A row of the roster has that status, the next two weeks of their window and its last day, and the desk counts someone as due just when their window has today. Gathering those rows into lists is only tested.
-- **Participants see only their own dates, and which days are full for them** (src/privacy.stet). So long as those days are the same, their windows and held days, their name and role, and the answer to a booking or a change of name, refusals included, are the same whatever is in anyone else's record, in a study that they aren't in, or in staff's notes on their own. This trusts the sign-in to say who is calling, and a record's owner to be the right account. It takes their account's name as given, so that nothing from a record is copied there is only tested. It doesn't cover signing in, mail or timing. An open page refreshes after anyone's save, so it can tell that something was saved, but not what.
-- **A gap is refused if no schedule could keep it with the others** (`set_gap`, in src/protocols.stet). One that fits is accepted from a lead whose screen is up to date, if it hurts nobody, and the other gaps stay as they were.
-- **Setting a gap or the calendar needs a warning just when it would hurt someone** (src/amendments.stet), and setting a limit needs one whenever it would. The list that it's made from has just those who would be put outside the rules, withdrawn or not, those on track who would be left waiting, and those who would lose a booking. The last two go by the serving above. Removing a gap or renaming a session hurts nobody. Putting them into words is only tested, and so is refusing a change that comes with the wrong warning.
-- **A check-in for a session that's already recorded changes nothing.** Any other that succeeds records that session on that day, and one for today succeeds if today is in their next window. With a reason, no visit is refused for lack of room (`record_once`, in src/attendance.stet). The route that calls it is held to the rules below, and is otherwise only tested.
-- **No mutation breaks these rules** (src/rules.stet), which are also checked on every save:
+- **A day is full for someone just when they have no place on it and others take them all** (src/places.stet). The counting is proved. That it's given the right people is only tested.
+- **Held days are a way to finish, and none is full for their owner** (src/holds.stet). They begin with the booked day, if there's one, and are otherwise as late as they can be. Someone in a limited study who has begun or booked gets them whenever there's such a way, unless they're withdrawn, and nobody else does. That they're worked out afresh at each check-in, undo and reinstatement is only tested.
+- **Nobody else's booking or check-in takes a held day away.** Neither changes anyone else's record or the study, and a day that someone holds is never full for them.
+- **A change of rules keeps each person's held days if they're still a way to finish and there's still a limit** (src/serving.stet). Giving the rest new days puts no day over the limit, or further over it. A limit isn't lowered below what's taken on any day from today on. Who gets new days, in what order, and that the result is saved, are only tested.
+- **A participant can book any day of their next window, and no other** (src/booking.stet, src/mine.stet). Staff can't book any other either, but that they can book each of those is only tested.
+- **A withdrawal sets aside their booking, unless it had lapsed. Reinstating them gives it back just when it's still set aside and its day is in their next window** (src/withdrawal.stet). So it's never a day that has passed, is closed or is full for them. Undoing a check-in clears the day that was set aside. That the day is saved, that nothing else clears it while they're away, and that it's saved as a booking again and named in the history, are only tested.
+- **Unless someone has withdrawn, they're shown as within the rules just when they've finished within them, or have a way to finish** (src/standing.stet). They're waiting just when each such way has a day that's full for them. Their row of the roster has that status, the next two weeks of their window and its last day. Today lists them just when their window has today. Gathering people into those lists, and the CSV, are only tested.
+- **Participants see only their own dates, and which days are full for them** (src/privacy.stet). Apart from those days, nothing that they're sent depends on anyone else's record, on a study that they aren't in, or on staff's notes about them. That covers their windows, held days, name and role, and the answer to a booking or a change of name, refusals included.
+  - It trusts the sign-in to say who is calling, and each record to belong to the right account. That nothing from a record is copied into an account's name is only tested.
+  - It doesn't cover signing in, mail or timing. An open page refreshes after anyone's save, so it can tell that something was saved, but not what.
+- **A gap is refused if no schedule could keep it with the others,** even with the lab open every day (`set_gap`, in src/protocols.stet). Any other is accepted from a lead whose screen is up to date, if it hurts nobody, and the other gaps stay as they were.
+- **Setting a gap or the calendar needs a warning just when it would hurt someone,** and setting a limit needs one whenever it would (src/amendments.stet). Someone is hurt if they'd be put outside the rules, withdrawn or not, if they're on track and would be left waiting, or if they'd lose a booking. The last two go by who gets new held days, as above. Removing a gap or renaming a session hurts nobody. That the warning's words name those people, and that a change which comes with the wrong warning is refused, are only tested.
+- **A check-in for a session that's already recorded changes nothing.** Any other that succeeds records that session on that day, and one for today succeeds if today is in their next window. With a reason, no visit is refused for lack of room. This is proved of `record_once`, in src/attendance.stet. Saving its result is held to the rules below, and is otherwise only tested.
+- **No save breaks these rules** (src/rules.stet), which are also checked as the server runs:
   - An enrollment begins with no visits or booking, and never moves to another study.
   - A recorded day is never overwritten, and only the latest can be removed. Either change adds a line to the history that names the session, the day and whoever made it.
   - A new visit isn't after the lab's today, before the previous one, or for someone who is withdrawn. If its day wasn't offered, it's marked so and has a reason. Only a visit today is judged with places.
   - A day is only booked while it's on offer, so never when it's full for them, and a check-in, an undo or a withdrawal drops the booking.
   - Someone who is withdrawn has no booking.
   - Reinstating someone books no day but the one that their latest withdrawal dropped, and only if their visits haven't changed since, so it's for the same session.
-  - Any change to a record but a booking or a hold gives it a new revision. That erasing, undoing, withdrawing and reinstating are refused for an old revision is only tested.
+  - Any change to a record, apart from a booking or a hold, makes earlier screens of it out of date. That erasing, undoing, withdrawing and reinstating are refused from those is only tested.
   - All that a participant can change in a study is their own booking and held days.
   - Only a lead can change a study or erase a participant, and an open study keeps its number of sessions.
   - A change to an open study's gaps, calendar, limit or sessions' names adds a line to its history, with who made it and when. That the line has the right old and new values, and that nothing else adds one, is only tested.
