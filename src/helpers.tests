@@ -121,6 +121,11 @@ pub fn held(staff: TestClient, id: Str) -> List<Int> {
   staff.send(Server.records.get(id)).outlook.held.map(day => Int(day.day))
 }
 
+pub fn days_attended(staff: TestClient, id: Str) -> List<Int> {
+  sessions = staff.send(Server.records.get(id)).outlook.sessions
+  sessions.filter_map(session => session.attended).map(day => Int(day.day))
+}
+
 pub fn status_of(staff: TestClient, id: Str) -> Status {
   staff.send(Server.records.get(id)).outlook.status
 }

@@ -4,7 +4,7 @@ import server/scenarios { TestClient }
 import ../share/study { Calendar }
 import ./account { joined, signed_in }
 import ./helpers {
-  attend, came_on, enrolled, march, opened_study, set_withdrawn, skip_days, undoing,
+  attend, came_on, days_attended, enrolled, march, opened_study, set_withdrawn, skip_days, undoing,
 }
 import ./main { play }
 import ./participants
@@ -12,11 +12,6 @@ import ./people { invited }
 import ./studies
 
 with scenarios, test_tabs
-
-fn days_attended(staff: TestClient, id: Str) -> List<Int> {
-  sessions = staff.send(Server.records.get(id)).outlook.sessions
-  sessions.filter_map(session => session.attended).map(day => Int(day.day))
-}
 
 test "an assistant checks someone in, undoes it, and the history shows both" {
   play(() => {
