@@ -1,10 +1,12 @@
 // Which day the check-in form shows and saves, as the lab's midnight goes by.
 import test_tabs { BrowserTab, css, wait }
+import time { Date }
 import server/scenarios
 import ./account { signed_in }
 import ./helpers { came_on, days_attended, march, offered, opened_study, skip_days, status_of }
 import ./main { play }
 import ./people { invited }
+import ./records
 
 with scenarios, test_tabs
 
@@ -89,4 +91,64 @@ test "a press that arrives after midnight saves nothing, and asks them to check 
     expect days_attended(lead, pat) == [1, 5] and status_of(lead, pat) is :on_track
     expect offered(lead, pat, 2) == [9, 10]
   })
+}
+
+// A `slow_press` leaves just before midnight, and arrives after it.
+type Step = next_day | go_offline | come_back | type_today | type_yesterday | press | slow_press
+
+test "whatever happens at the desk, a visit is saved for the lab's today or a day that was typed" (
+  before_opening: [Step; 2],
+  after_opening: [Step; 6],
+) {
+  set_time_limit(2m)
+  play(() => {
+    lead = signed_in("admin")
+    pat = came_on(lead, opened_study(lead), "Pat", [])
+    var desk = Desk { tab: lead.open_tab("/today") }
+    for step in before_opening { desk.take_step(step) }
+    desk.tab.click("Check in Pat")
+    desk.tab.type("Note", "A reason")
+    for step in after_opening { desk.take_step(step) }
+
+    // If nothing has been saved, the form catches up, and one more press saves what it shows.
+    desk.take_step(:come_back)
+    if desk.tab.is_visible("Record visit") {
+      expect desk.tab.value("Day they came") == "{desk.typed else lab_today()}"
+      desk.take_step(:press)
+    }
+
+    line = lead.send(Server.records.get(pat)).history[1]
+    expect line.event == :checked_in(0, desk.typed else time.date(line.at))
+  })
+}
+
+data Desk { tab: BrowserTab, is_online: Bool = true, typed: Date? = none }
+
+fn lab_today() -> Date { time.date(Clock.now()) }
+
+fn Desk.take_step(edit self, step: Step) {
+  match step {
+    :next_day => skip_days(1)
+    :go_offline | :come_back => {
+      @is_online = step is :come_back
+      @tab.set_network(if @is_online { :ok } else { :offline })
+      wait(1m)
+    }
+    _ if not @tab.is_visible("Record visit") => {}
+    :type_today | :type_yesterday => {
+      day = if step is :type_today { lab_today() } else { time.date(Clock.now() - 24h) }
+      @tab.type("Day they came", "{day}")
+      @typed = day
+    }
+    :press | :slow_press => {
+      if step is :slow_press and @is_online {
+        skip_to_last_second_of(lab_today().day)
+        @tab.set_network(:late_request(5s))
+      }
+
+      @tab.click("Record visit")
+      wait(1m)
+      if @is_online and @typed is not none { expect not @tab.is_visible("Record visit") }
+    }
+  }
 }
