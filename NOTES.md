@@ -22,6 +22,7 @@
 - If two assistants check someone in for the same session, it's recorded once.
 - A recorded day is never overwritten. Only the latest check-in can be undone, and the participant's history keeps who did that.
 - Nobody is checked in for a day that hasn't come yet, or for a day before their previous session.
+- No visit is saved for a day before the lab's today unless an assistant chose that day.
 - Nobody is erased, withdrawn or reinstated, no check-in is undone and no draft is deleted, from a screen that's out of date. A booking doesn't count as a change.
 - Someone who is withdrawn has no booking.
 - Reinstating someone never books any day but the one that their latest withdrawal dropped, and only for the same session.
@@ -59,6 +60,8 @@
 - While a study is open, each save that changes a gap, its calendar, its limit or a session's name adds one line to its history, with who, when, what it was and what it became. A refused save adds none, and nor does one that only lists the same days in another order.
 - A study's lines name no participant, and call sessions what they were called then. They stay until it's deleted, even while it's a draft again, though a draft's changes add none. Changes from before the app kept this history have none.
 - A later session's window has each day that works with some choice for the sessions before it, so it may narrow as those are attended. While the next session is booked, it has just the days that go with that booking.
+- The check-in form accepts any day up to the lab's present today. A date that the assistant hasn't touched moves on with the lab's day, and one that they chose stays, even if it was today.
+- If "Record visit" arrives with an untouched date that's no longer today, nothing is saved. The form then shows today, asks them to check the date, and keeps their note. If a colleague has recorded that session meanwhile, they're told that instead.
 - A visit can be recorded late. It's judged by the window that today's rules would have given on the day of the visit, as if no day were full. A visit today is judged with places.
 - A visit that wasn't offered for lack of room needs a reason. It may overfill the day, breaks no rule, and displaces nobody.
 - A visit on a day that wasn't offered can be recorded, with a written reason. If it breaks a gap, they're shown as outside the rules, and are offered no more days.

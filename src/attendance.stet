@@ -16,8 +16,15 @@ import ./state { State, Study }
 // What's recorded for the session. If someone else got there first, it isn't new, and `by` is them.
 pub data CheckedIn { is_new: Bool, day: Date, by: Text }
 
+// The day at this participant's lab, which a form that's open follows.
+export query lab_today(staff: Staff, db: State, now: Now, id: Text) -> Date {
+  study = access.study(db, staff, access.enrollment(db, staff, id).study_id)
+  lab_time.today(study.calendar, now)
+}
+
 // This names the session, and doesn't just take the next one. Otherwise a second assistant who
-// checks in the same visit would record another.
+// checks in the same visit would record another. Unless they chose `day`, it's only what their form
+// took today to be.
 export mutation check_in(
   staff: Staff,
   edit db: State,
@@ -26,7 +33,16 @@ export mutation check_in(
   session: Position,
   day: Date,
   note: Note,
+  is_day_chosen: Bool = false,
 ) -> CheckedIn {
+  // No visit is saved for any day but the lab's today, unless the assistant chose that day.
+  claim if succeeds {
+    saved = access.enrollment(db, staff, id).visits
+    every i in access.enrollment(old db, staff, id).visits.size..saved.size {
+      saved[i].day == if is_day_chosen { day } else { lab_today(staff, old db, tx.now, id) }
+    }
+  }
+
   // It displaces nobody.
   claim db.enrollments.differs_only_at(old db.enrollments, id)
     and identical(db.studies, old db.studies)
@@ -35,6 +51,11 @@ export mutation check_in(
   study = access.study(db, staff, enrollment.study_id)
   entry = Entry { at: tx.now, by: tx.user_id, event: :checked_in(session, day), note }
   today = lab_time.today(study.calendar, tx.now)
+  if not is_day_chosen and day != today and session >= enrollment.visits.size {
+    // This names no field, since a field's message goes when its date moves on.
+    fail calls.invalid("The day has changed at the lab, so nothing was saved. Check the date.")
+  }
+
   full = access.full_days(db, study, id, enrollment, tx.now)
   is_new = record_once(edit enrollment, study, session, day, today, full, entry)
   visit = copy enrollment.visits[session]

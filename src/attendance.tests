@@ -14,7 +14,7 @@ test "if two assistants check someone in for the same session at once, it's reco
     pat = enrolled(lead, opened_study(lead), "pat")
     skip_days(1)
     (by_ash, by_bea) = tasks.all(
-      () => ash.send(Server.attendance.check_in(pat, 0, march(1), "")),
+      () => ash.send(Server.attendance.check_in(pat, 0, march(1), "", is_day_chosen: true)),
       () => bea.send(Server.attendance.check_in(pat, 0, march(2), "")),
     )
 
@@ -43,14 +43,38 @@ test "a visit can be recorded late, but not ahead of time or before the previous
     pat = enrolled(lead, opened_study(lead), "pat")
     skip_days(9)
     attend(lead, pat, 0, 2)
-    expect refusal(lead, Server.attendance.check_in(pat, 1, march(11), "Why not"))
-      == "That day hasn't come yet."
-    expect refusal(lead, Server.attendance.check_in(pat, 1, march(1), "Why not"))
-      == "That's before they came for Learning."
+    expect refusal(
+      lead,
+      Server.attendance.check_in(pat, 1, march(11), "Why not", is_day_chosen: true),
+    ) == "That day hasn't come yet."
+    expect refusal(
+      lead,
+      Server.attendance.check_in(pat, 1, march(1), "Why not", is_day_chosen: true),
+    ) == "That's before they came for Learning."
     attend(lead, pat, 1, 5)
     attend(lead, pat, 2, 10)
-    expect refusal(lead, Server.attendance.check_in(pat, 3, march(10), "More"))
+    expect refusal(lead, Server.attendance.check_in(pat, 3, march(10), "More", is_day_chosen: true))
       == "There's no such session."
+  })
+}
+
+test "a day that nobody chose is only recorded if it's the lab's today" {
+  play(() => {
+    lead = signed_in("admin")
+    pat = enrolled(lead, opened_study(lead), "pat")
+    skip_days(1)
+
+    // A form can also be ahead, if the study has been moved to a zone that's further west.
+    for day in [1, 3] {
+      expect refusal(lead, Server.attendance.check_in(pat, 0, march(day), "A reason"))
+        == "The day has changed at the lab, so nothing was saved. Check the date."
+    }
+
+    expect lead.send(Server.attendance.check_in(pat, 0, march(2), "")).is_new
+
+    // A second assistant is told who got there first, whatever their form's date.
+    expect lead.send(Server.attendance.check_in(pat, 0, march(1), ""))
+      == CheckedIn { is_new: false, day: march(2), by: "Lead researcher" }
   })
 }
 

@@ -49,14 +49,18 @@ pub fn enrolled(staff: TestClient, study_id: Str, name: Str, email: Str = "") ->
 
 // Records a visit on a day in March that was in its window.
 pub fn attend(staff: TestClient, id: Str, session: Position, day: Int) {
-  expect staff.send(Server.attendance.check_in(id, session, march(day), "")).is_new
+  expect staff.send(
+    Server.attendance.check_in(id, session, march(day), "", is_day_chosen: true)
+  ).is_new
 }
 
 // Enrolls someone, and records that they came on these days in March, in their windows or not.
 pub fn came_on(staff: TestClient, study_id: Str, name: Str, days: [Int], email: Str = "") -> Text {
   id = enrolled(staff, study_id, name, email)
   for session, day in days {
-    _ = staff.send(Server.attendance.check_in(id, session, march(day), "As it happened"))
+    _ = staff.send(
+      Server.attendance.check_in(id, session, march(day), "As it happened", is_day_chosen: true)
+    )
   }
 
   id

@@ -54,8 +54,10 @@ test "a visit can be recorded for a day as soon as that begins at the lab" with 
     (early, late) = (enrolled(lead, study, "early"), enrolled(lead, study, "late"))
     lab.skip_to_last_minute_of(1)
     expect lead.send(Server.attendance.preview(late, 0, march(2))) is :impossible
-    expect refusal(lead, Server.attendance.check_in(late, 0, march(2), "Why not"))
-      == "That day hasn't come yet."
+    expect refusal(
+      lead,
+      Server.attendance.check_in(late, 0, march(2), "Why not", is_day_chosen: true),
+    ) == "That day hasn't come yet."
     attend(lead, early, 0, 1)
     expect lead.send(Server.desk.today()).arrived.map(it => copy it.code) == ["early"]
 

@@ -386,7 +386,10 @@ fn World.check_in(edit self) {
     and (person.visits.last() else day) <= day <= @lab.today()
     and (was_offered or note != "")
 
-  refusal = refusal_of(@lead, Server.attendance.check_in(person.id, next, date(day), note))
+  refusal = refusal_of(
+    @lead,
+    Server.attendance.check_in(person.id, next, date(day), note, is_day_chosen: true),
+  )
   expect (refusal is none) == is_allowed
   if is_allowed {
     @save(who, Person { ..person, visits: person.visits + [day], booked: none })

@@ -97,7 +97,7 @@ async function checkTightStudy({ hasBegun }) {
   let id
   for (let i = 1; i <= participantCount; i++) {
     id = await call("participants/enroll", { study_id, contact: { code: `P${i}`, name: `Person ${i}`, email: "" } })
-    if (hasBegun) await call("attendance/check_in", { id, session: 0, day: inDays(-i), note: "Came early" })
+    if (hasBegun) await call("attendance/check_in", { id, session: 0, day: inDays(-i), note: "Came early", is_day_chosen: true })
     await call("records/book", { id, session: next, day: inDays(5) })
   }
 
@@ -138,7 +138,7 @@ async function checkWeeklyStudy({ limit, slack }) {
   for (let i = 1; i <= participantCount; i++) {
     const id = await call("participants/enroll", { study_id, contact: { code: `P${i}`, name: `Person ${i}`, email: "" } })
     const send = i === participantCount ? quick : call
-    if (i % 5 === 0) await send("attendance/check_in", { id, session: 0, day: inDays(-(i % 6)), note: "Came early" })
+    if (i % 5 === 0) await send("attendance/check_in", { id, session: 0, day: inDays(-(i % 6)), note: "Came early", is_day_chosen: true })
     const { next, sessions } = (await send("records/get", { id })).outlook
     const { offered } = sessions[next]
     if (offered.length) await send("records/book", { id, session: next, day: offered[i % Math.min(offered.length, 30)] })
@@ -186,7 +186,7 @@ try {
   let id
   for (let i = 1; i <= participantCount; i++) {
     id = await call("participants/enroll", { study_id, contact: { code: `P${i}`, name: `Person ${i}`, email: "" } })
-    if (i % 2) await call("attendance/check_in", { id, session: 0, day: inDays(-2 - (i % 97)), note: "" })
+    if (i % 2) await call("attendance/check_in", { id, session: 0, day: inDays(-2 - (i % 97)), note: "", is_day_chosen: true })
   }
 
   assert.equal((await timed("roster/of_study", { study_id })).rows.length, participantCount)

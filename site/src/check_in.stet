@@ -8,22 +8,33 @@ import ./layout { Field }
 import ./wording { day_text }
 
 // A screen keeps this from when its button was pressed. So if another assistant checks the person
-// in meanwhile, the form doesn't move on to their next session.
+// in meanwhile, the form doesn't move on to their next session. The screen may have been out of
+// date, so its `today` only serves until the form has heard from the server.
 pub data Arrival { id: Text, name: Text, session: Int, session_name: Text, today: Date }
 
 pub view CheckInDialog(arrival: Arrival, on.close) {
   var day: Date? = arrival.today
+  var is_day_chosen = false
+  live lab_today = Server.attendance.lab_today(arrival.id)
+  live today = @lab_today else arrival.today
   live preview = Server.attendance.preview(arrival.id, arrival.session, @day else arrival.today)
+
+  task follow_today {
+    restart on @today
+
+    if not @is_day_chosen { @day = @today }
+  }
 
   action record(note: Note) {
     skip if running
 
-    chosen = @day else return
-    saved = await Server.attendance.check_in(arrival.id, arrival.session, chosen, note)
+    shown = @day else return
+    saved =
+      await Server.attendance.check_in(arrival.id, arrival.session, shown, note, @is_day_chosen)
     if saved.is_new {
       toasts.show("{arrival.name} is checked in for {arrival.session_name}.", kind: :success)
     } else {
-      when = day_text(saved.day, arrival.today)
+      when = day_text(saved.day, @today)
       unsaved: Text = if note.is_blank() { "" } else { " Your note was “{note}”." }
       toasts.show(
         "{saved.by} had already recorded this visit, for {when}. Nothing was changed.{unsaved}",
@@ -41,7 +52,15 @@ pub view CheckInDialog(arrival: Arrival, on.close) {
       <p>"Session {arrival.session + 1}: {arrival.session_name}"</p>
     </hgroup>
     <form on.submit={record(form)}>
-      <Field label="Day they came" type="date" value={edit @day} max={arrival.today} required/>
+      // This has no `max`, since only the server is sure what day it is.
+      <Field
+        label="Day they came"
+        type="date"
+        name="day"
+        value={edit @day}
+        on.input={@is_day_chosen = true}
+        required
+      />
       match @preview {
         some(:offered) => <p class="alert success">"That day is in their window."</p>
         some(:harmless) => <p class="alert warning">
