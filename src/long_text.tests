@@ -1,10 +1,14 @@
 // Long text can be read to its end, on a phone and at a desk. These tests run in Chromium.
-import test_tabs { css }
+import calls { Edit }
+import test_tabs { BrowserTab, css }
 import server/scenarios
-import ./account { signed_in }
+import ./account { joined, signed_in }
 import ./attendance
-import ./helpers { enrolled, march, opened_study, set_withdrawn }
+import ./helpers { enrolled, limited_study, march, opened_study, seen_protocol, set_withdrawn }
+import ./enrollment { Contact }
 import ./main { play }
+import ./protocols
+import ./participants
 
 with scenarios, test_tabs
 
@@ -38,5 +42,63 @@ test "on a phone, the list of gaps says in full what a gap is narrowed to" {
     tab.resize(360, 800)
     expect tab.is_visible("The other gaps narrow this to 3 to 4 days.")
     expect not tab.overflows_horizontally(css(".gaps small"))
+  })
+}
+
+// What holds text, apart from a table, which scrolls, and what's only for a screen reader.
+const holders = ":is(html, header, h1, h2, h3, p, small, li, a, button, dialog, .card, .toast):not(table *, .sr-only)"
+
+fn expect_text_to_fit(tab: BrowserTab) {
+  for width in [360, 700, 1_000, 1_280] {
+    tab.resize(width, 800)
+    expect not tab.overflows_horizontally(css(holders))
+  }
+}
+
+test "no screen cuts off the longest text that it can be given, or lets it spill out" {
+  set_time_limit(5m)
+  filler = each("Delayed recall in the scanner ".repeat(20), "W".repeat(500))
+  play(() => {
+    (lead, pat) = (signed_in("admin"), joined("pat"))
+    _ = lead.send(Server.account.set_name(Edit.of("Lead researcher", filler.first_bytes(100))))
+    study = limited_study(lead, 1, filler.first_bytes(100))
+    for session in 0..3 {
+      name = "{session}{filler.first_bytes(59)}"
+      lead.send(Server.protocols.rename_session(study, seen_protocol(lead, study), session, name))
+    }
+
+    // Two are on track, and the third is waiting, so that each of Today's lists has someone.
+    emails: List<Text> = ["pat@example.com", "{"w".repeat(64)}@example.com", ""]
+    var ids = List<Text>()
+    for i, email in emails {
+      (code, name) = ("{i}{filler.first_bytes(19)}", filler.first_bytes(100))
+      id = lead.send(Server.participants.enroll(study, Contact { code, name, email }))
+      _ = lead.send(Server.attendance.check_in(id, 0, march(1), filler.first_bytes(500)))
+      ids.push(id)
+    }
+
+    expect_text_to_fit(pat.open_tab("/"))
+    tab = lead.open_tab("/today")
+    expect_text_to_fit(tab)
+    for path in ["/studies", "/people", "/account"] {
+      tab.visit(path)
+      expect_text_to_fit(tab)
+    }
+
+    for part in ["", "/places", "/protocol", "/settings", "/history"] {
+      tab.visit("/studies/{study}{part}")
+      expect_text_to_fit(tab)
+    }
+
+    // A record with its form open, and then with the notice that shows an unsaved note back.
+    tab.visit("/participants/{ids[1]}")
+    tab.click(css("button", showing: "Check in for"))
+    tab.type("Note", filler.first_bytes(500))
+    expect_text_to_fit(tab)
+    _ = lead.send(Server.attendance.check_in(ids[1], 1, march(1), "Too soon"))
+    test_tabs.wait(3s)
+    tab.click("Record visit")
+    expect tab.has_text(css(".toast"), "Your note was")
+    expect_text_to_fit(tab)
   })
 }
