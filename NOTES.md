@@ -80,5 +80,6 @@
 - If two people withdraw someone, the history keeps both of their notes. The second of two check-ins saves nothing, and its note is shown back to whoever wrote it.
 - Erasing a participant removes all of their record in that study but its ID, and leaves their account. The server's files can hold what was erased for another day, and backups for longer.
 - Notes and histories are only shown to staff. The CSV has participants' IDs, and not their names.
+- Notes, names and the lines of a list are shown in full at any width from 360 px, without covering other text or widening the page. A table scrolls instead, and the bar at the top shortens a long name of one's own.
 - A line of a history shows its author's present name, and their account's address.
 - A participant's open page gets an empty refresh after anyone's save, so they could guess when someone was checked in, but not who.

@@ -27,6 +27,7 @@ fieldset[name=code] { display: contents }
 
 /* The frame, and forms */
 .account-link { display: flex; gap: 0.5rem; align-items: center; color: inherit; text-decoration: none }
+.account-link .wide-only { max-width: 14rem; overflow: hidden; text-overflow: ellipsis }
 .short-form { max-width: 28rem }
 .field-pair { display: grid; grid-template-columns: 1fr 1fr; gap: 1rem; align-items: start }
 .tab-panel { --gap: 1.25rem; padding: 0 }
@@ -53,6 +54,18 @@ fieldset[name=code] { display: contents }
 /* The figures at the top of a screen. */
 .stats { grid-template-columns: repeat(auto-fit, minmax(9rem, 1fr)); gap: 0.75rem; margin-bottom: 0.5rem }
 .stats > div { padding: 0.8rem 1rem; border: 0; border-radius: var(--radius); background: color-mix(in oklab, var(--primary) 7%, var(--background)) }
+
+/* What people have typed wraps, even if it has no spaces. Stet's look would cut a list's small text to one line. */
+hgroup, dialog, .alert, .toast, .list > li > div { overflow-wrap: anywhere }
+.list small { white-space: normal }
+.list > li > div:first-child { min-width: 40% }
+main > header > .row { flex-shrink: 1; min-width: 0 }
+button.wraps { flex-shrink: 1; height: auto; padding-block: 0.4rem; white-space: normal; overflow-wrap: anywhere }
+
+/* On a phone, a line of a history takes the whole width, and its time goes below it. */
+@media (width < 40rem) {
+  .history > li { flex-direction: column; gap: 0.25rem; align-items: stretch }
+}
 
 .card.stack:has(> .list) { --gap: 0.5rem }
 hgroup .badge { margin-inline-end: 0.3rem }

@@ -4,7 +4,9 @@ import test_tabs { BrowserTab, css }
 import server/scenarios
 import ./account { joined, signed_in }
 import ./attendance
-import ./helpers { enrolled, limited_study, march, opened_study, seen_protocol, set_withdrawn }
+import ./helpers {
+  came_on, enrolled, limited_study, march, opened_study, seen_protocol, set_withdrawn,
+}
 import ./enrollment { Contact }
 import ./main { play }
 import ./protocols
@@ -42,6 +44,17 @@ test "on a phone, the list of gaps says in full what a gap is narrowed to" {
     tab.resize(360, 800)
     expect tab.is_visible("The other gaps narrow this to 3 to 4 days.")
     expect not tab.overflows_horizontally(css(".gaps small"))
+  })
+}
+
+test "on Today, a study's title leaves room for the name of someone who is waiting" {
+  play(() => {
+    lead = signed_in("admin")
+    study = limited_study(lead, 1, "Word pairs and faces, spring term of 2027, B")
+    for name in ["Pat", "Quinn", "Montgomery"] { _ = came_on(lead, study, name, [1]) }
+    tab = lead.open_tab("/today")
+    tab.resize(1_280, 800)
+    expect tab.bounding_box(css(".waiting a")).height < 30.0
   })
 }
 

@@ -6,8 +6,8 @@
 .steps > li:not(:last-child)::before { content: ""; position: absolute; inset: 1.85rem auto 0.25rem calc(0.8rem - 1px); width: 2px; background: var(--border) }
 .session-number.done { color: var(--background); background: var(--attended) }
 .next .session-number { color: var(--primary-foreground); background: var(--primary) }
-.step { display: grid; gap: 0.3rem; min-width: 0 }
-.step h3 { margin: 0; font-size: 1rem; line-height: 1.6rem; overflow-wrap: anywhere }
+.step { display: grid; gap: 0.3rem; min-width: 0; overflow-wrap: anywhere }
+.step h3 { margin: 0; font-size: 1rem; line-height: 1.6rem }
 .step small { color: var(--muted-foreground) }
 .runs { display: flex; flex-wrap: wrap; gap: 0.3rem; margin: 0; padding: 0; list-style: none }
 .runs li { margin: 0; padding: 0.15rem 0.6rem; border: 1.5px dashed var(--offered); border-radius: 8px }

@@ -28,7 +28,7 @@ view ParticipantScreen(id: Text) at "/participants/{id}" in Shell {
     </hgroup>
     <div class="row">
       if next_arrival(@record) is some(next) {
-        <button class="primary" on.click={@arrival = next}>
+        <button class="primary wraps" on.click={@arrival = next}>
           "Check in for {next.session_name}"
         </button>
       }
