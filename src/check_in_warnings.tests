@@ -1,0 +1,76 @@
+// What the check-in form says that a visit would mean, before it's recorded.
+import test_tabs { BrowserTab, css }
+import server/scenarios
+import ./account { signed_in }
+import ./helpers { book, came_on, close_days, enrolled, held, limited_study, skip_days, status_of }
+import ./main { play }
+
+with scenarios, test_tabs
+
+fn warnings(tab: BrowserTab) -> List<Text> { tab.texts(css("dialog .alert")) }
+
+test "a visit on a full day says that they'll be waiting, just if it leaves them no place" {
+  has_rae_booked = each(true, false)
+  play(() => {
+    lead = signed_in("admin")
+    study = limited_study(lead)
+    pat = came_on(lead, study, "Pat", [1])
+    expect held(lead, pat) == [5, 10]
+    book(lead, enrolled(lead, study, "Quinn"), 4)
+    if has_rae_booked { book(lead, enrolled(lead, study, "Rae"), 9) }
+    skip_days(3)
+    tab = lead.open_tab("/participants/{pat}")
+    tab.click("Check in for Recall")
+    waiting = if has_rae_booked { " They'll be waiting for a place." } else { "" }
+    expect warnings(tab) == [
+      "Today is full, so it wasn't offered. Recording it breaks no rule, and takes nobody's place.{waiting} Say why in the note.",
+    ]
+
+    tab.click("Record visit")
+    expect tab.is_visible("Today is full. Say why, to record it anyway.")
+    tab.type("Note", "Came a long way")
+    tab.click("Record visit")
+    if has_rae_booked {
+      expect status_of(lead, pat) is :waiting and held(lead, pat).is_empty()
+    } else {
+      expect status_of(lead, pat) is :on_track and held(lead, pat) == [9]
+    }
+  })
+}
+
+test "a visit that was in their window and is entered late can leave them waiting too" {
+  play(() => {
+    lead = signed_in("admin")
+    study = limited_study(lead)
+    pat = came_on(lead, study, "Pat", [1])
+    book(lead, pat, 4)
+    skip_days(4)
+    book(lead, enrolled(lead, study, "Quinn"), 9)
+    tab = lead.open_tab("/participants/{pat}")
+    tab.click("Check in for Recall")
+    tab.type("Day they came", "2027-03-04")
+    expect warnings(tab) == ["That day is in their window. They'll be waiting for a place."]
+    tab.click("Record visit")
+    expect status_of(lead, pat) is :waiting
+  })
+}
+
+test "so can a visit on a closed day" {
+  play(() => {
+    lead = signed_in("admin")
+    study = limited_study(lead)
+    pat = came_on(lead, study, "Pat", [1])
+    close_days(lead, study, [4])
+    book(lead, enrolled(lead, study, "Quinn"), 9)
+    skip_days(3)
+    tab = lead.open_tab("/participants/{pat}")
+    tab.click("Check in for Recall")
+    expect warnings(tab) == [
+      "That day wasn't offered, but they can still keep the rules. They'll be waiting for a place. Say why in the note.",
+    ]
+
+    tab.type("Note", "Opened specially")
+    tab.click("Record visit")
+    expect status_of(lead, pat) is :waiting
+  })
+}
