@@ -374,6 +374,27 @@ fn World.save(edit self, who: Int, person: Person) {
   @lab.hold_afresh(edit @people, who)
 }
 
+// With a reason, if it needs one.
+fn Lab.can_record(self, person: Person, day: Int) -> Bool {
+  not person.has_left
+    and person.visits.size < session_count
+    and (person.visits.last() else day) <= day <= @today()
+}
+
+// What the form says of a visit has to be what recording it would do.
+fn World.compare_preview(self, who: Int, day: Int) {
+  person = copy @people[who]
+  preview = @lead.send(Server.attendance.preview(person.id, person.visits.size, date(day)))
+  var after = copy @people
+  after[who] = Person { ..person, visits: person.visits + [day], booked: none }
+  is_left_waiting = @lab.can_record(person, day) and {
+    @lab.hold_afresh(edit after, who)
+    @lab.status(after[who], after) is :waiting
+  }
+
+  expect (preview is :no_room_later) == is_left_waiting
+}
+
 fn World.check_in(edit self) {
   who = @someone()
   person = copy @people[who]
@@ -381,11 +402,8 @@ fn World.check_in(edit self) {
   note = if @rng.below(4) == 0 { "A reason" } else { "" }
   full = if day == @lab.today() { @lab.full_for(person, @people) } else { List<Int>() }
   was_offered = window_in(@lab.ways_to_finish(person, day, full), next).has(day)
-  is_allowed = not person.has_left
-    and next < session_count
-    and (person.visits.last() else day) <= day <= @lab.today()
-    and (was_offered or note != "")
-
+  is_allowed = @lab.can_record(person, day) and (was_offered or note != "")
+  @compare_preview(who, day)
   refusal = refusal_of(
     @lead,
     Server.attendance.check_in(person.id, next, date(day), note, is_day_chosen: true),
@@ -540,6 +558,26 @@ test "it agrees too on what's given back to those who are withdrawn for a while"
       world.compare()
       world.set_withdrawn(who, false)
       world.compare()
+    }
+  })
+}
+
+// The runs above seldom check someone in while the lab is crowded.
+test "it agrees too on what the check-in form says of each recent day" (seed: u32) with scenarios {
+  set_time_limit(5m)
+  play(() => {
+    var world = World(seed, 4)
+    for _ in 0..4 { world.change_a_gap() }
+    world.change_the_limit()
+    for _ in 0..8 {
+      for _ in 0..2 { world.book() }
+      for _ in 0..2 { world.check_in() }
+      world.change_the_calendar()
+      world.let_time_pass()
+      world.compare()
+      for who in 0..4 {
+        for ago in 0..4 { world.compare_preview(who, world.lab.today() - ago) }
+      }
     }
   })
 }
