@@ -23,6 +23,7 @@
 - A recorded day is never overwritten. Only the latest check-in can be undone, and the participant's history keeps who did that.
 - Nobody is checked in for a day that hasn't come yet, or for a day before their previous session.
 - No visit is saved for a day before the lab's today unless an assistant chose that day.
+- The check-in form says that someone will be waiting just when recording that visit would leave them waiting, whether or not its day was offered.
 - Nobody is erased, withdrawn or reinstated, no check-in is undone and no draft is deleted, from a screen that's out of date. A booking doesn't count as a change.
 - Someone who is withdrawn has no booking.
 - Reinstating someone never books any day but the one that their latest withdrawal dropped, and only for the same session.

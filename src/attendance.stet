@@ -189,9 +189,12 @@ fn check_can_attend(
   }
 }
 
-// What it would mean to record a visit. A `harmless` day wasn't offered, as when the lab opened
+// What it would mean to record a visit. Any day that keeps the rules may leave them waiting.
+pub data Preview { verdict: Verdict, leaves_waiting: Bool = false }
+
+// A `harmless` day wasn't offered, as when the lab opened
 // specially, but leaves a way to finish. The two cases after that weren't offered for lack of room.
-pub type Preview =
+pub type Verdict =
   | offered
   | harmless
   | day_is_full
@@ -209,11 +212,23 @@ export query preview(
   day: Date,
 ) -> Preview {
   enrollment = access.enrollment(db, staff, id)
-  if session < enrollment.visits.size { return :already_recorded }
+  if session < enrollment.visits.size { return Preview { verdict: :already_recorded } }
   study = access.study(db, staff, enrollment.study_id)
   today = lab_time.today(study.calendar, now)
-  check_can_attend(study, enrollment, session, day, today) catch _ { return :impossible }
-  match offer_of(study, enrollment, day, today, access.full_days(db, study, id, enrollment, now)) {
+  check_can_attend(study, enrollment, session, day, today) catch _ {
+    return Preview { verdict: :impossible }
+  }
+
+  full = access.full_days(db, study, id, enrollment, now)
+  visited = Enrollment { ..enrollment, visits: enrollment.visits + [Visit { day, by: staff.id }] }
+  Preview {
+    verdict: verdict_on(study, enrollment, day, today, full),
+    leaves_waiting: holds.is_waiting(db, study, id, visited, now),
+  }
+}
+
+fn verdict_on(study: Study, enrollment: Enrollment, day: Date, today: Date, full: [Date]) -> Verdict {
+  match offer_of(study, enrollment, day, today, full) {
     :offered => :offered
     :day_is_full => :day_is_full
     :no_room_later => :no_room_later

@@ -27,6 +27,12 @@ pub fn save_afresh(edit db: State, study: Study, id: Str, enrollment: Enrollment
   db.put_enrollment(id, Enrollment { ..enrollment, held })
 }
 
+// `enrollment` is the one that has this id, as it's saved or would be.
+pub fn is_waiting(db: State, study: Study, id: Str, enrollment: Enrollment, now: Moment) -> Bool {
+  full = access.full_days(db, study, id, enrollment, now)
+  standing.status(study, enrollment, lab_time.today(study.calendar, now), full) is :waiting
+}
+
 // Returns their booked day, if any, and the last day of each other window as it's shown.
 pub fn afresh(study: Study, enrollment: Enrollment, today: Date, full: [Date]) -> List<Date> {
   require enrollment.visits.size <= study.protocol.sessions.size

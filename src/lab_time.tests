@@ -53,7 +53,7 @@ test "a visit can be recorded for a day as soon as that begins at the lab" with 
     study = opened_study(lead, zone: lab.zone)
     (early, late) = (enrolled(lead, study, "early"), enrolled(lead, study, "late"))
     lab.skip_to_last_minute_of(1)
-    expect lead.send(Server.attendance.preview(late, 0, march(2))) is :impossible
+    expect lead.send(Server.attendance.preview(late, 0, march(2))).verdict is :impossible
     expect refusal(
       lead,
       Server.attendance.check_in(late, 0, march(2), "Why not", is_day_chosen: true),
@@ -62,7 +62,7 @@ test "a visit can be recorded for a day as soon as that begins at the lab" with 
     expect lead.send(Server.desk.today()).arrived.map(it => copy it.code) == ["early"]
 
     scenarios.wait(1m)
-    expect lead.send(Server.attendance.preview(late, 0, march(2))) is :offered
+    expect lead.send(Server.attendance.preview(late, 0, march(2))).verdict is :offered
     attend(lead, late, 0, 2)
     expect lead.send(Server.desk.today()).arrived.map(it => copy it.code) == ["late"]
   })

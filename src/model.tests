@@ -392,7 +392,7 @@ fn World.compare_preview(self, who: Int, day: Int) {
     @lab.status(after[who], after) is :waiting
   }
 
-  expect (preview is :no_room_later) == is_left_waiting
+  expect preview.leaves_waiting == is_left_waiting
 }
 
 fn World.check_in(edit self) {

@@ -272,7 +272,7 @@ test "a visit on an empty day needs a reason if it leaves no place for a later s
     tab.click("Check in for Learning")
     expect tab.has_text(
       css("dialog .alert"),
-      "the days that it leaves for a later session are full",
+      "the days that it leaves for a later session are full. They'll be waiting for a place.",
     )
     expect refusal(lead, Server.attendance.check_in(quinn, 0, march(1), ""))
       == "Coming today leaves them no place for a later session. Say why, to record it anyway."

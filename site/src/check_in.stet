@@ -2,7 +2,7 @@
 import time { Date }
 import widgets/dialog
 import widgets/toasts
-import ../../src/attendance
+import ../../src/attendance { Preview }
 import ../../src/enrollment { Note }
 import ./layout { Field }
 import ./wording { day_text }
@@ -61,23 +61,7 @@ pub view CheckInDialog(arrival: Arrival, on.close) {
         on.input={@is_day_chosen = true}
         required
       />
-      match @preview {
-        some(:offered) => <p class="alert success">"That day is in their window."</p>
-        some(:harmless) => <p class="alert warning">
-          "That day wasn't offered, but they can still keep the rules. Say why in the note."
-        </p>
-        some(:day_is_full) => <p class="alert warning">
-          "Today is full, so it wasn't offered. Recording it breaks no rule, and takes nobody's place. Say why in the note."
-        </p>
-        some(:no_room_later) => <p class="alert warning">
-          "Today wasn't offered, since the days that it leaves for a later session are full. They'll be waiting for a place. Say why in the note."
-        </p>
-        some(:breaks_rules) => <p class="alert danger">
-          "That day is outside their window, so they won't finish within the rules. Say why in the note."
-        </p>
-        some(:already_recorded) => <p class="alert">"This visit has just been recorded."</p>
-        some(:impossible) | none => {}
-      }
+      if @preview is some(preview) { <Warning preview={preview}/> }
       <Field
         label="Note"
         hint="Only staff can see this."
@@ -91,4 +75,28 @@ pub view CheckInDialog(arrival: Arrival, on.close) {
       </footer>
     </form>
   </dialog.Dialog>
+}
+
+view Warning(preview: Preview) {
+  live waiting = if preview.leaves_waiting { " They'll be waiting for a place." } else { "" }
+
+  match preview.verdict {
+    :offered => <p class={if preview.leaves_waiting { "alert warning" } else { "alert success" }}>
+      "That day is in their window.{@waiting}"
+    </p>
+    :harmless => <p class="alert warning">
+      "That day wasn't offered, but they can still keep the rules.{@waiting} Say why in the note."
+    </p>
+    :day_is_full => <p class="alert warning">
+      "Today is full, so it wasn't offered. Recording it breaks no rule, and takes nobody's place.{@waiting} Say why in the note."
+    </p>
+    :no_room_later => <p class="alert warning">
+      "Today wasn't offered, since the days that it leaves for a later session are full.{@waiting} Say why in the note."
+    </p>
+    :breaks_rules => <p class="alert danger">
+      "That day is outside their window, so they won't finish within the rules. Say why in the note."
+    </p>
+    :already_recorded => <p class="alert">"This visit has just been recorded."</p>
+    :impossible => {}
+  }
 }
