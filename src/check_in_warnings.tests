@@ -2,7 +2,9 @@
 import test_tabs { BrowserTab, css }
 import server/scenarios
 import ./account { signed_in }
-import ./helpers { book, came_on, close_days, enrolled, held, limited_study, skip_days, status_of }
+import ./helpers {
+  book, came_on, close_days, enrolled, held, limited_study, opened_study, skip_days, status_of,
+}
 import ./main { play }
 
 with scenarios, test_tabs
@@ -72,5 +74,46 @@ test "so can a visit on a closed day" {
     tab.type("Note", "Opened specially")
     tab.click("Record visit")
     expect status_of(lead, pat) is :waiting
+  })
+}
+
+test "a visit on a closed day that's entered late isn't said to break the rules" {
+  play(() => {
+    lead = signed_in("admin")
+    study = opened_study(lead)
+    close_days(lead, study, [1])
+    pat = enrolled(lead, study, "Pat")
+    skip_days(5)
+    tab = lead.open_tab("/participants/{pat}")
+    tab.click("Check in for Learning")
+    tab.type("Day they came", "2027-03-01")
+    expect warnings(tab)
+      == ["That day wasn't offered, but it doesn't by itself break the rules. Say why in the note."]
+    tab.click("Record visit")
+    expect tab.is_visible("That day is outside their window. Say why, to record it anyway.")
+    tab.type("Note", "Opened specially")
+    tab.click("Record visit")
+
+    tab.click("Check in for Recall")
+    tab.type("Day they came", "2027-03-02")
+    expect tab.has_text(css("dialog .alert"), "they won't finish within the rules")
+    tab.type("Day they came", "0027-03-04")
+    expect warnings(tab).is_empty()
+    tab.type("Day they came", "2027-03-04")
+    expect warnings(tab) == ["That day is in their window."]
+    tab.click("Record visit")
+    expect status_of(lead, pat) is :on_track
+  })
+}
+
+test "the year 0027 isn't said to be in their window" {
+  play(() => {
+    lead = signed_in("admin")
+    tab = lead.open_tab("/participants/{enrolled(lead, opened_study(lead), "Pat")}")
+    tab.click("Check in for Learning")
+    tab.type("Day they came", "0027-03-01")
+    expect warnings(tab).is_empty()
+    tab.click("Record visit")
+    expect tab.is_visible("Enter the year in full.")
   })
 }
