@@ -117,3 +117,30 @@ test "the year 0027 isn't said to be in their window" {
     expect tab.is_visible("Enter the year in full.")
   })
 }
+
+test "whatever is typed, the form has a verdict just when its date could be recorded" (
+  typed: [(Year, Day); 4],
+) {
+  set_time_limit(2m)
+  play(() => {
+    lead = signed_in("admin")
+    pat = came_on(lead, opened_study(lead), "Pat", [1])
+    skip_days(3)
+    tab = lead.open_tab("/participants/{pat}")
+    tab.click("Check in for Recall")
+    for (year, day) in typed {
+      tab.type("Day they came", if year is :blank { "" } else { "{year.digits}-03-0{day}" })
+      expect warnings(tab).size == if year is :this_one and day <= 4 { 1 } else { 0 }
+    }
+  })
+}
+
+table Year | digits: Str {
+  this_one | "2027"
+  earlier  | "2026"
+  later    | "2028"
+  short    | "0027"
+  blank    | ""
+}
+
+type Day = Int where 1 <= it <= 6
