@@ -68,6 +68,7 @@
 - A visit on a day that wasn't offered can be recorded, with a written reason. If it breaks a gap, they're shown as outside the rules, and are offered no more days.
 - Staff who are enrolled in a study may record their own visits.
 - A visit on a closed day, or outside the study's dates, needs a reason but doesn't by itself break the rules.
+- The check-in form says that someone won't finish within the rules only if, seen from the day of the visit, it leaves no way to finish. If a day that wasn't offered left a way then, but there's none from today, it asks for a reason and says that the day doesn't by itself break the rules. With no valid date, it gives no verdict.
 - A booking is for the next session, and the rest of that window stays open. It lapses when its day passes or stops being offered, and is dropped by a check-in, an undo or a withdrawal. One that has lapsed never comes back, though its day can be booked afresh if it's offered.
 - No two records in a study share an ID or an address, and spaces around either are dropped. Someone with no address has no account, and staff tell them their dates.
 - The suggested ID counts on from the latest record's, and skips any that's in use in that study or was erased from it, in either case of letters. Staff can still type an erased one. IDs that were erased before the app kept them aren't known.

@@ -192,12 +192,11 @@ fn check_can_attend(
 // What it would mean to record a visit. Any day that keeps the rules may leave them waiting.
 pub data Preview { verdict: Verdict, leaves_waiting: Bool = false }
 
-// A `harmless` day wasn't offered, as when the lab opened
-// specially, but leaves a way to finish. The two cases after that weren't offered for lack of room.
 pub type Verdict =
   | offered
-  | harmless
-  | day_is_full
+  | harmless       // It wasn't offered, as when the lab opened specially, but leaves a way to finish.
+  | was_harmless   // It left one at the time, so their later visits may just not be entered yet.
+  | day_is_full    // This and the next weren't offered for lack of room.
   | no_room_later
   | breaks_rules
   | already_recorded
@@ -228,12 +227,13 @@ export query preview(
 }
 
 fn verdict_on(study: Study, enrollment: Enrollment, day: Date, today: Date, full: [Date]) -> Verdict {
+  attended = enrollment.attended() + [day]
   match offer_of(study, enrollment, day, today, full) {
     :offered => :offered
     :day_is_full => :day_is_full
     :no_room_later => :no_room_later
-    :outside_window if situations.can_finish(study, enrollment.attended() + [day], today) =>
-      :harmless
+    :outside_window if situations.can_finish(study, attended, today) => :harmless
+    :outside_window if situations.can_finish(study, attended, day) => :was_harmless
     :outside_window => :breaks_rules
   }
 }

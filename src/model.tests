@@ -396,7 +396,9 @@ fn World.compare_preview(self, who: Int, day: Int) {
   expect (preview.verdict is :impossible) != @lab.can_record(person, day)
   if preview.verdict is :impossible { return }
   expect (preview.verdict is :breaks_rules) == @lab.ways_to_finish(after[who], day).is_empty()
-  if preview.verdict is :harmless { expect @lab.can_finish(after[who]) }
+  if preview.verdict is :harmless | :was_harmless {
+    expect (preview.verdict is :harmless) == @lab.can_finish(after[who])
+  }
 }
 
 fn World.check_in(edit self) {

@@ -2,7 +2,7 @@
 import time { Date }
 import widgets/dialog
 import widgets/toasts
-import ../../src/attendance { Preview }
+import ../../src/attendance
 import ../../src/enrollment { Note }
 import ./layout { Field }
 import ./wording { day_text }
@@ -17,7 +17,6 @@ pub view CheckInDialog(arrival: Arrival, on.close) {
   var is_day_chosen = false
   live lab_today = Server.attendance.lab_today(arrival.id)
   live today = @lab_today else arrival.today
-  live preview = Server.attendance.preview(arrival.id, arrival.session, @day else arrival.today)
 
   task follow_today {
     restart on @today
@@ -61,7 +60,7 @@ pub view CheckInDialog(arrival: Arrival, on.close) {
         on.input={@is_day_chosen = true}
         required
       />
-      if @preview is some(preview) { <Warning preview={preview}/> }
+      if @day is some(day) { <Warning arrival={arrival} day={day}/> }
       <Field
         label="Note"
         hint="Only staff can see this."
@@ -77,21 +76,27 @@ pub view CheckInDialog(arrival: Arrival, on.close) {
   </dialog.Dialog>
 }
 
-view Warning(preview: Preview) {
-  live waiting = if preview.leaves_waiting { " They'll be waiting for a place." } else { "" }
+// What it would mean to record the visit on this day.
+view Warning(arrival: Arrival, day: Date) {
+  live answer = Server.attendance.preview(arrival.id, arrival.session, day)
 
+  preview = @answer else return
+  waiting = if preview.leaves_waiting { " They'll be waiting for a place." } else { "" }
   match preview.verdict {
     :offered => <p class={if preview.leaves_waiting { "alert warning" } else { "alert success" }}>
-      "That day is in their window.{@waiting}"
+      "That day is in their window.{waiting}"
     </p>
     :harmless => <p class="alert warning">
-      "That day wasn't offered, but they can still keep the rules.{@waiting} Say why in the note."
+      "That day wasn't offered, but they can still keep the rules.{waiting} Say why in the note."
+    </p>
+    :was_harmless => <p class="alert warning">
+      "That day wasn't offered, but it doesn't by itself break the rules. Say why in the note."
     </p>
     :day_is_full => <p class="alert warning">
-      "Today is full, so it wasn't offered. Recording it breaks no rule, and takes nobody's place.{@waiting} Say why in the note."
+      "Today is full, so it wasn't offered. Recording it breaks no rule, and takes nobody's place.{waiting} Say why in the note."
     </p>
     :no_room_later => <p class="alert warning">
-      "Today wasn't offered, since the days that it leaves for a later session are full.{@waiting} Say why in the note."
+      "Today wasn't offered, since the days that it leaves for a later session are full.{waiting} Say why in the note."
     </p>
     :breaks_rules => <p class="alert danger">
       "That day is outside their window, so they won't finish within the rules. Say why in the note."
