@@ -1,0 +1,113 @@
+// Two leads who close and reopen days of one calendar at the same time.
+import test_tabs { BrowserTab, css, wait }
+import zone
+import server/scenarios { TestClient }
+import ./account { signed_in }
+import ./helpers { came_on, days, march, opened_study, status_of }
+import ./main { play }
+import ./people { invited }
+import ./studies
+
+with scenarios, test_tabs
+
+fn box(day: Int) -> Text {
+  "Closed on {zone.format("%A, %B %-d, %Y", march(day).start_of_day())}"
+}
+
+fn drawn_closed(tab: BrowserTab) -> List<Int> {
+  days(1, 31).filter(day => tab.is_checked(box(day)))
+}
+
+fn saved_closed(lead: TestClient, study: Str) -> List<Int> {
+  lead.send(Server.studies.get(study)).calendar.closed.map(day => Int(day.day)).sorted()
+}
+
+// It waits for the other lead's page to hear of it.
+fn save(tab: BrowserTab, button: Str = "Save calendar") {
+  tab.click(button)
+  wait(3s)
+}
+
+fn settings_tabs(lead: TestClient, study: Str) -> (BrowserTab, BrowserTab) {
+  (lee, _) = invited("lee", :lead)
+  (lead.open_tab("/studies/{study}/settings"), lee.open_tab("/studies/{study}/settings"))
+}
+
+test "a save closes and reopens just the days that its lead changed, with no question" {
+  play(() => {
+    lead = signed_in("admin")
+    study = opened_study(lead)
+    (first, second) = settings_tabs(lead, study)
+    first.click(box(17))
+    second.click(box(24))
+    save(second)
+    save(first)
+    expect not first.is_visible("Keep mine")
+    expect saved_closed(lead, study) == [17, 24]
+    expect drawn_closed(first) == [17, 24] and drawn_closed(second) == [17, 24]
+
+    first.click(box(17))
+    second.click(box(25))
+    save(second)
+    save(first)
+    expect saved_closed(lead, study) == [24, 25]
+    expect lead.open_tab("/studies/{study}/history").texts(css(".history .change")) == [
+      "Reopened Mar 17, 2027.",
+      "Closed Mar 25, 2027.",
+      "Closed Mar 17, 2027.",
+      "Closed Mar 24, 2027.",
+    ]
+  })
+}
+
+test "a warning goes by the calendar that would result" {
+  play(() => {
+    lead = signed_in("admin")
+    study = opened_study(lead)
+    pat = came_on(lead, study, "Pat", [1])
+    (first, second) = settings_tabs(lead, study)
+    first.click(box(4))
+    second.click(box(5))
+    save(second)
+    expect saved_closed(lead, study) == [5]
+    save(first)
+    expect first.is_visible("This would put Pat outside the rules.")
+    expect saved_closed(lead, study) == [5]
+    save(first, "Save anyway")
+    expect saved_closed(lead, study) == [4, 5] and status_of(lead, pat) is :cannot_finish
+  })
+}
+
+test "two leads who change the last day are still asked, and either answer keeps both holidays" {
+  (answer, last_day) = each(("Keep mine", 29), ("Use theirs", 30))
+  play(() => {
+    lead = signed_in("admin")
+    study = opened_study(lead)
+    (first, second) = settings_tabs(lead, study)
+    first.click(box(17))
+    first.type("Last day", "2027-03-29")
+    second.click(box(24))
+    second.type("Last day", "2027-03-30")
+    save(second)
+    save(first)
+    expect saved_closed(lead, study) == [24]
+    first.click(answer)
+    save(first)
+    expect saved_closed(lead, study) == [17, 24]
+    expect lead.send(Server.studies.get(study)).calendar.last_day == march(last_day)
+  })
+}
+
+test "days that were clicked and not saved are back after a reload" {
+  play(() => {
+    lead = signed_in("admin")
+    study = opened_study(lead)
+    helpers.close_days(lead, study, [10, 11])
+    tab = lead.open_tab("/studies/{study}/settings")
+    for day in [10, 17] { tab.click(box(day)) }
+    tab.reload()
+    expect drawn_closed(tab) == [11, 17]
+    save(tab)
+    expect saved_closed(lead, study) == [11, 17]
+  })
+}
