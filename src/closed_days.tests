@@ -111,3 +111,59 @@ test "days that were clicked and not saved are back after a reload" {
     expect saved_closed(lead, study) == [11, 17]
   })
 }
+
+type Who = Int where 0 <= it <= 1
+type Day = Int where 10 <= it <= 12
+
+// An `overtaken` save is on its way while the other lead saves.
+type Step = click(Who, Day) | save(Who) | overtaken(Who)
+
+// `changes` has the days that they've changed and not saved, with whether each is to be closed.
+data Editor { tab: BrowserTab, changes: Map<Int, Bool> = Map() }
+
+fn Editor.over(self, closed: [Int]) -> List<Int> {
+  days(10, 12).filter(day => @changes.get(day) else closed.has(day))
+}
+
+test "however two leads' clicks and saves fall, a save changes only the days that its lead did" (
+  steps: [Step; 12],
+) {
+  set_time_limit(2m)
+  play(() => {
+    lead = signed_in("admin")
+    study = opened_study(lead)
+    helpers.close_days(lead, study, [10])
+    (first, second) = settings_tabs(lead, study)
+    var editors = [Editor { tab: first }, Editor { tab: second }]
+    var closed: List<Int> = [10]
+    for step in steps {
+      var savers = List<Int>()
+      match step {
+        :click(who, day) => {
+          edit editor = editors[who]
+          editor.tab.click(box(day))
+          is_closed = not editor.over(closed).has(day)
+          editor.changes[day] = is_closed
+          if is_closed == closed.has(day) { _ = editor.changes.swap_remove(day) }
+        }
+        :save(who) => savers = [who]
+        :overtaken(who) => {
+          editors[who].tab.set_network(:late_request(1s))
+          savers = [1 - who, who]
+        }
+      }
+
+      for who in reverse savers { editors[who].tab.click("Save calendar") }
+      wait(3s)
+      for who in savers {
+        closed = editors[who].over(closed)
+        editors[who].changes.clear()
+      }
+
+      expect saved_closed(lead, study) == closed
+      for editor in editors {
+        expect days(10, 12).filter(day => editor.tab.is_checked(box(day))) == editor.over(closed)
+      }
+    }
+  })
+}
