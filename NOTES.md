@@ -33,6 +33,7 @@
 ### Changes of rules
 - No change of rules ever gives someone a booking.
 - An open study's rules never change without a line that says who changed what, and no line is ever altered.
+- Saving the calendar never undoes another lead's closing or reopening of a day that this lead didn't change.
 - No change of rules puts anyone outside them without a warning, even someone who is withdrawn.
 
 ### Who may see and do what
@@ -57,6 +58,7 @@
 - A study begins as a draft. It can only be opened if a new participant could finish it, and can only go back to being a draft while nobody is enrolled. Only a draft can be deleted.
 - Removing a session removes its gaps. A session can't be moved to where a gap couldn't be kept.
 - An open study's gaps, calendar, limit and sessions' names can still change. Statuses follow today's rules, even for those who have finished.
+- Saving the calendar closes and reopens just the days that its lead changed, and their form shows other leads' days beside their own. A day that two leads both close is closed, and a second click on a day takes the first back, so it's then as it's saved. Warnings go by the calendar that would result, and the history's line has just what that save changed. Two leads who both change its dates, time zone or weekdays are asked which to keep.
 - A change that would put someone outside the rules, leave them waiting when they're on track, or end their booking, names them once and has to be confirmed. Someone who is withdrawn is named, and marked as withdrawn, only if it would put them outside the rules once they were reinstated.
 - While a study is open, each save that changes a gap, its calendar, its limit or a session's name adds one line to its history, with who, when, what it was and what it became. A refused save adds none, and nor does one that only lists the same days in another order.
 - A study's lines name no participant, and call sessions what they were called then. They stay until it's deleted, even while it's a draft again, though a draft's changes add none. Changes from before the app kept this history have none.

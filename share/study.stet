@@ -42,3 +42,32 @@ pub fn Calendar.is_open_on(self, day: Date) -> Bool {
     and @weekdays.any(weekday => weekday.number == day.weekday())
     and not @closed.has(day)
 }
+
+// A calendar, apart from its closed days.
+pub data UsualDays { first_day: Date, last_day: Date, zone: Text, weekdays: List<Weekday> }
+
+pub fn Calendar.usual_days(self) -> UsualDays {
+  UsualDays { first_day: @first_day, last_day: @last_day, zone: @zone, weekdays: @weekdays }
+}
+
+pub fn UsualDays.with_closed(self, closed: [Date]) -> Calendar {
+  Calendar { first_day: @first_day, last_day: @last_day, zone: @zone, weekdays: @weekdays, closed }
+}
+
+// The single days that one lead has changed. A save has these, and never all the closed days, so
+// that it can't undo what another lead has done to the rest.
+pub data DayChanges { closed: List<Date> = [], reopened: List<Date> = [] }
+
+pub fn DayChanges.between(was: [Date], now: [Date]) -> DayChanges {
+  DayChanges { closed: without(now, was), reopened: without(was, now) }
+}
+
+// Returns the days that are closed once these changes are made.
+pub fn DayChanges.over(self, closed: [Date]) -> List<Date> {
+  Set.of(without(closed, @reopened) + @closed).keys()
+}
+
+fn without(days: [Date], others: [Date]) -> List<Date> {
+  left_out = Set.of(others)
+  days.filter(day => not left_out.has(day))
+}

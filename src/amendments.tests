@@ -1,12 +1,11 @@
-import calls { Edit }
 import test_tabs { css }
 import server/scenarios
 import ../share/study { Calendar }
 import ./account { joined, signed_in }
 import ./desk
 import ./helpers {
-  came_on, close_days, march, opened_study, refusal, seen_protocol, set_withdrawn, setting_gap,
-  skip_days,
+  came_on, close_days, march, opened_study, refusal, seen_protocol, set_withdrawn, setting_calendar,
+  setting_gap, skip_days,
 }
 import ./main { play }
 import ./mine
@@ -145,7 +144,7 @@ test "moving the lab's clock back doesn't bring back a booking whose day had pas
     (was, revision) =
       (lead.send(Server.studies.get(study)).calendar, lead.send(Server.records.get(id)).revision)
     moved = Calendar { ..was, zone: "Pacific/Honolulu" }
-    _ = lead.send(Server.studies.set_calendar(study, Edit.of(was, moved)))
+    _ = lead.send(setting_calendar(study, was, moved))
 
     record = lead.send(Server.records.get(id))
     expect record.outlook.today == march(4) and record.revision == revision

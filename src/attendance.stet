@@ -194,9 +194,9 @@ pub data Preview { verdict: Verdict, leaves_waiting: Bool = false }
 
 pub type Verdict =
   | offered
-  | harmless       // It wasn't offered, as when the lab opened specially, but leaves a way to finish.
-  | was_harmless   // It left one at the time, so their later visits may just not be entered yet.
-  | day_is_full    // This and the next weren't offered for lack of room.
+  | harmless  // It wasn't offered, as when the lab opened specially, but leaves a way to finish.
+  | was_harmless  // It left one at the time, so their later visits may just not be entered yet.
+  | day_is_full  // This and the next weren't offered for lack of room.
   | no_room_later
   | breaks_rules
   | already_recorded
@@ -226,7 +226,13 @@ export query preview(
   }
 }
 
-fn verdict_on(study: Study, enrollment: Enrollment, day: Date, today: Date, full: [Date]) -> Verdict {
+fn verdict_on(
+  study: Study,
+  enrollment: Enrollment,
+  day: Date,
+  today: Date,
+  full: [Date],
+) -> Verdict {
   attended = enrollment.attended() + [day]
   match offer_of(study, enrollment, day, today, full) {
     :offered => :offered

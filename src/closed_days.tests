@@ -112,13 +112,76 @@ test "days that were clicked and not saved are back after a reload" {
   })
 }
 
+test "a reload doesn't take back a day that another lead closed while the page was offline" {
+  play(() => {
+    lead = signed_in("admin")
+    study = opened_study(lead)
+    (first, second) = settings_tabs(lead, study)
+    first.set_network(:offline)
+    first.click(box(17))
+    second.click(box(24))
+    save(second)
+    first.hide()
+    first.set_network(:ok)
+    first.reload()
+    first.show()
+    save(first)
+    expect saved_closed(lead, study) == [17, 24]
+  })
+}
+
+test "a page that hasn't heard of another lead's days leaves them alone, and adds no line for them" {
+  play(() => {
+    lead = signed_in("admin")
+    study = opened_study(lead)
+    helpers.close_days(lead, study, [10])
+    (first, second) = settings_tabs(lead, study)
+    first.set_network(:offline)
+    for day in [10, 17, 24] { second.click(box(day)) }
+    second.click("Save calendar")
+
+    // The 24th is clicked and put back, and both close the 17th.
+    for day in [24, 24, 17, 18] { first.click(box(day)) }
+    expect drawn_closed(first) == [10, 17, 18]
+    first.click("Save calendar")
+    first.set_network(:ok)
+    wait(10s)
+    expect saved_closed(lead, study) == [17, 18, 24] and drawn_closed(first) == [17, 18, 24]
+    expect lead.open_tab("/studies/{study}/history").texts(css(".history .change"))[0]
+      == "Closed Mar 18, 2027."
+  })
+}
+
+test "a click counts until it's saved or taken back, whatever another lead does to that day" {
+  is_taken_back = each(false, true)
+  play(() => {
+    lead = signed_in("admin")
+    study = opened_study(lead)
+    (first, second) = settings_tabs(lead, study)
+    first.click(box(17))
+    second.click(box(17))
+    save(second)
+    if is_taken_back {
+      first.click(box(17))
+    } else {
+      second.click(box(17))
+      save(second)
+    }
+
+    expect drawn_closed(first) == [17]
+    save(first)
+    expect saved_closed(lead, study) == [17]
+  })
+}
+
 type Who = Int where 0 <= it <= 1
 type Day = Int where 10 <= it <= 12
 
 // An `overtaken` save is on its way while the other lead saves.
-type Step = click(Who, Day) | save(Who) | overtaken(Who)
+type Step = click(Who, Day) | save(Who) | overtaken(Who) | reload(Who)
 
-// `changes` has the days that they've changed and not saved, with whether each is to be closed.
+// `changes` has the days that they've changed and not saved, with whether each is to be closed. A
+// second click takes the first back.
 data Editor { tab: BrowserTab, changes: Map<Int, Bool> = Map() }
 
 fn Editor.over(self, closed: [Int]) -> List<Int> {
@@ -142,9 +205,16 @@ test "however two leads' clicks and saves fall, a save changes only the days tha
         :click(who, day) => {
           edit editor = editors[who]
           editor.tab.click(box(day))
-          is_closed = not editor.over(closed).has(day)
-          editor.changes[day] = is_closed
-          if is_closed == closed.has(day) { _ = editor.changes.swap_remove(day) }
+          if editor.changes.swap_remove(day) is none { editor.changes[day] = not closed.has(day) }
+        }
+        :reload(who) => {
+          // A page can't always put back what was clicked, but it mustn't make anything up.
+          edit editor = editors[who]
+          tab = copy editor.tab
+          tab.reload()
+          editor.changes.retain((day, is_closed) => {
+            tab.is_checked(box(day)) == is_closed and closed.has(day) != is_closed
+          })
         }
         :save(who) => savers = [who]
         :overtaken(who) => {
@@ -154,7 +224,9 @@ test "however two leads' clicks and saves fall, a save changes only the days tha
       }
 
       for who in reverse savers { editors[who].tab.click("Save calendar") }
-      wait(3s)
+
+      // A page asks for changes every 2 seconds.
+      if not savers.is_empty() { wait(4s) }
       for who in savers {
         closed = editors[who].over(closed)
         editors[who].changes.clear()

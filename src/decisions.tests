@@ -6,8 +6,8 @@ import server/scenarios
 import ../share/study { Calendar, Details }
 import ./account { signed_in }
 import ./helpers {
-  attend, came_on, drafted_study, march, opened_study, set_withdrawn, setting_gap, skip_days,
-  undoing,
+  attend, came_on, drafted_study, march, opened_study, set_withdrawn, setting_calendar, setting_gap,
+  skip_days, undoing,
 }
 import ./main { play }
 import ./people { invited }
@@ -93,7 +93,7 @@ test "a draft isn't deleted if it has changed since" {
       }
       :calendar => {
         closed = Calendar { ..calendar, closed: [march(17)] }
-        _ = lee.send(Server.studies.set_calendar(id, Edit.of(calendar, closed)))
+        _ = lee.send(setting_calendar(id, calendar, closed))
       }
       :gap => lee.send(setting_gap(lee, id, 0, 1, 3, 3))
     }

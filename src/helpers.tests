@@ -6,7 +6,7 @@ import zone
 import server/scenarios { TestClient }
 import ../share/protocol { Days, Position, Protocol }
 import ../share/status { Status }
-import ../share/study { Calendar, Limit }
+import ../share/study { Calendar, DayChanges, Limit, UsualDays }
 import ./attendance
 import ./enrollment { Contact }
 import ./participants
@@ -96,11 +96,26 @@ pub fn setting_gap(
   Server.protocols.set_gap(id, seen_protocol(staff, id), from, to, least, most)
 }
 
+// What the form sends, from a lead who was shown `was` and made it into `now`.
+pub fn setting_calendar(
+  id: Str,
+  was: Calendar,
+  now: Calendar,
+  accepted_warning: Str = "",
+) -> ExportCall<UsualDays> {
+  Server.studies.set_calendar(
+    id,
+    DayChanges.between(was.closed, now.closed),
+    Edit.of(was.usual_days(), now.usual_days()),
+    accepted_warning: accepted_warning,
+  )
+}
+
 // Makes these days in March the only ones that are closed.
 pub fn close_days(lead: TestClient, id: Str, days: [Int], accepted_warning: Str = "") {
   was = lead.send(Server.studies.get(id)).calendar
-  change = Edit.of(was, Calendar { ..was, closed: days.map(day => march(day)) })
-  _ = lead.send(Server.studies.set_calendar(id, change, accepted_warning: accepted_warning))
+  now = Calendar { ..was, closed: days.map(day => march(day)) }
+  _ = lead.send(setting_calendar(id, was, now, accepted_warning))
 }
 
 pub fn setting_limit(

@@ -6,7 +6,7 @@ import ../share/study { Calendar }
 import ./account { signed_in }
 import ./helpers {
   book, came_on, close_days, enrolled, held, limited_study, march, opened_study, refusal,
-  seen_protocol, setting_limit, skip_days, status_of,
+  seen_protocol, setting_calendar, setting_limit, skip_days, status_of,
 }
 import ./main { play }
 import ./people { invited }
@@ -116,7 +116,7 @@ test "moving the lab's clock back doesn't bring back held days that had lapsed" 
     skip_days(5)
     was = lead.send(Server.studies.get(study)).calendar
     moved = Calendar { ..was, zone: "Pacific/Honolulu" }
-    _ = lead.send(Server.studies.set_calendar(study, Edit.of(was, moved)))
+    _ = lead.send(setting_calendar(study, was, moved))
     outlook = lead.send(Server.records.get(pat)).outlook
     expect outlook.today == march(5) and outlook.status is :on_track and outlook.held.is_empty()
   })

@@ -1,11 +1,11 @@
-import calls { Edit }
 import random
 import test_tabs { BrowserTab, css }
 import time { Date }
 import server/scenarios { anonymous, becomes_true }
 import ./account { joined, signed_in }
 import ./helpers {
-  attend, came_on, enrolled, march, opened_study, seen_protocol, setting_gap, skip_days,
+  attend, came_on, enrolled, march, opened_study, seen_protocol, setting_calendar, setting_gap,
+  skip_days,
 }
 import ./main { play }
 import ./studies
@@ -51,7 +51,7 @@ test "a window with holes is written without the days that wouldn't work" {
       weekdays: [:monday, :tuesday, :wednesday, :thursday, :friday],
     }
 
-    _ = lead.send(Server.studies.set_calendar(study, Edit.of(calendar, weekdays)))
+    _ = lead.send(setting_calendar(study, calendar, weekdays))
     _ = enrolled(lead, study, "pat", "pat@example.com")
     tab = participant.open_tab("/")
     expect tab.texts(css(".next .runs li"))
@@ -69,7 +69,7 @@ test "a later window's fourth stretch of days can be read without a mouse" {
     study = opened_study(lead)
     calendar = lead.send(Server.studies.get(study)).calendar
     closed = Calendar { ..calendar, closed: [march(10), march(12), march(14), march(16)] }
-    _ = lead.send(Server.studies.set_calendar(study, Edit.of(calendar, closed)))
+    _ = lead.send(setting_calendar(study, calendar, closed))
     _ = enrolled(lead, study, "pat", "pat@example.com")
     expect listed_runs(participant.open_tab("/"), 2).has("Mon, Mar 15")
   })
@@ -83,10 +83,7 @@ test "every day of every window can be read without a mouse" (seed: u32) {
     var rng = random.new(seed)
     calendar = lead.send(Server.studies.get(study)).calendar
     closed = march(1).through(march(31)).filter(_ => rng.below(4) == 0)
-    _ = lead.send(Server.studies.set_calendar(study, Edit.of(calendar, Calendar {
-      ..calendar,
-      closed,
-    })))
+    _ = lead.send(setting_calendar(study, calendar, Calendar { ..calendar, closed }))
 
     _ = enrolled(lead, study, "pat", "pat@example.com")
     tab = participant.open_tab("/")

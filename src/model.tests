@@ -2,7 +2,7 @@
 // after each one. The model tries every schedule, and calls none of the app's code.
 //
 // A day here is a date in March 2027, and day 0 is the last of February.
-import calls { CallError, Edit, ExportCall }
+import calls { CallError, ExportCall }
 import random
 import time { Date }
 import zone
@@ -15,7 +15,7 @@ import ./attendance
 import ./calendars
 import ./desk
 import ./enrollment { Event }
-import ./helpers { enrolled, march, seen_protocol, setting_limit, undoing }
+import ./helpers { enrolled, march, seen_protocol, setting_calendar, setting_limit, undoing }
 import ./main { play }
 import ./mine
 import ./protocols
@@ -318,11 +318,7 @@ fn World.change_the_calendar(edit self) {
   }
 
   (study, was) = (copy @study, @lead.send(Server.studies.get(@study)).calendar)
-  change = Edit.of(was, amended.calendar())
-  @amend(
-    amended,
-    accepted => Server.studies.set_calendar(study, change, accepted_warning: accepted),
-  )
+  @amend(amended, accepted => setting_calendar(study, was, amended.calendar(), accepted))
 }
 
 fn World.change_the_limit(edit self) {

@@ -4,7 +4,8 @@ import server/scenarios { TestClient }
 import ../share/study { Calendar }
 import ./account { joined, signed_in }
 import ./helpers {
-  attend, came_on, days_attended, enrolled, march, opened_study, set_withdrawn, skip_days, undoing,
+  attend, came_on, days_attended, enrolled, march, opened_study, set_withdrawn, setting_calendar,
+  skip_days, undoing,
 }
 import ./main { play }
 import ./participants
@@ -184,10 +185,7 @@ test "a visit on a closed day needs a reason, but doesn't break the rules" {
     lead = signed_in("admin")
     study = opened_study(lead)
     calendar = lead.send(Server.studies.get(study)).calendar
-    _ = lead.send(Server.studies.set_calendar(study, Edit.of(calendar, Calendar {
-      ..calendar,
-      closed: [march(1)],
-    })))
+    _ = lead.send(setting_calendar(study, calendar, Calendar { ..calendar, closed: [march(1)] }))
 
     tab = lead.open_tab("/participants/{came_on(lead, study, "pat", [])}")
     tab.click("Check in for Learning")

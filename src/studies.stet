@@ -7,7 +7,7 @@ import zone { format }
 import server/backend { Now, Staff, Tx }
 import ../share/protocol { Protocol }
 import ../share/status { Status }
-import ../share/study { Calendar, Details, Limit, Title }
+import ../share/study { Calendar, DayChanges, Details, Limit, Title, UsualDays }
 import ./access
 import ./amendments
 import ./enrollment { Enrollment }
@@ -111,12 +111,25 @@ export mutation set_calendar(
   edit db: State,
   edit tx: Tx,
   id: Text,
-  change: Edit<Calendar>,
+  days: DayChanges,
+  change: Edit<UsualDays>,
   accepted_warning: Text = "",
-) -> Calendar {
-  // A lead's valid calendar is saved as it was sent, unless it would hurt someone.
+) -> UsualDays {
+  // It closes and reopens the days that this lead changed, and every other stays as it was saved.
+  claim if succeeds {
+    (old db).studies.row(id) is some(was)
+      and db.studies.row(id) is some(saved)
+      and every day: Date {
+        saved.calendar.closed.has(day)
+          == (days.closed.has(day) or (was.calendar.closed.has(day) and not days.reopened.has(day)))
+      }
+  }
+
+  // A lead's change is saved if the calendar that results is valid, unless it would hurt someone.
   claim if staff.role >= Role.lead.rank() and (old db).studies.row(id) is some(was) {
-    if change.over(was.calendar) returns sent and lab_time.check_calendar(sent) returns _ {
+    if change.over(was.calendar.usual_days()) returns usual
+        and usual.with_closed(days.over(was.calendar.closed)) returns sent
+        and lab_time.check_calendar(sent) returns _ {
       if succeeds {
         identical(db.studies.row(id), some(Study { ..was, calendar: sent }))
       } else {
@@ -131,12 +144,13 @@ export mutation set_calendar(
   }
 
   study = access.study_to_change(db, staff, id)
-  calendar = change.over(study.calendar)
+  usual = change.over(study.calendar.usual_days())
+  calendar = usual.with_closed(days.over(study.calendar.closed))
   lab_time.check_calendar(calendar)
   amended = Study { ..study, calendar }
   amendments.check_is_accepted(db, staff, id, amended, tx.now, accepted_warning)
   amendments.save(edit db, staff, tx, id, amended)
-  calendar
+  usual
 }
 
 export mutation set_limit(

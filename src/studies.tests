@@ -1,7 +1,9 @@
 import test_tabs { css }
 import server/scenarios
 import ./account { joined, signed_in }
-import ./helpers { drafted_study, march, opened_study, refusal, seen_protocol, setting_gap }
+import ./helpers {
+  drafted_study, march, opened_study, refusal, seen_protocol, setting_calendar, setting_gap,
+}
 import ./main { play }
 import ./people { invited }
 import ./protocols
@@ -75,7 +77,7 @@ test "an assistant sees a study's settings, but can't change them" with test_tab
     ShownStudy { details, calendar, .. } = assistant.send(Server.studies.get(id))
     expect refusal(assistant, Server.studies.set_details(id, Edit.of(details, details)))
       == "Only a lead researcher can do that."
-    expect refusal(assistant, Server.studies.set_calendar(id, Edit.of(calendar, calendar)))
+    expect refusal(assistant, setting_calendar(id, calendar, calendar))
       == "Only a lead researcher can do that."
   })
 }

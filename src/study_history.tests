@@ -6,7 +6,7 @@ import ../share/study { Calendar, Details }
 import ./account { joined, signed_in }
 import ./helpers {
   came_on, close_days, enrolled, march, opened_study, refusal, seen_protocol, seen_record,
-  setting_gap, skip_days,
+  setting_calendar, setting_gap, skip_days,
 }
 import ./main { play }
 import ./participants
@@ -53,13 +53,13 @@ test "each kind of change says what it was and what it became, in its own study'
     lead.send(Server.protocols.rename_session(study, seen_protocol(lead, study), 1, "Quiz"))
     close_days(lead, study, [20, 19])
     was = lee.send(Server.studies.get(study)).calendar
-    _ = lee.send(Server.studies.set_calendar(study, Edit.of(was, Calendar {
+    _ = lee.send(setting_calendar(study, was, Calendar {
       first_day: march(2),
       last_day: march(30),
       zone: "Asia/Tokyo",
       weekdays: [:friday, :monday],
       closed: [march(19), march(22)],
-    })))
+    }))
 
     _ = lee.send(Server.account.set_name(Edit.of("lee", "Lead researcher")))
     scenarios.kill()
@@ -96,7 +96,7 @@ test "a save that changes no rule adds no line, and nor does one that's only war
     close_days(lead, study, [20, 19, 20])
     studies.ShownStudy { calendar, details, .. } = lead.send(Server.studies.get(study))
     reordered = Calendar { ..calendar, weekdays: calendar.weekdays.reversed() }
-    _ = lead.send(Server.studies.set_calendar(study, Edit.of(calendar, reordered)))
+    _ = lead.send(setting_calendar(study, calendar, reordered))
     _ = lead.send(Server.studies.set_details(study, Edit.of(details, Details { title: "Faces" })))
     lead.send(Server.protocols.rename_session(study, seen_protocol(lead, study), 1, "Recall"))
     lead.send(Server.protocols.remove_gap(study, seen_protocol(lead, study), 2, 3))

@@ -62,13 +62,19 @@ async function amend(name, args, allowedMs) {
   return warning.match(/P\d+/g)
 }
 
+// What the calendar's form sends, from a lead who has set these weekdays or closed days.
+function calendarChange({ closed: wasClosed, ...was }, { weekdays = was.weekdays, closed = wasClosed }) {
+  const without = (days, others) => days.filter((day) => !others.includes(day))
+  const days = { closed: without(closed, wasClosed), reopened: without(wasClosed, closed) }
+  return { days, change: { was, now: { ...was, weekdays } } }
+}
+
 // Closes the lab on Sundays, and asks for 20 days in a row. Returns the IDs that the warning names.
 async function strandEveryone(id) {
   const { protocol: seen, calendar: was } = await call("studies/get", { id })
   const gap = { id, seen, from: 0, to: sessionCount - 1, least: 0 }
   await assert.rejects(call("protocols/set_gap", { ...gap, most: sessionCount - 2 }), /contradicts/)
-  const change = { was, now: { ...was, weekdays: was.weekdays.slice(0, 6) } }
-  await call("studies/set_calendar", { id, change })
+  await call("studies/set_calendar", { id, ...calendarChange(was, { weekdays: was.weekdays.slice(0, 6) }) })
   return amend("protocols/set_gap", { ...gap, most: sessionCount - 1 })
 }
 
@@ -85,7 +91,7 @@ async function checkReinstating(id, allowedMs) {
 async function closeDays(id, isClosed) {
   const { calendar: was } = await timed("studies/get", { id })
   const closed = [...Array(1827).keys()].filter(isClosed).map(inDays)
-  return amend("studies/set_calendar", { id, change: { was, now: { ...was, closed } } })
+  return amend("studies/set_calendar", { id, ...calendarChange(was, { closed }) })
 }
 
 // The consecutive sessions fit only at the start, then nowhere, and then only at the end. Those who have begun
@@ -163,7 +169,7 @@ async function checkWeeklyStudy({ limit, slack }) {
   await checkReinstating(rows.findLast((row) => row.booked).id, slowestWeeklyMs)
   const { calendar: was } = await study()
   const closed = [...Array(1819).keys()].filter((day) => day % 100 === 20).map(inDays)
-  await amend("studies/set_calendar", { id: study_id, change: { was, now: { ...was, closed } } }, slowestWeeklyMs)
+  await amend("studies/set_calendar", { id: study_id, ...calendarChange(was, { closed }) }, slowestWeeklyMs)
   await setLimit(null)
   await setLimit(limit)
   await checkScreens()

@@ -82,6 +82,7 @@ view Warning(arrival: Arrival, day: Date) {
 
   preview = @answer else return
   waiting = if preview.leaves_waiting { " They'll be waiting for a place." } else { "" }
+
   match preview.verdict {
     :offered => <p class={if preview.leaves_waiting { "alert warning" } else { "alert success" }}>
       "That day is in their window.{waiting}"

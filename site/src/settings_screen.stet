@@ -1,9 +1,8 @@
 // The days on which a study sees participants, how many it can see, and how it describes itself.
 import editing { Draft }
 import locale
-import time { Date }
 import widgets/toasts
-import ../../share/study { Calendar, Weekday }
+import ../../share/study { DayChanges, Weekday }
 import ../../src/account
 import ../../src/studies { ShownStudy }
 import ./amending { SaveFooter, warning_in }
@@ -83,21 +82,42 @@ view LimitForm(study: ShownStudy, may_change: Bool) {
 }
 
 view CalendarForm(study: ShownStudy, may_change: Bool) {
-  var draft = Draft.of(study.calendar)
+  var draft = Draft.of(study.calendar.usual_days())
   var warning = ""
-  live typed = @draft.value() else study.calendar
+  live typed = (@draft.value() else study.calendar.usual_days()).with_closed([])
+
+  // The closed days aren't in the form's draft, which would take any two changes to a list for a
+  // clash. `unclicked` has what the boxes would hold without this lead's clicks.
+  var boxes = Draft.of(study.calendar.closed)
+  var unclicked = study.calendar.closed
+  live ticked = @boxes.value() else panic("each box has a date")
+  live days = DayChanges.between(@unclicked, @ticked)
+
+  // Every day that this lead hasn't changed is drawn as it's saved.
+  task follow_saved_days {
+    restart on study.calendar.closed, @days
+
+    (mine, saved) = (@days, study.calendar.closed)
+    @boxes.set(mine.over(saved))
+    @unclicked = DayChanges { closed: mine.reopened, reopened: mine.closed }.over(saved)
+  }
 
   <form
     class="card"
     edits={edit @draft}
     key={study.id}
     on.submit={
-      await Server.studies.set_calendar(study.id, form, accepted_warning: @warning) catch error {
+      await Server.studies.set_calendar(
+        study.id,
+        @days,
+        form,
+        accepted_warning: @warning,
+      ) catch error {
         @warning = warning_in(error)
         return
       }
 
-      @warning = ""
+      (@warning, @unclicked) = ("", @ticked)
       toasts.show("The calendar is saved.", kind: :success)
     }
     on.input={@warning = ""}
@@ -119,13 +139,13 @@ view CalendarForm(study: ShownStudy, may_change: Bool) {
     </fieldset>
     <Months start={max(study.today, @typed.first_day)} today={study.today}>
       view day(date) {
-        if is_usually_open(@typed, date) {
+        if @typed.is_open_on(date) {
           <label class="day closable">
             <input
               type="checkbox"
               aria-label="Closed on {locale.date(date, :full)}"
               value={date}
-              checked={edit @draft.closed}
+              checked={edit @boxes}
               disabled={not may_change}
             />
             {date.day}
@@ -142,8 +162,4 @@ view CalendarForm(study: ShownStudy, may_change: Bool) {
       <SaveFooter label="Save calendar" warning={@warning}/>
     }
   </form>
-}
-
-fn is_usually_open(calendar: Calendar, day: Date) -> Bool {
-  Calendar { ..calendar, closed: [] }.is_open_on(day)
 }
