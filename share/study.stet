@@ -64,6 +64,10 @@ pub fn DayChanges.between(was: [Date], now: [Date]) -> DayChanges {
 
 // Returns the days that are closed once these changes are made.
 pub fn DayChanges.over(self, closed: [Date]) -> List<Date> {
+  claim every day: Date {
+    result.has(day) == (@closed.has(day) or (closed.has(day) and not @reopened.has(day)))
+  }
+
   Set.of(without(closed, @reopened) + @closed).keys()
 }
 

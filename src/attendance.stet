@@ -1,6 +1,6 @@
 // How staff record the day that someone came, and take back a mistake.
 import calls { Seen }
-import time { Date }
+import time { Date, DayNumber }
 import unicode
 import server/backend { Now, Staff, Tx }
 import ../share/protocol { Position }
@@ -35,14 +35,6 @@ export mutation check_in(
   note: Note,
   is_day_chosen: Bool = false,
 ) -> CheckedIn {
-  // No visit is saved for any day but the lab's today, unless the assistant chose that day.
-  claim if succeeds {
-    saved = access.enrollment(db, staff, id).visits
-    every i in access.enrollment(old db, staff, id).visits.size..saved.size {
-      saved[i].day == if is_day_chosen { day } else { lab_today(staff, old db, tx.now, id) }
-    }
-  }
-
   // It displaces nobody.
   claim db.enrollments.differs_only_at(old db.enrollments, id)
     and identical(db.studies, old db.studies)
@@ -210,6 +202,22 @@ export query preview(
   session: Position,
   day: Date,
 ) -> Preview {
+  // It says that they'll be waiting just when their record would be, with this visit added.
+  claim if access.enrollment(db, staff, id) returns was
+      and db.studies.row(was.study_id) is some(study) {
+    today = lab_time.today(study.calendar, now)
+    succeeds
+      and if check_can_attend(study, was, session, day, today) returns _ {
+        every recorded: Enrollment {
+          if adds_visit(was, recorded, day) {
+            result.leaves_waiting == holds.waits(db, study, id, recorded, now)
+          }
+        }
+      } else {
+        not result.leaves_waiting
+      }
+  }
+
   enrollment = access.enrollment(db, staff, id)
   if session < enrollment.visits.size { return Preview { verdict: :already_recorded } }
   study = access.study(db, staff, enrollment.study_id)
@@ -220,10 +228,28 @@ export query preview(
 
   full = access.full_days(db, study, id, enrollment, now)
   visited = Enrollment { ..enrollment, visits: enrollment.visits + [Visit { day, by: staff.id }] }
+  prove every recorded: Enrollment {
+    if adds_visit(enrollment, recorded, day) {
+      holds.waits(db, study, id, recorded, now) == holds.waits(db, study, id, visited, now)
+    }
+  } by {
+    holds.waiting_goes_by_days(db, study, id, recorded, visited, now)
+  }
+
   Preview {
     verdict: verdict_on(study, enrollment, day, today, full),
     leaves_waiting: holds.is_waiting(db, study, id, visited, now),
   }
+}
+
+// Nothing else about a record bears on whether they're waiting.
+spec fn adds_visit(was: Enrollment, now: Enrollment, day: Date) -> Bool {
+  now.visits.size == was.visits.size + 1
+    and now.visits[was.visits.size].day == day
+    and (every i in 0..was.visits.size { now.visits[i].day == was.visits[i].day })
+    and identical(now.held, was.held)
+    and now.study_id == was.study_id
+    and now.is_withdrawn == was.is_withdrawn
 }
 
 fn verdict_on(
@@ -233,6 +259,13 @@ fn verdict_on(
   today: Date,
   full: [Date],
 ) -> Verdict {
+  require enrollment.visits.size < study.protocol.sessions.size and day <= today
+
+  // It says that they won't finish just when, seen from the day of the visit, there's no way to.
+  claim (result is :breaks_rules) == not any days: List<DayNumber> {
+    situations.is_way_to_finish(study, enrollment.attended() + [day], day, days, [])
+  }
+
   attended = enrollment.attended() + [day]
   match offer_of(study, enrollment, day, today, full) {
     :offered => :offered
@@ -242,6 +275,50 @@ fn verdict_on(
     :outside_window if situations.can_finish(study, attended, day) => :was_harmless
     :outside_window => :breaks_rules
   }
+}
+
+// Nothing calls this. Its claims are about check_in, and would hide that function's code from the
+// proofs in rules.stet if they stood there.
+pub fn check_in_is_as_shown(
+  staff: Staff,
+  edit db: State,
+  edit tx: Tx,
+  id: Text,
+  session: Position,
+  day: Date,
+  note: Note,
+  is_day_chosen: Bool,
+) {
+  // No visit is saved for any day but the lab's today, unless the assistant chose that day.
+  claim if succeeds {
+    saved = access.enrollment(db, staff, id).visits
+    every i in access.enrollment(old db, staff, id).visits.size..saved.size {
+      saved[i].day == if is_day_chosen { day } else { lab_today(staff, old db, tx.now, id) }
+    }
+  }
+
+  // The form says that they'll be waiting just when the record that's saved is. The others' places
+  // are as they were, since a check-in displaces nobody.
+  claim if succeeds
+      and session >= access.enrollment(old db, staff, id).visits.size
+      and preview(staff, old db, tx.now, id, session, day) returns shown {
+    saved = access.enrollment(db, staff, id)
+    shown.leaves_waiting
+      == holds.waits(old db, access.study(db, staff, saved.study_id), id, saved, tx.now)
+  }
+
+  proof unfold check_in
+  was = access.enrollment(db, staff, id)
+  study = access.study(db, staff, was.study_id)
+  if not check_in(staff, edit db, edit tx, id, session, day, note, is_day_chosen).is_new { return }
+
+  // This is the record as it was just before its days were held afresh.
+  after = access.enrollment(db, staff, id)
+  spec recorded = Enrollment { ..after, held: was.held }
+  prove adds_visit(was, recorded, day)
+  prove check_can_attend(study, was, session, day, lab_time.today(study.calendar, tx.now)) returns _
+  prove holds.waits(old db, study, id, after, tx.now)
+    == holds.waits(old db, study, id, recorded, tx.now)
 }
 
 // Takes back their latest check-in. It names the session and the day, so that two people who undo
