@@ -1,7 +1,7 @@
 # Notes
 
 ## Open questions
-- What should reinstating someone do if their dropped day is no longer offered, because it or their later days have filled, or the rules have changed? The ticket doesn't list that as an exception, but booking it would break the rules under Windows and Places. So they're reinstated with no booking and the plain line, and nobody is told which day it was.
+None.
 
 ## Rules that always hold
 
@@ -79,6 +79,7 @@
 - An account that's made by enrolling someone is named after its address, such as pat for pat@example.com, until they change that. It gets nothing from their record, since the address may be mistyped.
 - Someone who is withdrawn keeps their dates, is offered no days, and can't be checked in until they're reinstated.
 - Reinstating someone gives back the booking that their withdrawal dropped, if its day is offered to them at that moment, whatever it was in between. Their later windows and held days go with it, and the history's line names the day.
+- If their dropped day is no longer offered, because it or their later days have filled, or the rules have changed, they're reinstated with no booking and the plain line. Nobody is told which day it was.
 - There's nothing to give back if they had no booking when they were withdrawn, or only one that had lapsed, or if one of their check-ins has been undone since. Nor is there for anyone who was withdrawn before the app kept that day.
 - While someone is withdrawn, their dropped day is shown to nobody and takes no place. A second withdrawal, or a Cancel that arrives after the first, makes no difference to it.
 - If two people withdraw someone, the history keeps both of their notes. The second of two check-ins saves nothing, and its note is shown back to whoever wrote it.

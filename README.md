@@ -42,6 +42,9 @@ A "way to finish" is a day for each remaining session, in order and within every
 - **A gap is refused if no schedule could keep it with the others,** even with the lab open every day (`set_gap`, in src/protocols.stet). Any other is accepted from a lead whose screen is up to date, if it hurts nobody, and the other gaps stay as they were.
 - **Setting a gap or the calendar needs a warning just when it would hurt someone,** and setting a limit needs one whenever it would (src/amendments.stet). Someone is hurt if they'd be put outside the rules, withdrawn or not, if they're on track and would be left waiting, or if they'd lose a booking. The last two go by who gets new held days, as above. Removing a gap or renaming a session hurts nobody. That the warning's words name those people, and that a change which comes with the wrong warning is refused, are only tested.
 - **A check-in for a session that's already recorded changes nothing.** Any other that succeeds records that session on that day, and one for today succeeds if today is in their next window. With a reason, no visit is refused for lack of room. This is proved of `record_once`, in src/attendance.stet. Saving its result is held to the rules below, and is otherwise only tested.
+- **A check-in saves no day but the lab's today, unless it says that the assistant chose that day** (`check_in_is_as_shown`, in src/attendance.stet). That the form says so just when they've touched its date, and follows the lab's day until then, is only tested.
+- **The check-in form is told that someone will be waiting just when that visit's saved record would be,** if nothing else changes first. Its verdict is that they won't finish just when there's no way to from the day of the visit (`verdict_on`). Its other verdicts, and the words that it shows for all of these, are only tested.
+- **Saving the calendar closes and reopens the days that it names, and leaves every other as it was saved** (`set_calendar_keeps_other_days`, in src/studies.stet). That the form names just the days that its lead changed is only tested.
 - **No save breaks these rules** (src/rules.stet), which are also checked as the server runs:
   - An enrollment begins with no visits or booking, and never moves to another study.
   - A recorded day is never overwritten, and only the latest can be removed. Either change adds a line to the history that names the session, the day and whoever made it.
@@ -67,10 +70,12 @@ These aren't proved, but a change that broke one would be refused.
 - An enrollment is in an open study, and has no more visits than that has sessions.
 
 ## What's only tested
-- **The whole server against a slow model** that tries every schedule (src/model.tests). It draws runs of changes to gaps, open days, time zones and limits, with bookings, check-ins, undos, withdrawals, reinstatements and passing time. It compares whether each call is refused, each warning, and everyone's windows, held days, status, roster row and place at the desk, and each day's count.
-- **Which day it is at the lab,** on both sides of its midnight and of summer time, for check-ins, bookings, windows and pages that are left open (src/lab_time.tests).
+- **The whole server against a slow model** that tries every schedule (src/model.tests). It draws runs of changes to gaps, open days, time zones and limits, with bookings, check-ins, undos, withdrawals, reinstatements and passing time. It compares whether each call is refused, each warning, what the check-in form is told of a day, and everyone's windows, held days, status, roster row and place at the desk, and each day's count.
+- **Which day it is at the lab,** on both sides of its midnight and of summer time, for check-ins, bookings, windows and pages that are left open (src/lab_time.tests). Drawn runs of midnights, outages and slow presses check which day the check-in form saves (src/check_in_day.tests).
 - **That each route refuses the wrong role,** and that no route at all tells a participant of others' visits, bookings, withdrawals or enrollments, or of how many take a day, staff's notes or a study's history (src/access.tests). Those tests can't find arguments for a few routes, and say which.
 - That the screens and the CSV show what they're sent, the combined gaps in the chart, and the reason that someone can't finish.
+- That each screen fits the longest notes and names, in Chromium, at four widths from 360 px (src/long_text.tests). Tables' cells aren't measured.
+- Two leads' clicks and saves on one calendar, over drawn runs (src/closed_days.tests).
 - The ID that's suggested, over drawn runs of enrolling and erasing, and the address on each line of a history.
 - Accounts and invitations, including deleting one that's unused. Drawn runs of enrolling, correcting and erasing check that each address can reach its own records, and is sent nothing from any other (src/addresses.tests).
 - Three people who ask for two places at once, a reinstatement as someone else asks for its day, two assistants at once, a lost reply and a crash. A press that arrives after a colleague's change doesn't undo that (src/decisions.tests), and a note that it overtakes isn't lost.

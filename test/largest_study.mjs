@@ -87,6 +87,14 @@ async function checkReinstating(id, allowedMs) {
   assert.deepEqual((await call("records/get", { id })).outlook, outlook)
 }
 
+// What the check-in form asks for, as it opens and for a visit that's entered late.
+async function checkForm(id, allowedMs) {
+  const { next: session } = (await call("records/get", { id })).outlook
+  const today = await timed("attendance/lab_today", { id }, allowedMs)
+  assert.notEqual((await timed("attendance/preview", { id, session, day: today }, allowedMs)).verdict, "impossible")
+  await timed("attendance/preview", { id, session, day: inDays(-1) }, allowedMs)
+}
+
 // `isClosed` is given each day's distance from today. Returns the IDs that the warning names.
 async function closeDays(id, isClosed) {
   const { calendar: was } = await timed("studies/get", { id })
@@ -121,6 +129,7 @@ async function checkTightStudy({ hasBegun }) {
     await timed("studies/list")
     await timed("spreadsheet/of_study", { study_id })
     await timed("records/get", { id })
+    await checkForm(id)
   }
 }
 
@@ -162,6 +171,7 @@ async function checkWeeklyStudy({ limit, slack }) {
     await quick("studies/list")
     await quick("spreadsheet/of_study", { study_id })
     await quick("records/get", { id: ids.at(-2) })
+    await checkForm(ids.at(-2), slowestWeeklyMs)
   }
 
   await checkScreens()
