@@ -79,7 +79,7 @@ These aren't proved, but a change that broke one would be refused.
 - The ID that's suggested, over drawn runs of enrolling and erasing, and the address on each line of a history.
 - Accounts and invitations, including deleting one that's unused. Drawn runs of enrolling, correcting and erasing check that each address can reach its own records, and is sent nothing from any other (src/addresses.tests).
 - Three people who ask for two places at once, a reinstatement as someone else asks for its day, two assistants at once, a lost reply and a crash. A press that arrives after a colleague's change doesn't undo that (src/decisions.tests), and a note that it overtakes isn't lost.
-- Speed. test/largest_study.mjs runs 20 sessions over five years, with 190 gaps and 500 people. That includes sessions on consecutive days with every seventh day closed. Each screen and change of rules takes 0.3 seconds or less, and the script allows 3.
+- Speed. test/largest_study.mjs runs 20 sessions over five years, with 190 gaps and 500 people. That includes sessions on consecutive days with every seventh day closed. Each screen and change of rules takes 0.8 seconds or less, and the script allows 3.
   - It also runs 500 people through 20 weekly sessions over five years, with 1 and 4 places a day. Each screen and save takes 0.25 seconds or less, and the script allows 1.
   - **The slowest case that's known** was measured by hand, at that size, with everyone booked. Only the last two sessions have to be on consecutive days, and every other day is closed until the last five weeks, so each search crosses the whole calendar. One participant's page then takes 4 seconds, the roster 3, and a change of rules 1, or 2.5 if it sets a limit. If the open weeks come first, Today takes 1.6 seconds, and it adds up the time of every study.
 
