@@ -1,7 +1,7 @@
 import calls { Seen }
 import server/access_test { Customer }
 import server/request_search
-import server/scenarios { anonymous }
+import server/scenarios { TestClient, anonymous }
 import server/two_worlds
 import ./account { joined, signed_in }
 import ./attendance
@@ -48,6 +48,7 @@ test "nobody else can tell when a participant came, or whether they did" with sc
   two_worlds.run(play, worlds => {
     (lead, _, quinn) = (signed_in("admin"), joined("pat"), joined("quinn"))
     study = opened_study(lead)
+    show_a_calendar_change(lead, study)
     pat = enrolled(lead, study, "pat", "pat@example.com")
     _ = came_on(lead, study, "quinn", [1], "quinn@example.com")
     _ = worlds.secretly(
@@ -64,6 +65,7 @@ test "nobody else can tell who has booked, withdrawn, been enrolled or been eras
   two_worlds.run(play, worlds => {
     (lead, pat, quinn) = (signed_in("admin"), joined("pat"), joined("quinn"))
     study = opened_study(lead)
+    show_a_calendar_change(lead, study)
     pats = came_on(lead, study, "pat", [1], "pat@example.com")
     quinns = came_on(lead, study, "quinn", [1], "quinn@example.com")
     (raes, sams) = (enrolled(lead, study, "rae"), enrolled(lead, study, "sam"))
@@ -91,6 +93,7 @@ test "a participant can tell which days are full for them, but not how many come
   two_worlds.run(play, worlds => {
     (lead, quinn) = (signed_in("admin"), joined("quinn"))
     study = limited_study(lead, 2)
+    show_a_calendar_change(lead, study)
     quinns = enrolled(lead, study, "quinn", "quinn@example.com")
     (pats, raes, sams) =
       (enrolled(lead, study, "pat"), enrolled(lead, study, "rae"), enrolled(lead, study, "sam"))
@@ -115,7 +118,9 @@ test "a participant can't tell what staff have noted on their own record, or who
   set_time_limit(5m)
   two_worlds.run(play, worlds => {
     (lead, (ash, _), pat) = (signed_in("admin"), invited("ash", :assistant), joined("pat"))
-    id = enrolled(lead, opened_study(lead), "pat", "pat@example.com")
+    study = opened_study(lead)
+    show_a_calendar_change(lead, study)
+    id = enrolled(lead, study, "pat", "pat@example.com")
     _ = worlds.secretly_either(
       owner: lead,
       outsiders: [pat, anonymous()],
@@ -137,6 +142,7 @@ test "a participant can't tell who changed a study's rules, or what they were in
   two_worlds.run(play, worlds => {
     (lead, (lee, _), pat) = (signed_in("admin"), invited("lee", :lead), joined("pat"))
     study = opened_study(lead)
+    show_a_calendar_change(lead, study)
     _ = enrolled(lead, study, "pat", "pat@example.com")
     _ = worlds.secretly_either(
       owner: lead,
@@ -157,6 +163,9 @@ test "no request breaks a rule" (seed: request_search.Seed) with scenarios {
   request_search.run(play, seed, set_up_for_search, requests: 300)
 }
 
+// These tests can't make up that call's arguments, but they reuse any that they've seen.
+fn show_a_calendar_change(lead: TestClient, study: Str) { helpers.close_days(lead, study, [31]) }
+
 // The search can't guess what a screen has seen, so this shows it one of each decision.
 fn set_up_for_search(name: Str) -> Customer {
   (customer, lead) = (set_up_users(name), signed_in("admin"))
@@ -165,6 +174,7 @@ fn set_up_for_search(name: Str) -> Customer {
   set_withdrawn(lead, id, true)
   lead.send(Server.participants.erase(id, seen_record(lead, id)))
   crowded = limited_study(lead, title: "Crowd of {name}")
+  show_a_calendar_change(lead, crowded)
   book(lead, enrolled(lead, crowded, name, "{name}@example.com"), 4)
   _ = came_on(lead, crowded, "walk-in", [1])
   draft = lead.send(Server.studies.create("Idea of {name}", march(1), march(31), "UTC"))
