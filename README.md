@@ -10,7 +10,7 @@ A study can limit each day's places. Everyone who has begun or booked then holds
 
 The CSV has IDs and sessions' names exactly as they're saved, except that anything which could run as a formula, such as =1+1, gets a ' in front. **Import the IDs into a spreadsheet as text,** or it will turn 007 into 7.
 
-NOTES.md has the rules, and the questions that the brief left open.
+NOTES.md has the rest of the rules.
 
 ## Starting it
 It needs Stet, and Node 22.15 or later.
@@ -82,6 +82,14 @@ These aren't proved, but a change that broke one would be refused.
 - Speed. test/largest_study.mjs runs 20 sessions over five years, with 190 gaps and 500 people. That includes sessions on consecutive days with every seventh day closed. Each screen and change of rules takes 0.8 seconds or less, and the script allows 3.
   - It also runs 500 people through 20 weekly sessions over five years, with 1 and 4 places a day. Each screen and save takes 0.25 seconds or less, and the script allows 1.
   - **The slowest case that's known** was measured by hand, at that size, with everyone booked. Only the last two sessions have to be on consecutive days, and every other day is closed until the last five weeks, so each search crosses the whole calendar. One participant's page then takes 4 seconds, the roster 3, and a change of rules 1, or 2.5 if it sets a limit. If the open weeks come first, Today takes 1.6 seconds, and it adds up the time of every study.
+
+## Known limits
+- An undo doesn't give back the booking that its check-in dropped.
+- A reinstatement that can't give a booking back doesn't say which day it was.
+- A slow Cancel can remove a newer booking.
+- A record doesn't show whether its person can sign in.
+- The check-in form has no ID or study, so two people with the same name get the same form.
+- A participant's open page gets an empty refresh after anyone's save, so they could guess when someone was checked in, but not who.
 
 ## The code
 Start at src/schedule.stet, which finds the earliest way to finish by postponing a session only when a rule forces it to. src/windows.stet builds every window from that. src/places.stet counts each day's places, and src/holds.stet works out what someone holds. src/amendments.stet saves each change of rules, src/serving.stet says what that does to held days, src/state.stet has the saved data, and src/access.stet says who may see it. The page is in site/, and share/ has what both sides use. After changing a saved type, run `stet accept`.
