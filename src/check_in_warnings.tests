@@ -3,9 +3,11 @@ import test_tabs { BrowserTab, css }
 import server/scenarios
 import ./account { signed_in }
 import ./helpers {
-  book, came_on, close_days, enrolled, held, limited_study, opened_study, skip_days, status_of,
+  book, came_on, close_days, days_attended, enrolled, held, limited_study, opened_study,
+  set_withdrawn, skip_days, status_of,
 }
 import ./main { play }
+import ./people { invited }
 
 with scenarios, test_tabs
 
@@ -103,6 +105,29 @@ test "a visit on a closed day that's entered late isn't said to break the rules"
     expect warnings(tab) == ["That day is in their window."]
     tab.click("Record visit")
     expect status_of(lead, pat) is :on_track
+  })
+}
+
+test "a day that hasn't come has no verdict, and nor has someone who is withdrawn meanwhile" {
+  play(() => {
+    (lead, (ash, _)) = (signed_in("admin"), invited("ash", :assistant))
+    pat = came_on(lead, opened_study(lead), "Pat", [1])
+    skip_days(3)
+    tab = ash.open_tab("/participants/{pat}")
+    tab.click("Check in for Recall")
+    tab.type("Day they came", "2027-03-05")
+    expect warnings(tab).is_empty()
+    tab.click("Record visit")
+    expect tab.is_visible("That day hasn't come yet.")
+    tab.type("Day they came", "2027-03-04")
+    expect warnings(tab) == ["That day is in their window."]
+
+    set_withdrawn(lead, pat, true)
+    test_tabs.wait(3s)
+    expect warnings(tab).is_empty()
+    tab.click("Record visit")
+    expect tab.is_visible("They've withdrawn from this study.")
+    expect days_attended(lead, pat) == [1]
   })
 }
 

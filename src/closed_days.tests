@@ -1,9 +1,10 @@
-// Two leads who close and reopen days of one calendar at the same time.
+// Closing and reopening days in Settings, by one lead and by two at the same time.
 import test_tabs { BrowserTab, css, wait }
 import zone
 import server/scenarios { TestClient }
+import ../share/study { Weekday }
 import ./account { signed_in }
-import ./helpers { came_on, days, march, opened_study, status_of }
+import ./helpers { came_on, days, march, offered, opened_study, status_of }
 import ./main { play }
 import ./people { invited }
 import ./studies
@@ -28,6 +29,69 @@ fn save(tab: BrowserTab, button: Str = "Save calendar") {
   wait(3s)
 }
 
+// ## One lead
+
+// What each line of the study's history says was changed, newest first.
+fn history_of(lead: TestClient, study: Str) -> List<Text> {
+  lead.open_tab("/studies/{study}/history").texts(css(".history .change"))
+}
+
+test "taking a click back clears the warning, and one press then saves the other day" {
+  play(() => {
+    lead = signed_in("admin")
+    study = opened_study(lead)
+    pat = came_on(lead, study, "Pat", [1])
+    tab = lead.open_tab("/studies/{study}/settings")
+    for day in [4, 5] { tab.click(box(day)) }
+    save(tab)
+    expect tab.texts(css(".alert")) == ["This would put Pat outside the rules."]
+    expect tab.is_visible("Save anyway") and not tab.is_visible("Save calendar")
+    tab.click(box(5))
+    expect tab.count(css(".alert")) == 0 and not tab.is_visible("Save anyway")
+    save(tab)
+    expect saved_closed(lead, study) == [4]
+    expect offered(lead, pat, 1) == [5] and offered(lead, pat, 2) == [9, 10]
+  })
+}
+
+test "a closed day stays closed while its weekday is cleared and ticked again" {
+  play(() => {
+    lead = signed_in("admin")
+    study = opened_study(lead)
+    tab = lead.open_tab("/studies/{study}/settings")
+    for clicked in [box(13), "Sat", "Sat"] {
+      tab.click(clicked)
+      save(tab)
+    }
+
+    expect saved_closed(lead, study) == [13] and drawn_closed(tab) == [13]
+    expect history_of(lead, study) == [
+      "The lab's week was Mon, Tue, Wed, Thu, Fri, Sun, and became Mon, Tue, Wed, Thu, Fri, Sat, Sun.",
+      "The lab's week was Mon, Tue, Wed, Thu, Fri, Sat, Sun, and became Mon, Tue, Wed, Thu, Fri, Sun.",
+      "Closed Mar 13, 2027.",
+    ]
+  })
+}
+
+test "a click outlasts a save that's refused for having no weekdays" {
+  play(() => {
+    lead = signed_in("admin")
+    study = opened_study(lead)
+    tab = lead.open_tab("/studies/{study}/settings")
+    tab.click(box(17))
+    for weekday in Weekday.all { tab.click(weekday.label) }
+    save(tab)
+    expect tab.is_visible("Choose at least one day of the week.")
+    expect saved_closed(lead, study).is_empty() and history_of(lead, study).is_empty()
+    for weekday in Weekday.all { tab.click(weekday.label) }
+    save(tab)
+    expect saved_closed(lead, study) == [17]
+    expect history_of(lead, study) == ["Closed Mar 17, 2027."]
+  })
+}
+
+// ## Two leads
+
 fn settings_tabs(lead: TestClient, study: Str) -> (BrowserTab, BrowserTab) {
   (lee, _) = invited("lee", :lead)
   (lead.open_tab("/studies/{study}/settings"), lee.open_tab("/studies/{study}/settings"))
@@ -51,7 +115,7 @@ test "a save closes and reopens just the days that its lead changed, with no que
     save(second)
     save(first)
     expect saved_closed(lead, study) == [24, 25]
-    expect lead.open_tab("/studies/{study}/history").texts(css(".history .change")) == [
+    expect history_of(lead, study) == [
       "Reopened Mar 17, 2027.",
       "Closed Mar 25, 2027.",
       "Closed Mar 17, 2027.",
@@ -147,8 +211,7 @@ test "a page that hasn't heard of another lead's days leaves them alone, and add
     first.set_network(:ok)
     wait(10s)
     expect saved_closed(lead, study) == [17, 18, 24] and drawn_closed(first) == [17, 18, 24]
-    expect lead.open_tab("/studies/{study}/history").texts(css(".history .change"))[0]
-      == "Closed Mar 18, 2027."
+    expect history_of(lead, study)[0] == "Closed Mar 18, 2027."
   })
 }
 

@@ -4,8 +4,8 @@ import time { Date }
 import server/scenarios { anonymous, becomes_true }
 import ./account { joined, signed_in }
 import ./helpers {
-  attend, came_on, enrolled, march, opened_study, seen_protocol, setting_calendar, setting_gap,
-  skip_days,
+  attend, came_on, enrolled, march, opened_study, seen_protocol, set_withdrawn, setting_calendar,
+  setting_gap, skip_days,
 }
 import ./main { play }
 import ./studies
@@ -121,6 +121,23 @@ test "a participant sees only their own dates" {
     expect quinn.send(Server.mine.outlooks()).map(it => it.sessions[0].attended) == [march(2)]
     expect anonymous().send(Server.mine.outlooks()) fails e and e.kind is :signed_out
     expect not pat.open_tab("/studies/{study}").screen().contains("quinn")
+  })
+}
+
+test "a participant's studies are oldest first, until they leave one" {
+  play(() => {
+    (lead, pat) = (signed_in("admin"), joined("pat"))
+    (words, faces) = (opened_study(lead), opened_study(lead, "Faces"))
+    in_words = came_on(lead, words, "Pat", [1], "pat@example.com")
+    _ = came_on(lead, faces, "Pat", [1], "pat@example.com")
+    expect pat.open_tab("/").texts(css(".lede p")) == ["Word pairs", "Faces"]
+    set_withdrawn(lead, in_words, true)
+    expect pat.open_tab("/").texts(css(".lede > *")) == [
+      "Faces",
+      "Your first day for Recall is Thu, Mar 4.",
+      "Word pairs",
+      "You've left this study.",
+    ]
   })
 }
 

@@ -105,6 +105,25 @@ test "if three people ask for two places at once, two get them" {
   })
 }
 
+test "a visit, a booking and a hold each take a place, and Today leaves out whoever has none" {
+  play(() => {
+    lead = signed_in("admin")
+    study = limited_study(lead, 3)
+    skip_days(4)
+    _ = came_on(lead, study, "Rae", [1])
+    book(lead, enrolled(lead, study, "Quinn"), 5)
+    _ = came_on(lead, study, "Pat", [5])
+    sam = enrolled(lead, study, "Sam")
+    tab = lead.open_tab("/studies/{study}/places")
+    expect places_on(tab, 5)
+      == ["3 of 3", "Full", "Pat", "Attended", "Quinn", "Booked", "Rae", "Held"]
+    tab.visit("/today")
+    expect tab.texts(css("tbody a, tbody .badge")) == ["Rae", "Last day", "Quinn", "Booked today"]
+    expect tab.has_text(css("tbody tr", showing: "Rae"), "Not booked")
+    expect not tab.screen().contains("Sam") and offered(lead, sam, 0) == days(6, 23)
+  })
+}
+
 test "held days lapse once the first has passed, and others can then take them" {
   play(() => {
     lead = signed_in("admin")

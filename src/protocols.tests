@@ -1,7 +1,7 @@
 import test_tabs { BrowserTab, css }
 import server/scenarios
 import ./account { signed_in }
-import ./helpers { drafted_study, march, refusal, seen_protocol, setting_gap }
+import ./helpers { drafted_study, march, opened_study, refusal, seen_protocol, setting_gap }
 import ./main { play }
 import ./people { invited }
 import ./studies
@@ -142,6 +142,24 @@ test "a lead researcher edits, removes and adds gaps" with test_tabs {
     tab.click("Save gap")
     expect tab.texts(css(".gaps p"))[2] == "Retest is at least 7 days after Recall"
     expect tab.texts(css(".chart small")) == ["2 to 3 days", "9 to 10 days"]
+  })
+}
+
+test "adding a gap to a pair that has one says so, and replaces it" with test_tabs {
+  play(() => {
+    lead = signed_in("admin")
+    tab = lead.open_tab("/studies/{opened_study(lead)}/protocol")
+    tab.click("Add a gap")
+    expect tab.texts(css("dialog option:checked")) == ["Recall", "Retest"]
+    expect tab.is_visible("This replaces their gap of 3 to 5 days.")
+    tab.type("Smallest gap", "3")
+    tab.type("Largest gap", "4")
+    tab.click("Save gap")
+    expect tab.texts(css(".gaps p")) == [
+      "Recall is 2 to 4 days after Learning",
+      "Retest is 8 to 10 days after Learning",
+      "Retest is 3 to 4 days after Recall",
+    ]
   })
 }
 

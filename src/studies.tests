@@ -2,7 +2,8 @@ import test_tabs { css }
 import server/scenarios
 import ./account { joined, signed_in }
 import ./helpers {
-  drafted_study, march, opened_study, refusal, seen_protocol, setting_calendar, setting_gap,
+  drafted_study, enrolled, march, opened_study, refusal, seen_protocol, setting_calendar,
+  setting_gap, skip_days,
 }
 import ./main { play }
 import ./people { invited }
@@ -144,6 +145,25 @@ test "the last day to start says which year it's in" with test_tabs {
     lead.send(setting_gap(lead, id, 0, 1, 365, 365))
     expect lead.open_tab("/studies/{id}")
       .has_text(css("hgroup"), "Last day to start is Mar 2, 2028")
+  })
+}
+
+test "once the last day to start has gone, the study says so, and a newcomer can't finish"
+    with test_tabs {
+  play(() => {
+    lead = signed_in("admin")
+    study = opened_study(lead)
+    too_late = "A new participant couldn't fit every session into the days that are left."
+    skip_days(22)
+    tab = lead.open_tab("/studies/{study}")
+    expect tab.has_text(css("hgroup"), "Last day to start is Mar 23, 2027")
+    expect not tab.is_visible(too_late)
+    skip_days(1)
+    test_tabs.wait(5s)
+    expect not tab.screen().contains("Last day to start") and tab.is_visible(too_late)
+    tab.visit("/participants/{enrolled(lead, study, "Pat")}")
+    expect tab.is_visible("Can't finish")
+    expect tab.is_visible("The last day for Learning was Tue, Mar 23.")
   })
 }
 
