@@ -42,9 +42,9 @@ A "way to finish" is a day for each remaining session, in order and within every
 - **A gap is refused if no schedule could keep it with the others,** even with the lab open every day (`set_gap`, in src/protocols.stet). Any other is accepted from a lead whose screen is up to date, if it hurts nobody, and the other gaps stay as they were.
 - **Setting a gap or the calendar needs a warning just when it would hurt someone,** and setting a limit needs one whenever it would (src/amendments.stet). Someone is hurt if they'd be put outside the rules, withdrawn or not, if they're on track and would be left waiting, or if they'd lose a booking. The last two go by who gets new held days, as above. Removing a gap or renaming a session hurts nobody. That the warning's words name those people, and that a change which comes with the wrong warning is refused, are only tested.
 - **A check-in for a session that's already recorded changes nothing.** Any other that succeeds records that session on that day, and one for today succeeds if today is in their next window. With a reason, no visit is refused for lack of room. This is proved of `record_once`, in src/attendance.stet. Saving its result is held to the rules below, and is otherwise only tested.
-- **A check-in saves no day but the lab's today, unless it says that the assistant chose that day** (`check_in_is_as_shown`, in src/attendance.stet). That the form says so just when they've touched its date, and follows the lab's day until then, is only tested.
-- **The check-in form is told that someone will be waiting just when that visit's saved record would be,** if nothing else changes first. Its verdict is that they won't finish just when there's no way to from the day of the visit (`verdict_on`). Its other verdicts, and the words that it shows for all of these, are only tested.
-- **Saving the calendar closes and reopens the days that it names, and leaves every other as it was saved** (`set_calendar_keeps_other_days`, in src/studies.stet). That the form names just the days that its lead changed is only tested.
+- **A check-in saves no day but the lab's today, unless it says that the assistant chose that day** (src/mutation_claims.stet). That the form says so just when they've touched its date, and follows the lab's day until then, is only tested.
+- **The check-in form is told that someone will be waiting just when that visit's saved record would be,** if nothing else changes first. Its verdict is that they won't finish just when there's no way to from the day of the visit (src/verdicts.stet). Its other verdicts, and the words that it shows for all of these, are only tested.
+- **Saving the calendar closes and reopens the days that it names, and leaves every other as it was saved** (src/mutation_claims.stet). That the form names just the days that its lead changed is only tested.
 - **No save breaks these rules** (src/rules.stet), which are also checked as the server runs:
   - An enrollment begins with no visits or booking, and never moves to another study.
   - A recorded day is never overwritten, and only the latest can be removed. Either change adds a line to the history that names the session, the day and whoever made it.

@@ -143,30 +143,6 @@ export mutation set_calendar(
   usual
 }
 
-// Nothing calls this. Its claim is about set_calendar, and would hide that function's code from the
-// proofs in rules.stet if it stood there.
-pub fn set_calendar_keeps_other_days(
-  staff: Staff,
-  edit db: State,
-  edit tx: Tx,
-  id: Text,
-  days: DayChanges,
-  change: Edit<UsualDays>,
-  accepted_warning: Text,
-) {
-  // It closes and reopens the days that this lead changed, and every other stays as it was saved.
-  claim if succeeds {
-    (old db).studies.row(id) is some(was)
-      and db.studies.row(id) is some(saved)
-      and every day: Date {
-        saved.calendar.closed.has(day)
-          == (days.closed.has(day) or (was.calendar.closed.has(day) and not days.reopened.has(day)))
-      }
-  }
-
-  _ = set_calendar(staff, edit db, edit tx, id, days, change, accepted_warning)
-}
-
 export mutation set_limit(
   staff: Staff,
   edit db: State,
