@@ -8,85 +8,22 @@ pub State is saved_state.Stored {
   keeps_jobs = true
   staff_role = Role.assistant.rank()  // The lowest rank for an export that takes `Staff`.
 
-  fn rules(before: State, after: State, edit tx: saved_state.Tx) {
-    State { names, studies, enrollments, amendments, erased_codes } = after
-    is_staff = tx.role >= Role.assistant.rank()
-    is_lead = tx.role >= Role.lead.rank()
+  fn rules(before: State, after: State, edit tx: Tx) {
+    State { names: _, studies, enrollments, amendments: _, erased_codes: _ } = after
 
-    // ## Who may change what
+    // rules/permissions.stet
+    only_staff_name_others(before, after, edit tx)
+    only_leads_change_studies(before, after, edit tx)
+    participants_only_book(before, after, edit tx)
+    only_leads_erase(before, after, edit tx)
+    owner_has_the_address(before, after, edit tx)
 
-    only_own_name = names.all_changes(before.names, (member_id, _, _) => member_id == tx.user_id)
-    kept_names = tx.keeps_rule("only staff can set someone else's name", only_own_name or is_staff)
-    proved require kept_names
-
-    led_by_lead = studies.all_changes(before.studies, (_, _, _) => is_lead)
-    kept_lead = tx.keeps_rule("only a lead researcher can create or change a study", led_by_lead)
-    proved require kept_lead
-
-    only_own_booking = is_staff or only_books_for(before, after, tx.user_id)
-    kept_booking =
-      tx.keeps_rule("a participant can only change their own booking", only_own_booking)
-    proved require kept_booking
-
-    none_erased =
-      enrollments.all_changes(before.enrollments, (_, _, new_row) => new_row is not none)
-    kept_erasing = tx.keeps_rule("only a lead researcher can erase someone", none_erased or is_lead)
-    proved require kept_erasing
-
-    // An enrollment's owner is who can see its dates.
-    is_theirs = enrollments.all_new_values(
-      before.enrollments,
-      stored => (stored.owner, contents(stored).contact.email),
-      ((owner, email)) => if email.is_empty() {
-        owner == no_account
-      } else {
-        tx.members.by_name(email)?.id == owner
-      },
-    )
-
-    tx.guard_rule("an enrollment belongs to the account that has its address", is_theirs)
-
-    // ## Studies
-
-    sessions_are_fixed = studies.all_changes(before.studies, (_, old_study, new_study) => {
-      previous = old_study else return true
-      not previous.is_open or new_study?.protocol.sessions.size == previous.protocol.sessions.size
-    })
-
-    kept_sessions = tx.keeps_rule("an open study keeps its sessions", sessions_are_fixed)
-    proved require kept_sessions
-
-    stays_open = studies.all_changes(before.studies, (id, _, new_study) => {
-      new_study?.is_open == true or enrollments.count_by(it => it.study, id) == 0
-    })
-
-    tx.guard_rule("a study that has participants stays open", stays_open)
-
-    has_line = studies.all_changes(before.studies, (id, old_study, new_study) => {
-      (some(was), some(now)) = (old_study, new_study) else return true
-      if not was.is_open { return true }
-      if now.protocol.sessions.size != was.protocol.sessions.size { return false }
-      line = Amendment { at: tx.now, by: tx.user_id, changes: rule_changes.between(was, now) }
-      key = (id, before.amendments.count_under(id))
-      line.changes.is_empty() or (not before.amendments.has(key) and amendments.get(key) == line)
-    })
-
-    kept_line = tx.keeps_rule("a change to an open study's rules is in its history", has_line)
-    proved require kept_line
-
-    lines_stay = amendments.all_changes(before.amendments, (key, old_line, new_line) => {
-      old_line is none or (new_line is none and not studies.has(key.0))
-    })
-
-    kept_old_lines = tx.keeps_rule("no line of a study's history is altered", lines_stay)
-    proved require kept_old_lines
-
-    leaves_nothing = studies.all_changes(before.studies, (id, _, new_study) => {
-      new_study is not none
-        or (amendments.count_under(id) == 0 and erased_codes.count_under(id) == 0)
-    })
-
-    tx.guard_rule("a deleted study leaves nothing behind", leaves_nothing)
+    // rules/studies.stet
+    open_study_keeps_sessions(before, after, edit tx)
+    study_with_people_stays_open(before, after, edit tx)
+    change_of_rules_adds_a_line(before, after, edit tx)
+    study_history_is_never_altered(before, after, edit tx)
+    deleted_study_leaves_nothing(before, after, edit tx)
 
     // ## Visits
 
@@ -255,41 +192,11 @@ pub State is saved_state.Stored {
   }
 
   // These are true of every row, and a new release tests them before it starts.
-  fn invariants(before: State, after: State, edit checks: saved_state.Checks) {
-    gaps_agree = after.studies.all_new_values(
-      before.studies,
-      study => study.protocol,
-      protocol => gaps.agree(protocol),
-    )
-    checks.guard_rule("no gap contradicts the others", gaps_agree)
-
-    fits_study = after.enrollments.all_new_values(
-      before.enrollments,
-      stored => (contents(stored).study_id, contents(stored).visits.size),
-      ((study_id, visit_count)) => {
-        study = after.studies.get(study_id) else return false
-        study.is_open and visit_count <= study.protocol.sessions.size
-      },
-    )
-
-    checks.guard_rule("an enrollment is in an open study, and only has its sessions", fits_study)
+  fn invariants(before: State, after: State, edit checks: Checks) {
+    // rules/studies.stet
+    gaps_agree(before, after, edit checks)
+    enrollment_fits_its_study(before, after, edit checks)
   }
-}
-
-// Whether all that a change did to the enrollments was to set this user's bookings, and the days
-// that they hold.
-fn only_books_for(before: State, after: State, user_id: Str) -> Bool {
-  after.enrollments.all_changes(before.enrollments, (_, old_row, new_row) => {
-    (some(was), some(now)) = (old_row, new_row) else return false
-    was.owner == user_id
-      and now.owner == user_id
-      and contents(now) == Enrollment {
-        ..contents(was),
-        booked: contents(now).booked,
-        lapsed: none,
-        held: contents(now).held,
-      }
-  })
 }
 
 // Tests each enrollment that a change has edited, with its id, as it was and as it is now.

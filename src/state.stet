@@ -1,11 +1,12 @@
 // What the server saves. Rows are held in memory, and each change is synced to a log on disk before
 // the reply is sent. rules.stet has the rules that every change has to keep.
-part rules
+part rules, rules/permissions, rules/studies
 
 import unicode
 import server/members
 import server/private_rows { Private }
 import server/saved_state
+import server/saved_state { Checks, Tx }
 import server/store
 import ../share/protocol { Protocol }
 import ../share/study { Calendar, Details, Limit }
