@@ -25,67 +25,15 @@ pub State is saved_state.Stored {
     study_history_is_never_altered(before, after, edit tx)
     deleted_study_leaves_nothing(before, after, edit tx)
 
-    // ## Visits
-
-    // The rules after these two look only at edits, so these leave no other way to get a visit.
-    begins_empty = enrollments.all_changes(before.enrollments, (_, old_row, new_row) => {
-      (none, some(added)) = (old_row, new_row) else return true
-      enrollment = contents(added)
-      enrollment.visits.is_empty() and enrollment.booked is none and enrollment.set_aside is none
-    })
-
-    kept_start = tx.keeps_rule("an enrollment begins with no visits or booking", begins_empty)
-    proved require kept_start
-
-    stays_in_study = all_edits(before, after, (_, was, now) => now.study_id == was.study_id)
-    kept_study = tx.keeps_rule("an enrollment never moves to another study", stays_in_study)
-    proved require kept_study
-
-    keeps_days = all_edits(before, after, (_, was, now) => visit_rules.keeps_days(was, now))
-    kept_days = tx.keeps_rule("a recorded day is never overwritten", keeps_days)
-    proved require kept_days
-
-    is_signed =
-      all_edits(before, after, (_, was, now) => visit_rules.is_signed(was, now, tx.user_id))
-    kept_history = tx.keeps_rule("the history keeps who recorded or undid each visit", is_signed)
-    proved require kept_history
-
-    has_come = all_edits(before, after, (_, was, now) => {
-      if now.visits.size <= was.visits.size { return true }
-      study = studies.get(now.study_id) else return false
-      visit_rules.has_come(was, now, lab_time.today(study.calendar, tx.now))
-    })
-
-    kept_order = tx.keeps_rule("a new visit isn't in the future, or before the last", has_come)
-    proved require kept_order
-
-    is_described = all_edits(before, after, (_, was, now) => visit_rules.is_described(was, now))
-    kept_lines = tx.keeps_rule("the history says which visit was recorded or undone", is_described)
-    proved require kept_lines
-
-    is_taking_part = all_edits(before, after, (_, was, now) => {
-      now.visits.size <= was.visits.size or not now.is_withdrawn
-    })
-
-    kept_withdrawal = tx.keeps_rule("someone who is withdrawn isn't checked in", is_taking_part)
-    proved require kept_withdrawal
-
-    is_excused = all_edits(before, after, (id, was, now) => {
-      if now.visits.size <= was.visits.size { return true }
-      study = studies.get(now.study_id) else return false
-      full = access.full_days(before, study, id, was, tx.now)
-      visit_rules.is_offered_or_excused(
-        study,
-        was,
-        now,
-        lab_time.today(study.calendar, tx.now),
-        full,
-      )
-    })
-
-    kept_reason =
-      tx.keeps_rule("a visit outside its window is marked, and has a reason", is_excused)
-    proved require kept_reason
+    // rules/visits.stet
+    enrollment_begins_empty(before, after, edit tx)
+    enrollment_stays_in_its_study(before, after, edit tx)
+    visit_is_never_overwritten(before, after, edit tx)
+    visit_is_signed(before, after, edit tx)
+    visit_day_has_come(before, after, edit tx)
+    visit_is_described(before, after, edit tx)
+    withdrawn_are_not_checked_in(before, after, edit tx)
+    visit_is_offered_or_excused(before, after, edit tx)
 
     // ## Bookings
 

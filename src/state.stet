@@ -1,6 +1,6 @@
 // What the server saves. Rows are held in memory, and each change is synced to a log on disk before
 // the reply is sent. rules.stet has the rules that every change has to keep.
-part rules, rules/permissions, rules/studies
+part rules, rules/permissions, rules/studies, rules/visits
 
 import unicode
 import server/members
@@ -19,8 +19,8 @@ import ./places { Places }
 import ./roles { Role }
 import ./rule_changes
 import ./rule_changes { Amendment }
+import ./situations
 import ./standing
-import ./visit_rules
 
 // A form shows the message that follows each `where`.
 pub type UserName = Text
