@@ -1,7 +1,13 @@
 // What the server saves. Rows are held in memory, and each change is synced to a log on disk before
 // the reply is sent. rules.stet has the rules that every change has to keep.
-part rules, rules/permissions, rules/studies, rules/visits
+part rules
+part rules/permissions
+part rules/studies
+part rules/visits
+part rules/bookings
+part rules/holds
 
+import time { Date }
 import unicode
 import server/members
 import server/private_rows { Private }
@@ -13,7 +19,6 @@ import ../share/study { Calendar, Details, Limit }
 import ./access
 import ./enrollment { Code, Enrollment }
 import ./gaps
-import ./hold_rules
 import ./lab_time
 import ./places { Places }
 import ./roles { Role }
