@@ -80,8 +80,8 @@ pub spec fn is_own(db: State, user: User, own: OwnEnrollment) -> Bool {
     and identical(db.studies.row(own.enrollment.study_id), some(own.study))
 }
 
-// Where an enrollment comes in its owner's list, which depends on nobody else's.
-pub fn place_of(own: OwnEnrollment) -> (Text, Text) { (own.enrollment.study_id, own.id) }
+// What an owner's enrollments are listed by, which depends on nobody else's.
+pub fn sort_key(own: OwnEnrollment) -> (Text, Text) { (own.enrollment.study_id, own.id) }
 
 pub fn own_enrollments(db: State, user: User) -> List<OwnEnrollment> {
   claim succeeds
@@ -96,12 +96,12 @@ pub fn own_enrollments(db: State, user: User) -> List<OwnEnrollment> {
   }
 
   claim if succeeds {
-    every i in 1..result.size { place_of(result[i - 1]) < place_of(result[i]) }
+    every i in 1..result.size { sort_key(result[i - 1]) < sort_key(result[i]) }
   }
 
   // The index has each once, and in this order. The map and the sort let a proof know that.
   ids = db.enrollments.all_by(it => it.account).under(user.id).to_map().keys()
-  ids.map(id => own_enrollment(db, user, id)).sorted_by(own => place_of(own))
+  ids.map(id => own_enrollment(db, user, id)).sorted_by(own => sort_key(own))
 }
 
 // Someone else's enrollment gets the same refusal as one that doesn't exist.

@@ -1,5 +1,8 @@
-// A change to a study's gaps, calendar or limit applies to everyone who's already enrolled. So one
-// that would hurt any of them is refused with a warning, until the lead researcher accepts that.
+// Saves each change to a study's gaps, calendar, limit or sessions' names, with its line in the
+// history and what it does to people's bookings and held days.
+//
+// Such a change applies to everyone who's already enrolled. So this file also works out whom it
+// would hurt, and refuses it with a warning until the lead researcher accepts that.
 import calls
 import time { Date, DayNumber }
 import server/backend { Staff, Tx }
@@ -16,6 +19,8 @@ import ./situations
 import ./standing
 import ./state { State, Study }
 
+// ## Saving
+
 // Saves a change to a study's rules, with a line in its history if it's open.
 pub fn save(edit db: State, staff: Staff, tx: Tx, id: Str, amended: Study) {
   study = access.study(db, staff, id)
@@ -30,11 +35,11 @@ pub fn save(edit db: State, staff: Staff, tx: Tx, id: Str, amended: Study) {
 }
 
 fn save_people(edit db: State, staff: Staff, id: Str, study: Study, amended: Study, now: Moment) {
-  claim keeps_records(old db, db, staff)
+  claim keeps_rows(old db, db, staff)
 
   enrolled = access.enrollments_in(db, staff, id)
   for at, (key, served) in serving.after_change(study, amended, enrolled, now) {
-    invariant keeps_records(old db, db, staff)
+    invariant keeps_rows(old db, db, staff)
 
     prove identical(access.row_in(old db, staff, id, key), some(enrolled[at].1))
     prove (old db).enrollments.row(key) is some(was)
@@ -43,7 +48,7 @@ fn save_people(edit db: State, staff: Staff, id: Str, study: Study, amended: Stu
   }
 }
 
-spec fn keeps_records(before: State, after: State, staff: Staff) -> Bool {
+spec fn keeps_rows(before: State, after: State, staff: Staff) -> Bool {
   every key: Text {
     identical(after.enrollments.row(key), before.enrollments.row(key))
       or (before.enrollments.row(key) is some(was)
@@ -58,6 +63,8 @@ spec fn keeps_row(staff: Staff, was: Private<Enrollment>, now: Private<Enrollmen
 
   serving.keeps_record(access.read_as_staff(staff, was), access.read_as_staff(staff, now))
 }
+
+// ## Warnings
 
 // `accepted` is the warning that they were shown. If someone else is affected by now, it no longer
 // matches, and they're warned again.

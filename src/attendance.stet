@@ -73,7 +73,7 @@ export mutation undo(
 
   seen.check_unchanged(enrollment.revision())
   _ = enrollment.visits.pop()
-  enrollment.drop_booking()
+  enrollment.forget_bookings()
   enrollment.history.push(Entry { at: tx.now, by: tx.user_id, event: :undid(session, day) })
   holds.save_afresh(edit db, access.study(db, staff, enrollment.study_id), id, enrollment, tx.now)
 }
@@ -151,7 +151,7 @@ fn record_once(
   }
 
   enrollment.visits.push(Visit { day, by: entry.by, was_offered })
-  enrollment.drop_booking()
+  enrollment.forget_bookings()
   enrollment.history.push(entry)
   true
 }

@@ -42,7 +42,7 @@ export query takers(staff: Staff, db: State, now: Now, study_id: Text, day: Date
 fn days_of(study: Study, enrollment: Enrollment, today: Date) -> Map<Date, Place> {
   var days = Map<Date, Place>()
   for day in enrollment.holds(today) { days[day] = :held }
-  if standing.booking_that_holds(study, enrollment, today, []) is some(day) { days[day] = :booked }
+  if standing.valid_booking(study, enrollment, today, []) is some(day) { days[day] = :booked }
   for day in enrollment.attended() { days[day] = :attended }
   days
 }

@@ -90,7 +90,7 @@ fn Desk.add(edit self, study: Study, id: Str, enrollment: Enrollment, day: Date,
   }
 
   slot = slot_for(study, id, enrollment, next, day)
-  booked = standing.booking_that_holds(study, enrollment, day, full)
+  booked = standing.valid_booking(study, enrollment, day, full)
   if first_day == day {
     urgency = urgency_of(last_day == day, booked == day, has_begun: next > 0)
     @due.push(Due { slot, urgency, last_day, booked })

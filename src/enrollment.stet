@@ -65,7 +65,8 @@ pub fn Enrollment.places_from(self, today: Date) -> List<Date> {
   (@attended() + @holds(today)).filter(day => day >= today)
 }
 
-pub fn Enrollment.drop_booking(edit self) { (@booked, @lapsed, @set_aside) = (none, none, none) }
+// Leaves no trace of a booking, whether it's current, has lapsed or was set aside by a withdrawal.
+pub fn Enrollment.forget_bookings(edit self) { (@booked, @lapsed, @set_aside) = (none, none, none) }
 
 // Ends their booking for good, and keeps its day to tell them of.
 pub fn Enrollment.end_booking(edit self) {

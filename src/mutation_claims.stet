@@ -10,11 +10,11 @@ import ../share/study { DayChanges, UsualDays }
 import ./access
 import ./attendance
 import ./enrollment { Enrollment, Note }
-import ./holds
 import ./lab_time
 import ./state { State }
 import ./studies
 import ./verdicts
+import ./waiting
 
 pub fn check_in_is_as_shown(
   staff: Staff,
@@ -42,7 +42,7 @@ pub fn check_in_is_as_shown(
       and attendance.preview(staff, old db, tx.now, id, session, day) returns shown {
     saved = access.enrollment(db, staff, id)
     shown.leaves_waiting
-      == holds.waits(old db, access.study(db, staff, saved.study_id), id, saved, tx.now)
+      == waiting.waits(old db, access.study(db, staff, saved.study_id), id, saved, tx.now)
   }
 
   proof unfold attendance.check_in
@@ -72,8 +72,8 @@ pub fn check_in_is_as_shown(
     day,
     lab_time.today(study.calendar, tx.now),
   ) returns _
-  prove holds.waits(old db, study, id, after, tx.now)
-    == holds.waits(old db, study, id, recorded, tx.now)
+  prove waiting.waits(old db, study, id, after, tx.now)
+    == waiting.waits(old db, study, id, recorded, tx.now)
 }
 
 pub fn set_calendar_keeps_other_days(

@@ -39,7 +39,7 @@ pub spec fn Outlook.shows(
   @today == lab_time.today(study.calendar, now)
     and @status == standing.status(study, enrollment, @today, full)
     and @next == enrollment.visits.size
-    and @booked == standing.booking_that_holds(study, enrollment, @today, full)
+    and @booked == standing.valid_booking(study, enrollment, @today, full)
     and @held == enrollment.holds(@today)
     and @sessions.size == study.protocol.sessions.size
     and every i in 0..@sessions.size {
@@ -99,7 +99,7 @@ pub fn Outlook.new(
   }
 
   today = lab_time.today(study.calendar, now)
-  booked = standing.booking_that_holds(study, enrollment, today, full)
+  booked = standing.valid_booking(study, enrollment, today, full)
   Outlook {
     id,
     title: study.details.title,

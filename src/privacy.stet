@@ -75,11 +75,10 @@ pub fn outlooks_show_nothing_else(a: State, b: State, user: User, now: Now) -> P
   // Both find the same enrollments, in the same order.
   in_a = access.own_enrollments(a, user) catch _ { return proof_only(false) }
   in_b = access.own_enrollments(b, user) catch _ { return proof_only(false) }
-  (places_a, places_b) =
-    (in_a.map(own => access.place_of(own)), in_b.map(own => access.place_of(own)))
-  prove every place in places_a { places_b.has(place) }
-  prove every place in places_b { places_a.has(place) }
-  proof same_members_sorted(places_a, places_b, (x, y) => x < y)
+  (keys_a, keys_b) = (in_a.map(own => access.sort_key(own)), in_b.map(own => access.sort_key(own)))
+  prove every key in keys_a { keys_b.has(key) }
+  prove every key in keys_b { keys_a.has(key) }
+  proof same_members_sorted(keys_a, keys_b, (x, y) => x < y)
 
   // Each of those is shown in the same way.
   shown_a =

@@ -76,7 +76,7 @@ pub fn row(study: Study, id: Str, enrollment: Enrollment, today: Date, full: [Da
     offered_soon: candidates.filter(
       day => standing.is_on_offer(study, enrollment, today, day, full)
     ),
-    booked: standing.booking_that_holds(study, enrollment, today, full),
+    booked: standing.valid_booking(study, enrollment, today, full),
     lacks_holds: study.limit is not none
       and status is :on_track
       and enrollment.holds(today).is_empty(),

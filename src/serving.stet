@@ -70,7 +70,7 @@ pub spec fn loses_nothing(
 ) -> Bool {
   full = Places(study, enrolled, today).full_for(was)
   (study.limit is none or every day: Date { now.takes(today, day) == was.takes(today, day) })
-    and (standing.booking_that_holds(study, was, today, full) is none or now.booked == was.booked)
+    and (standing.valid_booking(study, was, today, full) is none or now.booked == was.booked)
 }
 
 // All that has changed is what they hold, and that some bookings have ended.
@@ -86,8 +86,9 @@ pub spec fn keeps_record(was: Enrollment, now: Enrollment) -> Bool {
       and identical(now, Enrollment { ..was, held: now.held, booked: none, lapsed: was.booked }))
 }
 
-// A saved booking holds whenever its day is on offer, and held days until the first has passed. So
-// before the rules change, what has lapsed is ended for good, or the new rules might bring it back.
+// A saved booking is valid whenever its day is on offer, and held days until the first has passed.
+// So before the rules change, what has lapsed is ended for good, or the new rules might bring it
+// back.
 fn without_lapsed(
   study: Study,
   enrolled: [(Text, Enrollment)],
@@ -102,7 +103,7 @@ fn without_lapsed(
   places = Places(study, enrolled, today)
   enrolled.map(((id, was)) => {
     var person = Enrollment { ..was, held: was.holds(today) }
-    if standing.booking_that_holds(study, was, today, places.full_for(was)) is none {
+    if standing.valid_booking(study, was, today, places.full_for(was)) is none {
       person.end_booking()
     }
 
@@ -154,7 +155,7 @@ fn serve(study: Study, edit people: List<(Text, Enrollment)>, queue: [Size], tod
 
     edit person = people[at].1
     if person.booked is none { continue }
-    if standing.booking_that_holds(study, person, today, places.full_for(person)) is none {
+    if standing.valid_booking(study, person, today, places.full_for(person)) is none {
       person.end_booking()
     } else {
       give_days(study, edit person, edit places, today)

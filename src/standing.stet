@@ -140,13 +140,8 @@ fn has_next(study: Study, enrollment: Enrollment) -> Bool {
   not enrollment.is_withdrawn and enrollment.visits.size < study.protocol.sessions.size
 }
 
-// A booking lapses once its day has left the window.
-pub fn booking_that_holds(
-  study: Study,
-  enrollment: Enrollment,
-  today: Date,
-  full: [Date],
-) -> Date? {
+// Their booked day, unless it has lapsed, as it does once it has left the window.
+pub fn valid_booking(study: Study, enrollment: Enrollment, today: Date, full: [Date]) -> Date? {
   claim result
     == if enrollment.booked is some(day) and may_come_next(study, enrollment, today, day, full) {
       some(day)

@@ -7,7 +7,7 @@ import zone { format }
 import server/backend { Now, Staff, Tx }
 import ../share/protocol { Protocol }
 import ../share/status { Status }
-import ../share/study { Calendar, DayChanges, Details, Limit, Title, UsualDays }
+import ../share/study { Calendar, DayChanges, Details, Limit, Title, UsualDays, max_days }
 import ./access
 import ./amendments
 import ./enrollment { Enrollment }
@@ -88,10 +88,30 @@ export mutation create(
 ) -> Text {
   access.check_is_lead(staff)
   calendar = Calendar { first_day, last_day, zone }
-  lab_time.check_calendar(calendar)
+  check_calendar(calendar)
   id = tx.new_id()
   db.studies.insert(id, Study { details: Details { title }, calendar })
   id
+}
+
+fn check_calendar(calendar: Calendar) {
+  length = time.days_between(calendar.first_day, calendar.last_day)
+  if length < 0 {
+    fail calls.invalid("The last day can't be before the first.", field: "last_day")
+  }
+
+  if length > max_days {
+    fail calls.invalid("A study can run for up to five years.", field: "last_day")
+  }
+
+  if calendar.weekdays.is_empty() { fail calls.invalid("Choose at least one day of the week.") }
+  if calendar.closed.size > max_days or calendar.weekdays.size > 7 {
+    fail calls.invalid("That's more days than a study can have.")
+  }
+
+  if tzdata.load(calendar.zone) is none {
+    fail calls.invalid("Choose a time zone from the list.", field: "zone")
+  }
 }
 
 export mutation set_details(
@@ -119,7 +139,7 @@ export mutation set_calendar(
   claim if staff.role >= Role.lead.rank() and (old db).studies.row(id) is some(was) {
     if change.over(was.calendar.usual_days()) returns usual
         and usual.with_closed(days.over(was.calendar.closed)) returns sent
-        and lab_time.check_calendar(sent) returns _ {
+        and check_calendar(sent) returns _ {
       if succeeds {
         identical(db.studies.row(id), some(Study { ..was, calendar: sent }))
       } else {
@@ -136,7 +156,7 @@ export mutation set_calendar(
   study = access.study_to_change(db, staff, id)
   usual = change.over(study.calendar.usual_days())
   calendar = usual.with_closed(days.over(study.calendar.closed))
-  lab_time.check_calendar(calendar)
+  check_calendar(calendar)
   amended = Study { ..study, calendar }
   amendments.check_is_accepted(db, staff, id, amended, tx.now, accepted_warning)
   amendments.save(edit db, staff, tx, id, amended)
@@ -157,7 +177,7 @@ export mutation set_limit(
       and change.over(was.limit) == result
       and identical(db.studies.row(id), some(Study { ..was, limit: result }))
       and if (was.limit, result) is (some(higher), some(lower)) and lower < higher {
-        has_room(was, access.enrollments_in(old db, staff, id), lower, tx.now)
+        fits_limit(was, access.enrollments_in(old db, staff, id), lower, tx.now)
       }
   }
 
@@ -169,7 +189,7 @@ export mutation set_limit(
   study = access.study_to_change(db, staff, id)
   limit = change.over(study.limit)
   if (study.limit, limit) is (some(was), some(lower)) and lower < was {
-    check_has_room(study, access.enrollments_in(db, staff, id), lower, tx.now)
+    check_fits_limit(study, access.enrollments_in(db, staff, id), lower, tx.now)
   }
 
   amended = Study { ..study, limit }
@@ -178,14 +198,19 @@ export mutation set_limit(
   limit
 }
 
-spec fn has_room(study: Study, enrolled: [(Text, Enrollment)], limit: Limit, now: Moment) -> Bool {
+spec fn fits_limit(
+  study: Study,
+  enrolled: [(Text, Enrollment)],
+  limit: Limit,
+  now: Moment,
+) -> Bool {
   every day: Date {
     takers(enrolled, lab_time.today(study.calendar, now), day) <= limit
   }
 }
 
-fn check_has_room(study: Study, enrolled: [(Text, Enrollment)], limit: Limit, now: Moment) {
-  claim if study.limit is not none { succeeds == has_room(study, enrolled, limit, now) }
+fn check_fits_limit(study: Study, enrolled: [(Text, Enrollment)], limit: Limit, now: Moment) {
+  claim if study.limit is not none { succeeds == fits_limit(study, enrolled, limit, now) }
 
   places = Places(study, enrolled, lab_time.today(study.calendar, now))
   day = places.first_day_over(limit) else return

@@ -6,10 +6,10 @@ import server/backend { Now, Staff }
 import ../share/protocol { Position }
 import ./access
 import ./enrollment { Enrollment, Visit }
-import ./holds
 import ./lab_time
 import ./situations
 import ./state { State, Study }
+import ./waiting
 
 pub type Verdict =
   | offered
@@ -40,7 +40,7 @@ pub fn preview(
       and if check_can_attend(study, was, session, day, today) returns _ {
         every recorded: Enrollment {
           if adds_visit(was, recorded, day) {
-            result.leaves_waiting == holds.waits(db, study, id, recorded, now)
+            result.leaves_waiting == waiting.waits(db, study, id, recorded, now)
           }
         }
       } else {
@@ -60,15 +60,15 @@ pub fn preview(
   visited = Enrollment { ..enrollment, visits: enrollment.visits + [Visit { day, by: staff.id }] }
   prove every recorded: Enrollment {
     if adds_visit(enrollment, recorded, day) {
-      holds.waits(db, study, id, recorded, now) == holds.waits(db, study, id, visited, now)
+      waiting.waits(db, study, id, recorded, now) == waiting.waits(db, study, id, visited, now)
     }
   } by {
-    holds.waiting_goes_by_days(db, study, id, recorded, visited, now)
+    waiting.waiting_goes_by_days(db, study, id, recorded, visited, now)
   }
 
   Preview {
     verdict: verdict_on(study, enrollment, day, today, full),
-    leaves_waiting: holds.is_waiting(db, study, id, visited, now),
+    leaves_waiting: waiting.is_waiting(db, study, id, visited, now),
   }
 }
 

@@ -12,11 +12,11 @@ pub fn withdraw(edit enrollment: Enrollment, study: Study, today: Date, full: [D
     is_withdrawn: true,
     booked: none,
     lapsed: none,
-    set_aside: standing.booking_that_holds(study, old enrollment, today, full),
+    set_aside: standing.valid_booking(study, old enrollment, today, full),
   })
 
-  booked = standing.booking_that_holds(study, enrollment, today, full)
-  enrollment.drop_booking()
+  booked = standing.valid_booking(study, enrollment, today, full)
+  enrollment.forget_bookings()
   (enrollment.is_withdrawn, enrollment.set_aside) = (true, booked)
 }
 
@@ -48,7 +48,7 @@ pub fn reinstate(edit enrollment: Enrollment, study: Study, today: Date, full: [
   }
 
   set_aside = enrollment.set_aside
-  enrollment.drop_booking()
+  enrollment.forget_bookings()
   enrollment.is_withdrawn = false
   if set_aside is some(day) and standing.is_on_offer(study, enrollment, today, day, full) {
     enrollment.booked = day

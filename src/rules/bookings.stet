@@ -65,9 +65,9 @@ fn change_of_rules_books_nobody(before: State, after: State, edit tx: Tx) {
     today = lab_time.today(previous.calendar, tx.now)
     new_today = lab_time.today(amended.calendar, tx.now)
     people_in(after, id).all(((key, it)) => {
-      day = standing.booking_that_holds(amended, it, new_today, []) else return true
+      day = standing.valid_booking(amended, it, new_today, []) else return true
       was = before.enrollments.get(key) else return false
-      standing.booking_that_holds(previous, contents(was), today, []) == day
+      standing.valid_booking(previous, contents(was), today, []) == day
     })
   })
 
