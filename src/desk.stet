@@ -4,9 +4,8 @@ import time { Date }
 import server/backend { Now, Staff }
 import ../share/status { Urgency }
 import ./access
+import ./cohort { Cohort }
 import ./enrollment { Enrollment }
-import ./lab_time
-import ./places { Places }
 import ./standing
 import ./state { State, Study }
 
@@ -44,9 +43,7 @@ const days_ahead = 7
 export query today(staff: Staff, db: State, now: Now) -> Desk {
   var desk = Desk {}
   for (study_id, study) in access.studies(db, staff) {
-    day = lab_time.today(study.calendar, now)
-    enrolled = access.enrollments_in(db, staff, study_id)
-    places = Places(study, enrolled, day)
+    Cohort { today: day, places, people } = Cohort(db, staff, study_id, study, now)
     if study.is_open and study.limit is some(limit) {
       desk.counts.push(StudyCount {
         id: study_id,
@@ -56,9 +53,7 @@ export query today(staff: Staff, db: State, now: Now) -> Desk {
       })
     }
 
-    for (id, enrollment) in enrolled {
-      desk.add(study, id, enrollment, day, places.full_for(enrollment))
-    }
+    for it in people { desk.add(study, it.id, it.enrollment, day, it.full) }
   }
 
   desk.due.sort_by(due => (Int(due.urgency), due.last_day.day_number()))

@@ -4,9 +4,8 @@ import time { Date }
 import server/backend { Now, Staff }
 import ../share/status { Status }
 import ./access
+import ./cohort { Cohort }
 import ./enrollment { Enrollment }
-import ./lab_time
-import ./places { Places }
 import ./standing
 import ./standing { Problem }
 import ./state { State, Study, code_key }
@@ -33,10 +32,8 @@ pub data Roster { rows: List<RosterRow>, next_code: Text }
 
 export query of_study(staff: Staff, db: State, now: Now, study_id: Text) -> Roster {
   study = access.study(db, staff, study_id)
-  today = lab_time.today(study.calendar, now)
-  enrolled = access.enrollments_in(db, staff, study_id)
-  places = Places(study, enrolled, today)
-  rows = enrolled.map(((id, it)) => row(study, id, it, today, places.full_for(it)))
+  Cohort { today, people, .. } = Cohort(db, staff, study_id, study, now)
+  rows = people.map(it => row(study, it.id, it.enrollment, today, it.full))
   Roster { next_code: free_code_after(db, study_id, rows.last()?.code else "P000"), rows }
 }
 

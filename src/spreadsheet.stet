@@ -3,9 +3,8 @@ import csv
 import time
 import server/backend { Now, Staff }
 import ./access
+import ./cohort { Cohort, Person }
 import ./enrollment { Enrollment }
-import ./lab_time
-import ./places { Places }
 import ./standing
 import ./state { State }
 
@@ -16,13 +15,11 @@ const headings: List<Text> = [
 // There's a row for each participant and session. One that wasn't attended has no date.
 export query of_study(staff: Staff, db: State, now: Now, study_id: Text) -> Text {
   study = access.study(db, staff, study_id)
-  today = lab_time.today(study.calendar, now)
+  Cohort { today, people, .. } = Cohort(db, staff, study_id, study, now)
   var sheet = csv.Writer.for_people(',')  // This puts a ' before whatever could run as a formula.
   sheet.write_row(headings)
-  enrolled = access.enrollments_in(db, staff, study_id)
-  places = Places(study, enrolled, today)
-  for (_, enrollment) in enrolled {
-    status = standing.status(study, enrollment, today, places.full_for(enrollment))
+  for Person { enrollment, full, .. } in people {
+    status = standing.status(study, enrollment, today, full)
     for session, name in study.protocol.sessions {
       about: List<Text> = [masked(enrollment.contact.code), status.name, masked(name)]
       sheet.write_row(about + visit_cells(enrollment, session))

@@ -10,6 +10,7 @@ import ../share/status { Status }
 import ../share/study { Calendar, DayChanges, Details, Limit, Title, UsualDays, max_days }
 import ./access
 import ./amendments
+import ./cohort { Cohort }
 import ./enrollment { Enrollment }
 import ./lab_time
 import ./places { Places, takers }
@@ -39,15 +40,13 @@ export query list(staff: Staff, db: State, now: Now) -> List<ListedStudy> {
     last_day: study.calendar.last_day,
     is_open: study.is_open,
     session_count: study.protocol.sessions.size,
-    tallies: tallies(study, access.enrollments_in(db, staff, id), now),
+    tallies: tallies(study, Cohort(db, staff, id, study, now)),
   })
 }
 
 // A status that nobody has is left out.
-fn tallies(study: Study, enrolled: [(Text, Enrollment)], now: Moment) -> List<Tally> {
-  today = lab_time.today(study.calendar, now)
-  places = Places(study, enrolled, today)
-  statuses = enrolled.map(((_, it)) => standing.status(study, it, today, places.full_for(it)))
+fn tallies(study: Study, cohort: Cohort) -> List<Tally> {
+  statuses = cohort.people.map(it => standing.status(study, it.enrollment, cohort.today, it.full))
   Status.all
     .map(status => Tally { status, count: statuses.count(other => other == status) })
     .filter(tally => tally.count > 0)
