@@ -1,5 +1,6 @@
 // How a study describes itself, and the days on which it sees participants.
 import time { Date }
+import ./lists { without }
 
 // A form shows the message that follows each `where`.
 pub type Title = Text
@@ -69,9 +70,4 @@ pub fn DayChanges.over(self, closed: [Date]) -> List<Date> {
   }
 
   Set.of(without(closed, @reopened) + @closed).keys()
-}
-
-fn without(days: [Date], others: [Date]) -> List<Date> {
-  left_out = Set.of(others)
-  days.filter(day => not left_out.has(day))
 }

@@ -1,7 +1,8 @@
 // What a study's history says about a change to its gaps, calendar, limit or sessions' names.
 import time { Date }
+import ../share/lists { without }
 import ../share/protocol { Gap, Protocol }
-import ../share/study { Calendar, Limit, Weekday }
+import ../share/study { Calendar, DayChanges, Limit, Weekday }
 import ./state { Study }
 
 // A gap has the names that its sessions had at the time, and is none if it wasn't set.
@@ -84,7 +85,7 @@ fn of_calendar(was: Calendar, now: Calendar) -> List<RuleChange> {
     changes.push(:weekdays(was.weekdays, now.weekdays))
   }
 
-  (closed, reopened) = (without(now.closed, was.closed), without(was.closed, now.closed))
+  DayChanges { closed, reopened } = DayChanges.between(was.closed, now.closed)
   if not closed.is_empty() { changes.push(:closed(closed)) }
   if not reopened.is_empty() { changes.push(:reopened(reopened)) }
   changes
@@ -92,8 +93,4 @@ fn of_calendar(was: Calendar, now: Calendar) -> List<RuleChange> {
 
 fn of_limit(was: Limit?, now: Limit?) -> List<RuleChange> {
   if was == now { [] } else { [:limit(was, now)] }
-}
-
-fn without<T: Equal + Copy + Owned>(items: [T], others: [T]) -> List<T> {
-  items.filter(item => not others.has(item))
 }
