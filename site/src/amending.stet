@@ -3,10 +3,14 @@
 import calls { CallError }
 import ../../share/warnings { needs_accepting }
 
-// Returns the warning in a refusal. Any other refusal is passed on.
-pub fn warning_in(error: CallError) -> Text {
-  if error.code != needs_accepting { fail error }
-  error.message
+// Sends a change. Returns its warning, or "" if it was saved. Any other refusal is passed on.
+pub fn warning_from<T>(send: fn() -> T fails CallError) -> Text {
+  _ = send() catch error {
+    if error.code != needs_accepting { fail error }
+    return error.message
+  }
+
+  ""
 }
 
 pub view SaveFooter(label: Str, warning: Str, children: view()) {

@@ -6,7 +6,7 @@ import ../../share/protocol { Days, Gap, Position, Protocol, days_text }
 import ../../src/gaps { Combined }
 import ../../src/protocols
 import ../../src/studies { ShownStudy }
-import ./amending { SaveFooter, warning_in }
+import ./amending { SaveFooter, warning_from }
 import ./layout { Field }
 
 pub view GapList(study: ShownStudy, combined: [Combined], may_change: Bool) {
@@ -97,14 +97,10 @@ view GapDialog(id: Text, protocol: Protocol, edited: Gap?, on.close) {
       )
     }
 
-    await Server.protocols.set_gap(
-      id, @decision.seen, @from, @to, least, most, @warning,
-    ) catch error {
-      @warning = warning_in(error)
-      return
-    }
-
-    await on.close()
+    @warning = await warning_from(
+      () => await Server.protocols.set_gap(id, @decision.seen, @from, @to, least, most, @warning)
+    )
+    if @warning.is_empty() { await on.close() }
   }
 
   <dialog.Dialog aria-label={@title} on.close={on.close()}>

@@ -1,11 +1,12 @@
 // The days on which a study sees participants, how many it can see, and how it describes itself.
+import calls { Edit }
 import editing { Draft }
 import locale
 import widgets/toasts
-import ../../share/study { DayChanges, Weekday }
+import ../../share/study { DayChanges, Limit, UsualDays, Weekday }
 import ../../src/account
 import ../../src/studies { ShownStudy }
-import ./amending { SaveFooter, warning_in }
+import ./amending { SaveFooter, warning_from }
 import ./layout { Field }
 import ./months { Months }
 import ./study_frame { StudyFrame }
@@ -54,19 +55,16 @@ view LimitForm(study: ShownStudy, may_change: Bool) {
   var draft = Draft.of(study.limit)
   var warning = ""
 
+  fn save(change: Edit<Limit?>) {
+    @warning = await warning_from(() => await Server.studies.set_limit(study.id, change, @warning))
+    if @warning.is_empty() { toasts.show("The limit is saved.", kind: :success) }
+  }
+
   <form
     class="card"
     edits={edit @draft}
     key={study.id}
-    on.submit={
-      await Server.studies.set_limit(study.id, form, accepted_warning: @warning) catch error {
-        @warning = warning_in(error)
-        return
-      }
-
-      @warning = ""
-      toasts.show("The limit is saved.", kind: :success)
-    }
+    on.submit={await save(form)}
     on.input={@warning = ""}
   >
     <h2>"Limit"</h2>
@@ -102,24 +100,19 @@ view CalendarForm(study: ShownStudy, may_change: Bool) {
     @unclicked = DayChanges { closed: mine.reopened, reopened: mine.closed }.over(saved)
   }
 
+  fn save(change: Edit<UsualDays>) {
+    @warning =
+      await warning_from(() => await Server.studies.set_calendar(study.id, @days, change, @warning))
+    if not @warning.is_empty() { return }
+    @unclicked = @ticked
+    toasts.show("The calendar is saved.", kind: :success)
+  }
+
   <form
     class="card"
     edits={edit @draft}
     key={study.id}
-    on.submit={
-      await Server.studies.set_calendar(
-        study.id,
-        @days,
-        form,
-        accepted_warning: @warning,
-      ) catch error {
-        @warning = warning_in(error)
-        return
-      }
-
-      (@warning, @unclicked) = ("", @ticked)
-      toasts.show("The calendar is saved.", kind: :success)
-    }
+    on.submit={await save(form)}
     on.input={@warning = ""}
   >
     <h2>"Calendar"</h2>
