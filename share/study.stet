@@ -63,6 +63,9 @@ pub fn DayChanges.between(was: [Date], now: [Date]) -> DayChanges {
   DayChanges { closed: without(now, was), reopened: without(was, now) }
 }
 
+// The changes that would take these back.
+pub fn DayChanges.undone(self) -> DayChanges { DayChanges { closed: @reopened, reopened: @closed } }
+
 // Returns the days that are closed once these changes are made.
 pub fn DayChanges.over(self, closed: [Date]) -> List<Date> {
   claim every day: Date {

@@ -85,26 +85,29 @@ view CalendarForm(study: ShownStudy, may_change: Bool) {
   live typed = (@draft.value() else study.calendar.usual_days()).with_closed([])
 
   // The closed days aren't in the form's draft, which would take any two changes to a list for a
-  // clash. `unclicked` has what the boxes would hold without this lead's clicks.
+  // clash. Nor can a handler just note each click, since after a reload the page only puts back
+  // what a field is tied to. So this lead's clicks are how the boxes differ from `before_clicks`.
   var boxes = Draft.of(study.calendar.closed)
-  var unclicked = study.calendar.closed
-  live ticked = @boxes.value() else panic("each box has a date")
-  live days = DayChanges.between(@unclicked, @ticked)
+  var before_clicks = study.calendar.closed
+  live clicks = DayChanges.between(@before_clicks, @boxes.value() else panic("each box has a date"))
 
-  // Every day that this lead hasn't changed is drawn as it's saved.
+  // Both lists follow what's saved, apart from the clicked days, on which they go on differing. So
+  // a click still counts if another lead makes the same change, and a second click still takes it
+  // back.
   task follow_saved_days {
-    restart on study.calendar.closed, @days
+    restart on study.calendar.closed, @clicks
 
-    (mine, saved) = (@days, study.calendar.closed)
+    (mine, saved) = (@clicks, study.calendar.closed)
     @boxes.set(mine.over(saved))
-    @unclicked = DayChanges { closed: mine.reopened, reopened: mine.closed }.over(saved)
+    @before_clicks = mine.undone().over(saved)
   }
 
   fn save(change: Edit<UsualDays>) {
-    @warning =
-      await warning_from(() => await Server.studies.set_calendar(study.id, @days, change, @warning))
+    @warning = await warning_from(
+      () => await Server.studies.set_calendar(study.id, @clicks, change, @warning)
+    )
     if not @warning.is_empty() { return }
-    @unclicked = @ticked
+    @before_clicks = @clicks.over(@before_clicks)  // Now that they're saved, there are none.
     toasts.show("The calendar is saved.", kind: :success)
   }
 
