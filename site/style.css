@@ -51,6 +51,10 @@ fieldset[name=code] { display: contents }
 .day { display: flex; gap: 0; align-items: center; justify-content: center; width: 100%; height: 2.4rem; padding: 0; border-radius: 8px; font-variant-numeric: tabular-nums }
 .day.closed { color: var(--muted-foreground); opacity: 0.55 }
 
+/* The key under a calendar, with a swatch for each of its colors. */
+.key { display: flex; flex-wrap: wrap; gap: 0.4rem; align-items: center; font-size: 0.85rem; color: var(--muted-foreground) }
+.swatch { width: 1rem; height: 1rem; border-radius: 4px }
+
 /* The figures at the top of a screen. */
 .stats { grid-template-columns: repeat(auto-fit, minmax(9rem, 1fr)); gap: 0.75rem; margin-bottom: 0.5rem }
 .stats > div { padding: 0.8rem 1rem; border: 0; border-radius: var(--radius); background: color-mix(in oklab, var(--primary) 7%, var(--background)) }

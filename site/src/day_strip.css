@@ -9,5 +9,4 @@
 .month-name { justify-self: start; font-weight: 700; color: var(--foreground) }
 .ends-month .month-name { justify-self: end }
 .heading > .today { font-weight: 700; color: var(--foreground); box-shadow: none }
-.key { display: flex; flex-wrap: wrap; gap: 0.4rem; align-items: center; font-size: 0.85rem; color: var(--muted-foreground) }
 .key .strip:not(:first-child) { margin-inline-start: 1rem }

@@ -18,8 +18,6 @@
 .offered:is(button):hover { background: color-mix(in oklab, var(--primary) 50%, var(--background)) }
 .booked, .booked:is(button):hover { color: var(--primary-foreground); background: var(--primary) }
 .later { border: 1.5px dashed color-mix(in oklab, var(--primary) 60%, var(--background)) }
-.calendar-key { display: flex; flex-wrap: wrap; gap: 0.4rem; align-items: center; font-size: 0.85rem; color: var(--muted-foreground) }
-.swatch { width: 1rem; height: 1rem; border-radius: 4px }
 .swatch:not(:first-child) { margin-inline-start: 0.8rem }
 
 /* A held day has a dot under its number. */

@@ -32,7 +32,7 @@ pub view Journey(outlook: Outlook, on.book: Date?) {
           <JourneyDay outlook={outlook} date={date} on.book={await on.book(date)}/>
         }
       </Months>
-      <p class="calendar-key">
+      <p class="key">
         <span class="swatch attended"></span>"Attended"
         if outlook.status.is_active() {
           <span class="swatch offered"></span>"Click to book"

@@ -16,8 +16,7 @@
 .is-full, .swatch.full { color: #332400; background: #f0c24b }
 .is-overfull, .swatch.overfull { color: var(--background); background: var(--destructive) }
 .counted[aria-pressed=true] { box-shadow: inset 0 0 0 2px var(--primary) }
-.key { display: flex; flex-wrap: wrap; gap: 0.4rem 1.2rem; align-items: center; font-size: 0.85rem; color: var(--muted-foreground) }
+.key { column-gap: 1.2rem }
 .key > span { display: flex; gap: 0.4rem; align-items: center }
-.swatch { width: 1rem; height: 1rem; border-radius: 4px }
 .takers a { font-weight: 600; color: inherit; overflow-wrap: anywhere }
 .list:empty { display: none }
