@@ -7,7 +7,7 @@ import ./account { joined, signed_in }
 import ./attendance
 import ./enrollment { Contact }
 import ./helpers {
-  book, came_on, enrolled, limited_study, march, opened_study, seen_protocol, seen_record,
+  book, came_on, close_days, enrolled, erase, limited_study, march, opened_study, seen_protocol,
   set_withdrawn, setting_gap, undoing,
 }
 import ./main { play }
@@ -72,7 +72,7 @@ test "nobody else can tell who has booked, withdrawn, been enrolled or been eras
     newcomer = worlds.secretly(owner: lead, outsiders: [quinn, anonymous()], () => {
       pat.send(Server.mine.book(pats, 1, march(4)))
       set_withdrawn(lead, raes, true, "Moved away")
-      lead.send(Server.participants.erase(sams, seen_record(lead, sams)))
+      erase(lead, sams)
       lead.post_call(Server.participants.enroll(study, Contact { code: "tay", name: "tay" }))
     })
 
@@ -164,7 +164,7 @@ test "no request breaks a rule" (seed: request_search.Seed) with scenarios {
 }
 
 // These tests can't make up that call's arguments, but they reuse any that they've seen.
-fn show_a_calendar_change(lead: TestClient, study: Str) { helpers.close_days(lead, study, [31]) }
+fn show_a_calendar_change(lead: TestClient, study: Str) { close_days(lead, study, [31]) }
 
 // The search can't guess what a screen has seen, so this shows it one of each decision.
 fn set_up_for_search(name: Str) -> Customer {
@@ -172,7 +172,7 @@ fn set_up_for_search(name: Str) -> Customer {
   id = came_on(lead, opened_study(lead, "Pilot of {name}"), name, [1])
   lead.send(undoing(lead, id, 0, march(1)))
   set_withdrawn(lead, id, true)
-  lead.send(Server.participants.erase(id, seen_record(lead, id)))
+  erase(lead, id)
   crowded = limited_study(lead, title: "Crowd of {name}")
   show_a_calendar_change(lead, crowded)
   book(lead, enrolled(lead, crowded, name, "{name}@example.com"), 4)

@@ -5,7 +5,7 @@ import random
 import server/scenarios { Checkpoint, TestClient, anonymous, checkpoint }
 import ./account { mailed_code, signed_in }
 import ./enrollment { Contact }
-import ./helpers { opened_study, seen_record, skip_days }
+import ./helpers { erase, opened_study, skip_days }
 import ./main { play }
 import ./mine
 import ./participants
@@ -40,7 +40,7 @@ fn Lab.change_a_record(edit self) {
   (seat, reader) = (@rng.below(@seats.size), readers.get(@rng.below(readers.size + 1)))
   (study, was) = copy @seats[seat]
   if was is some(saved) and @rng.below(3) == 0 {
-    @lead.send(Server.participants.erase(saved.id, seen_record(@lead, saved.id)))
+    erase(@lead, saved.id)
     @seats[seat].1 = none
     return
   }

@@ -4,8 +4,8 @@ import ../share/study { Calendar }
 import ./account { joined, signed_in }
 import ./desk
 import ./helpers {
-  came_on, close_days, march, opened_study, refusal, seen_protocol, set_withdrawn, setting_calendar,
-  setting_gap, skip_days,
+  book, came_on, close_days, march, offered, opened_study, refusal, seen_protocol, set_withdrawn,
+  setting_calendar, setting_gap, skip_days, status_of,
 }
 import ./main { play }
 import ./mine
@@ -23,7 +23,7 @@ test "closing a day warns of who would be stranded or lose a booking, and can be
     skip_days(4)
     _ = came_on(lead, study, "P1", [1, 4])  // Retest can only be on the 9th.
     _ = came_on(lead, study, "P2", [1, 5])  // It can be on the 9th or the 10th.
-    lead.send(Server.records.book(came_on(lead, study, "P3", [1, 5]), 2, march(9)))
+    book(lead, came_on(lead, study, "P3", [1, 5]), 9)
 
     tab = lead.open_tab("/studies/{study}/settings")
     tab.click("Closed on Tuesday, March 9, 2027")
@@ -84,9 +84,9 @@ test "widening a gap needs no warning, and brings someone back within the rules"
     study = opened_study(lead)
     skip_days(5)
     id = came_on(lead, study, "P1", [1])
-    expect lead.send(Server.records.get(id)).outlook.status is :cannot_finish
+    expect status_of(lead, id) is :cannot_finish
     lead.send(setting_gap(lead, study, 0, 1, 2, 5))
-    expect lead.send(Server.records.get(id)).outlook.sessions[1].offered == [march(6)]
+    expect offered(lead, id, 1) == [6]
   })
 }
 
@@ -121,8 +121,8 @@ test "removing a gap doesn't bring back a booking that it ended, and leaves the 
     lead = signed_in("admin")
     study = opened_study(lead)
     (pat, quinn) = (came_on(lead, study, "Pat", [1]), came_on(lead, study, "Quinn", [1]))
-    lead.send(Server.records.book(pat, 1, march(5)))
-    lead.send(Server.records.book(quinn, 1, march(4)))
+    book(lead, pat, 5)
+    book(lead, quinn, 4)
     warning = refusal(lead, setting_gap(lead, study, 0, 1, 2, 3))
     expect warning == "Pat would have to book another day."
     lead.send(Server.protocols.set_gap(study, seen_protocol(lead, study), 0, 1, 2, 3, warning))
@@ -139,7 +139,7 @@ test "moving the lab's clock back doesn't bring back a booking whose day had pas
     lead = signed_in("admin")
     study = opened_study(lead)
     id = came_on(lead, study, "Pat", [1])
-    lead.send(Server.records.book(id, 1, march(4)))
+    book(lead, id, 4)
     skip_days(4)
     (was, revision) =
       (lead.send(Server.studies.get(study)).calendar, lead.send(Server.records.get(id)).revision)

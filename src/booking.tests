@@ -1,7 +1,7 @@
 import test_tabs { css }
 import server/scenarios { becomes_true }
 import ./account { joined, signed_in }
-import ./helpers { attend, came_on, march, opened_study, refusal, skip_days, undoing }
+import ./helpers { attend, book, booked, came_on, march, opened_study, refusal, skip_days, undoing }
 import ./main { play }
 import ./mine
 import ./records
@@ -21,7 +21,7 @@ test "a participant books a day, sees what it leaves for later, and changes thei
     tab.click("Book Friday, March 5, 2027")
     expect tab.texts(css(".day.later")) == ["9", "10"]
       and tab.texts(css("[aria-pressed=true]")) == ["5"]
-    expect lead.send(Server.records.get(id)).outlook.booked == march(5)
+    expect booked(lead, id) == 5
     tab.click("Cancel the booking")
     expect tab.is_visible("Your first day for Recall is Thu, Mar 4.")
   })
@@ -63,9 +63,9 @@ test "undoing a check-in drops the booking for the session after it" {
   play(() => {
     lead = signed_in("admin")
     id = came_on(lead, opened_study(lead), "pat", [1])
-    lead.send(Server.records.book(id, 1, march(4)))
+    book(lead, id, 4)
     lead.send(undoing(lead, id, 0, march(1)))
-    expect lead.send(Server.records.get(id)).outlook.booked is none
+    expect booked(lead, id) is none
   })
 }
 
@@ -73,7 +73,7 @@ test "the roster marks a booked day" {
   play(() => {
     lead = signed_in("admin")
     study = opened_study(lead)
-    lead.send(Server.records.book(came_on(lead, study, "pat", [1]), 1, march(4)))
+    book(lead, came_on(lead, study, "pat", [1]), 4)
     tab = lead.open_tab("/studies/{study}")
     expect tab.attribute(css("tbody .booked"), "data-tip") == "Thu, Mar 4"
     expect tab.is_visible("Booked for Thu, Mar 4")

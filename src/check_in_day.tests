@@ -3,7 +3,9 @@ import test_tabs { BrowserTab, css, wait }
 import time { Date }
 import server/scenarios
 import ./account { signed_in }
-import ./helpers { came_on, days_attended, march, offered, opened_study, skip_days, status_of }
+import ./helpers {
+  came_on, days_attended, enrolled, march, offered, opened_study, skip_days, status_of,
+}
 import ./main { play }
 import ./people { invited }
 import ./records
@@ -103,7 +105,7 @@ test "whatever happens at the desk, a visit is saved for the lab's today or a da
   set_time_limit(2m)
   play(() => {
     lead = signed_in("admin")
-    pat = came_on(lead, opened_study(lead), "Pat", [])
+    pat = enrolled(lead, opened_study(lead), "Pat")
     var desk = Desk { tab: lead.open_tab("/today") }
     for step in before_opening { desk.take_step(step) }
     desk.tab.click("Check in Pat")

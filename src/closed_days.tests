@@ -4,7 +4,7 @@ import zone
 import server/scenarios { TestClient }
 import ../share/study { Weekday }
 import ./account { signed_in }
-import ./helpers { came_on, days, march, offered, opened_study, status_of }
+import ./helpers { came_on, close_days, days, march, offered, opened_study, status_of }
 import ./main { play }
 import ./people { invited }
 import ./studies
@@ -166,7 +166,7 @@ test "days that were clicked and not saved are back after a reload" {
   play(() => {
     lead = signed_in("admin")
     study = opened_study(lead)
-    helpers.close_days(lead, study, [10, 11])
+    close_days(lead, study, [10, 11])
     tab = lead.open_tab("/studies/{study}/settings")
     for day in [10, 17] { tab.click(box(day)) }
     tab.reload()
@@ -198,7 +198,7 @@ test "a page that hasn't heard of another lead's days leaves them alone, and add
   play(() => {
     lead = signed_in("admin")
     study = opened_study(lead)
-    helpers.close_days(lead, study, [10])
+    close_days(lead, study, [10])
     (first, second) = settings_tabs(lead, study)
     first.set_network(:offline)
     for day in [10, 17, 24] { second.click(box(day)) }
@@ -258,7 +258,7 @@ test "however two leads' clicks and saves fall, a save changes only the days tha
   play(() => {
     lead = signed_in("admin")
     study = opened_study(lead)
-    helpers.close_days(lead, study, [10])
+    close_days(lead, study, [10])
     (first, second) = settings_tabs(lead, study)
     var editors = [Editor { tab: first }, Editor { tab: second }]
     var closed: List<Int> = [10]

@@ -3,10 +3,10 @@
 import calls { Edit }
 import test_tabs { BrowserTab, wait }
 import server/scenarios
-import ../share/study { Calendar, Details }
+import ../share/study { Details }
 import ./account { signed_in }
 import ./helpers {
-  attend, came_on, drafted_study, march, opened_study, set_withdrawn, setting_calendar, setting_gap,
+  attend, came_on, close_days, drafted_study, march, opened_study, set_withdrawn, setting_gap,
   skip_days, undoing,
 }
 import ./main { play }
@@ -85,16 +85,13 @@ test "a draft isn't deleted if it has changed since" {
     tab.set_network(:late_request(3s))
     delete_draft(tab)
 
-    studies.ShownStudy { details, calendar, .. } = lee.send(Server.studies.get(id))
     match change {
       :details => {
+        details = lee.send(Server.studies.get(id)).details
         directed = Details { ..details, directions: "Room 12" }
         _ = lee.send(Server.studies.set_details(id, Edit.of(details, directed)))
       }
-      :calendar => {
-        closed = Calendar { ..calendar, closed: [march(17)] }
-        _ = lee.send(setting_calendar(id, calendar, closed))
-      }
+      :calendar => close_days(lee, id, [17])
       :gap => lee.send(setting_gap(lee, id, 0, 1, 3, 3))
     }
 

@@ -1,12 +1,9 @@
 import test_tabs { css }
 import server/scenarios
 import ./account { signed_in }
-import ./helpers {
-  book, came_on, enrolled, limited_study, march, opened_study, skip_days, status_of,
-}
+import ./helpers { book, came_on, enrolled, limited_study, opened_study, skip_days, status_of }
 import ./main { play }
 import ./people { invited }
-import ./records
 
 with scenarios, test_tabs
 
@@ -15,13 +12,13 @@ test "an assistant starts at today's list, with the most pressing first, and che
     (lead, (ash, _)) = (signed_in("admin"), invited("ash", :assistant))
     (words, faces) = (opened_study(lead), opened_study(lead, "Faces"))
     skip_days(9)
-    _ = came_on(lead, words, "new", [])
-    lead.send(Server.records.book(came_on(lead, words, "later", [7]), 1, march(11)))
-    lead.send(Server.records.book(came_on(lead, faces, "booked", [7]), 1, march(10)))
+    _ = enrolled(lead, words, "new")
+    book(lead, came_on(lead, words, "later", [7]), 11)
+    book(lead, came_on(lead, faces, "booked", [7]), 10)
     _ = came_on(lead, words, "urgent", [6])
     _ = came_on(lead, words, "missed", [5])
     _ = came_on(lead, faces, "early", [10])
-    lead.send(Server.records.book(came_on(lead, faces, "distant", []), 0, march(18)))
+    book(lead, enrolled(lead, faces, "distant"), 18)
 
     tab = ash.open_tab("/")
     expect tab.address() == "/today"

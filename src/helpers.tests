@@ -74,6 +74,10 @@ pub fn set_withdrawn(staff: TestClient, id: Str, is_withdrawn: Bool, note: Str =
   staff.send(Server.participants.set_withdrawn(id, seen_record(staff, id), is_withdrawn, note))
 }
 
+pub fn erase(lead: TestClient, id: Str) {
+  lead.send(Server.participants.erase(id, seen_record(lead, id)))
+}
+
 pub fn undoing(staff: TestClient, id: Str, session: Position, day: Date) -> ExportCall<()> {
   Server.attendance.undo(id, seen_record(staff, id), session, day)
 }
@@ -149,9 +153,15 @@ pub fn status_of(staff: TestClient, id: Str) -> Status {
   staff.send(Server.records.get(id)).outlook.status
 }
 
-// Books a day in March for someone's next session.
-pub fn book(staff: TestClient, id: Str, day: Int) {
-  staff.send(Server.records.book(id, staff.send(Server.records.get(id)).outlook.next, march(day)))
+// Books a day in March for someone's next session, or with none, cancels their booking.
+pub fn book(staff: TestClient, id: Str, day: Int?) {
+  next = staff.send(Server.records.get(id)).outlook.next
+  staff.send(Server.records.book(id, next, day.map(it => march(it))))
+}
+
+// The day in March that someone has booked.
+pub fn booked(staff: TestClient, id: Str) -> Int? {
+  staff.send(Server.records.get(id)).outlook.booked.map(day => Int(day.day))
 }
 
 // The days in March that someone is shown for a session.

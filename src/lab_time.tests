@@ -6,7 +6,8 @@ import ./account { joined, signed_in }
 import ./attendance
 import ./desk
 import ./helpers {
-  attend, came_on, drafted_study, enrolled, march, opened_study, refusal, seen_protocol,
+  attend, book, came_on, days_attended, drafted_study, enrolled, march, opened_study, refusal,
+  seen_protocol, status_of,
 }
 import ./main { play }
 import ./mine
@@ -74,7 +75,7 @@ test "a day can be booked until it ends at the lab, and then its booking lapses"
     (lead, pat) = (signed_in("admin"), joined("pat"))
     id = came_on(lead, opened_study(lead, zone: lab.zone), "pat", [1], "pat@example.com")
     lab.skip_to_last_minute_of(4)
-    lead.send(Server.records.book(id, 1, march(4)))
+    book(lead, id, 4)
     pat.send(Server.mine.book(id, 1, none))
     pat.send(Server.mine.book(id, 1, march(4)))
     before = pat.send(Server.mine.outlooks())[0]
@@ -101,7 +102,7 @@ test "staff see someone run out of time when their last day ends at the lab" wit
     id = came_on(lead, study, "pat", [1])
     lab.skip_to_last_minute_of(5)
     for (status, due) in [(Status.on_track, 1), (Status.cannot_finish, 0)] {
-      expect lead.send(Server.records.get(id)).outlook.status == status
+      expect status_of(lead, id) == status
       expect lead.send(Server.roster.of_study(study)).rows[0].status == status
       expect lead.send(Server.studies.list())[0].tallies.map(it => it.status) == [status]
       expect lead.send(Server.spreadsheet.of_study(study)).contains("pat,{status.name},")
@@ -141,6 +142,6 @@ test "pages that are left open move on at the lab's midnight, and a check-in has
     desk.click("Check in pat")
     expect desk.value("Day they came") == "2027-03-04"
     desk.click("Record visit")
-    expect lead.send(Server.records.get(id)).outlook.sessions[1].attended == march(4)
+    expect days_attended(lead, id) == [1, 4]
   })
 }

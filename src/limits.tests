@@ -5,7 +5,7 @@ import server/scenarios
 import ../share/study { Calendar }
 import ./account { signed_in }
 import ./helpers {
-  book, came_on, close_days, enrolled, held, limited_study, march, opened_study, refusal,
+  book, booked, came_on, close_days, enrolled, held, limited_study, march, opened_study, refusal,
   seen_protocol, setting_calendar, setting_limit, skip_days, status_of,
 }
 import ./main { play }
@@ -92,7 +92,7 @@ test "a first limit serves those with bookings first, and removing it frees ever
     expect [pat, quinn, rae].map(id => held(lead, id)) == [[4, 9], [5, 10], []]
     _ = lead.send(setting_limit(lead, study, none))
     expect [pat, quinn, rae].all(id => held(lead, id).is_empty())
-    expect lead.send(Server.records.get(quinn)).outlook.booked == march(5)
+    expect booked(lead, quinn) == 5
   })
 }
 
@@ -144,7 +144,7 @@ test "a limit warns of who would be left waiting, and can't go below what's take
       == "2 places are taken on Fri, Mar 5, 2027, so the limit can't be 1."
     _ = lead.send(setting_limit(lead, study, none))
     expect ids.all(id => held(lead, id).is_empty())
-    expect lead.send(Server.records.get(ids[2])).outlook.booked == march(5)
+    expect booked(lead, ids[2]) == 5
     expect lead.send(Server.study_history.lines(study)).size == 3
   })
 }

@@ -4,8 +4,8 @@ import time { Date }
 import server/scenarios { anonymous, becomes_true }
 import ./account { joined, signed_in }
 import ./helpers {
-  attend, came_on, enrolled, march, opened_study, seen_protocol, set_withdrawn, setting_calendar,
-  setting_gap, skip_days,
+  attend, came_on, close_days, days, enrolled, march, opened_study, seen_protocol, set_withdrawn,
+  setting_calendar, setting_gap, skip_days,
 }
 import ./main { play }
 import ./studies
@@ -67,9 +67,7 @@ test "a later window's fourth stretch of days can be read without a mouse" {
   play(() => {
     (lead, participant) = (signed_in("admin"), joined("pat"))
     study = opened_study(lead)
-    calendar = lead.send(Server.studies.get(study)).calendar
-    closed = Calendar { ..calendar, closed: [march(10), march(12), march(14), march(16)] }
-    _ = lead.send(setting_calendar(study, calendar, closed))
+    close_days(lead, study, [10, 12, 14, 16])
     _ = enrolled(lead, study, "pat", "pat@example.com")
     expect listed_runs(participant.open_tab("/"), 2).has("Mon, Mar 15")
   })
@@ -81,10 +79,7 @@ test "every day of every window can be read without a mouse" (seed: u32) {
     (lead, participant) = (signed_in("admin"), joined("pat"))
     study = opened_study(lead)
     var rng = random.new(seed)
-    calendar = lead.send(Server.studies.get(study)).calendar
-    closed = march(1).through(march(31)).filter(_ => rng.below(4) == 0)
-    _ = lead.send(setting_calendar(study, calendar, Calendar { ..calendar, closed }))
-
+    close_days(lead, study, days(1, 31).filter(_ => rng.below(4) == 0))
     _ = enrolled(lead, study, "pat", "pat@example.com")
     tab = participant.open_tab("/")
     for i, session in participant.send(Server.mine.outlooks())[0].sessions {
@@ -95,8 +90,8 @@ test "every day of every window can be read without a mouse" (seed: u32) {
 
 // Reads "Thu, Mar 4" or "Thu, Mar 4 – Fri, Mar 5".
 fn days_in(run: Str) -> List<Date> {
-  days = run.words().list().filter_map(word => word.to_int())
-  march(days[0]).through(march(days[days.size - 1]))
+  ends = run.words().list().filter_map(word => word.to_int())
+  march(ends[0]).through(march(ends[ends.size - 1]))
 }
 
 // What's written out for a session, once any button that shows more has been pressed by its key.

@@ -4,14 +4,12 @@ import test_tabs { css }
 import server/scenarios { TestClient }
 import ./account { joined, signed_in }
 import ./helpers {
-  attend, book, came_on, days, enrolled, held, limited_study, march, offered, opened_study,
-  places_on, refusal, seen_protocol, seen_record, set_withdrawn, setting_limit, skip_days,
-  status_of, undoing,
+  attend, book, came_on, days, enrolled, erase, held, limited_study, march, offered, opened_study,
+  places_on, refusal, seen_protocol, set_withdrawn, setting_limit, skip_days, status_of, undoing,
 }
 import ./attendance
 import ./main { play }
 import ./mine
-import ./participants
 import ./spreadsheet
 import ./studies
 
@@ -189,11 +187,7 @@ test "withdrawing or erasing someone frees their held days, and only in their st
     (pat, quinn) = (enrolled(lead, study, "Pat"), enrolled(lead, study, "Quinn"))
     book(lead, pat, 5)
     expect offered(lead, enrolled(lead, other, "Rae"), 0) == days(1, 23)
-    if each(true, false) {
-      set_withdrawn(lead, pat, true)
-    } else {
-      lead.send(Server.participants.erase(pat, seen_record(lead, pat)))
-    }
+    if each(true, false) { set_withdrawn(lead, pat, true) } else { erase(lead, pat) }
 
     expect offered(lead, quinn, 0) == days(1, 23)
   })

@@ -1,16 +1,14 @@
 import calls { Edit }
 import test_tabs { css, wait }
 import server/scenarios { TestClient }
-import ../share/study { Calendar }
 import ./account { joined, signed_in }
 import ./helpers {
-  attend, came_on, days_attended, enrolled, march, opened_study, set_withdrawn, setting_calendar,
+  attend, came_on, close_days, days_attended, enrolled, march, opened_study, set_withdrawn,
   skip_days, undoing,
 }
 import ./main { play }
 import ./participants
 import ./people { invited }
-import ./studies
 
 with scenarios, test_tabs
 
@@ -96,7 +94,7 @@ test "the second of two assistants with the form open is told that it's already 
   play(() => {
     (lead, (ash, _), (bea, _)) =
       (signed_in("admin"), invited("ash", :assistant), invited("bea", :assistant))
-    pat = came_on(lead, opened_study(lead), "pat", [])
+    pat = enrolled(lead, opened_study(lead), "pat")
     (first, second) = (ash.open_tab("/participants/{pat}"), bea.open_tab("/participants/{pat}"))
     first.click("Check in for Learning")
     second.click("Check in for Learning")
@@ -139,7 +137,7 @@ test "a note is saved or stays on the screen, whatever a colleague has done mean
   meanwhile = each(Meanwhile.nothing, Meanwhile.checked_in, Meanwhile.withdrew)
   play(() => {
     (lead, (ash, _), note) = (signed_in("admin"), invited("ash", :assistant), "Felt dizzy")
-    pat = came_on(lead, opened_study(lead), "pat", [])
+    pat = enrolled(lead, opened_study(lead), "pat")
     tab = ash.open_tab("/participants/{pat}")
     (steps, save): (List<Text>, Text) = match form {
       :check_in => (["Check in for Learning"], "Record visit")
@@ -170,7 +168,7 @@ test "a note is saved or stays on the screen, whatever a colleague has done mean
 test "a check-in whose reply is lost is recorded once, and the assistant is told that it worked" {
   play(() => {
     lead = signed_in("admin")
-    pat = came_on(lead, opened_study(lead), "pat", [])
+    pat = enrolled(lead, opened_study(lead), "pat")
     tab = lead.open_tab("/participants/{pat}")
     tab.click("Check in for Learning")
     tab.set_network(:lost_reply(1), only: "/_calls/attendance/check_in")
@@ -184,10 +182,8 @@ test "a visit on a closed day needs a reason, but doesn't break the rules" {
   play(() => {
     lead = signed_in("admin")
     study = opened_study(lead)
-    calendar = lead.send(Server.studies.get(study)).calendar
-    _ = lead.send(setting_calendar(study, calendar, Calendar { ..calendar, closed: [march(1)] }))
-
-    tab = lead.open_tab("/participants/{came_on(lead, study, "pat", [])}")
+    close_days(lead, study, [1])
+    tab = lead.open_tab("/participants/{enrolled(lead, study, "pat")}")
     tab.click("Check in for Learning")
     expect tab.has_text(css("dialog .alert"), "wasn't offered, but they can still keep the rules")
     tab.type("Note", "Opened specially")

@@ -1,9 +1,8 @@
 import test_tabs { BrowserTab, css }
 import server/scenarios { TestClient, becomes_true }
 import ./account { signed_in }
-import ./helpers { came_on, enrolled, opened_study, seen_record, skip_days }
+import ./helpers { came_on, enrolled, erase, opened_study, skip_days }
 import ./main { play }
-import ./participants
 import ./records
 
 with scenarios, test_tabs
@@ -17,7 +16,7 @@ fn busy_study(lead: TestClient) -> Text {
   _ = came_on(lead, study, "cyd", [6])
   _ = came_on(lead, study, "dee", [5])
   _ = came_on(lead, study, "eli", [7, 9])
-  _ = came_on(lead, study, "fay", [])
+  _ = enrolled(lead, study, "fay")
   _ = came_on(lead, study, "gus", [4, 8])
   _ = came_on(lead, study, "hal", [7])
   study
@@ -101,7 +100,7 @@ test "each study's card counts its own participants" {
   play(() => {
     lead = signed_in("admin")
     _ = busy_study(lead)
-    _ = came_on(lead, opened_study(lead, "Faces"), "ivy", [])
+    _ = enrolled(lead, opened_study(lead, "Faces"), "ivy")
     tab = lead.open_tab("/studies")
     expect tab.texts(css(".study-card:first-child .badge")) == ["1 not started"]
     expect tab.texts(css(".study-card:last-child .badge")) == [
@@ -118,10 +117,6 @@ test "each study's card counts its own participants" {
 
 fn suggested(staff: TestClient, study: Str) -> Text {
   staff.send(Server.roster.of_study(study)).next_code
-}
-
-fn erase(lead: TestClient, id: Str) {
-  lead.send(Server.participants.erase(id, seen_record(lead, id)))
 }
 
 test "an erased ID isn't suggested again, but can be typed" {

@@ -5,14 +5,12 @@ import server/scenarios
 import ../share/study { Calendar, Details }
 import ./account { joined, signed_in }
 import ./helpers {
-  came_on, close_days, enrolled, march, opened_study, refusal, seen_protocol, seen_record,
-  setting_calendar, setting_gap, skip_days,
+  came_on, close_days, enrolled, erase, march, opened_study, refusal, seen_protocol,
+  setting_calendar, setting_gap, skip_days, status_of,
 }
 import ./main { play }
-import ./participants
 import ./people { invited }
 import ./protocols
-import ./records
 import ./studies
 
 with scenarios, test_tabs
@@ -23,13 +21,13 @@ test "a gap that's widened leaves a line, which staff can read and a participant
     study = opened_study(lead)
     skip_days(9)
     id = came_on(lead, study, "P001", [1, 4, 10], "pat@example.com")
-    expect lead.send(Server.records.get(id)).outlook.status is :finished_outside
+    expect status_of(lead, id) is :finished_outside
     tab = ash.open_tab("/studies/{study}")
     tab.click("History")
     expect tab.is_visible("No change of rules has been recorded.")
 
     for _ in 0..2 { lead.send(setting_gap(lead, study, 1, 2, 3, 6)) }
-    expect lead.send(Server.records.get(id)).outlook.status is :finished
+    expect status_of(lead, id) is :finished
     expect refusal(lead, setting_gap(lead, study, 0, 2, 20, 25)).starts_with("That contradicts")
     widened = "The gap from Recall to Retest was 3 to 5 days, and became 3 to 6 days."
     test_tabs.wait(2s)
@@ -124,7 +122,7 @@ test "a study that returns to being a draft keeps its lines, adds none, and can 
     study = opened_study(lead)
     id = enrolled(lead, study, "P1")
     close_days(lead, study, [20])
-    lead.send(Server.participants.erase(id, seen_record(lead, id)))
+    erase(lead, id)
     lead.send(Server.studies.return_to_draft(study))
     close_days(lead, study, [21])
     expect lead.send(Server.study_history.lines(study)).size == 1

@@ -5,8 +5,9 @@ import test_tabs { css }
 import server/scenarios { TestClient }
 import ./account { joined, signed_in }
 import ./helpers {
-  book, came_on, close_days, days, enrolled, held, limited_study, march, offered, opened_study,
-  places_on, seen_record, set_withdrawn, setting_gap, setting_limit, skip_days, status_of, undoing,
+  book, booked, came_on, close_days, days, enrolled, held, limited_study, march, offered,
+  opened_study, places_on, seen_record, set_withdrawn, setting_gap, setting_limit, skip_days,
+  status_of, undoing,
 }
 import ./main { play }
 import ./mine
@@ -15,10 +16,6 @@ import ./people { invited }
 import ./records
 
 with scenarios, test_tabs
-
-fn booked(staff: TestClient, id: Str) -> Int? {
-  staff.send(Server.records.get(id)).outlook.booked.map(day => Int(day.day))
-}
 
 // Reinstates someone from their record, and returns what its one new line says was done.
 fn press_reinstate(staff: TestClient, id: Str) -> Text {
@@ -105,7 +102,7 @@ test "a second withdrawal keeps the dropped day, and a later one with no booking
     expect press_reinstate(ash, pat) == "reinstated them, with their booking for Fri, Mar 5."
     expect booked(lead, pat) == 5 and held(lead, pat) == [5, 9, 14]
 
-    lead.send(Server.records.book(pat, 0, none))
+    book(lead, pat, none)
     set_withdrawn(ash, pat, true)
     expect press_reinstate(ash, pat) == "reinstated them."
     expect booked(lead, pat) is none and held(lead, pat).is_empty()
@@ -123,7 +120,7 @@ test "a booking isn't given back on a day that has filled" {
     expect held(lead, quinn) == [4, 8, 13]
 
     // Nor does it come back afterwards.
-    lead.send(Server.records.book(quinn, 0, none))
+    book(lead, quinn, none)
     expect booked(lead, pat) is none
     set_withdrawn(lead, pat, true)
     expect press_reinstate(lead, pat) == "reinstated them."
