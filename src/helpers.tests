@@ -1,5 +1,5 @@
 // What the tests share. A scene starts on Monday, March 1, 2027, just after 09:00 UTC.
-import calls { CallError, Edit, ExportCall, Seen }
+import calls { CallError, CallErrorKind, Edit, ExportCall, Seen }
 import test_tabs { BrowserTab, css }
 import time { Date }
 import zone
@@ -16,10 +16,27 @@ import ./studies
 
 pub fn march(day: Int) -> Date { Date.of(2027, 3, day) else panic("March has no such day") }
 
-// Sends a call that should be refused, and returns what the person is told.
-pub fn refusal<T: Owned>(client: TestClient, call: ExportCall<T>) -> Text {
-  _ = client.send(call) catch error { return error.message }
-  "It wasn't refused."
+// Sends a call, and returns none if it went through. Any error has to be of this kind.
+pub fn error_from<T: Owned>(
+  client: TestClient,
+  call: ExportCall<T>,
+  kind: CallErrorKind = :invalid,
+) -> CallError? {
+  _ = client.send(call) catch error {
+    expect error.kind == kind
+    return error
+  }
+
+  none
+}
+
+// What the person is told, for a call that should be refused.
+pub fn refusal<T: Owned>(
+  client: TestClient,
+  call: ExportCall<T>,
+  kind: CallErrorKind = :invalid,
+) -> Text {
+  error_from(client, call, kind)?.message else "It wasn't refused."
 }
 
 // Drafts a study that runs through March, and returns its id. Recall is 2 to 4 days after Learning,

@@ -53,7 +53,8 @@ test "limits of 0 and 501 are refused, and so is any from an assistant or an old
       expect tab.is_visible("Enter a number from 1 to 500, or leave this blank.")
     }
 
-    expect refusal(ash, setting_limit(ash, study, 3)) == "Only a lead researcher can do that."
+    expect refusal(ash, setting_limit(ash, study, 3), :forbidden)
+      == "Only a lead researcher can do that."
     expect ash.open_tab("/studies/{study}/settings").is_disabled("Places a day")
     expect lead.send(Server.studies.set_limit(study, Edit.of(none, 3))) fails _
     expect lead.send(Server.studies.get(study)).limit == 2

@@ -2,7 +2,7 @@
 // after each one. The model tries every schedule, and calls none of the app's code.
 //
 // A day here is a date in March 2027, and day 0 is the last of February.
-import calls { CallError, ExportCall }
+import calls { ExportCall }
 import random
 import time { Date }
 import zone
@@ -15,7 +15,10 @@ import ./attendance
 import ./calendars
 import ./desk
 import ./enrollment { Event }
-import ./helpers { enrolled, march, seen_protocol, setting_calendar, setting_limit, undoing }
+import ./helpers {
+  book, enrolled, error_from, march, seen_protocol, set_withdrawn, setting_calendar, setting_limit,
+  undoing,
+}
 import ./main { play }
 import ./mine
 import ./protocols
@@ -37,11 +40,12 @@ table Pair  | from: Int | to: Int {
   outer     | 0         | 2
 }
 
-data Limits { least: Int, most: Int? }
+// How many days apart a pair of sessions may be.
+data GapSize { least: Int, most: Int? }
 
 // `hour` counts from the start of March in UTC.
 data Lab {
-  gaps: Map<Pair, Limits> = Map(),
+  gaps: Map<Pair, GapSize> = Map(),
   closed: List<Int> = [],
   closed_weekday: Int? = none,  // its position in `week`
   last_day: Int = 14,
@@ -243,19 +247,10 @@ fn World.new(seed: u32, people_count: Size) -> World {
 
 fn World.someone(edit self) -> Int { @rng.below(@people.size) }
 
-fn refusal_of<T: Owned>(client: TestClient, call: ExportCall<T>) -> CallError? {
-  _ = client.send(call) catch error {
-    expect error.kind is :invalid
-    return error
-  }
-
-  none
-}
-
 // Makes a change to the rules, which has to warn of just the people whom it hurts. A warning is
 // accepted about two times in three.
 fn World.amend<T: Owned>(edit self, amended: Lab, change: fn(Str) -> ExportCall<T>) {
-  refusal = refusal_of(@lead, change(""))
+  refusal = error_from(@lead, change(""))
   if not amended.gaps_agree() {
     expect refusal?.message.starts_with("That contradicts the other gaps") == true
     return
@@ -285,7 +280,7 @@ fn World.change_a_gap(edit self) {
 
   least = @rng.below(5)
   most: Int? = if @rng.below(4) == 0 { none } else { least + @rng.below(5) }
-  amended.gaps[pair] = Limits { least, most }
+  amended.gaps[pair] = GapSize { least, most }
   @amend(amended, accepted => {
     Server.protocols.set_gap(
       study,
@@ -329,7 +324,7 @@ fn World.change_the_limit(edit self) {
       day >= @lab.today() and @people.count(it => it.takes(day)) > lower
     }) is some(day) {
       named = zone.format("%b %-d, %Y", date(day).start_of_day())
-      expect refusal_of(lead, setting_limit(lead, study, lower))?.message.contains(named) == true
+      expect error_from(lead, setting_limit(lead, study, lower))?.message.contains(named) == true
       return
     }
   }
@@ -353,9 +348,9 @@ fn World.book(edit self) {
   person = copy @people[who]
   (id, next, chosen) = (copy person.id, person.visits.size, day.map(it => date(it)))
   refusal = if who == 0 {
-    refusal_of(@pat, Server.mine.book(id, next, chosen))
+    error_from(@pat, Server.mine.book(id, next, chosen))
   } else {
-    refusal_of(@lead, Server.records.book(id, next, chosen))
+    error_from(@lead, Server.records.book(id, next, chosen))
   }
 
   is_allowed = day.map(it => @lab.next_window(person, @people).has(it)) else true
@@ -406,7 +401,7 @@ fn World.check_in(edit self) {
   was_offered = window_in(@lab.ways_to_finish(person, day, full), next).has(day)
   is_allowed = @lab.can_record(person, day) and (was_offered or note != "")
   @compare_preview(who, day)
-  refusal = refusal_of(
+  refusal = error_from(
     @lead,
     Server.attendance.check_in(person.id, next, date(day), note, is_day_chosen: true),
   )
@@ -432,7 +427,7 @@ fn World.withdraw_or_reinstate(edit self) {
 
 fn World.set_withdrawn(edit self, who: Int, has_left: Bool) {
   person = copy @people[who]
-  helpers.set_withdrawn(@lead, person.id, has_left)
+  set_withdrawn(@lead, person.id, has_left)
   if has_left == person.has_left { return }
   var changed = Person { ..person, has_left, booked: none, is_booking_ended: false }
   if has_left {

@@ -160,7 +160,7 @@ test "only a lead researcher can erase a participant" with test_tabs {
     study = opened_study(lead)
     id = came_on(lead, study, "pat", [1])
     seen = seen_record(ash, id)
-    expect refusal(ash, Server.participants.erase(id, seen))
+    expect refusal(ash, Server.participants.erase(id, seen), :forbidden)
       == "Only a lead researcher can do that."
 
     tab = lead.open_tab("/participants/{id}")

@@ -4,8 +4,9 @@ import test_tabs { css }
 import server/scenarios { TestClient }
 import ./account { joined, signed_in }
 import ./helpers {
-  attend, book, came_on, days, enrolled, erase, held, limited_study, march, offered, opened_study,
-  places_on, refusal, seen_protocol, set_withdrawn, setting_limit, skip_days, status_of, undoing,
+  attend, book, came_on, days, enrolled, erase, error_from, held, limited_study, march, offered,
+  opened_study, places_on, refusal, seen_protocol, set_withdrawn, setting_limit, skip_days,
+  status_of, undoing,
 }
 import ./attendance
 import ./main { play }
@@ -65,12 +66,6 @@ test "someone who has begun keeps a way to finish, whatever others book" {
   })
 }
 
-// Returns the refusal, or "" if the day was booked.
-fn try_to_book(client: TestClient, id: Str, day: Int) -> Text {
-  client.send(Server.mine.book(id, 0, march(day))) catch error { return error.message }
-  ""
-}
-
 test "if three people ask for two places at once, two get them" {
   play(() => {
     lead = signed_in("admin")
@@ -79,12 +74,12 @@ test "if three people ask for two places at once, two get them" {
     clients = names.map(name => joined(name))
     ids = names.map(name => enrolled(lead, study, name, "{name}@example.com"))
     (first, second, third) = tasks.all(
-      () => try_to_book(clients[0], ids[0], 2),
-      () => try_to_book(clients[1], ids[1], 2),
-      () => try_to_book(clients[2], ids[2], 2),
+      () => error_from(clients[0], Server.mine.book(ids[0], 0, march(2))),
+      () => error_from(clients[1], Server.mine.book(ids[1], 0, march(2))),
+      () => error_from(clients[2], Server.mine.book(ids[2], 0, march(2))),
     )
 
-    answers = [first, second, third]
+    answers = [first, second, third].map(error => error?.message else "")
     expect answers.sorted() == ["", "", not_on_offer]
     for i, id in ids {
       expect held(lead, id) == if answers[i].is_empty() { [2, 6, 11] } else { List<Int>() }

@@ -92,7 +92,7 @@ test "an assistant can't change a protocol" {
       Server.protocols.set_gap(id, seen, 0, 1, 3, 3),
       Server.protocols.remove_gap(id, seen, 0, 1),
     ] {
-      expect refusal(assistant, call) == "Only a lead researcher can do that."
+      expect refusal(assistant, call, :forbidden) == "Only a lead researcher can do that."
     }
   })
 }

@@ -35,7 +35,7 @@ test "only a lead researcher can create a study" with test_tabs {
     (assistant, _) = invited("ash", :assistant)
     creating = Server.studies.create("Faces", march(1), march(31), "UTC")
     expect not assistant.open_tab("/studies").is_visible("New study")
-    expect refusal(assistant, creating) == "Only a lead researcher can do that."
+    expect refusal(assistant, creating, :forbidden) == "Only a lead researcher can do that."
     expect joined("pat").send(creating) fails e and e.kind is :forbidden
   })
 }
@@ -76,9 +76,9 @@ test "an assistant sees a study's settings, but can't change them" with test_tab
     tab = assistant.open_tab("/studies/{id}/settings")
     expect tab.is_disabled("Sat") and not tab.is_visible("Save calendar")
     ShownStudy { details, calendar, .. } = assistant.send(Server.studies.get(id))
-    expect refusal(assistant, Server.studies.set_details(id, Edit.of(details, details)))
+    expect refusal(assistant, Server.studies.set_details(id, Edit.of(details, details)), :forbidden)
       == "Only a lead researcher can do that."
-    expect refusal(assistant, setting_calendar(id, calendar, calendar))
+    expect refusal(assistant, setting_calendar(id, calendar, calendar), :forbidden)
       == "Only a lead researcher can do that."
   })
 }

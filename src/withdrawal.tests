@@ -1,13 +1,12 @@
 // Each study has one place a day, unless a test says not.
-import calls
 import tasks
 import test_tabs { css }
 import server/scenarios { TestClient }
 import ./account { joined, signed_in }
 import ./helpers {
-  book, booked, came_on, close_days, days, enrolled, held, limited_study, march, offered,
-  opened_study, places_on, seen_record, set_withdrawn, setting_gap, setting_limit, skip_days,
-  status_of, undoing,
+  book, booked, came_on, close_days, days, enrolled, error_from, held, limited_study, march,
+  offered, opened_study, places_on, seen_record, set_withdrawn, setting_gap, setting_limit,
+  skip_days, status_of, undoing,
 }
 import ./main { play }
 import ./mine
@@ -205,23 +204,17 @@ test "while someone is withdrawn, their dropped day shows nowhere, and a late Ca
   })
 }
 
-// Returns whether it went through.
-fn is_sent(client: TestClient, call: calls.ExportCall<()>) -> Bool {
-  client.send(call) catch _ { return false }
-  true
-}
-
 test "if two assistants reinstate someone as another person asks for their day, one has it" {
   play(() => {
     (lead, (ash, _), quinn) = (signed_in("admin"), invited("ash", :assistant), joined("quinn"))
     study = limited_study(lead)
     (pat, quinns) =
       (withdrawn_pat(lead, study), enrolled(lead, study, "Quinn", "quinn@example.com"))
-    seen = seen_record(lead, pat)
+    reinstating = Server.participants.set_withdrawn(pat, seen_record(lead, pat), false, "")
     (by_lead, by_ash, quinn_has_it) = tasks.all(
-      () => is_sent(lead, Server.participants.set_withdrawn(pat, seen, false, "")),
-      () => is_sent(ash, Server.participants.set_withdrawn(pat, seen, false, "")),
-      () => is_sent(quinn, Server.mine.book(quinns, 0, march(4))),
+      () => error_from(lead, reinstating) is none,
+      () => error_from(ash, reinstating) is none,
+      () => error_from(quinn, Server.mine.book(quinns, 0, march(4))) is none,
     )
 
     expect by_lead != by_ash
