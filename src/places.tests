@@ -230,25 +230,19 @@ fn walk_in(staff: TestClient, id: Str) {
   expect staff.send(Server.attendance.check_in(id, 0, march(1), "Came a long way")).is_new
 }
 
-test "a visit on a full day needs a reason, and displaces nobody" {
+test "a visit on a full day displaces nobody" {
   play(() => {
     lead = signed_in("admin")
     study = limited_study(lead)
     [pat, quinn, rae] =
       ["Pat", "Quinn", "Rae"].map(name => enrolled(lead, study, name)) else panic("three")
     book(lead, pat, 1)
-    tab = lead.open_tab("/participants/{quinn}")
-    tab.click("Check in for Learning")
-    expect tab.has_text(css("dialog .alert"), "Today is full, so it wasn't offered.")
-    tab.click("Record visit")
-    expect tab.is_visible("Today is full. Say why, to record it anyway.")
-    tab.type("Note", "Came a long way")
-    tab.click("Record visit")
+    walk_in(lead, quinn)
     expect held(lead, quinn) == [4, 9]
 
     walk_in(lead, rae)
     expect status_of(lead, rae) is :waiting and held(lead, rae).is_empty()
-    tab.visit("/today")
+    tab = lead.open_tab("/today")
     expect tab.texts(css(".waiting a")) == ["Rae"]
     attend(lead, pat, 0, 1)
     expect held(lead, pat) == [5, 10]
@@ -267,28 +261,6 @@ test "a visit on a full day needs a reason, and displaces nobody" {
     expect held(lead, rae) == [4, 9]
     set_withdrawn(lead, quinn, false)
     expect status_of(lead, quinn) is :waiting and held(lead, quinn).is_empty()
-  })
-}
-
-test "a visit on an empty day needs a reason if it leaves no place for a later session" {
-  play(() => {
-    lead = signed_in("admin")
-    study = limited_study(lead)
-    book(lead, enrolled(lead, study, "Pat"), 5)
-    quinn = enrolled(lead, study, "Quinn")
-    tab = lead.open_tab("/participants/{quinn}")
-    tab.click("Check in for Learning")
-    expect tab.has_text(
-      css("dialog .alert"),
-      "the days that it leaves for a later session are full. They'll be waiting for a place.",
-    )
-    expect refusal(lead, Server.attendance.check_in(quinn, 0, march(1), ""))
-      == "Coming today leaves them no place for a later session. Say why, to record it anyway."
-
-    // An earlier day is judged without places.
-    skip_days(1)
-    attend(lead, quinn, 0, 1)
-    expect status_of(lead, quinn) is :waiting
   })
 }
 

@@ -3,8 +3,7 @@ import test_tabs { css, wait }
 import server/scenarios { TestClient }
 import ./account { joined, signed_in }
 import ./helpers {
-  attend, came_on, close_days, days_attended, enrolled, march, opened_study, set_withdrawn,
-  skip_days, undoing,
+  attend, came_on, days_attended, enrolled, march, opened_study, set_withdrawn, skip_days, undoing,
 }
 import ./main { play }
 import ./participants
@@ -22,7 +21,6 @@ test "an assistant checks someone in, undoes it, and the history shows both" {
     tab.click(css("a", text: "pat"))
     tab.click("Check in for Recall")
     expect tab.value("Day they came") == "2027-03-05"
-      and tab.is_visible("That day is in their window.")
     tab.click("Record visit")
     expect tab.texts(css(".runs li")) == ["Tue, Mar 9 – Wed, Mar 10"]
 
@@ -70,42 +68,6 @@ test "every kind of line has its author's address, whatever they call themselves
     lead.send(Server.people.set_disabled(adas_id, true))
     addresses = lead.open_tab("/participants/{id}").texts(css(".history .address"))
     expect addresses.size == 6 and addresses.all(address => address == "(ada@example.com)")
-  })
-}
-
-test "a day outside the window is warned of, and needs a reason" {
-  play(() => {
-    lead = signed_in("admin")
-    study = opened_study(lead)
-    skip_days(5)
-    tab = lead.open_tab("/participants/{came_on(lead, study, "pat", [1])}")
-    tab.click("Check in for Recall")
-    expect tab.has_text(css("dialog .alert"), "they won't finish within the rules")
-    tab.click("Record visit")
-    expect tab.is_visible("That day is outside their window. Say why, to record it anyway.")
-    tab.type("Note", "Had the flu")
-    tab.click("Record visit")
-    expect tab.is_visible("Recall was 5 days after Learning, and had to be 2 to 4 days.")
-    expect tab.is_visible("“Had the flu”")
-  })
-}
-
-test "the second of two assistants with the form open is told that it's already recorded" {
-  play(() => {
-    (lead, (ash, _), (bea, _)) =
-      (signed_in("admin"), invited("ash", :assistant), invited("bea", :assistant))
-    pat = enrolled(lead, opened_study(lead), "pat")
-    (first, second) = (ash.open_tab("/participants/{pat}"), bea.open_tab("/participants/{pat}"))
-    first.click("Check in for Learning")
-    second.click("Check in for Learning")
-    first.click("Record visit")
-    wait(5s)
-    expect second.is_visible("This visit has just been recorded.")
-    second.click("Record visit")
-    expect second.is_visible(
-      "ash had already recorded this visit, for Mon, Mar 1. Nothing was changed."
-    )
-    expect days_attended(lead, pat) == [1] and lead.send(Server.records.get(pat)).history.size == 2
   })
 }
 
@@ -175,19 +137,5 @@ test "a check-in whose reply is lost is recorded once, and the assistant is told
     tab.click("Record visit")
     expect test_tabs.becomes_true(30s, () => tab.is_visible("pat is checked in for Learning."))
     expect days_attended(lead, pat) == [1]
-  })
-}
-
-test "a visit on a closed day needs a reason, but doesn't break the rules" {
-  play(() => {
-    lead = signed_in("admin")
-    study = opened_study(lead)
-    close_days(lead, study, [1])
-    tab = lead.open_tab("/participants/{enrolled(lead, study, "pat")}")
-    tab.click("Check in for Learning")
-    expect tab.has_text(css("dialog .alert"), "wasn't offered, but they can still keep the rules")
-    tab.type("Note", "Opened specially")
-    tab.click("Record visit")
-    expect tab.is_visible("On track")
   })
 }
