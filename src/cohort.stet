@@ -8,22 +8,29 @@ import ./lab_time
 import ./places { Places }
 import ./state { State, Study }
 
-// `full` has the days that are full for them.
-pub data Person { id: Text, enrollment: Enrollment, full: List<Date> }
-
-// `today` is the day at the study's lab, and `people` is in order of enrollment.
-pub data Cohort { today: Date, places: Places, people: List<Person> }
+// `today` is the day at the study's lab.
+pub type Cohort {
+  pub readonly today: Date,
+  pub readonly places: Places,
+  enrolled: List<(Text, Enrollment)>,
+}
 
 // `study` is the one that has this id.
 pub fn Cohort.new(db: State, staff: Staff, study_id: Str, study: Study, now: Moment) -> Cohort {
   today = lab_time.today(study.calendar, now)
   enrolled = access.enrollments_in(db, staff, study_id)
   places = Places(study, enrolled, today)
-  var people = List<Person>()
-  for (id, enrollment) in take enrolled {
-    full = places.full_for(enrollment)
-    people.push(Person { id, enrollment, full })
-  }
+  Cohort { today, places, enrolled }
+}
 
-  Cohort { today, places, people }
+// Gives each person's id, their record and the days that are full for them, in order of enrollment.
+// Those days aren't kept, since a list for everyone slows a large study down.
+pub fn Cohort.for_each(self, visit: fn(Str, Enrollment, [Date])) {
+  for (id, enrollment) in @enrolled { visit(id, enrollment, @places.full_for(enrollment)) }
+}
+
+pub fn Cohort.map<T: Owned>(self, describe: fn(Str, Enrollment, [Date]) -> T) -> List<T> {
+  var described = List<T>()
+  @for_each((id, enrollment, full) => described.push(describe(id, enrollment, full)))
+  described
 }

@@ -43,17 +43,17 @@ const days_ahead = 7
 export query today(staff: Staff, db: State, now: Now) -> Desk {
   var desk = Desk {}
   for (study_id, study) in access.studies(db, staff) {
-    Cohort { today: day, places, people } = Cohort(db, staff, study_id, study, now)
+    cohort = Cohort(db, staff, study_id, study, now)
     if study.is_open and study.limit is some(limit) {
       desk.counts.push(StudyCount {
         id: study_id,
         title: study.details.title,
-        taken: places.taken_on(day),
+        taken: cohort.places.taken_on(cohort.today),
         limit,
       })
     }
 
-    for it in people { desk.add(study, it.id, it.enrollment, day, it.full) }
+    cohort.for_each((id, enrollment, full) => desk.add(study, id, enrollment, cohort.today, full))
   }
 
   desk.due.sort_by(due => (Int(due.urgency), due.last_day.day_number()))

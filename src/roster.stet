@@ -32,8 +32,8 @@ pub data Roster { rows: List<RosterRow>, next_code: Text }
 
 export query of_study(staff: Staff, db: State, now: Now, study_id: Text) -> Roster {
   study = access.study(db, staff, study_id)
-  Cohort { today, people, .. } = Cohort(db, staff, study_id, study, now)
-  rows = people.map(it => row(study, it.id, it.enrollment, today, it.full))
+  cohort = Cohort(db, staff, study_id, study, now)
+  rows = cohort.map((id, enrollment, full) => row(study, id, enrollment, cohort.today, full))
   Roster { next_code: free_code_after(db, study_id, rows.last()?.code else "P000"), rows }
 }
 

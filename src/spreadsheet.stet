@@ -3,7 +3,7 @@ import csv
 import time
 import server/backend { Now, Staff }
 import ./access
-import ./cohort { Cohort, Person }
+import ./cohort { Cohort }
 import ./enrollment { Enrollment }
 import ./standing
 import ./state { State }
@@ -15,16 +15,16 @@ const headings: List<Text> = [
 // There's a row for each participant and session. One that wasn't attended has no date.
 export query of_study(staff: Staff, db: State, now: Now, study_id: Text) -> Text {
   study = access.study(db, staff, study_id)
-  Cohort { today, people, .. } = Cohort(db, staff, study_id, study, now)
+  cohort = Cohort(db, staff, study_id, study, now)
   var sheet = csv.Writer.for_people(',')  // This puts a ' before whatever could run as a formula.
   sheet.write_row(headings)
-  for Person { enrollment, full, .. } in people {
-    status = standing.status(study, enrollment, today, full)
+  cohort.for_each((_, enrollment, full) => {
+    status = standing.status(study, enrollment, cohort.today, full)
     for session, name in study.protocol.sessions {
       about: List<Text> = [masked(enrollment.contact.code), status.name, masked(name)]
       sheet.write_row(about + visit_cells(enrollment, session))
     }
-  }
+  })
 
   // Without this mark at the start, Excel misreads letters that aren't ASCII.
   "\u{feff}{unmasked(sheet.take_text())}"

@@ -46,7 +46,7 @@ export query list(staff: Staff, db: State, now: Now) -> List<ListedStudy> {
 
 // A status that nobody has is left out.
 fn tallies(study: Study, cohort: Cohort) -> List<Tally> {
-  statuses = cohort.people.map(it => standing.status(study, it.enrollment, cohort.today, it.full))
+  statuses = cohort.map((_, it, full) => standing.status(study, it, cohort.today, full))
   Status.all
     .map(status => Tally { status, count: statuses.count(other => other == status) })
     .filter(tally => tally.count > 0)
