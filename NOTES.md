@@ -8,7 +8,7 @@
 - A gap that contradicts the others is refused, and one that doesn't is accepted.
 
 ### Places
-- Nobody gets a booking or a hold on a day that's full for them, even when two ask at once.
+- A day is full for someone if they have no place on it and others take them all. Nobody gets a booking or a hold on such a day, even when two ask at once.
 - Held days are always a way to finish, and nothing that another participant books or attends takes them away.
 - Nothing is held in a study with no limit, or by someone who is waiting, withdrawn or outside the rules.
 
@@ -52,9 +52,8 @@
 
 ### Bookings and places
 - A booking is for the next session, and the rest of that window stays open. It lapses when its day passes or stops being offered, and is dropped by a check-in, an undo or a withdrawal. One that has lapsed never comes back, though its day can be booked afresh if it's offered.
-- A later session's window has each day that works with some choice for the sessions before it. While the next session is booked, it has just the days that go with that booking.
 - A limit is 1 to 500 places a day. It can't be lowered below what's taken on any day from today on, and the refusal names the first such day. A study's first limit isn't a lowering, so it's accepted even if it leaves today overfull.
-- A person takes one place on each day that they attended or hold, however many sessions fall on it, and even if they've since withdrawn. A day is full for someone if they have no place on it and others take them all. With no limit, the staff's calendar counts those who attended or have booked.
+- A person takes one place on each day that they attended or hold, however many sessions fall on it, and even if they've since withdrawn. With no limit, the staff's calendar counts those who attended or have booked.
 - The days that someone holds are their booked day, if any, and the last day of each other window as then shown. A hold isn't a booking, and doesn't narrow its owner's windows. Once the first held day has passed, they all lapse for good.
 - Held days are worked out afresh at each of their owner's bookings, check-ins, undos, reinstatements and cancellations, even of a booking that had lapsed. So an undo gives no place on a day that others have since filled, and may leave them waiting.
 - After a change of rules, held days that still make a way to finish stay. Those that don't are all freed, and their owners get theirs afresh, as does anyone who holds none when the limit changes. Those with bookings are served first, and then the rest, each in order of enrollment. A booking that isn't offered at its turn lapses, and its owner joins the rest.

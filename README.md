@@ -42,7 +42,7 @@ These commands run the checks:
     stet prove             # the proofs
 
 ## What's proved
-The proofs are about the server's calls that return, and take Stet's store at its word. They don't cover the screens, and they rest on [three things that are only tested](#whats-only-tested). A "way to finish" is a day for each remaining session, in order and within every gap, on open days that haven't passed. The files named here are in src/.
+The proofs are about the server's calls that return, and take Stet's store at its word. They don't cover the screens, and they rest on [three things that are only tested](#whats-only-tested). A "way to finish" is a day for each remaining session, in order and within every gap, on open days that haven't passed. A "full day" is one that's full for that person. The files named here are in src/.
 
 **Windows and statuses** (mine.stet, records.stet, outlook.stet, standing.stet, roster.stet, desk.stet)
 - A window has exactly the days that are part of a way to finish with no full day. After a booking, each later window has exactly the days that go with it. This is proved from the saved data to the reply that a participant or the staff get.
@@ -70,11 +70,11 @@ The proofs are about the server's calls that return, and take Stet's store at it
 - A gap is refused if no schedule could keep it with the others, even with the lab open every day. Any other is accepted from a lead whose screen is up to date, if it hurts nobody, and the other gaps stay.
 - Setting a gap, the calendar or a limit needs a warning whenever it would hurt someone, and the first two need none otherwise. Someone is hurt if they'd be put outside the rules, lose a booking, or go from on track to waiting. Removing a gap or renaming a session hurts nobody.
 - Saving the calendar closes and reopens the days that it names, and leaves every other as it was.
-- Held days stay if they're still a way to finish and there's still a limit, and handing out new ones overfills no day. A limit isn't lowered below what's taken on any day from today on.
+- Held days stay if they're still a way to finish and there's still a limit, and handing out new ones puts no day over it, or further over it. A limit isn't lowered below what's taken on any day from today on.
 - An open study keeps its number of sessions. Each change to its rules adds a line with who made it and when, and no line is altered, or removed before its study is.
 
 **Privacy and roles** (privacy.stet, main.stet, rules.stet, rules/permissions.stet, rules/visits.stet)
-- Apart from which days are full for them, no reply to a participant depends on anyone else's record, on a study that they aren't in, or on staff's notes. This leaves out signing in, mail and timing.
+- Apart from which days are full for them, no reply to a participant depends on anyone else's record, on a study that they aren't in, or on staff's notes. This leaves out signing in, mail and timing, and trusts each record to belong to the right account.
 - All that a participant can change in a study is their own booking and held days. Only a lead can change a study or erase a participant.
 - Only four functions can open a saved record, apart from its indexes.
 - An enrollment begins with no visits or booking, and never moves to another study. Any change to it but a booking or a hold is a new revision.
@@ -89,7 +89,7 @@ These rules aren't proved, but the server refuses any change that would break on
 ## What's only tested
 The proofs take three things on trust: which day it is at the lab (`lab_time.today`), whether the lab is open on a day (`Calendar.is_open_on`), and whose places count against someone (`access.others`). Those are tested, as is everything below. The main test runs the whole server beside a slow model that tries every schedule (src/model.tests).
 
-- **Windows and statuses.** Tests cover gathering people into the roster, Today and the CSV, the combined gaps in the chart, and the reason that someone can't finish.
+- **Windows and statuses.** Tests cover gathering people and their full days into the roster, Today and the CSV, the combined gaps in the chart, and the reason that someone can't finish.
 - **Bookings.** Tests show that staff can book each offered day. They also show that a day which is set aside is saved, stays while its owner is away, and is then booked again and named in the history.
 - **Places.** Tests show that held days are worked out afresh at each check-in, undo and reinstatement, and cover three people who ask for two places at once.
 - **Check-ins.** Tests cover the form's other verdicts, its words, and which date it sends around the lab's midnight. They also cover saving the visit, two assistants at once, a lost reply and a crash.
