@@ -8,10 +8,12 @@ import server/backend { Staff, Tx }
 import ../share/protocol { Position }
 import ../share/study { DayChanges, UsualDays }
 import ./access
+import ./amendments
 import ./attendance
 import ./enrollment { Enrollment, Note }
 import ./lab_time
-import ./state { State }
+import ./roles { Role }
+import ./state { State, Study }
 import ./studies
 import ./verdicts
 import ./waiting
@@ -76,7 +78,7 @@ pub fn check_in_is_as_shown(
     == waiting.waits(old db, study, id, recorded, tx.now)
 }
 
-pub fn set_calendar_keeps_other_days(
+pub fn set_calendar_saves_as_sent(
   staff: Staff,
   edit db: State,
   edit tx: Tx,
@@ -85,6 +87,19 @@ pub fn set_calendar_keeps_other_days(
   change: Edit<UsualDays>,
   accepted_warning: Text,
 ) {
+  // A lead's change is saved if the calendar that results is valid, unless it would hurt someone.
+  claim if staff.role >= Role.lead.rank() and (old db).studies.row(id) is some(was) {
+    if change.over(was.calendar.usual_days()) returns usual
+        and usual.with_closed(days.over(was.calendar.closed)) returns sent
+        and studies.check_calendar(sent) returns _ {
+      if succeeds {
+        identical(db.studies.row(id), some(Study { ..was, calendar: sent }))
+      } else {
+        not amendments.hurts_nobody(old db, staff, id, Study { ..was, calendar: sent }, tx.now)
+      }
+    }
+  }
+
   // It closes and reopens the days that this lead changed, and every other stays as it was saved.
   claim if succeeds {
     (old db).studies.row(id) is some(was)

@@ -14,7 +14,6 @@ import ./cohort { Cohort }
 import ./enrollment { Enrollment }
 import ./lab_time
 import ./places { Places, takers }
-import ./roles { Role }
 import ./situations
 import ./standing
 import ./state { State, Study }
@@ -93,7 +92,7 @@ export mutation create(
   id
 }
 
-fn check_calendar(calendar: Calendar) {
+pub fn check_calendar(calendar: Calendar) {
   length = time.days_between(calendar.first_day, calendar.last_day)
   if length < 0 {
     fail calls.invalid("The last day can't be before the first.", field: "last_day")
@@ -134,19 +133,6 @@ export mutation set_calendar(
   change: Edit<UsualDays>,
   accepted_warning: Text = "",
 ) -> UsualDays {
-  // A lead's change is saved if the calendar that results is valid, unless it would hurt someone.
-  claim if staff.role >= Role.lead.rank() and (old db).studies.row(id) is some(was) {
-    if change.over(was.calendar.usual_days()) returns usual
-        and usual.with_closed(days.over(was.calendar.closed)) returns sent
-        and check_calendar(sent) returns _ {
-      if succeeds {
-        identical(db.studies.row(id), some(Study { ..was, calendar: sent }))
-      } else {
-        not amendments.hurts_nobody(old db, staff, id, Study { ..was, calendar: sent }, tx.now)
-      }
-    }
-  }
-
   // Nobody is hurt without a warning.
   claim if succeeds and accepted_warning.is_empty() {
     db.studies.row(id) is some(saved) and amendments.hurts_nobody(old db, staff, id, saved, tx.now)
